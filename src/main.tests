@@ -25,3 +25,17 @@ test "a design is refused if it has no targets, an empty band or an overlap" wit
     }
   })
 }
+
+test "staff read a study, and a scientist replaces its design" with scenarios {
+  with_server(() => {
+    _ = scientist().post("/studies", study_of("eels", design_of([target("ebb", 0, 5, 2)])))
+    larger = design_of([target("ebb", 0, 5, 9)])
+    expect technician().put("/studies/eels/design", larger).status() == 403
+    expect scientist().put("/studies/seals/design", larger).status() == 404
+    expect scientist().put("/studies/eels/design", larger).status() == 200
+
+    expect technician().get("/studies").json_at("studies") == `["eels"]`
+    expect technician().get("/studies/eels").int_at("design.targets.0.needed") == 9
+    expect technician().get("/studies/seals").status() == 404
+  })
+}
