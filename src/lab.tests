@@ -1,5 +1,6 @@
 // What the scenes share: the laboratory's people, and the requests that they often send.
-import server/scenarios { TestClient, as_user }
+import json
+import server/scenarios { Reply, TestClient, as_user }
 
 pub const staff_settings: [Str] = [
   "SCIENTIST_TOKENS=ann:[REDACTED]",
@@ -27,3 +28,17 @@ pub fn design_of(targets: [Text], samples_per_blank: Int = 100, rest_minutes: In
 }
 
 pub fn study_of(name: Str, design: Str) -> Text { "\{\"name\":\"{name}\",\"design\":{design}}" }
+
+pub fn add_study(name: Str, design: Str) {
+  expect scientist().post("/studies", study_of(name, design)).status() == 201
+}
+
+pub fn register(name: Str, study: Str, capacity: Int) -> Reply {
+  body = json.object().put("name", name).put("study", study).put("capacity", capacity).finish()
+  technician().post("/samplers", body)
+}
+
+// Returns a client with the sampler's key that's in this reply.
+pub fn with_key(name: Str, reply: Reply) -> TestClient {
+  as_user(name).with_header("authorization", "Bearer {reply.text_at("key")}")
+}

@@ -7,11 +7,13 @@ import server/config
 import server/http
 import server/saved_state
 import ./access { StaffTokens }
+import ./samplers
 import ./state { database }
 import ./studies
 
 fn add_routes(edit router: http.Router<Text>) {
   studies.add_routes(edit router)
+  samplers.add_routes(edit router)
   router.health("/healthz", () => true)
 }
 

@@ -39,3 +39,31 @@ test "staff read a study, and a scientist replaces its design" with scenarios {
     expect technician().get("/studies/seals").status() == 404
   })
 }
+
+test "a sampler is registered once, in a study that exists" with scenarios {
+  with_server(() => {
+    lab.add_study("eels", design_of([target("ebb", 0, 5, 2)]))
+    expect lab.register("pier", "seals", 4).status() == 404
+    expect lab.register("pier", "eels", 1).status() == 400
+    expect lab.register("pier", "eels", 4).status() == 201
+    expect lab.register("pier", "eels", 4).text_at("error") == "name_taken"
+    expect technician().get("/samplers/pier").text_at("study") == "eels"
+  })
+}
+
+// A staff route answers 403 to a key that's known, and 401 to one that isn't.
+test "a sampler's key works until it's replaced or the sampler is retired" with scenarios {
+  with_server(() => {
+    lab.add_study("eels", design_of([target("ebb", 0, 5, 2)]))
+    first = lab.with_key("pier", lab.register("pier", "eels", 4))
+    expect first.get("/studies").status() == 403
+
+    second = lab.with_key("pier", technician().post("/samplers/pier/key", ""))
+    expect first.get("/studies").status() == 401
+    expect second.get("/studies").status() == 403
+
+    expect technician().delete("/samplers/pier/key").status() == 204
+    expect second.get("/studies").status() == 401
+    expect technician().get("/samplers/pier").json_at("is_retired") == "true"
+  })
+}

@@ -20,3 +20,13 @@ test "only a scientist changes a study" {
   expect broken_rule(State {}, "tom", access.technician_role, add_study)
     == "only a scientist changes a study"
 }
+
+fn add_sampler(edit state: State, name: Str) {
+  state.samplers.put(name, Sampler { study: "eels", capacity: 4, key_hash: none })
+}
+
+test "a sampler speaks only for itself" {
+  expect broken_rule(State {}, "sampler:pier", 0, state => add_sampler(edit state, "pier")) == ""
+  expect broken_rule(State {}, "sampler:buoy", 0, state => add_sampler(edit state, "pier"))
+    == "a sampler speaks only for itself"
+}

@@ -1,0 +1,75 @@
+// The routes with which technicians look after samplers.
+import codec
+import error
+import json { Json }
+import server/auth
+import server/http { Request, Response, Staff }
+import server/verbs { Verbs }
+import ./names { Name }
+import ./sampler { Capacity, Sampler }
+import ./state { database }
+
+pub fn add_routes(edit router: http.Router<Text>) {
+  router.read("GET /samplers/:sampler", show)
+  router.write("POST /samplers", register)
+  router.write("POST /samplers/:sampler/key", replace_key)
+  router.write("DELETE /samplers/:sampler/key", retire)
+}
+
+data SamplerView { name: Text, study: Text, capacity: Int, is_retired: Bool }
+SamplerView is Json { writes_null = true }
+
+fn view_of(name: Str, sampler: Sampler) -> SamplerView {
+  SamplerView {
+    name,
+    study: sampler.study,
+    capacity: sampler.capacity,
+    is_retired: sampler.key_hash is none,
+  }
+}
+
+fn show(_: Staff<Text>, sampler: Name) -> SamplerView {
+  view_of(sampler, error.found(database.state().samplers.get(sampler)))
+}
+
+data NewSampler is Json { name: Name, study: Name, capacity: Capacity }
+
+fn register(caller: Staff<Text>, request: Request, new: NewSampler) -> Response {
+  key = auth.new_token()
+  key_hash = codec.hex(key.hash)
+  response = database.write(request, caller, (state, _) => {
+    if not state.studies.has(new.study) { fail error.not_found("there's no such study") }
+    if state.samplers.has(new.name) {
+      fail error.conflict("a sampler has that name", code: "name_taken")
+    }
+
+    sampler = Sampler { study: new.study, capacity: new.capacity, key_hash }
+    state.samplers.insert(new.name, sampler)
+    http.json_of(201, view_of(new.name, sampler))
+  })
+
+  response.with_token("key", key)
+}
+
+// This also brings a retired sampler back.
+fn replace_key(caller: Staff<Text>, request: Request, sampler: Name) -> Response {
+  key = auth.new_token()
+  key_hash = codec.hex(key.hash)
+  response = database.write(request, caller, (state, _) => {
+    if not state.samplers.update(sampler, row => { row.key_hash = key_hash }) {
+      fail error.not_found()
+    }
+
+    http.empty(204)
+  })
+
+  response.with_token("key", key)
+}
+
+fn retire(caller: Staff<Text>, request: Request, sampler: Name) -> Response {
+  database.write(request, caller, (state, tx) => {
+    tx.allow_when_full()  // A stolen sampler has to be shut out even then.
+    if not state.samplers.update(sampler, row => { row.key_hash = none }) { fail error.not_found() }
+    http.empty(204)
+  })
+}
