@@ -1,0 +1,59 @@
+// An order, and what a sampler's history of orders says about its samples. A history is one
+// sampler's orders, oldest first, across all of its reloads.
+import json { Json }
+import ./design { Conditions, FullVolume, Milliliters }
+
+pub table Purpose | is_blank: Bool {
+  sample          | false
+  repeat          | false  // a sample in place of one that has just clogged
+  blank           | true
+  closing_blank   | true
+}
+
+pub Purpose is Json
+
+// A skipped order left its cartridge untouched.
+pub type Outcome = unconfirmed | skipped | ran(Milliliters)
+
+// What the laboratory found on a blank.
+pub type Verdict = clean | failed
+pub Verdict is Json
+
+pub data Order {
+  purpose: Purpose,
+  cartridge: Text,
+  volume_ml: FullVolume,  // what was asked for, so that a new design doesn't change what clogged
+  water: Conditions,
+  ordered_at: Moment,
+  outcome: Outcome = :unconfirmed,
+  verdict: Verdict? = none,
+} where verdict is none or purpose.is_blank
+
+pub fn Order.is_full(self) -> Bool { @outcome is :ran(filtered) and filtered >= @volume_ml }
+
+pub fn Order.has_clogged(self) -> Bool { @outcome is :ran(filtered) and filtered < @volume_ml }
+
+pub fn Order.is_full_sample(self) -> Bool { not @purpose.is_blank and @is_full() }
+
+pub fn Order.is_full_blank(self) -> Bool { @purpose.is_blank and @is_full() }
+
+// What the later blanks say about an order.
+pub type Cleanliness = unverified | verified | contaminated
+pub Cleanliness is Json
+
+// Returns the cleanliness of each order in the history.
+pub fn cleanliness(history: [Order]) -> List<Cleanliness> {
+  var found = List.filled(history.size, Cleanliness.unverified), ahead = Cleanliness.unverified
+  for at, order in reverse history {
+    found[at] = ahead
+    ahead = match order.verdict {
+      some(:failed) => :contaminated
+      some(:clean) => :verified
+      // An unread blank may yet fail, whatever a later one showed.
+      none if order.is_full_blank() and ahead == :verified => :unverified
+      none => ahead
+    }
+  }
+
+  found
+}
