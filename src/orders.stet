@@ -57,3 +57,20 @@ pub fn cleanliness(history: [Order]) -> List<Cleanliness> {
 
   found
 }
+
+// A sampler gets no new order until it has confirmed the last, so only that one can be open.
+pub fn unconfirmed(history: [Order]) -> read Order? {
+  latest = try history.last()
+  if latest.outcome is :unconfirmed { latest } else { none }
+}
+
+// Counts the full samples that no full blank has followed yet.
+pub fn samples_since_blank(history: [Order]) -> Int {
+  start = history.find_last_where(order => order.is_full_blank()) else 0
+  history[start..].count(order => order.is_full_sample())
+}
+
+pub fn clogs_in_a_row(history: [Order]) -> Int {
+  start = history.find_last_where(order => order.is_full()) else 0
+  history[start..].count(order => order.has_clogged())
+}

@@ -1,0 +1,98 @@
+// Decides what a sampler should do next. Nothing here reads or saves anything.
+import json { Json }
+import ./coverage { Cell }
+import ./design { Conditions, Design }
+import ./orders { Order, Purpose }
+
+// All that a decision depends on.
+pub data Situation {
+  design: Design,
+  cells: List<Cell>,     // the whole study's coverage
+  history: List<Order>,  // this sampler's
+  ready: List<Text>,     // its cartridges that are aboard, and neither used nor reserved
+  aboard: List<Text>,    // those that it says it hasn't touched
+  is_closing: Bool,
+  water: Conditions,
+  now: Moment,
+}
+
+pub type Reason = empty | closed | last_cartridge_kept | no_gap | resting
+pub Reason is Json
+
+pub type Plan =
+  | order(Purpose, Text)
+  | resend   // The unconfirmed order still stands.
+  | confirm  // It mustn't be started now, and the sampler has to say what became of it.
+  | wait(Reason)
+
+pub fn plan(situation: Situation) -> Plan {
+  if orders.unconfirmed(situation.history) is some(open) {
+    return if situation.still_wants(open) { :resend } else { :confirm }
+  }
+
+  cartridge = situation.ready.first() else return :wait(:empty)
+  is_last = situation.ready.size == 1
+  if situation.is_blank_due() {
+    if situation.blanks_keep_clogging() { return :wait(:resting) }
+    return :order(if is_last or situation.is_closing { :closing_blank } else { :blank }, cartridge)
+  }
+
+  if situation.is_closing { return :wait(:closed) }
+  if is_last { return :wait(:last_cartridge_kept) }
+  if not situation.is_in_gap() { return :wait(:no_gap) }
+  if situation.is_repeat_due() { return :order(:repeat, cartridge) }
+  if situation.is_resting() { return :wait(:resting) }
+  :order(:sample, cartridge)
+}
+
+// The reply that carried this order may have been lost, and much may have changed since.
+fn Situation.still_wants(self, open: Order) -> Bool {
+  if not @aboard.has(open.cartridge) { return false }
+  if open.purpose.is_blank { return true }
+
+  not @ready.is_empty()
+    and not @is_closing
+    and coverage.holds_place(open, @now)
+    and @cells.any(cell => {
+      cell.target.includes(open.water)
+        and cell.target.includes(@water)
+        // The tally has this order among those on order.
+        and cell.tally.counted + cell.tally.on_order <= cell.target.needed
+    })
+}
+
+// A blank is taken at the study's interval, and whenever no more samples are going to follow.
+fn Situation.is_blank_due(self) -> Bool {
+  unchecked = orders.samples_since_blank(@history)
+  is_done_sampling = @is_closing or @ready.size == 1 or coverage.is_covered(@cells)
+  unchecked >= @design.samples_per_blank or (unchecked > 0 and is_done_sampling)
+}
+
+fn Situation.is_in_gap(self) -> Bool {
+  @cells.any(cell => cell.target.includes(@water) and cell.has_gap())
+}
+
+fn Situation.latest_run(self) -> read Order? {
+  @history.last_where(order => order.outcome is :ran(_))
+}
+
+fn Situation.is_resting(self) -> Bool {
+  @latest_run() is some(latest) and @now < latest.ordered_at + 1m * @design.rest_minutes
+}
+
+// Muddy water or a broken pump could otherwise use up every cartridge within minutes.
+fn Situation.may_repeat(self) -> Bool {
+  1 <= orders.clogs_in_a_row(@history) <= @design.max_repeats
+}
+
+fn Situation.is_repeat_due(self) -> Bool {
+  latest = @latest_run() else return false
+  not latest.purpose.is_blank
+    and @may_repeat()
+    and @cells.any(cell => cell.target.includes(latest.water) and cell.target.includes(@water))
+}
+
+fn Situation.blanks_keep_clogging(self) -> Bool {
+  latest = @latest_run() else return false
+  latest.purpose.is_blank and latest.has_clogged() and not @may_repeat() and @is_resting()
+}

@@ -1,0 +1,86 @@
+import ./design { SampleCount, Target }
+import ./histories { fresh_ebb, history_of }
+
+// A sampler in fresh water on the ebb, an hour after its orders, with three cartridges to spare.
+fn after(letters: Str, needed: SampleCount = 9) -> Situation {
+  fresh = Target { tide: :ebb, salinity_from: 0, salinity_below: 5, needed }
+  salty = Target { tide: :ebb, salinity_from: 5, salinity_below: 35, needed }
+  (history, now) = (history_of(letters), Moment.epoch() + 1h)
+  Situation {
+    design: Design { targets: [fresh, salty], volume_ml: 1000, samples_per_blank: 3 },
+    cells: coverage.cells([fresh, salty], [history], now),
+    history,
+    ready: ["a", "b", "c"],
+    aboard: ["used", "a", "b", "c"],
+    is_closing: false,
+    water: fresh_ebb,
+    now,
+  }
+}
+
+fn soon_after(letters: Str) -> Situation {
+  Situation { ..after(letters), now: Moment.epoch() + 59m }
+}
+
+const salty_ebb = Conditions { tide: :ebb, salinity: 5 }
+
+test "a sample is ordered only in a gap" {
+  expect plan(after("")) == :order(:sample, "a")
+  expect plan(after("s", needed: 1)) == :wait(:no_gap)
+  expect plan(after("sf", needed: 1)) == :order(:sample, "a")
+  expect plan(Situation { ..after(""), water: Conditions { tide: :low, salinity: 2 } })
+    == :wait(:no_gap)
+}
+
+test "a sampler rests after a run, but not after an order that it skipped" {
+  expect plan(soon_after("s")) == :wait(:resting)
+  expect plan(after("s")) == :order(:sample, "a")
+  expect plan(soon_after("-")) == :order(:sample, "a")
+}
+
+test "a clog is repeated at once, twice at most, while the conditions last" {
+  expect plan(soon_after(each("x", "xr", "xr-", "xrrsx"))) == :order(:repeat, "a")
+  expect plan(soon_after("xrr")) == :wait(:resting)
+  expect plan(after("xrr")) == :order(:sample, "a")
+  expect plan(Situation { ..soon_after("x"), water: salty_ebb }) == :wait(:resting)
+}
+
+test "a blank follows every third full sample, without a rest" {
+  expect plan(soon_after(each("sss", "sbsxss"))) == :order(:blank, "a")
+  expect plan(after(each("ss", "sssbss", "sx-sxrr"))) == :order(:sample, "a")
+}
+
+test "a clogged blank is repeated, with a rest if it keeps clogging" {
+  expect plan(soon_after("ssskk")) == :order(:blank, "a")
+  expect plan(soon_after("ssskkk")) == :wait(:resting)
+  expect plan(after("ssskkk")) == :order(:blank, "a")
+}
+
+test "a blank follows the sample that completes the study" {
+  done = after("s", needed: 1)
+  expect plan(Situation { ..done, cells: done.cells[..1] }) == :order(:blank, "a")
+}
+
+test "the last cartridge goes only to the closing blank" {
+  expect plan(Situation { ..after("s"), ready: ["c"] }) == :order(:closing_blank, "c")
+  expect plan(Situation { ..after(each("", "x", "sb")), ready: ["c"] })
+    == :wait(:last_cartridge_kept)
+  expect plan(Situation { ..after("s"), ready: [] }) == :wait(:empty)
+}
+
+test "a closing sampler takes its blank, and then nothing" {
+  expect plan(Situation { ..after("s"), is_closing: true }) == :order(:closing_blank, "a")
+  expect plan(Situation { ..after(each("", "sb")), is_closing: true }) == :wait(:closed)
+}
+
+test "an unconfirmed order is sent again only while it's still wanted" {
+  open = after("?", needed: 1)
+  expect plan(open) == :resend
+  expect plan(Situation { ..open, water: salty_ebb }) == :confirm
+  expect plan(Situation { ..open, aboard: ["a", "b", "c"] }) == :confirm
+  expect plan(Situation { ..open, ready: [] }) == :confirm
+  expect plan(Situation { ..open, is_closing: true }) == :confirm
+  expect plan(Situation { ..open, now: Moment.epoch() + 12h }) == :confirm
+  expect plan(after("s?", needed: 1)) == :confirm
+  expect plan(Situation { ..after("s!"), ready: [], is_closing: true, water: salty_ebb }) == :resend
+}
