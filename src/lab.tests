@@ -42,3 +42,8 @@ pub fn register(name: Str, study: Str, capacity: Int) -> Reply {
 pub fn with_key(name: Str, reply: Reply) -> TestClient {
   as_user(name).with_header("authorization", "Bearer {reply.text_at("key")}")
 }
+
+pub fn load(sampler: Str, labels: [Str]) -> Reply {
+  technician()
+    .put("/samplers/{sampler}/cartridges", json.object().put("cartridges", labels).finish())
+}

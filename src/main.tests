@@ -67,3 +67,20 @@ test "a sampler's key works until it's replaced or the sampler is retired" with 
     expect technician().get("/samplers/pier").json_at("is_retired") == "true"
   })
 }
+
+test "a cartridge is in one sampler at a time, and a load has to fit" with scenarios {
+  with_server(() => {
+    lab.add_study("eels", design_of([target("ebb", 0, 5, 2)]))
+    for name in ["pier", "buoy"] { _ = lab.register(name, "eels", 3) }
+    expect lab.load("pier", ["a", "b", "c", "d"]).text_at("error") == "over_capacity"
+    expect lab.load("pier", ["a", "a"]).status() == 400
+    expect lab.load("pier", ["a", "b", "c"]).json_at("ready") == `["a","b","c"]`
+
+    refused = lab.load("buoy", ["d", "c"])
+    expect refused.text_at("error") == "cartridge_elsewhere"
+    expect refused.text_at("field") == "cartridges[1]"
+
+    expect lab.load("pier", ["a", "b"]).status() == 200
+    expect lab.load("buoy", ["d", "c"]).status() == 200
+  })
+}

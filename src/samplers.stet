@@ -6,17 +6,18 @@ import server/auth
 import server/http { Request, Response, Staff }
 import server/verbs { Verbs }
 import ./names { Name }
-import ./sampler { Capacity, Sampler }
-import ./state { database }
+import ./sampler { Capacity, Labels, Sampler }
+import ./state { database, State }
 
 pub fn add_routes(edit router: http.Router<Text>) {
   router.read("GET /samplers/:sampler", show)
   router.write("POST /samplers", register)
+  router.write("PUT /samplers/:sampler/cartridges", reload)
   router.write("POST /samplers/:sampler/key", replace_key)
   router.write("DELETE /samplers/:sampler/key", retire)
 }
 
-data SamplerView { name: Text, study: Text, capacity: Int, is_retired: Bool }
+data SamplerView { name: Text, study: Text, capacity: Int, ready: List<Text>, is_retired: Bool }
 SamplerView is Json { writes_null = true }
 
 fn view_of(name: Str, sampler: Sampler) -> SamplerView {
@@ -24,6 +25,7 @@ fn view_of(name: Str, sampler: Sampler) -> SamplerView {
     name,
     study: sampler.study,
     capacity: sampler.capacity,
+    ready: sampler.aboard,
     is_retired: sampler.key_hash is none,
   }
 }
@@ -49,6 +51,38 @@ fn register(caller: Staff<Text>, request: Request, new: NewSampler) -> Response 
   })
 
   response.with_token("key", key)
+}
+
+// All of the unused cartridges that are now in the sampler, including any that were left in it.
+data Load is Json { cartridges: Labels }
+
+fn reload(caller: Staff<Text>, request: Request, sampler: Name, load: Load) -> Response {
+  database.write(request, caller, (state, _) => {
+    var row = error.found(state.samplers.get(sampler))
+    if load.cartridges.size > row.capacity {
+      fail error.conflict("the sampler doesn't hold that many", code: "over_capacity")
+    }
+
+    for at, label in load.cartridges {
+      if refusal_of(state, sampler, label) is some(refusal) {
+        fail error.with_field(refusal, "cartridges[{at}]")
+      }
+    }
+
+    row.loaded = load.cartridges.map(label => Text(label))
+    row.aboard = row.loaded
+    state.samplers.put(sampler, row)
+    http.json_of(200, view_of(sampler, row))
+  })
+}
+
+// Returns why this cartridge can't go in this sampler, if it can't.
+fn refusal_of(state: State, sampler: Str, label: Str) -> error.Error? {
+  if state.samplers.find(it => it.cartridge, label) is some((holder, _)) and holder != sampler {
+    return error.conflict("that cartridge is in another sampler", code: "cartridge_elsewhere")
+  }
+
+  none
 }
 
 // This also brings a retired sampler back.

@@ -6,11 +6,12 @@ import ./access
 import ./design { Design }
 import ./sampler { Sampler }
 
-pub data SamplerIndexes { key_hash: store.Index<Text> }
+pub data SamplerIndexes { key_hash: store.Index<Text>, cartridge: store.Index<Text> }
 
 pub SamplerIndexes is store.Indexes<Text, Sampler> {
   fn add_keys(edit self, _name: Text, sampler: Sampler) {
     if sampler.key_hash is some(hash) { @key_hash.add_unique(hash) }
+    for label in sampler.loaded { @cartridge.add_unique(label) }
   }
 }
 
