@@ -1,5 +1,6 @@
 // Who may do what. The service belongs to one laboratory, whose staff all see the same data.
 import codec
+import error
 import server/auth
 import server/config
 import server/http
@@ -15,6 +16,10 @@ pub type Scientist = verbs.HasRole<Text, 2>
 
 // The prefix keeps a sampler apart from a person of the same name.
 pub fn sampler_id(name: Str) -> Text { "sampler:{name}" }
+
+pub fn require_sampler(caller: http.SignedIn<Text>, name: Str) {
+  if caller.role != sampler_role or caller.id != sampler_id(name) { fail error.forbidden() }
+}
 
 pub type StaffTokens { scientists: config.Tokens, technicians: config.Tokens }
 

@@ -47,3 +47,45 @@ pub fn load(sampler: Str, labels: [Str]) -> Reply {
   technician()
     .put("/samplers/{sampler}/cartridges", json.object().put("cartridges", labels).finish())
 }
+
+// A sampler in the field. It lists `remaining` at each check-in.
+pub data Device { name: Text, client: TestClient, remaining: List<Text> }
+
+// Registers a sampler in the study "eels", and fills it with cartridges NAME1, NAME2 and so on.
+pub fn deploy(name: Str, cartridges: Int) -> Device {
+  client = with_key(name, register(name, "eels", cartridges))
+  remaining = List.filled_by(cartridges, at => "{name}{at + 1}")
+  expect load(name, remaining.map(label => label[..])).status() == 200
+  Device { name, client, remaining }
+}
+
+pub fn Device.check_in(
+  self,
+  report: (Int, Int)? = none,
+  tide: Str = "ebb",
+  salinity: Int = 2,
+) -> Reply {
+  var body = json.object().put("tide", tide).put("salinity", salinity).put("remaining", @remaining)
+  if report is some((order, volume_ml)) {
+    body = body.object("report", json.object().put("order", order).put("volume_ml", volume_ml))
+  }
+
+  @client.post("/samplers/{@name}/check-ins", body.finish())
+}
+
+// Carries out the order in this reply, and checks in with its report.
+pub fn Device.run(edit self, reply: Reply, volume_ml: Int = 1000) -> Reply {
+  cartridge = reply.text_at("next.cartridge")
+  expect @remaining.has(cartridge)
+  @remaining.retain(label => label != cartridge)
+  @check_in((reply.int_at("next.order"), volume_ml))
+}
+
+// Puts a check-in's reply in a few words, such as "1 sample pier1" or "wait no_gap".
+pub fn told(reply: Reply) -> Text {
+  match reply.text_at("next.action") {
+    "run" => "{reply.int_at("next.order")} {reply.text_at("next.purpose")} {reply.text_at("next.cartridge")}"
+    "confirm" => "confirm {reply.int_at("next.order")}"
+    else => "wait {reply.text_at("next.reason")}"
+  }
+}

@@ -7,6 +7,7 @@ import server/config
 import server/http
 import server/saved_state
 import ./access { StaffTokens }
+import ./check_ins
 import ./samplers
 import ./state { database }
 import ./studies
@@ -14,6 +15,7 @@ import ./studies
 fn add_routes(edit router: http.Router<Text>) {
   studies.add_routes(edit router)
   samplers.add_routes(edit router)
+  check_ins.add_routes(edit router)
   router.health("/healthz", () => true)
 }
 

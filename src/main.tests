@@ -1,6 +1,6 @@
 // These scenes run the real server on a simulated network, disk and clock.
-import server/scenarios { anonymous, kill, start }
-import ./lab { design_of, scientist, study_of, target, technician }
+import server/scenarios { anonymous, day, kill, start, wait }
+import ./lab { design_of, scientist, study_of, target, technician, told }
 
 fn with_server(scene: fn()) { scenarios.run(main, settings: lab.staff_settings, scene) }
 
@@ -82,5 +82,79 @@ test "a cartridge is in one sampler at a time, and a load has to fit" with scena
 
     expect lab.load("pier", ["a", "b"]).status() == 200
     expect lab.load("buoy", ["d", "c"]).status() == 200
+  })
+}
+
+test "a sampler works through its cartridges, and ends with a blank" with scenarios {
+  with_server(() => {
+    lab.add_study("eels", design_of([target("ebb", 0, 5, 9)], samples_per_blank: 2))
+    var pier = lab.deploy("pier", 6)
+    expect told(pier.check_in(tide: "flood")) == "wait no_gap"
+
+    var reply = pier.check_in(), heard: List<Text> = [told(reply)]
+    for volume_ml in [1000, 400, 1000, 1000, 1000, 1000] {
+      reply = pier.run(reply, volume_ml)
+      heard.push(told(reply))
+    }
+
+    expect heard == [
+      "1 sample pier1",
+      "2 sample pier2",
+      "3 repeat pier3",
+      "4 blank pier4",
+      "5 sample pier5",
+      "6 closing_blank pier6",
+      "wait empty",
+    ]
+  })
+}
+
+test "an unconfirmed order keeps its cartridge until the sampler skips it" with scenarios {
+  with_server(() => {
+    lab.add_study("eels", design_of([target("ebb", 0, 5, 9)]))
+    pier = lab.deploy("pier", 3)
+    for _ in 0..2 { expect told(pier.check_in()) == "1 sample pier1" }
+
+    wait(400 * day)
+    expect told(pier.check_in()) == "confirm 1"
+    expect technician().get("/samplers/pier").json_at("ready") == `["pier2","pier3"]`
+    expect told(pier.check_in((1, 0))) == "2 sample pier1"
+  })
+}
+
+test "a cartridge that has run is never ordered again, whatever the sampler says" with scenarios {
+  with_server(() => {
+    lab.add_study("eels", design_of([target("ebb", 0, 5, 9)]))
+    pier = lab.deploy("pier", 4)
+    _ = pier.check_in()
+    for (report, receipt) in [
+      ((1, 1000), "recorded"),
+      ((1, 1000), "already_recorded"),
+      ((1, 0), "contradicts_record"),
+      ((7, 1000), "unknown_order"),
+    ] {
+      reply = pier.check_in(report)
+      expect reply.text_at("receipt") == receipt and told(reply) == "2 sample pier2"
+    }
+  })
+}
+
+test "a cartridge that the sampler doesn't list isn't relied on" with scenarios {
+  with_server(() => {
+    lab.add_study("eels", design_of([target("ebb", 0, 5, 9)]))
+    pier = lab.deploy("pier", 3)
+    expect told(lab.Device { ..pier, remaining: ["pier3", "stray"] }.check_in())
+      == "wait last_cartridge_kept"
+    expect told(pier.check_in()) == "1 sample pier1"
+  })
+}
+
+test "only a sampler itself can check in" with scenarios {
+  with_server(() => {
+    lab.add_study("eels", design_of([target("ebb", 0, 5, 9)]))
+    (pier, buoy) = (lab.deploy("pier", 2), lab.deploy("buoy", 2))
+    for client in [buoy.client, scientist()] {
+      expect lab.Device { ..pier, client }.check_in().status() == 403
+    }
   })
 }

@@ -29,6 +29,15 @@ pub data Order {
   verdict: Verdict? = none,
 } where verdict is none or purpose.is_blank
 
+// Returns none until the order is confirmed.
+pub fn Order.filtered_ml(self) -> Int? {
+  match @outcome {
+    :unconfirmed => none
+    :skipped => 0
+    :ran(filtered) => filtered
+  }
+}
+
 pub fn Order.is_full(self) -> Bool { @outcome is :ran(filtered) and filtered >= @volume_ml }
 
 pub fn Order.has_clogged(self) -> Bool { @outcome is :ran(filtered) and filtered < @volume_ml }

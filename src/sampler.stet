@@ -12,4 +12,5 @@ pub data Sampler {
   key_hash: Text?,          // none once the sampler is retired
   loaded: List<Text> = [],  // its unused cartridges at the latest reload
   aboard: List<Text> = [],  // those that it has since said are still there and untouched
+  checked_in_at: Moment? = none,
 }

@@ -20,18 +20,18 @@ pub fn add_routes(edit router: http.Router<Text>) {
 data SamplerView { name: Text, study: Text, capacity: Int, ready: List<Text>, is_retired: Bool }
 SamplerView is Json { writes_null = true }
 
-fn view_of(name: Str, sampler: Sampler) -> SamplerView {
+fn view_of(state: State, name: Str, sampler: Sampler) -> SamplerView {
   SamplerView {
     name,
     study: sampler.study,
     capacity: sampler.capacity,
-    ready: sampler.aboard,
+    ready: state.ready(sampler),
     is_retired: sampler.key_hash is none,
   }
 }
 
-fn show(_: Staff<Text>, sampler: Name) -> SamplerView {
-  view_of(sampler, error.found(database.state().samplers.get(sampler)))
+fn show(_: Staff<Text>, request: Request, sampler: Name) -> SamplerView {
+  database.read(request, state => view_of(state, sampler, error.found(state.samplers.get(sampler))))
 }
 
 data NewSampler is Json { name: Name, study: Name, capacity: Capacity }
@@ -47,7 +47,7 @@ fn register(caller: Staff<Text>, request: Request, new: NewSampler) -> Response 
 
     sampler = Sampler { study: new.study, capacity: new.capacity, key_hash }
     state.samplers.insert(new.name, sampler)
-    http.json_of(201, view_of(new.name, sampler))
+    http.json_of(201, view_of(state, new.name, sampler))
   })
 
   response.with_token("key", key)
@@ -72,7 +72,7 @@ fn reload(caller: Staff<Text>, request: Request, sampler: Name, load: Load) -> R
     row.loaded = load.cartridges.map(label => Text(label))
     row.aboard = row.loaded
     state.samplers.put(sampler, row)
-    http.json_of(200, view_of(sampler, row))
+    http.json_of(200, view_of(state, sampler, row))
   })
 }
 

@@ -3,21 +3,41 @@ import error
 import server/saved_state { Tx }
 import server/store
 import ./access
+import ./coverage { Cell }
 import ./design { Design }
+import ./orders { Order }
 import ./sampler { Sampler }
 
-pub data SamplerIndexes { key_hash: store.Index<Text>, cartridge: store.Index<Text> }
+pub data SamplerIndexes {
+  study: store.Index<Text>,
+  key_hash: store.Index<Text>,
+  cartridge: store.Index<Text>,
+}
 
 pub SamplerIndexes is store.Indexes<Text, Sampler> {
   fn add_keys(edit self, _name: Text, sampler: Sampler) {
+    @study.add(sampler.study)
     if sampler.key_hash is some(hash) { @key_hash.add_unique(hash) }
     for label in sampler.loaded { @cartridge.add_unique(label) }
+  }
+}
+
+// A sampler's name, and the order's number there. The numbers count up from 1.
+pub type OrderKey = (Text, Int)
+
+pub data OrderIndexes { cartridge: store.Index<Text> }
+
+// An order has its cartridge from the moment that it's made, and for good unless it's skipped.
+pub OrderIndexes is store.Indexes<OrderKey, Order> {
+  fn add_keys(edit self, _key: OrderKey, order: Order) {
+    if order.outcome is not :skipped { @cartridge.add_unique(order.cartridge) }
   }
 }
 
 pub type State {
   pub studies: store.Table<Text, Design> = store.Table(),
   pub samplers: store.Table<Text, Sampler, store.InMemory, SamplerIndexes> = store.Table(),
+  pub orders: store.Table<OrderKey, Order, store.InMemory, OrderIndexes> = store.Table(),
 }
 
 pub State is store.Tables
@@ -30,6 +50,25 @@ pub fn State.sampler_with_key(self, hash: Str) -> Text? {
   name
 }
 
+pub fn State.design_of(self, sampler: Sampler) -> Design {
+  @studies.get(sampler.study) else panic("a study is never removed")
+}
+
+pub fn State.history(self, sampler: Str) -> List<Order> { @orders.all().under(sampler).values() }
+
+pub fn State.cells(self, study: Str, design: Design, now: Moment) -> List<Cell> {
+  names = @samplers.all_with_key(it => it.study, study).keys()
+  coverage.cells(design.targets, names.map(name => @history(name)), now)
+}
+
+// Whether no order has used or reserved this cartridge.
+pub fn State.is_free(self, label: Str) -> Bool { @orders.count_by(it => it.cartridge, label) == 0 }
+
+// The cartridges that the sampler's next order may take.
+pub fn State.ready(self, sampler: Sampler) -> List<Text> {
+  sampler.aboard.filter(label => @is_free(label))
+}
+
 pub State is saved_state.Stored {
   // A key may be revoked while a request that used it waits for its turn.
   fn check_caller(self, user: saved_state.AppUser, _now: Moment) {
@@ -38,7 +77,8 @@ pub State is saved_state.Stored {
   }
 
   fn rules(before: State, after: State, edit tx: Tx) {
-    State { studies, samplers } = after  // A new table won't compile until it's listed here.
+    // A new table won't compile until it's listed here.
+    State { studies, samplers, orders: _ } = after
 
     by_scientist = tx.role >= access.scientist_role
     tx.guard_rule(
