@@ -4,6 +4,7 @@ import error
 import server/auth
 import server/config
 import server/http
+import server/saved_state { Tx }
 import server/verbs
 import ./state { database }
 
@@ -19,6 +20,10 @@ pub fn sampler_id(name: Str) -> Text { "sampler:{name}" }
 
 pub fn require_sampler(caller: http.SignedIn<Text>, name: Str) {
   if caller.role != sampler_role or caller.id != sampler_id(name) { fail error.forbidden() }
+}
+
+pub fn speaks_for(tx: Tx, sampler: Str) -> Bool {
+  tx.role >= technician_role or tx.user_id == sampler_id(sampler)
 }
 
 pub type StaffTokens { scientists: config.Tokens, technicians: config.Tokens }

@@ -158,3 +158,20 @@ test "only a sampler itself can check in" with scenarios {
     }
   })
 }
+
+test "a reload can't bring back a used or reserved cartridge, or take the closing blank's"
+    with scenarios {
+  with_server(() => {
+    lab.add_study("eels", design_of([target("ebb", 0, 5, 9)]))
+    var pier = lab.deploy("pier", 4)
+    _ = lab.register("buoy", "eels", 4)
+    expect told(pier.run(pier.check_in())) == "2 sample pier2"
+
+    expect lab.load(each("pier", "buoy"), ["pier1", "new"]).text_at("error") == "cartridge_used"
+    expect lab.load("pier", ["pier2"]).text_at("error") == "blank_owed"
+    expect lab.load("pier", ["pier2", "new"]).json_at("ready") == `["new"]`
+
+    expect lab.load("pier", ["new"]).status() == 200
+    expect lab.load("buoy", ["pier2"]).text_at("error") == "cartridge_reserved"
+  })
+}

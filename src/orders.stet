@@ -46,6 +46,16 @@ pub fn Order.is_full_sample(self) -> Bool { not @purpose.is_blank and @is_full()
 
 pub fn Order.is_full_blank(self) -> Bool { @purpose.is_blank and @is_full() }
 
+// Whether this is the earlier order with nothing changed but its verdict, or its first outcome.
+pub fn Order.follows_from(self, earlier: Order) -> Bool {
+  (earlier.outcome is :unconfirmed or @outcome == earlier.outcome)
+    and @purpose == earlier.purpose
+    and @cartridge == earlier.cartridge
+    and @volume_ml == earlier.volume_ml
+    and @water == earlier.water
+    and @ordered_at == earlier.ordered_at
+}
+
 // What the later blanks say about an order.
 pub type Cleanliness = unverified | verified | contaminated
 pub Cleanliness is Json
@@ -82,4 +92,10 @@ pub fn samples_since_blank(history: [Order]) -> Int {
 pub fn clogs_in_a_row(history: [Order]) -> Int {
   start = history.find_last_where(order => order.is_full()) else 0
   history[start..].count(order => order.has_clogged())
+}
+
+// Whether the sampler has taken a sample, or may be taking one, that no blank has followed.
+pub fn owes_blank(history: [Order]) -> Bool {
+  samples_since_blank(history) > 0
+    or (unconfirmed(history) is some(open) and not open.purpose.is_blank)
 }

@@ -6,6 +6,7 @@ import server/auth
 import server/http { Request, Response, Staff }
 import server/verbs { Verbs }
 import ./names { Name }
+import ./orders
 import ./sampler { Capacity, Labels, Sampler }
 import ./state { database, State }
 
@@ -71,6 +72,10 @@ fn reload(caller: Staff<Text>, request: Request, sampler: Name, load: Load) -> R
 
     row.loaded = load.cartridges.map(label => Text(label))
     row.aboard = row.loaded
+    if state.ready(row).is_empty() and orders.owes_blank(state.history(sampler)) {
+      fail error.conflict("the sampler needs a cartridge for its closing blank", code: "blank_owed")
+    }
+
     state.samplers.put(sampler, row)
     http.json_of(200, view_of(state, sampler, row))
   })
@@ -78,6 +83,16 @@ fn reload(caller: Staff<Text>, request: Request, sampler: Name, load: Load) -> R
 
 // Returns why this cartridge can't go in this sampler, if it can't.
 fn refusal_of(state: State, sampler: Str, label: Str) -> error.Error? {
+  if state.orders.find(it => it.cartridge, label) is some(((orderer, _), order)) {
+    if order.outcome is not :unconfirmed {
+      return error.conflict("that cartridge has been used", code: "cartridge_used")
+    }
+
+    if orderer != sampler {
+      return error.conflict("an unconfirmed order has that cartridge", code: "cartridge_reserved")
+    }
+  }
+
   if state.samplers.find(it => it.cartridge, label) is some((holder, _)) and holder != sampler {
     return error.conflict("that cartridge is in another sampler", code: "cartridge_elsewhere")
   }

@@ -78,21 +78,51 @@ pub State is saved_state.Stored {
 
   fn rules(before: State, after: State, edit tx: Tx) {
     // A new table won't compile until it's listed here.
-    State { studies, samplers, orders: _ } = after
+    State { studies: _, samplers: _, orders: _ } = after
 
-    by_scientist = tx.role >= access.scientist_role
-    tx.guard_rule(
-      "only a scientist changes a study",
-      studies.all_changes(before.studies, (_, _, _) => by_scientist),
-    )
-
-    by_staff = tx.role >= access.technician_role
-    tx.guard_rule(
-      "a sampler speaks only for itself",
-      samplers.all_changes(
-        before.samplers,
-        (name, _, _) => by_staff or tx.user_id == access.sampler_id(name),
-      ),
-    )
+    check_authors(before, after, edit tx)
+    check_cartridges(before, after, edit tx)
   }
+}
+
+fn check_authors(before: State, after: State, edit tx: Tx) {
+  by_scientist = tx.role >= access.scientist_role
+  studies_by_scientist = after.studies.all_changes(before.studies, (_, _, _) => by_scientist)
+  tx.guard_rule("only a scientist changes a study", studies_by_scientist)
+
+  own_rows = after.samplers.all_changes(
+    before.samplers,
+    (name, _, _) => access.speaks_for(tx, name),
+  ) and after.orders.all_changes(before.orders, ((name, _), _, _) => access.speaks_for(tx, name))
+  tx.guard_rule("a sampler speaks only for itself", own_rows)
+}
+
+fn check_cartridges(before: State, after: State, edit tx: Tx) {
+  takes_free = after.orders.all_changes(before.orders, (_, was, now) => {
+    was is not none or (now is some(order) and after.has_only_order_for(order.cartridge))
+  })
+
+  tx.guard_rule("a new order's cartridge is in no other order", takes_free)
+
+  stays = after.orders.all_changes(before.orders, (_, was, now) => {
+    earlier = was else return true
+    now is some(later) and later.follows_from(earlier)
+  })
+
+  tx.guard_rule("an order keeps its cartridge, and is confirmed only once", stays)
+
+  leaves_one = after.orders.all_changes(before.orders, ((name, _), was, now) => {
+    is_new_sample = was is none and now is some(order) and not order.purpose.is_blank
+    not is_new_sample or after.has_ready_cartridge(name)
+  })
+
+  tx.guard_rule("a sample leaves a cartridge for the closing blank", leaves_one)
+}
+
+fn State.has_only_order_for(self, label: Str) -> Bool {
+  @orders.count_by(it => it.cartridge, label) == 1
+}
+
+fn State.has_ready_cartridge(self, name: Str) -> Bool {
+  @samplers.get(name) is some(sampler) and sampler.aboard.any(label => @is_free(label))
 }

@@ -1,6 +1,7 @@
 // These tests break each rule in `State.rules` on purpose. The routes never do, so nothing else
 // would notice if a rule were weakened or removed.
 import ./design { Target }
+import ./histories { order_of }
 
 // Returns the name of the rule that this edit breaks, or "" if it breaks none.
 fn broken_rule(before: State, user: Str, role: Int, make_edit: fn(edit State)) -> Text {
@@ -22,11 +23,55 @@ test "only a scientist changes a study" {
 }
 
 fn add_sampler(edit state: State, name: Str) {
-  state.samplers.put(name, Sampler { study: "eels", capacity: 4, key_hash: none })
+  state.samplers.put(name, Sampler {
+    study: "eels",
+    capacity: 4,
+    key_hash: none,
+    aboard: ["a", "b"],
+  })
 }
 
 test "a sampler speaks only for itself" {
   expect broken_rule(State {}, "sampler:pier", 0, state => add_sampler(edit state, "pier")) == ""
   expect broken_rule(State {}, "sampler:buoy", 0, state => add_sampler(edit state, "pier"))
     == "a sampler speaks only for itself"
+  expect broken_rule(pier_with('?'), "sampler:buoy", 0, state => set_order(edit state, 1, 's', "a"))
+    == "a sampler speaks only for itself"
+}
+
+fn set_order(edit state: State, number: Int, letter: u8, cartridge: Str) {
+  state.orders.put(("pier", number), order_of(letter, cartridge))
+}
+
+// A sampler with the cartridges a and b, and one order, which is for a.
+fn pier_with(letter: u8) -> State {
+  var state = State {}
+  add_sampler(edit state, "pier")
+  set_order(edit state, 1, letter, "a")
+  state
+}
+
+fn broken_by_pier(first_order: u8, make_edit: fn(edit State)) -> Text {
+  broken_rule(pier_with(first_order), "sampler:pier", access.sampler_role, make_edit)
+}
+
+test "a new order's cartridge is in no other order" {
+  expect broken_by_pier('-', state => set_order(edit state, 2, '!', "a")) == ""
+  expect broken_by_pier(each('s', 'x', '?'), state => set_order(edit state, 2, '!', "a"))
+    == "a new order's cartridge is in no other order"
+}
+
+test "an order keeps its cartridge, and is confirmed only once" {
+  rule = "an order keeps its cartridge, and is confirmed only once"
+  expect broken_by_pier('?', state => set_order(edit state, 1, each('s', 'x', '-'), "a")) == ""
+  expect broken_by_pier('?', state => set_order(edit state, 1, '?', "b")) == rule
+  expect broken_by_pier('?', state => state.orders.remove(("pier", 1))) == rule
+  expect broken_by_pier('s', state => set_order(edit state, 1, each('?', 'x', '-'), "a")) == rule
+}
+
+test "a sample leaves a cartridge for the closing blank" {
+  expect broken_by_pier('-', state => set_order(edit state, 2, '?', "b")) == ""
+  expect broken_by_pier('s', state => set_order(edit state, 2, '!', "b")) == ""
+  expect broken_by_pier('s', state => set_order(edit state, 2, '?', "b"))
+    == "a sample leaves a cartridge for the closing blank"
 }
