@@ -89,3 +89,7 @@ pub fn told(reply: Reply) -> Text {
     else => "wait {reply.text_at("next.reason")}"
   }
 }
+
+pub fn judge(cartridge: Str, verdict: Str) -> Reply {
+  scientist().put("/cartridges/{cartridge}/verdict", json.object().put("verdict", verdict).finish())
+}

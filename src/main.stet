@@ -8,6 +8,7 @@ import server/http
 import server/saved_state
 import ./access { StaffTokens }
 import ./check_ins
+import ./results
 import ./samplers
 import ./state { database }
 import ./studies
@@ -16,6 +17,7 @@ fn add_routes(edit router: http.Router<Text>) {
   studies.add_routes(edit router)
   samplers.add_routes(edit router)
   check_ins.add_routes(edit router)
+  results.add_routes(edit router)
   router.health("/healthz", () => true)
 }
 

@@ -175,3 +175,56 @@ test "a reload can't bring back a used or reserved cartridge, or take the closin
     expect lab.load("buoy", ["pier2"]).text_at("error") == "cartridge_reserved"
   })
 }
+
+test "a failed blank reopens the gap that its samples had filled" with scenarios {
+  with_server(() => {
+    lab.add_study("eels", design_of([target("ebb", 0, 5, 4)], samples_per_blank: 2))
+    var pier = lab.deploy("pier", 9), reply = pier.check_in()
+    for _ in 0..6 { reply = pier.run(reply) }
+    expect told(reply) == "wait no_gap"
+    expect scientist().get("/studies/eels/coverage").json_at("is_covered") == "true"
+
+    expect lab.judge("pier6", "failed").status() == 204
+    expect scientist().get("/studies/eels/coverage").int_at("uncovered.0.shortfall") == 4
+
+    expect lab.judge("pier3", "clean").status() == 204
+    coverage = scientist().get("/studies/eels/coverage")
+    expect coverage.int_at("uncovered.0.shortfall") == 2
+    expect coverage.json_at("uncovered.0.samples")
+      == `{"counted":2,"verified":2,"contaminated":2,"clogged":0,"on_order":0}`
+    expect told(pier.check_in()) == "7 sample pier7"
+
+    expect lab.judge("pier6", "clean").status() == 204
+    expect scientist().get("/studies/eels/coverage").int_at("covered.0.samples.verified") == 4
+  })
+}
+
+test "a verdict needs a blank that ran, and a clean one a blank that ran in full" with scenarios {
+  with_server(() => {
+    lab.add_study("eels", design_of([target("ebb", 0, 5, 4)], samples_per_blank: 1))
+    var pier = lab.deploy("pier", 4)
+    blank = pier.run(pier.check_in())
+    expect lab.judge("pier1", "failed").text_at("error") == "not_a_blank"
+    expect lab.judge("pier2", "failed").text_at("error") == "unconfirmed"
+    expect lab.judge("pier3", "failed").status() == 404
+
+    expect told(pier.run(blank, 300)) == "3 blank pier3"
+    expect lab.judge("pier2", "clean").text_at("error") == "blank_clogged"
+    expect technician().put("/cartridges/pier2/verdict", `{"verdict":"failed"}`).status() == 403
+    expect lab.judge("pier2", "failed").status() == 204
+  })
+}
+
+test "samples are counted afresh under a new design" with scenarios {
+  with_server(() => {
+    lab.add_study("eels", design_of([target("ebb", 0, 5, 1)]))
+    var pier = lab.deploy("pier", 4)
+    _ = pier.run(pier.check_in(salinity: 3))
+    split = design_of([target("ebb", 0, 3, 1), target("ebb", 3, 5, 1)])
+    _ = scientist().put("/studies/eels/design", split)
+
+    coverage = technician().get("/studies/eels/coverage")
+    expect coverage.json_at("uncovered.0.target.salinity_from") == "0.000"
+    expect coverage.json_at("covered.0.target.salinity_from") == "3.000"
+  })
+}

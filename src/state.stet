@@ -90,6 +90,12 @@ fn check_authors(before: State, after: State, edit tx: Tx) {
   studies_by_scientist = after.studies.all_changes(before.studies, (_, _, _) => by_scientist)
   tx.guard_rule("only a scientist changes a study", studies_by_scientist)
 
+  verdicts_by_scientist = after.orders.all_changes(
+    before.orders,
+    (_, was, now) => by_scientist or was?.verdict == now?.verdict,
+  )
+  tx.guard_rule("only a scientist judges a blank", verdicts_by_scientist)
+
   own_rows = after.samplers.all_changes(
     before.samplers,
     (name, _, _) => access.speaks_for(tx, name),

@@ -75,3 +75,13 @@ test "a sample leaves a cartridge for the closing blank" {
   expect broken_by_pier('s', state => set_order(edit state, 2, '?', "b"))
     == "a sample leaves a cartridge for the closing blank"
 }
+
+test "only a scientist judges a blank" {
+  for (role, rule) in [
+    (access.scientist_role, ""),
+    (access.technician_role, "only a scientist judges a blank"),
+  ] {
+    expect broken_rule(pier_with('b'), "ann", role, state => set_order(edit state, 1, 'f', "a"))
+      == rule
+  }
+}

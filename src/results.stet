@@ -1,0 +1,61 @@
+// The routes for the laboratory's side: verdicts on blanks, and what they leave of the study.
+import error
+import json { Json }
+import server/http { Request, Response, Staff }
+import server/verbs { Verbs }
+import ./access { Scientist }
+import ./coverage { Tally }
+import ./design { Target }
+import ./names { Name }
+import ./orders { Verdict }
+import ./state { database }
+
+pub fn add_routes(edit router: http.Router<Text>) {
+  router.write("PUT /cartridges/:cartridge/verdict", judge)
+  router.read("GET /studies/:study/coverage", show_coverage)
+}
+
+data Finding is Json { verdict: Verdict }
+
+// A later verdict replaces an earlier one, so that a mistake can be put right.
+fn judge(by: Scientist, request: Request, cartridge: Name, finding: Finding) -> Response {
+  database.write(request, by.caller, (state, _) => {
+    (key, order) = error.found(state.orders.find(it => it.cartridge, cartridge))
+    if not order.purpose.is_blank {
+      fail error.conflict("that cartridge isn't a blank", code: "not_a_blank")
+    }
+
+    if order.outcome is :unconfirmed {
+      fail error.conflict("that blank hasn't been confirmed", code: "unconfirmed")
+    }
+
+    // Too little water can still show contamination, but it can't show that there's none.
+    if finding.verdict == :clean and not order.is_full() {
+      fail error.conflict("a blank that clogged can't be called clean", code: "blank_clogged")
+    }
+
+    state.orders.put(key, orders.Order { ..order, verdict: finding.verdict })
+    http.empty(204)
+  })
+}
+
+data CellView { target: Target, shortfall: Int, samples: Tally }
+data CoverageView is Json { is_covered: Bool, uncovered: List<CellView>, covered: List<CellView> }
+
+fn show_coverage(_: Staff<Text>, request: Request, study: Name) -> CoverageView {
+  now = Clock.now()
+  database.read(request, state => {
+    cells = state.cells(study, error.found(state.studies.get(study)), now)
+    views = cells.map(cell => CellView {
+      target: cell.target,
+      shortfall: cell.shortfall(),
+      samples: cell.tally,
+    })
+
+    CoverageView {
+      is_covered: coverage.is_covered(cells),
+      uncovered: views.filter(view => view.shortfall > 0),
+      covered: views.filter(view => view.shortfall == 0),
+    }
+  })
+}
