@@ -8,6 +8,7 @@ import server/http
 import server/saved_state
 import ./access { StaffTokens }
 import ./check_ins
+import ./order_log
 import ./results
 import ./samplers
 import ./state { database }
@@ -18,6 +19,7 @@ fn add_routes(edit router: http.Router<Text>) {
   samplers.add_routes(edit router)
   check_ins.add_routes(edit router)
   results.add_routes(edit router)
+  order_log.add_routes(edit router)
   router.health("/healthz", () => true)
 }
 

@@ -228,3 +228,37 @@ test "samples are counted afresh under a new design" with scenarios {
     expect coverage.json_at("covered.0.target.salinity_from") == "3.000"
   })
 }
+
+test "staff page through a sampler's orders, and look one up by its cartridge" with scenarios {
+  with_server(() => {
+    lab.add_study("eels", design_of([target("ebb", 0, 5, 4)], samples_per_blank: 1))
+    var pier = lab.deploy("pier", 5), reply = pier.check_in()
+    for volume_ml in [10, 1200, 1000] { reply = pier.run(reply, volume_ml) }
+    _ = lab.judge("pier3", "failed")
+
+    first = technician().get("/samplers/pier/orders?limit=2")
+    expect first.text_at("orders.0.status") == "clogged"
+      and first.int_at("orders.1.filtered_ml") == 1200
+    expect first.text_at("orders.1.cleanliness") == "contaminated"
+    second = technician().get("/samplers/pier/orders?limit=2&from={first.text_at("next")}")
+    expect second.text_at("orders.0.verdict") == "failed"
+      and second.text_at("orders.1.status") == "unconfirmed"
+
+    expect scientist().get("/cartridges/pier2").json_at("cleanliness") == `"contaminated"`
+    expect scientist().get("/cartridges/pier5").status() == 404
+  })
+}
+
+test "an order that's confirmed by hand spends its cartridge, even at no volume" with scenarios {
+  with_server(() => {
+    lab.add_study("eels", design_of([target("ebb", 0, 5, 4)]))
+    pier = lab.deploy("pier", 3)
+    _ = pier.check_in()
+    for status in [204, 409] {
+      expect technician().put("/samplers/pier/orders/1/volume", `{"volume_ml":0}`).status()
+        == status
+    }
+
+    expect told(pier.check_in((1, 0))) == "2 repeat pier2"
+  })
+}
