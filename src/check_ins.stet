@@ -97,7 +97,7 @@ fn instruct(
     history: state.history(name),
     ready: state.ready(sampler),
     aboard,
-    is_closing: false,
+    is_closing: sampler.is_closing,
     water,
     now,
   }

@@ -9,6 +9,7 @@ import server/saved_state
 import ./access { StaffTokens }
 import ./check_ins
 import ./order_log
+import ./reloads
 import ./results
 import ./samplers
 import ./state { database }
@@ -20,6 +21,7 @@ fn add_routes(edit router: http.Router<Text>) {
   check_ins.add_routes(edit router)
   results.add_routes(edit router)
   order_log.add_routes(edit router)
+  reloads.add_routes(edit router)
   router.health("/healthz", () => true)
 }
 

@@ -262,3 +262,55 @@ test "an order that's confirmed by hand spends its cartridge, even at no volume"
     expect told(pier.check_in((1, 0))) == "2 repeat pier2"
   })
 }
+
+test "a closed sampler takes its closing blank, and samples again once it's reloaded"
+    with scenarios {
+  with_server(() => {
+    lab.add_study("eels", design_of([target("ebb", 0, 5, 9)], rest_minutes: 30))
+    var pier = lab.deploy("pier", 8)
+    expect told(pier.run(pier.check_in())) == "wait resting"
+    expect technician().post("/samplers/pier/close", "").json_at("owes_blank") == "true"
+
+    blank = pier.check_in()
+    expect told(blank) == "2 closing_blank pier2"
+    expect told(pier.run(blank)) == "wait closed"
+    expect technician().get("/samplers/pier").json_at("owes_blank") == "false"
+
+    wait(30m)
+    _ = lab.load("pier", ["pier7", "pier8"])
+    expect told(pier.check_in()) == "3 sample pier7"
+  })
+}
+
+fn reload_list() -> List<Text> {
+  reply = technician().get("/reloads")
+  List.filled_by(reply.int_at("reloads.size"), at => {
+    row = "reloads.{at}"
+    "{reply.text_at("{row}.sampler")} {reply.text_at("{row}.reason")} {reply.int_at("{row}.bring")}"
+  })
+}
+
+test "the reload list has the samplers that need a visit, the most urgent first" with scenarios {
+  with_server(() => {
+    lab.add_study("eels", design_of([target("ebb", 0, 5, 9)]))
+    for name in ["full", "shut"] { _ = lab.deploy(name, 2) }
+    _ = technician().post("/samplers/shut/close", "")
+    for name in ["new", "retired"] { _ = lab.register(name, "eels", 8) }
+    _ = technician().delete("/samplers/retired/key")
+
+    buoy = lab.deploy("buoy", 8)
+    _ = lab.Device { ..buoy, remaining: ["buoy1", "buoy2", "buoy3"] }.check_in()
+    expect technician().get("/samplers/buoy").int_at("missing.size") == 5
+
+    var pier = lab.deploy("pier", 2)
+    blank = pier.run(pier.check_in())
+    expect reload_list().has("pier out 1")
+    _ = pier.run(blank, 10)
+    expect reload_list() == ["pier blank_owed 2", "new out 8", "shut closed 0", "buoy low 5"]
+    expect technician().get("/samplers").int_at("samplers.size") == 6
+
+    // Once the study is covered, only the blank is worth a trip.
+    _ = scientist().put("/studies/eels/design", design_of([target("ebb", 0, 5, 1)]))
+    expect reload_list() == ["pier blank_owed 2"]
+  })
+}

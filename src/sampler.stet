@@ -9,8 +9,9 @@ pub type Labels = List<Name>
 pub data Sampler {
   study: Text,
   capacity: Capacity,
-  key_hash: Text?,          // none once the sampler is retired
-  loaded: List<Text> = [],  // its unused cartridges at the latest reload
-  aboard: List<Text> = [],  // those that it has since said are still there and untouched
+  key_hash: Text?,           // none once the sampler is retired
+  loaded: List<Text> = [],   // its unused cartridges at the latest reload
+  aboard: List<Text> = [],   // those that it has since said are still there and untouched
+  is_closing: Bool = false,  // whether it takes no more samples until its next reload
   checked_in_at: Moment? = none,
 }

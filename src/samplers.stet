@@ -11,24 +11,50 @@ import ./sampler { Capacity, Labels, Sampler }
 import ./state { database, State }
 
 pub fn add_routes(edit router: http.Router<Text>) {
+  router.read("GET /samplers", list)
   router.read("GET /samplers/:sampler", show)
   router.write("POST /samplers", register)
   router.write("PUT /samplers/:sampler/cartridges", reload)
+  router.write("POST /samplers/:sampler/close", close)
   router.write("POST /samplers/:sampler/key", replace_key)
   router.write("DELETE /samplers/:sampler/key", retire)
 }
 
-data SamplerView { name: Text, study: Text, capacity: Int, ready: List<Text>, is_retired: Bool }
+data SamplerView {
+  name: Text,
+  study: Text,
+  capacity: Int,
+  ready: List<Text>,
+  missing: List<Text>,  // loaded and never ordered, but not listed at the latest check-in
+  unconfirmed_order: Int?,
+  owes_blank: Bool,
+  is_closing: Bool,
+  is_retired: Bool,
+  checked_in_at: Moment?,
+}
+
 SamplerView is Json { writes_null = true }
 
 fn view_of(state: State, name: Str, sampler: Sampler) -> SamplerView {
+  history = state.history(name)
   SamplerView {
     name,
     study: sampler.study,
     capacity: sampler.capacity,
     ready: state.ready(sampler),
+    missing: sampler.loaded.filter(label => state.is_free(label) and not sampler.aboard.has(label)),
+    unconfirmed_order: if orders.unconfirmed(history) is none { none } else { history.size },
+    owes_blank: orders.owes_blank(history),
+    is_closing: sampler.is_closing,
     is_retired: sampler.key_hash is none,
+    checked_in_at: sampler.checked_in_at,
   }
+}
+
+data SamplerNames is Json { samplers: List<Text> }
+
+fn list(_: Staff<Text>, request: Request) -> SamplerNames {
+  database.read(request, state => SamplerNames { samplers: state.samplers.all().keys() })
 }
 
 fn show(_: Staff<Text>, request: Request, sampler: Name) -> SamplerView {
@@ -72,6 +98,7 @@ fn reload(caller: Staff<Text>, request: Request, sampler: Name, load: Load) -> R
 
     row.loaded = load.cartridges.map(label => Text(label))
     row.aboard = row.loaded
+    row.is_closing = false
     if state.ready(row).is_empty() and orders.owes_blank(state.history(sampler)) {
       fail error.conflict("the sampler needs a cartridge for its closing blank", code: "blank_owed")
     }
@@ -98,6 +125,16 @@ fn refusal_of(state: State, sampler: Str, label: Str) -> error.Error? {
   }
 
   none
+}
+
+// The sampler takes its closing blank at its next check-in, if it owes one.
+fn close(caller: Staff<Text>, request: Request, sampler: Name) -> Response {
+  database.write(request, caller, (state, _) => {
+    var row = error.found(state.samplers.get(sampler))
+    row.is_closing = true
+    state.samplers.put(sampler, row)
+    http.json_of(200, view_of(state, sampler, row))
+  })
 }
 
 // This also brings a retired sampler back.
