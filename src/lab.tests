@@ -51,9 +51,9 @@ pub fn load(sampler: Str, labels: [Str]) -> Reply {
 // A sampler in the field. It lists `remaining` at each check-in.
 pub data Device { name: Text, client: TestClient, remaining: List<Text> }
 
-// Registers a sampler in the study "eels", and fills it with cartridges NAME1, NAME2 and so on.
-pub fn deploy(name: Str, cartridges: Int) -> Device {
-  client = with_key(name, register(name, "eels", cartridges))
+// Registers a sampler, and fills it with cartridges NAME1, NAME2 and so on.
+pub fn deploy(name: Str, cartridges: Int, study: Str = "eels") -> Device {
+  client = with_key(name, register(name, study, cartridges))
   remaining = List.filled_by(cartridges, at => "{name}{at + 1}")
   expect load(name, remaining.map(label => label[..])).status() == 200
   Device { name, client, remaining }

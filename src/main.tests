@@ -1,4 +1,7 @@
 // These scenes run the real server on a simulated network, disk and clock.
+import tasks
+import server/access_test { Customer }
+import server/request_search
 import server/scenarios { anonymous, day, kill, start, wait }
 import ./lab { design_of, scientist, study_of, target, technician, told }
 
@@ -313,4 +316,89 @@ test "the reload list has the samplers that need a visit, the most urgent first"
     _ = scientist().put("/studies/eels/design", design_of([target("ebb", 0, 5, 1)]))
     expect reload_list() == ["pier blank_owed 2"]
   })
+}
+
+test "when samplers check in together, only one gets the study's last gap" with scenarios {
+  with_server(() => {
+    lab.add_study("eels", design_of([target("ebb", 0, 5, 1)]))
+    devices = ["pier", "buoy", "weir"].map(name => lab.deploy(name, 3))
+    heard = simulate(only: [], () => tasks.map_index(3, at => told(devices[at].check_in())))
+    expect heard.count(words => words == "wait no_gap") == 2
+  })
+}
+
+test "a silent sampler's gap goes to another, and its cartridge doesn't" with scenarios {
+  with_server(() => {
+    lab.add_study("eels", design_of([target("ebb", 0, 5, 1)]))
+    (pier, buoy) = (lab.deploy("pier", 3), lab.deploy("buoy", 3))
+    _ = pier.check_in()
+    wait(11h)
+    expect told(buoy.check_in()) == "wait no_gap"
+    wait(1h)
+    expect told(buoy.check_in()) == "1 sample buoy1"
+    expect told(pier.check_in()) == "confirm 1"
+    expect scientist().get("/cartridges/pier1").text_at("status") == "unconfirmed"
+  })
+}
+
+test "when two samplers are loaded with one cartridge at once, only one gets it" with scenarios {
+  with_server(() => {
+    lab.add_study("eels", design_of([target("ebb", 0, 5, 1)]))
+    names = ["pier", "buoy"]
+    for name in names { _ = lab.register(name, "eels", 3) }
+    statuses =
+      simulate(only: [], () => tasks.map_index(2, at => lab.load(names[at], ["a"]).status()))
+    expect statuses.has(200) and statuses.has(409)
+  })
+}
+
+// This runs many times, each with a crash, a power loss or a failing disk at a different moment.
+test "whatever fails, a report that's sent again leads to the same one order" with scenarios {
+  with_server(() => {
+    lab.add_study("eels", design_of([target("ebb", 0, 5, 9)]))
+    var pier = lab.deploy("pier", 4)
+    _ = pier.check_in()
+    pier.remaining.remove(0)
+    replies = simulate(() => tasks.map_index(2, _ => pier.check_in((1, 1000))))
+
+    for reply in replies {
+      if reply.end is not :status(200) { continue }
+      expect told(reply) == "2 sample pier2"
+      expect scientist().get("/cartridges/pier1").text_at("status") == "full"
+      expect scientist().get("/cartridges/pier2").text_at("status") == "unconfirmed"
+    }
+
+    expect told(pier.check_in((1, 1000))) == "2 sample pier2"
+    expect scientist().get("/samplers/pier/orders").int_at("orders.size") == 2
+  })
+}
+
+// Takes a sampler through a sample and a blank, and leaves an order open, so that the two tests
+// below have a request that works for each route.
+fn set_up_customer(name: Str) -> Customer {
+  design = design_of([target("ebb", 0, 5, 3)], samples_per_blank: 1)
+  lab.add_study(name, design)
+  _ = scientist().put("/studies/{name}/design", design)
+  var device = lab.deploy(name, 6, study: name)
+  blank = device.run(device.check_in())
+  _ = device.run(blank)
+  _ = lab.judge("{name}2", "clean")
+  _ = technician().put("/samplers/{name}/orders/3/volume", `{"volume_ml":0}`)
+  _ = device.check_in()
+
+  Customer {
+    people: [device.client],
+    staff: [scientist(), technician()],
+    staff_only: ["/* except /samplers/:sampler/check-ins /healthz"],
+    refused: [(technician(), "POST PUT /studies/* /cartridges/*")],
+  }
+}
+
+test "each route refuses those who may not use it" with scenarios {
+  set_time_limit(5m)
+  access_test.run(with_server, set_up_customer)
+}
+
+test "no sequence of requests breaks a rule" (seed: request_search.Seed) with scenarios {
+  request_search.run(with_server, seed, set_up_customer)
 }
