@@ -4,6 +4,7 @@ import server/access_test { Customer }
 import server/request_search
 import server/scenarios { anonymous, day, kill, start, wait }
 import ./lab { design_of, scientist, study_of, target, technician, told }
+import ./season
 
 fn with_server(scene: fn()) { scenarios.run(main, settings: lab.staff_settings, scene) }
 
@@ -401,4 +402,9 @@ test "each route refuses those who may not use it" with scenarios {
 
 test "no sequence of requests breaks a rule" (seed: request_search.Seed) with scenarios {
   request_search.run(with_server, seed, set_up_customer)
+}
+
+test "a random season keeps the spec's rules" (_seed: request_search.Seed) with scenarios {
+  set_time_limit(5m)
+  with_server(() => season.play(steps: 120))
 }
