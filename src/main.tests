@@ -143,6 +143,15 @@ test "a cartridge that has run is never ordered again, whatever the sampler says
   })
 }
 
+test "a cartridge that clogs before any water passes is still spent" with scenarios {
+  with_server(() => {
+    lab.add_study("eels", design_of([target("ebb", 0, 5, 9)]))
+    var pier = lab.deploy("pier", 4)
+    expect told(pier.run(pier.check_in(), 0)) == "2 repeat pier2"
+    expect lab.load("pier", ["pier1", "pier3"]).text_at("error") == "cartridge_used"
+  })
+}
+
 test "a cartridge that the sampler doesn't list isn't relied on" with scenarios {
   with_server(() => {
     lab.add_study("eels", design_of([target("ebb", 0, 5, 9)]))

@@ -1,0 +1,116 @@
+// Runs the built server at its largest sizes: a design of 200 targets, and a sampler that works
+// through 1,000 cartridges with the longest labels. Then it kills the server, and checks the data.
+import exec
+import json { Json }
+import settings
+import web
+
+const token = "a-scientist-token-for-this-test"
+
+data Target { tide: Text, salinity_from: Int, salinity_below: Int, needed: Int }
+data Design { targets: List<Target>, volume_ml: Int, samples_per_blank: Int, rest_minutes: Int }
+data Study is Json { name: Text, design: Design }
+data Registered is Json { key: Text }
+data Report { order: Int, volume_ml: Int }
+data CheckIn is Json { tide: Text, salinity: Int, remaining: List<Text>, report: Report? }
+data Instruction { action: Text, order: Int = 0, purpose: Text = "", cartridge: Text = "" }
+data Answer is Json { next: Instruction }
+data Tally { counted: Int, contaminated: Int }
+data Cell { samples: Tally }
+data Coverage is Json { uncovered: List<Cell> }
+data Reload { reason: Text, bring: Int }
+data Reloads is Json { reloads: List<Reload> }
+
+// Starts the server, and waits until it says that it's ready.
+fn start() -> exec.Child {
+  program = settings.program("PROGRAM") else panic("PROGRAM isn't set")
+  options = exec.Start {
+    output: :pipe,
+    overrides: exec.any_environment(),
+    settings: [
+      exec.EnvVar { name: "SCIENTIST_TOKENS", value: "ann:a-scientist-token-for-this-test" },
+      exec.EnvVar { name: "TECHNICIAN_TOKENS", value: "tom:a-technician-token-for-this-test" },
+    ],
+  }
+
+  :started(server) = exec.start(program, options) else panic("the server didn't start")
+  if Exec.stream(server, :output)?.next() is none { panic("the server didn't start") }
+  server
+}
+
+fn largest_study() -> Study {
+  var targets = List<Target>()
+  for tide in ["low", "flood", "high", "ebb"] {
+    for from in 0..50 {
+      targets.push(Target { tide, salinity_from: from, salinity_below: from + 1, needed: 100_000 })
+    }
+  }
+
+  Study {
+    name: "eels",
+    design: Design { targets, volume_ml: 1000, samples_per_blank: 9, rest_minutes: 0 },
+  }
+}
+
+// Carries out orders until there are no more, and returns the last.
+fn spend_all(sampler: web.Client, take remaining: List<Text>) -> Instruction {
+  var latest: Instruction? = none
+  loop {
+    report = latest.map(done => Report { order: done.order, volume_ml: 1000 })
+    check_in = CheckIn {
+      tide: "ebb",
+      salinity: remaining.size % 50,
+      remaining: copy remaining,
+      report,
+    }
+
+    next = sampler.post_json<Answer>("/samplers/pier/check-ins", json.encode(check_in)).next
+    if next.action != "run" { return latest else panic("nothing was ordered") }
+    remaining.remove(remaining.find(next.cartridge) else panic("a cartridge was ordered twice"))
+    latest = next
+  }
+}
+
+fn main() {
+  url = settings.url("URL") else panic("URL isn't set")
+  var server = start()
+  staff = web.Client { site: web.site(url), auth: web.bearer_from_secret(token, url) }
+  _ = staff.post("/studies", :json(json.encode(largest_study())))
+  key = staff.post_json<Registered>(
+    "/samplers",
+    `{"name":"pier","study":"eels","capacity":1000}`,
+  ).key
+  labels = List.filled_by(1000, at => at.zero_pad(64))
+  load = json.object().put("cartridges", labels).finish()
+  _ = staff.request("/samplers/pier/cartridges", web.Request { method: "PUT", body: :json(load) })
+
+  sampler = web.Client { site: web.site(url), auth: web.bearer_from_secret(key, url) }
+  last = spend_all(sampler, labels)
+  if last.order != 1000 or last.purpose != "closing_blank" {
+    panic("it didn't end with its closing blank")
+  }
+
+  // Every tenth order was a blank. With the 500th clean, the last one's failure spoils half.
+  for (label, verdict) in [(labels[499], "clean"), (labels[999], "failed")] {
+    body = json.object().put("verdict", verdict).finish()
+    _ = staff.request("/cartridges/{label}/verdict", web.Request {
+      method: "PUT",
+      body: :json(body),
+    })
+  }
+
+  _ = exec.stop(server, :kill, 0s)
+  server = start()
+  cells = staff.get_json<Coverage>("/studies/eels/coverage").uncovered
+  if cells.sum(cell => cell.samples.counted) != 450 { panic("the wrong samples count") }
+  if cells.sum(cell => cell.samples.contaminated) != 450 {
+    panic("the wrong samples are contaminated")
+  }
+
+  if staff.get_json<Reloads>("/reloads").reloads != [Reload { reason: "out", bring: 1000 }] {
+    panic("the reload list is wrong")
+  }
+
+  _ = staff.get("/samplers/pier/orders?limit=1000")
+  if exec.stop(server, :term, 10s) is not :exited(0) { panic("the server didn't stop cleanly") }
+}
