@@ -38,19 +38,69 @@ pub fn Cell.shortfall(self) -> Int { max(@target.needed - @tally.counted, 0) }
 // Whether one more sample is needed, even if all those on order succeed.
 pub fn Cell.has_gap(self) -> Bool { @tally.counted + @tally.on_order < @target.needed }
 
+spec fn counts_toward(target: Target, history: [Order], at: Int) -> Bool {
+  0 <= at < history.size
+    and target.includes(history[at].water)
+    and not history[at].purpose.is_blank
+    and history[at].outcome is :ran(filtered)
+    and filtered >= history[at].volume_ml
+    and not orders.is_spoiled(history, at)
+}
+
+spec fn samples_for(target: Target, history: [Order], end: Int) -> Int {
+  range_list(0, end).count(at => counts_toward(target, history, at))
+}
+
 // Returns a cell for each target, given the history of each of the study's samplers.
 pub fn cells(targets: [Target], histories: [List<Order>], now: Moment) -> List<Cell> {
+  claim result.size == targets.size
+  claim every i in 0..targets.size {
+    result[i].target == targets[i]
+      and result[i].tally.counted
+        == histories.sum(history => samples_for(targets[i], history, history.size))
+  }
+
   var all = targets.map(target => Cell { target })
-  for history in histories { add_history(edit all, history, now) }
+  for done, history in histories {
+    invariant all.size == targets.size
+    invariant every i in 0..targets.size {
+      all[i].target == targets[i]
+        and all[i].tally.counted
+          == histories[..done].sum(each => samples_for(targets[i], each, each.size))
+    }
+
+    add_history(edit all, history, now)
+  }
+
   all
 }
 
 fn add_history(edit all: List<Cell>, history: [Order], now: Moment) {
+  claim all.size == (old all).size
+  claim every i in 0..all.size {
+    all[i].target == (old all)[i].target
+      and all[i].tally.counted
+        == (old all)[i].tally.counted + samples_for(all[i].target, history, history.size)
+  }
+
   found = orders.cleanliness(history)
-  for edit cell in all {
-    for at, order in history {
-      if cell.target.includes(order.water) { cell.tally.add(order, found[at], now) }
-    }
+  for edit cell in all { cell.add_history(history, found, now) }
+}
+
+fn Cell.add_history(edit self, history: [Order], found: [Cleanliness], now: Moment) {
+  proved require found.size == history.size
+  proved require every at in 0..history.size {
+    (found[at] == :contaminated) == orders.is_spoiled(history, at)
+  }
+
+  claim @target == old @target
+  claim @tally.counted == old @tally.counted + samples_for(@target, history, history.size)
+
+  for at, order in history {
+    invariant @target == old @target
+    invariant @tally.counted == old @tally.counted + samples_for(@target, history, at)
+
+    if @target.includes(order.water) { @tally.add(order, found[at], now) }
   }
 }
 

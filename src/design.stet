@@ -41,6 +41,15 @@ fn are_apart(targets: [Target]) -> Bool {
 pub type Targets = List<Target>
   where 1 <= it.size <= 200 and are_apart(it), "must be 1 to 200 targets that don't overlap"
 
+// No sample can count toward two targets of one design.
+pub proof fn no_water_is_in_two_targets(targets: Targets, water: Conditions) {
+  claim every i in 0..targets.size {
+    every j in 0..i {
+      not (targets[i].includes(water) and targets[j].includes(water))
+    }
+  }
+}
+
 pub type FullVolume = Int where 1 <= it <= 1_000_000
 pub type BlankInterval = Int where 1 <= it <= 1_000
 pub type RepeatLimit = Int where 0 <= it <= 1_000

@@ -60,10 +60,28 @@ pub fn Order.follows_from(self, earlier: Order) -> Bool {
 pub type Cleanliness = unverified | verified | contaminated
 pub Cleanliness is Json
 
+// The spec's words: this order lies between a failed blank and the previous clean one.
+pub spec fn is_spoiled(history: [Order], at: Int) -> Bool {
+  any failed in at + 1..history.size {
+    0 <= failed
+      and history[failed].verdict == :failed
+      and every between in at + 1..failed { 0 <= between and history[between].verdict != :clean }
+  }
+}
+
 // Returns the cleanliness of each order in the history.
 pub fn cleanliness(history: [Order]) -> List<Cleanliness> {
+  claim result.size == history.size
+  claim every at in 0..history.size { (result[at] == :contaminated) == is_spoiled(history, at) }
+
   var found = List.filled(history.size, Cleanliness.unverified), ahead = Cleanliness.unverified
   for at, order in reverse history {
+    invariant found.size == history.size
+    invariant (ahead == :contaminated) == is_spoiled(history, at - 1)
+    invariant every done in at..history.size {
+      (found[done] == :contaminated) == is_spoiled(history, done)
+    }
+
     found[at] = ahead
     ahead = match order.verdict {
       some(:failed) => :contaminated
