@@ -101,8 +101,17 @@ pub fn unconfirmed(history: [Order]) -> read Order? {
   if latest.outcome is :unconfirmed { latest } else { none }
 }
 
+pub spec fn has_unchecked_sample(history: [Order]) -> Bool {
+  any at in 0..history.size {
+    history[at].is_full_sample()
+      and every later in at..history.size { not history[later].is_full_blank() }
+  }
+}
+
 // Counts the full samples that no full blank has followed yet.
 pub fn samples_since_blank(history: [Order]) -> Int {
+  claim (result > 0) == has_unchecked_sample(history)
+
   start = history.find_last_where(order => order.is_full_blank()) else 0
   history[start..].count(order => order.is_full_sample())
 }

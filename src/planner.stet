@@ -25,7 +25,47 @@ pub type Plan =
   | confirm  // It mustn't be started now, and the sampler has to say what became of it.
   | wait(Reason)
 
+spec fn Situation.awaits_report(self) -> Bool { @history.last()?.outcome == :unconfirmed }
+
+spec fn Situation.lacks_sample_here(self) -> Bool {
+  any cell in @cells {
+    cell.target.includes(@water) and cell.tally.counted + cell.tally.on_order < cell.target.needed
+  }
+}
+
 pub fn plan(situation: Situation) -> Plan {
+  // Nothing new is ordered until the last order is confirmed.
+  claim (result is :resend | :confirm) == situation.awaits_report()
+  claim if result is :order(_, cartridge) { situation.ready.has(cartridge) }
+
+  // The last cartridge is kept for the closing blank, even from a sample that was ordered earlier.
+  claim if result is :order(purpose, _) and purpose != :closing_blank { situation.ready.size >= 2 }
+  claim if result is :resend and situation.history.last()?.purpose.is_blank == false {
+    situation.ready.size >= 1
+  }
+
+  // A sample is ordered only in a gap, and only a rest keeps a sampler idle in one.
+  claim if result is :order(purpose, _) and not purpose.is_blank {
+    situation.lacks_sample_here() and not situation.is_closing
+  }
+
+  claim if situation.lacks_sample_here()
+      and situation.ready.size >= 2
+      and not situation.is_closing {
+    if result is :wait(reason) { reason == :resting }
+  }
+
+  // The closing blank does get ordered. Only the rest after a blank that clogged can put it off.
+  claim if orders.has_unchecked_sample(situation.history)
+      and not situation.awaits_report()
+      and (situation.ready.size == 1 or (situation.ready.size > 1 and situation.is_closing)) {
+    result is :order(:closing_blank, _)
+      or (result == :wait(:resting)
+        and situation.latest_run() is some(latest)
+        and latest.purpose.is_blank
+        and latest.has_clogged())
+  }
+
   if orders.unconfirmed(situation.history) is some(open) {
     return if situation.still_wants(open) { :resend } else { :confirm }
   }

@@ -101,6 +101,12 @@ fn check_authors(before: State, after: State, edit tx: Tx) {
     (name, _, _) => access.speaks_for(tx, name),
   ) and after.orders.all_changes(before.orders, ((name, _), _, _) => access.speaks_for(tx, name))
   tx.guard_rule("a sampler speaks only for itself", own_rows)
+
+  freed_by_sampler = after.orders.all_changes(before.orders, ((name, _), _, now) => {
+    now?.outcome != :skipped or tx.user_id == access.sampler_id(name)
+  })
+
+  tx.guard_rule("only its sampler gives a reserved cartridge back", freed_by_sampler)
 }
 
 fn check_cartridges(before: State, after: State, edit tx: Tx) {

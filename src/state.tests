@@ -85,3 +85,12 @@ test "only a scientist judges a blank" {
       == rule
   }
 }
+
+test "only its sampler gives a reserved cartridge back" {
+  expect broken_rule(
+    pier_with('?'),
+    "ann",
+    access.scientist_role,
+    state => set_order(edit state, 1, '-', "a"),
+  ) == "only its sampler gives a reserved cartridge back"
+}
