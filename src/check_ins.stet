@@ -9,7 +9,7 @@ import ./names { Name }
 import ./orders { Order, Purpose }
 import ./planner { Situation }
 import ./sampler { Labels }
-import ./state { database, State }
+import ./state { database, OrderKey, State }
 
 pub fn add_routes(edit router: http.Router<Text>) {
   router.write("POST /samplers/:sampler/check-ins", check_in)
@@ -89,6 +89,17 @@ fn instruct(
   aboard: [Text],
   now: Moment,
 ) -> Instruction {
+  claim identical(state.samplers, (old state).samplers)
+  claim every key: OrderKey {
+    match ((old state).orders.row(key), state.orders.row(key)) {
+      (none, some(order)) => key.0 == name
+        and order.outcome is :unconfirmed
+        and state.orders_for(order.cartridge) <= 1
+        and (order.purpose.is_blank or state.keeps_cartridge(name))
+      (was, is_now) => was == is_now
+    }
+  }
+
   sampler = state.samplers.get(name) else panic("a sampler that signed in exists")
   design = state.design_of(sampler)
   situation = Situation {
@@ -106,7 +117,7 @@ fn instruct(
   match planner.plan(situation) {
     :order(purpose, cartridge) => {
       order = Order { purpose, cartridge, volume_ml: design.volume_ml, water, ordered_at: now }
-      state.orders.insert((name, latest + 1), order)
+      state.add_order((name, latest + 1), order)
       run(latest + 1, order)
     }
     :resend => run(latest, situation.history[latest - 1])

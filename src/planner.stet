@@ -27,6 +27,10 @@ pub type Plan =
 
 spec fn Situation.awaits_report(self) -> Bool { @history.last()?.outcome == :unconfirmed }
 
+spec fn Situation.has_two_ready(self) -> Bool {
+  any other in @ready { other != @ready[0] }
+}
+
 spec fn Situation.lacks_sample_here(self) -> Bool {
   any cell in @cells {
     cell.target.includes(@water) and cell.tally.counted + cell.tally.on_order < cell.target.needed
@@ -39,7 +43,10 @@ pub fn plan(situation: Situation) -> Plan {
   claim if result is :order(_, cartridge) { situation.ready.has(cartridge) }
 
   // The last cartridge is kept for the closing blank, even from a sample that was ordered earlier.
-  claim if result is :order(purpose, _) and purpose != :closing_blank { situation.ready.size >= 2 }
+  claim if result is :order(purpose, cartridge) and purpose != :closing_blank {
+    any other in situation.ready { other != cartridge }
+  }
+
   claim if result is :resend and situation.history.last()?.purpose.is_blank == false {
     situation.ready.size >= 1
   }
@@ -50,7 +57,7 @@ pub fn plan(situation: Situation) -> Plan {
   }
 
   claim if situation.lacks_sample_here()
-      and situation.ready.size >= 2
+      and situation.has_two_ready()
       and not situation.is_closing {
     if result is :wait(reason) { reason == :resting }
   }
@@ -71,8 +78,8 @@ pub fn plan(situation: Situation) -> Plan {
   }
 
   cartridge = situation.ready.first() else return :wait(:empty)
-  is_last = situation.ready.size == 1
-  if situation.is_blank_due() {
+  is_last = situation.ready.all(other => other == cartridge)
+  if situation.is_blank_due(is_last) {
     if situation.blanks_keep_clogging() { return :wait(:resting) }
     return :order(if is_last or situation.is_closing { :closing_blank } else { :blank }, cartridge)
   }
@@ -102,9 +109,9 @@ fn Situation.still_wants(self, open: Order) -> Bool {
 }
 
 // A blank is taken at the study's interval, and whenever no more samples are going to follow.
-fn Situation.is_blank_due(self) -> Bool {
+fn Situation.is_blank_due(self, is_last_cartridge: Bool) -> Bool {
   unchecked = orders.samples_since_blank(@history)
-  is_done_sampling = @is_closing or @ready.size == 1 or coverage.is_covered(@cells)
+  is_done_sampling = @is_closing or is_last_cartridge or coverage.is_covered(@cells)
   unchecked >= @design.samples_per_blank or (unchecked > 0 and is_done_sampling)
 }
 

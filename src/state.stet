@@ -61,11 +61,30 @@ pub fn State.cells(self, study: Str, design: Design, now: Moment) -> List<Cell> 
   coverage.cells(design.targets, names.map(name => @history(name)), now)
 }
 
+pub spec fn State.orders_for(self, label: Str) -> Int {
+  @orders.rows_with(it => it.cartridge, label).size()
+}
+
+pub spec fn State.keeps_cartridge(self, name: Str) -> Bool {
+  @samplers.row(name) is some(sampler) and any label in sampler.aboard { @orders_for(label) == 0 }
+}
+
+pub fn State.add_order(edit self, key: OrderKey, order: Order) {
+  claim @orders_for(order.cartridge) <= (old self).orders_for(order.cartridge) + 1
+  claim every label: Text {
+    if label != order.cartridge { @orders_for(label) == (old self).orders_for(label) }
+  }
+
+  @orders.insert(key, order)
+}
+
 // Whether no order has used or reserved this cartridge.
 pub fn State.is_free(self, label: Str) -> Bool { @orders.count_by(it => it.cartridge, label) == 0 }
 
 // The cartridges that the sampler's next order may take.
 pub fn State.ready(self, sampler: Sampler) -> List<Text> {
+  claim every label in result { sampler.aboard.has(label) and @orders_for(label) == 0 }
+
   sampler.aboard.filter(label => @is_free(label))
 }
 
@@ -81,7 +100,32 @@ pub State is saved_state.Stored {
     State { studies: _, samplers: _, orders: _ } = after
 
     check_authors(before, after, edit tx)
-    check_cartridges(before, after, edit tx)
+
+    takes_free = after.orders.all_changes(before.orders, (_, was, now) => {
+      was is not none
+        or (now is some(order)
+          and order.outcome is :unconfirmed
+          and after.has_at_most_one_order_for(order.cartridge))
+    })
+
+    kept_takes_free = tx.keeps_rule("a new order's cartridge is in no other order", takes_free)
+    proved require kept_takes_free
+
+    stays = after.orders.all_changes(before.orders, (_, was, now) => {
+      earlier = was else return true
+      now is some(later) and later.follows_from(earlier)
+    })
+
+    kept_stays = tx.keeps_rule("an order keeps its cartridge, and is confirmed only once", stays)
+    proved require kept_stays
+
+    leaves_one = after.orders.all_changes(before.orders, ((name, _), was, now) => {
+      is_new_sample = was is none and now is some(order) and not order.purpose.is_blank
+      not is_new_sample or after.has_ready_cartridge(name)
+    })
+
+    kept_leaves_one = tx.keeps_rule("a sample leaves a cartridge for the closing blank", leaves_one)
+    proved require kept_leaves_one
   }
 }
 
@@ -96,11 +140,10 @@ fn check_authors(before: State, after: State, edit tx: Tx) {
   )
   tx.guard_rule("only a scientist judges a blank", verdicts_by_scientist)
 
-  own_rows = after.samplers.all_changes(
-    before.samplers,
-    (name, _, _) => access.speaks_for(tx, name),
-  ) and after.orders.all_changes(before.orders, ((name, _), _, _) => access.speaks_for(tx, name))
-  tx.guard_rule("a sampler speaks only for itself", own_rows)
+  own_row = after.samplers.all_changes(before.samplers, (name, _, _) => access.speaks_for(tx, name))
+  own_orders =
+    after.orders.all_changes(before.orders, ((name, _), _, _) => access.speaks_for(tx, name))
+  tx.guard_rule("a sampler speaks only for itself", own_row and own_orders)
 
   freed_by_sampler = after.orders.all_changes(before.orders, ((name, _), _, now) => {
     now?.outcome != :skipped or tx.user_id == access.sampler_id(name)
@@ -109,32 +152,14 @@ fn check_authors(before: State, after: State, edit tx: Tx) {
   tx.guard_rule("only its sampler gives a reserved cartridge back", freed_by_sampler)
 }
 
-fn check_cartridges(before: State, after: State, edit tx: Tx) {
-  takes_free = after.orders.all_changes(before.orders, (_, was, now) => {
-    was is not none or (now is some(order) and after.has_only_order_for(order.cartridge))
-  })
+fn State.has_at_most_one_order_for(self, label: Str) -> Bool {
+  claim result == (@orders_for(label) <= 1)
 
-  tx.guard_rule("a new order's cartridge is in no other order", takes_free)
-
-  stays = after.orders.all_changes(before.orders, (_, was, now) => {
-    earlier = was else return true
-    now is some(later) and later.follows_from(earlier)
-  })
-
-  tx.guard_rule("an order keeps its cartridge, and is confirmed only once", stays)
-
-  leaves_one = after.orders.all_changes(before.orders, ((name, _), was, now) => {
-    is_new_sample = was is none and now is some(order) and not order.purpose.is_blank
-    not is_new_sample or after.has_ready_cartridge(name)
-  })
-
-  tx.guard_rule("a sample leaves a cartridge for the closing blank", leaves_one)
-}
-
-fn State.has_only_order_for(self, label: Str) -> Bool {
-  @orders.count_by(it => it.cartridge, label) == 1
+  @orders.count_by(it => it.cartridge, label) <= 1
 }
 
 fn State.has_ready_cartridge(self, name: Str) -> Bool {
+  claim result == @keeps_cartridge(name)
+
   @samplers.get(name) is some(sampler) and sampler.aboard.any(label => @is_free(label))
 }
