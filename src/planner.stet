@@ -108,11 +108,13 @@ fn Situation.still_wants(self, open: Order) -> Bool {
     })
 }
 
-// A blank is taken at the study's interval, and whenever no more samples are going to follow.
+// A blank is taken at the study's interval, whenever no more samples are going to follow, and in
+// place of one that clogged.
 fn Situation.is_blank_due(self, is_last_cartridge: Bool) -> Bool {
   unchecked = orders.samples_since_blank(@history)
   is_done_sampling = @is_closing or is_last_cartridge or coverage.is_covered(@cells)
-  unchecked >= @design.samples_per_blank or (unchecked > 0 and is_done_sampling)
+  unchecked >= @design.samples_per_blank
+    or (unchecked > 0 and (is_done_sampling or @has_blank_clogged()))
 }
 
 fn Situation.is_in_gap(self) -> Bool {
@@ -139,7 +141,10 @@ fn Situation.is_repeat_due(self) -> Bool {
     and @cells.any(cell => cell.target.includes(latest.water) and cell.target.includes(@water))
 }
 
+fn Situation.has_blank_clogged(self) -> Bool {
+  @latest_run() is some(latest) and latest.purpose.is_blank and latest.has_clogged()
+}
+
 fn Situation.blanks_keep_clogging(self) -> Bool {
-  latest = @latest_run() else return false
-  latest.purpose.is_blank and latest.has_clogged() and not @may_repeat() and @is_resting()
+  @has_blank_clogged() and not @may_repeat() and @is_resting()
 }

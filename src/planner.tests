@@ -56,6 +56,10 @@ test "a clogged blank is repeated, with a rest if it keeps clogging" {
   expect plan(after("ssskkk")) == :order(:blank, "a")
 }
 
+test "a closing blank that clogged is repeated first after a reload" {
+  expect plan(after("sk")) == :order(:blank, "a")
+}
+
 test "a blank follows the sample that completes the study" {
   done = after("s", needed: 1)
   expect plan(Situation { ..done, cells: done.cells[..1] }) == :order(:blank, "a")
