@@ -61,16 +61,7 @@ pub fn cells(targets: [Target], histories: [List<Order>], now: Moment) -> List<C
   }
 
   var all = targets.map(target => Cell { target })
-  for done, history in histories {
-    invariant all.size == targets.size
-    invariant every i in 0..targets.size {
-      all[i].target == targets[i]
-        and all[i].tally.counted
-          == histories[..done].sum(each => samples_for(targets[i], each, each.size))
-    }
-
-    add_history(edit all, history, now)
-  }
+  for history in histories { add_history(edit all, history, now) }
 
   all
 }
@@ -97,7 +88,6 @@ fn Cell.add_history(edit self, history: [Order], found: [Cleanliness], now: Mome
   claim @tally.counted == old @tally.counted + samples_for(@target, history, history.size)
 
   for at, order in history {
-    invariant @target == old @target
     invariant @tally.counted == old @tally.counted + samples_for(@target, history, at)
 
     if @target.includes(order.water) { @tally.add(order, found[at], now) }

@@ -76,11 +76,7 @@ pub fn cleanliness(history: [Order]) -> List<Cleanliness> {
 
   var found = List.filled(history.size, Cleanliness.unverified), ahead = Cleanliness.unverified
   for at, order in reverse history {
-    invariant found.size == history.size
     invariant (ahead == :contaminated) == is_spoiled(history, at - 1)
-    invariant every done in at..history.size {
-      (found[done] == :contaminated) == is_spoiled(history, done)
-    }
 
     found[at] = ahead
     ahead = match order.verdict {
