@@ -21,3 +21,29 @@
 6. Nothing that the service has acknowledged is lost, and a check-in that's sent twice spends no
    more than one cartridge.
 7. Only scientists change a study or judge a blank, and a sampler speaks only for itself.
+
+## Other rules
+- A blank also follows the sample that completes the study, and one that clogs is repeated.
+- A closing blank is only taken if a full sample has come since the last full blank. If it clogs on
+  the last cartridge, its samples still count, unverified, and the sampler heads the reload list.
+- An unconfirmed sample keeps other samplers from its gap for 12 hours. If it's reported later it
+  still counts, so a target can end up with more than it needs.
+- An unconfirmed sample is sent again only within those hours, while the water is in the same target,
+  the gap is still there, and the sampler is open and has another cartridge. Otherwise it has to be
+  confirmed. A blank is sent again for as long as its cartridge is listed.
+- A sample is recorded under the tide and salinity of the check-in that first ordered it. A new design
+  recounts every sample by those, but doesn't change which ones clogged.
+- A loaded cartridge that the sampler stops listing is `missing`, and isn't relied on until it's listed
+  again. One that's listed but was never loaded is ignored.
+- An order that's confirmed by hand spends its cartridge, even at 0 ml.
+- A verdict needs a confirmed blank, and can be replaced. A blank that clogged can fail, but can't be
+  clean.
+- A sample is verified once a clean blank follows it with no failed or unread full blank in between.
+- A reload is refused if it has a cartridge that's used, or that another sampler has or has reserved,
+  or if it leaves none for a blank that's owed. It doesn't force a blank, so close a sampler before
+  cleaning it.
+- The reload list has, in this order: samplers that owe a blank and have no cartridge (`blank_owed`);
+  and, while their study isn't covered, those with at most one (`out`), those that are `closed`, and
+  those down to a quarter of their capacity (`low`). A retired sampler is never listed.
+- The service is for one laboratory, whose staff all see everything. A sampler stays in one study, and
+  no study, sampler or order is ever deleted.
