@@ -40,7 +40,7 @@ pub fn Cell.has_gap(self) -> Bool { @tally.counted + @tally.on_order < @target.n
 
 spec fn counts_toward(target: Target, history: [Order], at: Int) -> Bool {
   0 <= at < history.size
-    and target.includes(history[at].water)
+    and design.is_in_band(target, history[at].water)
     and not history[at].purpose.is_blank
     and history[at].outcome is :ran(filtered)
     and filtered >= history[at].volume_ml

@@ -22,8 +22,26 @@ pub data Target {
   needed: SampleCount,
 } where salinity_from < salinity_below, "salinity_from must be less than salinity_below"
 
+// What the claims mean by a target's water. They don't call `includes`, so a slip there is caught.
+pub spec fn is_in_band(target: Target, water: Conditions) -> Bool {
+  is_too_fresh = water.salinity < target.salinity_from
+  is_too_salty = water.salinity >= target.salinity_below
+  water.tide == target.tide and not is_too_fresh and not is_too_salty
+}
+
 pub fn Target.includes(self, water: Conditions) -> Bool {
+  claim result == is_in_band(self, water)
+
   @tide == water.tide and @salinity_from <= water.salinity < @salinity_below
+}
+
+// When a scientist splits a band in two, no sample is lost at the cut, or counted on both sides.
+pub proof fn split_band_keeps_its_water(whole: Target, cut: Salinity, water: Conditions) {
+  require whole.salinity_from < cut < whole.salinity_below
+
+  claim whole.includes(water)
+    == (Target { ..whole, salinity_below: cut }.includes(water)
+      != Target { ..whole, salinity_from: cut }.includes(water))
 }
 
 fn Target.overlaps(self, other: Target) -> Bool {

@@ -33,7 +33,17 @@ spec fn Situation.has_two_ready(self) -> Bool {
 
 spec fn Situation.lacks_sample_here(self) -> Bool {
   any cell in @cells {
-    cell.target.includes(@water) and cell.tally.counted + cell.tally.on_order < cell.target.needed
+    design.is_in_band(cell.target, @water)
+      and cell.tally.counted + cell.tally.on_order < cell.target.needed
+  }
+}
+
+// The order is among those on order, so with it the target may be exactly full.
+spec fn Situation.still_needs(self, open: Order) -> Bool {
+  @now < open.ordered_at + 12h and any cell in @cells {
+    design.is_in_band(cell.target, open.water)
+      and design.is_in_band(cell.target, @water)
+      and cell.tally.counted + cell.tally.on_order <= cell.target.needed
   }
 }
 
@@ -51,11 +61,18 @@ pub fn plan(situation: Situation) -> Plan {
     situation.ready.size >= 1
   }
 
-  // A sample is ordered only in a gap, and only a rest keeps a sampler idle in one.
+  // A sample is ordered only in a gap.
   claim if result is :order(purpose, _) and not purpose.is_blank {
     situation.lacks_sample_here() and not situation.is_closing
   }
 
+  // A sample is sent again only while it's one that this water's target needs.
+  claim if result is :resend and situation.history.last() is some(open) {
+    situation.aboard.has(open.cartridge)
+      and (open.purpose.is_blank or (situation.still_needs(open) and not situation.is_closing))
+  }
+
+  // Only a rest keeps a sampler idle in a gap.
   claim if situation.lacks_sample_here()
       and situation.has_two_ready()
       and not situation.is_closing {
