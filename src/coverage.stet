@@ -33,31 +33,61 @@ fn Tally.add(edit self, order: Order, found: Cleanliness, now: Moment) {
 
 pub data Cell { target: Target, tally: Tally = Tally {} }
 
-pub fn Cell.shortfall(self) -> Int { max(@target.needed - @tally.counted, 0) }
+pub fn Cell.shortfall(self) -> Int {
+  claim if @tally.counted < @target.needed {
+    @tally.counted + result == @target.needed
+  } else {
+    result == 0
+  }
+
+  max(@target.needed - @tally.counted, 0)
+}
 
 // Whether one more sample is needed, even if all those on order succeed.
 pub fn Cell.has_gap(self) -> Bool { @tally.counted + @tally.on_order < @target.needed }
 
-spec fn counts_toward(target: Target, history: [Order], at: Int) -> Bool {
-  0 <= at < history.size
-    and design.is_in_band(target, history[at].water)
-    and not history[at].purpose.is_blank
-    and history[at].outcome is :ran(filtered)
-    and filtered >= history[at].volume_ml
-    and not orders.is_spoiled(history, at)
+// The numbers in a Tally, so that one claim can cover them all.
+pub type Figure = counted | verified | contaminated | clogged | on_order
+
+pub spec fn Tally.of(self, figure: Figure) -> Int {
+  match figure {
+    :counted => @counted
+    :verified => @verified
+    :contaminated => @contaminated
+    :clogged => @clogged
+    :on_order => @on_order
+  }
 }
 
-spec fn samples_for(target: Target, history: [Order], end: Int) -> Int {
-  range_list(0, end).count(at => counts_toward(target, history, at))
+// Whether an order belongs in this figure of this target's tally.
+spec fn belongs_in(figure: Figure, target: Target, history: [Order], at: Int, now: Moment) -> Bool {
+  if not (0 <= at < history.size) { return false }
+  order = history[at]
+  if order.purpose.is_blank or not design.is_in_band(target, order.water) { return false }
+
+  match figure {
+    :counted => orders.ran_in_full(order) and not orders.is_spoiled(history, at)
+    :verified => orders.ran_in_full(order) and orders.is_vouched_for(history, at)
+    :contaminated => orders.ran_in_full(order) and orders.is_spoiled(history, at)
+    :clogged => order.outcome is :ran(_) and not orders.ran_in_full(order)
+    :on_order => order.outcome is :unconfirmed and now < order.ordered_at + 12h
+  }
+}
+
+// What the first `end` orders of one sampler's history add to a figure.
+pub spec fn share(figure: Figure, target: Target, history: [Order], end: Int, now: Moment) -> Int {
+  range_list(0, end).count(at => belongs_in(figure, target, history, at, now))
 }
 
 // Returns a cell for each target, given the history of each of the study's samplers.
 pub fn cells(targets: [Target], histories: [List<Order>], now: Moment) -> List<Cell> {
   claim result.size == targets.size
+  claim every i in 0..targets.size { result[i].target == targets[i] }
   claim every i in 0..targets.size {
-    result[i].target == targets[i]
-      and result[i].tally.counted
-        == histories.sum(history => samples_for(targets[i], history, history.size))
+    every figure: Figure {
+      result[i].tally.of(figure)
+        == histories.sum(history => share(figure, targets[i], history, history.size, now))
+    }
   }
 
   var all = targets.map(target => Cell { target })
@@ -68,10 +98,12 @@ pub fn cells(targets: [Target], histories: [List<Order>], now: Moment) -> List<C
 
 fn add_history(edit all: List<Cell>, history: [Order], now: Moment) {
   claim all.size == (old all).size
+  claim every i in 0..all.size { all[i].target == (old all)[i].target }
   claim every i in 0..all.size {
-    all[i].target == (old all)[i].target
-      and all[i].tally.counted
-        == (old all)[i].tally.counted + samples_for(all[i].target, history, history.size)
+    every figure: Figure {
+      all[i].tally.of(figure)
+        == (old all)[i].tally.of(figure) + share(figure, all[i].target, history, history.size, now)
+    }
   }
 
   found = orders.cleanliness(history)
@@ -82,16 +114,26 @@ fn Cell.add_history(edit self, history: [Order], found: [Cleanliness], now: Mome
   proved require found.size == history.size
   proved require every at in 0..history.size {
     (found[at] == :contaminated) == orders.is_spoiled(history, at)
+      and (found[at] == :verified) == orders.is_vouched_for(history, at)
   }
 
   claim @target == old @target
-  claim @tally.counted == old @tally.counted + samples_for(@target, history, history.size)
+  claim every figure: Figure {
+    @tally.of(figure)
+      == (old @tally).of(figure) + share(figure, @target, history, history.size, now)
+  }
 
   for at, order in history {
-    invariant @tally.counted == old @tally.counted + samples_for(@target, history, at)
+    invariant every figure: Figure {
+      @tally.of(figure) == (old @tally).of(figure) + share(figure, @target, history, at, now)
+    }
 
     if @target.includes(order.water) { @tally.add(order, found[at], now) }
   }
 }
 
-pub fn is_covered(all: [Cell]) -> Bool { all.all(cell => cell.shortfall() == 0) }
+pub fn is_covered(all: [Cell]) -> Bool {
+  claim result == every cell in all { cell.tally.counted >= cell.target.needed }
+
+  all.all(cell => cell.shortfall() == 0)
+}

@@ -38,13 +38,37 @@ pub fn Order.filtered_ml(self) -> Int? {
   }
 }
 
-pub fn Order.is_full(self) -> Bool { @outcome is :ran(filtered) and filtered >= @volume_ml }
+// Claims rely on the four tests below, so each has a claim of its own.
+pub spec fn ran_in_full(order: Order) -> Bool {
+  match order.outcome {
+    :unconfirmed | :skipped => false
+    :ran(filtered) => not (filtered < order.volume_ml)
+  }
+}
 
-pub fn Order.has_clogged(self) -> Bool { @outcome is :ran(filtered) and filtered < @volume_ml }
+pub fn Order.is_full(self) -> Bool {
+  claim result == ran_in_full(self)
 
-pub fn Order.is_full_sample(self) -> Bool { not @purpose.is_blank and @is_full() }
+  @outcome is :ran(filtered) and filtered >= @volume_ml
+}
 
-pub fn Order.is_full_blank(self) -> Bool { @purpose.is_blank and @is_full() }
+pub fn Order.has_clogged(self) -> Bool {
+  claim result == (@outcome is :ran(_) and not ran_in_full(self))
+
+  @outcome is :ran(filtered) and filtered < @volume_ml
+}
+
+pub fn Order.is_full_sample(self) -> Bool {
+  claim result == (@purpose is :sample | :repeat and ran_in_full(self))
+
+  not @purpose.is_blank and @is_full()
+}
+
+pub fn Order.is_full_blank(self) -> Bool {
+  claim result == (@purpose is :blank | :closing_blank and ran_in_full(self))
+
+  @purpose.is_blank and @is_full()
+}
 
 // Whether this is the earlier order with nothing changed but its verdict, or its first outcome.
 pub fn Order.follows_from(self, earlier: Order) -> Bool {
@@ -69,14 +93,40 @@ pub spec fn is_spoiled(history: [Order], at: Int) -> Bool {
   }
 }
 
+// A clean blank follows this order, with no failed or unread full blank in between.
+pub spec fn is_vouched_for(history: [Order], at: Int) -> Bool {
+  any clean in at + 1..history.size {
+    0 <= clean and history[clean].verdict == :clean and every between in at + 1..clean {
+      0 <= between
+        and history[between].verdict != :failed
+        and not (history[between].is_full_blank() and history[between].verdict is none)
+    }
+  }
+}
+
+// Scientists rely on a verified sample. It isn't lost through any order that comes later, or any
+// verdict on a full blank that's still unread. That leaves a verdict that's replaced, and a first
+// one on a blank that clogged.
+pub proof fn verified_sample_is_safe(history: [Order], later: [Order], at: Size) {
+  require is_vouched_for(history, at) and history.size <= later.size
+  require every i in 0..history.size {
+    later[i].verdict == history[i].verdict
+      or (history[i].verdict is none and history[i].is_full_blank())
+  }
+
+  claim not is_spoiled(later, at)
+}
+
 // Returns the cleanliness of each order in the history.
 pub fn cleanliness(history: [Order]) -> List<Cleanliness> {
   claim result.size == history.size
   claim every at in 0..history.size { (result[at] == :contaminated) == is_spoiled(history, at) }
+  claim every at in 0..history.size { (result[at] == :verified) == is_vouched_for(history, at) }
 
   var found = List.filled(history.size, Cleanliness.unverified), ahead = Cleanliness.unverified
   for at, order in reverse history {
     invariant (ahead == :contaminated) == is_spoiled(history, at - 1)
+    invariant (ahead == :verified) == is_vouched_for(history, at - 1)
 
     found[at] = ahead
     ahead = match order.verdict {
