@@ -94,7 +94,7 @@ fn instruct(
     match ((old state).orders.row(key), state.orders.row(key)) {
       (none, some(order)) => key.0 == name
         and order.outcome is :unconfirmed
-        and state.orders_for(order.cartridge) <= 1
+        and state.is_taken_once_at_most(order.cartridge)
         and (order.purpose.is_blank or state.keeps_cartridge(name))
       (was, is_now) => was == is_now
     }
@@ -117,7 +117,7 @@ fn instruct(
   match planner.plan(situation) {
     :order(purpose, cartridge) => {
       order = Order { purpose, cartridge, volume_ml: design.volume_ml, water, ordered_at: now }
-      state.add_order((name, latest + 1), order)
+      state.orders.insert((name, latest + 1), order)
       run(latest + 1, order)
     }
     :resend => run(latest, situation.history[latest - 1])

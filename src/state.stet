@@ -61,29 +61,39 @@ pub fn State.cells(self, study: Str, design: Design, now: Moment) -> List<Cell> 
   coverage.cells(design.targets, names.map(name => @history(name)), now)
 }
 
-pub spec fn State.orders_for(self, label: Str) -> Int {
-  @orders.rows_with(it => it.cartridge, label).size()
+// Whether the order with this key has used or reserved this cartridge. The code asks the index, but
+// the claims read the orders themselves, so an order that the index left out would be noticed.
+pub spec fn State.has_taken(self, key: OrderKey, label: Str) -> Bool {
+  @orders.row(key) is some(order) and order.cartridge == label and order.outcome is not :skipped
+}
+
+pub spec fn State.is_untaken(self, label: Str) -> Bool {
+  every key: OrderKey { not @has_taken(key, label) }
+}
+
+pub spec fn State.is_taken_once_at_most(self, label: Str) -> Bool {
+  every one: OrderKey, other: OrderKey {
+    if @has_taken(one, label) and @has_taken(other, label) { one == other }
+  }
 }
 
 pub spec fn State.keeps_cartridge(self, name: Str) -> Bool {
-  @samplers.row(name) is some(sampler) and any label in sampler.aboard { @orders_for(label) == 0 }
-}
-
-pub fn State.add_order(edit self, key: OrderKey, order: Order) {
-  claim @orders_for(order.cartridge) <= (old self).orders_for(order.cartridge) + 1
-  claim every label: Text {
-    if label != order.cartridge { @orders_for(label) == (old self).orders_for(label) }
-  }
-
-  @orders.insert(key, order)
+  @samplers.row(name) is some(sampler) and any label in sampler.aboard { @is_untaken(label) }
 }
 
 // Whether no order has used or reserved this cartridge.
-pub fn State.is_free(self, label: Str) -> Bool { @orders.count_by(it => it.cartridge, label) == 0 }
+pub fn State.is_free(self, label: Str) -> Bool {
+  claim result == @is_untaken(label)
+
+  @orders.count_by(it => it.cartridge, label) == 0
+}
 
 // The cartridges that the sampler's next order may take.
 pub fn State.ready(self, sampler: Sampler) -> List<Text> {
-  claim every label in result { sampler.aboard.has(label) and @orders_for(label) == 0 }
+  claim every label in result { sampler.aboard.has(label) and @is_untaken(label) }
+  claim every label in sampler.aboard {
+    if @is_untaken(label) { result.has(label) }
+  }
 
   sampler.aboard.filter(label => @is_free(label))
 }
@@ -126,8 +136,19 @@ pub State is saved_state.Stored {
 
     kept_leaves_one = tx.keeps_rule("a sample leaves a cartridge for the closing blank", leaves_one)
     proved require kept_leaves_one
+
+    if not tx.skips_proof {
+      proved require if before.is_valid() { after.is_valid() }
+    }
   }
 }
+
+// What's true of all the rows together. It's proved of a new store, and that every change keeps it.
+pub spec fn State.is_valid(self) -> Bool {
+  every label: Text { @is_taken_once_at_most(label) }
+}
+
+pub proof fn new_state_is_valid() { claim State {}.is_valid() }
 
 fn check_authors(before: State, after: State, edit tx: Tx) {
   by_scientist = tx.role >= access.scientist_role
@@ -153,7 +174,7 @@ fn check_authors(before: State, after: State, edit tx: Tx) {
 }
 
 fn State.has_at_most_one_order_for(self, label: Str) -> Bool {
-  claim result == (@orders_for(label) <= 1)
+  claim result == @is_taken_once_at_most(label)
 
   @orders.count_by(it => it.cartridge, label) <= 1
 }
