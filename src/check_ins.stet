@@ -100,6 +100,9 @@ fn instruct(
     }
   }
 
+  claim state.samplers.row(name) is not none
+  claim if (old state).are_orders_in_turn() { state.are_orders_in_turn() }
+
   sampler = state.samplers.get(name) else panic("a sampler that signed in exists")
   design = state.design_of(sampler)
   situation = Situation {

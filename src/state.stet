@@ -1,4 +1,6 @@
 // The stored data, and the rules that every change to it has to pass.
+part state_terms, proofs/state
+
 import error
 import server/saved_state { Tx }
 import server/store
@@ -16,6 +18,14 @@ pub data SamplerIndexes {
 
 pub SamplerIndexes is store.Indexes<Text, Sampler> {
   fn add_keys(edit self, _name: Text, sampler: Sampler) {
+    claim every study: Text {
+      @study.has(study) == ((old @study).has(study) or study == sampler.study)
+    }
+
+    claim every label: Text {
+      @cartridge.has(label) == ((old @cartridge).has(label) or sampler.loaded.has(label))
+    }
+
     @study.add(sampler.study)
     if sampler.key_hash is some(hash) { @key_hash.add_unique(hash) }
     for label in sampler.loaded { @cartridge.add_unique(label) }
@@ -54,31 +64,62 @@ pub fn State.design_of(self, sampler: Sampler) -> Design {
   @studies.get(sampler.study) else panic("a study is never removed")
 }
 
-pub fn State.history(self, sampler: Str) -> List<Order> { @orders.all().under(sampler).values() }
+pub fn State.history(self, sampler: Str) -> List<Order> {
+  claim result == @orders_of(sampler)
+  claim if @are_orders_in_turn() { @is_history(sampler, result) }
+
+  spec own = @orders.entries().filter(row => row.0.0 == sampler)
+  var history = List<Order>()
+  for row in @orders.all().under(sampler) {
+    invariant every i in 0..own.size { _rest.rows_left().has(own[i].0) == (i >= history.size) }
+    invariant every key: OrderKey {
+      if _rest.rows_left().get(key) is some(order) { own.has((key, order)) }
+    }
+
+    prove row.key() == own[history.size].0
+    history.push(row.value())
+  }
+
+  prove history.size == own.size
+  prove if @are_orders_in_turn() { @is_history(sampler, own.map(row => row.1)) } by {
+    @rows_are_history(sampler, own)
+  }
+
+  history
+}
+
+fn State.sampler_names(self, study: Str) -> List<Text> {
+  claim result == @samplers_of(study)
+
+  names = @samplers.all_with_key(it => it.study, study).keys()
+  prove every name: Text { names.has(name) == (@samplers.row(name)?.study == study) }
+  prove every name: Text {
+    @samplers_of(study).has(name) == (@samplers.row(name)?.study == study)
+  }
+
+  prove every i in 1..names.size { names[i - 1] < names[i] }
+  prove every i in 1..@samplers_of(study).size {
+    @samplers_of(study)[i - 1] < @samplers_of(study)[i]
+  }
+
+  proof same_members_sorted(names, @samplers_of(study), (a, b) => a < b)
+  names
+}
 
 pub fn State.cells(self, study: Str, design: Design, now: Moment) -> List<Cell> {
-  names = @samplers.all_with_key(it => it.study, study).keys()
-  coverage.cells(design.targets, names.map(name => @history(name)), now)
-}
-
-// Whether the order with this key has used or reserved this cartridge. The code asks the index, but
-// the claims read the orders themselves, so an order that the index left out would be noticed.
-pub spec fn State.has_taken(self, key: OrderKey, label: Str) -> Bool {
-  @orders.row(key) is some(order) and order.cartridge == label and order.outcome is not :skipped
-}
-
-pub spec fn State.is_untaken(self, label: Str) -> Bool {
-  every key: OrderKey { not @has_taken(key, label) }
-}
-
-pub spec fn State.is_taken_once_at_most(self, label: Str) -> Bool {
-  every one: OrderKey, other: OrderKey {
-    if @has_taken(one, label) and @has_taken(other, label) { one == other }
+  claim result.size == design.targets.size
+  claim every i in 0..result.size { result[i].target == design.targets[i] }
+  claim if @are_orders_in_turn() {
+    every i in 0..result.size {
+      every figure: coverage.Figure {
+        result[i].tally.of(figure) == @total(figure, study, design.targets[i], now)
+      }
+    }
   }
-}
 
-pub spec fn State.keeps_cartridge(self, name: Str) -> Bool {
-  @samplers.row(name) is some(sampler) and any label in sampler.aboard { @is_untaken(label) }
+  names = @sampler_names(study)
+  histories = names.map(name => @history(name))
+  coverage.cells(design.targets, histories, now)
 }
 
 // Whether no order has used or reserved this cartridge.
@@ -137,18 +178,31 @@ pub State is saved_state.Stored {
     kept_leaves_one = tx.keeps_rule("a sample leaves a cartridge for the closing blank", leaves_one)
     proved require kept_leaves_one
 
+    in_turn = after.orders.all_changes(before.orders, ((name, number), was, _) => {
+      was is not none or (after.samplers.has(name) and after.is_turn_of(name, number))
+    })
+
+    tx.guard_rule("a new order follows its sampler's last, once confirmed", in_turn)
+
+    nothing_leaves = after.studies.all_changes(before.studies, (_, _, now) => now is not none)
+      and after.samplers.all_changes(before.samplers, (_, was, now) => {
+        sampler = now else return false
+        if was is some(earlier) {
+          earlier.study == sampler.study
+        } else {
+          after.studies.has(sampler.study)
+        }
+      })
+
+    kept_nothing_leaves = tx.keeps_rule("a study stays, and so do its samplers", nothing_leaves)
+    proved require kept_nothing_leaves
+
     if not tx.skips_proof {
       proved require if before.is_valid() { after.is_valid() }
+      proved require if before.is_valid() { in_turn }
     }
   }
 }
-
-// What's true of all the rows together. It's proved of a new store, and that every change keeps it.
-pub spec fn State.is_valid(self) -> Bool {
-  every label: Text { @is_taken_once_at_most(label) }
-}
-
-pub proof fn new_state_is_valid() { claim State {}.is_valid() }
 
 fn check_authors(before: State, after: State, edit tx: Tx) {
   by_scientist = tx.role >= access.scientist_role
@@ -183,4 +237,9 @@ fn State.has_ready_cartridge(self, name: Str) -> Bool {
   claim result == @keeps_cartridge(name)
 
   @samplers.get(name) is some(sampler) and sampler.aboard.any(label => @is_free(label))
+}
+
+fn State.is_turn_of(self, name: Str, number: Int) -> Bool {
+  if number <= 1 { return number == 1 }
+  @orders.get((name, number - 1)) is some(previous) and previous.outcome is not :unconfirmed
 }

@@ -31,9 +31,13 @@ fn add_sampler(edit state: State, name: Str) {
   })
 }
 
+fn note_check_in(edit state: State) {
+  _ = state.samplers.update("pier", row => { row.checked_in_at = Moment.epoch() })
+}
+
 test "a sampler speaks only for itself" {
-  expect broken_rule(State {}, "sampler:pier", 0, state => add_sampler(edit state, "pier")) == ""
-  expect broken_rule(State {}, "sampler:buoy", 0, state => add_sampler(edit state, "pier"))
+  expect broken_rule(pier_with('?'), "sampler:pier", 0, note_check_in) == ""
+  expect broken_rule(pier_with('?'), "sampler:buoy", 0, note_check_in)
     == "a sampler speaks only for itself"
   expect broken_rule(pier_with('?'), "sampler:buoy", 0, state => set_order(edit state, 1, 's', "a"))
     == "a sampler speaks only for itself"
@@ -46,6 +50,7 @@ fn set_order(edit state: State, number: Int, letter: u8, cartridge: Str) {
 // A sampler with the cartridges a and b, and one order, which is for a.
 fn pier_with(letter: u8) -> State {
   var state = State {}
+  add_study(edit state)
   add_sampler(edit state, "pier")
   set_order(edit state, 1, letter, "a")
   state
@@ -93,4 +98,55 @@ test "only its sampler gives a reserved cartridge back" {
     access.scientist_role,
     state => set_order(edit state, 1, '-', "a"),
   ) == "only its sampler gives a reserved cartridge back"
+}
+
+test "a new order follows its sampler's last, once confirmed" {
+  rule = "a new order follows its sampler's last, once confirmed"
+  expect broken_by_pier('s', state => set_order(edit state, 2, '!', "b")) == ""
+  expect broken_by_pier('s', state => set_order(edit state, each(-1, 0, 3), '!', "b")) == rule
+  expect broken_by_pier('?', state => set_order(edit state, 2, '!', "b")) == rule
+  expect broken_by_staff('s', state => state.orders.put(("nobody", 1), order_of('!', "b"))) == rule
+}
+
+fn broken_by_staff(first_order: u8, make_edit: fn(edit State)) -> Text {
+  broken_rule(pier_with(first_order), "ann", access.scientist_role, make_edit)
+}
+
+test "a study stays, and so do its samplers" {
+  rule = "a study stays, and so do its samplers"
+  expect broken_by_staff('s', state => add_sampler(edit state, "buoy")) == ""
+  expect broken_by_staff('s', state => state.studies.remove("eels")) == rule
+  expect broken_by_staff('s', state => state.samplers.remove("pier")) == rule
+  expect broken_by_staff('s', state => {
+    _ = state.samplers.update("pier", row => { row.study = "seals" })
+  }) == rule
+
+  expect broken_rule(
+    State {},
+    "ann",
+    access.scientist_role,
+    state => add_sampler(edit state, "pier"),
+  ) == rule
+}
+
+// As text, "pier" begins "pier2", and order 10 comes before order 2.
+test "a study's count has all of its own samplers, each with its orders in order" {
+  var state = pier_with('s')
+  for number in 2..=10 {
+    set_order(
+      edit state,
+      number,
+      if number == 3 { 'c' } else if number == 10 { 'f' } else { 's' },
+      "c{number}",
+    )
+  }
+
+  for (name, study) in [("pier2", "eels"), ("weir", "eels2")] {
+    state.samplers.put(name, Sampler { study, capacity: 4, key_hash: none })
+    state.orders.put((name, 1), order_of('s', name))
+  }
+
+  design = state.studies.get("eels") else panic("pier_with adds the study")
+  expect state.cells("eels", design, Moment.epoch())[0].tally
+    == coverage.Tally { counted: 3, verified: 2, contaminated: 6 }
 }

@@ -1,0 +1,70 @@
+// The terms in which claims speak of the stored rows. They read the tables, and never an index.
+part of state
+
+// A sampler's orders, oldest first.
+pub spec fn State.orders_of(self, sampler: Str) -> [Order] {
+  @orders.entries().filter(row => row.0.0 == sampler).map(row => row.1)
+}
+
+// Whether this is all of the sampler's orders and no others, each at the place of its number.
+pub spec fn State.is_history(self, sampler: Str, history: [Order]) -> Bool {
+  (every at in 0..history.size { @orders.row((sampler, at + 1)) == history[at] })
+    and every number: Int {
+      if @orders.row((sampler, number)) is not none { 1 <= number <= history.size }
+    }
+}
+
+// A study's samplers.
+pub spec fn State.samplers_of(self, study: Str) -> [Text] {
+  @samplers.entries().filter(row => row.1.study == study).map(row => row.0)
+}
+
+// One figure of a target's tally, over all of the study's samplers.
+pub spec fn State.total(
+  self,
+  figure: coverage.Figure,
+  study: Str,
+  target: design.Target,
+  now: Moment,
+) -> Int {
+  @samplers_of(study)
+    .sum(name => coverage.share(figure, target, @orders_of(name), @orders_of(name).size, now))
+}
+
+// Whether the order with this key has used or reserved this cartridge.
+pub spec fn State.has_taken(self, key: OrderKey, label: Str) -> Bool {
+  @orders.row(key) is some(order) and order.cartridge == label and order.outcome is not :skipped
+}
+
+pub spec fn State.is_untaken(self, label: Str) -> Bool {
+  every key: OrderKey { not @has_taken(key, label) }
+}
+
+pub spec fn State.is_taken_once_at_most(self, label: Str) -> Bool {
+  every one: OrderKey, other: OrderKey {
+    if @has_taken(one, label) and @has_taken(other, label) { one == other }
+  }
+}
+
+pub spec fn State.keeps_cartridge(self, name: Str) -> Bool {
+  @samplers.row(name) is some(sampler) and any label in sampler.aboard { @is_untaken(label) }
+}
+
+// What's true of all the rows together. It's proved of a new store, and that every change keeps it.
+pub spec fn State.is_valid(self) -> Bool {
+  (every label: Text { @is_taken_once_at_most(label) }) and @are_orders_in_turn()
+}
+
+// Each sampler's orders are numbered from 1 with no holes, and only its last may be unconfirmed.
+pub spec fn State.are_orders_in_turn(self) -> Bool {
+  every name: Text, number: Int {
+    if @orders.row((name, number)) is not none {
+      number == 1
+        or (number > 1
+          and @orders.row((name, number - 1)) is some(previous)
+          and previous.outcome is not :unconfirmed)
+    }
+  }
+}
+
+pub proof fn new_state_is_valid() { claim State {}.is_valid() }
