@@ -80,10 +80,11 @@ check-in is safe to send again. The reply's `next.action` is one of:
 |-|-|
 | `run` | Start `order` now: filter `volume_ml` through `cartridge`. The `purpose` is `sample` or `repeat` for estuary water, and `blank` or `closing_blank` for clean water |
 | `confirm` | Don't start `order`, but report it. If it was never started, report 0 ml and keep its cartridge in `remaining`, which gives the cartridge back |
-| `wait` | Nothing. The `reason` is `no_gap`, `resting`, `last_cartridge_kept`, `closed` or `empty` |
+| `wait` | Nothing. The `reason` is `no_gap`, `resting`, `last_cartridge_kept`, `closed`, `empty` or `report_too_early` |
 
 A report's `receipt` is `recorded`, `already_recorded`, `contradicts_record` or `unknown_order`. Only
-the first saves it, and none is a reason to send it again.
+the first saves it, and none is a reason to send it again. A check-in that reports the number which
+the next order would get is told to wait, with `report_too_early`. The next one goes on as usual.
 
 ## What's proved, and what isn't
 Proved for every route, assuming that the store's library works as it says:

@@ -54,6 +54,7 @@ fn check_in(caller: SignedIn<Text>, request: Request, sampler: Name, sent: Check
       sampler,
       Conditions { tide: sent.tide, salinity: sent.salinity },
       aboard,
+      sent.report?.order,
       tx.now,
     )
     http.json_of(200, Answer { receipt, next })
@@ -87,6 +88,7 @@ fn instruct(
   name: Str,
   water: Conditions,
   aboard: [Text],
+  reported: Int?,
   now: Moment,
 ) -> Instruction {
   claim identical(state.samplers, (old state).samplers)
@@ -111,6 +113,7 @@ fn instruct(
     history: state.history(name),
     ready: state.ready(sampler),
     aboard,
+    reported,
     is_closing: sampler.is_closing,
     water,
     now,

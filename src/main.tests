@@ -143,6 +143,21 @@ test "a cartridge that has run is never ordered again, whatever the sampler says
   })
 }
 
+// As when the server is restored from a backup that lacks the sampler's latest order.
+test "a report that's sent twice doesn't confirm the order that it led to" with scenarios {
+  with_server(() => {
+    lab.add_study("eels", design_of([target("ebb", 0, 5, 9)]))
+    pier = lab.deploy("pier", 4)
+    replies = [pier.check_in((1, 1000)), pier.check_in((1, 1000))]
+    expect scientist().get("/studies/eels/coverage").int_at("uncovered.0.samples.counted") == 0
+    for reply in replies {
+      expect reply.text_at("receipt") == "unknown_order" and told(reply) == "wait report_too_early"
+    }
+
+    expect told(pier.check_in()) == "1 sample pier1"
+  })
+}
+
 test "a cartridge that clogs before any water passes is still spent" with scenarios {
   with_server(() => {
     lab.add_study("eels", design_of([target("ebb", 0, 5, 9)]))

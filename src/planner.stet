@@ -7,16 +7,17 @@ import ./orders { Order, Purpose }
 // All that a decision depends on.
 pub data Situation {
   design: Design,
-  cells: List<Cell>,     // the whole study's coverage
-  history: List<Order>,  // this sampler's
-  ready: List<Text>,     // its cartridges that are aboard, and neither used nor reserved
-  aboard: List<Text>,    // those that it says it hasn't touched
+  cells: List<Cell>,      // the whole study's coverage
+  history: List<Order>,   // this sampler's
+  ready: List<Text>,      // its cartridges that are aboard, and neither used nor reserved
+  aboard: List<Text>,     // those that it says it hasn't touched
+  reported: Int? = none,  // the number of the order that this check-in reports
   is_closing: Bool,
   water: Conditions,
   now: Moment,
 }
 
-pub type Reason = empty | closed | last_cartridge_kept | no_gap | resting
+pub type Reason = empty | closed | last_cartridge_kept | no_gap | resting | report_too_early
 pub Reason is Json
 
 pub type Plan =
@@ -26,6 +27,10 @@ pub type Plan =
   | wait(Reason)
 
 spec fn Situation.awaits_report(self) -> Bool { @history.last()?.outcome == :unconfirmed }
+
+spec fn Situation.reports_next_order(self) -> Bool {
+  @reported is some(number) and number == @history.size + 1
+}
 
 spec fn Situation.has_two_ready(self) -> Bool {
   any other in @ready { other != @ready[0] }
@@ -52,6 +57,9 @@ pub fn plan(situation: Situation) -> Plan {
   claim (result is :resend | :confirm) == situation.awaits_report()
   claim if result is :order(_, cartridge) { situation.ready.has(cartridge) }
 
+  // No order gets the number in this check-in's report, or sending that again would confirm it.
+  claim if result is :order(_, _) { not situation.reports_next_order() }
+
   // The last cartridge is kept for the closing blank, even from a sample that was ordered earlier.
   claim if result is :order(purpose, cartridge) and purpose != :closing_blank {
     any other in situation.ready { other != cartridge }
@@ -75,6 +83,7 @@ pub fn plan(situation: Situation) -> Plan {
   // Only a rest keeps a sampler idle in a gap.
   claim if situation.lacks_sample_here()
       and situation.has_two_ready()
+      and not situation.reports_next_order()
       and not situation.is_closing {
     if result is :wait(reason) { reason == :resting }
   }
@@ -82,6 +91,7 @@ pub fn plan(situation: Situation) -> Plan {
   // The closing blank does get ordered. Only the rest after a blank that clogged can put it off.
   claim if orders.has_unchecked_sample(situation.history)
       and not situation.awaits_report()
+      and not situation.reports_next_order()
       and (situation.ready.size == 1 or (situation.ready.size > 1 and situation.is_closing)) {
     result is :order(:closing_blank, _)
       or (result == :wait(:resting)
@@ -93,6 +103,8 @@ pub fn plan(situation: Situation) -> Plan {
   if orders.unconfirmed(situation.history) is some(open) {
     return if situation.still_wants(open) { :resend } else { :confirm }
   }
+
+  if situation.reported == situation.history.size + 1 { return :wait(:report_too_early) }
 
   cartridge = situation.ready.first() else return :wait(:empty)
   is_last = situation.ready.all(other => other == cartridge)

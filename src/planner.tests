@@ -88,3 +88,9 @@ test "an unconfirmed order is sent again only while it's still wanted" {
   expect plan(after("s?", needed: 1)) == :confirm
   expect plan(Situation { ..after("s!"), ready: [], is_closing: true, water: salty_ebb }) == :resend
 }
+
+test "only a report of the very next order puts that order off" {
+  expect plan(Situation { ..after("s"), reported: 2 }) == :wait(:report_too_early)
+  expect plan(Situation { ..after("s"), reported: each(-1, 0, 1, 3) }) == :order(:sample, "a")
+  expect plan(Situation { ..after("?"), reported: 2 }) == :resend
+}
