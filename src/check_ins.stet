@@ -4,18 +4,16 @@ import server/http { Request, Response, SignedIn }
 import server/rules
 import server/verbs { Verbs }
 import ./access
-import ./design { Conditions, Milliliters, Salinity, Tide }
+import ./design { Conditions, Salinity, Tide }
 import ./names { Name }
 import ./orders { Order, Purpose }
 import ./planner { Situation }
-import ./sampler { Labels }
+import ./sampler { Labels, Report }
 import ./state { database, OrderKey, State }
 
 pub fn add_routes(edit router: http.Router<Text>) {
   router.write("POST /samplers/:sampler/check-ins", check_in)
 }
-
-pub data Report { order: Int, volume_ml: Milliliters }
 
 pub data CheckIn is Json {
   tide: Tide,
@@ -41,32 +39,48 @@ fn check_in(caller: SignedIn<Text>, request: Request, sampler: Name, sent: Check
 
   // A check-in is safe to repeat as it is, and a stored reply could order a cartridge that's spent.
   database.write(request, rules.caller(caller).ignore_idempotency_key(), (state, tx) => {
-    aboard = sent.remaining.map(label => Text(label))
-    note_aboard(edit state, sampler, aboard, tx.now)
-    receipt = if sent.report is some(report) {
-      some(record(edit state, sampler, report, aboard))
-    } else {
-      none
-    }
-
-    next = instruct(
-      edit state,
-      sampler,
-      Conditions { tide: sent.tide, salinity: sent.salinity },
-      aboard,
-      sent.report?.order,
-      tx.now,
-    )
-    http.json_of(200, Answer { receipt, next })
+    if tx.user_id != access.sampler_id(sampler) { panic("a change is made for its caller") }
+    http.json_of(200, answer(edit state, sampler, sent, tx.now))
   })
 }
 
-fn note_aboard(edit state: State, name: Str, aboard: [Text], now: Moment) {
+// What this check-in makes of one of its sampler's orders.
+spec fn outcome_after(sent: CheckIn, number: Int, order: Order) -> orders.Outcome {
+  :unconfirmed = order.outcome else return order.outcome
+  report = sent.report else return :unconfirmed
+  if report.order != number { return :unconfirmed }
+  is_listed = any label in sent.remaining { label == order.cartridge }
+  if report.volume_ml == 0 and is_listed { :skipped } else { :ran(report.volume_ml) }
+}
+
+// Makes all of a check-in's changes.
+fn answer(edit state: State, name: Str, sent: CheckIn, now: Moment) -> Answer {
+  // An order is skipped exactly when it's reported at 0 ml with its cartridge still listed. Any
+  // other first report is saved as it's sent, and nothing else about an order changes.
+  claim every key: OrderKey {
+    if (old state).orders.row(key) is some(was) {
+      state.orders.row(key)
+        == if key.0 == name {
+          Order { ..was, outcome: outcome_after(sent, key.1, was) }
+        } else {
+          was
+        }
+    }
+  }
+
+  aboard = sent.remaining.map(label => Text(label))
   var sampler = state.samplers.get(name) else panic("a sampler that signed in exists")
-  listed = Set.of(aboard)
-  sampler.aboard = sampler.loaded.filter(label => listed.has(label))
-  sampler.checked_in_at = now
+  sampler.note_check_in(aboard, sent.report, now)
   state.samplers.put(name, sampler)
+
+  receipt = if sent.report is some(report) {
+    some(record(edit state, name, report, aboard))
+  } else {
+    none
+  }
+
+  water = Conditions { tide: sent.tide, salinity: sent.salinity }
+  Answer { receipt, next: instruct(edit state, name, water, aboard, sent.report?.order, now) }
 }
 
 fn record(edit state: State, name: Str, report: Report, aboard: [Text]) -> Receipt {

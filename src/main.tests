@@ -126,6 +126,18 @@ test "an unconfirmed order keeps its cartridge until the sampler skips it" with 
   })
 }
 
+test "a sampler gives back a reserved cartridge that its latest reload left out" with scenarios {
+  with_server(() => {
+    lab.add_study("eels", design_of([target("ebb", 0, 5, 9)]))
+    pier = lab.deploy("pier", 3)
+    _ = lab.register("buoy", "eels", 3)
+    _ = pier.check_in()
+    _ = lab.load("pier", ["pier2", "pier3"])
+    expect told(pier.check_in((1, 0))) == "2 sample pier2"
+    expect lab.load("buoy", ["pier1"]).json_at("ready") == `["pier1"]`
+  })
+}
+
 test "a cartridge that has run is never ordered again, whatever the sampler says" with scenarios {
   with_server(() => {
     lab.add_study("eels", design_of([target("ebb", 0, 5, 9)]))

@@ -1,10 +1,13 @@
 // One sampler, as the service knows it.
+import ./design { Milliliters }
 import ./names { Name }
 
 pub type Capacity = Int where 2 <= it <= 1_000  // A sampler needs room for a sample and a blank.
 
 pub type Labels = List<Name>
   where it.size <= 1_000 and Set.of(it).size == it.size, "must be at most 1,000 different labels"
+
+pub data Report { order: Int, volume_ml: Milliliters }
 
 pub data Sampler {
   study: Text,
@@ -14,4 +17,34 @@ pub data Sampler {
   aboard: List<Text> = [],   // those that it has since said are still there and untouched
   is_closing: Bool = false,  // whether it takes no more samples until its next reload
   checked_in_at: Moment? = none,
+  // The rest of its latest check-in. The stored rules can't see a request, so they look here.
+  strays: List<Text> = [],  // cartridges that it listed, but that weren't in its latest reload
+  report: Report? = none,
+}
+
+pub fn Sampler.note_check_in(edit self, listed: [Text], report: Report?, now: Moment) {
+  claim identical(self, Sampler {
+    ..old self,
+    aboard: @aboard,
+    strays: @strays,
+    report,
+    checked_in_at: now,
+  })
+
+  claim every label: Text {
+    @aboard.has(label) == (listed.has(label) and @loaded.has(label))
+      and @strays.has(label) == (listed.has(label) and not @loaded.has(label))
+  }
+
+  (listed_set, loaded_set) = (Set.of(listed), Set.of(@loaded))
+  @aboard = @loaded.filter(label => listed_set.has(label))
+  @strays = listed.filter(label => not loaded_set.has(label))
+  @report = report
+  @checked_in_at = now
+}
+
+// Whether it reported no volume for this order, and still listed the order's cartridge.
+pub fn Sampler.has_given_back(self, number: Int, cartridge: Text) -> Bool {
+  @report == Report { order: number, volume_ml: 0 }
+    and (@aboard.has(cartridge) or @strays.has(cartridge))
 }

@@ -170,6 +170,18 @@ pub State is saved_state.Stored {
     kept_stays = tx.keeps_rule("an order keeps its cartridge, and is confirmed only once", stays)
     proved require kept_stays
 
+    given_back = after.orders.all_changes(before.orders, ((name, number), _, now) => {
+      order = now else return true
+      order.outcome is not :skipped
+        or (tx.user_id == access.sampler_id(name)
+          and after.samplers.get(name) is some(sampler)
+          and sampler.has_given_back(number, order.cartridge))
+    })
+
+    kept_given_back =
+      tx.keeps_rule("only its sampler gives a reserved cartridge back, untouched", given_back)
+    proved require kept_given_back
+
     leaves_one = after.orders.all_changes(before.orders, ((name, _), was, now) => {
       is_new_sample = was is none and now is some(order) and not order.purpose.is_blank
       not is_new_sample or after.has_ready_cartridge(name)
@@ -219,12 +231,6 @@ fn check_authors(before: State, after: State, edit tx: Tx) {
   own_orders =
     after.orders.all_changes(before.orders, ((name, _), _, _) => access.speaks_for(tx, name))
   tx.guard_rule("a sampler speaks only for itself", own_row and own_orders)
-
-  freed_by_sampler = after.orders.all_changes(before.orders, ((name, _), _, now) => {
-    now?.outcome != :skipped or tx.user_id == access.sampler_id(name)
-  })
-
-  tx.guard_rule("only its sampler gives a reserved cartridge back", freed_by_sampler)
 }
 
 fn State.has_at_most_one_order_for(self, label: Str) -> Bool {

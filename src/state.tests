@@ -2,6 +2,7 @@
 // would notice if a rule were weakened or removed.
 import ./design { Target }
 import ./histories { order_of }
+import ./sampler { Report }
 
 // Returns the name of the rule that this edit breaks, or "" if it breaks none.
 fn broken_rule(before: State, user: Str, role: Int, make_edit: fn(edit State)) -> Text {
@@ -68,7 +69,7 @@ test "a new order's cartridge is in no other order" {
 
 test "an order keeps its cartridge, and is confirmed only once" {
   rule = "an order keeps its cartridge, and is confirmed only once"
-  expect broken_by_pier('?', state => set_order(edit state, 1, each('s', 'x', '-'), "a")) == ""
+  expect broken_by_pier('?', state => set_order(edit state, 1, each('s', 'x'), "a")) == ""
   expect broken_by_pier('?', state => set_order(edit state, 1, '?', "b")) == rule
   expect broken_by_pier('?', state => state.orders.remove(("pier", 1))) == rule
   expect broken_by_pier('s', state => set_order(edit state, 1, each('?', 'x', '-'), "a")) == rule
@@ -91,13 +92,31 @@ test "only a scientist judges a blank" {
   }
 }
 
-test "only its sampler gives a reserved cartridge back" {
-  expect broken_rule(
-    pier_with('?'),
-    "ann",
-    access.scientist_role,
-    state => set_order(edit state, 1, '-', "a"),
-  ) == "only its sampler gives a reserved cartridge back"
+// Skips the first order, whose cartridge is a, after a check-in with this report and list.
+fn skip_after(edit state: State, report: Report?, aboard: [Text], strays: [Text] = []) {
+  _ = state.samplers.update("pier", row => {
+    (row.report, row.aboard, row.strays) = (report, copy aboard, copy strays)
+  })
+
+  set_order(edit state, 1, '-', "a")
+}
+
+test "only its sampler gives a reserved cartridge back, untouched" {
+  rule = "only its sampler gives a reserved cartridge back, untouched"
+  nothing = Report { order: 1, volume_ml: 0 }
+  expect broken_by_pier('?', state => skip_after(edit state, nothing, ["a", "b"])) == ""
+  expect broken_by_pier('?', state => skip_after(edit state, nothing, ["b"], strays: ["a"])) == ""
+  expect broken_by_staff('?', state => skip_after(edit state, nothing, ["a", "b"])) == rule
+  expect broken_by_pier('?', state => skip_after(edit state, nothing, ["b"])) == rule
+
+  others: List<Report?> = [
+    none,
+    Report { order: 1, volume_ml: 1 },
+    Report { order: 2, volume_ml: 0 },
+  ]
+  for report in others {
+    expect broken_by_pier('?', state => skip_after(edit state, report, ["a", "b"])) == rule
+  }
 }
 
 test "a new order follows its sampler's last, once confirmed" {
