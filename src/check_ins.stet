@@ -111,12 +111,13 @@ fn instruct(
       (none, some(order)) => key.0 == name
         and order.outcome is :unconfirmed
         and state.is_taken_once_at_most(order.cartridge)
-        and (order.purpose.is_blank or state.keeps_cartridge(name))
+        and state.samplers.row(name) is some(own)
+        and own.aboard.has(order.cartridge)
+        and (order.purpose == :closing_blank or state.keeps_cartridge(name))
       (was, is_now) => was == is_now
     }
   }
 
-  claim state.samplers.row(name) is not none
   claim if (old state).are_orders_in_turn() { state.are_orders_in_turn() }
 
   sampler = state.samplers.get(name) else panic("a sampler that signed in exists")

@@ -167,8 +167,14 @@ pub fn clogs_in_a_row(history: [Order]) -> Int {
   history[start..].count(order => order.has_clogged())
 }
 
+pub spec fn has_open_sample(history: [Order]) -> Bool {
+  history.last() is some(open) and open.outcome is :unconfirmed and not open.purpose.is_blank
+}
+
 // Whether the sampler has taken a sample, or may be taking one, that no blank has followed.
 pub fn owes_blank(history: [Order]) -> Bool {
+  claim result == (has_unchecked_sample(history) or has_open_sample(history))
+
   samples_since_blank(history) > 0
     or (unconfirmed(history) is some(open) and not open.purpose.is_blank)
 }

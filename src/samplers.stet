@@ -99,17 +99,21 @@ fn reload(caller: Staff<Text>, request: Request, sampler: Name, load: Load) -> R
     row.loaded = load.cartridges.map(label => Text(label))
     row.aboard = row.loaded
     row.is_closing = false
-    if state.ready(row).is_empty() and orders.owes_blank(state.history(sampler)) {
+    state.samplers.put(sampler, row)
+    if state.lacks_closing_cartridge(sampler) {
       fail error.conflict("the sampler needs a cartridge for its closing blank", code: "blank_owed")
     }
 
-    state.samplers.put(sampler, row)
     http.json_of(200, view_of(state, sampler, row))
   })
 }
 
 // Returns why this cartridge can't go in this sampler, if it can't.
 fn refusal_of(state: State, sampler: Str, label: Str) -> error.Error? {
+  claim if result is none {
+    every other: Text { other == sampler or not state.is_loaded_with(other, label) }
+  }
+
   if state.orders.find(it => it.cartridge, label) is some(((orderer, _), order)) {
     if order.outcome is not :unconfirmed {
       return error.conflict("that cartridge has been used", code: "cartridge_used")

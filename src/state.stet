@@ -88,6 +88,19 @@ pub fn State.history(self, sampler: Str) -> List<Order> {
   history
 }
 
+// Whether the sampler owes a blank, and has no free cartridge to take it with.
+pub fn State.lacks_closing_cartridge(self, sampler: Str) -> Bool {
+  claim if @are_orders_in_turn() { result == @is_stranded(sampler) }
+
+  if @has_ready_cartridge(sampler) { return false }
+  history = @history(sampler)
+  proof {
+    if @are_orders_in_turn() { @history_shows_debt(sampler, history) }
+  }
+
+  orders.owes_blank(history)
+}
+
 fn State.sampler_names(self, study: Str) -> List<Text> {
   claim result == @samplers_of(study)
 
@@ -182,16 +195,37 @@ pub State is saved_state.Stored {
       tx.keeps_rule("only its sampler gives a reserved cartridge back, untouched", given_back)
     proved require kept_given_back
 
-    leaves_one = after.orders.all_changes(before.orders, ((name, _), was, now) => {
-      is_new_sample = was is none and now is some(order) and not order.purpose.is_blank
-      not is_new_sample or after.has_ready_cartridge(name)
+    takes_own = after.orders.all_changes(before.orders, ((name, _), was, now) => {
+      was is not none
+        or (now is some(order)
+          and after.samplers.get(name) is some(sampler)
+          and sampler.aboard.has(order.cartridge))
     })
 
-    kept_leaves_one = tx.keeps_rule("a sample leaves a cartridge for the closing blank", leaves_one)
+    kept_takes_own = tx.keeps_rule("a new order's cartridge is aboard its sampler", takes_own)
+    proved require kept_takes_own
+
+    leaves_one = after.orders.all_changes(before.orders, ((name, _), was, now) => {
+      was is not none or now?.purpose == :closing_blank or after.has_ready_cartridge(name)
+    })
+
+    kept_leaves_one = tx.keeps_rule("only the closing blank takes the last cartridge", leaves_one)
     proved require kept_leaves_one
 
+    // A sampler may say that its last cartridge has gone, since refusing wouldn't bring it back.
+    reload_leaves_one = after.samplers.all_changes(before.samplers, (name, was, now) => {
+      (earlier, later) = (was else return true, now else return true)
+      is_reload = earlier.loaded != later.loaded
+        or (earlier.aboard != later.aboard and tx.user_id != access.sampler_id(name))
+      not is_reload or not after.lacks_closing_cartridge(name)
+    })
+
+    kept_reload =
+      tx.keeps_rule("a reload leaves a cartridge for a blank that's owed", reload_leaves_one)
+    proved require kept_reload
+
     in_turn = after.orders.all_changes(before.orders, ((name, number), was, _) => {
-      was is not none or (after.samplers.has(name) and after.is_turn_of(name, number))
+      was is not none or after.is_turn_of(name, number)
     })
 
     tx.guard_rule("a new order follows its sampler's last, once confirmed", in_turn)
@@ -212,6 +246,14 @@ pub State is saved_state.Stored {
     if not tx.skips_proof {
       proved require if before.is_valid() { after.is_valid() }
       proved require if before.is_valid() { in_turn }
+
+      // Neither staff nor another sampler can leave a sampler without its closing blank.
+      proof stranding_needs_a_cause(before, after)
+      proved require every name: Text {
+        if before.is_valid() and after.is_stranded(name) and not before.is_stranded(name) {
+          tx.user_id == access.sampler_id(name)
+        }
+      }
     }
   }
 }

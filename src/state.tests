@@ -28,6 +28,7 @@ fn add_sampler(edit state: State, name: Str) {
     study: "eels",
     capacity: 4,
     key_hash: none,
+    loaded: ["a", "b"],
     aboard: ["a", "b"],
   })
 }
@@ -75,11 +76,42 @@ test "an order keeps its cartridge, and is confirmed only once" {
   expect broken_by_pier('s', state => set_order(edit state, 1, each('?', 'x', '-'), "a")) == rule
 }
 
-test "a sample leaves a cartridge for the closing blank" {
+fn add_closing_blank(edit state: State, key: OrderKey, cartridge: Str) {
+  state.orders.put(key, Order { ..order_of('!', cartridge), purpose: :closing_blank })
+}
+
+test "a new order's cartridge is aboard its sampler" {
   expect broken_by_pier('-', state => set_order(edit state, 2, '?', "b")) == ""
-  expect broken_by_pier('s', state => set_order(edit state, 2, '!', "b")) == ""
-  expect broken_by_pier('s', state => set_order(edit state, 2, '?', "b"))
-    == "a sample leaves a cartridge for the closing blank"
+  expect broken_by_pier('-', state => set_order(edit state, 2, '?', "elsewhere"))
+    == "a new order's cartridge is aboard its sampler"
+  expect broken_by_staff('s', state => add_closing_blank(edit state, ("nobody", 1), "b"))
+    == "a new order's cartridge is aboard its sampler"
+}
+
+test "only the closing blank takes the last cartridge" {
+  expect broken_by_pier('-', state => set_order(edit state, 2, '?', "b")) == ""
+  expect broken_by_pier('s', state => add_closing_blank(edit state, ("pier", 2), "b")) == ""
+  expect broken_by_pier('s', state => set_order(edit state, 2, each('?', '!'), "b"))
+    == "only the closing blank takes the last cartridge"
+}
+
+fn set_load(edit state: State, loaded: [Text], aboard: [Text]) {
+  _ = state.samplers.update("pier", row => {
+    (row.loaded, row.aboard) = (copy loaded, copy aboard)
+  })
+}
+
+test "a reload leaves a cartridge for a blank that's owed" {
+  rule = "a reload leaves a cartridge for a blank that's owed"
+  expect broken_by_staff(each('s', '?'), state => set_load(edit state, ["c"], ["c"])) == ""
+  expect broken_by_staff(each('x', '-', 'b'), state => set_load(edit state, [], [])) == ""
+  expect broken_by_staff(each('s', '?'), state => set_load(edit state, [], [])) == rule
+  expect broken_by_staff(each('s', '?'), state => set_load(edit state, ["a"], ["a"])) == rule
+
+  // Only the sampler can say that a cartridge has gone, and it can't unload one.
+  expect broken_by_pier('s', state => set_load(edit state, ["a", "b"], [])) == ""
+  expect broken_by_staff('s', state => set_load(edit state, ["a", "b"], [])) == rule
+  expect broken_by_pier('s', state => set_load(edit state, [], [])) == rule
 }
 
 test "only a scientist judges a blank" {
@@ -121,10 +153,10 @@ test "only its sampler gives a reserved cartridge back, untouched" {
 
 test "a new order follows its sampler's last, once confirmed" {
   rule = "a new order follows its sampler's last, once confirmed"
-  expect broken_by_pier('s', state => set_order(edit state, 2, '!', "b")) == ""
-  expect broken_by_pier('s', state => set_order(edit state, each(-1, 0, 3), '!', "b")) == rule
-  expect broken_by_pier('?', state => set_order(edit state, 2, '!', "b")) == rule
-  expect broken_by_staff('s', state => state.orders.put(("nobody", 1), order_of('!', "b"))) == rule
+  expect broken_by_pier('s', state => add_closing_blank(edit state, ("pier", 2), "b")) == ""
+  expect broken_by_pier('s', state => add_closing_blank(edit state, ("pier", each(-1, 0, 3)), "b"))
+    == rule
+  expect broken_by_pier('?', state => add_closing_blank(edit state, ("pier", 2), "b")) == rule
 }
 
 fn broken_by_staff(first_order: u8, make_edit: fn(edit State)) -> Text {

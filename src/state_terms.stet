@@ -50,9 +50,47 @@ pub spec fn State.keeps_cartridge(self, name: Str) -> Bool {
   @samplers.row(name) is some(sampler) and any label in sampler.aboard { @is_untaken(label) }
 }
 
+// Whether this order is a sample that was taken, or may be under way, with no full blank after it.
+pub spec fn State.is_unchecked(self, name: Str, number: Int) -> Bool {
+  @orders.row((name, number)) is some(order)
+    and not order.purpose.is_blank
+    and (order.outcome is :unconfirmed or orders.ran_in_full(order))
+    and every later: Int {
+      if later > number and @orders.row((name, later)) is some(blank) { not blank.is_full_blank() }
+    }
+}
+
+pub spec fn State.owes_blank(self, name: Str) -> Bool {
+  opaque
+  any number: Int { @is_unchecked(name, number) }
+}
+
+pub spec fn State.is_stranded(self, name: Str) -> Bool {
+  opaque
+  @owes_blank(name) and not @keeps_cartridge(name)
+}
+
 // What's true of all the rows together. It's proved of a new store, and that every change keeps it.
 pub spec fn State.is_valid(self) -> Bool {
-  (every label: Text { @is_taken_once_at_most(label) }) and @are_orders_in_turn()
+  (every label: Text { @is_taken_once_at_most(label) })
+    and @are_orders_in_turn()
+    and @are_loads_apart()
+}
+
+// A sampler counts on no cartridge that it wasn't loaded with, or that's loaded in another.
+pub spec fn State.are_loads_apart(self) -> Bool {
+  (every name: Text, label: Text {
+    if @samplers.row(name) is some(sampler) and sampler.aboard.has(label) {
+      sampler.loaded.has(label)
+    }
+  })
+    and every one: Text, other: Text, label: Text {
+      if @is_loaded_with(one, label) and @is_loaded_with(other, label) { one == other }
+    }
+}
+
+pub spec fn State.is_loaded_with(self, name: Str, label: Str) -> Bool {
+  @samplers.row(name) is some(sampler) and any own in sampler.loaded { own == label }
 }
 
 // Each sampler's orders are numbered from 1 with no holes, and only its last may be unconfirmed.

@@ -35,3 +35,106 @@ proof fn numbers_count_up(numbers: [Int], end: Int) {
 
   if end > 0 { numbers_count_up(numbers, end - 1) }
 }
+
+proof fn State.history_shows_debt(self, name: Str, history: [Order]) {
+  require @are_orders_in_turn(), @is_history(name, history)
+  claim @owes_blank(name)
+    == (orders.has_unchecked_sample(history) or orders.has_open_sample(history))
+
+  prove every number: Int {
+    if @orders.row((name, number)) is some(order) {
+      1 <= number <= history.size and order == history[number - 1]
+    }
+  }
+
+  prove every at in 0..history.size - 1 { history[at].outcome is not :unconfirmed } by {
+    prove @orders.row((name, at + 2)) == history[at + 1]
+  }
+
+  prove if orders.has_open_sample(history) { @is_unchecked(name, history.size) }
+  prove every at in 0..history.size {
+    if history[at].is_full_sample()
+        and every later in at..history.size { not history[later].is_full_blank() } {
+      @is_unchecked(name, at + 1)
+    }
+  }
+
+  prove every number: Int {
+    if @is_unchecked(name, number) {
+      orders.has_unchecked_sample(history) or orders.has_open_sample(history)
+    }
+  } by {
+    prove 1 <= number <= history.size
+    prove every later in number - 1..history.size { not history[later].is_full_blank() } by {
+      prove @orders.row((name, later + 1)) == history[later]
+    }
+
+    prove history[number - 1].is_full_sample() or orders.has_open_sample(history)
+  }
+}
+
+// Confirming or judging an order never makes a sampler owe a blank that it didn't.
+proof fn debt_needs_new_order(before: State, after: State, name: Str) {
+  claim if has_no_new_order(before, after, name) and after.owes_blank(name) {
+    before.owes_blank(name)
+  }
+
+  prove every number: Int {
+    if has_no_new_order(before, after, name) and after.is_unchecked(name, number) {
+      before.is_unchecked(name, number)
+    }
+  }
+}
+
+spec fn has_no_new_order(before: State, after: State, name: Str) -> Bool {
+  every key: OrderKey {
+    key.0 != name or match (before.orders.row(key), after.orders.row(key)) {
+      (some(earlier), some(later)) => later.follows_from(earlier)
+      (was, now) => was is none and now is none
+    }
+  }
+}
+
+spec fn orders_take_only_their_own(before: State, after: State) -> Bool {
+  every name: Text, number: Int {
+    if after.orders.row((name, number)) is some(order) {
+      match before.orders.row((name, number)) {
+        some(earlier) => order.follows_from(earlier)
+        none => after.samplers.row(name) is some(sampler) and sampler.aboard.has(order.cartridge)
+      }
+    }
+  }
+}
+
+spec fn is_load_safe(before: State, after: State, name: Str) -> Bool {
+  before.samplers.row(name) is none
+    or before.samplers.row(name)?.aboard == after.samplers.row(name)?.aboard
+    or not after.is_stranded(name)
+}
+
+proof fn stranding_needs_a_cause(before: State, after: State) {
+  claim every name: Text {
+    if after.are_loads_apart()
+        and orders_take_only_their_own(before, after)
+        and has_no_new_order(before, after, name)
+        and is_load_safe(before, after, name)
+        and after.is_stranded(name) {
+      before.is_stranded(name)
+    }
+  } by {
+    debt_needs_new_order(before, after, name)
+    prove if before.samplers.row(name) is some(was)
+        and before.samplers.row(name)?.aboard == after.samplers.row(name)?.aboard {
+      every label in was.aboard {
+        if before.is_untaken(label) { after.is_untaken(label) }
+      }
+    } by {
+      prove every other: Text, number: Int, label: Text {
+        if after.has_taken((other, number), label)
+            and not before.has_taken((other, number), label) {
+          other != name and after.is_loaded_with(other, label)
+        }
+      }
+    }
+  }
+}
