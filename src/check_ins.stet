@@ -53,6 +53,18 @@ spec fn outcome_after(sent: CheckIn, number: Int, order: Order) -> orders.Outcom
   if report.volume_ml == 0 and is_listed { :skipped } else { :ran(report.volume_ml) }
 }
 
+// Whether this is what's stored of one of the sampler's orders, which hasn't been confirmed.
+spec fn is_open_order(state: State, name: Str, told: Run) -> Bool {
+  state.orders.row((name, told.order)) is some(order)
+    and order.outcome is :unconfirmed
+    and (order.purpose, order.cartridge) == (told.purpose, told.cartridge)
+    and order.volume_ml == told.volume_ml
+}
+
+spec fn added(before: State, after: State, key: OrderKey) -> Order? {
+  if before.orders.row(key) is none { after.orders.row(key) } else { none }
+}
+
 // Makes all of a check-in's changes.
 fn answer(edit state: State, name: Str, sent: CheckIn, now: Moment) -> Answer {
   // An order is skipped exactly when it's reported at 0 ml with its cartridge still listed. Any
@@ -65,6 +77,22 @@ fn answer(edit state: State, name: Str, sent: CheckIn, now: Moment) -> Answer {
         } else {
           was
         }
+    }
+  }
+
+  // A sampler is only told to run its own unconfirmed order, on a cartridge that it just listed.
+  claim if (old state).are_orders_in_turn() and result.next is :run(told) {
+    is_open_order(state, name, told) and any label in sent.remaining { label == told.cartridge }
+  }
+
+  // It makes one order at most, which it can't confirm if it's sent again.
+  claim every key: OrderKey {
+    if (old state).are_orders_in_turn() and added(old state, state, key) is some(order) {
+      key.0 == name
+        and result.next is :run(told)
+        and told.order == key.1
+        and outcome_after(sent, key.1, order) is :unconfirmed
+        and order.water == Conditions { tide: sent.tide, salinity: sent.salinity }
     }
   }
 
@@ -96,6 +124,16 @@ fn record(edit state: State, name: Str, report: Report, aboard: [Text]) -> Recei
   :recorded
 }
 
+// Whether the sampler could fill a gap, or is due to take its closing blank.
+spec fn has_work(state: State, name: Str, water: Conditions, now: Moment) -> Bool {
+  sampler = state.samplers.row(name) else return false
+  if state.has_two_ready(sampler) and not sampler.is_closing {
+    state.has_gap(sampler, water, now)
+  } else {
+    state.keeps_cartridge(name) and orders.has_unchecked_sample(state.orders_of(name))
+  }
+}
+
 // Plans the sampler's next step, and saves any new order.
 fn instruct(
   edit state: State,
@@ -118,7 +156,31 @@ fn instruct(
     }
   }
 
-  claim if (old state).are_orders_in_turn() { state.are_orders_in_turn() }
+  spec before = old state
+  spec in_turn = before.are_orders_in_turn()
+  claim if in_turn { state.are_orders_in_turn() }
+  claim if in_turn and result is :run(told) { is_open_order(state, name, told) }
+
+  // A new order is the one in the reply, and a new sample fills a gap in this sampler's study.
+  claim every key: OrderKey {
+    if in_turn
+        and added(before, state, key) is some(order)
+        and state.samplers.row(name) is some(own) {
+      result is :run(told)
+        and told.order == key.1
+        and reported != key.1
+        and (order.water, order.ordered_at) == (water, now)
+        and (order.purpose.is_blank or before.has_gap(own, water, now))
+    }
+  }
+
+  // A sampler that has work to do waits only to rest, or after a report that came too early.
+  claim if in_turn and has_work(before, name, water, now) and result is :wait(idle) {
+    idle.reason == :resting
+      or (idle.reason == :report_too_early
+        and reported is some(number)
+        and state.orders.row((name, number)) is none)
+  }
 
   sampler = state.samplers.get(name) else panic("a sampler that signed in exists")
   design = state.design_of(sampler)

@@ -60,6 +60,8 @@ pub fn plan(situation: Situation) -> Plan {
   // No order gets the number in this check-in's report, or sending that again would confirm it.
   claim if result is :order(_, _) { not situation.reports_next_order() }
 
+  claim if result == :wait(:report_too_early) { situation.reports_next_order() }
+
   // The last cartridge is kept for the closing blank, even from a sample that was ordered earlier.
   claim if result is :order(purpose, cartridge) and purpose != :closing_blank {
     any other in situation.ready { other != cartridge }
@@ -92,7 +94,8 @@ pub fn plan(situation: Situation) -> Plan {
   claim if orders.has_unchecked_sample(situation.history)
       and not situation.awaits_report()
       and not situation.reports_next_order()
-      and (situation.ready.size == 1 or (situation.ready.size > 1 and situation.is_closing)) {
+      and situation.ready.size >= 1
+      and (situation.is_closing or not situation.has_two_ready()) {
     result is :order(:closing_blank, _)
       or (result == :wait(:resting)
         and situation.latest_run() is some(latest)

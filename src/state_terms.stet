@@ -31,6 +31,22 @@ pub spec fn State.total(
     .sum(name => coverage.share(figure, target, @orders_of(name), @orders_of(name).size, now))
 }
 
+// Whether the sampler's study needs another sample of this water, even if all on order succeed.
+pub spec fn State.has_gap(self, sampler: Sampler, water: design.Conditions, now: Moment) -> Bool {
+  @studies.row(sampler.study) is some(study) and any target in study.targets {
+    design.is_in_band(target, water)
+      and @total(:counted, sampler.study, target, now)
+          + @total(:on_order, sampler.study, target, now)
+        < target.needed
+  }
+}
+
+pub spec fn State.has_two_ready(self, sampler: Sampler) -> Bool {
+  any one in sampler.aboard {
+    any other in sampler.aboard { one != other and @is_untaken(one) and @is_untaken(other) }
+  }
+}
+
 // Whether the order with this key has used or reserved this cartridge.
 pub spec fn State.has_taken(self, key: OrderKey, label: Str) -> Bool {
   @orders.row(key) is some(order) and order.cartridge == label and order.outcome is not :skipped
