@@ -230,6 +230,21 @@ pub State is saved_state.Stored {
 
     tx.guard_rule("a new order follows its sampler's last, once confirmed", in_turn)
 
+    // Too little water can't show that there's no contamination, so it can't verify a sample.
+    has_grounds = after.orders.all_changes(before.orders, (_, was, now) => {
+      order = now else return true
+      match order.verdict {
+        none => was?.verdict is none
+        some(_) if was?.verdict == order.verdict => true
+        some(:clean) => order.is_full_blank()
+        some(:failed) => order.outcome is :ran(_)
+      }
+    })
+
+    kept_has_grounds =
+      tx.keeps_rule("a verdict stays, and needs a blank that can show it", has_grounds)
+    proved require kept_has_grounds
+
     nothing_leaves = after.studies.all_changes(before.studies, (_, _, now) => now is not none)
       and after.samplers.all_changes(before.samplers, (_, was, now) => {
         sampler = now else return false

@@ -124,6 +124,19 @@ test "only a scientist judges a blank" {
   }
 }
 
+fn set_verdict(edit state: State, verdict: orders.Verdict?) {
+  _ = state.orders.update(("pier", 1), order => { order.verdict = verdict })
+}
+
+test "a verdict stays, and needs a blank that can show it" {
+  rule = "a verdict stays, and needs a blank that can show it"
+  expect broken_by_staff(each('b', 'f'), state => set_verdict(edit state, :clean)) == ""
+  expect broken_by_staff(each('b', 'c', 'k'), state => set_verdict(edit state, :failed)) == ""
+  expect broken_by_staff(each('k', '!'), state => set_verdict(edit state, :clean)) == rule
+  expect broken_by_staff('!', state => set_verdict(edit state, :failed)) == rule
+  expect broken_by_staff(each('c', 'f'), state => set_verdict(edit state, none)) == rule
+}
+
 // Skips the first order, whose cartridge is a, after a check-in with this report and list.
 fn skip_after(edit state: State, report: Report?, aboard: [Text], strays: [Text] = []) {
   _ = state.samplers.update("pier", row => {

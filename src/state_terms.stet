@@ -91,6 +91,18 @@ pub spec fn State.is_valid(self) -> Bool {
   (every label: Text { @is_taken_once_at_most(label) })
     and @are_orders_in_turn()
     and @are_loads_apart()
+    and @are_verdicts_sound()
+}
+
+// Only a blank that ran has a verdict, and only a full one is clean.
+pub spec fn State.are_verdicts_sound(self) -> Bool {
+  every key: OrderKey {
+    if @orders.row(key) is some(order) and order.verdict is some(verdict) {
+      order.purpose.is_blank
+        and order.outcome is :ran(_)
+        and (verdict == :failed or orders.ran_in_full(order))
+    }
+  }
 }
 
 // A sampler counts on no cartridge that it wasn't loaded with, or that's loaded in another.
