@@ -442,5 +442,5 @@ test "no sequence of requests breaks a rule" (seed: request_search.Seed) with sc
 
 test "a random season keeps the spec's rules" (_seed: request_search.Seed) with scenarios {
   set_time_limit(5m)
-  with_server(() => season.play(steps: 120))
+  with_server(() => season.play(steps: 200))
 }

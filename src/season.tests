@@ -1,90 +1,80 @@
-// Plays a random field season against the server, with lost replies, clogs, vanished cartridges and
-// late verdicts. It keeps its own log of what happened, and checks the spec's rules against that.
-// It calls none of the service's code.
+// Plays a random field season against the server, with lost replies, clogs, vanished cartridges,
+// late verdicts and new designs. It notes what happened in a logbook, and checks the server's
+// replies against that.
+import json { Json }
 import sim
 import server/scenarios { kill, start, wait }
-import ./lab { Device, scientist, technician }
+import ./lab { scientist, technician }
+import ./logbook { Design, Entry, Logbook, Site, Tally, Target, Water }
 
-const needed = 4
-const capacity = 6
+const capacity = 8
 
-// The first three each fall in one target, and the last in none.
-const waters: [(Str, Int)] = [("ebb", 4), ("ebb", 5), ("flood", 4), ("low", 4)]
+// The last falls in no target. A design may put the first two in one target, or on either side of
+// the bound between two.
+const waters: List<Water> = [
+  Water { tide: "ebb", salinity: 4 },
+  Water { tide: "ebb", salinity: 5 },
+  Water { tide: "flood", salinity: 4 },
+  Water { tide: "low", salinity: 4 },
+]
 
-data Entry {
-  number: Int,
-  cartridge: Text,
-  is_blank: Bool,
-  water: Int,
-  ordered_at: Moment,
-  volume_ml: Int? = none,  // what really went through it, if it ran
-  is_reported: Bool = false,
-  verdict: Text = "",
-}
-
-fn Entry.is_full_sample(self) -> Bool { not @is_blank and @is_reported and @volume_ml == 1000 }
-
-data Site { device: Device, log: List<Entry> = [], is_closed: Bool = false }
-
-fn Site.is_between_clean_and_failed(self, at: Int) -> Bool {
-  any failed in at + 1..@log.size {
-    @log[failed].verdict == "failed" and @log[at..failed].all(entry => entry.verdict != "clean")
+fn random_design() -> Design {
+  bound = 4 + Sim.below(3)
+  Design {
+    targets: [("ebb", 0, bound), ("ebb", bound, 9), ("flood", 0, 5)].map(((tide, from, below)) => {
+      Target {
+        tide,
+        salinity_from: from,
+        salinity_below: below,
+        needed: [0, 1, 4, 8][Sim.below(4)],
+      }
+    }),
+    volume_ml: [500, 1000][Sim.below(2)],
+    samples_per_blank: 1 + Sim.below(3),
+    max_repeats: 2,
+    rest_minutes: 0,
   }
 }
 
-data Season { sites: List<Site>, spent: Set<Text> = Set(), labels_made: Int = 0 }
+data Season { book: Logbook = Logbook {}, spent: Set<Text> = Set(), labels_made: Int = 0 }
 
-fn Season.counted(self, water: Int) -> Int {
-  var total = 0
-  for site in @sites {
-    for at, entry in site.log {
-      if entry.water == water
-          and entry.is_full_sample()
-          and not site.is_between_clean_and_failed(at) {
-        total += 1
+// Checks in with whatever there is to report. `must_report` is for an order that never arrived.
+fn Season.check_in(edit self, at: Int, water: Water, must_report: Bool = false) {
+  edit site = @book.sites[at]
+  number = site.log.size
+  var report: (Int, Int)? = none
+  if edit site.log.last() is some(open) and (must_report or open.filtered_ml is not none) {
+    volume_ml = open.filtered_ml else 0
+    report = (number, volume_ml)
+    if open.status == :unconfirmed {
+      open.status = if site.device.remaining.has(open.cartridge) {
+        :skipped
+      } else if volume_ml < open.asked_ml {
+        :clogged
+      } else {
+        :full
       }
     }
   }
 
-  total
-}
-
-fn Season.has_gap(self, water: Int) -> Bool {
-  now = Clock.now()
-  on_order = @sites.sum(site => site.log.count(entry => {
-    entry.water == water
-      and not entry.is_blank
-      and not entry.is_reported
-      and now < entry.ordered_at + 12h
-  }))
-
-  water < 3 and @counted(water) + on_order < needed
-}
-
-// Checks in with whatever there is to report. `must_report` is for an order that never arrived.
-fn Season.check_in(edit self, at: Int, water: Int, must_report: Bool = false) {
-  var report: (Int, Int)? = none
-  if edit @sites[at].log.last() is some(open) and (must_report or open.volume_ml is not none) {
-    report = (open.number, open.volume_ml else 0)
-    open.is_reported = true
-  }
-
-  reply = @sites[at].device.check_in(report, waters[water].0, waters[water].1)
+  reply = site.device.check_in(report, water.tide, water.salinity)
   match reply.text_at("next.action") {
     "run" => {
-      number = reply.int_at("next.order")
-      if number > @sites[at].log.size {
+      ordered = reply.int_at("next.order")
+      if ordered > number {
         @note_order(at, Entry {
-          number,
           cartridge: reply.text_at("next.cartridge"),
           is_blank: reply.text_at("next.purpose").ends_with("blank"),
+          asked_ml: @book.designs[@book.sites[at].study].volume_ml,
           water,
           ordered_at: Clock.now(),
         })
       }
 
-      expect @sites[at].log[number - 1].cartridge == reply.text_at("next.cartridge")
-      if Sim.below(4) > 0 { @run(at, number, water) }  // Otherwise the reply is lost.
+      entry = @book.sites[at].log[ordered - 1]
+      expect entry.cartridge == reply.text_at("next.cartridge")
+      expect entry.asked_ml == reply.int_at("next.volume_ml")
+      if Sim.below(4) > 0 { @run(at, ordered, water) }  // Otherwise the reply is lost.
     }
     "confirm" => {
       expect not must_report
@@ -95,44 +85,64 @@ fn Season.check_in(edit self, at: Int, water: Int, must_report: Bool = false) {
 }
 
 fn Season.note_order(edit self, at: Int, take entry: Entry) {
-  expect @sites[at].log.all(earlier => earlier.is_reported)
-  if not entry.is_blank { expect @has_gap(entry.water) and not @sites[at].is_closed }
-  @sites[at].log.push(entry)
+  site = @book.sites[at]
+  expect site.log.all(earlier => earlier.status != :unconfirmed)
+  if not entry.is_blank {
+    expect @book.room(site.study, entry.water) > 0 and not site.is_closed
+  }
+
+  @book.sites[at].log.push(entry)
 }
 
-fn Season.run(edit self, at: Int, number: Int, water: Int) {
-  edit site = @sites[at]
+fn Season.run(edit self, at: Int, number: Int, water: Water) {
+  design = @book.designs[@book.sites[at].study]
+  edit site = @book.sites[at]
   edit entry = site.log[number - 1]
   expect site.device.remaining.has(entry.cartridge) and not @spent.has(entry.cartridge)
   @spent.add(entry.cartridge)
   site.device.remaining.retain(label => label != entry.cartridge)
-  entry.volume_ml = [1000, 1000, 1000, 1000, 999, 0][Sim.below(6)]
+  full = entry.asked_ml
+  entry.filtered_ml = [full, full, full, full + 1, full - 1, 0][Sim.below(6)]
   if not entry.is_blank {
-    expect entry.water == water and not site.device.remaining.is_empty()
+    expect design.target_of(entry.water) == design.target_of(water)
+    expect not site.device.remaining.is_empty()
   }
 }
 
 // A sampler may not idle in a gap that it could fill, or end without its blank.
-fn Season.check_idle(self, at: Int, water: Int) {
-  site = @sites[at]
+fn Season.check_idle(self, at: Int, water: Water) {
+  site = @book.sites[at]
   left = site.device.remaining.size
-  expect site.is_closed or left < 2 or not @has_gap(water)
+  expect site.is_closed or left < 2 or @book.room(site.study, water) <= 0
   if left == 1 or (site.is_closed and left > 0) {
-    expect site.log.last_where(entry => entry.volume_ml == 1000)?.is_blank != false
+    expect site.log.last_where(entry => entry.status == :full)?.is_blank != false
   }
 }
 
 fn Season.judge(edit self, at: Int) {
-  for edit entry in @sites[at].log {
-    if entry.is_blank and entry.is_reported and entry.volume_ml == 1000 and Sim.below(2) == 0 {
-      entry.verdict = ["clean", "failed"][Sim.below(2)]
-      expect lab.judge(entry.cartridge, entry.verdict).status() == 204
+  for edit entry in @book.sites[at].log {
+    if not entry.is_blank or entry.status == :skipped or Sim.below(2) == 0 { continue }
+    verdict = ["clean", "failed"][Sim.below(2)]
+    reply = lab.judge(entry.cartridge, verdict)
+    if entry.status == :unconfirmed {
+      expect reply.text_at("error") == "unconfirmed"
+    } else if entry.status == :clogged and verdict == "clean" {
+      expect reply.text_at("error") == "blank_clogged"
+    } else {
+      expect reply.status() == 204
+      entry.verdict = verdict
     }
   }
 }
 
+fn Season.redesign(edit self, study: Str) {
+  design = random_design()
+  expect scientist().put("/studies/{study}/design", json.encode(design)).status() == 200
+  @book.designs[study] = design
+}
+
 fn Season.reload(edit self, at: Int) {
-  edit site = @sites[at]
+  edit site = @book.sites[at]
   while site.device.remaining.size < capacity {
     @labels_made += 1
     site.device.remaining.push("new{@labels_made}")
@@ -142,45 +152,56 @@ fn Season.reload(edit self, at: Int) {
   site.is_closed = false
 }
 
-fn Season.check_coverage(self) {
-  reply = scientist().get("/studies/eels/coverage")
-  counts = [0, 1, 2].map(water => @counted(water))
-  for (part, is_covered) in [("uncovered", false), ("covered", true)] {
-    shown =
-      List.filled_by(reply.int_at("{part}.size"), at => reply.int_at("{part}.{at}.samples.counted"))
-    expect shown == counts.filter(count => (count >= needed) == is_covered)
+data Needed { needed: Int }
+data Cell { target: Needed, shortfall: Int, samples: Tally }
+data Coverage is Json { is_covered: Bool, uncovered: List<Cell>, covered: List<Cell> }
+
+fn Season.check_coverage(self, study: Str) {
+  var expected = Coverage { is_covered: true, uncovered: [], covered: [] }
+  for at, Target { needed, .. } in @book.designs[study].targets {
+    samples = @book.tally(study, at)
+    cell = Cell { target: Needed { needed }, shortfall: needed - samples.counted, samples }
+    if cell.shortfall > 0 {
+      expected.is_covered = false
+      expected.uncovered.push(cell)
+    } else {
+      expected.covered.push(Cell { ..cell, shortfall: 0 })
+    }
   }
+
+  expect json.decode<Coverage>(scientist().get("/studies/{study}/coverage").body) == expected
 }
 
 pub fn play(steps: Int) {
-  targets = [
-    lab.target("ebb", 0, 5, needed),
-    lab.target("ebb", 5, 9, needed),
-    lab.target("flood", 0, 5, needed),
-  ]
-  lab.add_study("eels", lab.design_of(targets, samples_per_blank: 2))
-  var season = Season {
-    sites: ["pier", "buoy"].map(name => Site { device: lab.deploy(name, capacity) }),
+  var season = Season {}
+  for study in ["eels", "seals"] {
+    season.book.designs[study] = random_design()
+    lab.add_study(study, json.encode(season.book.designs[study]))
+  }
+
+  for (name, study) in [("buoy", "eels"), ("pier", "eels"), ("weir", "seals")] {
+    season.book.sites.push(Site { device: lab.deploy(name, capacity, study), study })
   }
 
   for _ in 0..steps {
-    at = Sim.below(2)
+    at = Sim.below(3)
     match Sim.below(40) {
       0..=3 => season.judge(at)
       4..=6 => season.reload(at)
       7 => {
-        _ = technician().post("/samplers/{season.sites[at].device.name}/close", "")
-        season.sites[at].is_closed = true
+        _ = technician().post("/samplers/{season.book.sites[at].device.name}/close", "")
+        season.book.sites[at].is_closed = true
       }
-      8 => _ = season.sites[at].device.remaining.pop()
+      8 => _ = season.book.sites[at].device.remaining.pop()
       9 => wait(7h)
       10 => {
         kill()
         start([])
       }
-      else => season.check_in(at, Sim.below(4))
+      11 => season.redesign(season.book.sites[at].study)
+      else => season.check_in(at, waters[Sim.below(4)])
     }
 
-    season.check_coverage()
+    for study in ["eels", "seals"] { season.check_coverage(study) }
   }
 }
