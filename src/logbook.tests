@@ -34,7 +34,31 @@ pub data Entry {
   verdict: Text = "",
 }
 
-pub data Site { device: Device, study: Text, log: List<Entry> = [], is_closed: Bool = false }
+pub data Site {
+  device: Device,
+  study: Text,
+  loaded: List<Text>,  // at its latest reload
+  aboard: List<Text>,  // those of them that the service last heard were there
+  log: List<Entry> = [],
+  is_closed: Bool = false,
+}
+
+pub fn Site.open_order(self) -> read Entry? {
+  @log.first_where(entry => entry.status == :unconfirmed)
+}
+
+// Counts the full samples since the last full blank, and the clogs since the last full run.
+fn Site.streaks(self) -> (Int, Int) {
+  var unchecked = 0, clogs = 0
+  for entry in @log {
+    if entry.status == :clogged { clogs += 1 }
+    if entry.status == :full {
+      (unchecked, clogs) = (if entry.is_blank { 0 } else { unchecked + 1 }, 0)
+    }
+  }
+
+  (unchecked, clogs)
+}
 
 fn Site.is_between_clean_and_failed(self, at: Int) -> Bool {
   any failed in at + 1..@log.size {
@@ -87,4 +111,59 @@ pub fn Logbook.room(self, study: Str, water: Water) -> Int {
   target = @designs[study].target_of(water) else return 0
   tally = @tally(study, target)
   @designs[study].targets[target].needed - tally.counted - tally.on_order
+}
+
+fn Logbook.is_covered(self, study: Str) -> Bool {
+  every at, target in @designs[study].targets { @tally(study, at).counted >= target.needed }
+}
+
+fn Logbook.is_taken(self, label: Str) -> Bool {
+  @sites.any(site => site.log.any(entry => entry.cartridge == label and entry.status != :skipped))
+}
+
+fn Logbook.ready(self, site: Site) -> List<Text> {
+  site.aboard.filter(label => not @is_taken(label))
+}
+
+// What a sampler should be told, once its check-in is in the log: an order's purpose, the reason
+// for a wait, "again" for the order that it has already, or "confirm".
+pub fn Logbook.next_for(self, site: Site, water: Water) -> Text {
+  design = @designs[site.study]
+  ready = @ready(site).size
+  if site.open_order() is some(open) {
+    is_still_needed = ready > 0
+      and not site.is_closed
+      and Clock.now() < open.ordered_at + 12h
+      and design.target_of(water) is not none
+      and design.target_of(water) == design.target_of(open.water)
+      and @room(site.study, water) >= 0
+    is_listed = site.device.remaining.has(open.cartridge)
+    return if is_listed and (open.is_blank or is_still_needed) { "again" } else { "confirm" }
+  }
+
+  if ready == 0 { return "empty" }
+
+  (unchecked, clogs) = site.streaks()
+  latest = site.log.last_where(entry => entry.status != :skipped)
+  is_resting = latest is some(run) and Clock.now() < run.ordered_at + 1m * design.rest_minutes
+  may_repeat = 0 < clogs <= design.max_repeats
+  has_blank_clogged = clogs > 0 and latest?.is_blank == true
+  is_ending = site.is_closed or ready == 1
+  if unchecked >= design.samples_per_blank
+      or (unchecked > 0 and (is_ending or has_blank_clogged or @is_covered(site.study))) {
+    if has_blank_clogged and is_resting and not may_repeat { return "resting" }
+    return if is_ending { "closing_blank" } else { "blank" }
+  }
+
+  if site.is_closed { return "closed" }
+  if ready == 1 { return "last_cartridge_kept" }
+  if @room(site.study, water) <= 0 { return "no_gap" }
+  if may_repeat
+      and latest is some(clog)
+      and not clog.is_blank
+      and design.target_of(clog.water) == design.target_of(water) {
+    return "repeat"
+  }
+
+  if is_resting { "resting" } else { "sample" }
 }

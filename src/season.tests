@@ -3,7 +3,7 @@
 // replies against that.
 import json { Json }
 import sim
-import server/scenarios { kill, start, wait }
+import server/scenarios { Reply, kill, start, wait }
 import ./lab { scientist, technician }
 import ./logbook { Design, Entry, Logbook, Site, Tally, Target, Water }
 
@@ -31,12 +31,23 @@ fn random_design() -> Design {
     }),
     volume_ml: [500, 1000][Sim.below(2)],
     samples_per_blank: 1 + Sim.below(3),
-    max_repeats: 2,
-    rest_minutes: 0,
+    max_repeats: Sim.below(3),
+    rest_minutes: [0, 0, 20, 60][Sim.below(4)],
   }
 }
 
 data Season { book: Logbook = Logbook {}, spent: Set<Text> = Set(), labels_made: Int = 0 }
+
+// Puts a check-in's reply as `Logbook.next_for` does.
+fn gist(reply: Reply, latest_order: Int) -> Text {
+  match reply.text_at("next.action") {
+    "run" if reply.int_at("next.order") == latest_order => "again"
+    "run" if reply.int_at("next.order") == latest_order + 1 => reply.text_at("next.purpose")
+    "confirm" if reply.int_at("next.order") == latest_order => "confirm"
+    "wait" => reply.text_at("next.reason")
+    else => lab.told(reply)
+  }
+}
 
 // Checks in with whatever there is to report. `must_report` is for an order that never arrived.
 fn Season.check_in(edit self, at: Int, water: Water, must_report: Bool = false) {
@@ -57,7 +68,10 @@ fn Season.check_in(edit self, at: Int, water: Water, must_report: Bool = false) 
     }
   }
 
+  site.aboard = site.loaded.filter(label => site.device.remaining.has(label))
   reply = site.device.check_in(report, water.tide, water.salinity)
+  expect gist(reply, number) == @book.next_for(@book.sites[at], water)
+
   match reply.text_at("next.action") {
     "run" => {
       ordered = reply.int_at("next.order")
@@ -109,9 +123,16 @@ fn Season.run(edit self, at: Int, number: Int, water: Water) {
   }
 }
 
-// A sampler may not idle in a gap that it could fill, or end without its blank.
+// A sampler may not idle in a gap that it could fill, or end without its blank, unless it's too
+// soon after its last run. This doesn't rely on `next_for`, which could share a mistake with the
+// service.
 fn Season.check_idle(self, at: Int, water: Water) {
   site = @book.sites[at]
+  rest = 1m * @book.designs[site.study].rest_minutes
+  if site.log.any(entry => entry.status != :skipped and Clock.now() < entry.ordered_at + rest) {
+    return
+  }
+
   left = site.device.remaining.size
   expect site.is_closed or left < 2 or @book.room(site.study, water) <= 0
   if left == 1 or (site.is_closed and left > 0) {
@@ -149,6 +170,7 @@ fn Season.reload(edit self, at: Int) {
   }
 
   expect lab.load(site.device.name, site.device.remaining.map(label => label[..])).status() == 200
+  (site.loaded, site.aboard) = (site.device.remaining, site.device.remaining)
   site.is_closed = false
 }
 
@@ -180,7 +202,13 @@ pub fn play(steps: Int) {
   }
 
   for (name, study) in [("buoy", "eels"), ("pier", "eels"), ("weir", "seals")] {
-    season.book.sites.push(Site { device: lab.deploy(name, capacity, study), study })
+    device = lab.deploy(name, capacity, study)
+    season.book.sites.push(Site {
+      device,
+      study,
+      loaded: device.remaining,
+      aboard: device.remaining,
+    })
   }
 
   for _ in 0..steps {
@@ -193,12 +221,13 @@ pub fn play(steps: Int) {
         season.book.sites[at].is_closed = true
       }
       8 => _ = season.book.sites[at].device.remaining.pop()
-      9 => wait(7h)
+      9 => wait([5h, 7h][Sim.below(2)])
       10 => {
         kill()
         start([])
       }
       11 => season.redesign(season.book.sites[at].study)
+      12..=14 => wait(20m)
       else => season.check_in(at, waters[Sim.below(4)])
     }
 
