@@ -30,8 +30,27 @@ pub data Entry {
   water: Water,
   ordered_at: Moment,
   filtered_ml: Int? = none,  // what really went through it, if it ran
+  recorded_ml: Int? = none,  // what the service was first told
   status: Status = :unconfirmed,
   verdict: Text = "",
+}
+
+// Notes a volume that the service is sent, and returns the receipt that it should give.
+pub fn Entry.report(edit self, volume_ml: Int, is_listed: Bool) -> Text {
+  if @recorded_ml is some(recorded) {
+    return if recorded == volume_ml { "already_recorded" } else { "contradicts_record" }
+  }
+
+  @recorded_ml = volume_ml
+  @status = if volume_ml >= @asked_ml {
+    :full
+  } else if volume_ml == 0 and is_listed {
+    :skipped
+  } else {
+    :clogged
+  }
+
+  "recorded"
 }
 
 pub data Site {
@@ -41,6 +60,7 @@ pub data Site {
   aboard: List<Text>,  // those of them that the service last heard were there
   log: List<Entry> = [],
   is_closed: Bool = false,
+  is_retired: Bool = false,
 }
 
 pub fn Site.open_order(self) -> read Entry? {
@@ -59,6 +79,8 @@ fn Site.streaks(self) -> (Int, Int) {
 
   (unchecked, clogs)
 }
+
+fn Site.owes_blank(self) -> Bool { @streaks().0 > 0 or @open_order()?.is_blank == false }
 
 fn Site.is_between_clean_and_failed(self, at: Int) -> Bool {
   any failed in at + 1..@log.size {
@@ -117,11 +139,11 @@ fn Logbook.is_covered(self, study: Str) -> Bool {
   every at, target in @designs[study].targets { @tally(study, at).counted >= target.needed }
 }
 
-fn Logbook.is_taken(self, label: Str) -> Bool {
+pub fn Logbook.is_taken(self, label: Str) -> Bool {
   @sites.any(site => site.log.any(entry => entry.cartridge == label and entry.status != :skipped))
 }
 
-fn Logbook.ready(self, site: Site) -> List<Text> {
+pub fn Logbook.ready(self, site: Site) -> List<Text> {
   site.aboard.filter(label => not @is_taken(label))
 }
 
@@ -166,4 +188,27 @@ pub fn Logbook.next_for(self, site: Site, water: Water) -> Text {
   }
 
   if is_resting { "resting" } else { "sample" }
+}
+
+// The error that a reload with these cartridges should get, if any.
+pub fn Logbook.refusal_of(self, at: Int, labels: [Text]) -> Text? {
+  for label in labels {
+    for holder, site in @sites {
+      for entry in site.log {
+        if entry.cartridge != label or entry.status == :skipped { continue }
+        if entry.status != :unconfirmed { return "cartridge_used" }
+        if holder != at { return "cartridge_reserved" }
+      }
+    }
+
+    for holder, site in @sites {
+      if holder != at and site.loaded.has(label) { return "cartridge_elsewhere" }
+    }
+  }
+
+  if @sites[at].owes_blank() and labels.all(label => @is_taken(label)) {
+    "blank_owed"
+  } else {
+    none
+  }
 }

@@ -1,6 +1,6 @@
 // Plays a random field season against the server, with lost replies, clogs, vanished cartridges,
-// late verdicts and new designs. It notes what happened in a logbook, and checks the server's
-// replies against that.
+// late verdicts, new designs and all that a technician may do. It notes what happened in a logbook,
+// and checks the server's replies against that.
 import json { Json }
 import sim
 import server/scenarios { Reply, kill, start, wait }
@@ -53,23 +53,21 @@ fn gist(reply: Reply, latest_order: Int) -> Text {
 fn Season.check_in(edit self, at: Int, water: Water, must_report: Bool = false) {
   edit site = @book.sites[at]
   number = site.log.size
-  var report: (Int, Int)? = none
+  if site.is_retired {
+    expect site.device.check_in((number, 0)).status() == 401
+    return
+  }
+
+  var report: (Int, Int)? = none, receipt: Text? = none
   if edit site.log.last() is some(open) and (must_report or open.filtered_ml is not none) {
     volume_ml = open.filtered_ml else 0
     report = (number, volume_ml)
-    if open.status == :unconfirmed {
-      open.status = if site.device.remaining.has(open.cartridge) {
-        :skipped
-      } else if volume_ml < open.asked_ml {
-        :clogged
-      } else {
-        :full
-      }
-    }
+    receipt = open.report(volume_ml, is_listed: site.device.remaining.has(open.cartridge))
   }
 
   site.aboard = site.loaded.filter(label => site.device.remaining.has(label))
   reply = site.device.check_in(report, water.tide, water.salinity)
+  if receipt is some(expected) { expect reply.text_at("receipt") == expected }
   expect gist(reply, number) == @book.next_for(@book.sites[at], water)
 
   match reply.text_at("next.action") {
@@ -119,7 +117,7 @@ fn Season.run(edit self, at: Int, number: Int, water: Water) {
   entry.filtered_ml = [full, full, full, full + 1, full - 1, 0][Sim.below(6)]
   if not entry.is_blank {
     expect design.target_of(entry.water) == design.target_of(water)
-    expect not site.device.remaining.is_empty()
+    expect site.device.remaining.any(label => not @spent.has(label))
   }
 }
 
@@ -133,7 +131,7 @@ fn Season.check_idle(self, at: Int, water: Water) {
     return
   }
 
-  left = site.device.remaining.size
+  left = site.device.remaining.count(label => not @spent.has(label))
   expect site.is_closed or left < 2 or @book.room(site.study, water) <= 0
   if left == 1 or (site.is_closed and left > 0) {
     expect site.log.last_where(entry => entry.status == :full)?.is_blank != false
@@ -162,16 +160,88 @@ fn Season.redesign(edit self, study: Str) {
   @book.designs[study] = design
 }
 
-fn Season.reload(edit self, at: Int) {
+// The volume may be wrong, and the sampler may not have run the order at all.
+fn Season.confirm_by_hand(edit self, at: Int) {
   edit site = @book.sites[at]
-  while site.device.remaining.size < capacity {
-    @labels_made += 1
-    site.device.remaining.push("new{@labels_made}")
+  path = "/samplers/{site.device.name}/orders/{site.log.size}/volume"
+  edit latest = site.log.last() else return
+  volume_ml = [0, latest.asked_ml][Sim.below(2)]
+  is_open = latest.report(volume_ml, is_listed: false) == "recorded"
+  reply = technician().put(path, json.object().put("volume_ml", volume_ml).finish())
+  expect reply.status() == if is_open { 204 } else { 409 }
+  if is_open { @spent.add(latest.cartridge) }
+}
+
+fn Season.retire(edit self, at: Int) {
+  edit site = @book.sites[at]
+  expect technician().delete("/samplers/{site.device.name}/key").status() == 204
+  site.is_retired = true
+}
+
+fn Season.replace_key(edit self, at: Int) {
+  edit site = @book.sites[at]
+  name = site.device.name
+  site.device.client = lab.with_key(name, technician().post("/samplers/{name}/key", ""))
+  site.is_retired = false
+}
+
+// If the service accepts these cartridges, they're put in the sampler, wherever they were.
+fn Season.load(edit self, at: Int, labels: List<Text>) {
+  reply = lab.load(@book.sites[at].device.name, labels.map(label => label[..]))
+  if @book.refusal_of(at, labels) is some(refusal) {
+    expect reply.text_at("error") == refusal
+    return
   }
 
-  expect lab.load(site.device.name, site.device.remaining.map(label => label[..])).status() == 200
-  (site.loaded, site.aboard) = (site.device.remaining, site.device.remaining)
+  expect reply.status() == 200
+  for edit other in @book.sites {
+    other.device.remaining.retain(label => not labels.has(label))
+  }
+
+  edit site = @book.sites[at]
+  (site.loaded, site.aboard, site.device.remaining) = (labels, labels, labels)
   site.is_closed = false
+}
+
+fn Season.unspent(self, at: Int) -> List<Text> {
+  @book.sites[at].device.remaining.filter(label => not @spent.has(label))
+}
+
+fn Season.top_up(edit self, at: Int) {
+  var labels = @unspent(at)
+  while labels.size < capacity {
+    @labels_made += 1
+    labels.push("new{@labels_made}")
+  }
+
+  @load(at, labels)
+}
+
+// Leaves a sampler one or two of its cartridges, or none.
+fn Season.strip(edit self, at: Int) { @load(at, copy @unspent(at).first_items(Sim.below(3))) }
+
+// Moves a cartridge that the giver has, or was last told to use. That's tried both before and after
+// the giver is reloaded without it.
+fn Season.move(edit self, giver: Int, taker: Int) {
+  from = @book.sites[giver]
+  chosen: Text? = if Sim.below(2) == 0 {
+    from.log.last()?.cartridge
+  } else {
+    from.device.remaining.first()
+  }
+
+  label = chosen else return
+  if @book.sites[taker].log.any(
+    entry => entry.cartridge == label and entry.filtered_ml is not none
+  ) {
+    return
+  }
+
+  kept = @unspent(taker).filter(own => own != label)
+  with_it: List<Text> = [label] + kept.first_items(capacity - 1)
+  @load(taker, with_it)
+  @load(giver, @unspent(giver).filter(own => own != label))
+  @load(taker, with_it)
 }
 
 data Needed { needed: Int }
@@ -213,24 +283,29 @@ pub fn play(steps: Int) {
 
   for _ in 0..steps {
     at = Sim.below(3)
-    match Sim.below(40) {
-      0..=3 => season.judge(at)
-      4..=6 => season.reload(at)
-      7 => {
+    match Sim.below(60) {
+      0..=4 => season.judge(at)
+      5..=8 => season.top_up(at)
+      9 => season.strip(at)
+      10 | 11 => season.move(at, (at + 1 + Sim.below(2)) % 3)
+      12 => {
         _ = technician().post("/samplers/{season.book.sites[at].device.name}/close", "")
         season.book.sites[at].is_closed = true
       }
-      8 => _ = season.book.sites[at].device.remaining.pop()
-      9 => wait([5h, 7h][Sim.below(2)])
-      10 => {
+      13 => _ = season.book.sites[at].device.remaining.pop()
+      14 => wait([5h, 7h][Sim.below(2)])
+      15..=17 => wait(20m)
+      18 => {
         kill()
         start([])
       }
-      11 => season.redesign(season.book.sites[at].study)
-      12..=14 => wait(20m)
+      19 => season.redesign(season.book.sites[at].study)
+      20 | 21 => season.confirm_by_hand(at)
+      22 => season.retire(at)
+      _ if season.book.sites[at].is_retired and Sim.below(2) == 0 => season.replace_key(at)
       else => season.check_in(at, waters[Sim.below(4)])
     }
 
-    for study in ["eels", "seals"] { season.check_coverage(study) }
+    season.check_coverage(season.book.sites[at].study)
   }
 }
