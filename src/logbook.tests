@@ -3,6 +3,8 @@
 import json { Json }
 import ./lab { Device }
 
+pub const capacity = 8  // of each sampler
+
 pub data Water { tide: Text, salinity: Int }
 pub data Target { tide: Text, salinity_from: Int, salinity_below: Int, needed: Int }
 
@@ -80,7 +82,7 @@ fn Site.streaks(self) -> (Int, Int) {
   (unchecked, clogs)
 }
 
-fn Site.owes_blank(self) -> Bool { @streaks().0 > 0 or @open_order()?.is_blank == false }
+pub fn Site.owes_blank(self) -> Bool { @streaks().0 > 0 or @open_order()?.is_blank == false }
 
 fn Site.is_between_clean_and_failed(self, at: Int) -> Bool {
   any failed in at + 1..@log.size {
@@ -211,4 +213,45 @@ pub fn Logbook.refusal_of(self, at: Int, labels: [Text]) -> Text? {
   } else {
     none
   }
+}
+
+pub data Reload is Json {
+  sampler: Text,
+  study: Text,
+  reason: Text,
+  ready: Int,
+  bring: Int,
+  owes_blank: Bool,
+}
+
+const reasons: [Str] = ["blank_owed", "out", "closed", "low"]  // The most urgent comes first.
+
+fn Logbook.needs_visit_for(self, site: Site, reason: Str) -> Bool {
+  ready = @ready(site).size
+  match reason {
+    "blank_owed" => ready == 0 and site.owes_blank() and site.open_order()?.is_blank != true
+    "out" => ready < 2 and not @is_covered(site.study)
+    "closed" => site.is_closed and not @is_covered(site.study)
+    else => 4 * ready <= capacity and not @is_covered(site.study)
+  }
+}
+
+pub fn Logbook.reloads(self) -> List<Reload> {
+  var reloads = List<Reload>()
+  for site in @sites {
+    if site.is_retired { continue }
+    reason = reasons.first_where(reason => @needs_visit_for(site, reason)) else continue
+    ready = @ready(site)
+    unused = site.aboard.count(label => ready.has(label) or site.open_order()?.cartridge == label)
+    reloads.push(Reload {
+      sampler: site.device.name,
+      study: site.study,
+      reason,
+      ready: ready.size,
+      bring: capacity - unused,
+      owes_blank: site.owes_blank(),
+    })
+  }
+
+  reloads.sorted_by(reload => (reasons.find(reload.reason) else 0, reload.ready))
 }

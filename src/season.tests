@@ -5,9 +5,7 @@ import json { Json }
 import sim
 import server/scenarios { Reply, kill, start, wait }
 import ./lab { scientist, technician }
-import ./logbook { Design, Entry, Logbook, Site, Tally, Target, Water }
-
-const capacity = 8
+import ./logbook { Design, Entry, Logbook, Reload, Site, Tally, Target, Water, capacity }
 
 // The last falls in no target. A design may put the first two in one target, or on either side of
 // the bound between two.
@@ -264,6 +262,32 @@ fn Season.check_coverage(self, study: Str) {
   expect json.decode<Coverage>(scientist().get("/studies/{study}/coverage").body) == expected
 }
 
+data ReloadList is Json { reloads: List<Reload> }
+
+data Shown is Json {
+  ready: List<Text>,
+  missing: List<Text>,
+  unconfirmed_order: Int?,
+  owes_blank: Bool,
+  is_closing: Bool,
+  is_retired: Bool,
+}
+
+// Checks what a technician reads before a trip to this sampler.
+fn Season.check_reloads(self, at: Int) {
+  expect json.decode<ReloadList>(technician().get("/reloads").body).reloads == @book.reloads()
+
+  site = @book.sites[at]
+  expect json.decode<Shown>(technician().get("/samplers/{site.device.name}").body) == Shown {
+    ready: @book.ready(site),
+    missing: site.loaded.filter(label => not site.aboard.has(label) and not @book.is_taken(label)),
+    unconfirmed_order: site.open_order().map(_ => site.log.size),
+    owes_blank: site.owes_blank(),
+    is_closing: site.is_closed,
+    is_retired: site.is_retired,
+  }
+}
+
 pub fn play(steps: Int) {
   var season = Season {}
   for study in ["eels", "seals"] {
@@ -307,5 +331,6 @@ pub fn play(steps: Int) {
     }
 
     season.check_coverage(season.book.sites[at].study)
+    if Sim.below(4) == 0 { season.check_reloads(at) }
   }
 }
