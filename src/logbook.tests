@@ -98,6 +98,18 @@ fn Site.is_verified(self, at: Int) -> Bool {
   deciding is some(blank) and blank.verdict == "clean"
 }
 
+// Only a full sample has one.
+pub fn Site.cleanliness(self, at: Int) -> Text? {
+  if @log[at].is_blank or @log[at].status != :full { return none }
+  if @is_between_clean_and_failed(at) {
+    "contaminated"
+  } else if @is_verified(at) {
+    "verified"
+  } else {
+    "unverified"
+  }
+}
+
 pub data Tally is Json {
   counted: Int = 0,
   verified: Int = 0,

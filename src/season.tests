@@ -288,6 +288,37 @@ fn Season.check_reloads(self, at: Int) {
   }
 }
 
+data Listed is Json {
+  order: Int,
+  cartridge: Text,
+  status: Text,
+  filtered_ml: Int?,
+  cleanliness: Text?,
+}
+
+data OrderPage is Json { orders: List<Listed> }
+
+// Checks what a scientist reads of each of this sampler's filters.
+fn Season.check_orders(self, at: Int) {
+  site = @book.sites[at]
+  page = scientist().get("/samplers/{site.device.name}/orders?limit=1000")
+  listed = json.decode<OrderPage>(page.body).orders
+  expect listed.size == site.log.size
+  for index, entry in site.log {
+    expect listed[index] == Listed {
+      order: index + 1,
+      cartridge: entry.cartridge,
+      status: entry.status.name,
+      filtered_ml: entry.recorded_ml,
+      cleanliness: site.cleanliness(index),
+    }
+
+    if entry.status == :skipped { continue }
+    expect json.decode<Listed>(scientist().get("/cartridges/{entry.cartridge}").body)
+      == listed[index]
+  }
+}
+
 pub fn play(steps: Int) {
   var season = Season {}
   for study in ["eels", "seals"] {
@@ -333,4 +364,6 @@ pub fn play(steps: Int) {
     season.check_coverage(season.book.sites[at].study)
     if Sim.below(4) == 0 { season.check_reloads(at) }
   }
+
+  for at in 0..3 { season.check_orders(at) }
 }
