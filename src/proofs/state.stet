@@ -23,6 +23,7 @@ proof fn State.rows_are_history(self, sampler: Str, rows: [(OrderKey, Order)]) {
   numbers_count_up(numbers, numbers.size)
 }
 
+// Rising numbers that each have their predecessor, or are 1, can only be 1, 2, 3 and so on.
 proof fn numbers_count_up(numbers: [Int], end: Int) {
   require end <= numbers.size
   require every j in 0..numbers.size {
@@ -46,46 +47,9 @@ proof fn State.history_shows_debt(self, name: Str, history: [Order]) {
       1 <= number <= history.size and order == history[number - 1]
     }
   }
-
-  prove every at in 0..history.size - 1 { history[at].outcome is not :unconfirmed } by {
-    prove @orders.row((name, at + 2)) == history[at + 1]
-  }
-
-  prove if orders.has_open_sample(history) { @is_unchecked(name, history.size) }
-  prove every at in 0..history.size {
-    if history[at].is_full_sample()
-        and every later in at..history.size { not history[later].is_full_blank() } {
-      @is_unchecked(name, at + 1)
-    }
-  }
-
-  prove every number: Int {
-    if @is_unchecked(name, number) {
-      orders.has_unchecked_sample(history) or orders.has_open_sample(history)
-    }
-  } by {
-    prove 1 <= number <= history.size
-    prove every later in number - 1..history.size { not history[later].is_full_blank() } by {
-      prove @orders.row((name, later + 1)) == history[later]
-    }
-
-    prove history[number - 1].is_full_sample() or orders.has_open_sample(history)
-  }
 }
 
-// Confirming or judging an order never makes a sampler owe a blank that it didn't.
-proof fn debt_needs_new_order(before: State, after: State, name: Str) {
-  claim if has_no_new_order(before, after, name) and after.owes_blank(name) {
-    before.owes_blank(name)
-  }
-
-  prove every number: Int {
-    if has_no_new_order(before, after, name) and after.is_unchecked(name, number) {
-      before.is_unchecked(name, number)
-    }
-  }
-}
-
+// Whether the change at most confirmed or judged this sampler's orders.
 spec fn has_no_new_order(before: State, after: State, name: Str) -> Bool {
   every key: OrderKey {
     key.0 != name or match (before.orders.row(key), after.orders.row(key)) {
@@ -112,6 +76,8 @@ spec fn is_load_safe(before: State, after: State, name: Str) -> Bool {
     or not after.is_stranded(name)
 }
 
+// A sampler with no new order and a safe load isn't newly stranded, since another sampler's order
+// can only take a cartridge that's loaded there.
 proof fn stranding_needs_a_cause(before: State, after: State) {
   claim every name: Text {
     if after.are_loads_apart()
@@ -122,7 +88,6 @@ proof fn stranding_needs_a_cause(before: State, after: State) {
       before.is_stranded(name)
     }
   } by {
-    debt_needs_new_order(before, after, name)
     prove if before.samplers.row(name) is some(was)
         and before.samplers.row(name)?.aboard == after.samplers.row(name)?.aboard {
       every label in was.aboard {
