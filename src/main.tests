@@ -389,6 +389,52 @@ test "when two samplers are loaded with one cartridge at once, only one gets it"
   })
 }
 
+test "a reload that races a check-in never strands the sampler" with scenarios {
+  with_server(() => {
+    lab.add_study("eels", design_of([target("ebb", 0, 5, 9)]))
+    pier = lab.deploy("pier", 2)
+    replies = simulate(only: [], () => {
+      tasks.map_index(2, at => if at == 0 { pier.check_in() } else { lab.load("pier", ["pier1"]) })
+    })
+
+    if replies[1].status() == 200 {
+      expect told(replies[0]) == "wait last_cartridge_kept"
+    } else {
+      expect told(replies[0]) == "1 sample pier1" and replies[1].text_at("error") == "blank_owed"
+    }
+  })
+}
+
+test "an order that's confirmed by hand as it's given back ends just one way" with scenarios {
+  with_server(() => {
+    lab.add_study("eels", design_of([target("ebb", 0, 5, 9)]))
+    pier = lab.deploy("pier", 4)
+    _ = pier.check_in()
+    replies = simulate(only: [], () => tasks.map_index(2, at => {
+      if at == 0 { return pier.check_in((1, 0)) }
+      technician().put("/samplers/pier/orders/1/volume", `{"volume_ml":1000}`)
+    }))
+
+    ending = (replies[1].status(), replies[0].text_at("receipt"), told(replies[0]))
+    expect ending == (204, "contradicts_record", "2 sample pier2")
+      or ending == (409, "recorded", "2 sample pier1")
+  })
+}
+
+test "a check-in that races its sampler's retirement orders nothing after it" with scenarios {
+  with_server(() => {
+    lab.add_study("eels", design_of([target("ebb", 0, 5, 9)]))
+    pier = lab.deploy("pier", 4)
+    replies = simulate(only: [], () => tasks.map_index(2, at => {
+      if at == 0 { return pier.check_in() }
+      expect technician().delete("/samplers/pier/key").status() == 204
+      technician().get("/samplers/pier/orders")
+    }))
+
+    expect replies[0].status() == if replies[1].int_at("orders.size") == 1 { 200 } else { 401 }
+  })
+}
+
 // This runs many times, each with a crash, a power loss or a failing disk at a different moment.
 test "whatever fails, a report that's sent again leads to the same one order" with scenarios {
   with_server(() => {
