@@ -8,6 +8,9 @@
   if there's none. Samples count again if a blank in between later proves clean.
 - **Does a sample count before its blank is read?** Here it does, as "stop counting" suggests.
   Coverage shows how many are also verified by a clean blank.
+- **Is a sample verified if a clogged blank lies between it and its clean one?** Here it is, since a
+  clogged blank can never be called clean. So if that blank is read later and fails, a sample that was
+  shown as verified stops counting.
 - **"Repeats after clogs and blanks"** is read as a list: the service orders samples, repeats after
   clogs, and blanks. A failed blank just reopens gaps, which are filled like any others.
 
@@ -34,14 +37,15 @@
 - A sample is recorded under the tide and salinity of the check-in that first ordered it. A new design
   recounts every sample by those, but doesn't change which ones clogged.
 - A loaded cartridge that the sampler stops listing is `missing`, and isn't relied on until it's listed
-  again. One that's listed but was never loaded is ignored.
+  again. One that's listed but wasn't in the latest reload gets no new order, though the sampler can
+  still run or give back an order that had reserved it.
 - An order that's confirmed by hand spends its cartridge, even at 0 ml.
 - A verdict needs a confirmed blank, and can be replaced. A blank that clogged can fail, but can't be
   clean.
 - A sample is verified once a clean blank follows it with no failed or unread full blank in between.
 - A reload is refused if it has a cartridge that's used, or that another sampler has or has reserved,
-  or if it leaves none for a blank that's owed. It doesn't force a blank, so close a sampler before
-  cleaning it.
+  or if it leaves none for a blank that's owed. One that's reserved doesn't serve for that, even if
+  it's reserved for the blank. A reload doesn't force a blank, so close a sampler before cleaning it.
 - The reload list has, in this order: samplers that owe a blank and have no cartridge (`blank_owed`);
   and, while their study isn't covered, those with at most one (`out`), those that are `closed`, and
   those down to a quarter of their capacity (`low`). A retired sampler is never listed.

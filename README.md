@@ -87,26 +87,62 @@ the first saves it, and none is a reason to send it again. A check-in that repor
 the next order would get is told to wait, with `report_too_early`. The next one goes on as usual.
 
 ## What's proved, and what isn't
-Proved for every route, assuming that the store's library works as it says:
-- A new order's cartridge isn't used or reserved by any other order.
-- An order is never removed or given another cartridge, and its outcome is recorded only once.
-- A new sample order leaves the sampler a free cartridge for its closing blank.
+Any proof about stored rows assumes that the store's library works as it says. Some also rest on facts
+about all the rows together (`State.is_valid`), such as that orders are numbered in turn. Those are
+proved of a new store and of every change, but aren't checked of data that was saved before.
 
-Proved of the calculations, for whatever orders and cartridges they're given:
-- A target's count is exactly its full samples, less those between a failed blank and the previous
-  clean one. No water falls in two targets.
-- Nothing new is planned while the last order is unconfirmed.
-- A sample is planned only where the count plus those on order is short. In such a gap, a sampler
-  that's open and has two cartridges is never told to wait, except to rest.
-- A sampler with unchecked samples that's closing or down to one cartridge is told to take its
-  closing blank, unless it has none, has an order to confirm, or is resting after a clogged blank.
+Proved for every route:
+- No cartridge is in two orders that ran or are unconfirmed, or loaded in two samplers. A new order
+  takes a cartridge that's aboard its own sampler.
+- An order is never removed or given another cartridge, and its outcome is recorded only once. It's
+  skipped only by its own sampler, whose latest check-in reported 0 ml and listed the cartridge.
+- Only the closing blank takes a sampler's last free cartridge. A reload leaves one if a blank is owed,
+  and nothing that staff or other samplers do takes it away. The sampler itself may say that it's gone.
+- A sampler's orders are numbered from 1, and only its last can be unconfirmed.
+- Only a blank that ran has a verdict, and only a full one is clean.
+- No study or sampler is removed, and a sampler stays in its study.
 
-Checked on every change: only scientists change studies and verdicts, a sampler changes only its own
-rows, only it can give a reserved cartridge back, and no cartridge is loaded in two samplers.
+Proved of a check-in, from the request as it was read to the answer before it's written as JSON:
+- An order's first report is saved as it's sent. It's skipped exactly when that says 0 ml and its
+  cartridge is listed. No other order changes.
+- A sampler is only told to run its own unconfirmed order, as it's stored, on a cartridge that it has
+  just listed.
+- A check-in makes one order at most, which the same check-in can't confirm if it's sent again.
+- A new sample is ordered only where its study's count plus those on order is short, once the report
+  is saved.
+- An open sampler with two free cartridges isn't told to wait in such a gap. Nor is one with unchecked
+  samples and a free cartridge, if it's closing or that's its last. The exceptions are `resting` and
+  `report_too_early`.
 
-Only tested: gathering the stored rows for those calculations, and the replies; the bounds of a band,
-and the tallies other than the count; rests, repeats and the blank interval; when an order is sent
-again or counts as skipped; that a reload leaves a cartridge for the closing blank; the reload list;
-sign-in; and surviving crashes. src/season.tests plays random seasons against the spec's rules.
+Proved of a study's coverage, from the stored rows to the figures:
+- It takes in all of the study's samplers and no others, each with all of its orders in order.
+- A band has its lower bound and not its upper one, and no water falls in two targets.
+- `counted` is exactly a target's full samples, less those between a failed blank and the previous
+  clean one, which are `contaminated`. `clogged`, `on_order`, `shortfall` and `is_covered` are exact too.
+- `verified` is exactly the full samples that a clean blank follows, with no failed or unread full blank
+  in between. They all count, and go on counting unless a verdict is replaced, a clogged blank in
+  between fails, or a new design leaves their water out.
+
+Proved of the planner, for whatever orders and cartridges it's given:
+- A sampler with unchecked samples that's closing or down to one cartridge is told to take its closing
+  blank, unless it has none, has an order to confirm, reported too early, or is resting after a
+  clogged blank.
+- A sample is sent again only within 12 hours, in the same target, while the gap is still there and
+  the sampler is open and has another cartridge.
+
+Checked on every change, and not proved: only scientists change studies and verdicts, and a sampler
+changes only its own rows.
+
+Only tested:
+- When a sampler rests, repeats a clog or takes a blank before its last; how much it's asked to filter;
+  and that an order which is still wanted is sent again.
+- That staff's valid requests are accepted and saved as they're sent, and why others are refused.
+- Receipts, the reload list, and what the routes show, including the coverage route's use of the
+  figures above.
+- Sign-in, requests that race, and surviving crashes.
+
+src/season.tests plays random seasons with two studies and three samplers, and holds the replies to a
+plain model in src/logbook.tests. They have rests, lost replies, restarts, new designs, verdicts,
+orders that are confirmed by hand, retired samplers and cartridges that move.
 
 Each check-in recounts its study. With 200 targets and 13,000 orders, one took about 10 ms.
