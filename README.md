@@ -108,8 +108,9 @@ Proved of a check-in, from the request as it was read to the answer before it's 
 - A sampler is only told to run its own unconfirmed order, as it's stored, on a cartridge that it has
   just listed.
 - A check-in makes one order at most, which the same check-in can't confirm if it's sent again.
-- A new sample is ordered only where its study's count plus those on order is short, once the report
-  is saved.
+
+Proved of the step in a check-in that picks the next order, for the rows and the time that it's given:
+- A new sample is ordered only where its study's count plus those on order is short.
 - An open sampler with two free cartridges isn't told to wait in such a gap. Nor is one with unchecked
   samples and a free cartridge, if it's closing or that's its last. The exceptions are `resting` and
   `report_too_early`.
@@ -137,6 +138,7 @@ Only tested:
 - When a sampler rests, repeats a clog or takes a blank before its last; how much it's asked to filter;
   and that an order which is still wanted is sent again.
 - That staff's valid requests are accepted and saved as they're sent, and why others are refused.
+- That a check-in saves its report before it picks the next order, and that no other route makes one.
 - Receipts, the reload list, and what the routes show, including the coverage route's use of the
   figures above.
 - Sign-in, requests that race, and surviving crashes.
