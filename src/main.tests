@@ -269,6 +269,23 @@ test "samples are counted afresh under a new design" with scenarios {
   })
 }
 
+test "after a lost reply, a sample counts under the water that it was taken in" with scenarios {
+  with_server(() => {
+    lab.add_study("eels", design_of([target("ebb", 0, 30, 1)]))
+    var pier = lab.deploy("pier", 4)
+    _ = pier.check_in(salinity: 1)
+    var reply = pier.check_in(salinity: 29)
+    if told(reply) == "confirm 1" { reply = pier.check_in((1, 0), salinity: 29) }
+    _ = pier.run(reply)
+
+    split = design_of([target("ebb", 0, 5, 1), target("ebb", 5, 30, 1)])
+    _ = scientist().put("/studies/eels/design", split)
+    coverage = scientist().get("/studies/eels/coverage")
+    expect coverage.json_at("covered.0.target.salinity_from") == "5.000"
+    expect scientist().get("/cartridges/pier1").json_at("salinity") == "29.000"
+  })
+}
+
 test "staff page through a sampler's orders, and look one up by its cartridge" with scenarios {
   with_server(() => {
     lab.add_study("eels", design_of([target("ebb", 0, 5, 4)], samples_per_blank: 1))
