@@ -85,6 +85,13 @@ fn answer(edit state: State, name: Str, sent: CheckIn, now: Moment) -> Answer {
     is_open_order(state, name, told) and any label in sent.remaining { label == told.cartridge }
   }
 
+  // A sample is on record under the water in which the sampler is told to take it.
+  claim if (old state).are_orders_in_turn() and result.next is :run(told) {
+    told.purpose.is_blank
+      or state.orders.row((name, told.order))?.water
+        == Conditions { tide: sent.tide, salinity: sent.salinity }
+  }
+
   // It makes one order at most, which it can't confirm if it's sent again.
   claim every key: OrderKey {
     if (old state).are_orders_in_turn() and added(old state, state, key) is some(order) {

@@ -105,7 +105,6 @@ fn Season.note_order(edit self, at: Int, take entry: Entry) {
 }
 
 fn Season.run(edit self, at: Int, number: Int, water: Water) {
-  design = @book.designs[@book.sites[at].study]
   edit site = @book.sites[at]
   edit entry = site.log[number - 1]
   expect site.device.remaining.has(entry.cartridge) and not @spent.has(entry.cartridge)
@@ -114,7 +113,7 @@ fn Season.run(edit self, at: Int, number: Int, water: Water) {
   full = entry.asked_ml
   entry.filtered_ml = [full, full, full, full + 1, full - 1, 0][Sim.below(6)]
   if not entry.is_blank {
-    expect design.target_of(entry.water) == design.target_of(water)
+    expect entry.water == water
     expect site.device.remaining.any(label => not @spent.has(label))
   }
 }
