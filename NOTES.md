@@ -31,11 +31,11 @@
   the last cartridge, its samples still count, unverified, and the sampler heads the reload list.
 - An unconfirmed sample keeps other samplers from its gap for 12 hours. If it's reported later it
   still counts, so a target can end up with more than it needs.
-- An unconfirmed sample is sent again only within those hours, while the water is in the same target,
-  the gap is still there, and the sampler is open and has another cartridge. Otherwise it has to be
-  confirmed. A blank is sent again for as long as its cartridge is listed.
-- A sample is recorded under the tide and salinity of the check-in that first ordered it. A new design
-  recounts every sample by those, but doesn't change which ones clogged.
+- An unconfirmed sample is sent again only within those hours, while the tide and salinity are exactly
+  as ordered, the gap is still there, and the sampler is open and has another cartridge. Otherwise it
+  has to be confirmed. A blank is sent again for as long as its cartridge is listed.
+- A sample is recorded under the tide and salinity of the check-in at which it's told to start. A new
+  design recounts every sample by those, but doesn't change which ones clogged.
 - A loaded cartridge that the sampler stops listing is `missing`, and isn't relied on until it's listed
   again. One that's listed but wasn't in the latest reload gets no new order, though the sampler can
   still run or give back an order that had reserved it.

@@ -106,7 +106,7 @@ Proved of a check-in, from the request as it was read to the answer before it's 
 - An order's first report is saved as it's sent. It's skipped exactly when that says 0 ml and its
   cartridge is listed. No other order changes.
 - A sampler is only told to run its own unconfirmed order, as it's stored, on a cartridge that it has
-  just listed.
+  just listed. If that's a sample, it's on record under this check-in's tide and salinity.
 - A check-in makes one order at most, which the same check-in can't confirm if it's sent again.
 
 Proved of the step in a check-in that picks the next order, for the rows and the time that it's given:
@@ -128,7 +128,7 @@ Proved of the planner, for whatever orders and cartridges it's given:
 - A sampler with unchecked samples that's closing or down to one cartridge is told to take its closing
   blank, unless it has none, has an order to confirm, reported too early, or is resting after a
   clogged blank.
-- A sample is sent again only within 12 hours, in the same target, while the gap is still there and
+- A sample is sent again only within 12 hours, in the same water, while the gap is still there and
   the sampler is open and has another cartridge.
 
 Checked on every change, and not proved: only scientists change studies and verdicts, and a sampler

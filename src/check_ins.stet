@@ -166,7 +166,10 @@ fn instruct(
   spec before = old state
   spec in_turn = before.are_orders_in_turn()
   claim if in_turn { state.are_orders_in_turn() }
-  claim if in_turn and result is :run(told) { is_open_order(state, name, told) }
+  claim if in_turn and result is :run(told) {
+    is_open_order(state, name, told)
+      and (told.purpose.is_blank or state.orders.row((name, told.order))?.water == water)
+  }
 
   // A new order is the one in the reply, and a new sample fills a gap in this sampler's study.
   claim every key: OrderKey {

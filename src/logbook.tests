@@ -171,7 +171,7 @@ pub fn Logbook.next_for(self, site: Site, water: Water) -> Text {
       and not site.is_closed
       and Clock.now() < open.ordered_at + 12h
       and design.target_of(water) is not none
-      and design.target_of(water) == design.target_of(open.water)
+      and water == open.water
       and @room(site.study, water) >= 0
     is_listed = site.device.remaining.has(open.cartridge)
     return if is_listed and (open.is_blank or is_still_needed) { "again" } else { "confirm" }

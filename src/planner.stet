@@ -45,9 +45,8 @@ spec fn Situation.lacks_sample_here(self) -> Bool {
 
 // The order is among those on order, so with it the target may be exactly full.
 spec fn Situation.still_needs(self, open: Order) -> Bool {
-  @now < open.ordered_at + 12h and any cell in @cells {
-    design.is_in_band(cell.target, open.water)
-      and design.is_in_band(cell.target, @water)
+  open.water == @water and @now < open.ordered_at + 12h and any cell in @cells {
+    design.is_in_band(cell.target, @water)
       and cell.tally.counted + cell.tally.on_order <= cell.target.needed
   }
 }
@@ -76,7 +75,7 @@ pub fn plan(situation: Situation) -> Plan {
     situation.lacks_sample_here() and not situation.is_closing
   }
 
-  // A sample is sent again only while it's one that this water's target needs.
+  // A sample is sent again only in the water that it was ordered for, while its target needs it.
   claim if result is :resend and situation.history.last() is some(open) {
     situation.aboard.has(open.cartridge)
       and (open.purpose.is_blank or (situation.still_needs(open) and not situation.is_closing))
@@ -132,9 +131,10 @@ fn Situation.still_wants(self, open: Order) -> Bool {
   not @ready.is_empty()
     and not @is_closing
     and coverage.holds_place(open, @now)
+    // The same target isn't enough, since a later design may split it.
+    and open.water == @water
     and @cells.any(cell => {
-      cell.target.includes(open.water)
-        and cell.target.includes(@water)
+      cell.target.includes(@water)
         // The tally has this order among those on order.
         and cell.tally.counted + cell.tally.on_order <= cell.target.needed
     })

@@ -81,6 +81,7 @@ test "an unconfirmed order is sent again only while it's still wanted" {
   open = after("?", needed: 1)
   expect plan(open) == :resend
   expect plan(Situation { ..open, water: salty_ebb }) == :confirm
+  expect plan(Situation { ..open, water: Conditions { ..fresh_ebb, salinity: 2.001 } }) == :confirm
   expect plan(Situation { ..open, aboard: ["a", "b", "c"] }) == :confirm
   expect plan(Situation { ..open, ready: [] }) == :confirm
   expect plan(Situation { ..open, is_closing: true }) == :confirm
