@@ -155,6 +155,28 @@ test "a cartridge that has run is never ordered again, whatever the sampler says
   })
 }
 
+// As when a sampler acts on a reply that was held up, after it has given the order back.
+test "a cartridge that's given back and then reported as run isn't used again" with scenarios {
+  with_server(() => {
+    lab.add_study("eels", design_of([target("ebb", 0, 5, 9)]))
+    pier = lab.deploy("pier", 4)
+    _ = lab.register("buoy", "eels", 4)
+    _ = pier.check_in()
+    expect told(pier.check_in((1, 0))) == "2 sample pier1"
+
+    reply = pier.check_in((1, 1000))
+    expect reply.text_at("receipt") == "contradicts_record"
+    expect told(reply) == "confirm 2"
+
+    kill()
+    start([])
+    expect told(pier.check_in((2, 0))) == "3 sample pier2"
+    for name in ["pier", "buoy"] {
+      expect lab.load(name, ["pier1", "new"]).text_at("error") == "cartridge_used"
+    }
+  })
+}
+
 // As when the server is restored from a backup that lacks the sampler's latest order.
 test "a report that's sent twice doesn't confirm the order that it led to" with scenarios {
   with_server(() => {
