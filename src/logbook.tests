@@ -69,6 +69,18 @@ pub fn Site.open_order(self) -> read Entry? {
   @log.first_where(entry => entry.status == :unconfirmed)
 }
 
+// Whether it has filtered water through this cartridge for an order that it had given back.
+pub fn Site.has_run_anyway(self, label: Str) -> Bool {
+  @log.any(entry => {
+    entry.cartridge == label and entry.status == :skipped and (entry.filtered_ml else 0) > 0
+  })
+}
+
+// Whether it lists this cartridge, and hasn't told the service otherwise.
+pub fn Site.offers(self, label: Text) -> Bool {
+  @device.remaining.has(label) and not @has_run_anyway(label)
+}
+
 // Counts the full samples since the last full blank, and the clogs since the last full run.
 fn Site.streaks(self) -> (Int, Int) {
   var unchecked = 0, clogs = 0
@@ -173,7 +185,7 @@ pub fn Logbook.next_for(self, site: Site, water: Water) -> Text {
       and design.target_of(water) is not none
       and water == open.water
       and @room(site.study, water) >= 0
-    is_listed = site.device.remaining.has(open.cartridge)
+    is_listed = site.offers(open.cartridge)
     return if is_listed and (open.is_blank or is_still_needed) { "again" } else { "confirm" }
   }
 
@@ -207,6 +219,7 @@ pub fn Logbook.next_for(self, site: Site, water: Water) -> Text {
 // The error that a reload with these cartridges should get, if any.
 pub fn Logbook.refusal_of(self, at: Int, labels: [Text]) -> Text? {
   for label in labels {
+    if @sites.any(site => site.has_run_anyway(label)) { return "cartridge_used" }
     for holder, site in @sites {
       for entry in site.log {
         if entry.cartridge != label or entry.status == :skipped { continue }

@@ -47,8 +47,8 @@ fn gist(reply: Reply, latest_order: Int) -> Text {
   }
 }
 
-// Checks in with whatever there is to report. `must_report` is for an order that never arrived.
-fn Season.check_in(edit self, at: Int, water: Water, must_report: Bool = false) {
+// Checks in with whatever there is to report. `must_report` names an order to report in any case.
+fn Season.check_in(edit self, at: Int, water: Water, must_report: Int? = none) {
   edit site = @book.sites[at]
   number = site.log.size
   if site.is_retired {
@@ -57,13 +57,15 @@ fn Season.check_in(edit self, at: Int, water: Water, must_report: Bool = false) 
   }
 
   var report: (Int, Int)? = none, receipt: Text? = none
-  if edit site.log.last() is some(open) and (must_report or open.filtered_ml is not none) {
-    volume_ml = open.filtered_ml else 0
-    report = (number, volume_ml)
-    receipt = open.report(volume_ml, is_listed: site.device.remaining.has(open.cartridge))
+  if must_report is not none or site.log.last()?.filtered_ml is not none {
+    reported = must_report else number
+    edit done = site.log[reported - 1]
+    volume_ml = done.filtered_ml else 0
+    report = (reported, volume_ml)
+    receipt = done.report(volume_ml, is_listed: site.device.remaining.has(done.cartridge))
   }
 
-  site.aboard = site.loaded.filter(label => site.device.remaining.has(label))
+  site.aboard = site.loaded.filter(label => site.offers(label))
   reply = site.device.check_in(report, water.tide, water.salinity)
   if receipt is some(expected) { expect reply.text_at("receipt") == expected }
   expect gist(reply, number) == @book.next_for(@book.sites[at], water)
@@ -87,8 +89,8 @@ fn Season.check_in(edit self, at: Int, water: Water, must_report: Bool = false) 
       if Sim.below(4) > 0 { @run(at, ordered, water) }  // Otherwise the reply is lost.
     }
     "confirm" => {
-      expect not must_report
-      @check_in(at, water, must_report: true)
+      expect must_report != number
+      @check_in(at, water, must_report: number)
     }
     else => @check_idle(at, water)
   }
@@ -116,6 +118,21 @@ fn Season.run(edit self, at: Int, number: Int, water: Water) {
     expect entry.water == water
     expect site.device.remaining.any(label => not @spent.has(label))
   }
+}
+
+// A sampler runs an order that it gave back, and says so. It may go on listing the cartridge, and
+// somebody may try to load that again.
+fn Season.run_anyway(edit self, at: Int) {
+  edit site = @book.sites[at]
+  index = site.log.find_last_where(entry => entry.status == :skipped) else return
+  label = site.log[index].cartridge
+  if site.is_retired or @spent.has(label) or not site.device.remaining.has(label) { return }
+
+  @spent.add(label)
+  site.log[index].filtered_ml = [1, 1000][Sim.below(2)]
+  if Sim.below(2) == 0 { site.device.remaining.retain(own => own != label) }
+  @check_in(at, waters[Sim.below(4)], must_report: index + 1)
+  if Sim.below(2) == 0 { @load(Sim.below(3), [label]) }
 }
 
 // A sampler may not idle in a gap that it could fill, or end without its blank, unless it's too
@@ -337,7 +354,7 @@ pub fn play(steps: Int) {
 
   for _ in 0..steps {
     at = Sim.below(3)
-    match Sim.below(60) {
+    match Sim.below(63) {
       0..=4 => season.judge(at)
       5..=8 => season.top_up(at)
       9 => season.strip(at)
@@ -356,6 +373,7 @@ pub fn play(steps: Int) {
       19 => season.redesign(season.book.sites[at].study)
       20 | 21 => season.confirm_by_hand(at)
       22 => season.retire(at)
+      23..=25 => season.run_anyway(at)
       _ if season.book.sites[at].is_retired and Sim.below(2) == 0 => season.replace_key(at)
       else => season.check_in(at, waters[Sim.below(4)])
     }
