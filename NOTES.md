@@ -39,6 +39,9 @@
 - A loaded cartridge that the sampler stops listing is `missing`, and isn't relied on until it's listed
   again. One that's listed but wasn't in the latest reload gets no new order, though the sampler can
   still run or give back an order that had reserved it.
+- If a sampler reports a volume for an order that it gave back, the order stays skipped and yields no
+  sample. But the sampler is never told to run that cartridge again, which shows as `missing`, and no
+  reload may have it.
 - An order that's confirmed by hand spends its cartridge, even at 0 ml.
 - A verdict needs a confirmed blank, and can be replaced. A blank that clogged can fail, but can't be
   clean.

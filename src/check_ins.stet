@@ -105,6 +105,10 @@ fn answer(edit state: State, name: Str, sent: CheckIn, now: Moment) -> Answer {
 
   aboard = sent.remaining.map(label => Text(label))
   var sampler = state.samplers.get(name) else panic("a sampler that signed in exists")
+  if run_though_skipped(state, name, sent.report) is some(label) {
+    sampler.touched.push_unique(label)
+  }
+
   sampler.note_check_in(aboard, sent.report, now)
   state.samplers.put(name, sampler)
 
@@ -116,6 +120,13 @@ fn answer(edit state: State, name: Str, sent: CheckIn, now: Moment) -> Answer {
 
   water = Conditions { tide: sent.tide, salinity: sent.salinity }
   Answer { receipt, next: instruct(edit state, name, water, aboard, sent.report?.order, now) }
+}
+
+// Returns the cartridge of a skipped order, if this report says that water went through it.
+fn run_though_skipped(state: State, name: Str, sent: Report?) -> Text? {
+  report = try sent
+  order = try state.orders.get((name, report.order))
+  if order.outcome is :skipped and report.volume_ml > 0 { order.cartridge } else { none }
 }
 
 fn record(edit state: State, name: Str, report: Report, aboard: [Text]) -> Receipt {
@@ -199,7 +210,7 @@ fn instruct(
     cells: state.cells(sampler.study, design, now),
     history: state.history(name),
     ready: state.ready(sampler),
-    aboard,
+    aboard: sampler.untouched(aboard),
     reported,
     is_closing: sampler.is_closing,
     water,

@@ -17,9 +17,21 @@ pub data Sampler {
   aboard: List<Text> = [],   // those that it has since said are still there and untouched
   is_closing: Bool = false,  // whether it takes no more samples until its next reload
   checked_in_at: Moment? = none,
+  // Cartridges that it gave back, and then reported water through. No order shows them as used.
+  touched: List<Text> = [],
   // The rest of its latest check-in. The stored rules can't see a request, so they look here.
-  strays: List<Text> = [],  // cartridges that it listed, but that weren't in its latest reload
+  strays: List<Text> = [],  // cartridges that it listed, but that don't count as aboard
   report: Report? = none,
+}
+
+// Its report that water went through a cartridge outweighs any list that says otherwise.
+pub fn Sampler.untouched(self, listed: [Text]) -> List<Text> {
+  claim every label: Text {
+    result.has(label) == (listed.has(label) and not @touched.has(label))
+  }
+
+  touched_set = Set.of(@touched)
+  listed.filter(label => not touched_set.has(label))
 }
 
 pub fn Sampler.note_check_in(edit self, listed: [Text], report: Report?, now: Moment) {
@@ -32,13 +44,14 @@ pub fn Sampler.note_check_in(edit self, listed: [Text], report: Report?, now: Mo
   })
 
   claim every label: Text {
-    @aboard.has(label) == (listed.has(label) and @loaded.has(label))
-      and @strays.has(label) == (listed.has(label) and not @loaded.has(label))
+    @aboard.has(label) == (listed.has(label) and @loaded.has(label) and not @touched.has(label))
+      and @strays.has(label) == (listed.has(label) and not @aboard.has(label))
   }
 
-  (listed_set, loaded_set) = (Set.of(listed), Set.of(@loaded))
-  @aboard = @loaded.filter(label => listed_set.has(label))
-  @strays = listed.filter(label => not loaded_set.has(label))
+  offered = Set.of(@untouched(listed))
+  @aboard = @loaded.filter(label => offered.has(label))
+  aboard_set = Set.of(@aboard)
+  @strays = listed.filter(label => not aboard_set.has(label))
   @report = report
   @checked_in_at = now
 }

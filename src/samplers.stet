@@ -25,7 +25,7 @@ data SamplerView {
   study: Text,
   capacity: Int,
   ready: List<Text>,
-  missing: List<Text>,  // loaded and never ordered, but not listed at the latest check-in
+  missing: List<Text>,  // loaded and in no order, but no longer there or no longer untouched
   unconfirmed_order: Int?,
   owes_blank: Bool,
   is_closing: Bool,
@@ -112,6 +112,10 @@ fn reload(caller: Staff<Text>, request: Request, sampler: Name, load: Load) -> R
 fn refusal_of(state: State, sampler: Str, label: Str) -> error.Error? {
   claim if result is none {
     every other: Text { other == sampler or not state.is_loaded_with(other, label) }
+  }
+
+  if state.samplers.count_by(it => it.touched, label) > 0 {
+    return error.conflict("a sampler has reported using that cartridge", code: "cartridge_used")
   }
 
   if state.orders.find(it => it.cartridge, label) is some(((orderer, _), order)) {

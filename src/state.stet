@@ -14,6 +14,7 @@ pub data SamplerIndexes {
   study: store.Index<Text>,
   key_hash: store.Index<Text>,
   cartridge: store.Index<Text>,
+  touched: store.Index<Text>,
 }
 
 pub SamplerIndexes is store.Indexes<Text, Sampler> {
@@ -29,6 +30,7 @@ pub SamplerIndexes is store.Indexes<Text, Sampler> {
     @study.add(sampler.study)
     if sampler.key_hash is some(hash) { @key_hash.add_unique(hash) }
     for label in sampler.loaded { @cartridge.add_unique(label) }
+    for label in sampler.touched { @touched.add(label) }
   }
 }
 
