@@ -107,6 +107,8 @@ Proved of a check-in, from the request as it was read to the answer before it's 
   cartridge is listed. No other order changes.
 - A sampler is only told to run its own unconfirmed order, as it's stored, on a cartridge that it has
   just listed. If that's a sample, it's on record under this check-in's tide and salinity.
+- A cartridge that was given back is set aside exactly when its sampler then reports water through
+  it. No check-in undoes that, or tells that sampler to run it.
 - A check-in makes one order at most, which the same check-in can't confirm if it's sent again.
 
 Proved of the step in a check-in that picks the next order, for the rows and the time that it's given:

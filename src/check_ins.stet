@@ -53,6 +53,15 @@ spec fn outcome_after(sent: CheckIn, number: Int, order: Order) -> orders.Outcom
   if report.volume_ml == 0 and is_listed { :skipped } else { :ran(report.volume_ml) }
 }
 
+// Whether this check-in reports water through the cartridge of an order that was skipped.
+spec fn admits_running(state: State, name: Str, sent: CheckIn, label: Str) -> Bool {
+  sent.report is some(report)
+    and report.volume_ml != 0
+    and state.orders.row((name, report.order)) is some(order)
+    and order.outcome is :skipped
+    and order.cartridge == label
+}
+
 // Whether this is what's stored of one of the sampler's orders, which hasn't been confirmed.
 spec fn is_open_order(state: State, name: Str, told: Run) -> Bool {
   state.orders.row((name, told.order)) is some(order)
@@ -91,6 +100,15 @@ fn answer(edit state: State, name: Str, sent: CheckIn, now: Moment) -> Answer {
       or state.orders.row((name, told.order))?.water
         == Conditions { tide: sent.tide, salinity: sent.salinity }
   }
+
+  // A cartridge that was given back is set aside exactly when water is reported through it, and
+  // the sampler isn't told to run it from then on.
+  claim every label: Text {
+    state.has_touched(name, label)
+      == ((old state).has_touched(name, label) or admits_running(old state, name, sent, label))
+  }
+
+  claim if result.next is :run(told) { not state.has_touched(name, told.cartridge) }
 
   // It makes one order at most, which it can't confirm if it's sent again.
   claim every key: OrderKey {

@@ -121,6 +121,10 @@ pub spec fn State.is_loaded_with(self, name: Str, label: Str) -> Bool {
   @samplers.row(name) is some(sampler) and any own in sampler.loaded { own == label }
 }
 
+pub spec fn State.has_touched(self, name: Str, label: Text) -> Bool {
+  @samplers.row(name) is some(sampler) and sampler.touched.has(label)
+}
+
 // Each sampler's orders are numbered from 1 with no holes, and only its last may be unconfirmed.
 pub spec fn State.are_orders_in_turn(self) -> Bool {
   every name: Text, number: Int {
