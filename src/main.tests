@@ -417,6 +417,36 @@ test "a silent sampler's gap goes to another, and its cartridge doesn't" with sc
   })
 }
 
+// Gives back each order at once, as a sampler does whose carousel has jammed. It stops at 100.
+fn jam(device: lab.Device) -> Text {
+  var reply = device.check_in()
+  for _ in 0..100 {
+    if reply.text_at("next.action") != "run" { break }
+    reply = device.check_in((reply.int_at("next.order"), 0))
+  }
+
+  told(reply)
+}
+
+test "a jammed sampler is told to wait, and leaves its gap to another" with scenarios {
+  with_server(() => {
+    lab.add_study("eels", design_of([target("ebb", 0, 5, 2)]))
+    var pier = lab.deploy("pier", 4)
+    buoy = lab.deploy("buoy", 3)
+    _ = pier.run(pier.check_in())
+    expect jam(pier) == "wait resting"
+    expect told(buoy.check_in()) == "1 sample buoy1"
+
+    // Its closing blank is tried at once, and then every hour.
+    _ = technician().post("/samplers/pier/close", "")
+    for number in 7..10 {
+      expect told(pier.check_in()) == "{number} closing_blank pier2"
+      expect jam(pier) == "wait resting"
+      wait(1h)
+    }
+  })
+}
+
 test "when two samplers are loaded with one cartridge at once, only one gets it" with scenarios {
   with_server(() => {
     lab.add_study("eels", design_of([target("ebb", 0, 5, 1)]))
