@@ -51,6 +51,13 @@ spec fn Situation.still_needs(self, open: Order) -> Bool {
   }
 }
 
+// Its last five orders spent no cartridge, and the latest of them is less than an hour old.
+spec fn Situation.is_churning(self) -> Bool {
+  @history.size >= 5
+    and (every at in @history.size - 5..@history.size { @history[at].outcome is :skipped })
+    and @now < @history[@history.size - 1].ordered_at + 1h
+}
+
 pub fn plan(situation: Situation) -> Plan {
   // Nothing new is ordered until the last order is confirmed.
   claim (result is :resend | :confirm) == situation.awaits_report()
@@ -79,6 +86,12 @@ pub fn plan(situation: Situation) -> Plan {
   claim if result is :resend and situation.history.last() is some(open) {
     situation.aboard.has(open.cartridge)
       and (open.purpose.is_blank or (situation.still_needs(open) and not situation.is_closing))
+  }
+
+  // Cartridges don't limit the orders that are given back, so time has to. Past five in a row, an
+  // hour can add one sample and one blank.
+  claim if result is :order(purpose, _) and situation.is_churning() {
+    purpose.is_blank and situation.history.last()?.purpose.is_blank == false
   }
 
   // Only a rest keeps a sampler idle in a gap.
