@@ -34,6 +34,8 @@
 - An unconfirmed sample is sent again only within those hours, while the tide and salinity are exactly
   as ordered, the gap is still there, and the sampler is open and has another cartridge. Otherwise it
   has to be confirmed. A blank is sent again for as long as its cartridge is listed.
+- A sampler that has given back five orders in a row is `resting` until an hour after the last was
+  ordered, whatever the design says. A blank waits for that only if the last was a blank too.
 - A sample is recorded under the tide and salinity of the check-in at which it's told to start. A new
   design recounts every sample by those, but doesn't change which ones clogged.
 - A loaded cartridge that the sampler stops listing is `missing`, and isn't relied on until it's listed

@@ -129,7 +129,9 @@ Proved of a study's coverage, from the stored rows to the figures:
 Proved of the planner, for whatever orders and cartridges it's given:
 - A sampler with unchecked samples that's closing or down to one cartridge is told to take its closing
   blank, unless it has none, has an order to confirm, reported too early, or is resting after a
-  clogged blank.
+  blank that clogged or was given back.
+- After five orders in a row are given back, the next comes at least an hour after the last, unless
+  it's a blank that follows a sample.
 - A sample is sent again only within 12 hours, in the same water, while the gap is still there and
   the sampler is open and has another cartridge.
 

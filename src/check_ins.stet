@@ -235,6 +235,9 @@ fn instruct(
     now,
   }
 
+  prove if state.has_two_ready(sampler) { situation.has_two_ready() }
+  prove if in_turn and state.has_gap(sampler, water, now) { situation.lacks_sample_here() }
+
   latest = situation.history.size
   match planner.plan(situation) {
     :order(purpose, cartridge) => {

@@ -196,16 +196,20 @@ pub fn Logbook.next_for(self, site: Site, water: Water) -> Text {
   is_resting = latest is some(run) and Clock.now() < run.ordered_at + 1m * design.rest_minutes
   may_repeat = 0 < clogs <= design.max_repeats
   has_blank_clogged = clogs > 0 and latest?.is_blank == true
+  skips = site.log.size - 1 - (site.log.find_last_where(entry => entry.status != :skipped) else -1)
+  is_jammed = skips >= 5 and site.log.last() is some(last) and Clock.now() < last.ordered_at + 1h
   is_ending = site.is_closed or ready == 1
   if unchecked >= design.samples_per_blank
       or (unchecked > 0 and (is_ending or has_blank_clogged or @is_covered(site.study))) {
     if has_blank_clogged and is_resting and not may_repeat { return "resting" }
+    if is_jammed and site.log.last()?.is_blank == true { return "resting" }
     return if is_ending { "closing_blank" } else { "blank" }
   }
 
   if site.is_closed { return "closed" }
   if ready == 1 { return "last_cartridge_kept" }
   if @room(site.study, water) <= 0 { return "no_gap" }
+  if is_jammed { return "resting" }
   if may_repeat
       and latest is some(clog)
       and not clog.is_blank

@@ -32,11 +32,11 @@ spec fn Situation.reports_next_order(self) -> Bool {
   @reported is some(number) and number == @history.size + 1
 }
 
-spec fn Situation.has_two_ready(self) -> Bool {
+pub spec fn Situation.has_two_ready(self) -> Bool {
   any other in @ready { other != @ready[0] }
 }
 
-spec fn Situation.lacks_sample_here(self) -> Bool {
+pub spec fn Situation.lacks_sample_here(self) -> Bool {
   any cell in @cells {
     design.is_in_band(cell.target, @water)
       and cell.tally.counted + cell.tally.on_order < cell.target.needed
@@ -102,7 +102,8 @@ pub fn plan(situation: Situation) -> Plan {
     if result is :wait(reason) { reason == :resting }
   }
 
-  // The closing blank does get ordered. Only the rest after a blank that clogged can put it off.
+  // The closing blank does get ordered. Only the rest after a blank that clogged, or that a jammed
+  // sampler gave back, can put it off.
   claim if orders.has_unchecked_sample(situation.history)
       and not situation.awaits_report()
       and not situation.reports_next_order()
@@ -113,6 +114,9 @@ pub fn plan(situation: Situation) -> Plan {
         and situation.latest_run() is some(latest)
         and latest.purpose.is_blank
         and latest.has_clogged())
+      or (result == :wait(:resting)
+        and situation.is_churning()
+        and situation.history.last()?.purpose.is_blank == true)
   }
 
   if orders.unconfirmed(situation.history) is some(open) {
@@ -125,12 +129,14 @@ pub fn plan(situation: Situation) -> Plan {
   is_last = situation.ready.all(other => other == cartridge)
   if situation.is_blank_due(is_last) {
     if situation.blanks_keep_clogging() { return :wait(:resting) }
+    if situation.jammed_on() is some(purpose) and purpose.is_blank { return :wait(:resting) }
     return :order(if is_last or situation.is_closing { :closing_blank } else { :blank }, cartridge)
   }
 
   if situation.is_closing { return :wait(:closed) }
   if is_last { return :wait(:last_cartridge_kept) }
   if not situation.is_in_gap() { return :wait(:no_gap) }
+  if situation.jammed_on() is not none { return :wait(:resting) }
   if situation.is_repeat_due() { return :order(:repeat, cartridge) }
   if situation.is_resting() { return :wait(:resting) }
   :order(:sample, cartridge)
@@ -192,4 +198,16 @@ fn Situation.has_blank_clogged(self) -> Bool {
 
 fn Situation.blanks_keep_clogging(self) -> Bool {
   @has_blank_clogged() and not @may_repeat() and @is_resting()
+}
+
+// Lost replies can cause a few skipped orders in a row. After this many, the sampler has jammed.
+const max_skips = 5
+const rest_after_jam = 1h
+
+// Returns the purpose of the order that a jammed sampler gave back, until it's time to try again.
+fn Situation.jammed_on(self) -> Purpose? {
+  latest = try @history.last()
+  is_jammed = @history.size >= max_skips
+    and @history.last_items(max_skips).all(order => order.outcome is :skipped)
+  if is_jammed and @now < latest.ordered_at + rest_after_jam { latest.purpose } else { none }
 }

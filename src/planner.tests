@@ -38,6 +38,14 @@ test "a sampler rests after a run, but not after an order that it skipped" {
   expect plan(soon_after("-")) == :order(:sample, "a")
 }
 
+test "five skipped orders in a row put off a sample for an hour, but not a blank" {
+  expect plan(soon_after("----")) == :order(:sample, "a")
+  expect plan(soon_after("----x----")) == :order(:repeat, "a")
+  expect plan(soon_after(each("-----", "------", "x-----"))) == :wait(:resting)
+  expect plan(after("-----")) == :order(:sample, "a")
+  expect plan(Situation { ..soon_after("s-----"), is_closing: true }) == :order(:closing_blank, "a")
+}
+
 test "a clog is repeated at once, twice at most, while the conditions last" {
   expect plan(soon_after(each("x", "xr", "xr-", "xrrsx"))) == :order(:repeat, "a")
   expect plan(soon_after("xrr")) == :wait(:resting)

@@ -136,14 +136,16 @@ fn Season.run_anyway(edit self, at: Int) {
 }
 
 // A sampler may not idle in a gap that it could fill, or end without its blank, unless it's too
-// soon after its last run. This doesn't rely on `next_for`, which could share a mistake with the
-// service.
+// soon after its last run or it keeps giving orders back. This doesn't rely on `next_for`, which
+// could share a mistake with the service.
 fn Season.check_idle(self, at: Int, water: Water) {
   site = @book.sites[at]
   rest = 1m * @book.designs[site.study].rest_minutes
   if site.log.any(entry => entry.status != :skipped and Clock.now() < entry.ordered_at + rest) {
     return
   }
+
+  if site.log.last_items(5).count(entry => entry.status == :skipped) == 5 { return }
 
   left = site.device.remaining.count(label => not @spent.has(label))
   expect site.is_closed or left < 2 or @book.room(site.study, water) <= 0
