@@ -132,6 +132,7 @@ Proved of the planner, for whatever orders and cartridges it's given:
   blank that clogged or was given back.
 - After five orders in a row are given back, the next comes at least an hour after the last, unless
   it's a blank that follows a sample.
+- A sampler is `resting` only in that hour, or within `rest_minutes` of an order that ran.
 - A sample is sent again only within 12 hours, in the same water, while the gap is still there and
   the sampler is open and has another cartridge.
 
@@ -139,8 +140,9 @@ Checked on every change, and not proved: only scientists change studies and verd
 changes only its own rows.
 
 Only tested:
-- When a sampler rests, repeats a clog or takes a blank before its last; how much it's asked to filter;
-  and that an order which is still wanted is sent again.
+- That a sampler does rest between samples; when it repeats a clog or takes a blank before its last; how
+  much it's asked to filter; and that an order which is still wanted is sent again.
+- That a reload is refused if it has a cartridge that was set aside, and that no staff route undoes that.
 - That staff's valid requests are accepted and saved as they're sent, and why others are refused.
 - That a check-in saves its report before it picks the next order, and that no other route makes one.
 - Receipts, the reload list, and what the routes show, including the coverage route's use of the

@@ -51,6 +51,14 @@ spec fn Situation.still_needs(self, open: Order) -> Bool {
   }
 }
 
+spec fn Situation.last_ran_a_clogged_blank(self) -> Bool {
+  any at in 0..@history.size {
+    @history[at].purpose.is_blank
+      and @history[at].has_clogged()
+      and every later in at + 1..@history.size { @history[later].outcome is not :ran(_) }
+  }
+}
+
 // Its last five orders spent no cartridge, and the latest of them is less than an hour old.
 spec fn Situation.is_churning(self) -> Bool {
   @history.size >= 5
@@ -102,6 +110,14 @@ pub fn plan(situation: Situation) -> Plan {
     if result is :wait(reason) { reason == :resting }
   }
 
+  // Every rest ends, so the exceptions for it can't hide a sampler that idles for good.
+  claim if result == :wait(:resting) {
+    situation.is_churning() or any order in situation.history {
+      order.outcome is :ran(_)
+        and situation.now < order.ordered_at + 1m * situation.design.rest_minutes
+    }
+  }
+
   // The closing blank does get ordered. Only the rest after a blank that clogged, or that a jammed
   // sampler gave back, can put it off.
   claim if orders.has_unchecked_sample(situation.history)
@@ -110,10 +126,7 @@ pub fn plan(situation: Situation) -> Plan {
       and situation.ready.size >= 1
       and (situation.is_closing or not situation.has_two_ready()) {
     result is :order(:closing_blank, _)
-      or (result == :wait(:resting)
-        and situation.latest_run() is some(latest)
-        and latest.purpose.is_blank
-        and latest.has_clogged())
+      or (result == :wait(:resting) and situation.last_ran_a_clogged_blank())
       or (result == :wait(:resting)
         and situation.is_churning()
         and situation.history.last()?.purpose.is_blank == true)
