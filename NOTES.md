@@ -13,6 +13,24 @@
   shown as verified stops counting.
 - **"Repeats after clogs and blanks"** is read as a list: the service orders samples, repeats after
   clogs, and blanks. A failed blank just reopens gaps, which are filled like any others.
+- **Should a reload wait for a closed sampler's blank?** Here it reopens the sampler, and a closing
+  blank that wasn't yet ordered is dropped. A blank taken after cleaning can then verify samples from
+  before it. Refusing the reload would hold up a technician whose sampler can't check in.
+- **Should a faulty sensor stop a sampler?** Here a salinity that's missing, below 0 or has four decimal
+  places fails the whole check-in, so its report isn't saved and no closing blank is ordered. The
+  alternative is to treat the water as in no target.
+- **Can a volume that was confirmed by hand be corrected?** Here it's final. If staff enter a full
+  volume and the sampler later says that it never started, the sample still counts, and only the
+  sampler hears of the conflict. The alternative is to let a scientist strike a sample out.
+- **Should a report name its cartridge?** Here it has only the order's number, and numbers are given
+  out again after a restore from backup. If a report from before the restore is repeated late, once a
+  new order has its number, it confirms that order, and a sample that wasn't taken can count. That's a
+  hole in rule 6, and closing it changes what samplers send.
+- **When does a rest begin?** Here it's when the order was first made. So if a reply is lost and the
+  order is sent again an hour later, the next sample can follow at once. Counting from the report would
+  prevent that, but would lengthen every rest by the time that a sampler takes to report.
+- **Does a retired sampler still owe its blank?** Here it does, so it can't be emptied, and its last
+  free cartridge can't go to another sampler unless one takes its place.
 
 ## Rules that must always hold
 1. No cartridge is used twice.
@@ -50,7 +68,7 @@
 - A sample is verified once a clean blank follows it with no failed or unread full blank in between.
 - A reload is refused if it has a cartridge that's used, or that another sampler has or has reserved,
   or if it leaves none for a blank that's owed. One that's reserved doesn't serve for that, even if
-  it's reserved for the blank. A reload doesn't force a blank, so close a sampler before cleaning it.
+  it's reserved for the blank. A reload doesn't force a blank.
 - The reload list has, in this order: samplers that owe a blank and have no cartridge (`blank_owed`);
   and, while their study isn't covered, those with at most one (`out`), those that are `closed`, and
   those down to a quarter of their capacity (`low`). A retired sampler is never listed.

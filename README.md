@@ -53,7 +53,7 @@ error is `{"error": code, "message": …}`, with a `field` if it's about one.
 | `POST /samplers` | staff | Registers a sampler from `name`, `study` and `capacity` (2 to 1,000) |
 | `GET /samplers`, `/samplers/:sampler` | staff | Lists the samplers, or shows one |
 | `PUT /samplers/:sampler/cartridges` | staff | Reloads it. `cartridges` is all the unused ones now in it |
-| `POST /samplers/:sampler/close` | staff | Has it take its closing blank, and stop until it's reloaded |
+| `POST /samplers/:sampler/close` | staff | Has it take its closing blank, and stop until it's reloaded. Don't clean or reload it until `owes_blank` is false |
 | `POST`, `DELETE /samplers/:sampler/key` | staff | Replaces its key, or revokes it to retire the sampler |
 | `GET /samplers/:sampler/orders` | staff | Lists its orders. Takes `limit`, and the last page's `next` as `from` |
 | `PUT /samplers/:sampler/orders/:number/volume` | staff | Confirms an order by hand, with `volume_ml` |
@@ -73,8 +73,10 @@ A **design** has:
 
 ## What a sampler has to do
 It checks in with `tide`, `salinity`, and `remaining`, the labels of the cartridges that it hasn't
-started on. When an order is finished it adds a `report`, and sends that until it gets a reply. Any
-check-in is safe to send again. The reply's `next.action` is one of:
+started on. When an order is finished it adds a `report`, and sends that until it gets a reply. Its
+latest check-in is always safe to send again. Salinity has a design's limits, and a volume is a whole
+number from 0 to 1,000,000. Anything else gets 400 and saves nothing, so the sampler has to round and
+bound its readings. The reply's `next.action` is one of:
 
 | Action | What to do |
 |-|-|
@@ -108,7 +110,7 @@ Proved of a check-in, from the request as it was read to the answer before it's 
 - A sampler is only told to run its own unconfirmed order, as it's stored, on a cartridge that it has
   just listed. If that's a sample, it's on record under this check-in's tide and salinity.
 - A cartridge that was given back is set aside exactly when its sampler then reports water through
-  it. No check-in undoes that, or tells that sampler to run it.
+  it. From then on, that sampler's check-ins neither undo this nor tell it to run the cartridge.
 - A check-in makes one order at most, which the same check-in can't confirm if it's sent again.
 
 Proved of the step in a check-in that picks the next order, for the rows and the time that it's given:

@@ -28,8 +28,8 @@ pub data Wait { reason: planner.Reason }
 pub type Instruction = run(Run) | confirm(Confirm) | wait(Wait)
 pub Instruction is Json { tag = :member("action") }
 
-// A bad report doesn't fail the check-in. Nobody is there to mend it, and the sampler would never
-// get to its closing blank.
+// A report that doesn't match the record doesn't fail the check-in. Nobody is there to mend it, and
+// the sampler would never get to its closing blank.
 pub type Receipt = recorded | already_recorded | contradicts_record | unknown_order
 
 data Answer is Json { receipt: Receipt?, next: Instruction }
