@@ -235,7 +235,6 @@ fn instruct(
     now,
   }
 
-  prove if state.has_two_ready(sampler) { situation.has_two_ready() }
   prove if in_turn and state.has_gap(sampler, water, now) { situation.lacks_sample_here() }
 
   latest = situation.history.size

@@ -32,7 +32,7 @@ spec fn Situation.reports_next_order(self) -> Bool {
   @reported is some(number) and number == @history.size + 1
 }
 
-pub spec fn Situation.has_two_ready(self) -> Bool {
+spec fn Situation.has_two_ready(self) -> Bool {
   any other in @ready { other != @ready[0] }
 }
 
