@@ -59,6 +59,13 @@ pub fn deploy(name: Str, cartridges: Int, study: Str = "eels") -> Device {
   Device { name, client, remaining }
 }
 
+pub fn Device.reload(edit self, labels: [Str]) -> Reply {
+  reply = load(@name, labels)
+  expect reply.status() == 200
+  @remaining = labels.map(label => Text(label))
+  reply
+}
+
 pub fn Device.check_in(
   self,
   report: (Int, Int)? = none,

@@ -447,6 +447,80 @@ test "a jammed sampler is told to wait, and leaves its gap to another" with scen
   })
 }
 
+fn empty_sampler(name: Str) -> lab.Device {
+  lab.Device { name, client: lab.with_key(name, lab.register(name, "eels", 12)), remaining: [] }
+}
+
+// Starts a study that needs six samples, and a sampler with c1 to c4 that's been told to run c1.
+fn pier_on_first_order() -> lab.Device {
+  lab.add_study("eels", design_of([target("ebb", 0, 5, 6)], samples_per_blank: 4))
+  var pier = empty_sampler("pier")
+  _ = pier.reload(["c1", "c2", "c3", "c4"])
+  expect told(pier.check_in()) == "1 sample c1"
+  pier
+}
+
+fn pier_that_gave_up_c1() -> lab.Device {
+  var pier = pier_on_first_order()
+  expect told(pier.check_in((1, 0), tide: "low")) == "wait no_gap"
+  _ = pier.reload(["c2", "c3", "c4"])
+  pier
+}
+
+fn admit_running_c1(pier: lab.Device) {
+  expect pier.check_in((1, 1000), tide: "low").text_at("receipt") == "contradicts_record"
+}
+
+test "a cartridge that's set aside is missing in the sampler that it was moved to" with scenarios {
+  with_server(() => {
+    pier = pier_that_gave_up_c1()
+    var buoy = empty_sampler("buoy")
+    _ = buoy.reload(["c1", "b1", "b2"])
+    admit_running_c1(pier)
+
+    shown = technician().get("/samplers/buoy")
+    expect told(buoy.check_in()) == "1 sample b1"
+    expect shown.json_at("ready") == `["b1","b2"]` and shown.json_at("missing") == `["c1"]`
+  })
+}
+
+test "an order on a cartridge that another sampler sets aside has to be confirmed" with scenarios {
+  with_server(() => {
+    pier = pier_that_gave_up_c1()
+    var buoy = empty_sampler("buoy")
+    _ = buoy.reload(["c1", "b1", "b2"])
+    expect told(buoy.check_in()) == "1 sample c1"
+    admit_running_c1(pier)
+
+    expect told(buoy.check_in()) == "confirm 1"
+    expect technician().get("/samplers/buoy").json_at("missing") == "[]"
+    expect reload_list().has("buoy low 10")
+    expect told(buoy.check_in((1, 0))) == "2 sample b1"
+    expect technician().get("/samplers/buoy").json_at("missing") == `["c1"]`
+  })
+}
+
+test "a cartridge is set aside even if it was kept for a closing blank" with scenarios {
+  with_server(() => {
+    pier = pier_that_gave_up_c1()
+    var buoy = empty_sampler("buoy")
+    _ = buoy.reload(["b1", "c1"])
+    sample = buoy.check_in()
+    is_blank_ordered = each(false, true)
+    if is_blank_ordered {
+      expect told(buoy.run(sample)) == "2 closing_blank c1"
+      admit_running_c1(pier)
+      expect told(buoy.check_in()) == "confirm 2"
+      expect told(buoy.check_in((2, 0))) == "wait empty"
+    } else {
+      admit_running_c1(pier)
+      expect told(buoy.run(sample)) == "wait empty"
+    }
+
+    expect reload_list()[0] == "buoy blank_owed 12"
+  })
+}
+
 test "when two samplers are loaded with one cartridge at once, only one gets it" with scenarios {
   with_server(() => {
     lab.add_study("eels", design_of([target("ebb", 0, 5, 1)]))
