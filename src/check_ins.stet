@@ -102,13 +102,13 @@ fn answer(edit state: State, name: Str, sent: CheckIn, now: Moment) -> Answer {
   }
 
   // A cartridge that was given back is set aside exactly when water is reported through it, and
-  // the sampler isn't told to run it from then on.
+  // no sampler is told to run it from then on.
   claim every label: Text {
     state.has_touched(name, label)
       == ((old state).has_touched(name, label) or admits_running(old state, name, sent, label))
   }
 
-  claim if result.next is :run(told) { not state.has_touched(name, told.cartridge) }
+  claim if result.next is :run(told) { not state.is_set_aside(told.cartridge) }
 
   // It makes one order at most, which it can't confirm if it's sent again.
   claim every key: OrderKey {

@@ -70,15 +70,10 @@ pub fn Site.open_order(self) -> read Entry? {
 }
 
 // Whether it has filtered water through this cartridge for an order that it had given back.
-pub fn Site.has_run_anyway(self, label: Str) -> Bool {
+fn Site.has_run_anyway(self, label: Str) -> Bool {
   @log.any(entry => {
     entry.cartridge == label and entry.status == :skipped and (entry.filtered_ml else 0) > 0
   })
-}
-
-// Whether it lists this cartridge, and hasn't told the service otherwise.
-pub fn Site.offers(self, label: Text) -> Bool {
-  @device.remaining.has(label) and not @has_run_anyway(label)
 }
 
 // Counts the full samples since the last full blank, and the clogs since the last full run.
@@ -169,8 +164,10 @@ pub fn Logbook.is_taken(self, label: Str) -> Bool {
   @sites.any(site => site.log.any(entry => entry.cartridge == label and entry.status != :skipped))
 }
 
+fn Logbook.is_set_aside(self, label: Str) -> Bool { @sites.any(site => site.has_run_anyway(label)) }
+
 pub fn Logbook.ready(self, site: Site) -> List<Text> {
-  site.aboard.filter(label => not @is_taken(label))
+  site.aboard.filter(label => not @is_taken(label) and not @is_set_aside(label))
 }
 
 // What a sampler should be told, once its check-in is in the log: an order's purpose, the reason
@@ -185,8 +182,8 @@ pub fn Logbook.next_for(self, site: Site, water: Water) -> Text {
       and design.target_of(water) is not none
       and water == open.water
       and @room(site.study, water) >= 0
-    is_listed = site.offers(open.cartridge)
-    return if is_listed and (open.is_blank or is_still_needed) { "again" } else { "confirm" }
+    is_usable = site.device.remaining.has(open.cartridge) and not @is_set_aside(open.cartridge)
+    return if is_usable and (open.is_blank or is_still_needed) { "again" } else { "confirm" }
   }
 
   if ready == 0 { return "empty" }
@@ -223,7 +220,7 @@ pub fn Logbook.next_for(self, site: Site, water: Water) -> Text {
 // The error that a reload with these cartridges should get, if any.
 pub fn Logbook.refusal_of(self, at: Int, labels: [Text]) -> Text? {
   for label in labels {
-    if @sites.any(site => site.has_run_anyway(label)) { return "cartridge_used" }
+    if @is_set_aside(label) { return "cartridge_used" }
     for holder, site in @sites {
       for entry in site.log {
         if entry.cartridge != label or entry.status == :skipped { continue }
@@ -271,7 +268,10 @@ pub fn Logbook.reloads(self) -> List<Reload> {
     if site.is_retired { continue }
     reason = reasons.first_where(reason => @needs_visit_for(site, reason)) else continue
     ready = @ready(site)
-    unused = site.aboard.count(label => ready.has(label) or site.open_order()?.cartridge == label)
+    unused = site.aboard.count(label => {
+      ready.has(label) or (site.open_order()?.cartridge == label and not @is_set_aside(label))
+    })
+
     reloads.push(Reload {
       sampler: site.device.name,
       study: site.study,

@@ -65,7 +65,7 @@ fn Season.check_in(edit self, at: Int, water: Water, must_report: Int? = none) {
     receipt = done.report(volume_ml, is_listed: site.device.remaining.has(done.cartridge))
   }
 
-  site.aboard = site.loaded.filter(label => site.offers(label))
+  site.aboard = site.loaded.filter(label => site.device.remaining.has(label))
   reply = site.device.check_in(report, water.tide, water.salinity)
   if receipt is some(expected) { expect reply.text_at("receipt") == expected }
   expect gist(reply, number) == @book.next_for(@book.sites[at], water)
@@ -120,13 +120,19 @@ fn Season.run(edit self, at: Int, number: Int, water: Water) {
   }
 }
 
-// A sampler runs an order that it gave back, and says so. It may go on listing the cartridge, and
-// somebody may try to load that again.
+// A sampler says that it ran an order which it gave back. By then the cartridge may be in another
+// sampler, with an order on it. It may go on being listed, and somebody may try to load it again.
 fn Season.run_anyway(edit self, at: Int) {
+  index = @book.sites[at].log.find_last_where(entry => entry.status == :skipped) else return
+  label = @book.sites[at].log[index].cartridge
+  holder = Sim.below(3)
+  if holder != at and not @spent.has(label) {
+    @hand_over(label, at, holder)
+    if Sim.below(2) == 0 { @check_in(holder, waters[Sim.below(4)]) }
+  }
+
   edit site = @book.sites[at]
-  index = site.log.find_last_where(entry => entry.status == :skipped) else return
-  label = site.log[index].cartridge
-  if site.is_retired or @spent.has(label) or not site.device.remaining.has(label) { return }
+  if site.is_retired or @spent.has(label) { return }
 
   @spent.add(label)
   site.log[index].filtered_ml = [1, 1000][Sim.below(2)]
@@ -236,8 +242,7 @@ fn Season.top_up(edit self, at: Int) {
 // Leaves a sampler one or two of its cartridges, or none.
 fn Season.strip(edit self, at: Int) { @load(at, copy @unspent(at).first_items(Sim.below(3))) }
 
-// Moves a cartridge that the giver has, or was last told to use. That's tried both before and after
-// the giver is reloaded without it.
+// Moves a cartridge that the giver has, or was last told to use.
 fn Season.move(edit self, giver: Int, taker: Int) {
   from = @book.sites[giver]
   chosen: Text? = if Sim.below(2) == 0 {
@@ -253,6 +258,11 @@ fn Season.move(edit self, giver: Int, taker: Int) {
     return
   }
 
+  @hand_over(label, giver, taker)
+}
+
+// The taker's reload is tried both before and after the giver is reloaded without the cartridge.
+fn Season.hand_over(edit self, label: Text, giver: Int, taker: Int) {
   kept = @unspent(taker).filter(own => own != label)
   with_it: List<Text> = [label] + kept.first_items(capacity - 1)
   @load(taker, with_it)
@@ -296,9 +306,10 @@ fn Season.check_reloads(self, at: Int) {
   expect json.decode<ReloadList>(technician().get("/reloads").body).reloads == @book.reloads()
 
   site = @book.sites[at]
+  ready = @book.ready(site)
   expect json.decode<Shown>(technician().get("/samplers/{site.device.name}").body) == Shown {
-    ready: @book.ready(site),
-    missing: site.loaded.filter(label => not site.aboard.has(label) and not @book.is_taken(label)),
+    ready,
+    missing: site.loaded.filter(label => not ready.has(label) and not @book.is_taken(label)),
     unconfirmed_order: site.open_order().map(_ => site.log.size),
     owes_blank: site.owes_blank(),
     is_closing: site.is_closed,

@@ -125,6 +125,11 @@ pub spec fn State.has_touched(self, name: Str, label: Text) -> Bool {
   @samplers.row(name) is some(sampler) and sampler.touched.has(label)
 }
 
+// Whether any sampler has reported water through this cartridge after giving it back.
+pub spec fn State.is_set_aside(self, label: Text) -> Bool {
+  any name: Text { @has_touched(name, label) }
+}
+
 // Each sampler's orders are numbered from 1 with no holes, and only its last may be unconfirmed.
 pub spec fn State.are_orders_in_turn(self) -> Bool {
   every name: Text, number: Int {
