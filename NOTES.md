@@ -33,9 +33,9 @@
   free cartridge can't go to another sampler unless one takes its place.
 
 ## Rules that must always hold
-1. No cartridge is used twice.
+1. No cartridge is used twice: no sampler is told to run one that's used or set aside.
 2. An order that the sampler hasn't confirmed keeps its cartridge, however long that takes.
-3. A sampler always keeps a cartridge for its closing blank.
+3. A sampler always keeps a cartridge for its closing blank. If that one is set aside, rule 1 wins.
 4. Samples between a failed blank and the previous clean one don't count toward the study. Every
    other full sample does, and only once.
 5. A filter is spent on a sample only where the study still has a gap.
@@ -60,8 +60,9 @@
   again. One that's listed but wasn't in the latest reload gets no new order, though the sampler can
   still run or give back an order that had reserved it.
 - If a sampler reports a volume for an order that it gave back, the order stays skipped and yields no
-  sample. But the sampler is never told to run that cartridge again, which shows as `missing`, and no
-  reload may have it.
+  sample. The cartridge is set aside: it's `missing` in whichever sampler holds it, unless an order has
+  it, and no reload may have it. An unconfirmed order on it gets `confirm`, and is recorded as usual if
+  it had already run.
 - An order that's confirmed by hand spends its cartridge, even at 0 ml.
 - A verdict needs a confirmed blank, and can be replaced. A blank that clogged can fail, but can't be
   clean.

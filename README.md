@@ -95,11 +95,13 @@ proved of a new store and of every change, but aren't checked of data that was s
 
 Proved for every route:
 - No cartridge is in two orders that ran or are unconfirmed, or loaded in two samplers. A new order
-  takes a cartridge that's aboard its own sampler.
+  takes a cartridge that's aboard its own sampler, and isn't set aside.
+- Only a sampler sets a cartridge aside, and nothing undoes that.
 - An order is never removed or given another cartridge, and its outcome is recorded only once. It's
   skipped only by its own sampler, whose latest check-in reported 0 ml and listed the cartridge.
 - Only the closing blank takes a sampler's last free cartridge. A reload leaves one if a blank is owed,
-  and nothing that staff or other samplers do takes it away. The sampler itself may say that it's gone.
+  and nothing that staff do takes it away. The sampler itself may say that it's gone, and another
+  sampler can take it away only by setting it aside.
 - A sampler's orders are numbered from 1, and only its last can be unconfirmed.
 - Only a blank that ran has a verdict, and only a full one is clean.
 - No study or sampler is removed, and a sampler stays in its study.
@@ -110,7 +112,7 @@ Proved of a check-in, from the request as it was read to the answer before it's 
 - A sampler is only told to run its own unconfirmed order, as it's stored, on a cartridge that it has
   just listed. If that's a sample, it's on record under this check-in's tide and salinity.
 - A cartridge that was given back is set aside exactly when its sampler then reports water through
-  it. From then on, that sampler's check-ins neither undo this nor tell it to run the cartridge.
+  it. No sampler is told to run a cartridge that any sampler has set aside.
 - A check-in makes one order at most, which the same check-in can't confirm if it's sent again.
 
 Proved of the step in a check-in that picks the next order, for the rows and the time that it's given:
@@ -144,7 +146,7 @@ changes only its own rows.
 Only tested:
 - That a sampler does rest between samples; when it repeats a clog or takes a blank before its last; how
   much it's asked to filter; and that an order which is still wanted is sent again.
-- That a reload is refused if it has a cartridge that was set aside, and that no staff route undoes that.
+- That a reload is refused if it has a cartridge that was set aside.
 - That staff's valid requests are accepted and saved as they're sent, and why others are refused.
 - That a check-in saves its report before it picks the next order, and that no other route makes one.
 - Receipts, the reload list, and what the routes show, including the coverage route's use of the

@@ -185,12 +185,15 @@ fn instruct(
       (none, some(order)) => key.0 == name
         and order.outcome is :unconfirmed
         and state.is_taken_once_at_most(order.cartridge)
+        and not state.is_set_aside(order.cartridge)
         and state.samplers.row(name) is some(own)
         and own.aboard.has(order.cartridge)
         and (order.purpose == :closing_blank or state.keeps_cartridge(name))
       (was, is_now) => was == is_now
     }
   }
+
+  claim if result is :run(told) { not state.is_set_aside(told.cartridge) }
 
   spec before = old state
   spec in_turn = before.are_orders_in_turn()
@@ -228,7 +231,7 @@ fn instruct(
     cells: state.cells(sampler.study, design, now),
     history: state.history(name),
     ready: state.ready(sampler),
-    aboard: sampler.untouched(aboard),
+    aboard: state.usable(aboard),
     reported,
     is_closing: sampler.is_closing,
     water,

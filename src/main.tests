@@ -521,6 +521,21 @@ test "a cartridge is set aside even if it was kept for a closing blank" with sce
   })
 }
 
+test "a check-in that races a late report is never told to run that cartridge twice"
+    with scenarios {
+  with_server(() => {
+    pier = pier_that_gave_up_c1()
+    var buoy = empty_sampler("buoy")
+    _ = buoy.reload(["c1", "b1", "b2"])
+    replies = simulate(only: [], () => tasks.map_index(2, at => {
+      if at == 0 { buoy.check_in() } else { pier.check_in((1, 1000), tide: "low") }
+    }))
+
+    heard = (told(replies[0]), told(buoy.check_in()))
+    expect heard == ("1 sample c1", "confirm 1") or heard == ("1 sample b1", "1 sample b1")
+  })
+}
+
 test "when two samplers are loaded with one cartridge at once, only one gets it" with scenarios {
   with_server(() => {
     lab.add_study("eels", design_of([target("ebb", 0, 5, 1)]))

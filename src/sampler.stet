@@ -18,20 +18,11 @@ pub data Sampler {
   is_closing: Bool = false,  // whether it takes no more samples until its next reload
   checked_in_at: Moment? = none,
   // Cartridges that it gave back, and then reported water through. No order shows them as used.
+  // They may be in any sampler's `aboard`, so go by `State.usable`.
   touched: List<Text> = [],
   // The rest of its latest check-in. The stored rules can't see a request, so they look here.
   strays: List<Text> = [],  // cartridges that it listed, but that don't count as aboard
   report: Report? = none,
-}
-
-// Its report that water went through a cartridge outweighs any list that says otherwise.
-pub fn Sampler.untouched(self, listed: [Text]) -> List<Text> {
-  claim every label: Text {
-    result.has(label) == (listed.has(label) and not @touched.has(label))
-  }
-
-  touched_set = Set.of(@touched)
-  listed.filter(label => not touched_set.has(label))
 }
 
 pub fn Sampler.note_check_in(edit self, listed: [Text], report: Report?, now: Moment) {
@@ -44,11 +35,11 @@ pub fn Sampler.note_check_in(edit self, listed: [Text], report: Report?, now: Mo
   })
 
   claim every label: Text {
-    @aboard.has(label) == (listed.has(label) and @loaded.has(label) and not @touched.has(label))
+    @aboard.has(label) == (listed.has(label) and @loaded.has(label))
       and @strays.has(label) == (listed.has(label) and not @aboard.has(label))
   }
 
-  offered = Set.of(@untouched(listed))
+  offered = Set.of(listed)
   @aboard = @loaded.filter(label => offered.has(label))
   aboard_set = Set.of(@aboard)
   @strays = listed.filter(label => not aboard_set.has(label))

@@ -36,13 +36,13 @@ data SamplerView {
 SamplerView is Json { writes_null = true }
 
 fn view_of(state: State, name: Str, sampler: Sampler) -> SamplerView {
-  history = state.history(name)
+  (history, ready) = (state.history(name), state.ready(sampler))
   SamplerView {
     name,
     study: sampler.study,
     capacity: sampler.capacity,
-    ready: state.ready(sampler),
-    missing: sampler.loaded.filter(label => state.is_free(label) and not sampler.aboard.has(label)),
+    ready,
+    missing: sampler.loaded.filter(label => state.is_free(label) and not ready.has(label)),
     unconfirmed_order: if orders.unconfirmed(history) is none { none } else { history.size },
     owes_blank: orders.owes_blank(history),
     is_closing: sampler.is_closing,
@@ -114,7 +114,7 @@ fn refusal_of(state: State, sampler: Str, label: Str) -> error.Error? {
     every other: Text { other == sampler or not state.is_loaded_with(other, label) }
   }
 
-  if state.samplers.count_by(it => it.touched, label) > 0 {
+  if not state.is_untouched(label) {
     return error.conflict("a sampler has reported using that cartridge", code: "cartridge_used")
   }
 

@@ -27,6 +27,10 @@ pub SamplerIndexes is store.Indexes<Text, Sampler> {
       @cartridge.has(label) == ((old @cartridge).has(label) or sampler.loaded.has(label))
     }
 
+    claim every label: Text {
+      @touched.has(label) == ((old @touched).has(label) or sampler.touched.has(label))
+    }
+
     @study.add(sampler.study)
     if sampler.key_hash is some(hash) { @key_hash.add_unique(hash) }
     for label in sampler.loaded { @cartridge.add_unique(label) }
@@ -144,14 +148,36 @@ pub fn State.is_free(self, label: Str) -> Bool {
   @orders.count_by(it => it.cartridge, label) == 0
 }
 
-// The cartridges that the sampler's next order may take.
-pub fn State.ready(self, sampler: Sampler) -> List<Text> {
-  claim every label in result { sampler.aboard.has(label) and @is_untaken(label) }
-  claim every label in sampler.aboard {
-    if @is_untaken(label) { result.has(label) }
+// Whether no sampler has set this cartridge aside.
+pub fn State.is_untouched(self, label: Text) -> Bool {
+  claim result == not @is_set_aside(label)
+
+  @samplers.count_by(it => it.touched, label) == 0
+}
+
+// One sampler's report that water went through a cartridge outweighs any list that says otherwise.
+pub fn State.usable(self, listed: [Text]) -> List<Text> {
+  claim every label: Text {
+    result.has(label) == (listed.has(label) and not @is_set_aside(label))
   }
 
-  sampler.aboard.filter(label => @is_free(label))
+  listed.filter(label => @is_untouched(label))
+}
+
+// The cartridges that the sampler's next order may take.
+pub fn State.ready(self, sampler: Sampler) -> List<Text> {
+  claim every label in result { sampler.aboard.has(label) and @is_available(label) }
+  claim every label in sampler.aboard {
+    if @is_available(label) { result.has(label) }
+  }
+
+  sampler.aboard.filter(label => @may_order(label))
+}
+
+fn State.may_order(self, label: Text) -> Bool {
+  claim result == @is_available(label)
+
+  @is_free(label) and @is_untouched(label)
 }
 
 pub State is saved_state.Stored {
@@ -206,6 +232,24 @@ pub State is saved_state.Stored {
 
     kept_takes_own = tx.keeps_rule("a new order's cartridge is aboard its sampler", takes_own)
     proved require kept_takes_own
+
+    takes_untouched = after.orders.all_changes(before.orders, (_, was, now) => {
+      was is not none or (now is some(order) and after.is_untouched(order.cartridge))
+    })
+
+    kept_untouched = tx.keeps_rule("a new order's cartridge isn't set aside", takes_untouched)
+    proved require kept_untouched
+
+    stays_aside = after.samplers.all_changes(before.samplers, (name, was, now) => {
+      later = now else return true
+      earlier = was else return later.touched.is_empty()
+      earlier.touched == later.touched
+        or (tx.user_id == access.sampler_id(name)
+          and Set.of(later.touched).has_all(Set.of(earlier.touched)))
+    })
+
+    kept_aside = tx.keeps_rule("only a sampler sets a cartridge aside, and for good", stays_aside)
+    proved require kept_aside
 
     leaves_one = after.orders.all_changes(before.orders, ((name, _), was, now) => {
       was is not none or now?.purpose == :closing_blank or after.has_ready_cartridge(name)
@@ -264,11 +308,12 @@ pub State is saved_state.Stored {
       proved require if before.is_valid() { after.is_valid() }
       proved require if before.is_valid() { in_turn }
 
-      // Neither staff nor another sampler can leave a sampler without its closing blank.
+      // Staff can't leave a sampler without its closing blank, and another sampler can only do so
+      // by admitting that it ran one of its cartridges.
       proof stranding_needs_a_cause(before, after)
       proved require every name: Text {
         if before.is_valid() and after.is_stranded(name) and not before.is_stranded(name) {
-          tx.user_id == access.sampler_id(name)
+          has_one_set_aside(before, after, name) or tx.user_id == access.sampler_id(name)
         }
       }
     }
@@ -301,7 +346,7 @@ fn State.has_at_most_one_order_for(self, label: Str) -> Bool {
 fn State.has_ready_cartridge(self, name: Str) -> Bool {
   claim result == @keeps_cartridge(name)
 
-  @samplers.get(name) is some(sampler) and sampler.aboard.any(label => @is_free(label))
+  @samplers.get(name) is some(sampler) and sampler.aboard.any(label => @may_order(label))
 }
 
 fn State.is_turn_of(self, name: Str, number: Int) -> Bool {

@@ -43,7 +43,7 @@ pub spec fn State.has_gap(self, sampler: Sampler, water: design.Conditions, now:
 
 pub spec fn State.has_two_ready(self, sampler: Sampler) -> Bool {
   any one in sampler.aboard {
-    any other in sampler.aboard { one != other and @is_untaken(one) and @is_untaken(other) }
+    any other in sampler.aboard { one != other and @is_available(one) and @is_available(other) }
   }
 }
 
@@ -56,6 +56,10 @@ pub spec fn State.is_untaken(self, label: Str) -> Bool {
   every key: OrderKey { not @has_taken(key, label) }
 }
 
+pub spec fn State.is_available(self, label: Text) -> Bool {
+  @is_untaken(label) and not @is_set_aside(label)
+}
+
 pub spec fn State.is_taken_once_at_most(self, label: Str) -> Bool {
   every one: OrderKey, other: OrderKey {
     if @has_taken(one, label) and @has_taken(other, label) { one == other }
@@ -63,7 +67,7 @@ pub spec fn State.is_taken_once_at_most(self, label: Str) -> Bool {
 }
 
 pub spec fn State.keeps_cartridge(self, name: Str) -> Bool {
-  @samplers.row(name) is some(sampler) and any label in sampler.aboard { @is_untaken(label) }
+  @samplers.row(name) is some(sampler) and any label in sampler.aboard { @is_available(label) }
 }
 
 // Whether this order is a sample that was taken, or may be under way, with no full blank after it.
@@ -128,6 +132,12 @@ pub spec fn State.has_touched(self, name: Str, label: Text) -> Bool {
 // Whether any sampler has reported water through this cartridge after giving it back.
 pub spec fn State.is_set_aside(self, label: Text) -> Bool {
   any name: Text { @has_touched(name, label) }
+}
+
+// Whether this change sets aside a cartridge that was aboard this sampler.
+spec fn has_one_set_aside(before: State, after: State, name: Str) -> Bool {
+  before.samplers.row(name) is some(sampler)
+    and any label in sampler.aboard { after.is_set_aside(label) and not before.is_set_aside(label) }
 }
 
 // Each sampler's orders are numbered from 1 with no holes, and only its last may be unconfirmed.

@@ -76,8 +76,8 @@ spec fn is_load_safe(before: State, after: State, name: Str) -> Bool {
     or not after.is_stranded(name)
 }
 
-// A sampler with no new order and a safe load isn't newly stranded, since another sampler's order
-// can only take a cartridge that's loaded there.
+// A sampler with no new order, a safe load and nothing newly set aside isn't newly stranded, since
+// another sampler's order can only take a cartridge that's loaded there.
 proof fn stranding_needs_a_cause(before: State, after: State) {
   claim every name: Text {
     if after.are_loads_apart()
@@ -85,7 +85,7 @@ proof fn stranding_needs_a_cause(before: State, after: State) {
         and has_no_new_order(before, after, name)
         and is_load_safe(before, after, name)
         and after.is_stranded(name) {
-      before.is_stranded(name)
+      before.is_stranded(name) or has_one_set_aside(before, after, name)
     }
   } by {
     prove if before.samplers.row(name) is some(was)
