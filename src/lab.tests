@@ -48,6 +48,10 @@ pub fn load(sampler: Str, labels: [Str]) -> Reply {
     .put("/samplers/{sampler}/cartridges", json.object().put("cartridges", labels).finish())
 }
 
+pub fn close(sampler: Str) {
+  expect technician().post("/samplers/{sampler}/close", "").status() == 200
+}
+
 // A sampler in the field. It lists `remaining` at each check-in.
 pub data Device { name: Text, client: TestClient, remaining: List<Text> }
 

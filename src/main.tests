@@ -536,6 +536,48 @@ test "a check-in that races a late report is never told to run that cartridge tw
   })
 }
 
+test "a sampler that's reloaded just after it's closed still takes its closing blank"
+    with scenarios {
+  with_server(() => {
+    var pier = pier_on_first_order()
+    pier.remaining.remove(0)
+    _ = pier.check_in((1, 1000), tide: "low")
+    lab.close("pier")
+    for _ in 0..each(1, 2) {
+      shown = pier.reload(["d1", "d2", "d3", "d4"])
+      expect shown.json_at("is_closing") == "false" and shown.json_at("owes_blank") == "true"
+    }
+
+    if each(false, true) {
+      kill()
+      start([])
+    }
+
+    first = pier.check_in()
+    expect told(first) == "2 closing_blank d1"
+    second = pier.run(first, 300)
+    expect told(second) == "3 closing_blank d2"
+
+    is_closed_again = each(false, true)
+    if is_closed_again { lab.close("pier") }
+    expect told(pier.run(second)) == if is_closed_again { "wait closed" } else { "4 sample d3" }
+  })
+}
+
+test "a reload after a close holds samples back only while a blank is owed" with scenarios {
+  with_server(() => {
+    var pier = pier_on_first_order()
+    lab.close("pier")
+    _ = pier.reload(["c1", "c2", "c3", "c4"])
+    expect told(pier.check_in()) == "confirm 1"
+    expect told(pier.check_in((1, 0))) == "2 sample c1"
+
+    again = pier.check_in()
+    expect told(again) == "2 sample c1"
+    expect told(pier.run(again)) == "3 sample c2"
+  })
+}
+
 test "when two samplers are loaded with one cartridge at once, only one gets it" with scenarios {
   with_server(() => {
     lab.add_study("eels", design_of([target("ebb", 0, 5, 1)]))
