@@ -62,6 +62,7 @@ pub data Site {
   aboard: List<Text>,  // those of them that the service last heard were there
   log: List<Entry> = [],
   is_closed: Bool = false,
+  owes_closing_blank: Bool = false,  // whether it has owed a blank ever since it was closed
   is_retired: Bool = false,
 }
 
@@ -178,6 +179,7 @@ pub fn Logbook.next_for(self, site: Site, water: Water) -> Text {
   if site.open_order() is some(open) {
     is_still_needed = ready > 0
       and not site.is_closed
+      and not site.owes_closing_blank
       and Clock.now() < open.ordered_at + 12h
       and design.target_of(water) is not none
       and water == open.water
@@ -195,7 +197,7 @@ pub fn Logbook.next_for(self, site: Site, water: Water) -> Text {
   has_blank_clogged = clogs > 0 and latest?.is_blank == true
   skips = site.log.size - 1 - (site.log.find_last_where(entry => entry.status != :skipped) else -1)
   is_jammed = skips >= 5 and site.log.last() is some(last) and Clock.now() < last.ordered_at + 1h
-  is_ending = site.is_closed or ready == 1
+  is_ending = site.is_closed or site.owes_closing_blank or ready == 1
   if unchecked >= design.samples_per_blank
       or (unchecked > 0 and (is_ending or has_blank_clogged or @is_covered(site.study))) {
     if has_blank_clogged and is_resting and not may_repeat { return "resting" }

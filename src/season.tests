@@ -65,6 +65,7 @@ fn Season.check_in(edit self, at: Int, water: Water, must_report: Int? = none) {
     receipt = done.report(volume_ml, is_listed: site.device.remaining.has(done.cartridge))
   }
 
+  if not site.owes_blank() { site.owes_closing_blank = false }
   site.aboard = site.loaded.filter(label => site.device.remaining.has(label))
   reply = site.device.check_in(report, water.tide, water.salinity)
   if receipt is some(expected) { expect reply.text_at("receipt") == expected }
@@ -84,6 +85,7 @@ fn Season.check_in(edit self, at: Int, water: Water, must_report: Int? = none) {
       }
 
       entry = @book.sites[at].log[ordered - 1]
+      expect entry.is_blank or not @book.sites[at].owes_closing_blank
       expect entry.cartridge == reply.text_at("next.cartridge")
       expect entry.asked_ml == reply.int_at("next.volume_ml")
       if Sim.below(4) > 0 { @run(at, ordered, water) }  // Otherwise the reply is lost.
@@ -192,6 +194,14 @@ fn Season.confirm_by_hand(edit self, at: Int) {
   reply = technician().put(path, json.object().put("volume_ml", volume_ml).finish())
   expect reply.status() == if is_open { 204 } else { 409 }
   if is_open { @spent.add(latest.cartridge) }
+}
+
+// The technician may not wait for the closing blank before reloading.
+fn Season.close(edit self, at: Int) {
+  edit site = @book.sites[at]
+  lab.close(site.device.name)
+  (site.is_closed, site.owes_closing_blank) = (true, site.owes_blank())
+  if Sim.below(2) == 0 { @top_up(at) }
 }
 
 fn Season.retire(edit self, at: Int) {
@@ -367,15 +377,12 @@ pub fn play(steps: Int) {
 
   for _ in 0..steps {
     at = Sim.below(3)
-    match Sim.below(63) {
+    match Sim.below(65) {
       0..=4 => season.judge(at)
       5..=8 => season.top_up(at)
       9 => season.strip(at)
       10 | 11 => season.move(at, (at + 1 + Sim.below(2)) % 3)
-      12 => {
-        _ = technician().post("/samplers/{season.book.sites[at].device.name}/close", "")
-        season.book.sites[at].is_closed = true
-      }
+      12 | 26 | 27 => season.close(at)
       13 => _ = season.book.sites[at].device.remaining.pop()
       14 => wait([5h, 7h][Sim.below(2)])
       15..=17 => wait(20m)
