@@ -13,9 +13,6 @@
   shown as verified stops counting.
 - **"Repeats after clogs and blanks"** is read as a list: the service orders samples, repeats after
   clogs, and blanks. A failed blank just reopens gaps, which are filled like any others.
-- **Should a reload wait for a closed sampler's blank?** Here it reopens the sampler, and a closing
-  blank that wasn't yet ordered is dropped. A blank taken after cleaning can then verify samples from
-  before it. Refusing the reload would hold up a technician whose sampler can't check in.
 - **Should a faulty sensor stop a sampler?** Here a salinity that's missing, below 0 or has four decimal
   places fails the whole check-in, so its report isn't saved and no closing blank is ordered. The
   alternative is to treat the water as in no target.
@@ -42,11 +39,14 @@
 6. Nothing that the service has acknowledged is lost, and a check-in that's sent twice spends no
    more than one cartridge.
 7. Only scientists change a study or judge a blank, and a sampler speaks only for itself.
+8. A reload doesn't cancel a closing blank.
 
 ## Other rules
 - A blank also follows the sample that completes the study, and one that clogs is repeated.
 - A closing blank is only taken if a full sample has come since the last full blank. If it clogs on
   the last cartridge, its samples still count, unverified, and the sampler heads the reload list.
+- A closed sampler that's reloaded shows `is_closing` false. But it starts no sample, new or sent again,
+  until `owes_blank` is false, and any blank that's ordered meanwhile is a `closing_blank`.
 - An unconfirmed sample keeps other samplers from its gap for 12 hours. If it's reported later it
   still counts, so a target can end up with more than it needs.
 - An unconfirmed sample is sent again only within those hours, while the tide and salinity are exactly
@@ -69,7 +69,7 @@
 - A sample is verified once a clean blank follows it with no failed or unread full blank in between.
 - A reload is refused if it has a cartridge that's used, or that another sampler has or has reserved,
   or if it leaves none for a blank that's owed. One that's reserved doesn't serve for that, even if
-  it's reserved for the blank. A reload doesn't force a blank.
+  it's reserved for the blank. A reload with no close before it doesn't force a blank.
 - The reload list has, in this order: samplers that owe a blank and have no cartridge (`blank_owed`);
   and, while their study isn't covered, those with at most one (`out`), those that are `closed`, and
   those down to a quarter of their capacity (`low`). A retired sampler is never listed.

@@ -53,7 +53,7 @@ error is `{"error": code, "message": …}`, with a `field` if it's about one.
 | `POST /samplers` | staff | Registers a sampler from `name`, `study` and `capacity` (2 to 1,000) |
 | `GET /samplers`, `/samplers/:sampler` | staff | Lists the samplers, or shows one |
 | `PUT /samplers/:sampler/cartridges` | staff | Reloads it. `cartridges` is all the unused ones now in it |
-| `POST /samplers/:sampler/close` | staff | Has it take its closing blank, and stop until it's reloaded. Don't clean or reload it until `owes_blank` is false |
+| `POST /samplers/:sampler/close` | staff | Has it take its closing blank, and stop until it's reloaded. If the reload comes first, the blank still comes before any sample. Don't clean it until `owes_blank` is false |
 | `POST`, `DELETE /samplers/:sampler/key` | staff | Replaces its key, or revokes it to retire the sampler |
 | `GET /samplers/:sampler/orders` | staff | Lists its orders. Takes `limit`, and the last page's `next` as `from` |
 | `PUT /samplers/:sampler/orders/:number/volume` | staff | Confirms an order by hand, with `volume_ml` |
@@ -117,7 +117,9 @@ Proved of a check-in, from the request as it was read to the answer before it's 
 
 Proved of the step in a check-in that picks the next order, for the rows and the time that it's given:
 - A new sample is ordered only where its study's count plus those on order is short.
-- An open sampler with two free cartridges isn't told to wait in such a gap. Nor is one with unchecked
+- A sampler is closing if it's closed, or owes a blank and has had no order for a sample since the
+  point at which it was reopened. It's then told to start no sample, and any new order is a closing blank.
+- Any other sampler with two free cartridges isn't told to wait in such a gap. Nor is one with unchecked
   samples and a free cartridge, if it's closing or that's its last. The exceptions are `resting` and
   `report_too_early`.
 
@@ -147,6 +149,7 @@ Only tested:
 - That a sampler does rest between samples; when it repeats a clog or takes a blank before its last; how
   much it's asked to filter; and that an order which is still wanted is sent again.
 - That a reload is refused if it has a cartridge that was set aside.
+- That a reload notes the point at which a closed sampler was reopened, and that nothing else moves it.
 - That staff's valid requests are accepted and saved as they're sent, and why others are refused.
 - That a check-in saves its report before it picks the next order, and that no other route makes one.
 - Receipts, the reload list, and what the routes show, including the coverage route's use of the

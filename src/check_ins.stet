@@ -163,7 +163,7 @@ fn record(edit state: State, name: Str, report: Report, aboard: [Text]) -> Recei
 // Whether the sampler could fill a gap, or is due to take its closing blank.
 spec fn has_work(state: State, name: Str, water: Conditions, now: Moment) -> Bool {
   sampler = state.samplers.row(name) else return false
-  if state.has_two_ready(sampler) and not sampler.is_closing {
+  if state.has_two_ready(sampler) and not sampler.must_close(state.orders_of(name)) {
     state.has_gap(sampler, water, now)
   } else {
     state.keeps_cartridge(name) and orders.has_unchecked_sample(state.orders_of(name))
@@ -216,6 +216,15 @@ fn instruct(
     }
   }
 
+  // A sampler that has to close starts no sample, and any new order is its closing blank.
+  claim if in_turn
+      and before.samplers.row(name) is some(own)
+      and own.must_close(before.orders_of(name))
+      and result is :run(told) {
+    told.purpose == :closing_blank
+      or (told.purpose == :blank and before.orders.row((name, told.order)) is not none)
+  }
+
   // A sampler that has work to do waits only to rest, or after a report that came too early.
   claim if in_turn and has_work(before, name, water, now) and result is :wait(idle) {
     idle.reason == :resting
@@ -225,15 +234,15 @@ fn instruct(
   }
 
   sampler = state.samplers.get(name) else panic("a sampler that signed in exists")
-  design = state.design_of(sampler)
+  (design, history) = (state.design_of(sampler), state.history(name))
   situation = Situation {
     design,
     cells: state.cells(sampler.study, design, now),
-    history: state.history(name),
+    is_closing: sampler.is_stopped(history),
+    history,
     ready: state.ready(sampler),
     aboard: state.usable(aboard),
     reported,
-    is_closing: sampler.is_closing,
     water,
     now,
   }

@@ -12,7 +12,7 @@ pub data Situation {
   ready: List<Text>,      // its cartridges that are aboard, and neither used nor reserved
   aboard: List<Text>,     // those that it says it hasn't touched
   reported: Int? = none,  // the number of the order that this check-in reports
-  is_closing: Bool,
+  is_closing: Bool,       // whether it's closed, or still owes the blank from a close
   water: Conditions,
   now: Moment,
 }

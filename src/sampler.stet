@@ -1,6 +1,7 @@
 // One sampler, as the service knows it.
 import ./design { Milliliters }
 import ./names { Name }
+import ./orders { Order }
 
 pub type Capacity = Int where 2 <= it <= 1_000  // A sampler needs room for a sample and a blank.
 
@@ -16,6 +17,7 @@ pub data Sampler {
   loaded: List<Text> = [],   // its unused cartridges at the latest reload
   aboard: List<Text> = [],   // those that it has since said are still there and untouched
   is_closing: Bool = false,  // whether it takes no more samples until its next reload
+  reopened_after: Int = 0,   // how many orders it had when a reload last ended `is_closing`
   checked_in_at: Moment? = none,
   // Cartridges that it gave back, and then reported water through. No order shows them as used.
   // They may be in any sampler's `aboard`, so go by `State.usable`.
@@ -23,6 +25,22 @@ pub data Sampler {
   // The rest of its latest check-in. The stored rules can't see a request, so they look here.
   strays: List<Text> = [],  // cartridges that it listed, but that don't count as aboard
   report: Report? = none,
+}
+
+// It's closed, or it owes a blank and has had no order for a sample since it was reopened.
+pub spec fn Sampler.must_close(self, history: [Order]) -> Bool {
+  @is_closing
+    or ((orders.has_unchecked_sample(history) or orders.has_open_sample(history))
+      and every at in 0..history.size { at < @reopened_after or history[at].purpose.is_blank })
+}
+
+// Whether it may start no sample. A reload reopens it, but a blank that it owed still comes first.
+pub fn Sampler.is_stopped(self, history: [Order]) -> Bool {
+  claim result == @must_close(history)
+
+  if @is_closing { return true }
+  latest_sample = history.find_last_where(order => not order.purpose.is_blank) else return false
+  latest_sample < @reopened_after and orders.owes_blank(history)
 }
 
 pub fn Sampler.note_check_in(edit self, listed: [Text], report: Report?, now: Moment) {

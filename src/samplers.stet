@@ -98,6 +98,7 @@ fn reload(caller: Staff<Text>, request: Request, sampler: Name, load: Load) -> R
 
     row.loaded = load.cartridges.map(label => Text(label))
     row.aboard = row.loaded
+    if row.is_closing { row.reopened_after = state.orders.count_under(sampler) }
     row.is_closing = false
     state.samplers.put(sampler, row)
     if state.lacks_closing_cartridge(sampler) {
