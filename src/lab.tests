@@ -73,10 +73,19 @@ pub fn Device.reload(edit self, labels: [Str]) -> Reply {
 pub fn Device.check_in(
   self,
   report: (Int, Int)? = none,
-  tide: Str = "ebb",
-  salinity: Int = 2,
+  tide: Str? = "ebb",
+  salinity: Int? = 2,
 ) -> Reply {
-  var body = json.object().put("tide", tide).put("salinity", salinity).put("remaining", @remaining)
+  @check_in_with(json.object().put("tide", tide).put("salinity", salinity), report)
+}
+
+// Checks in on the ebb, with this JSON as its salinity.
+pub fn Device.check_in_at(self, salinity: Str, report: (Int, Int)? = none) -> Reply {
+  @check_in_with(json.object().put("tide", "ebb").raw("salinity", salinity), report)
+}
+
+pub fn Device.check_in_with(self, take readings: json.Writer, report: (Int, Int)? = none) -> Reply {
+  var body = readings.put("remaining", @remaining)
   if report is some((order, volume_ml)) {
     body = body.object("report", json.object().put("order", order).put("volume_ml", volume_ml))
   }

@@ -1,4 +1,5 @@
 // These scenes run the real server on a simulated network, disk and clock.
+import json
 import tasks
 import server/access_test { Customer }
 import server/request_search
@@ -575,6 +576,82 @@ test "a reload after a close holds samples back only while a blank is owed" with
     again = pier.check_in()
     expect told(again) == "2 sample c1"
     expect told(pier.run(again)) == "3 sample c2"
+  })
+}
+
+fn figure(name: Str) -> Int {
+  scientist().get("/studies/eels/coverage").int_at("uncovered.0.samples.{name}")
+}
+
+test "a sampler with a bad probe still reports, and takes its closing blank" with scenarios {
+  with_server(() => {
+    var pier = pier_on_first_order()
+    pier.remaining.remove(0)
+    reply = pier.check_in_at("null", (1, 1000))
+    expect reply.status() == 200
+    expect reply.text_at("receipt") == "recorded" and told(reply) == "wait no_reading"
+    expect figure("counted") == 1
+
+    for salinity in ["-0.01", "101"] {
+      expect told(pier.check_in_at(salinity)) == "wait no_reading"
+    }
+
+    for readings in [
+      json.object(),
+      json.object().put("tide", "ebb"),
+      json.object().put("salinity", 2),
+      json.object().raw("tide", "null").put("salinity", 2),
+    ] {
+      expect told(pier.check_in_with(readings)) == "wait no_reading"
+    }
+
+    lab.close("pier")
+    has_tide = each(true, false)
+    blank = if has_tide { pier.check_in_at(each("null", "101")) } else { pier.check_in(tide: none) }
+    expect told(blank) == "2 closing_blank c2"
+
+    kill()
+    start([])
+    shown = scientist().get("/cartridges/c2")
+    if has_tide {
+      expect shown.text_at("tide") == "ebb" and not shown.contains("salinity")
+    } else {
+      expect shown.json_at("salinity") == "2.000" and not shown.contains("tide")
+    }
+  })
+}
+
+test "a salinity is cut to three decimal places" with scenarios {
+  with_server(() => {
+    var pier = pier_on_first_order()
+    pier.remaining.remove(0)
+    reply = pier.check_in_at("4.9996", (1, 1000))
+    expect reply.status() == 200 and told(reply) == "2 sample c2"
+    expect scientist().get("/cartridges/c2").json_at("salinity") == "4.999"
+    for salinity in ["4.9991", `"4.999"`] {
+      expect told(pier.check_in_at(salinity)) == "2 sample c2"
+    }
+
+    expect told(pier.check_in_at("null")) == "confirm 2"
+  })
+}
+
+test "a wrong type, an unknown tide, an odd volume or an odd band is refused" with scenarios {
+  with_server(() => {
+    pier = pier_on_first_order()
+    for salinity in [`"two"`, `""`, "true", "[2]", `{}`] {
+      reply = pier.check_in_at(salinity, (1, 1000))
+      expect reply.status() == 400 and reply.text_at("message") == "salinity: must be a number"
+    }
+
+    expect pier.check_in((1, 1000), tide: "slack").status() == 400
+    expect pier.check_in((1, -1)).status() == 400
+    expect figure("counted") == 0
+
+    for bound in ["4.9996", "101", "null"] {
+      design = design_of([target("ebb", 0, 77, 6).replace("77", bound)])
+      expect scientist().put("/studies/eels/design", design).status() == 400
+    }
   })
 }
 
