@@ -5,7 +5,12 @@ import ./lab { Device }
 
 pub const capacity = 8  // of each sampler
 
-pub data Water { tide: Text, salinity: Int }
+pub data Water { tide: Text?, salinity: Int? }  // as the sampler sent it
+
+pub fn Water.good_salinity(self) -> Int? {
+  if @salinity is some(0..=100) { @salinity } else { none }
+}
+
 pub data Target { tide: Text, salinity_from: Int, salinity_below: Int, needed: Int }
 
 pub data Design is Json {
@@ -17,8 +22,9 @@ pub data Design is Json {
 }
 
 pub fn Design.target_of(self, water: Water) -> Int? {
+  (tide, salinity) = (try water.tide, try water.good_salinity())
   @targets.find_where(target => {
-    target.tide == water.tide and target.salinity_from <= water.salinity < target.salinity_below
+    target.tide == tide and target.salinity_from <= salinity < target.salinity_below
   })
 }
 
@@ -207,6 +213,7 @@ pub fn Logbook.next_for(self, site: Site, water: Water) -> Text {
 
   if site.is_closed { return "closed" }
   if ready == 1 { return "last_cartridge_kept" }
+  if water.tide is none or water.good_salinity() is none { return "no_reading" }
   if @room(site.study, water) <= 0 { return "no_gap" }
   if is_jammed { return "resting" }
   if may_repeat

@@ -16,6 +16,15 @@ const waters: List<Water> = [
   Water { tide: "low", salinity: 4 },
 ]
 
+// Either probe may fail, at any check-in.
+fn random_water() -> Water {
+  var water = copy waters[Sim.below(4)]
+  bad_salinities: List<Int?> = [none, -1, 101]
+  if Sim.below(10) == 0 { water.salinity = bad_salinities[Sim.below(3)] }
+  if Sim.below(20) == 0 { water.tide = none }
+  water
+}
+
 fn random_design() -> Design {
   bound = 4 + Sim.below(3)
   Design {
@@ -130,7 +139,7 @@ fn Season.run_anyway(edit self, at: Int) {
   holder = Sim.below(3)
   if holder != at and not @spent.has(label) {
     @hand_over(label, at, holder)
-    if Sim.below(2) == 0 { @check_in(holder, waters[Sim.below(4)]) }
+    if Sim.below(2) == 0 { @check_in(holder, random_water()) }
   }
 
   edit site = @book.sites[at]
@@ -139,7 +148,7 @@ fn Season.run_anyway(edit self, at: Int) {
   @spent.add(label)
   site.log[index].filtered_ml = [1, 1000][Sim.below(2)]
   if Sim.below(2) == 0 { site.device.remaining.retain(own => own != label) }
-  @check_in(at, waters[Sim.below(4)], must_report: index + 1)
+  @check_in(at, random_water(), must_report: index + 1)
   if Sim.below(2) == 0 { @load(Sim.below(3), [label]) }
 }
 
@@ -330,6 +339,8 @@ fn Season.check_reloads(self, at: Int) {
 data Listed is Json {
   order: Int,
   cartridge: Text,
+  tide: Text?,
+  salinity: F64?,
   status: Text,
   filtered_ml: Int?,
   cleanliness: Text?,
@@ -347,6 +358,8 @@ fn Season.check_orders(self, at: Int) {
     expect listed[index] == Listed {
       order: index + 1,
       cartridge: entry.cartridge,
+      tide: entry.water.tide,
+      salinity: entry.water.good_salinity().map(salinity => F64(salinity)),
       status: entry.status.name,
       filtered_ml: entry.recorded_ml,
       cleanliness: site.cleanliness(index),
@@ -395,7 +408,7 @@ pub fn play(steps: Int) {
       22 => season.retire(at)
       23..=25 => season.run_anyway(at)
       _ if season.book.sites[at].is_retired and Sim.below(2) == 0 => season.replace_key(at)
-      else => season.check_in(at, waters[Sim.below(4)])
+      else => season.check_in(at, random_water())
     }
 
     season.check_coverage(season.book.sites[at].study)
