@@ -13,9 +13,6 @@
   shown as verified stops counting.
 - **"Repeats after clogs and blanks"** is read as a list: the service orders samples, repeats after
   clogs, and blanks. A failed blank just reopens gaps, which are filled like any others.
-- **Should a faulty sensor stop a sampler?** Here a salinity that's missing, below 0 or has four decimal
-  places fails the whole check-in, so its report isn't saved and no closing blank is ordered. The
-  alternative is to treat the water as in no target.
 - **Can a volume that was confirmed by hand be corrected?** Here it's final. If staff enter a full
   volume and the sampler later says that it never started, the sample still counts, and only the
   sampler hears of the conflict. The alternative is to let a scientist strike a sample out.
@@ -35,11 +32,11 @@
 3. A sampler always keeps a cartridge for its closing blank. If that one is set aside, rule 1 wins.
 4. Samples between a failed blank and the previous clean one don't count toward the study. Every
    other full sample does, and only once.
-5. A filter is spent on a sample only where the study still has a gap.
+5. A filter is spent on a sample only where the study still has a gap, and never in unknown water.
 6. Nothing that the service has acknowledged is lost, and a check-in that's sent twice spends no
    more than one cartridge.
 7. Only scientists change a study or judge a blank, and a sampler speaks only for itself.
-8. A reload doesn't cancel a closing blank.
+8. Neither a reload nor a bad reading cancels a closing blank.
 
 ## Other rules
 - A blank also follows the sample that completes the study, and one that clogs is repeated.
@@ -56,6 +53,8 @@
   ordered, whatever the design says. A blank waits for that only if the last was a blank too.
 - A sample is recorded under the tide and salinity of the check-in at which it's told to start. A new
   design recounts every sample by those, but doesn't change which ones clogged.
+- A salinity's range is checked before it's cut, so 100.0001 and -0.0001 are bad readings. Plain digits
+  in quotes are read as a number.
 - A loaded cartridge that the sampler stops listing is `missing`, and isn't relied on until it's listed
   again. One that's listed but wasn't in the latest reload gets no new order, though the sampler can
   still run or give back an order that had reserved it.

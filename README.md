@@ -74,15 +74,21 @@ A **design** has:
 ## What a sampler has to do
 It checks in with `tide`, `salinity`, and `remaining`, the labels of the cartridges that it hasn't
 started on. When an order is finished it adds a `report`, and sends that until it gets a reply. Its
-latest check-in is always safe to send again. Salinity has a design's limits, and a volume is a whole
-number from 0 to 1,000,000. Anything else gets 400 and saves nothing, so the sampler has to round and
-bound its readings. The reply's `next.action` is one of:
+latest check-in is always safe to send again. A volume is a whole number from 0 to 1,000,000. Any other
+volume, a wrong type or an unknown tide gets 400 and saves nothing.
+
+A salinity is cut to three decimal places, and never rounded up. If it's outside 0 to 100, or it or the
+tide is absent or null, the check-in goes through with its water in no target. Its report is saved and
+blanks are ordered as usual, and shown without the bad reading. An unconfirmed sample gets `confirm`,
+and `no_reading` takes the place of `no_gap`.
+
+The reply's `next.action` is one of:
 
 | Action | What to do |
 |-|-|
 | `run` | Start `order` now: filter `volume_ml` through `cartridge`. The `purpose` is `sample` or `repeat` for estuary water, and `blank` or `closing_blank` for clean water |
 | `confirm` | Don't start `order`, but report it. If it was never started, report 0 ml and keep its cartridge in `remaining`, which gives the cartridge back |
-| `wait` | Nothing. The `reason` is `no_gap`, `resting`, `last_cartridge_kept`, `closed`, `empty` or `report_too_early` |
+| `wait` | Nothing. The `reason` is `no_gap`, `no_reading`, `resting`, `last_cartridge_kept`, `closed`, `empty` or `report_too_early` |
 
 A report's `receipt` is `recorded`, `already_recorded`, `contradicts_record` or `unknown_order`. Only
 the first saves it, and none is a reason to send it again. A check-in that reports the number which
@@ -110,7 +116,8 @@ Proved of a check-in, from the request as it was read to the answer before it's 
 - An order's first report is saved as it's sent. It's skipped exactly when that says 0 ml and its
   cartridge is listed. No other order changes.
 - A sampler is only told to run its own unconfirmed order, as it's stored, on a cartridge that it has
-  just listed. If that's a sample, it's on record under this check-in's tide and salinity.
+  just listed. If that's a sample, it's on record under this check-in's tide and salinity, and neither
+  is a bad reading.
 - A cartridge that was given back is set aside exactly when its sampler then reports water through
   it. No sampler is told to run a cartridge that any sampler has set aside.
 - A check-in makes one order at most, which the same check-in can't confirm if it's sent again.
@@ -132,7 +139,7 @@ Proved of a study's coverage, from the stored rows to the figures:
   in between. They all count, and go on counting unless a verdict is replaced, a clogged blank in
   between fails, or a new design leaves their water out.
 
-Proved of the planner, for whatever orders and cartridges it's given:
+Proved of the planner, for whatever orders, cartridges and readings it's given:
 - A sampler with unchecked samples that's closing or down to one cartridge is told to take its closing
   blank, unless it has none, has an order to confirm, reported too early, or is resting after a
   blank that clogged or was given back.
@@ -150,6 +157,7 @@ Only tested:
   much it's asked to filter; and that an order which is still wanted is sent again.
 - That a reload is refused if it has a cartridge that was set aside.
 - That a reload notes the point at which a closed sampler was reopened, and that nothing else moves it.
+- How a salinity is read and cut, which readings are bad, and when the reason to wait is `no_reading`.
 - That staff's valid requests are accepted and saved as they're sent, and why others are refused.
 - That a check-in saves its report before it picks the next order, and that no other route makes one.
 - Receipts, the reload list, and what the routes show, including the coverage route's use of the

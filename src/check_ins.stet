@@ -4,10 +4,11 @@ import server/http { Request, Response, SignedIn }
 import server/rules
 import server/verbs { Verbs }
 import ./access
-import ./design { Conditions, Salinity, Tide }
+import ./design { Conditions, Tide }
 import ./names { Name }
 import ./orders { Order, Purpose }
 import ./planner { Situation }
+import ./probe { Reading }
 import ./sampler { Labels, Report }
 import ./state { database, OrderKey, State }
 
@@ -16,8 +17,8 @@ pub fn add_routes(edit router: http.Router<Text>) {
 }
 
 pub data CheckIn is Json {
-  tide: Tide,
-  salinity: Salinity,
+  tide: Tide? = none,
+  salinity: Reading = Reading {},
   remaining: Labels,  // the cartridges that it hasn't touched
   report: Report? = none,
 }
@@ -98,7 +99,12 @@ fn answer(edit state: State, name: Str, sent: CheckIn, now: Moment) -> Answer {
   claim if (old state).are_orders_in_turn() and result.next is :run(told) {
     told.purpose.is_blank
       or state.orders.row((name, told.order))?.water
-        == Conditions { tide: sent.tide, salinity: sent.salinity }
+        == Conditions { tide: sent.tide, salinity: sent.salinity.value }
+  }
+
+  // No sample is ordered, or sent again, in unknown water.
+  claim if result.next is :run(told) and not told.purpose.is_blank {
+    sent.tide is not none and sent.salinity.value is not none
   }
 
   // A cartridge that was given back is set aside exactly when water is reported through it, and
@@ -117,7 +123,7 @@ fn answer(edit state: State, name: Str, sent: CheckIn, now: Moment) -> Answer {
         and result.next is :run(told)
         and told.order == key.1
         and outcome_after(sent, key.1, order) is :unconfirmed
-        and order.water == Conditions { tide: sent.tide, salinity: sent.salinity }
+        and order.water == Conditions { tide: sent.tide, salinity: sent.salinity.value }
     }
   }
 
@@ -136,7 +142,7 @@ fn answer(edit state: State, name: Str, sent: CheckIn, now: Moment) -> Answer {
     none
   }
 
-  water = Conditions { tide: sent.tide, salinity: sent.salinity }
+  water = Conditions { tide: sent.tide, salinity: sent.salinity.value }
   Answer { receipt, next: instruct(edit state, name, water, aboard, sent.report?.order, now) }
 }
 
@@ -193,7 +199,9 @@ fn instruct(
     }
   }
 
-  claim if result is :run(told) { not state.is_set_aside(told.cartridge) }
+  claim if result is :run(told) {
+    not state.is_set_aside(told.cartridge) and (told.purpose.is_blank or water.is_known())
+  }
 
   spec before = old state
   spec in_turn = before.are_orders_in_turn()

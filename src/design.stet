@@ -9,8 +9,10 @@ pub type Salinity = Psu where 0 <= it <= 100
 
 pub type Milliliters = Int where 0 <= it <= 1_000_000
 
-// The water at a sampler when it checks in.
-pub data Conditions { tide: Tide, salinity: Salinity }
+// The water at a sampler when it checks in. A reading that was bad is none.
+pub data Conditions { tide: Tide?, salinity: Salinity? }
+
+pub fn Conditions.is_known(self) -> Bool { @tide is not none and @salinity is not none }
 
 pub type SampleCount = Int where 0 <= it <= 100_000
 
@@ -24,15 +26,18 @@ pub data Target {
 
 // What the claims mean by a target's water. They don't call `includes`, so a slip there is caught.
 pub spec fn is_in_band(target: Target, water: Conditions) -> Bool {
-  is_too_fresh = water.salinity < target.salinity_from
-  is_too_salty = water.salinity >= target.salinity_below
+  salinity = water.salinity else return false
+  is_too_fresh = salinity < target.salinity_from
+  is_too_salty = salinity >= target.salinity_below
   water.tide == target.tide and not is_too_fresh and not is_too_salty
 }
 
 pub fn Target.includes(self, water: Conditions) -> Bool {
   claim result == is_in_band(self, water)
 
-  @tide == water.tide and @salinity_from <= water.salinity < @salinity_below
+  water.tide == @tide
+    and water.salinity is some(salinity)
+    and @salinity_from <= salinity < @salinity_below
 }
 
 // When a scientist splits a band in two, no sample is lost at the cut, or counted on both sides.

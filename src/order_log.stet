@@ -22,8 +22,8 @@ data OrderView {
   purpose: Purpose,
   cartridge: Text,
   ordered_at: Moment,
-  tide: Tide,
-  salinity: Salinity,
+  tide: Tide?,  // Only a blank can lack a reading.
+  salinity: Salinity?,
   status: Status,
   filtered_ml: Int?,
   cleanliness: Cleanliness?,  // only for a full sample

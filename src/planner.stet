@@ -17,7 +17,15 @@ pub data Situation {
   now: Moment,
 }
 
-pub type Reason = empty | closed | last_cartridge_kept | no_gap | resting | report_too_early
+pub type Reason =
+  | empty
+  | closed
+  | last_cartridge_kept
+  | no_gap
+  | no_reading
+  | resting
+  | report_too_early
+
 pub Reason is Json
 
 pub type Plan =
@@ -148,6 +156,7 @@ pub fn plan(situation: Situation) -> Plan {
 
   if situation.is_closing { return :wait(:closed) }
   if is_last { return :wait(:last_cartridge_kept) }
+  if not situation.water.is_known() { return :wait(:no_reading) }
   if not situation.is_in_gap() { return :wait(:no_gap) }
   if situation.jammed_on() is not none { return :wait(:resting) }
   if situation.is_repeat_due() { return :order(:repeat, cartridge) }

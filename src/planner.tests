@@ -98,6 +98,17 @@ test "an unconfirmed order is sent again only while it's still wanted" {
   expect plan(Situation { ..after("s!"), ready: [], is_closing: true, water: salty_ebb }) == :resend
 }
 
+test "unknown water changes nothing but the reason not to sample" {
+  water = each(Conditions { ..fresh_ebb, tide: none }, Conditions { ..fresh_ebb, salinity: none })
+  expect plan(Situation { ..soon_after(each("", "s", "x")), water }) == :wait(:no_reading)
+  expect plan(Situation { ..after(each("sss", "sk")), water }) == :order(:blank, "a")
+  expect plan(Situation { ..after("s"), water, ready: ["c"] }) == :order(:closing_blank, "c")
+  expect plan(Situation { ..after(""), water, ready: ["c"] }) == :wait(:last_cartridge_kept)
+  expect plan(Situation { ..after(""), water, is_closing: true }) == :wait(:closed)
+  expect plan(Situation { ..after("?"), water }) == :confirm
+  expect plan(Situation { ..after("s!"), water }) == :resend
+}
+
 test "only a report of the very next order puts that order off" {
   expect plan(Situation { ..after("s"), reported: 2 }) == :wait(:report_too_early)
   expect plan(Situation { ..after("s"), reported: each(-1, 0, 1, 3) }) == :order(:sample, "a")

@@ -1,0 +1,39 @@
+// What a sampler's salinity probe says. Any number is accepted, since a check-in that's refused
+// loses its report, and nobody is there to mend the probe.
+import json
+import ./design { Psu, Salinity }
+
+// The value is none if the probe gave no number, or an impossible one.
+pub data Reading { value: Salinity? = none }
+
+pub Reading is StandIn {
+  As = json.Tree
+  rejection = "must be a number"
+
+  fn stand_in(self) -> json.Tree { :number(number_of(@value else return :null)) }
+
+  fn from_stand_in(take sent: json.Tree) -> Reading? {
+    match sent {
+      :null => Reading {}
+      :number(number) => Reading { value: cut(number) }
+      // Like a design's salinity, it may be plain digits in quotes.
+      :text(digits) if not digits.lower_ascii().contains("e") => Reading {
+        value: cut(try json.Number.of(digits)),
+      }
+      else => none
+    }
+  }
+}
+
+fn number_of(value: Psu) -> json.Number {
+  json.Number.of(value.text()) else panic("a decimal's text is a number")
+}
+
+// Drops the digits after the third decimal place. Returns none if the number is outside 0 to 100.
+fn cut(number: json.Number) -> Salinity? {
+  if number.compare(number_of(100)) == 1 { return none }
+  near = try Salinity.of(try Psu.from_float(try number.float(), :floor))
+
+  // The nearest float to 4.99999999999999999 is 5, so check against the digits that were sent.
+  if number.compare(number_of(near)) == -1 { Salinity.of(near - 0.001) } else { near }
+}
