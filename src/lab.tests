@@ -113,3 +113,7 @@ pub fn told(reply: Reply) -> Text {
 pub fn judge(cartridge: Str, verdict: Str) -> Reply {
   scientist().put("/cartridges/{cartridge}/verdict", json.object().put("verdict", verdict).finish())
 }
+
+pub fn strike(cartridge: Str) -> Reply { scientist().put("/cartridges/{cartridge}/strike", "") }
+
+pub fn restore(cartridge: Str) -> Reply { scientist().delete("/cartridges/{cartridge}/strike") }

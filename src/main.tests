@@ -655,6 +655,54 @@ test "a wrong type, an unknown tide, an odd volume or an odd band is refused" wi
   })
 }
 
+test "a sample that a scientist strikes stops counting, until it's restored" with scenarios {
+  with_server(() => {
+    var pier = pier_on_first_order()
+    expect technician().put("/samplers/pier/orders/1/volume", `{"volume_ml":1000}`).status() == 204
+    expect technician().put("/cartridges/c1/strike", "").status() == 403
+    for _ in 0..2 { expect lab.strike("c1").status() == 204 }
+    expect technician().delete("/cartridges/c1/strike").status() == 403
+
+    kill()
+    start([])
+    expect figure("counted") == 0 and figure("struck") == 1
+    expect scientist().get("/studies/eels/coverage").int_at("uncovered.0.shortfall") == 6
+    expect scientist().get("/cartridges/c1").json_at("struck") == "true"
+    expect technician().get("/samplers/pier").json_at("owes_blank") == "true"
+    expect lab.load("pier", ["c1", "c2"]).text_at("error") == "cartridge_used"
+
+    lab.close("pier")
+    blank = pier.check_in()
+    expect told(blank) == "2 closing_blank c2"
+    _ = pier.run(blank)
+    _ = lab.judge("c2", "failed")
+    expect figure("contaminated") == 0 and figure("struck") == 1
+    expect lab.strike("c2").status() == 409 and lab.strike("c3").status() == 404
+
+    for _ in 0..2 { expect lab.restore("c1").status() == 204 }
+    expect figure("contaminated") == 1 and figure("struck") == 0 and figure("counted") == 0
+    expect not scientist().get("/cartridges/c1").contains("struck")
+  })
+}
+
+test "only a full sample or repeat can be struck, and its gap then reopens" with scenarios {
+  with_server(() => {
+    lab.add_study("eels", design_of([target("ebb", 0, 5, 1)]))
+    var pier = lab.deploy("pier", 6), reply = pier.check_in()
+    for volume_ml in [999, 1000, 1000] { reply = pier.run(reply, volume_ml) }
+    expect told(reply) == "wait no_gap"
+    expect lab.strike("pier2").status() == 204
+    expect told(pier.check_in()) == "4 sample pier4"
+
+    for label in ["pier1", "pier3", "pier4"] {
+      expect lab.strike(label).text_at("error") == "not_a_full_sample"
+      expect lab.restore(label).text_at("error") == "not_a_full_sample"
+    }
+
+    expect lab.restore("pier5").status() == 404
+  })
+}
+
 test "when two samplers are loaded with one cartridge at once, only one gets it" with scenarios {
   with_server(() => {
     lab.add_study("eels", design_of([target("ebb", 0, 5, 1)]))
