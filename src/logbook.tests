@@ -41,6 +41,7 @@ pub data Entry {
   recorded_ml: Int? = none,  // what the service was first told
   status: Status = :unconfirmed,
   verdict: Text = "",
+  is_struck: Bool = false,
 }
 
 // Notes a volume that the service is sent, and returns the receipt that it should give.
@@ -130,6 +131,7 @@ pub data Tally is Json {
   contaminated: Int = 0,
   clogged: Int = 0,
   on_order: Int = 0,
+  struck: Int = 0,
 }
 
 pub data Logbook { designs: Map<Text, Design> = Map(), sites: List<Site> = [] }
@@ -144,6 +146,7 @@ pub fn Logbook.tally(self, study: Str, target: Int) -> Tally {
         :unconfirmed => if Clock.now() < entry.ordered_at + 12h { tally.on_order += 1 }
         :skipped => {}
         :clogged => tally.clogged += 1
+        :full if entry.is_struck => tally.struck += 1
         :full if site.is_between_clean_and_failed(at) => tally.contaminated += 1
         :full => {
           tally.counted += 1

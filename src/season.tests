@@ -187,6 +187,25 @@ fn Season.judge(edit self, at: Int) {
   }
 }
 
+// Anyone on the staff may try to strike or restore any order.
+fn Season.strike(edit self, at: Int) {
+  for edit entry in @book.sites[at].log {
+    if entry.status == :skipped or Sim.below(3) > 0 { continue }
+    (is_struck, is_scientist) = (Sim.below(2) == 0, Sim.below(4) > 0)
+    client = if is_scientist { scientist() } else { technician() }
+    path = "/cartridges/{entry.cartridge}/strike"
+    reply = if is_struck { client.put(path, "") } else { client.delete(path) }
+    if not is_scientist {
+      expect reply.status() == 403
+    } else if entry.is_blank or entry.status != :full {
+      expect reply.text_at("error") == "not_a_full_sample"
+    } else {
+      expect reply.status() == 204
+      entry.is_struck = is_struck
+    }
+  }
+}
+
 fn Season.redesign(edit self, study: Str) {
   design = random_design()
   expect scientist().put("/studies/{study}/design", json.encode(design)).status() == 200
@@ -344,6 +363,7 @@ data Listed is Json {
   status: Text,
   filtered_ml: Int?,
   cleanliness: Text?,
+  struck: Bool = false,
 }
 
 data OrderPage is Json { orders: List<Listed> }
@@ -363,6 +383,7 @@ fn Season.check_orders(self, at: Int) {
       status: entry.status.name,
       filtered_ml: entry.recorded_ml,
       cleanliness: site.cleanliness(index),
+      struck: entry.is_struck,
     }
 
     if entry.status == :skipped { continue }
@@ -390,7 +411,7 @@ pub fn play(steps: Int) {
 
   for _ in 0..steps {
     at = Sim.below(3)
-    match Sim.below(65) {
+    match Sim.below(68) {
       0..=4 => season.judge(at)
       5..=8 => season.top_up(at)
       9 => season.strip(at)
@@ -407,6 +428,7 @@ pub fn play(steps: Int) {
       20 | 21 => season.confirm_by_hand(at)
       22 => season.retire(at)
       23..=25 => season.run_anyway(at)
+      28..=30 => season.strike(at)
       _ if season.book.sites[at].is_retired and Sim.below(2) == 0 => season.replace_key(at)
       else => season.check_in(at, random_water())
     }
