@@ -13,9 +13,6 @@
   shown as verified stops counting.
 - **"Repeats after clogs and blanks"** is read as a list: the service orders samples, repeats after
   clogs, and blanks. A failed blank just reopens gaps, which are filled like any others.
-- **Can a volume that was confirmed by hand be corrected?** Here it's final. If staff enter a full
-  volume and the sampler later says that it never started, the sample still counts, and only the
-  sampler hears of the conflict. The alternative is to let a scientist strike a sample out.
 - **Should a report name its cartridge?** Here it has only the order's number, and numbers are given
   out again after a restore from backup. If a report from before the restore is repeated late, once a
   new order has its number, it confirms that order, and a sample that wasn't taken can count. That's a
@@ -30,12 +27,13 @@
 1. No cartridge is used twice: no sampler is told to run one that's used or set aside.
 2. An order that the sampler hasn't confirmed keeps its cartridge, however long that takes.
 3. A sampler always keeps a cartridge for its closing blank. If that one is set aside, rule 1 wins.
-4. Samples between a failed blank and the previous clean one don't count toward the study. Every
-   other full sample does, and only once.
+4. Samples between a failed blank and the previous clean one don't count toward the study, and nor
+   do struck ones. Every other full sample does, and only once.
 5. A filter is spent on a sample only where the study still has a gap, and never in unknown water.
 6. Nothing that the service has acknowledged is lost, and a check-in that's sent twice spends no
    more than one cartridge.
-7. Only scientists change a study or judge a blank, and a sampler speaks only for itself.
+7. Only scientists change a study, judge a blank, or strike or restore a sample. A sampler speaks only
+   for itself.
 8. Neither a reload nor a bad reading cancels a closing blank.
 
 ## Other rules
@@ -63,6 +61,9 @@
   it, and no reload may have it. An unconfirmed order on it gets `confirm`, and is recorded as usual if
   it had already run.
 - An order that's confirmed by hand spends its cartridge, even at 0 ml.
+- A volume is final, but a full sample or repeat can be struck. Its cartridge stays used, it calls for
+  blanks as before, and it still shows its `cleanliness`. Striking or restoring any other order gets
+  `not_a_full_sample`. A cartridge that was given back has no order, so it gets 404.
 - A verdict needs a confirmed blank, and can be replaced. A blank that clogged can fail, but can't be
   clean.
 - A sample is verified once a clean blank follows it with no failed or unread full blank in between.

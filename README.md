@@ -48,6 +48,7 @@ error is `{"error": code, "message": …}`, with a `field` if it's about one.
 | `POST /studies` | scientist | Creates a study from `name` and `design` |
 | `PUT /studies/:study/design` | scientist | Replaces the design |
 | `PUT /cartridges/:label/verdict` | scientist | Records a blank's `verdict`, `clean` or `failed` |
+| `PUT`, `DELETE /cartridges/:label/strike` | scientist | Strikes a full sample, or restores it. A struck one shows `"struck": true`, and coverage has it under `struck` alone, so its gap reopens |
 | `GET /studies`, `/studies/:study` | staff | Lists the studies, or shows one |
 | `GET /studies/:study/coverage` | staff | Shows the `uncovered` and `covered` targets |
 | `POST /samplers` | staff | Registers a sampler from `name`, `study` and `capacity` (2 to 1,000) |
@@ -133,11 +134,13 @@ Proved of the step in a check-in that picks the next order, for the rows and the
 Proved of a study's coverage, from the stored rows to the figures:
 - It takes in all of the study's samplers and no others, each with all of its orders in order.
 - A band has its lower bound and not its upper one, and no water falls in two targets.
+- `struck` is exactly a target's struck samples. They're in no other figure, so the next two points
+  leave them out.
 - `counted` is exactly a target's full samples, less those between a failed blank and the previous
   clean one, which are `contaminated`. `clogged`, `on_order`, `shortfall` and `is_covered` are exact too.
 - `verified` is exactly the full samples that a clean blank follows, with no failed or unread full blank
-  in between. They all count, and go on counting unless a verdict is replaced, a clogged blank in
-  between fails, or a new design leaves their water out.
+  in between. They all count, and go on counting unless they're struck, a verdict is replaced, a clogged
+  blank in between fails, or a new design leaves their water out.
 
 Proved of the planner, for whatever orders, cartridges and readings it's given:
 - A sampler with unchecked samples that's closing or down to one cartridge is told to take its closing
@@ -149,8 +152,8 @@ Proved of the planner, for whatever orders, cartridges and readings it's given:
 - A sample is sent again only within 12 hours, in the same water, while the gap is still there and
   the sampler is open and has another cartridge.
 
-Checked on every change, and not proved: only scientists change studies and verdicts, and a sampler
-changes only its own rows.
+Checked on every change, and not proved: only scientists change studies, verdicts and strikes, only a
+full sample is struck, and a sampler changes only its own rows.
 
 Only tested:
 - That a sampler does rest between samples; when it repeats a clog or takes a blank before its last; how

@@ -19,10 +19,13 @@ pub data Tally {
   contaminated: Int = 0,
   clogged: Int = 0,
   on_order: Int = 0,
+  struck: Int = 0,  // These are in no other figure.
 }
 
 fn Tally.add(edit self, order: Order, found: Cleanliness, now: Moment) {
-  if order.is_full_sample() {
+  if order.is_struck {
+    @struck += 1
+  } else if order.is_full_sample() {
     if found == :contaminated { @contaminated += 1 } else { @counted += 1 }
     if found == :verified { @verified += 1 }
   }
@@ -47,7 +50,7 @@ pub fn Cell.shortfall(self) -> Int {
 pub fn Cell.has_gap(self) -> Bool { @tally.counted + @tally.on_order < @target.needed }
 
 // The numbers in a Tally, so that one claim can cover them all.
-pub type Figure = counted | verified | contaminated | clogged | on_order
+pub type Figure = counted | verified | contaminated | clogged | on_order | struck
 
 pub spec fn Tally.of(self, figure: Figure) -> Int {
   match figure {
@@ -56,6 +59,7 @@ pub spec fn Tally.of(self, figure: Figure) -> Int {
     :contaminated => @contaminated
     :clogged => @clogged
     :on_order => @on_order
+    :struck => @struck
   }
 }
 
@@ -64,6 +68,7 @@ spec fn belongs_in(figure: Figure, target: Target, history: [Order], at: Int, no
   if not (0 <= at < history.size) { return false }
   order = history[at]
   if order.purpose.is_blank or not design.is_in_band(target, order.water) { return false }
+  if order.is_struck { return figure == :struck }
 
   match figure {
     :counted => orders.ran_in_full(order) and not orders.is_spoiled(history, at)
@@ -71,6 +76,7 @@ spec fn belongs_in(figure: Figure, target: Target, history: [Order], at: Int, no
     :contaminated => orders.ran_in_full(order) and orders.is_spoiled(history, at)
     :clogged => order.outcome is :ran(_) and not orders.ran_in_full(order)
     :on_order => order.outcome is :unconfirmed and now < order.ordered_at + 12h
+    :struck => false
   }
 }
 

@@ -254,7 +254,7 @@ test "a failed blank reopens the gap that its samples had filled" with scenarios
     coverage = scientist().get("/studies/eels/coverage")
     expect coverage.int_at("uncovered.0.shortfall") == 2
     expect coverage.json_at("uncovered.0.samples")
-      == `{"counted":2,"verified":2,"contaminated":2,"clogged":0,"on_order":0}`
+      == `{"counted":2,"verified":2,"contaminated":2,"clogged":0,"on_order":0,"struck":0}`
     expect told(pier.check_in()) == "7 sample pier7"
 
     expect lab.judge("pier6", "clean").status() == 204
@@ -791,6 +791,8 @@ fn set_up_customer(name: Str) -> Customer {
   blank = device.run(device.check_in())
   _ = device.run(blank)
   _ = lab.judge("{name}2", "clean")
+  _ = lab.restore("{name}1")
+  _ = lab.strike("{name}1")
   _ = technician().put("/samplers/{name}/orders/3/volume", `{"volume_ml":0}`)
   _ = device.check_in()
 
@@ -798,7 +800,7 @@ fn set_up_customer(name: Str) -> Customer {
     people: [device.client],
     staff: [scientist(), technician()],
     staff_only: ["/* except /samplers/:sampler/check-ins /healthz"],
-    refused: [(technician(), "POST PUT /studies/* /cartridges/*")],
+    refused: [(technician(), "POST PUT DELETE /studies/* /cartridges/*")],
   }
 }
 

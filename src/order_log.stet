@@ -28,6 +28,7 @@ data OrderView {
   filtered_ml: Int?,
   cleanliness: Cleanliness?,  // only for a full sample
   verdict: Verdict?,
+  struck: Bool?,  // only if it's true
 }
 
 OrderView is Json
@@ -53,6 +54,7 @@ fn view_of(sampler: Str, number: Int, order: Order, found: Cleanliness) -> Order
     filtered_ml: order.filtered_ml(),
     cleanliness: if order.is_full_sample() { found } else { none },
     verdict: order.verdict,
+    struck: if order.is_struck { true } else { none },
   }
 }
 

@@ -27,7 +27,11 @@ pub data Order {
   ordered_at: Moment,
   outcome: Outcome = :unconfirmed,
   verdict: Verdict? = none,
-} where verdict is none or purpose.is_blank
+  is_struck: Bool = false,  // whether a scientist has ruled that it doesn't count
+}
+  where (verdict is none or purpose.is_blank)
+    and (not is_struck
+      or (not purpose.is_blank and outcome is :ran(filtered) and filtered >= volume_ml))
 
 // Returns none until the order is confirmed.
 pub fn Order.filtered_ml(self) -> Int? {
@@ -70,7 +74,8 @@ pub fn Order.is_full_blank(self) -> Bool {
   @purpose.is_blank and @is_full()
 }
 
-// Whether this is the earlier order with nothing changed but its verdict, or its first outcome.
+// Whether this is the earlier order with no change but its verdict, its strike or its first
+// outcome.
 pub fn Order.follows_from(self, earlier: Order) -> Bool {
   (earlier.outcome is :unconfirmed or @outcome == earlier.outcome)
     and @purpose == earlier.purpose

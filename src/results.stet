@@ -1,4 +1,4 @@
-// The routes for the laboratory's side: verdicts on blanks, and what they leave of the study.
+// The routes for the laboratory's side: verdicts, strikes, and what they leave of the study.
 import error
 import json { Json }
 import server/http { Request, Response, Staff }
@@ -12,6 +12,8 @@ import ./state { database }
 
 pub fn add_routes(edit router: http.Router<Text>) {
   router.write("PUT /cartridges/:cartridge/verdict", judge)
+  router.write("PUT /cartridges/:cartridge/strike", strike)
+  router.write("DELETE /cartridges/:cartridge/strike", restore)
   router.read("GET /studies/:study/coverage", show_coverage)
 }
 
@@ -35,6 +37,26 @@ fn judge(by: Scientist, request: Request, cartridge: Name, finding: Finding) -> 
     }
 
     state.orders.put(key, orders.Order { ..order, verdict: finding.verdict })
+    http.empty(204)
+  })
+}
+
+fn strike(by: Scientist, request: Request, cartridge: Name) -> Response {
+  set_struck(by, request, cartridge, is_struck: true)
+}
+
+fn restore(by: Scientist, request: Request, cartridge: Name) -> Response {
+  set_struck(by, request, cartridge, is_struck: false)
+}
+
+fn set_struck(by: Scientist, request: Request, cartridge: Name, is_struck: Bool) -> Response {
+  database.write(request, by.caller, (state, _) => {
+    (key, order) = error.found(state.orders.find(it => it.cartridge, cartridge))
+    if not order.is_full_sample() {
+      fail error.conflict("that cartridge isn't a full sample", code: "not_a_full_sample")
+    }
+
+    state.orders.put(key, orders.Order { ..order, is_struck })
     http.empty(204)
   })
 }

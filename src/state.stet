@@ -331,6 +331,12 @@ fn check_authors(before: State, after: State, edit tx: Tx) {
   )
   tx.guard_rule("only a scientist judges a blank", verdicts_by_scientist)
 
+  strikes_by_scientist = after.orders.all_changes(
+    before.orders,
+    (_, was, now) => by_scientist or (was?.is_struck == true) == (now?.is_struck == true),
+  )
+  tx.guard_rule("only a scientist strikes or restores a sample", strikes_by_scientist)
+
   own_row = after.samplers.all_changes(before.samplers, (name, _, _) => access.speaks_for(tx, name))
   own_orders =
     after.orders.all_changes(before.orders, ((name, _), _, _) => access.speaks_for(tx, name))

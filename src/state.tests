@@ -149,6 +149,24 @@ test "only a scientist judges a blank" {
   }
 }
 
+fn set_struck(edit state: State, is_struck: Bool) {
+  _ = state.orders.update(("pier", 1), order => { order.is_struck = is_struck })
+}
+
+test "only a scientist strikes or restores a sample" {
+  was_struck = each(false, true)
+  var before = pier_with('s')
+  set_struck(edit before, was_struck)
+  refused = "only a scientist strikes or restores a sample"
+  for (user, role, rule) in [
+    ("ann", access.scientist_role, ""),
+    ("tom", access.technician_role, refused),
+    ("sampler:pier", access.sampler_role, refused),
+  ] {
+    expect broken_rule(before, user, role, state => set_struck(edit state, not was_struck)) == rule
+  }
+}
+
 fn set_verdict(edit state: State, verdict: orders.Verdict?) {
   _ = state.orders.update(("pier", 1), order => { order.verdict = verdict })
 }
