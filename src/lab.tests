@@ -75,8 +75,9 @@ pub fn Device.check_in(
   report: (Int, Int)? = none,
   tide: Str? = "ebb",
   salinity: Int? = 2,
+  naming: Str? = none,  // the cartridge that the report names
 ) -> Reply {
-  @check_in_with(json.object().put("tide", tide).put("salinity", salinity), report)
+  @check_in_with(json.object().put("tide", tide).put("salinity", salinity), report, naming)
 }
 
 // Checks in on the ebb, with this JSON as its salinity.
@@ -84,10 +85,17 @@ pub fn Device.check_in_at(self, salinity: Str, report: (Int, Int)? = none) -> Re
   @check_in_with(json.object().put("tide", "ebb").raw("salinity", salinity), report)
 }
 
-pub fn Device.check_in_with(self, take readings: json.Writer, report: (Int, Int)? = none) -> Reply {
+pub fn Device.check_in_with(
+  self,
+  take readings: json.Writer,
+  report: (Int, Int)? = none,
+  naming: Str? = none,
+) -> Reply {
   var body = readings.put("remaining", @remaining)
   if report is some((order, volume_ml)) {
-    body = body.object("report", json.object().put("order", order).put("volume_ml", volume_ml))
+    var sent = json.object().put("order", order).put("volume_ml", volume_ml)
+    if naming is some(label) { sent = sent.put("cartridge", label) }
+    body = body.object("report", sent)
   }
 
   @client.post("/samplers/{@name}/check-ins", body.finish())

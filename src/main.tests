@@ -703,6 +703,42 @@ test "only a full sample or repeat can be struck, and its gap then reopens" with
   })
 }
 
+// As when a report from before a restore from backup arrives late, and its number has been reused.
+test "a report that names another cartridge doesn't confirm the order" with scenarios {
+  with_server(() => {
+    var pier = pier_on_first_order()
+    stale = pier.check_in((1, each(1000, 0)), naming: "c9")
+    expect stale.status() == 200
+    expect stale.text_at("receipt") == "contradicts_record" and told(stale) == "1 sample c1"
+    expect figure("counted") == 0
+
+    pier.remaining.remove(0)
+    for (label, receipt) in [
+      ("c1", "recorded"),
+      ("c9", "contradicts_record"),
+      ("c1", "already_recorded"),
+    ] {
+      expect pier.check_in((1, 1000), naming: label).text_at("receipt") == receipt
+      expect figure("counted") == 1
+    }
+  })
+}
+
+test "a report that names another cartridge sets neither aside" with scenarios {
+  with_server(() => {
+    pier = pier_on_first_order()
+    expect pier.check_in((1, 0), tide: "low", naming: "c1").text_at("receipt") == "recorded"
+    for (label, missing) in [("c2", "[]"), ("c1", `["c1"]`)] {
+      reply = pier.check_in((1, 1000), tide: "low", naming: label)
+      expect reply.text_at("receipt") == "contradicts_record"
+      expect technician().get("/samplers/pier").json_at("missing") == missing
+    }
+
+    early = pier.check_in((2, 1000), naming: "c9")
+    expect early.text_at("receipt") == "unknown_order" and told(early) == "wait report_too_early"
+  })
+}
+
 test "when two samplers are loaded with one cartridge at once, only one gets it" with scenarios {
   with_server(() => {
     lab.add_study("eels", design_of([target("ebb", 0, 5, 1)]))
