@@ -45,11 +45,15 @@ fn check_in(caller: SignedIn<Text>, request: Request, sampler: Name, sent: Check
   })
 }
 
+spec fn names_another(report: Report, order: Order) -> Bool {
+  report.cartridge is some(named) and named != order.cartridge
+}
+
 // What this check-in makes of one of its sampler's orders.
 spec fn outcome_after(sent: CheckIn, number: Int, order: Order) -> orders.Outcome {
   :unconfirmed = order.outcome else return order.outcome
   report = sent.report else return :unconfirmed
-  if report.order != number { return :unconfirmed }
+  if report.order != number or names_another(report, order) { return :unconfirmed }
   is_listed = any label in sent.remaining { label == order.cartridge }
   if report.volume_ml == 0 and is_listed { :skipped } else { :ran(report.volume_ml) }
 }
@@ -61,6 +65,7 @@ spec fn admits_running(state: State, name: Str, sent: CheckIn, label: Str) -> Bo
     and state.orders.row((name, report.order)) is some(order)
     and order.outcome is :skipped
     and order.cartridge == label
+    and not names_another(report, order)
 }
 
 // Whether this is what's stored of one of the sampler's orders, which hasn't been confirmed.

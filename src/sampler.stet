@@ -8,7 +8,7 @@ pub type Capacity = Int where 2 <= it <= 1_000  // A sampler needs room for a sa
 pub type Labels = List<Name>
   where it.size <= 1_000 and Set.of(it).size == it.size, "must be at most 1,000 different labels"
 
-pub data Report { order: Int, volume_ml: Milliliters }
+pub data Report { order: Int, volume_ml: Milliliters, cartridge: Name? = none }
 
 pub data Sampler {
   study: Text,

@@ -57,6 +57,7 @@ fn gist(reply: Reply, latest_order: Int) -> Text {
 }
 
 // Checks in with whatever there is to report. `must_report` names an order to report in any case.
+// Otherwise it may send a report from before a restore, whose number has been given out again.
 fn Season.check_in(edit self, at: Int, water: Water, must_report: Int? = none) {
   edit site = @book.sites[at]
   number = site.log.size
@@ -65,18 +66,24 @@ fn Season.check_in(edit self, at: Int, water: Water, must_report: Int? = none) {
     return
   }
 
-  var report: (Int, Int)? = none, receipt: Text? = none
-  if must_report is not none or site.log.last()?.filtered_ml is not none {
+  var report: (Int, Int)? = none, receipt: Text? = none, naming: Text? = none
+  if must_report is none and number > 0 and Sim.below(10) == 0 {
+    stale = max(number - Sim.below(3), 1)
+    report = (stale, [0, 1000][Sim.below(2)])
+    naming = site.loaded.first_where(label => label != site.log[stale - 1].cartridge) else "gone"
+    receipt = "contradicts_record"
+  } else if must_report is not none or site.log.last()?.filtered_ml is not none {
     reported = must_report else number
     edit done = site.log[reported - 1]
     volume_ml = done.filtered_ml else 0
     report = (reported, volume_ml)
+    if Sim.below(2) == 0 { naming = done.cartridge }
     receipt = done.report(volume_ml, is_listed: site.device.remaining.has(done.cartridge))
   }
 
   if not site.owes_blank() { site.owes_closing_blank = false }
   site.aboard = site.loaded.filter(label => site.device.remaining.has(label))
-  reply = site.device.check_in(report, water.tide, water.salinity)
+  reply = site.device.check_in(report, water.tide, water.salinity, naming)
   if receipt is some(expected) { expect reply.text_at("receipt") == expected }
   expect gist(reply, number) == @book.next_for(@book.sites[at], water)
 
