@@ -1,27 +1,9 @@
 # Notes
 
 ## Open questions about the spec
-- **Do samples taken after a failed blank count?** The spec only drops those before it. Here they
-  count until a later blank fails too, and the sampler isn't stopped.
-- **Does a blank that has no verdict yet shield the samples before it?** Here it doesn't. A failure
-  reaches back to the previous *clean* blank on that sampler, across reloads, or to its first sample
-  if there's none. Samples count again if a blank in between later proves clean.
-- **Does a sample count before its blank is read?** Here it does, as "stop counting" suggests.
-  Coverage shows how many are also verified by a clean blank.
-- **Is a sample verified if a clogged blank lies between it and its clean one?** Here it is, since a
-  clogged blank can never be called clean. So if that blank is read later and fails, a sample that was
-  shown as verified stops counting.
-- **"Repeats after clogs and blanks"** is read as a list: the service orders samples, repeats after
-  clogs, and blanks. A failed blank just reopens gaps, which are filled like any others.
-- **Should a report name its cartridge?** Here it has only the order's number, and numbers are given
-  out again after a restore from backup. If a report from before the restore is repeated late, once a
-  new order has its number, it confirms that order, and a sample that wasn't taken can count. That's a
-  hole in rule 6, and closing it changes what samplers send.
-- **When does a rest begin?** Here it's when the order was first made. So if a reply is lost and the
-  order is sent again an hour later, the next sample can follow at once. Counting from the report would
-  prevent that, but would lengthen every rest by the time that a sampler takes to report.
-- **Does a retired sampler still owe its blank?** Here it does, so it can't be emptied, and its last
-  free cartridge can't go to another sampler unless one takes its place.
+- **Should a sample count if its cartridge is set aside after it was ordered?** If the sampler had
+  already run it, the filter may have been used twice. Here it counts, by rule 4, until a scientist
+  strikes it, and nothing points it out to them.
 
 ## Rules that must always hold
 1. No cartridge is used twice: no sampler is told to run one that's used or set aside.
@@ -35,8 +17,16 @@
 7. Only scientists change a study, judge a blank, or strike or restore a sample. A sampler speaks only
    for itself.
 8. Neither a reload nor a bad reading cancels a closing blank.
+9. A report that names one cartridge changes no order that has another, and sets nothing aside for it.
 
 ## Other rules
+- A failed blank reaches back to the previous *clean* one on that sampler, across reloads, or to its
+  first sample if there's none. An unread blank shields nothing, but samples count again if a blank in
+  between later proves clean.
+- A sample counts before its blank is read, and after a failed one, which doesn't stop the sampler.
+- A repeat only follows a clog. A failed blank just reopens gaps, which are filled like any others.
+- A rest begins when the order was first made, even if it was sent again later.
+- A retired sampler still owes its blank, so it can't be emptied.
 - A blank also follows the sample that completes the study, and one that clogs is repeated.
 - A closing blank is only taken if a full sample has come since the last full blank. If it clogs on
   the last cartridge, its samples still count, unverified, and the sampler heads the reload list.
@@ -67,6 +57,7 @@
 - A verdict needs a confirmed blank, and can be replaced. A blank that clogged can fail, but can't be
   clean.
 - A sample is verified once a clean blank follows it with no failed or unread full blank in between.
+  A clogged blank doesn't prevent that, but if it later fails, the sample stops counting.
 - A reload is refused if it has a cartridge that's used, or that another sampler has or has reserved,
   or if it leaves none for a blank that's owed. One that's reserved doesn't serve for that, even if
   it's reserved for the blank. A reload with no close before it doesn't force a blank.

@@ -31,8 +31,8 @@ Each of those settings is a comma-separated list of `name:token`. The server lis
     # It's told to sample with c1, then to take its closing blank with c2, and then to wait.
     check_in() { curl $url/samplers/pier/check-ins -H "Authorization: Bearer $key" --json "$1"; }
     check_in '{"tide": "ebb", "salinity": 2.5, "remaining": ["c1", "c2"]}'
-    check_in '{"tide": "ebb", "salinity": 2.4, "remaining": ["c2"], "report": {"order": 1, "volume_ml": 2000}}'
-    check_in '{"tide": "low", "salinity": 2.1, "remaining": [], "report": {"order": 2, "volume_ml": 2000}}'
+    check_in '{"tide": "ebb", "salinity": 2.4, "remaining": ["c2"], "report": {"order": 1, "cartridge": "c1", "volume_ml": 2000}}'
+    check_in '{"tide": "low", "salinity": 2.1, "remaining": [], "report": {"order": 2, "cartridge": "c2", "volume_ml": 2000}}'
 
     # The blank fails, so the sample stops counting.
     curl -X PUT $url/cartridges/c2/verdict -H "$ann" --json '{"verdict": "failed"}'
@@ -91,6 +91,13 @@ The reply's `next.action` is one of:
 | `confirm` | Don't start `order`, but report it. If it was never started, report 0 ml and keep its cartridge in `remaining`, which gives the cartridge back |
 | `wait` | Nothing. The `reason` is `no_gap`, `no_reading`, `resting`, `last_cartridge_kept`, `closed`, `empty` or `report_too_early` |
 
+A report has the `order`, its `volume_ml` and its `cartridge`. **Always name the cartridge.** If the
+order with that number has a different one, the receipt is `contradicts_record`, no order changes,
+nothing is set aside, and the check-in goes on. A report that names none is matched by its number alone,
+and numbers are given out again after a restore from backup. So one from before the restore can confirm
+a new order, and a sample that was never taken then counts until a scientist strikes it. Naming it
+can't tell two orders apart if they have both the same number and the same cartridge.
+
 A report's `receipt` is `recorded`, `already_recorded`, `contradicts_record` or `unknown_order`. Only
 the first saves it, and none is a reason to send it again. A check-in that reports the number which
 the next order would get is told to wait, with `report_too_early`. The next one goes on as usual.
@@ -114,6 +121,8 @@ Proved for every route:
 - No study or sampler is removed, and a sampler stays in its study.
 
 Proved of a check-in, from the request as it was read to the answer before it's written as JSON:
+- A report that names a cartridge other than its order's changes no order and sets nothing aside. The
+  points below are about other reports.
 - An order's first report is saved as it's sent. It's skipped exactly when that says 0 ml and its
   cartridge is listed. No other order changes.
 - A sampler is only told to run its own unconfirmed order, as it's stored, on a cartridge that it has
@@ -168,7 +177,8 @@ Only tested:
 - Sign-in, requests that race, and surviving crashes.
 
 src/season.tests plays random seasons with two studies and three samplers, and holds the replies to a
-plain model in src/logbook.tests. They have rests, lost replies, restarts, new designs, verdicts,
-orders that are confirmed by hand, retired samplers and cartridges that move.
+plain model in src/logbook.tests. They have rests, lost replies, restarts, new designs, verdicts, strikes,
+bad readings, stale reports, orders that are confirmed by hand, reloads just after a close, retired
+samplers and cartridges that move.
 
 Each check-in recounts its study. With 200 targets and 13,000 orders, one took about 10 ms.

@@ -155,11 +155,13 @@ fn answer(edit state: State, name: Str, sent: CheckIn, now: Moment) -> Answer {
 fn run_though_skipped(state: State, name: Str, sent: Report?) -> Text? {
   report = try sent
   order = try state.orders.get((name, report.order))
+  if not report.may_be_about(order.cartridge) { return none }
   if order.outcome is :skipped and report.volume_ml > 0 { order.cartridge } else { none }
 }
 
 fn record(edit state: State, name: Str, report: Report, aboard: [Text]) -> Receipt {
   var order = state.orders.get((name, report.order)) else return :unknown_order
+  if not report.may_be_about(order.cartridge) { return :contradicts_record }
   if order.filtered_ml() is some(earlier) {
     return if earlier == report.volume_ml { :already_recorded } else { :contradicts_record }
   }
@@ -205,7 +207,10 @@ fn instruct(
   }
 
   claim if result is :run(told) {
-    not state.is_set_aside(told.cartridge) and (told.purpose.is_blank or water.is_known())
+    not state.is_set_aside(told.cartridge)
+      and (told.purpose.is_blank or water.is_known())
+      and state.samplers.row(name) is some(own)
+      and (own.aboard.has(told.cartridge) or aboard.has(told.cartridge))
   }
 
   spec before = old state

@@ -10,6 +10,12 @@ pub type Labels = List<Name>
 
 pub data Report { order: Int, volume_ml: Milliliters, cartridge: Name? = none }
 
+// An order's number may be given out again after a restore from backup, so it isn't enough.
+pub fn Report.may_be_about(self, label: Str) -> Bool {
+  named = @cartridge else return true
+  named == label
+}
+
 pub data Sampler {
   study: Text,
   capacity: Capacity,
@@ -67,6 +73,8 @@ pub fn Sampler.note_check_in(edit self, listed: [Text], report: Report?, now: Mo
 
 // Whether it reported no volume for this order, and still listed the order's cartridge.
 pub fn Sampler.has_given_back(self, number: Int, cartridge: Text) -> Bool {
-  @report == Report { order: number, volume_ml: 0 }
+  @report is some(report)
+    and (report.order, report.volume_ml) == (number, 0)
+    and report.may_be_about(cartridge)
     and (@aboard.has(cartridge) or @strays.has(cartridge))
 }

@@ -201,6 +201,7 @@ test "only its sampler gives a reserved cartridge back, untouched" {
     none,
     Report { order: 1, volume_ml: 1 },
     Report { order: 2, volume_ml: 0 },
+    Report { order: 1, volume_ml: 0, cartridge: "b" },
   ]
   for report in others {
     expect broken_by_pier('?', state => skip_after(edit state, report, ["a", "b"])) == rule
