@@ -181,4 +181,5 @@ plain model in src/logbook.tests. They have rests, lost replies, restarts, new d
 bad readings, stale reports, orders that are confirmed by hand, reloads just after a close, retired
 samplers and cartridges that move.
 
-Each check-in recounts its study. With 200 targets and 13,000 orders, one took about 10 ms.
+Each check-in recounts its study. With 200 targets, 8,000 orders and 1,000 cartridges aboard, one took
+about 7 ms.

@@ -11,11 +11,11 @@ data Target { tide: Text, salinity_from: Int, salinity_below: Int, needed: Int }
 data Design { targets: List<Target>, volume_ml: Int, samples_per_blank: Int, rest_minutes: Int }
 data Study is Json { name: Text, design: Design }
 data Registered is Json { key: Text }
-data Report { order: Int, volume_ml: Int }
+data Report { order: Int, volume_ml: Int, cartridge: Text }
 data CheckIn is Json { tide: Text, salinity: Int, remaining: List<Text>, report: Report? }
 data Instruction { action: Text, order: Int = 0, purpose: Text = "", cartridge: Text = "" }
 data Answer is Json { next: Instruction }
-data Tally { counted: Int, contaminated: Int }
+data Tally { counted: Int, contaminated: Int, struck: Int }
 data Cell { samples: Tally }
 data Coverage is Json { uncovered: List<Cell> }
 data Reload { reason: Text, bring: Int }
@@ -56,7 +56,8 @@ fn largest_study() -> Study {
 fn spend_all(sampler: web.Client, take remaining: List<Text>) -> Instruction {
   var latest: Instruction? = none
   loop {
-    report = latest.map(done => Report { order: done.order, volume_ml: 1000 })
+    report =
+      latest.map(done => Report { order: done.order, volume_ml: 1000, cartridge: done.cartridge })
     check_in = CheckIn {
       tide: "ebb",
       salinity: remaining.size % 50,
@@ -99,8 +100,14 @@ fn main() {
     })
   }
 
+  _ = staff.request("/cartridges/{labels[0]}/strike", web.Request { method: "PUT" })
   _ = exec.stop(server, :kill, 0s)
   server = start()
+  struck = staff.get_json<Coverage>("/studies/eels/coverage").uncovered
+  if struck.sum(cell => cell.samples.struck) != 1 { panic("the strike was lost") }
+  if struck.sum(cell => cell.samples.counted) != 449 { panic("a struck sample counts") }
+
+  _ = staff.request("/cartridges/{labels[0]}/strike", web.Request { method: "DELETE" })
   cells = staff.get_json<Coverage>("/studies/eels/coverage").uncovered
   if cells.sum(cell => cell.samples.counted) != 450 { panic("the wrong samples count") }
   if cells.sum(cell => cell.samples.contaminated) != 450 {
