@@ -4,6 +4,9 @@
 - **Should a sample count if its cartridge is set aside after it was ordered?** If the sampler had
   already run it, the filter may have been used twice. Here it counts, by rule 4, until a scientist
   strikes it, and nothing points it out to them.
+- **Does rule 8 cover a sampler that was never closed?** One that's down to its last cartridge is also
+  due a closing blank. Here, if it's reloaded before that's ordered, or after it gave the order back, it
+  goes on sampling and keeps one of the new cartridges for the blank.
 
 ## Rules that must always hold
 1. No cartridge is used twice: no sampler is told to run one that's used or set aside.
@@ -36,7 +39,7 @@
   still counts, so a target can end up with more than it needs.
 - An unconfirmed sample is sent again only within those hours, while the tide and salinity are exactly
   as ordered, the gap is still there, and the sampler is open and has another cartridge. Otherwise it
-  has to be confirmed. A blank is sent again for as long as its cartridge is listed.
+  has to be confirmed. A blank is sent again for as long as its cartridge is listed and not set aside.
 - A sampler that has given back five orders in a row is `resting` until an hour after the last was
   ordered, whatever the design says. A blank waits for that only if the last was a blank too.
 - A sample is recorded under the tide and salinity of the check-in at which it's told to start. A new

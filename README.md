@@ -136,7 +136,7 @@ Proved of the step in a check-in that picks the next order, for the rows and the
 - A new sample is ordered only where its study's count plus those on order is short.
 - A sampler is closing if it's closed, or owes a blank and has had no order for a sample since the
   point at which it was reopened. It's then told to start no sample, and any new order is a closing blank.
-- Any other sampler with two free cartridges isn't told to wait in such a gap. Nor is one with unchecked
+- Any other sampler with two free cartridges isn't told to wait in a gap. Nor is one with unchecked
   samples and a free cartridge, if it's closing or that's its last. The exceptions are `resting` and
   `report_too_early`.
 
@@ -177,9 +177,9 @@ Only tested:
 - Sign-in, requests that race, and surviving crashes.
 
 src/season.tests plays random seasons with two studies and three samplers, and holds the replies to a
-plain model in src/logbook.tests. They have rests, lost replies, restarts, new designs, verdicts, strikes,
-bad readings, stale reports, orders that are confirmed by hand, reloads just after a close, retired
-samplers and cartridges that move.
+plain model in src/logbook.tests. They have rests, lost replies, restarts, new designs, verdicts,
+strikes, bad readings, stale reports, orders that are confirmed by hand, reloads just after a close,
+retired samplers and cartridges that move.
 
 Each check-in recounts its study. With 200 targets, 8,000 orders and 1,000 cartridges aboard, one took
 about 7 ms.
