@@ -309,8 +309,8 @@ pub State is saved_state.Stored {
       proved require if before.is_valid() { in_turn }
 
       // Staff can't leave a sampler without its closing blank, and another sampler can only do so
-      // by admitting that it ran one of its cartridges. The id is tested last, since the proof can't
-      // show that every name is short enough to make one.
+      // by admitting that it ran one of its cartridges. The id is tested last, since the proof
+      // can't show that every name is short enough to make one.
       proof stranding_needs_a_cause(before, after)
       proved require every name: Text {
         if before.is_valid() and after.is_stranded(name) and not before.is_stranded(name) {
