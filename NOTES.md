@@ -1,12 +1,12 @@
 # Notes
 
 ## Open questions about the spec
-- **Should a sample count if its cartridge is set aside after it was ordered?** If the sampler had
-  already run it, the filter may have been used twice. Here it counts, by rule 4, until a scientist
-  strikes it, and nothing points it out to them.
-- **Does rule 8 cover a sampler that was never closed?** One that's down to its last cartridge is also
-  due a closing blank. Here, if it's reloaded before that's ordered, or after it gave the order back, it
-  goes on sampling and keeps one of the new cartridges for the blank.
+- **Should the reload list have a sampler that can't take its opening blank?** Once it's cleaned, one
+  that's closed or has fewer than two cartridges is listed only while its study isn't covered. So in a
+  covered study it can stay at `needs_blank` with nobody sent to it.
+- **Does a second cleaning end the rest after opening blanks that kept clogging, or were given back?**
+  An opening blank has no rest first, but one that's ordered again rests like any blank. Here the rest
+  stands, since a cleaning may not have mended the pump.
 
 ## Rules that must always hold
 1. No cartridge is used twice: no sampler is told to run one that's used or set aside.
@@ -21,12 +21,26 @@
    for itself.
 8. Neither a reload nor a bad reading cancels a closing blank.
 9. A report that names one cartridge changes no order that has another, and sets nothing aside for it.
+10. A sampler in quarantine is never told to start a sample or repeat, and only a scientist's verdict
+    ends a quarantine.
+11. A full blank always lies between a cleaning and any full sample that its sampler took before it or
+    takes after it.
+12. A recorded cleaning is never changed or lost.
 
 ## Other rules
 - A failed blank reaches back to the previous *clean* one on that sampler, across reloads, or to its
   first sample if there's none. An unread blank shields nothing, but samples count again if a blank in
   between later proves clean.
-- A sample counts before its blank is read, and after a failed one, which doesn't stop the sampler.
+- A sample counts before its blank is read, and so does one that was taken after a blank that failed.
+- A sampler is in quarantine exactly while it has a failed blank with no clean one later in its orders,
+  whenever the verdicts arrived. A cleaning, a reload or a new key doesn't end it.
+- In quarantine, a blank that's owed is a `closing_blank`. The sampler waits with `quarantined` in place
+  of a sample, the rest before one, `no_gap` or `no_reading`.
+- Any sampler may be cleaned, even a retired one, unless an order is unconfirmed or a blank is owed.
+  Cleaning it again with no order in between changes nothing.
+- After any cleaning, an `opening_blank` is ordered until one runs in full: in any water, even in a
+  covered study, and with no rest first. It needs two ready cartridges and a sampler that isn't closed.
+  One that clogs or is given back has the same rests as any blank. Being due one isn't `owes_blank`.
 - A repeat only follows a clog. A failed blank just reopens gaps, which are filled like any others.
 - A rest begins when the order was first made, even if it was sent again later.
 - A retired sampler still owes its blank, so it can't be emptied.
@@ -38,8 +52,9 @@
 - An unconfirmed sample keeps other samplers from its gap for 12 hours. If it's reported later it
   still counts, so a target can end up with more than it needs.
 - An unconfirmed sample is sent again only within those hours, while the tide and salinity are exactly
-  as ordered, the gap is still there, and the sampler is open and has another cartridge. Otherwise it
-  has to be confirmed. A blank is sent again for as long as its cartridge is listed and not set aside.
+  as ordered, the gap is still there, and the sampler is open, out of quarantine and has another
+  cartridge. Otherwise it has to be confirmed. A blank is sent again for as long as its cartridge is
+  listed and not set aside.
 - A sampler that has given back five orders in a row is `resting` until an hour after the last was
   ordered, whatever the design says. A blank waits for that only if the last was a blank too.
 - A sample is recorded under the tide and salinity of the check-in at which it's told to start. A new
@@ -52,7 +67,7 @@
 - If a sampler reports a volume for an order that it gave back, the order stays skipped and yields no
   sample. The cartridge is set aside: it's `missing` in whichever sampler holds it, unless an order has
   it, and no reload may have it. An unconfirmed order on it gets `confirm`, and is recorded as usual if
-  it had already run.
+  it had already run. A sample on it counts until it's struck, so every order on it shows `set_aside`.
 - An order that's confirmed by hand spends its cartridge, even at 0 ml.
 - A volume is final, but a full sample or repeat can be struck. Its cartridge stays used, it calls for
   blanks as before, and it still shows its `cleanliness`. Striking or restoring any other order gets
@@ -63,9 +78,11 @@
   A clogged blank doesn't prevent that, but if it later fails, the sample stops counting.
 - A reload is refused if it has a cartridge that's used, or that another sampler has or has reserved,
   or if it leaves none for a blank that's owed. One that's reserved doesn't serve for that, even if
-  it's reserved for the blank. A reload with no close before it doesn't force a blank.
+  it's reserved for the blank. A reload with no close before it doesn't force a blank, even if the
+  sampler was down to its last cartridge.
 - The reload list has, in this order: samplers that owe a blank and have no cartridge (`blank_owed`);
-  and, while their study isn't covered, those with at most one (`out`), those that are `closed`, and
-  those down to a quarter of their capacity (`low`). A retired sampler is never listed.
+  those whose quarantine `needs_cleaning`; and, while their study isn't covered, those with at most one
+  (`out`), those that are `closed`, and those down to a quarter of their capacity (`low`). A retired
+  sampler is never listed.
 - The service is for one laboratory, whose staff all see everything. A sampler stays in one study, and
   no study, sampler or order is ever deleted.
