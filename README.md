@@ -56,7 +56,7 @@ error is `{"error": code, "message": …}`, with a `field` if it's about one.
 | `PUT /samplers/:sampler/cartridges` | staff | Reloads it. `cartridges` is all the unused ones now in it |
 | `POST /samplers/:sampler/close` | staff | Has it take its closing blank, and stop until it's reloaded. If the reload comes first, the blank still comes before any sample. Don't clean it until `owes_blank` is false |
 | `POST`, `DELETE /samplers/:sampler/key` | staff | Replaces its key, or revokes it to retire the sampler |
-| `GET /samplers/:sampler/orders` | staff | Lists its orders. Takes `limit`, and the last page's `next` as `from` |
+| `GET /samplers/:sampler/orders` | staff | Lists its orders. Takes `limit`, and the last page's `next` as `from`. An order whose cartridge is set aside shows `"set_aside": true`, since its filter may have been used twice |
 | `PUT /samplers/:sampler/orders/:number/volume` | staff | Confirms an order by hand, with `volume_ml` |
 | `GET /cartridges/:label` | staff | Shows the order that used or reserved a cartridge |
 | `GET /reloads` | staff | Lists the samplers to visit, why, and how many cartridges to `bring` |

@@ -102,11 +102,11 @@ pub fn Device.check_in_with(
 }
 
 // Carries out the order in this reply, and checks in with its report.
-pub fn Device.run(edit self, reply: Reply, volume_ml: Int = 1000) -> Reply {
+pub fn Device.run(edit self, reply: Reply, volume_ml: Int = 1000, tide: Str = "ebb") -> Reply {
   cartridge = reply.text_at("next.cartridge")
   expect @remaining.has(cartridge)
   @remaining.retain(label => label != cartridge)
-  @check_in((reply.int_at("next.order"), volume_ml))
+  @check_in((reply.int_at("next.order"), volume_ml), tide)
 }
 
 // Puts a check-in's reply in a few words, such as "1 sample pier1" or "wait no_gap".

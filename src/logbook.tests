@@ -174,7 +174,9 @@ pub fn Logbook.is_taken(self, label: Str) -> Bool {
   @sites.any(site => site.log.any(entry => entry.cartridge == label and entry.status != :skipped))
 }
 
-fn Logbook.is_set_aside(self, label: Str) -> Bool { @sites.any(site => site.has_run_anyway(label)) }
+pub fn Logbook.is_set_aside(self, label: Str) -> Bool {
+  @sites.any(site => site.has_run_anyway(label))
+}
 
 pub fn Logbook.ready(self, site: Site) -> List<Text> {
   site.aboard.filter(label => not @is_taken(label) and not @is_set_aside(label))

@@ -739,6 +739,41 @@ test "a report that names another cartridge sets neither aside" with scenarios {
   })
 }
 
+// Starts a study that needs six samples, and a sampler with c1 to c12. It has run full samples on
+// c1 and c2, and a full blank on c3.
+fn pier_after_first_blank() -> lab.Device {
+  lab.add_study("eels", design_of([target("ebb", 0, 5, 6)], samples_per_blank: 2))
+  var pier = empty_sampler("pier")
+  labels = List.filled_by(12, at => "c{at + 1}")
+  _ = pier.reload(labels.map(label => label[..]))
+  var reply = pier.check_in()
+  for _ in 0..2 { reply = pier.run(reply) }
+  expect told(reply) == "3 blank c3"
+  expect told(pier.run(reply, tide: "low")) == "wait no_gap"
+  pier
+}
+
+test "every order on a cartridge that's set aside says so, and its sample counts" with scenarios {
+  with_server(() => {
+    var pier = pier_after_first_blank(), buoy = empty_sampler("buoy")
+    expect told(pier.check_in()) == "4 sample c4"
+    _ = pier.check_in((4, 0), tide: "low")
+    _ = pier.reload(["c5", "c6", "c7", "c8", "c9", "c10", "c11", "c12"])
+    _ = buoy.reload(["c4", "b1", "b2"])
+    sample = buoy.check_in()
+    expect told(sample) == "1 sample c4"
+    _ = buoy.run(sample, tide: "low")
+    expect not scientist().get("/cartridges/c4").contains("set_aside")
+
+    _ = pier.check_in((4, 1000), tide: "low")
+    listed = scientist().get("/samplers/pier/orders")
+    expect listed.json_at("orders.3.set_aside") == "true" and listed.body.count("set_aside") == 1
+    expect scientist().get("/samplers/buoy/orders").json_at("orders.0.set_aside") == "true"
+    expect scientist().get("/cartridges/c4").json_at("set_aside") == "true"
+    expect figure("counted") == 3
+  })
+}
+
 test "when two samplers are loaded with one cartridge at once, only one gets it" with scenarios {
   with_server(() => {
     lab.add_study("eels", design_of([target("ebb", 0, 5, 1)]))

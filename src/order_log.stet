@@ -6,7 +6,7 @@ import server/verbs { Verbs }
 import ./design { Milliliters, Salinity, Tide }
 import ./names { Name }
 import ./orders { Cleanliness, Order, Purpose, Verdict }
-import ./state { database }
+import ./state { database, State }
 
 pub fn add_routes(edit router: http.Router<Text>) {
   router.read("GET /samplers/:sampler/orders", list)
@@ -28,7 +28,8 @@ data OrderView {
   filtered_ml: Int?,
   cleanliness: Cleanliness?,  // only for a full sample
   verdict: Verdict?,
-  struck: Bool?,  // only if it's true
+  struck: Bool?,     // only if it's true
+  set_aside: Bool?,  // only if it's true, when the filter may have been used twice
 }
 
 OrderView is Json
@@ -41,7 +42,7 @@ fn status_of(order: Order) -> Status {
   }
 }
 
-fn view_of(sampler: Str, number: Int, order: Order, found: Cleanliness) -> OrderView {
+fn view_of(state: State, sampler: Str, number: Int, order: Order, found: Cleanliness) -> OrderView {
   OrderView {
     sampler,
     order: number,
@@ -55,6 +56,7 @@ fn view_of(sampler: Str, number: Int, order: Order, found: Cleanliness) -> Order
     cleanliness: if order.is_full_sample() { found } else { none },
     verdict: order.verdict,
     struck: if order.is_struck { true } else { none },
+    set_aside: if state.is_untouched(order.cartridge) { none } else { true },
   }
 }
 
@@ -70,7 +72,7 @@ fn list(_: Staff<Text>, request: Request, sampler: Name, wanted: Wanted) -> Orde
     page = state.orders.all()
       .under(sampler)
       .page(wanted.from, wanted.limit, ((_, number), order) => {
-        view_of(sampler, number, order, found[number - 1])
+        view_of(state, sampler, number, order, found[number - 1])
       })
 
     OrderPage { orders: page.items, next: page.next }
@@ -80,7 +82,7 @@ fn list(_: Staff<Text>, request: Request, sampler: Name, wanted: Wanted) -> Orde
 fn show_by_cartridge(_: Staff<Text>, request: Request, cartridge: Name) -> OrderView {
   database.read(request, state => {
     ((sampler, number), order) = error.found(state.orders.find(it => it.cartridge, cartridge))
-    view_of(sampler, number, order, orders.cleanliness(state.history(sampler))[number - 1])
+    view_of(state, sampler, number, order, orders.cleanliness(state.history(sampler))[number - 1])
   })
 }
 

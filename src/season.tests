@@ -371,6 +371,7 @@ data Listed is Json {
   filtered_ml: Int?,
   cleanliness: Text?,
   struck: Bool = false,
+  set_aside: Bool?,
 }
 
 data OrderPage is Json { orders: List<Listed> }
@@ -391,6 +392,7 @@ fn Season.check_orders(self, at: Int) {
       filtered_ml: entry.recorded_ml,
       cleanliness: site.cleanliness(index),
       struck: entry.is_struck,
+      set_aside: if @book.is_set_aside(entry.cartridge) { true } else { none },
     }
 
     if entry.status == :skipped { continue }
