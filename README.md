@@ -89,7 +89,7 @@ The reply's `next.action` is one of:
 |-|-|
 | `run` | Start `order` now: filter `volume_ml` through `cartridge`. The `purpose` is `sample` or `repeat` for estuary water, and `blank` or `closing_blank` for clean water |
 | `confirm` | Don't start `order`, but report it. If it was never started, report 0 ml and keep its cartridge in `remaining`, which gives the cartridge back |
-| `wait` | Nothing. The `reason` is `no_gap`, `no_reading`, `resting`, `last_cartridge_kept`, `closed`, `empty` or `report_too_early` |
+| `wait` | Nothing. The `reason` is `no_gap`, `no_reading`, `resting`, `last_cartridge_kept`, `closed`, `quarantined`, `empty` or `report_too_early` |
 
 A report has the `order`, its `volume_ml` and its `cartridge`. **Always name the cartridge.** If the
 order with that number has a different one, the receipt is `contradicts_record`, no order changes,

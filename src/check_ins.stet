@@ -9,6 +9,7 @@ import ./names { Name }
 import ./orders { Order, Purpose }
 import ./planner { Situation }
 import ./probe { Reading }
+import ./quarantine
 import ./sampler { Labels, Report }
 import ./state { database, OrderKey, State }
 
@@ -176,7 +177,9 @@ fn record(edit state: State, name: Str, report: Report, aboard: [Text]) -> Recei
 // Whether the sampler could fill a gap, or is due to take its closing blank.
 spec fn has_work(state: State, name: Str, water: Conditions, now: Moment) -> Bool {
   sampler = state.samplers.row(name) else return false
-  if state.has_two_ready(sampler) and not sampler.must_close(state.orders_of(name)) {
+  if state.has_two_ready(sampler)
+      and not sampler.must_close(state.orders_of(name))
+      and not quarantine.has_standing_failure(state.orders_of(name)) {
     state.has_gap(sampler, water, now)
   } else {
     state.keeps_cartridge(name) and orders.has_unchecked_sample(state.orders_of(name))
@@ -241,6 +244,11 @@ fn instruct(
       and result is :run(told) {
     told.purpose == :closing_blank
       or (told.purpose == :blank and before.orders.row((name, told.order)) is not none)
+  }
+
+  // Nor does one that's in quarantine.
+  claim if quarantine.has_standing_failure(before.orders_of(name)) and result is :run(told) {
+    told.purpose.is_blank
   }
 
   // A sampler that has work to do waits only to rest, or after a report that came too early.

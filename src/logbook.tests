@@ -99,6 +99,12 @@ fn Site.streaks(self) -> (Int, Int) {
 
 pub fn Site.owes_blank(self) -> Bool { @streaks().0 > 0 or @open_order()?.is_blank == false }
 
+pub fn Site.is_quarantined(self) -> Bool {
+  any at, blank in @log {
+    blank.verdict == "failed" and @log[at..].all(later => later.verdict != "clean")
+  }
+}
+
 fn Site.is_between_clean_and_failed(self, at: Int) -> Bool {
   any failed in at + 1..@log.size {
     @log[failed].verdict == "failed" and @log[at..failed].all(entry => entry.verdict != "clean")
@@ -191,6 +197,7 @@ pub fn Logbook.next_for(self, site: Site, water: Water) -> Text {
     is_still_needed = ready > 0
       and not site.is_closed
       and not site.owes_closing_blank
+      and not site.is_quarantined()
       and Clock.now() < open.ordered_at + 12h
       and design.target_of(water) is not none
       and water == open.water
@@ -208,7 +215,7 @@ pub fn Logbook.next_for(self, site: Site, water: Water) -> Text {
   has_blank_clogged = clogs > 0 and latest?.is_blank == true
   skips = site.log.size - 1 - (site.log.find_last_where(entry => entry.status != :skipped) else -1)
   is_jammed = skips >= 5 and site.log.last() is some(last) and Clock.now() < last.ordered_at + 1h
-  is_ending = site.is_closed or site.owes_closing_blank or ready == 1
+  is_ending = site.is_closed or site.owes_closing_blank or site.is_quarantined() or ready == 1
   if unchecked >= design.samples_per_blank
       or (unchecked > 0 and (is_ending or has_blank_clogged or @is_covered(site.study))) {
     if has_blank_clogged and is_resting and not may_repeat { return "resting" }
@@ -218,6 +225,7 @@ pub fn Logbook.next_for(self, site: Site, water: Water) -> Text {
 
   if site.is_closed { return "closed" }
   if ready == 1 { return "last_cartridge_kept" }
+  if site.is_quarantined() { return "quarantined" }
   if water.tide is none or water.good_salinity() is none { return "no_reading" }
   if @room(site.study, water) <= 0 { return "no_gap" }
   if is_jammed { return "resting" }

@@ -255,7 +255,8 @@ test "a failed blank reopens the gap that its samples had filled" with scenarios
     expect coverage.int_at("uncovered.0.shortfall") == 2
     expect coverage.json_at("uncovered.0.samples")
       == `{"counted":2,"verified":2,"contaminated":2,"clogged":0,"on_order":0,"struck":0}`
-    expect told(pier.check_in()) == "7 sample pier7"
+    expect told(pier.check_in()) == "wait quarantined"
+    expect told(lab.deploy("buoy", 2).check_in()) == "1 sample buoy1"
 
     expect lab.judge("pier6", "clean").status() == 204
     expect scientist().get("/studies/eels/coverage").int_at("covered.0.samples.verified") == 4
@@ -751,6 +752,56 @@ fn pier_after_first_blank() -> lab.Device {
   expect told(reply) == "3 blank c3"
   expect told(pier.run(reply, tide: "low")) == "wait no_gap"
   pier
+}
+
+test "a failed blank stops its sampler, until the verdict is replaced" with scenarios {
+  with_server(() => {
+    var pier = pier_after_first_blank()
+    _ = lab.judge("c3", "failed")
+    for tide in ["ebb", "low"] { expect told(pier.check_in(tide: tide)) == "wait quarantined" }
+
+    _ = pier.reload(["c4", "c5", "c6", "c7", "c8", "c9", "c10", "c11", "c12"])
+    pier.client = lab.with_key("pier", technician().post("/samplers/pier/key", ""))
+    kill()
+    start([])
+    expect told(pier.check_in()) == "wait quarantined"
+
+    _ = lab.judge("c3", "clean")
+    expect told(pier.check_in()) == "4 sample c4"
+  })
+}
+
+test "a sampler that's quarantined in mid-sample takes a closing blank, which can release it"
+    with scenarios {
+  with_server(() => {
+    var pier = pier_after_first_blank()
+    expect told(pier.check_in()) == "4 sample c4"
+    _ = lab.judge("c3", "failed")
+    expect told(pier.check_in()) == "confirm 4"
+
+    expect technician().put("/samplers/pier/orders/4/volume", `{"volume_ml":1000}`).status() == 204
+    pier.remaining.remove(0)
+    blank = pier.check_in()
+    expect told(blank) == "5 closing_blank c5"
+    expect told(pier.run(blank)) == "wait quarantined"
+
+    _ = lab.judge("c5", "clean")
+    expect figure("counted") == 1 and figure("verified") == 1
+    expect told(pier.check_in()) == "6 sample c6"
+  })
+}
+
+test "a check-in that races a failed verdict starts no sample after it" with scenarios {
+  with_server(() => {
+    pier = pier_after_first_blank()
+    replies = simulate(only: [], () => tasks.map_index(2, at => {
+      if at == 0 { pier.check_in() } else { lab.judge("c3", "failed") }
+    }))
+
+    heard = (told(replies[0]), told(pier.check_in()))
+    expect heard == ("4 sample c4", "confirm 4")
+      or heard == ("wait quarantined", "wait quarantined")
+  })
 }
 
 test "every order on a cartridge that's set aside says so, and its sample counts" with scenarios {

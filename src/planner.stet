@@ -3,6 +3,7 @@ import json { Json }
 import ./coverage { Cell }
 import ./design { Conditions, Design }
 import ./orders { Order, Purpose }
+import ./quarantine
 
 // All that a decision depends on.
 pub data Situation {
@@ -21,6 +22,7 @@ pub type Reason =
   | empty
   | closed
   | last_cartridge_kept
+  | quarantined
   | no_gap
   | no_reading
   | resting
@@ -98,6 +100,15 @@ pub fn plan(situation: Situation) -> Plan {
     situation.lacks_sample_here() and not situation.is_closing
   }
 
+  // In quarantine it starts no sample, and any blank that it owes is a closing blank.
+  spec is_in_quarantine = quarantine.has_standing_failure(situation.history)
+  claim if is_in_quarantine and result is :order(purpose, _) { purpose == :closing_blank }
+  claim if is_in_quarantine and result is :resend {
+    situation.history.last()?.purpose.is_blank == true
+  }
+
+  claim if result == :wait(:quarantined) { is_in_quarantine }
+
   // A sample is sent again only in the water that it was ordered for, while its target needs it.
   claim if result is :resend and situation.history.last() is some(open) {
     situation.aboard.has(open.cartridge)
@@ -110,12 +121,12 @@ pub fn plan(situation: Situation) -> Plan {
     purpose.is_blank and situation.history.last()?.purpose.is_blank == false
   }
 
-  // Only a rest keeps a sampler idle in a gap.
+  // Only a rest or a quarantine keeps a sampler idle in a gap.
   claim if situation.lacks_sample_here()
       and situation.has_two_ready()
       and not situation.reports_next_order()
       and not situation.is_closing {
-    if result is :wait(reason) { reason == :resting }
+    if result is :wait(reason) { reason is :resting | :quarantined }
   }
 
   // Every rest ends, so the exceptions for it can't hide a sampler that idles for good.
@@ -132,7 +143,7 @@ pub fn plan(situation: Situation) -> Plan {
       and not situation.awaits_report()
       and not situation.reports_next_order()
       and situation.ready.size >= 1
-      and (situation.is_closing or not situation.has_two_ready()) {
+      and (situation.is_closing or is_in_quarantine or not situation.has_two_ready()) {
     result is :order(:closing_blank, _)
       or (result == :wait(:resting) and situation.last_ran_a_clogged_blank())
       or (result == :wait(:resting)
@@ -148,14 +159,17 @@ pub fn plan(situation: Situation) -> Plan {
 
   cartridge = situation.ready.first() else return :wait(:empty)
   is_last = situation.ready.all(other => other == cartridge)
-  if situation.is_blank_due(is_last) {
+  is_quarantined = quarantine.applies(situation.history)
+  is_ending = is_last or situation.is_closing or is_quarantined
+  if situation.is_blank_due(is_ending) {
     if situation.blanks_keep_clogging() { return :wait(:resting) }
     if situation.jammed_on() is some(purpose) and purpose.is_blank { return :wait(:resting) }
-    return :order(if is_last or situation.is_closing { :closing_blank } else { :blank }, cartridge)
+    return :order(if is_ending { :closing_blank } else { :blank }, cartridge)
   }
 
   if situation.is_closing { return :wait(:closed) }
   if is_last { return :wait(:last_cartridge_kept) }
+  if is_quarantined { return :wait(:quarantined) }
   if not situation.water.is_known() { return :wait(:no_reading) }
   if not situation.is_in_gap() { return :wait(:no_gap) }
   if situation.jammed_on() is not none { return :wait(:resting) }
@@ -171,6 +185,7 @@ fn Situation.still_wants(self, open: Order) -> Bool {
 
   not @ready.is_empty()
     and not @is_closing
+    and not quarantine.applies(@history)
     and coverage.holds_place(open, @now)
     // The same target isn't enough, since a later design may split it.
     and open.water == @water
@@ -183,9 +198,9 @@ fn Situation.still_wants(self, open: Order) -> Bool {
 
 // A blank is taken at the study's interval, whenever no more samples are going to follow, and in
 // place of one that clogged.
-fn Situation.is_blank_due(self, is_last_cartridge: Bool) -> Bool {
+fn Situation.is_blank_due(self, is_ending: Bool) -> Bool {
   unchecked = orders.samples_since_blank(@history)
-  is_done_sampling = @is_closing or is_last_cartridge or coverage.is_covered(@cells)
+  is_done_sampling = is_ending or coverage.is_covered(@cells)
   unchecked >= @design.samples_per_blank
     or (unchecked > 0 and (is_done_sampling or @has_blank_clogged()))
 }

@@ -27,7 +27,7 @@ const salty_ebb = Conditions { tide: :ebb, salinity: 5 }
 test "a sample is ordered only in a gap" {
   expect plan(after("")) == :order(:sample, "a")
   expect plan(after("s", needed: 1)) == :wait(:no_gap)
-  expect plan(after("sf", needed: 1)) == :order(:sample, "a")
+  expect plan(after("sfc", needed: 1)) == :order(:sample, "a")
   expect plan(Situation { ..after(""), water: Conditions { tide: :low, salinity: 2 } })
     == :wait(:no_gap)
 }
@@ -83,6 +83,24 @@ test "the last cartridge goes only to the closing blank" {
 test "a closing sampler takes its blank, and then nothing" {
   expect plan(Situation { ..after("s"), is_closing: true }) == :order(:closing_blank, "a")
   expect plan(Situation { ..after(each("", "sb")), is_closing: true }) == :wait(:closed)
+}
+
+test "a sampler in quarantine takes any blank that it owes, and then nothing" {
+  expect plan(soon_after(each("fs", "fsk", "fsss"))) == :order(:closing_blank, "a")
+  expect plan(soon_after("fskkk")) == :wait(:resting)
+  expect plan(after(each("sf", "fsb"), needed: each(0, 1))) == :wait(:quarantined)
+  expect plan(soon_after(each("f", "fx", "fxrr", "f-----"))) == :wait(:quarantined)
+  expect plan(Situation { ..after("f"), water: Conditions { ..fresh_ebb, tide: none } })
+    == :wait(:quarantined)
+  expect plan(after("f?")) == :confirm
+  expect plan(after("fs!")) == :resend
+}
+
+test "quarantine doesn't hide the other reasons to wait" {
+  expect plan(Situation { ..after("f"), reported: 2 }) == :wait(:report_too_early)
+  expect plan(Situation { ..after("f"), ready: [] }) == :wait(:empty)
+  expect plan(Situation { ..after("f"), is_closing: true }) == :wait(:closed)
+  expect plan(Situation { ..after("f"), ready: ["c"] }) == :wait(:last_cartridge_kept)
 }
 
 test "an unconfirmed order is sent again only while it's still wanted" {

@@ -102,6 +102,7 @@ fn Season.check_in(edit self, at: Int, water: Water, must_report: Int? = none) {
 
       entry = @book.sites[at].log[ordered - 1]
       expect entry.is_blank or not @book.sites[at].owes_closing_blank
+      expect entry.is_blank or not @book.sites[at].is_quarantined()
       expect entry.cartridge == reply.text_at("next.cartridge")
       expect entry.asked_ml == reply.int_at("next.volume_ml")
       if Sim.below(4) > 0 { @run(at, ordered, water) }  // Otherwise the reply is lost.
@@ -172,8 +173,9 @@ fn Season.check_idle(self, at: Int, water: Water) {
   if site.log.last_items(5).count(entry => entry.status == :skipped) == 5 { return }
 
   left = site.device.remaining.count(label => not @spent.has(label))
-  expect site.is_closed or left < 2 or @book.room(site.study, water) <= 0
-  if left == 1 or (site.is_closed and left > 0) {
+  is_stopped = site.is_closed or site.is_quarantined()
+  expect is_stopped or left < 2 or @book.room(site.study, water) <= 0
+  if left == 1 or (is_stopped and left > 0) {
     expect site.log.last_where(entry => entry.status == :full)?.is_blank != false
   }
 }
