@@ -55,6 +55,7 @@ error is `{"error": code, "message": …}`, with a `field` if it's about one.
 | `GET /samplers`, `/samplers/:sampler` | staff | Lists the samplers, or shows one |
 | `PUT /samplers/:sampler/cartridges` | staff | Reloads it. `cartridges` is all the unused ones now in it |
 | `POST /samplers/:sampler/close` | staff | Has it take its closing blank, and stop until it's reloaded. If the reload comes first, the blank still comes before any sample. Don't clean it until `owes_blank` is false |
+| `POST /samplers/:sampler/cleanings` | staff | Records a cleaning, and takes no body. It gets 409 `unconfirmed` or `blank_owed` until the last order and the closing blank are done. The sampler shows its `cleanings`, oldest first, each with `after_order`, `cleaned_at` and `by` |
 | `POST`, `DELETE /samplers/:sampler/key` | staff | Replaces its key, or revokes it to retire the sampler |
 | `GET /samplers/:sampler/orders` | staff | Lists its orders. Takes `limit`, and the last page's `next` as `from`. An order whose cartridge is set aside shows `"set_aside": true`, since its filter may have been used twice |
 | `PUT /samplers/:sampler/orders/:number/volume` | staff | Confirms an order by hand, with `volume_ml` |

@@ -52,6 +52,8 @@ pub fn close(sampler: Str) {
   expect technician().post("/samplers/{sampler}/close", "").status() == 200
 }
 
+pub fn clean(sampler: Str) -> Reply { technician().post("/samplers/{sampler}/cleanings", "") }
+
 // A sampler in the field. It lists `remaining` at each check-in.
 pub data Device { name: Text, client: TestClient, remaining: List<Text> }
 

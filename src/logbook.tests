@@ -62,12 +62,15 @@ pub fn Entry.report(edit self, volume_ml: Int, is_listed: Bool) -> Text {
   "recorded"
 }
 
+pub data Cleaning { after_order: Int, by: Text }
+
 pub data Site {
   device: Device,
   study: Text,
   loaded: List<Text>,  // at its latest reload
   aboard: List<Text>,  // those of them that the service last heard were there
   log: List<Entry> = [],
+  cleanings: List<Cleaning> = [],
   is_closed: Bool = false,
   owes_closing_blank: Bool = false,  // whether it has owed a blank ever since it was closed
   is_retired: Bool = false,

@@ -1,9 +1,10 @@
 // These scenes run the real server on a simulated network, disk and clock.
 import json
 import tasks
+import time
 import server/access_test { Customer }
 import server/request_search
-import server/scenarios { anonymous, day, kill, start, wait }
+import server/scenarios { Reply, anonymous, day, kill, start, wait }
 import ./lab { design_of, scientist, study_of, target, technician, told }
 import ./season
 
@@ -771,6 +772,11 @@ test "a failed blank stops its sampler, until the verdict is replaced" with scen
   })
 }
 
+fn conflict_of(reply: Reply) -> Text {
+  expect reply.status() == 409
+  reply.text_at("error")
+}
+
 test "a sampler that's quarantined in mid-sample takes a closing blank, which can release it"
     with scenarios {
   with_server(() => {
@@ -778,11 +784,14 @@ test "a sampler that's quarantined in mid-sample takes a closing blank, which ca
     expect told(pier.check_in()) == "4 sample c4"
     _ = lab.judge("c3", "failed")
     expect told(pier.check_in()) == "confirm 4"
+    expect conflict_of(lab.clean("pier")) == "unconfirmed"
 
     expect technician().put("/samplers/pier/orders/4/volume", `{"volume_ml":1000}`).status() == 204
+    expect conflict_of(lab.clean("pier")) == "blank_owed"
     pier.remaining.remove(0)
     blank = pier.check_in()
     expect told(blank) == "5 closing_blank c5"
+    expect conflict_of(lab.clean("pier")) == "unconfirmed"
     expect told(pier.run(blank)) == "wait quarantined"
 
     _ = lab.judge("c5", "clean")
@@ -801,6 +810,44 @@ test "a check-in that races a failed verdict starts no sample after it" with sce
     heard = (told(replies[0]), told(pier.check_in()))
     expect heard == ("4 sample c4", "confirm 4")
       or heard == ("wait quarantined", "wait quarantined")
+  })
+}
+
+test "staff record a cleaning of any sampler, and a second in a row changes nothing"
+    with scenarios {
+  with_server(() => {
+    lab.add_study("eels", design_of([target("ebb", 0, 5, 6)]))
+    pier = empty_sampler("pier")
+    expect technician().get("/samplers/pier").json_at("cleanings") == "[]"
+    expect pier.client.post("/samplers/pier/cleanings", "").status() == 403
+    expect lab.clean("buoy").status() == 404
+    if each(false, true) { _ = technician().delete("/samplers/pier/key") }
+
+    began = Clock.now()
+    first = lab.clean("pier")
+    expect first.status() == 200 and first.int_at("cleanings.size") == 1
+    expect first.int_at("cleanings.0.after_order") == 0 and first.text_at("cleanings.0.by") == "tom"
+    expect time.parse(first.text_at("cleanings.0.cleaned_at")) is some(at)
+      and began - 1s <= at <= Clock.now()
+
+    wait(1h)
+    kill()
+    start([])
+    again = scientist().post("/samplers/pier/cleanings", "")
+    expect again.status() == 200 and again.body == first.body
+  })
+}
+
+test "whatever fails, a cleaning that's sent twice is recorded once" with scenarios {
+  with_server(() => {
+    _ = pier_after_first_blank()
+    replies = simulate(() => tasks.map_index(2, _ => lab.clean("pier")))
+    for reply in replies {
+      if reply.end is not :status(200) { continue }
+      expect technician().get("/samplers/pier").json_at("cleanings") == reply.json_at("cleanings")
+    }
+
+    expect lab.clean("pier").int_at("cleanings.size") == 1
   })
 }
 
@@ -910,6 +957,8 @@ fn set_up_customer(name: Str) -> Customer {
   lab.add_study(name, design)
   _ = scientist().put("/studies/{name}/design", design)
   var device = lab.deploy(name, 6, study: name)
+  _ = lab.register("{name}-spare", name, 2)
+  _ = lab.clean("{name}-spare")
   blank = device.run(device.check_in())
   _ = device.run(blank)
   _ = lab.judge("{name}2", "clean")

@@ -16,6 +16,12 @@ pub fn Report.may_be_about(self, label: Str) -> Bool {
   named == label
 }
 
+pub data Cleaning {
+  after_order: Int,  // how many orders the sampler had
+  cleaned_at: Moment,
+  by: Text,
+}
+
 pub data Sampler {
   study: Text,
   capacity: Capacity,
@@ -25,6 +31,7 @@ pub data Sampler {
   is_closing: Bool = false,  // whether it takes no more samples until its next reload
   reopened_after: Int = 0,   // how many orders it had when a reload last ended `is_closing`
   checked_in_at: Moment? = none,
+  cleanings: List<Cleaning> = [],  // oldest first
   // Cartridges that it gave back, and then reported water through. No order shows them as used.
   // They may be in any sampler's `aboard`, so go by `State.usable`.
   touched: List<Text> = [],

@@ -7,7 +7,7 @@ import server/http { Request, Response, Staff }
 import server/verbs { Verbs }
 import ./names { Name }
 import ./orders
-import ./sampler { Capacity, Labels, Sampler }
+import ./sampler { Capacity, Cleaning, Labels, Sampler }
 import ./state { database, State }
 
 pub fn add_routes(edit router: http.Router<Text>) {
@@ -16,6 +16,7 @@ pub fn add_routes(edit router: http.Router<Text>) {
   router.write("POST /samplers", register)
   router.write("PUT /samplers/:sampler/cartridges", reload)
   router.write("POST /samplers/:sampler/close", close)
+  router.write("POST /samplers/:sampler/cleanings", clean)
   router.write("POST /samplers/:sampler/key", replace_key)
   router.write("DELETE /samplers/:sampler/key", retire)
 }
@@ -31,6 +32,7 @@ data SamplerView {
   is_closing: Bool,
   is_retired: Bool,
   checked_in_at: Moment?,
+  cleanings: List<Cleaning>,
 }
 
 SamplerView is Json { writes_null = true }
@@ -48,6 +50,7 @@ fn view_of(state: State, name: Str, sampler: Sampler) -> SamplerView {
     is_closing: sampler.is_closing,
     is_retired: sampler.key_hash is none,
     checked_in_at: sampler.checked_in_at,
+    cleanings: sampler.cleanings,
   }
 }
 
@@ -142,6 +145,28 @@ fn close(caller: Staff<Text>, request: Request, sampler: Name) -> Response {
     var row = error.found(state.samplers.get(sampler))
     row.is_closing = true
     state.samplers.put(sampler, row)
+    http.json_of(200, view_of(state, sampler, row))
+  })
+}
+
+// Cleaning washes away what a closing blank would show, so that has to come first.
+fn clean(caller: Staff<Text>, request: Request, sampler: Name) -> Response {
+  database.write(request, caller, (state, tx) => {
+    var row = error.found(state.samplers.get(sampler))
+    history = state.history(sampler)
+    if orders.unconfirmed(history) is not none {
+      fail error.conflict("the sampler has an order to confirm first", code: "unconfirmed")
+    }
+
+    if orders.owes_blank(history) {
+      fail error.conflict("the sampler has to take its closing blank first", code: "blank_owed")
+    }
+
+    if row.cleanings.last()?.after_order != history.size {
+      row.cleanings.push(Cleaning { after_order: history.size, cleaned_at: tx.now, by: tx.user_id })
+      state.samplers.put(sampler, row)
+    }
+
     http.json_of(200, view_of(state, sampler, row))
   })
 }

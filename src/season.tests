@@ -5,7 +5,7 @@ import json { Json }
 import sim
 import server/scenarios { Reply, kill, start, wait }
 import ./lab { scientist, technician }
-import ./logbook { Design, Entry, Logbook, Reload, Site, Tally, Target, Water, capacity }
+import ./logbook { Cleaning, Design, Entry, Logbook, Reload, Site, Tally, Target, Water, capacity }
 
 // The last falls in no target. A design may put the first two in one target, or on either side of
 // the bound between two.
@@ -241,6 +241,23 @@ fn Season.close(edit self, at: Int) {
   if Sim.below(2) == 0 { @top_up(at) }
 }
 
+// Anyone on the staff may try this at any time.
+fn Season.clean(edit self, at: Int) {
+  edit site = @book.sites[at]
+  (by, client) = if Sim.below(2) == 0 { ("ann", scientist()) } else { ("tom", technician()) }
+  reply = client.post("/samplers/{site.device.name}/cleanings", "")
+  if site.open_order() is not none {
+    expect reply.text_at("error") == "unconfirmed"
+  } else if site.owes_blank() {
+    expect reply.text_at("error") == "blank_owed"
+  } else {
+    expect reply.status() == 200
+    if site.cleanings.all(earlier => earlier.after_order < site.log.size) {
+      site.cleanings.push(Cleaning { after_order: site.log.size, by })
+    }
+  }
+}
+
 fn Season.retire(edit self, at: Int) {
   edit site = @book.sites[at]
   expect technician().delete("/samplers/{site.device.name}/key").status() == 204
@@ -346,6 +363,7 @@ data Shown is Json {
   owes_blank: Bool,
   is_closing: Bool,
   is_retired: Bool,
+  cleanings: List<Cleaning>,
 }
 
 // Checks what a technician reads before a trip to this sampler.
@@ -361,6 +379,7 @@ fn Season.check_reloads(self, at: Int) {
     owes_blank: site.owes_blank(),
     is_closing: site.is_closed,
     is_retired: site.is_retired,
+    cleanings: site.cleanings,
   }
 }
 
@@ -422,7 +441,7 @@ pub fn play(steps: Int) {
 
   for _ in 0..steps {
     at = Sim.below(3)
-    match Sim.below(68) {
+    match Sim.below(72) {
       0..=4 => season.judge(at)
       5..=8 => season.top_up(at)
       9 => season.strip(at)
@@ -440,6 +459,7 @@ pub fn play(steps: Int) {
       22 => season.retire(at)
       23..=25 => season.run_anyway(at)
       28..=30 => season.strike(at)
+      31..=34 => season.clean(at)
       _ if season.book.sites[at].is_retired and Sim.below(2) == 0 => season.replace_key(at)
       else => season.check_in(at, random_water())
     }

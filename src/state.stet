@@ -291,6 +291,26 @@ pub State is saved_state.Stored {
       tx.keeps_rule("a verdict stays, and needs a blank that can show it", has_grounds)
     proved require kept_has_grounds
 
+    cleanings_stay = after.samplers.all_changes(before.samplers, (_, was, now) => {
+      (earlier, later) = (was else return true, now else return true)
+      later.cleanings.first_items(earlier.cleanings.size) == earlier.cleanings
+    })
+
+    kept_cleanings = tx.keeps_rule("a cleaning is never changed or lost", cleanings_stay)
+    proved require kept_cleanings
+
+    cleaned_in_turn = after.samplers.all_changes(before.samplers, (name, was, now) => {
+      later = now else return true
+      earlier = was else return later.cleanings.is_empty()
+      every at in earlier.cleanings.size..later.cleanings.size {
+        after.may_clean_after(name, later.cleanings[at].after_order)
+      }
+    })
+
+    kept_cleaned_in_turn =
+      tx.keeps_rule("a cleaning follows every order, and any blank that's owed", cleaned_in_turn)
+    proved require kept_cleaned_in_turn
+
     nothing_leaves = after.studies.all_changes(before.studies, (_, _, now) => now is not none)
       and after.samplers.all_changes(before.samplers, (_, was, now) => {
         sampler = now else return false
@@ -338,6 +358,12 @@ fn check_authors(before: State, after: State, edit tx: Tx) {
   )
   tx.guard_rule("only a scientist strikes or restores a sample", strikes_by_scientist)
 
+  cleanings_by_staff = after.samplers.all_changes(before.samplers, (_, was, now) => {
+    tx.role >= access.technician_role or was?.cleanings == now?.cleanings
+  })
+
+  tx.guard_rule("only staff record a cleaning", cleanings_by_staff)
+
   own_row = after.samplers.all_changes(before.samplers, (name, _, _) => access.speaks_for(tx, name))
   own_orders =
     after.orders.all_changes(before.orders, ((name, _), _, _) => access.speaks_for(tx, name))
@@ -359,4 +385,9 @@ fn State.has_ready_cartridge(self, name: Str) -> Bool {
 fn State.is_turn_of(self, name: Str, number: Int) -> Bool {
   if number <= 1 { return number == 1 }
   @orders.get((name, number - 1)) is some(previous) and previous.outcome is not :unconfirmed
+}
+
+fn State.may_clean_after(self, name: Str, number: Int) -> Bool {
+  history = @history(name)
+  number == history.size and orders.unconfirmed(history) is none and not orders.owes_blank(history)
 }

@@ -2,7 +2,7 @@
 // would notice if a rule were weakened or removed.
 import ./design { Target }
 import ./histories { order_of }
-import ./sampler { Report }
+import ./sampler { Cleaning, Report }
 
 // Returns the name of the rule that this edit breaks, or "" if it breaks none.
 fn broken_rule(before: State, user: Str, role: Int, make_edit: fn(edit State)) -> Text {
@@ -218,6 +218,37 @@ test "a new order follows its sampler's last, once confirmed" {
 
 fn broken_by_staff(first_order: u8, make_edit: fn(edit State)) -> Text {
   broken_rule(pier_with(first_order), "ann", access.scientist_role, make_edit)
+}
+
+fn set_cleanings(edit state: State, after_orders: [Int], by: Str = "ann") {
+  _ = state.samplers.update("pier", row => {
+    row.cleanings =
+      after_orders.map(after_order => Cleaning { after_order, cleaned_at: Moment.epoch(), by })
+  })
+}
+
+test "only staff record a cleaning" {
+  expect broken_by_staff('b', state => set_cleanings(edit state, [1])) == ""
+  expect broken_by_pier('b', state => set_cleanings(edit state, [1]))
+    == "only staff record a cleaning"
+}
+
+test "a cleaning follows every order, and any blank that's owed" {
+  rule = "a cleaning follows every order, and any blank that's owed"
+  expect broken_by_staff(each('x', '-', 'k', 'f'), state => set_cleanings(edit state, [1])) == ""
+  expect broken_by_staff(each('s', '?', '!'), state => set_cleanings(edit state, [1])) == rule
+  expect broken_by_staff('b', state => set_cleanings(edit state, [each(0, 2)])) == rule
+}
+
+test "a cleaning is never changed or lost" {
+  rule = "a cleaning is never changed or lost"
+  var before = pier_with('b')
+  set_cleanings(edit before, [0])
+  role = access.scientist_role
+  expect broken_rule(before, "ann", role, state => set_cleanings(edit state, [0, 1])) == ""
+  expect broken_rule(before, "ann", role, state => set_cleanings(edit state, [])) == rule
+  expect broken_rule(before, "ann", role, state => set_cleanings(edit state, [1])) == rule
+  expect broken_rule(before, "ann", role, state => set_cleanings(edit state, [0], "tom")) == rule
 }
 
 test "a study stays, and so do its samplers" {
