@@ -88,7 +88,7 @@ The reply's `next.action` is one of:
 
 | Action | What to do |
 |-|-|
-| `run` | Start `order` now: filter `volume_ml` through `cartridge`. The `purpose` is `sample` or `repeat` for estuary water, and `blank` or `closing_blank` for clean water |
+| `run` | Start `order` now: filter `volume_ml` through `cartridge`. The `purpose` is `sample` or `repeat` for estuary water, and `blank`, `opening_blank` or `closing_blank` for clean water |
 | `confirm` | Don't start `order`, but report it. If it was never started, report 0 ml and keep its cartridge in `remaining`, which gives the cartridge back |
 | `wait` | Nothing. The `reason` is `no_gap`, `no_reading`, `resting`, `last_cartridge_kept`, `closed`, `quarantined`, `empty` or `report_too_early` |
 

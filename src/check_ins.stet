@@ -174,15 +174,17 @@ fn record(edit state: State, name: Str, report: Report, aboard: [Text]) -> Recei
   :recorded
 }
 
-// Whether the sampler could fill a gap, or is due to take its closing blank.
+// Whether the sampler could fill a gap, or is due to take its opening or closing blank.
 spec fn has_work(state: State, name: Str, water: Conditions, now: Moment) -> Bool {
   sampler = state.samplers.row(name) else return false
-  if state.has_two_ready(sampler)
-      and not sampler.must_close(state.orders_of(name))
-      and not quarantine.has_standing_failure(state.orders_of(name)) {
+  history = state.orders_of(name)
+  can_go_on = state.has_two_ready(sampler) and not sampler.must_close(history)
+  if can_go_on and sampler.must_open(history) {
+    true
+  } else if can_go_on and not quarantine.has_standing_failure(history) {
     state.has_gap(sampler, water, now)
   } else {
-    state.keeps_cartridge(name) and orders.has_unchecked_sample(state.orders_of(name))
+    state.keeps_cartridge(name) and orders.has_unchecked_sample(history)
   }
 }
 
@@ -243,12 +245,14 @@ fn instruct(
       and own.must_close(before.orders_of(name))
       and result is :run(told) {
     told.purpose == :closing_blank
-      or (told.purpose == :blank and before.orders.row((name, told.order)) is not none)
+      or (told.purpose.is_blank and before.orders.row((name, told.order)) is not none)
   }
 
-  // Nor does one that's in quarantine.
-  claim if quarantine.has_standing_failure(before.orders_of(name)) and result is :run(told) {
-    told.purpose.is_blank
+  // Nor does one that's in quarantine, or that has run no full blank since it was cleaned.
+  claim if result is :run(told) and not told.purpose.is_blank {
+    not quarantine.has_standing_failure(before.orders_of(name))
+      and before.samplers.row(name) is some(own)
+      and not own.must_open(before.orders_of(name))
   }
 
   // A sampler that has work to do waits only to rest, or after a report that came too early.
@@ -265,6 +269,7 @@ fn instruct(
     design,
     cells: state.cells(sampler.study, design, now),
     is_closing: sampler.is_stopped(history),
+    is_opening: sampler.is_due_opening_blank(history),
     history,
     ready: state.ready(sampler),
     aboard: state.usable(aboard),

@@ -2,7 +2,7 @@
 //   s  a full sample      x  a clogged sample     r  a clogged repeat
 //   ?  an unconfirmed sample                      -  a skipped sample
 //   b  an unread blank    c  a clean blank        f  a failed blank
-//   k  a clogged blank    !  an unconfirmed blank
+//   k  a clogged blank    !  an unconfirmed blank _  a skipped blank
 import ./design { Conditions }
 import ./orders { Order }
 
@@ -11,7 +11,7 @@ pub const fresh_ebb = Conditions { tide: :ebb, salinity: 2 }
 pub fn order_of(letter: u8, cartridge: Str = "used", water: Conditions = fresh_ebb) -> Order {
   Order {
     purpose: match letter {
-      'b' | 'c' | 'f' | 'k' | '!' => :blank
+      'b' | 'c' | 'f' | 'k' | '!' | '_' => :blank
       'r' => :repeat
       else => :sample
     },
@@ -21,7 +21,7 @@ pub fn order_of(letter: u8, cartridge: Str = "used", water: Conditions = fresh_e
     ordered_at: Moment.epoch(),
     outcome: match letter {
       '?' | '!' => :unconfirmed
-      '-' => :skipped
+      '-' | '_' => :skipped
       'x' | 'r' | 'k' => :ran(999)
       else => :ran(1000)
     },

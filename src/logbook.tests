@@ -108,6 +108,12 @@ pub fn Site.is_quarantined(self) -> Bool {
   }
 }
 
+fn Site.needs_opening_blank(self) -> Bool {
+  @cleanings.any(cleaning => {
+    not @log[cleaning.after_order..].any(entry => entry.is_blank and entry.status == :full)
+  })
+}
+
 fn Site.is_between_clean_and_failed(self, at: Int) -> Bool {
   any failed in at + 1..@log.size {
     @log[failed].verdict == "failed" and @log[at..failed].all(entry => entry.verdict != "clean")
@@ -218,16 +224,21 @@ pub fn Logbook.next_for(self, site: Site, water: Water) -> Text {
   has_blank_clogged = clogs > 0 and latest?.is_blank == true
   skips = site.log.size - 1 - (site.log.find_last_where(entry => entry.status != :skipped) else -1)
   is_jammed = skips >= 5 and site.log.last() is some(last) and Clock.now() < last.ordered_at + 1h
+  is_blank_put_off = (has_blank_clogged and is_resting and not may_repeat)
+    or (is_jammed and site.log.last()?.is_blank == true)
   is_ending = site.is_closed or site.owes_closing_blank or site.is_quarantined() or ready == 1
   if unchecked >= design.samples_per_blank
       or (unchecked > 0 and (is_ending or has_blank_clogged or @is_covered(site.study))) {
-    if has_blank_clogged and is_resting and not may_repeat { return "resting" }
-    if is_jammed and site.log.last()?.is_blank == true { return "resting" }
+    if is_blank_put_off { return "resting" }
     return if is_ending { "closing_blank" } else { "blank" }
   }
 
   if site.is_closed { return "closed" }
   if ready == 1 { return "last_cartridge_kept" }
+  if site.needs_opening_blank() {
+    return if is_blank_put_off { "resting" } else { "opening_blank" }
+  }
+
   if site.is_quarantined() { return "quarantined" }
   if water.tide is none or water.good_salinity() is none { return "no_reading" }
   if @room(site.study, water) <= 0 { return "no_gap" }

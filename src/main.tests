@@ -838,6 +838,74 @@ test "staff record a cleaning of any sampler, and a second in a row changes noth
   })
 }
 
+test "a cleaned sampler runs a full opening blank, and stays in quarantine until it's read"
+    with scenarios {
+  with_server(() => {
+    var pier = pier_after_first_blank()
+    _ = lab.judge("c3", "failed")
+    for _ in 0..2 {
+      shown = lab.clean("pier")
+      expect shown.status() == 200 and shown.json_at("owes_blank") == "false"
+      expect shown.int_at("cleanings.size") == 1 and shown.int_at("cleanings.0.after_order") == 3
+      expect shown.text_at("cleanings.0.by") == "tom"
+    }
+
+    expect reload_list() == []
+    first = pier.check_in(salinity: none)
+    expect told(first) == "4 opening_blank c4"
+    second = pier.run(first, 300)
+    expect told(second) == "5 opening_blank c5"
+    expect told(pier.run(second)) == "wait quarantined"
+
+    _ = lab.judge("c5", "clean")
+    expect told(pier.check_in()) == "6 sample c6"
+    expect figure("contaminated") == 2
+  })
+}
+
+test "after a visit, a sampler starts with an opening blank, which needn't be read" with scenarios {
+  with_server(() => {
+    var pier = pier_after_first_blank()
+    lab.close("pier")
+    expect lab.clean("pier").status() == 200
+    expect told(pier.check_in()) == "wait closed"
+    _ = pier.reload(["d1"])
+    expect told(pier.check_in()) == "wait last_cartridge_kept"
+
+    _ = pier.reload(["d1", "d2", "d3"])
+    expect told(pier.check_in()) == "4 opening_blank d1"
+    again = pier.check_in((4, 0))
+    expect told(again) == "5 opening_blank d1"
+    expect told(pier.run(again)) == "6 sample d2"
+  })
+}
+
+test "a sampler that's cleaned before its first order starts with a blank" with scenarios {
+  with_server(() => {
+    lab.add_study("eels", design_of([target("ebb", 0, 5, 6)]))
+    var pier = empty_sampler("pier")
+    _ = lab.clean("pier")
+    _ = pier.reload(["e1", "e2"])
+    expect told(pier.check_in()) == "1 opening_blank e1"
+
+    // Like any blank, it's sent again even after a close.
+    lab.close("pier")
+    expect told(pier.check_in()) == "1 opening_blank e1"
+  })
+}
+
+test "a cleaning that races a check-in never comes just before a sample" with scenarios {
+  with_server(() => {
+    pier = pier_after_first_blank()
+    replies = simulate(only: [], () => {
+      tasks.map_index(2, at => if at == 0 { pier.check_in() } else { lab.clean("pier") })
+    })
+
+    ending = (told(replies[0]), replies[1].status())
+    expect ending == ("4 sample c4", 409) or ending == ("4 opening_blank c4", 200)
+  })
+}
+
 test "whatever fails, a cleaning that's sent twice is recorded once" with scenarios {
   with_server(() => {
     _ = pier_after_first_blank()

@@ -8,6 +8,7 @@ pub table Purpose | is_blank: Bool {
   repeat          | false  // a sample in place of one that has just clogged
   blank           | true
   closing_blank   | true
+  opening_blank   | true  // the first after a cleaning
 }
 
 pub Purpose is Json
@@ -69,7 +70,7 @@ pub fn Order.is_full_sample(self) -> Bool {
 }
 
 pub fn Order.is_full_blank(self) -> Bool {
-  claim result == (@purpose is :blank | :closing_blank and ran_in_full(self))
+  claim result == (@purpose is :blank | :closing_blank | :opening_blank and ran_in_full(self))
 
   @purpose.is_blank and @is_full()
 }

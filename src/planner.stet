@@ -14,6 +14,7 @@ pub data Situation {
   aboard: List<Text>,     // those that it says it hasn't touched
   reported: Int? = none,  // the number of the order that this check-in reports
   is_closing: Bool,       // whether it's closed, or still owes the blank from a close
+  is_opening: Bool,       // whether it has run no full blank since it was cleaned
   water: Conditions,
   now: Moment,
 }
@@ -76,6 +77,11 @@ spec fn Situation.is_churning(self) -> Bool {
     and @now < @history[@history.size - 1].ordered_at + 1h
 }
 
+// The last order that ran was a blank that clogged, or it keeps giving a blank back.
+spec fn Situation.last_blank_went_wrong(self) -> Bool {
+  @last_ran_a_clogged_blank() or (@is_churning() and @history.last()?.purpose.is_blank == true)
+}
+
 pub fn plan(situation: Situation) -> Plan {
   // Nothing new is ordered until the last order is confirmed.
   claim (result is :resend | :confirm) == situation.awaits_report()
@@ -97,17 +103,36 @@ pub fn plan(situation: Situation) -> Plan {
 
   // A sample is ordered only in a gap.
   claim if result is :order(purpose, _) and not purpose.is_blank {
-    situation.lacks_sample_here() and not situation.is_closing
+    situation.lacks_sample_here() and not situation.is_closing and not situation.is_opening
   }
 
   // In quarantine it starts no sample, and any blank that it owes is a closing blank.
   spec is_in_quarantine = quarantine.has_standing_failure(situation.history)
-  claim if is_in_quarantine and result is :order(purpose, _) { purpose == :closing_blank }
-  claim if is_in_quarantine and result is :resend {
+  claim if is_in_quarantine and result is :order(purpose, _) {
+    purpose
+      == if orders.has_unchecked_sample(situation.history) {
+        :closing_blank
+      } else {
+        :opening_blank
+      }
+  }
+
+  claim if (is_in_quarantine or situation.is_opening) and result is :resend {
     situation.history.last()?.purpose.is_blank == true
   }
 
   claim if result == :wait(:quarantined) { is_in_quarantine }
+
+  // An opening blank is ordered just when it's due, with no rest but those of any other blank.
+  spec can_open = situation.is_opening
+    and not situation.is_closing
+    and situation.has_two_ready()
+    and not orders.has_unchecked_sample(situation.history)
+  claim if result is :order(:opening_blank, _) { situation.is_opening and not situation.is_closing }
+  claim if can_open and not situation.awaits_report() and not situation.reports_next_order() {
+    result is :order(:opening_blank, _)
+      or (result == :wait(:resting) and situation.last_blank_went_wrong())
+  }
 
   // A sample is sent again only in the water that it was ordered for, while its target needs it.
   claim if result is :resend and situation.history.last() is some(open) {
@@ -145,10 +170,7 @@ pub fn plan(situation: Situation) -> Plan {
       and situation.ready.size >= 1
       and (situation.is_closing or is_in_quarantine or not situation.has_two_ready()) {
     result is :order(:closing_blank, _)
-      or (result == :wait(:resting) and situation.last_ran_a_clogged_blank())
-      or (result == :wait(:resting)
-        and situation.is_churning()
-        and situation.history.last()?.purpose.is_blank == true)
+      or (result == :wait(:resting) and situation.last_blank_went_wrong())
   }
 
   if orders.unconfirmed(situation.history) is some(open) {
@@ -162,13 +184,12 @@ pub fn plan(situation: Situation) -> Plan {
   is_quarantined = quarantine.applies(situation.history)
   is_ending = is_last or situation.is_closing or is_quarantined
   if situation.is_blank_due(is_ending) {
-    if situation.blanks_keep_clogging() { return :wait(:resting) }
-    if situation.jammed_on() is some(purpose) and purpose.is_blank { return :wait(:resting) }
-    return :order(if is_ending { :closing_blank } else { :blank }, cartridge)
+    return situation.order_blank(if is_ending { :closing_blank } else { :blank }, cartridge)
   }
 
   if situation.is_closing { return :wait(:closed) }
   if is_last { return :wait(:last_cartridge_kept) }
+  if situation.is_opening { return situation.order_blank(:opening_blank, cartridge) }
   if is_quarantined { return :wait(:quarantined) }
   if not situation.water.is_known() { return :wait(:no_reading) }
   if not situation.is_in_gap() { return :wait(:no_gap) }
@@ -178,6 +199,13 @@ pub fn plan(situation: Situation) -> Plan {
   :order(:sample, cartridge)
 }
 
+// A blank needs no rest, unless blanks keep clogging or being given back.
+fn Situation.order_blank(self, purpose: Purpose, cartridge: Text) -> Plan {
+  if @blanks_keep_clogging() { return :wait(:resting) }
+  if @jammed_on() is some(given_back) and given_back.is_blank { return :wait(:resting) }
+  :order(purpose, cartridge)
+}
+
 // The reply that carried this order may have been lost, and much may have changed since.
 fn Situation.still_wants(self, open: Order) -> Bool {
   if not @aboard.has(open.cartridge) { return false }
@@ -185,6 +213,7 @@ fn Situation.still_wants(self, open: Order) -> Bool {
 
   not @ready.is_empty()
     and not @is_closing
+    and not @is_opening
     and not quarantine.applies(@history)
     and coverage.holds_place(open, @now)
     // The same target isn't enough, since a later design may split it.

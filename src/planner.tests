@@ -13,6 +13,7 @@ fn after(letters: Str, needed: SampleCount = 9) -> Situation {
     ready: ["a", "b", "c"],
     aboard: ["used", "a", "b", "c"],
     is_closing: false,
+    is_opening: false,
     water: fresh_ebb,
     now,
   }
@@ -101,6 +102,32 @@ test "quarantine doesn't hide the other reasons to wait" {
   expect plan(Situation { ..after("f"), ready: [] }) == :wait(:empty)
   expect plan(Situation { ..after("f"), is_closing: true }) == :wait(:closed)
   expect plan(Situation { ..after("f"), ready: ["c"] }) == :wait(:last_cartridge_kept)
+}
+
+fn cleaned_after(letters: Str) -> Situation {
+  Situation { ..soon_after(letters), is_opening: true }
+}
+
+test "a cleaned sampler takes an opening blank at once, in any water or study" {
+  expect plan(cleaned_after(each("", "sb", "sf", "xrr", "-----"))) == :order(:opening_blank, "a")
+  expect plan(Situation { ..cleaned_after("sb"), water: Conditions { tide: none, salinity: none } })
+    == :order(:opening_blank, "a")
+  expect plan(Situation { ..after("sb", needed: 0), is_opening: true })
+    == :order(:opening_blank, "a")
+}
+
+test "an opening blank needs two cartridges, and a sampler that isn't closed" {
+  cleaned = cleaned_after(each("sb", "sf"))
+  expect plan(Situation { ..cleaned, ready: [] }) == :wait(:empty)
+  expect plan(Situation { ..cleaned, ready: ["c"] }) == :wait(:last_cartridge_kept)
+  expect plan(Situation { ..cleaned, is_closing: true }) == :wait(:closed)
+}
+
+test "an opening blank that keeps clogging or being given back rests, as any blank does" {
+  expect plan(cleaned_after(each("fk", "fkk", "f____"))) == :order(:opening_blank, "a")
+  letters = each("fkkk", "f_____")
+  expect plan(cleaned_after(letters)) == :wait(:resting)
+  expect plan(Situation { ..after(letters), is_opening: true }) == :order(:opening_blank, "a")
 }
 
 test "an unconfirmed order is sent again only while it's still wanted" {

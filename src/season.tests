@@ -422,6 +422,16 @@ fn Season.check_orders(self, at: Int) {
   }
 }
 
+// The nearest order that ran in full on either side of a cleaning is a blank.
+fn Season.check_cleanings(self, at: Int) {
+  site = @book.sites[at]
+  for cleaning in site.cleanings {
+    before = site.log[..cleaning.after_order].last_where(entry => entry.status == :full)
+    after = site.log[cleaning.after_order..].first_where(entry => entry.status == :full)
+    expect before?.is_blank != false and after?.is_blank != false
+  }
+}
+
 pub fn play(steps: Int) {
   var season = Season {}
   for study in ["eels", "seals"] {
@@ -468,5 +478,8 @@ pub fn play(steps: Int) {
     if Sim.below(4) == 0 { season.check_reloads(at) }
   }
 
-  for at in 0..3 { season.check_orders(at) }
+  for at in 0..3 {
+    season.check_orders(at)
+    season.check_cleanings(at)
+  }
 }
