@@ -114,6 +114,16 @@ fn Site.needs_opening_blank(self) -> Bool {
   })
 }
 
+pub fn Site.quarantine(self) -> Text? {
+  if not @is_quarantined() { return none }
+  is_cleaned = @cleanings.any(cleaning => {
+    @log[cleaning.after_order..].all(entry => entry.verdict != "failed")
+  })
+
+  if not is_cleaned { return "needs_cleaning" }
+  if @needs_opening_blank() { "needs_blank" } else { "needs_verdict" }
+}
+
 fn Site.is_between_clean_and_failed(self, at: Int) -> Bool {
   any failed in at + 1..@log.size {
     @log[failed].verdict == "failed" and @log[at..failed].all(entry => entry.verdict != "clean")
@@ -286,12 +296,14 @@ pub data Reload is Json {
   owes_blank: Bool,
 }
 
-const reasons: [Str] = ["blank_owed", "out", "closed", "low"]  // The most urgent comes first.
+// The most urgent comes first.
+const reasons: [Str] = ["blank_owed", "needs_cleaning", "out", "closed", "low"]
 
 fn Logbook.needs_visit_for(self, site: Site, reason: Str) -> Bool {
   ready = @ready(site).size
   match reason {
     "blank_owed" => ready == 0 and site.owes_blank() and site.open_order()?.is_blank != true
+    "needs_cleaning" => site.quarantine() == "needs_cleaning"
     "out" => ready < 2 and not @is_covered(site.study)
     "closed" => site.is_closed and not @is_covered(site.study)
     else => 4 * ready <= capacity and not @is_covered(site.study)

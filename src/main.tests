@@ -755,10 +755,15 @@ fn pier_after_first_blank() -> lab.Device {
   pier
 }
 
+fn quarantine_of_pier() -> Text { technician().get("/samplers/pier").json_at("quarantine") }
+
 test "a failed blank stops its sampler, until the verdict is replaced" with scenarios {
   with_server(() => {
     var pier = pier_after_first_blank()
     _ = lab.judge("c3", "failed")
+    expect quarantine_of_pier() == `"needs_cleaning"`
+    expect reload_list() == ["pier needs_cleaning 3"]
+    expect technician().get("/reloads").int_at("reloads.0.ready") == 9
     for tide in ["ebb", "low"] { expect told(pier.check_in(tide: tide)) == "wait quarantined" }
 
     _ = pier.reload(["c4", "c5", "c6", "c7", "c8", "c9", "c10", "c11", "c12"])
@@ -768,6 +773,7 @@ test "a failed blank stops its sampler, until the verdict is replaced" with scen
     expect told(pier.check_in()) == "wait quarantined"
 
     _ = lab.judge("c3", "clean")
+    expect quarantine_of_pier() == "null" and reload_list() == []
     expect told(pier.check_in()) == "4 sample c4"
   })
 }
@@ -795,6 +801,7 @@ test "a sampler that's quarantined in mid-sample takes a closing blank, which ca
     expect told(pier.run(blank)) == "wait quarantined"
 
     _ = lab.judge("c5", "clean")
+    expect quarantine_of_pier() == "null"
     expect figure("counted") == 1 and figure("verified") == 1
     expect told(pier.check_in()) == "6 sample c6"
   })
@@ -819,6 +826,7 @@ test "staff record a cleaning of any sampler, and a second in a row changes noth
     lab.add_study("eels", design_of([target("ebb", 0, 5, 6)]))
     pier = empty_sampler("pier")
     expect technician().get("/samplers/pier").json_at("cleanings") == "[]"
+    expect quarantine_of_pier() == "null"
     expect pier.client.post("/samplers/pier/cleanings", "").status() == 403
     expect lab.clean("buoy").status() == 404
     if each(false, true) { _ = technician().delete("/samplers/pier/key") }
@@ -848,6 +856,7 @@ test "a cleaned sampler runs a full opening blank, and stays in quarantine until
       expect shown.status() == 200 and shown.json_at("owes_blank") == "false"
       expect shown.int_at("cleanings.size") == 1 and shown.int_at("cleanings.0.after_order") == 3
       expect shown.text_at("cleanings.0.by") == "tom"
+      expect shown.text_at("quarantine") == "needs_blank"
     }
 
     expect reload_list() == []
@@ -856,10 +865,59 @@ test "a cleaned sampler runs a full opening blank, and stays in quarantine until
     second = pier.run(first, 300)
     expect told(second) == "5 opening_blank c5"
     expect told(pier.run(second)) == "wait quarantined"
+    expect quarantine_of_pier() == `"needs_verdict"`
 
     _ = lab.judge("c5", "clean")
     expect told(pier.check_in()) == "6 sample c6"
     expect figure("contaminated") == 2
+  })
+}
+
+test "a quarantine goes by the orders, and not by when the verdicts arrived" with scenarios {
+  with_server(() => {
+    var pier = pier_after_first_blank()
+    expect lab.clean("pier").json_at("quarantine") == "null"
+    blank = pier.check_in()
+    expect told(blank) == "4 opening_blank c4"
+    expect told(pier.run(blank, tide: "low")) == "wait no_gap"
+
+    for (label, verdict, stage) in [
+      ("c3", "failed", `"needs_verdict"`),
+      ("c4", "failed", `"needs_cleaning"`),
+      ("c3", "clean", `"needs_cleaning"`),
+    ] {
+      _ = lab.judge(label, verdict)
+      expect quarantine_of_pier() == stage
+    }
+
+    expect figure("counted") == 2 and figure("verified") == 2
+  })
+}
+
+// Its blanks are on c3, c6 and c9, and none has been read.
+fn pier_that_covered_the_study() -> lab.Device {
+  var pier = pier_after_first_blank(), reply = pier.check_in()
+  for _ in 0..6 { reply = pier.run(reply) }
+  expect told(reply) == "wait no_gap"
+  pier
+}
+
+test "a sampler that needs cleaning is listed in a covered study, until it's retired"
+    with scenarios {
+  with_server(() => {
+    _ = pier_that_covered_the_study()
+    _ = lab.judge("c6", "failed")
+    _ = lab.judge("c3", "clean")
+    _ = empty_sampler("buoy")
+    expect reload_list() == ["pier needs_cleaning 9", "buoy out 12"]
+
+    smaller = design_of([target("ebb", 0, 5, 4)], samples_per_blank: 2)
+    _ = scientist().put("/studies/eels/design", smaller)
+    expect scientist().get("/studies/eels/coverage").json_at("is_covered") == "true"
+    expect reload_list() == ["pier needs_cleaning 9"]
+
+    _ = technician().delete("/samplers/pier/key")
+    expect reload_list() == []
   })
 }
 

@@ -1,6 +1,8 @@
 // A sampler's quarantine. It's worked out from the orders each time, so it doesn't matter when a
 // verdict arrived, and one that's replaced takes effect at once.
+import json { Json }
 import ./orders { Order }
+import ./sampler { Sampler }
 
 // The ticket's words: there's a failed blank, with no clean blank later in the orders.
 pub spec fn has_standing_failure(history: [Order]) -> Bool {
@@ -20,4 +22,17 @@ pub fn applies(history: [Order]) -> Bool {
   claim result == has_standing_failure(history)
 
   cause(history) is not none
+}
+
+// What a quarantine is waiting for.
+pub type Stage = needs_cleaning | needs_blank | needs_verdict
+pub Stage is Json
+
+// Returns none outside quarantine.
+pub fn stage(sampler: Sampler, history: [Order]) -> Stage? {
+  claim (result is not none) == has_standing_failure(history)
+
+  failed = try cause(history)
+  if sampler.cleanings.all(cleaning => cleaning.after_order <= failed) { return :needs_cleaning }
+  if sampler.is_due_opening_blank(history) { :needs_blank } else { :needs_verdict }
 }

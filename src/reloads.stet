@@ -4,6 +4,7 @@ import server/http { Request, Staff }
 import server/verbs { Verbs }
 import ./coverage
 import ./orders { Order }
+import ./quarantine
 import ./sampler { Sampler }
 import ./state { database, State }
 
@@ -11,8 +12,9 @@ pub fn add_routes(edit router: http.Router<Text>) { router.read("GET /reloads", 
 
 // The most urgent comes first.
 type Reason =
-  | blank_owed  // It has samples to check, and no cartridge to check them with.
-  | out         // It has no cartridge to spare for a sample.
+  | blank_owed      // It has samples to check, and no cartridge to check them with.
+  | needs_cleaning  // It's in quarantine, and no cleaning follows its last failed blank.
+  | out             // It has no cartridge to spare for a sample.
   | closed
   | low  // It's down to a quarter of its capacity.
 
@@ -26,6 +28,7 @@ fn reason_to_reload(
 
   is_taking_blank = orders.unconfirmed(history) is some(open) and open.purpose.is_blank
   if ready == 0 and orders.owes_blank(history) and not is_taking_blank { return :blank_owed }
+  if quarantine.stage(sampler, history) == :needs_cleaning { return :needs_cleaning }
   if is_study_covered { return none }
   if ready <= 1 { return :out }
   if sampler.is_closing { return :closed }

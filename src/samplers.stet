@@ -7,6 +7,7 @@ import server/http { Request, Response, Staff }
 import server/verbs { Verbs }
 import ./names { Name }
 import ./orders
+import ./quarantine
 import ./sampler { Capacity, Cleaning, Labels, Sampler }
 import ./state { database, State }
 
@@ -32,6 +33,7 @@ data SamplerView {
   is_closing: Bool,
   is_retired: Bool,
   checked_in_at: Moment?,
+  quarantine: quarantine.Stage?,
   cleanings: List<Cleaning>,
 }
 
@@ -50,6 +52,7 @@ fn view_of(state: State, name: Str, sampler: Sampler) -> SamplerView {
     is_closing: sampler.is_closing,
     is_retired: sampler.key_hash is none,
     checked_in_at: sampler.checked_in_at,
+    quarantine: quarantine.stage(sampler, history),
     cleanings: sampler.cleanings,
   }
 }

@@ -363,6 +363,7 @@ data Shown is Json {
   owes_blank: Bool,
   is_closing: Bool,
   is_retired: Bool,
+  quarantine: Text?,
   cleanings: List<Cleaning>,
 }
 
@@ -379,6 +380,7 @@ fn Season.check_reloads(self, at: Int) {
     owes_blank: site.owes_blank(),
     is_closing: site.is_closed,
     is_retired: site.is_retired,
+    quarantine: site.quarantine(),
     cleanings: site.cleanings,
   }
 }
