@@ -51,6 +51,7 @@ error is `{"error": code, "message": …}`, with a `field` if it's about one.
 | `PUT`, `DELETE /cartridges/:label/strike` | scientist | Strikes a full sample, or restores it. A struck one shows `"struck": true`, and coverage has it under `struck` alone, so its gap reopens |
 | `GET /studies`, `/studies/:study` | staff | Lists the studies, or shows one |
 | `GET /studies/:study/coverage` | staff | Shows the `uncovered` and `covered` targets |
+| `GET /studies/:study/unread-blanks` | staff | Lists the full `blanks` that have no verdict, each with `sampler`, `order`, `cartridge` and `would_release`. That's true if judging it clean would end a quarantine, and those come first. Ties go by sampler, and then order |
 | `POST /samplers` | staff | Registers a sampler from `name`, `study` and `capacity` (2 to 1,000) |
 | `GET /samplers`, `/samplers/:sampler` | staff | Lists the samplers, or shows one |
 | `PUT /samplers/:sampler/cartridges` | staff | Reloads it. `cartridges` is all the unused ones now in it |

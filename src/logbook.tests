@@ -332,3 +332,25 @@ pub fn Logbook.reloads(self) -> List<Reload> {
 
   reloads.sorted_by(reload => (reasons.find(reload.reason) else 0, reload.ready))
 }
+
+pub data UnreadBlank is Json { sampler: Text, order: Int, cartridge: Text, would_release: Bool }
+
+pub fn Logbook.unread_blanks(self, study: Str) -> List<UnreadBlank> {
+  var blanks = List<UnreadBlank>()
+  for site in @sites {
+    for at, entry in site.log {
+      if site.study != study or not entry.is_blank { continue }
+      if entry.status != :full or entry.verdict != "" { continue }
+      var if_clean = copy site
+      if_clean.log[at].verdict = "clean"
+      blanks.push(UnreadBlank {
+        sampler: site.device.name,
+        order: at + 1,
+        cartridge: entry.cartridge,
+        would_release: site.is_quarantined() and not if_clean.is_quarantined(),
+      })
+    }
+  }
+
+  blanks.sorted_by(blank => (not blank.would_release, blank.sampler[..], blank.order))
+}

@@ -866,6 +866,8 @@ test "a cleaned sampler runs a full opening blank, and stays in quarantine until
     expect told(second) == "5 opening_blank c5"
     expect told(pier.run(second)) == "wait quarantined"
     expect quarantine_of_pier() == `"needs_verdict"`
+    expect technician().get("/studies/eels/unread-blanks").json_at("blanks")
+      == `[{"sampler":"pier","order":5,"cartridge":"c5","would_release":true}]`
 
     _ = lab.judge("c5", "clean")
     expect told(pier.check_in()) == "6 sample c6"
@@ -900,6 +902,36 @@ fn pier_that_covered_the_study() -> lab.Device {
   for _ in 0..6 { reply = pier.run(reply) }
   expect told(reply) == "wait no_gap"
   pier
+}
+
+// Lists their cartridges, with a * after each one that would end a quarantine.
+fn unread_blanks() -> List<Text> {
+  reply = technician().get("/studies/eels/unread-blanks")
+  List.filled_by(reply.int_at("blanks.size"), at => {
+    mark = if reply.json_at("blanks.{at}.would_release") == "true" { "*" } else { "" }
+    "{reply.text_at("blanks.{at}.cartridge")}{mark}"
+  })
+}
+
+test "unread blanks that would end a quarantine come first, and the rest by sampler and order"
+    with scenarios {
+  with_server(() => {
+    pier = pier_that_covered_the_study()
+    expect pier.client.get("/studies/eels/unread-blanks").status() == 403
+    expect technician().get("/studies/seals/unread-blanks").status() == 404
+    expect unread_blanks() == ["c3", "c6", "c9"]
+    _ = lab.judge("c6", "failed")
+    expect unread_blanks() == ["c9*", "c3"]
+
+    // A retired sampler's blank is listed, but not one that clogged.
+    var buoy = lab.deploy("buoy", 4)
+    _ = lab.clean("buoy")
+    _ = buoy.run(buoy.run(buoy.check_in(), 300), tide: "low")
+    _ = technician().delete("/samplers/buoy/key")
+    expect unread_blanks() == ["c9*", "buoy2", "c3"]
+    _ = lab.judge("buoy1", "failed")
+    expect unread_blanks() == ["buoy2*", "c9*", "c3"]
+  })
 }
 
 test "a sampler that needs cleaning is listed in a covered study, until it's retired"

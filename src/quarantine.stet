@@ -36,3 +36,28 @@ pub fn stage(sampler: Sampler, history: [Order]) -> Stage? {
   if sampler.cleanings.all(cleaning => cleaning.after_order <= failed) { return :needs_cleaning }
   if sampler.is_due_opening_blank(history) { :needs_blank } else { :needs_verdict }
 }
+
+pub data UnreadBlank {
+  sampler: Text,
+  order: Int,
+  cartridge: Text,
+  would_release: Bool,  // whether judging it clean would end a quarantine
+}
+
+// Returns a sampler's full blanks that have no verdict, oldest first.
+pub fn unread_blanks(name: Str, history: [Order]) -> List<UnreadBlank> {
+  failed = cause(history)
+  var blanks = List<UnreadBlank>()
+  for at, order in history {
+    if not order.is_full_blank() or order.verdict is not none { continue }
+    would_release = failed is some(place) and place < at
+    blanks.push(UnreadBlank {
+      sampler: name,
+      order: at + 1,
+      cartridge: order.cartridge,
+      would_release,
+    })
+  }
+
+  blanks
+}

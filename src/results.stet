@@ -8,6 +8,7 @@ import ./coverage { Tally }
 import ./design { Target }
 import ./names { Name }
 import ./orders { Verdict }
+import ./quarantine { UnreadBlank }
 import ./state { database }
 
 pub fn add_routes(edit router: http.Router<Text>) {
@@ -15,6 +16,7 @@ pub fn add_routes(edit router: http.Router<Text>) {
   router.write("PUT /cartridges/:cartridge/strike", strike)
   router.write("DELETE /cartridges/:cartridge/strike", restore)
   router.read("GET /studies/:study/coverage", show_coverage)
+  router.read("GET /studies/:study/unread-blanks", list_unread_blanks)
 }
 
 data Finding is Json { verdict: Verdict }
@@ -79,5 +81,19 @@ fn show_coverage(_: Staff<Text>, request: Request, study: Name) -> CoverageView 
       uncovered: views.filter(view => view.shortfall > 0),
       covered: views.filter(view => view.shortfall == 0),
     }
+  })
+}
+
+data UnreadBlanks is Json { blanks: List<UnreadBlank> }
+
+// Those that the laboratory should read first come first. The sort is stable, so ties stay in order
+// of sampler and number.
+fn list_unread_blanks(_: Staff<Text>, request: Request, study: Name) -> UnreadBlanks {
+  database.read(request, state => {
+    if not state.studies.has(study) { fail error.not_found() }
+    var blanks = state.sampler_names(study)
+      .flat_map(name => quarantine.unread_blanks(name, state.history(name)))
+    blanks.sort_by(blank => not blank.would_release)
+    UnreadBlanks { blanks }
   })
 }

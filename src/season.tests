@@ -5,7 +5,9 @@ import json { Json }
 import sim
 import server/scenarios { Reply, kill, start, wait }
 import ./lab { scientist, technician }
-import ./logbook { Cleaning, Design, Entry, Logbook, Reload, Site, Tally, Target, Water, capacity }
+import ./logbook {
+  Cleaning, Design, Entry, Logbook, Reload, Site, Tally, Target, UnreadBlank, Water, capacity,
+}
 
 // The last falls in no target. A design may put the first two in one target, or on either side of
 // the bound between two.
@@ -354,6 +356,13 @@ fn Season.check_coverage(self, study: Str) {
   expect json.decode<Coverage>(scientist().get("/studies/{study}/coverage").body) == expected
 }
 
+data UnreadBlanks is Json { blanks: List<UnreadBlank> }
+
+fn Season.check_unread_blanks(self, study: Str) {
+  listed = scientist().get("/studies/{study}/unread-blanks")
+  expect json.decode<UnreadBlanks>(listed.body).blanks == @book.unread_blanks(study)
+}
+
 data ReloadList is Json { reloads: List<Reload> }
 
 data Shown is Json {
@@ -478,6 +487,7 @@ pub fn play(steps: Int) {
 
     season.check_coverage(season.book.sites[at].study)
     if Sim.below(4) == 0 { season.check_reloads(at) }
+    if Sim.below(4) == 0 { season.check_unread_blanks(season.book.sites[at].study) }
   }
 
   for at in 0..3 {

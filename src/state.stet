@@ -107,7 +107,7 @@ pub fn State.lacks_closing_cartridge(self, sampler: Str) -> Bool {
   orders.owes_blank(history)
 }
 
-fn State.sampler_names(self, study: Str) -> List<Text> {
+pub fn State.sampler_names(self, study: Str) -> List<Text> {
   claim result == @samplers_of(study)
 
   names = @samplers.all_with_key(it => it.study, study).keys()
