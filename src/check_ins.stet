@@ -113,6 +113,11 @@ fn answer(edit state: State, name: Str, sent: CheckIn, now: Moment) -> Answer {
     sent.tide is not none and sent.salinity.value is not none
   }
 
+  // Nor is one while the sampler is in quarantine.
+  claim if (old state).are_orders_in_turn() and result.next is :run(told) {
+    told.purpose.is_blank or not state.is_quarantined(name)
+  }
+
   // A cartridge that was given back is set aside exactly when water is reported through it, and
   // no sampler is told to run it from then on.
   claim every label: Text {
@@ -249,8 +254,8 @@ fn instruct(
   }
 
   // Nor does one that's in quarantine, or that has run no full blank since it was cleaned.
-  claim if result is :run(told) and not told.purpose.is_blank {
-    not quarantine.has_standing_failure(before.orders_of(name))
+  claim if in_turn and result is :run(told) and not told.purpose.is_blank {
+    not state.is_quarantined(name)
       and before.samplers.row(name) is some(own)
       and not own.must_open(before.orders_of(name))
   }
@@ -276,6 +281,10 @@ fn instruct(
     reported,
     water,
     now,
+  }
+
+  proof {
+    if in_turn { state.history_shows_quarantine(name, situation.history) }
   }
 
   prove if in_turn and state.has_gap(sampler, water, now) { situation.lacks_sample_here() }

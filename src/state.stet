@@ -8,6 +8,7 @@ import ./access
 import ./coverage { Cell }
 import ./design { Design }
 import ./orders { Order }
+import ./quarantine
 import ./sampler { Sampler }
 
 pub data SamplerIndexes {
@@ -105,6 +106,17 @@ pub fn State.lacks_closing_cartridge(self, sampler: Str) -> Bool {
   }
 
   orders.owes_blank(history)
+}
+
+fn State.is_in_quarantine(self, sampler: Str) -> Bool {
+  claim if @are_orders_in_turn() { result == @is_quarantined(sampler) }
+
+  history = @history(sampler)
+  proof {
+    if @are_orders_in_turn() { @history_shows_quarantine(sampler, history) }
+  }
+
+  quarantine.applies(history)
 }
 
 pub fn State.sampler_names(self, study: Str) -> List<Text> {
@@ -276,6 +288,12 @@ pub State is saved_state.Stored {
 
     tx.guard_rule("a new order follows its sampler's last, once confirmed", in_turn)
 
+    spares_quarantined = after.orders.all_changes(before.orders, ((name, _), was, now) => {
+      was is not none or now?.purpose.is_blank != false or not after.is_in_quarantine(name)
+    })
+
+    tx.guard_rule("no sample is ordered in quarantine", spares_quarantined)
+
     // Too little water can't show that there's no contamination, so it can't verify a sample.
     has_grounds = after.orders.all_changes(before.orders, (_, was, now) => {
       order = now else return true
@@ -327,6 +345,7 @@ pub State is saved_state.Stored {
     if not tx.skips_proof {
       proved require if before.is_valid() { after.is_valid() }
       proved require if before.is_valid() { in_turn }
+      proved require if before.is_valid() { spares_quarantined }
 
       // Staff can't leave a sampler without its closing blank, and another sampler can only do so
       // by admitting that it ran one of its cartridges. The id is tested last, since the proof

@@ -220,6 +220,15 @@ fn broken_by_staff(first_order: u8, make_edit: fn(edit State)) -> Text {
   broken_rule(pier_with(first_order), "ann", access.scientist_role, make_edit)
 }
 
+test "no sample is ordered in quarantine" {
+  var before = pier_with('f')
+  set_load(edit before, ["b", "c"], ["b", "c"])
+  for (letter, rule) in [(u8('!'), ""), ('?', "no sample is ordered in quarantine")] {
+    expect broken_rule(before, "sampler:pier", 0, state => set_order(edit state, 2, letter, "b"))
+      == rule
+  }
+}
+
 fn set_cleanings(edit state: State, after_orders: [Int], by: Str = "ann") {
   _ = state.samplers.update("pier", row => {
     row.cleanings =

@@ -90,6 +90,15 @@ pub spec fn State.is_stranded(self, name: Str) -> Bool {
   @owes_blank(name) and not @keeps_cartridge(name)
 }
 
+// Whether the sampler has a failed blank, with no clean one later in its orders.
+pub spec fn State.is_quarantined(self, name: Str) -> Bool {
+  any failed: Int {
+    @orders.row((name, failed))?.verdict == :failed and every later: Int {
+      later <= failed or @orders.row((name, later))?.verdict != :clean
+    }
+  }
+}
+
 // What's true of all the rows together. It's proved of a new store, and that every change keeps it.
 pub spec fn State.is_valid(self) -> Bool {
   (every label: Text { @is_taken_once_at_most(label) })
@@ -153,3 +162,12 @@ pub spec fn State.are_orders_in_turn(self) -> Bool {
 }
 
 pub proof fn new_state_is_valid() { claim State {}.is_valid() }
+
+// Cleanings, reloads, keys and new orders neither begin a quarantine nor end one.
+pub proof fn only_a_verdict_ends_quarantine(before: State, after: State, name: Text) {
+  require every number: Int {
+    before.orders.row((name, number))?.verdict == after.orders.row((name, number))?.verdict
+  }
+
+  claim before.is_quarantined(name) == after.is_quarantined(name)
+}

@@ -49,6 +49,17 @@ proof fn State.history_shows_debt(self, name: Str, history: [Order]) {
   }
 }
 
+pub proof fn State.history_shows_quarantine(self, name: Str, history: [Order]) {
+  require @is_history(name, history)
+  claim @is_quarantined(name) == quarantine.has_standing_failure(history)
+
+  prove every number: Int {
+    if @orders.row((name, number)) is some(order) {
+      1 <= number <= history.size and order == history[number - 1]
+    }
+  }
+}
+
 // Whether the change at most confirmed or judged this sampler's orders.
 spec fn has_no_new_order(before: State, after: State, name: Str) -> Bool {
   every key: OrderKey {
