@@ -255,9 +255,7 @@ fn instruct(
 
   // Nor does one that's in quarantine, or that has run no full blank since it was cleaned.
   claim if in_turn and result is :run(told) and not told.purpose.is_blank {
-    not state.is_quarantined(name)
-      and before.samplers.row(name) is some(own)
-      and not own.must_open(before.orders_of(name))
+    not state.is_quarantined(name) and state.is_apart_from_cleanings(name, told.order)
   }
 
   // A sampler that has work to do waits only to rest, or after a report that came too early.

@@ -56,18 +56,19 @@ pub fn Sampler.is_stopped(self, history: [Order]) -> Bool {
   latest_sample < @reopened_after and orders.owes_blank(history)
 }
 
-// It has been cleaned, and has run no full blank since the latest time.
+// It has had a cleaning that no full blank has followed.
 pub spec fn Sampler.must_open(self, history: [Order]) -> Bool {
-  @cleanings.last() is some(latest)
-    and every at in 0..history.size { at < latest.after_order or not history[at].is_full_blank() }
+  any cleaning in @cleanings {
+    every at in 0..history.size { at < cleaning.after_order or not history[at].is_full_blank() }
+  }
 }
 
 pub fn Sampler.is_due_opening_blank(self, history: [Order]) -> Bool {
   claim result == @must_open(history)
 
-  cleaning = @cleanings.last() else return false
+  if @cleanings.is_empty() { return false }
   latest_blank = history.find_last_where(order => order.is_full_blank()) else return true
-  latest_blank < cleaning.after_order
+  @cleanings.any(cleaning => latest_blank < cleaning.after_order)
 }
 
 pub fn Sampler.note_check_in(edit self, listed: [Text], report: Report?, now: Moment) {

@@ -152,26 +152,39 @@ fn close(caller: Staff<Text>, request: Request, sampler: Name) -> Response {
   })
 }
 
-// Cleaning washes away what a closing blank would show, so that has to come first.
 fn clean(caller: Staff<Text>, request: Request, sampler: Name) -> Response {
   database.write(request, caller, (state, tx) => {
-    var row = error.found(state.samplers.get(sampler))
-    history = state.history(sampler)
-    if orders.unconfirmed(history) is not none {
-      fail error.conflict("the sampler has an order to confirm first", code: "unconfirmed")
-    }
-
-    if orders.owes_blank(history) {
-      fail error.conflict("the sampler has to take its closing blank first", code: "blank_owed")
-    }
-
-    if row.cleanings.last()?.after_order != history.size {
-      row.cleanings.push(Cleaning { after_order: history.size, cleaned_at: tx.now, by: tx.user_id })
-      state.samplers.put(sampler, row)
-    }
-
+    row = add_cleaning(edit state, sampler, tx.user_id, tx.now)
     http.json_of(200, view_of(state, sampler, row))
   })
+}
+
+// Cleaning washes away what a closing blank would show, so that has to come first.
+fn add_cleaning(edit state: State, name: Str, by: Str, now: Moment) -> Sampler {
+  claim if succeeds and (old state).are_orders_in_turn() {
+    result.cleanings.last() is some(latest) and state.is_checked_up_to(name, latest.after_order)
+  }
+
+  var row = error.found(state.samplers.get(name))
+  history = state.history(name)
+  if orders.unconfirmed(history) is not none {
+    fail error.conflict("the sampler has an order to confirm first", code: "unconfirmed")
+  }
+
+  if orders.owes_blank(history) {
+    fail error.conflict("the sampler has to take its closing blank first", code: "blank_owed")
+  }
+
+  if row.cleanings.last()?.after_order != history.size {
+    row.cleanings.push(Cleaning { after_order: history.size, cleaned_at: now, by })
+    state.samplers.put(name, row)
+  }
+
+  proof {
+    if state.are_orders_in_turn() { state.history_shows_debt(name, history) }
+  }
+
+  row
 }
 
 // This also brings a retired sampler back.

@@ -320,9 +320,9 @@ pub State is saved_state.Stored {
     cleaned_in_turn = after.samplers.all_changes(before.samplers, (name, was, now) => {
       later = now else return true
       earlier = was else return later.cleanings.is_empty()
-      every at in earlier.cleanings.size..later.cleanings.size {
-        after.may_clean_after(name, later.cleanings[at].after_order)
-      }
+      added = later.cleanings.get(earlier.cleanings.size) else return true
+      later.cleanings.size == earlier.cleanings.size + 1
+        and after.may_clean_after(name, added.after_order)
     })
 
     kept_cleaned_in_turn =
@@ -343,6 +343,7 @@ pub State is saved_state.Stored {
     proved require kept_nothing_leaves
 
     if not tx.skips_proof {
+      proof cleanings_stay_apart(before, after)
       proved require if before.is_valid() { after.is_valid() }
       proved require if before.is_valid() { in_turn }
       proved require if before.is_valid() { spares_quarantined }

@@ -70,14 +70,17 @@ pub spec fn State.keeps_cartridge(self, name: Str) -> Bool {
   @samplers.row(name) is some(sampler) and any label in sampler.aboard { @is_available(label) }
 }
 
-// Whether this order is a sample that was taken, or may be under way, with no full blank after it.
-pub spec fn State.is_unchecked(self, name: Str, number: Int) -> Bool {
+// Whether this order is a sample that was taken, or may be under way.
+pub spec fn State.is_live_sample(self, name: Str, number: Int) -> Bool {
   @orders.row((name, number)) is some(order)
     and not order.purpose.is_blank
     and (order.outcome is :unconfirmed or orders.ran_in_full(order))
-    and every later: Int {
-      if later > number and @orders.row((name, later)) is some(blank) { not blank.is_full_blank() }
-    }
+}
+
+pub spec fn State.is_unchecked(self, name: Str, number: Int) -> Bool {
+  @is_live_sample(name, number) and every later: Int {
+    if later > number and @orders.row((name, later)) is some(blank) { not blank.is_full_blank() }
+  }
 }
 
 pub spec fn State.owes_blank(self, name: Str) -> Bool {
@@ -90,11 +93,43 @@ pub spec fn State.is_stranded(self, name: Str) -> Bool {
   @owes_blank(name) and not @keeps_cartridge(name)
 }
 
+// Whether the sampler owes no blank, and has no order past this number.
+pub spec fn State.is_checked_up_to(self, name: Str, last: Int) -> Bool {
+  opaque
+  not @owes_blank(name)
+    and every number: Int { number <= last or @orders.row((name, number)) is none }
+}
+
 // Whether the sampler has a failed blank, with no clean one later in its orders.
 pub spec fn State.is_quarantined(self, name: Str) -> Bool {
   any failed: Int {
     @orders.row((name, failed))?.verdict == :failed and every later: Int {
       later <= failed or @orders.row((name, later))?.verdict != :clean
+    }
+  }
+}
+
+// Whether a full blank lies between this order and a cleaning that came after `cleaned` orders.
+pub spec fn State.has_blank_between(self, name: Str, number: Int, cleaned: Int) -> Bool {
+  any between: Int {
+    (number < between <= cleaned or cleaned < between < number)
+      and @orders.row((name, between)) is some(blank)
+      and blank.is_full_blank()
+  }
+}
+
+// Whether a full blank lies between this order and each of its sampler's cleanings.
+pub spec fn State.is_apart_from_cleanings(self, name: Str, number: Int) -> Bool {
+  @samplers.row(name) is some(sampler) and every cleaning in sampler.cleanings {
+    @has_blank_between(name, number, cleaning.after_order)
+  }
+}
+
+pub spec fn State.are_samples_apart_from_cleanings(self) -> Bool {
+  opaque
+  every name: Text, number: Int {
+    if @samplers.row(name) is not none and @is_live_sample(name, number) {
+      @is_apart_from_cleanings(name, number)
     }
   }
 }
@@ -105,6 +140,7 @@ pub spec fn State.is_valid(self) -> Bool {
     and @are_orders_in_turn()
     and @are_loads_apart()
     and @are_verdicts_sound()
+    and @are_samples_apart_from_cleanings()
 }
 
 // Only a blank that ran has a verdict, and only a full one is clean.

@@ -37,7 +37,7 @@ proof fn numbers_count_up(numbers: [Int], end: Int) {
   if end > 0 { numbers_count_up(numbers, end - 1) }
 }
 
-proof fn State.history_shows_debt(self, name: Str, history: [Order]) {
+pub proof fn State.history_shows_debt(self, name: Str, history: [Order]) {
   require @are_orders_in_turn(), @is_history(name, history)
   claim @owes_blank(name)
     == (orders.has_unchecked_sample(history) or orders.has_open_sample(history))
@@ -112,5 +112,29 @@ proof fn stranding_needs_a_cause(before: State, after: State) {
         }
       }
     }
+  }
+}
+
+// A full blank stays one, so only a new sample or a new cleaning has to show that it has one.
+proof fn cleanings_stay_apart(before: State, after: State) {
+  spec orders_fit = every name: Text, number: Int {
+    match (before.orders.row((name, number)), after.orders.row((name, number))) {
+      (some(earlier), some(later)) => later.follows_from(earlier)
+      (none, some(order)) => order.purpose.is_blank or after.is_apart_from_cleanings(name, number)
+      (was, none) => was is none
+    }
+  }
+
+  spec cleanings_fit = every name: Text {
+    if after.samplers.row(name) is some(later) {
+      every at in 0..later.cleanings.size {
+        before.samplers.row(name)?.cleanings.get(at) == later.cleanings[at]
+          or after.is_checked_up_to(name, later.cleanings[at].after_order)
+      }
+    }
+  }
+
+  claim if before.are_samples_apart_from_cleanings() and orders_fit and cleanings_fit {
+    after.are_samples_apart_from_cleanings()
   }
 }
