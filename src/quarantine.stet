@@ -31,6 +31,16 @@ pub Stage is Json
 // Returns none outside quarantine.
 pub fn stage(sampler: Sampler, history: [Order]) -> Stage? {
   claim (result is not none) == has_standing_failure(history)
+  claim if result is some(shown) {
+    is_uncleaned = every cleaning in sampler.cleanings {
+      any at in 0..history.size {
+        at >= cleaning.after_order and history[at].verdict == :failed
+      }
+    }
+
+    (shown == :needs_cleaning) == is_uncleaned
+      and (shown == :needs_blank) == (not is_uncleaned and sampler.must_open(history))
+  }
 
   failed = try cause(history)
   if sampler.cleanings.all(cleaning => cleaning.after_order <= failed) { return :needs_cleaning }
@@ -44,8 +54,20 @@ pub data UnreadBlank {
   would_release: Bool,  // whether judging it clean would end a quarantine
 }
 
+// Whether judging the blank at this place clean would end a quarantine.
+spec fn is_released_by(history: [Order], at: Int) -> Bool {
+  has_standing_failure(history) and every failed in 0..history.size {
+    history[failed].verdict != :failed
+      or any clean in failed + 1..history.size { clean == at or history[clean].verdict == :clean }
+  }
+}
+
 // Returns a sampler's full blanks that have no verdict, oldest first.
 pub fn unread_blanks(name: Str, history: [Order]) -> List<UnreadBlank> {
+  claim every blank in result {
+    blank.would_release == is_released_by(history, blank.order - 1)
+  }
+
   failed = cause(history)
   var blanks = List<UnreadBlank>()
   for at, order in history {
