@@ -1,5 +1,6 @@
 // Runs the built server at its largest sizes: a design of 200 targets, and a sampler that works
 // through 1,000 cartridges with the longest labels. Then it kills the server, and checks the data.
+// Last, it takes the sampler through a quarantine.
 import exec
 import json { Json }
 import settings
@@ -20,6 +21,8 @@ data Cell { samples: Tally }
 data Coverage is Json { uncovered: List<Cell> }
 data Reload { reason: Text, bring: Int }
 data Reloads is Json { reloads: List<Reload> }
+data UnreadBlank { order: Int, would_release: Bool }
+data UnreadBlanks is Json { blanks: List<UnreadBlank> }
 
 // Starts the server, and waits until it says that it's ready.
 fn start() -> exec.Child {
@@ -72,6 +75,37 @@ fn spend_all(sampler: web.Client, take remaining: List<Text>) -> Instruction {
   }
 }
 
+// Fills the sampler with cartridges whose numbers start at `first`, and returns their labels.
+fn fill(staff: web.Client, first: Int) -> List<Text> {
+  labels = List.filled_by(1000, at => (first + at).zero_pad(64))
+  load = json.object().put("cartridges", labels).finish()
+  _ = staff.request("/samplers/pier/cartridges", web.Request { method: "PUT", body: :json(load) })
+  labels
+}
+
+// The sampler is empty, and its last blank has failed.
+fn check_quarantine(staff: web.Client, sampler: web.Client) {
+  listed = staff.get_json<Reloads>("/reloads").reloads
+  if listed != [Reload { reason: "needs_cleaning", bring: 1000 }] {
+    panic("nobody is sent to clean the sampler")
+  }
+
+  _ = staff.request("/samplers/pier/cleanings", web.Request { method: "POST" })
+  if staff.get_json<Reloads>("/reloads").reloads != [Reload { reason: "out", bring: 1000 }] {
+    panic("the reload list is wrong")
+  }
+
+  last = spend_all(sampler, fill(staff, 1000))
+  if last.order != 1001 or last.purpose != "opening_blank" {
+    panic("it didn't stop at its opening blank")
+  }
+
+  unread = staff.get_json<UnreadBlanks>("/studies/eels/unread-blanks").blanks
+  if unread.size != 99 or unread[0] != UnreadBlank { order: 1001, would_release: true } {
+    panic("the unread blanks are wrong")
+  }
+}
+
 fn main() {
   url = settings.url("URL") else panic("URL isn't set")
   var server = start()
@@ -81,9 +115,7 @@ fn main() {
     "/samplers",
     `{"name":"pier","study":"eels","capacity":1000}`,
   ).key
-  labels = List.filled_by(1000, at => at.zero_pad(64))
-  load = json.object().put("cartridges", labels).finish()
-  _ = staff.request("/samplers/pier/cartridges", web.Request { method: "PUT", body: :json(load) })
+  labels = fill(staff, 0)
 
   sampler = web.Client { site: web.site(url), auth: web.bearer_from_secret(key, url) }
   last = spend_all(sampler, labels)
@@ -114,10 +146,7 @@ fn main() {
     panic("the wrong samples are contaminated")
   }
 
-  if staff.get_json<Reloads>("/reloads").reloads != [Reload { reason: "out", bring: 1000 }] {
-    panic("the reload list is wrong")
-  }
-
+  check_quarantine(staff, sampler)
   _ = staff.get("/samplers/pier/orders?limit=1000")
   if exec.stop(server, :term, 10s) is not :exited(0) { panic("the server didn't stop cleanly") }
 }
