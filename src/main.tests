@@ -1144,5 +1144,5 @@ test "no sequence of requests breaks a rule" (seed: request_search.Seed) with sc
 
 test "a random season keeps the spec's rules" (_seed: request_search.Seed) with scenarios {
   set_time_limit(5m)
-  with_server(() => season.play(steps: 200))
+  with_server(() => season.play(steps: 300))
 }
