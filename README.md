@@ -3,7 +3,8 @@
 An HTTP service that tells unattended water samplers when to spend their few filters. Scientists say
 how many samples a study needs at each tide and salinity. Samplers check in, and are told to take a
 sample, repeat a clog, run a blank or wait. Technicians get a reload list, and scientists see what's
-still uncovered once contaminated samples are left out.
+still uncovered once contaminated samples are left out. A sampler whose blank fails is in quarantine,
+and takes no samples, until a later blank is judged clean.
 
 ## Running it
 
@@ -34,7 +35,7 @@ Each of those settings is a comma-separated list of `name:token`. The server lis
     check_in '{"tide": "ebb", "salinity": 2.4, "remaining": ["c2"], "report": {"order": 1, "cartridge": "c1", "volume_ml": 2000}}'
     check_in '{"tide": "low", "salinity": 2.1, "remaining": [], "report": {"order": 2, "cartridge": "c2", "volume_ml": 2000}}'
 
-    # The blank fails, so the sample stops counting.
+    # The blank fails, so the sample stops counting, and the sampler is listed for cleaning.
     curl -X PUT $url/cartridges/c2/verdict -H "$ann" --json '{"verdict": "failed"}'
     curl $url/studies/eels/coverage -H "$ann"
     curl $url/reloads -H "$tom"
@@ -53,9 +54,9 @@ error is `{"error": code, "message": …}`, with a `field` if it's about one.
 | `GET /studies/:study/coverage` | staff | Shows the `uncovered` and `covered` targets |
 | `GET /studies/:study/unread-blanks` | staff | Lists the full `blanks` that have no verdict, each with `sampler`, `order`, `cartridge` and `would_release`. That's true if judging it clean would end a quarantine, and those come first. Ties go by sampler, and then order |
 | `POST /samplers` | staff | Registers a sampler from `name`, `study` and `capacity` (2 to 1,000) |
-| `GET /samplers`, `/samplers/:sampler` | staff | Lists the samplers, or shows one |
+| `GET /samplers`, `/samplers/:sampler` | staff | Lists the samplers, or shows one, with its `quarantine` and `cleanings` |
 | `PUT /samplers/:sampler/cartridges` | staff | Reloads it. `cartridges` is all the unused ones now in it |
-| `POST /samplers/:sampler/close` | staff | Has it take its closing blank, and stop until it's reloaded. If the reload comes first, the blank still comes before any sample. Don't clean it until `owes_blank` is false |
+| `POST /samplers/:sampler/close` | staff | Has it take its closing blank, and stop until it's reloaded. If the reload comes first, the blank still comes before any sample |
 | `POST /samplers/:sampler/cleanings` | staff | Records a cleaning, and takes no body. It gets 409 `unconfirmed` or `blank_owed` until the last order and the closing blank are done. The sampler shows its `cleanings`, oldest first, each with `after_order`, `cleaned_at` and `by` |
 | `POST`, `DELETE /samplers/:sampler/key` | staff | Replaces its key, or revokes it to retire the sampler |
 | `GET /samplers/:sampler/orders` | staff | Lists its orders. Takes `limit`, and the last page's `next` as `from`. An order whose cartridge is set aside shows `"set_aside": true`, since its filter may have been used twice |
@@ -73,6 +74,26 @@ A **design** has:
 - `samples_per_blank`: how many full samples a sampler takes between blanks.
 - `rest_minutes` (60): the time from a sampler's last order that ran to its next sample.
 - `max_repeats` (2): how many clogs in a row are repeated without that rest.
+
+## Visiting a sampler
+1. **Close it,** by `POST /samplers/pier/close`.
+2. **Let it take its closing blank,** if it owes one. Wait until `GET /samplers/pier` shows `owes_blank`
+   false and `unconfirmed_order` null, since cleaning washes away what that blank would show. If it has
+   no cartridge left for the blank, reload it and close it again.
+3. **Clean it,** and record that by `POST /samplers/pier/cleanings`.
+4. **Reload it,** by `PUT /samplers/pier/cartridges`, with at least two cartridges. That reopens it.
+5. **Let it take its opening blank,** which is ordered at its next check-in. Wait until
+   `GET /samplers/pier/orders` shows an `opening_blank` that's `full`. One that clogs is ordered again.
+6. **Take both blanks to the laboratory.** `GET /studies/eels/unread-blanks` says which to read first.
+
+A sampler that isn't in quarantine then goes on sampling, without waiting for the verdicts. Its
+`quarantine` is null. Otherwise that's the first of these that applies:
+
+| `quarantine` | What it means |
+|-|-|
+| `needs_cleaning` | No cleaning comes after its last failed blank. It's on the reload list for that |
+| `needs_blank` | It has run no full blank since its latest cleaning |
+| `needs_verdict` | The laboratory has to read that blank |
 
 ## What a sampler has to do
 It checks in with `tide`, `salinity`, and `remaining`, the labels of the cartridges that it hasn't
@@ -120,6 +141,11 @@ Proved for every route:
   sampler can take it away only by setting it aside.
 - A sampler's orders are numbered from 1, and only its last can be unconfirmed.
 - Only a blank that ran has a verdict, and only a full one is clean.
+- No sample or repeat is ordered for a sampler in quarantine, and a quarantine ends only if a verdict
+  is given or replaced.
+- A cleaning is recorded only after all of its sampler's orders, with none unconfirmed and no blank
+  owed. It's never changed or lost.
+- A full blank lies between a cleaning and every full sample of that sampler's, before it or after it.
 - No study or sampler is removed, and a sampler stays in its study.
 
 Proved of a check-in, from the request as it was read to the answer before it's written as JSON:
@@ -128,8 +154,8 @@ Proved of a check-in, from the request as it was read to the answer before it's 
 - An order's first report is saved as it's sent. It's skipped exactly when that says 0 ml and its
   cartridge is listed. No other order changes.
 - A sampler is only told to run its own unconfirmed order, as it's stored, on a cartridge that it has
-  just listed. If that's a sample, it's on record under this check-in's tide and salinity, and neither
-  is a bad reading.
+  just listed. If that's a sample, it's on record under this check-in's tide and salinity, neither
+  is a bad reading, and the sampler isn't in quarantine.
 - A cartridge that was given back is set aside exactly when its sampler then reports water through
   it. No sampler is told to run a cartridge that any sampler has set aside.
 - A check-in makes one order at most, which the same check-in can't confirm if it's sent again.
@@ -138,9 +164,9 @@ Proved of the step in a check-in that picks the next order, for the rows and the
 - A new sample is ordered only where its study's count plus those on order is short.
 - A sampler is closing if it's closed, or owes a blank and has had no order for a sample since the
   point at which it was reopened. It's then told to start no sample, and any new order is a closing blank.
-- Any other sampler with two free cartridges isn't told to wait in a gap. Nor is one with unchecked
-  samples and a free cartridge, if it's closing or that's its last. The exceptions are `resting` and
-  `report_too_early`.
+- Any other sampler with two free cartridges isn't told to wait if it's due an opening blank, or if it's
+  in a gap and not in quarantine. Nor is one with unchecked samples and a free cartridge, if it's closing
+  or in quarantine, or that's its last. The exceptions are `resting` and `report_too_early`.
 
 Proved of a study's coverage, from the stored rows to the figures:
 - It takes in all of the study's samplers and no others, each with all of its orders in order.
@@ -154,34 +180,41 @@ Proved of a study's coverage, from the stored rows to the figures:
   blank in between fails, or a new design leaves their water out.
 
 Proved of the planner, for whatever orders, cartridges and readings it's given:
-- A sampler with unchecked samples that's closing or down to one cartridge is told to take its closing
-  blank, unless it has none, has an order to confirm, reported too early, or is resting after a
-  blank that clogged or was given back.
+- A sampler with unchecked samples that's closing, in quarantine or down to one cartridge is told to take
+  its closing blank, unless it has none, has an order to confirm, reported too early, or is resting after
+  a blank that clogged or was given back.
+- With the same exceptions, one that's due an opening blank is told to take it, if it has two cartridges
+  and no unchecked samples, and isn't closing.
 - After five orders in a row are given back, the next comes at least an hour after the last, unless
   it's a blank that follows a sample.
 - A sampler is `resting` only in that hour, or within `rest_minutes` of an order that ran.
 - A sample is sent again only within 12 hours, in the same water, while the gap is still there and
   the sampler is open and has another cartridge.
 
+Proved for whatever orders and cleanings a sampler has: which `quarantine` it has, and whether an unread
+blank `would_release` it.
+
 Checked on every change, and not proved: only scientists change studies, verdicts and strikes, only a
-full sample is struck, and a sampler changes only its own rows.
+full sample is struck, only staff record a cleaning, and a sampler changes only its own rows.
 
 Only tested:
 - That a sampler does rest between samples; when it repeats a clog or takes a blank before its last; how
   much it's asked to filter; and that an order which is still wanted is sent again.
 - That a reload is refused if it has a cartridge that was set aside.
 - That a reload notes the point at which a closed sampler was reopened, and that nothing else moves it.
-- How a salinity is read and cut, which readings are bad, and when the reason to wait is `no_reading`.
+- How a salinity is read and cut, which readings are bad, and when the reason to wait is `no_reading` or
+  `quarantined`.
 - That staff's valid requests are accepted and saved as they're sent, and why others are refused.
 - That a check-in saves its report before it picks the next order, and that no other route makes one.
-- Receipts, the reload list, and what the routes show, including the coverage route's use of the
-  figures above.
+- A cleaning's time and name, and that a second in a row changes nothing.
+- Receipts, the reload list, which blanks are listed as unread and in what order, and what the routes
+  show, including their use of the figures and answers above.
 - Sign-in, requests that race, and surviving crashes.
 
 src/season.tests plays random seasons with two studies and three samplers, and holds the replies to a
 plain model in src/logbook.tests. They have rests, lost replies, restarts, new designs, verdicts,
-strikes, bad readings, stale reports, orders that are confirmed by hand, reloads just after a close,
-retired samplers and cartridges that move.
+strikes, cleanings, bad readings, stale reports, orders that are confirmed by hand, reloads just after a
+close, retired samplers and cartridges that move.
 
 Each check-in recounts its study. With 200 targets, 8,000 orders and 1,000 cartridges aboard, one took
 about 7 ms.
