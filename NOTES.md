@@ -1,12 +1,12 @@
 # Notes
 
 ## Open questions about the spec
-- **Should the reload list have a sampler that can't take its opening blank?** Once it's cleaned, one
-  that's closed or has fewer than two cartridges is listed only while its study isn't covered. So in a
-  covered study it can stay at `needs_blank` with nobody sent to it.
-- **Does a second cleaning end the rest after opening blanks that kept clogging, or were given back?**
-  An opening blank has no rest first, but one that's ordered again rests like any blank. Here the rest
-  stands, since a cleaning may not have mended the pump.
+- **Should a short sample be accepted if its sampler was cleaned before any full blank followed it?** A
+  clog calls for no blank, so that cleaning was allowed, and no blank can check the sample now. Accepting
+  it would break rule 11, so it's refused for good, with 409 `cleaned_before_blank`.
+- **Should one be accepted if its sampler has no cartridge for the blank that it would then owe?** That
+  would break rule 3, so it's refused with 409 `blank_owed` until the sampler is reloaded, even a retired
+  one. If the sampler already owes a blank, accepting adds no debt, and goes through.
 
 ## Rules that must always hold
 1. No cartridge is used twice: no sampler is told to run one that's used or set aside.
@@ -17,8 +17,8 @@
 5. A filter is spent on a sample only where the study still has a gap, and never in unknown water.
 6. Nothing that the service has acknowledged is lost, and a check-in that's sent twice spends no
    more than one cartridge.
-7. Only scientists change a study, judge a blank, or strike or restore a sample. A sampler speaks only
-   for itself.
+7. Only scientists change a study, judge a blank, or accept, strike or restore a sample. A sampler
+   speaks only for itself.
 8. Neither a reload nor a bad reading cancels a closing blank.
 9. A report that names one cartridge changes no order that has another, and sets nothing aside for it.
 10. A sampler in quarantine is never told to start a sample or repeat, and only a scientist's verdict
@@ -26,6 +26,8 @@
 11. A full blank always lies between a cleaning and any full sample that its sampler took before it or
     takes after it.
 12. A recorded cleaning is never changed or lost.
+13. An acceptance is never lost. An accepted sample is a full sample in all of these rules, so it counts
+    once at most, and its recorded volume never changes.
 
 ## Other rules
 - A failed blank reaches back to the previous *clean* one on that sampler, across reloads, or to its
@@ -40,7 +42,8 @@
   Cleaning it again with no order in between changes nothing.
 - After any cleaning, an `opening_blank` is ordered until one runs in full: in any water, even in a
   covered study, and with no rest first. It needs two ready cartridges and a sampler that isn't closed.
-  One that clogs or is given back has the same rests as any blank. Being due one isn't `owes_blank`.
+  One that clogs or is given back has the same rests as any blank, and a second cleaning doesn't end
+  them. Being due one isn't `owes_blank`.
 - A repeat only follows a clog. A failed blank just reopens gaps, which are filled like any others.
 - A rest begins when the order was first made, even if it was sent again later.
 - A retired sampler still owes its blank, so it can't be emptied.
@@ -72,6 +75,10 @@
 - A volume is final, but a full sample or repeat can be struck. Its cartridge stays used, it calls for
   blanks as before, and it still shows its `cleanliness`. Striking or restoring any other order gets
   `not_a_full_sample`. A cartridge that was given back has no order, so it gets 404.
+- A sample or repeat that clogged after at least 1 ml can be accepted, at any time, and is then full in
+  its own place among the orders. So it ends a run of clogs, and calls for a blank only if no full one
+  has followed it. After a close and a reload, that's a `closing_blank` unless a sample has been ordered
+  since. A repeat that was already ordered stays one, and is sent again like any unconfirmed sample.
 - A verdict needs a confirmed blank, and can be replaced. A blank that clogged can fail, but can't be
   clean.
 - A sample is verified once a clean blank follows it with no failed or unread full blank in between.
@@ -83,6 +90,7 @@
 - The reload list has, in this order: samplers that owe a blank and have no cartridge (`blank_owed`);
   those whose quarantine `needs_cleaning`; and, while their study isn't covered, those with at most one
   (`out`), those that are `closed`, and those down to a quarter of their capacity (`low`). A retired
-  sampler is never listed.
+  sampler is never listed. Nor is one just for `needs_blank`, so in a covered study nobody is sent to a
+  cleaned sampler that's closed or has fewer than two cartridges.
 - The service is for one laboratory, whose staff all see everything. A sampler stays in one study, and
   no study, sampler or order is ever deleted.
