@@ -13,6 +13,11 @@ test "only full samples that no failed blank reaches are counted" {
     == Tally { counted: 2, verified: 1, contaminated: 1, clogged: 1, on_order: 1 }
 }
 
+test "an accepted sample is tallied as a full one, and not as a clog" {
+  expect fresh_cell(["acafxa"]).tally
+    == Tally { counted: 2, verified: 1, contaminated: 1, clogged: 1 }
+}
+
 test "one sampler's failed blank leaves another's samples alone" {
   expect fresh_cell(["ss", "sf", "s"]).tally == Tally { counted: 3, contaminated: 1 }
 }

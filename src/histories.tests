@@ -1,6 +1,7 @@
 // Builds histories for the tests from one letter for each order.
 //   s  a full sample      x  a clogged sample     r  a clogged repeat
 //   ?  an unconfirmed sample                      -  a skipped sample
+//   a  a short sample that was accepted
 //   b  an unread blank    c  a clean blank        f  a failed blank
 //   k  a clogged blank    !  an unconfirmed blank _  a skipped blank
 import ./design { Conditions }
@@ -22,7 +23,7 @@ pub fn order_of(letter: u8, cartridge: Str = "used", water: Conditions = fresh_e
     outcome: match letter {
       '?' | '!' => :unconfirmed
       '-' | '_' => :skipped
-      'x' | 'r' | 'k' => :ran(999)
+      'x' | 'r' | 'k' | 'a' => :ran(999)
       else => :ran(1000)
     },
     verdict: match letter {
@@ -30,6 +31,7 @@ pub fn order_of(letter: u8, cartridge: Str = "used", water: Conditions = fresh_e
       'f' => :failed
       else => none
     },
+    is_accepted: letter == 'a',
   }
 }
 

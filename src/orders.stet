@@ -28,10 +28,14 @@ pub data Order {
   ordered_at: Moment,
   outcome: Outcome = :unconfirmed,
   verdict: Verdict? = none,
-  is_struck: Bool = false,  // whether a scientist has ruled that it doesn't count
+  is_struck: Bool = false,    // whether a scientist has ruled that it doesn't count
+  is_accepted: Bool = false,  // whether one has ruled that it's full, though it came up short
 }
   where (verdict is none or purpose.is_blank)
+    and (not is_accepted
+      or (not purpose.is_blank and outcome is :ran(short) and 1 <= short < volume_ml))
     and (not is_struck
+      or is_accepted
       or (not purpose.is_blank and outcome is :ran(filtered) and filtered >= volume_ml))
 
 // Returns none until the order is confirmed.
@@ -43,24 +47,25 @@ pub fn Order.filtered_ml(self) -> Int? {
   }
 }
 
-// Claims rely on the four tests below, so each has a claim of its own.
+// Claims rely on the four tests below, so each has a claim of its own. To all of them, a sample
+// that was accepted ran in full.
 pub spec fn ran_in_full(order: Order) -> Bool {
   match order.outcome {
     :unconfirmed | :skipped => false
-    :ran(filtered) => not (filtered < order.volume_ml)
+    :ran(filtered) => order.is_accepted or not (filtered < order.volume_ml)
   }
 }
 
 pub fn Order.is_full(self) -> Bool {
   claim result == ran_in_full(self)
 
-  @outcome is :ran(filtered) and filtered >= @volume_ml
+  @outcome is :ran(filtered) and (filtered >= @volume_ml or @is_accepted)
 }
 
 pub fn Order.has_clogged(self) -> Bool {
   claim result == (@outcome is :ran(_) and not ran_in_full(self))
 
-  @outcome is :ran(filtered) and filtered < @volume_ml
+  @outcome is :ran(filtered) and filtered < @volume_ml and not @is_accepted
 }
 
 pub fn Order.is_full_sample(self) -> Bool {
@@ -75,8 +80,8 @@ pub fn Order.is_full_blank(self) -> Bool {
   @purpose.is_blank and @is_full()
 }
 
-// Whether this is the earlier order with no change but its verdict, its strike or its first
-// outcome.
+// Whether this is the earlier order with no change but its verdict, its acceptance, its strike or
+// its first outcome.
 pub fn Order.follows_from(self, earlier: Order) -> Bool {
   (earlier.outcome is :unconfirmed or @outcome == earlier.outcome)
     and @purpose == earlier.purpose

@@ -59,6 +59,16 @@ test "a blank follows every third full sample, without a rest" {
   expect plan(after(each("ss", "sssbss", "sx-sxrr"))) == :order(:sample, "a")
 }
 
+test "an accepted sample isn't repeated, ends a run of clogs and calls for blanks" {
+  expect plan(soon_after(each("a", "xa", "a-"))) == :wait(:resting)
+  expect plan(after("a")) == :order(:sample, "a")
+  expect plan(soon_after("arr")) == :order(:repeat, "a")
+  expect plan(soon_after("sas")) == :order(:blank, "a")
+  expect plan(after("fa")) == :order(:closing_blank, "a")
+  expect plan(Situation { ..after("a"), ready: ["c"] }) == :order(:closing_blank, "c")
+  expect plan(Situation { ..after("ab"), is_closing: true }) == :wait(:closed)
+}
+
 test "a clogged blank is repeated, with a rest if it keeps clogging" {
   expect plan(soon_after("ssskk")) == :order(:blank, "a")
   expect plan(soon_after("ssskkk")) == :wait(:resting)

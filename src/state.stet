@@ -223,6 +223,13 @@ pub State is saved_state.Stored {
     kept_stays = tx.keeps_rule("an order keeps its cartridge, and is confirmed only once", stays)
     proved require kept_stays
 
+    stays_accepted = after.orders.all_changes(before.orders, (_, was, now) => {
+      was?.is_accepted != true or now?.is_accepted == true
+    })
+
+    kept_accepted = tx.keeps_rule("an acceptance is never lost", stays_accepted)
+    proved require kept_accepted
+
     given_back = after.orders.all_changes(before.orders, ((name, number), _, now) => {
       order = now else return true
       order.outcome is not :skipped
@@ -378,6 +385,12 @@ fn check_authors(before: State, after: State, edit tx: Tx) {
   )
   tx.guard_rule("only a scientist strikes or restores a sample", strikes_by_scientist)
 
+  accepted_by_scientist = after.orders.all_changes(
+    before.orders,
+    (_, was, now) => by_scientist or not is_acceptance(was, now),
+  )
+  tx.guard_rule("only a scientist accepts a sample", accepted_by_scientist)
+
   cleanings_by_staff = after.samplers.all_changes(before.samplers, (_, was, now) => {
     tx.role >= access.technician_role or was?.cleanings == now?.cleanings
   })
@@ -388,6 +401,10 @@ fn check_authors(before: State, after: State, edit tx: Tx) {
   own_orders =
     after.orders.all_changes(before.orders, ((name, _), _, _) => access.speaks_for(tx, name))
   tx.guard_rule("a sampler speaks only for itself", own_row and own_orders)
+}
+
+fn is_acceptance(was: read Order?, now: read Order?) -> Bool {
+  now?.is_accepted == true and was?.is_accepted != true
 }
 
 fn State.has_at_most_one_order_for(self, label: Str) -> Bool {

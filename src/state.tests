@@ -167,6 +167,24 @@ test "only a scientist strikes or restores a sample" {
   }
 }
 
+fn accept_first(edit state: State) { set_order(edit state, 1, 'a', "a") }
+
+test "only a scientist accepts a sample" {
+  rule = "only a scientist accepts a sample"
+  expect broken_by_staff('x', accept_first) == ""
+  expect broken_rule(pier_with('x'), "tom", access.technician_role, accept_first) == rule
+  expect broken_by_pier(each('x', '?'), accept_first) == rule
+}
+
+test "an acceptance is never lost, and its volume never changes" {
+  expect broken_by_staff('a', state => set_struck(edit state, true)) == ""
+  expect broken_by_staff('a', state => set_order(edit state, 1, 'x', "a"))
+    == "an acceptance is never lost"
+  expect broken_by_staff(each('x', 'a'), state => {
+    state.orders.put(("pier", 1), Order { ..order_of('a', "a"), outcome: :ran(998) })
+  }) == "an order keeps its cartridge, and is confirmed only once"
+}
+
 fn set_verdict(edit state: State, verdict: orders.Verdict?) {
   _ = state.orders.update(("pier", 1), order => { order.verdict = verdict })
 }
