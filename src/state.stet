@@ -108,6 +108,20 @@ pub fn State.lacks_closing_cartridge(self, sampler: Str) -> Bool {
   orders.owes_blank(history)
 }
 
+// Whether a full blank lies between this order and each of its sampler's cleanings.
+pub fn State.is_clear_of_cleanings(self, name: Str, number: Int) -> Bool {
+  claim if @are_orders_in_turn() { result == @is_apart_from_cleanings(name, number) }
+
+  sampler = @samplers.get(name) else return false
+  history = @history(name)
+  previous = history[..number - 1].find_last_where(order => order.is_full_blank())
+  next = history[number..].find_where(order => order.is_full_blank())
+  sampler.cleanings.all(cleaning => {
+    (previous is some(at) and cleaning.after_order <= at)
+      or (next is some(ahead) and number + ahead < cleaning.after_order)
+  })
+}
+
 fn State.is_in_quarantine(self, sampler: Str) -> Bool {
   claim if @are_orders_in_turn() { result == @is_quarantined(sampler) }
 
@@ -289,6 +303,16 @@ pub State is saved_state.Stored {
       tx.keeps_rule("a reload leaves a cartridge for a blank that's owed", reload_leaves_one)
     proved require kept_reload
 
+    accepting_leaves_one = after.orders.all_changes(before.orders, ((name, _), was, now) => {
+      not is_acceptance(was, now)
+        or before.lacks_closing_cartridge(name)
+        or not after.lacks_closing_cartridge(name)
+    })
+
+    kept_accepting_leaves_one =
+      tx.keeps_rule("an acceptance calls for no blank that can't be taken", accepting_leaves_one)
+    proved require kept_accepting_leaves_one
+
     in_turn = after.orders.all_changes(before.orders, ((name, number), was, _) => {
       was is not none or after.is_turn_of(name, number)
     })
@@ -335,6 +359,14 @@ pub State is saved_state.Stored {
     kept_cleaned_in_turn =
       tx.keeps_rule("a cleaning follows every order, and any blank that's owed", cleaned_in_turn)
     proved require kept_cleaned_in_turn
+
+    accepted_apart = after.orders.all_changes(before.orders, ((name, number), was, now) => {
+      not is_acceptance(was, now) or after.is_clear_of_cleanings(name, number)
+    })
+
+    kept_accepted_apart =
+      tx.keeps_rule("a full blank lies between a cleaning and an accepted sample", accepted_apart)
+    proved require kept_accepted_apart
 
     nothing_leaves = after.studies.all_changes(before.studies, (_, _, now) => now is not none)
       and after.samplers.all_changes(before.samplers, (_, was, now) => {

@@ -185,6 +185,19 @@ test "an acceptance is never lost, and its volume never changes" {
   }) == "an order keeps its cartridge, and is confirmed only once"
 }
 
+test "an acceptance calls for no blank that can't be taken" {
+  for (second, rule) in [
+    (u8('r'), "an acceptance calls for no blank that can't be taken"),
+    ('k', "an acceptance calls for no blank that can't be taken"),
+    ('b', ""),  // It's been taken.
+    ('s', ""),  // It was owed already.
+  ] {
+    var before = pier_with('x')
+    set_order(edit before, 2, second, "b")
+    expect broken_rule(before, "ann", access.scientist_role, accept_first) == rule
+  }
+}
+
 fn set_verdict(edit state: State, verdict: orders.Verdict?) {
   _ = state.orders.update(("pier", 1), order => { order.verdict = verdict })
 }
@@ -276,6 +289,24 @@ test "a cleaning is never changed or lost" {
   expect broken_rule(before, "ann", role, state => set_cleanings(edit state, [])) == rule
   expect broken_rule(before, "ann", role, state => set_cleanings(edit state, [1])) == rule
   expect broken_rule(before, "ann", role, state => set_cleanings(edit state, [0], "tom")) == rule
+}
+
+// Accepts the x among these orders.
+fn broken_by_accepting(letters: Str, cleaned_after: [Int]) -> Text {
+  var before = pier_with('x')
+  for at, letter in letters.bytes { set_order(edit before, at + 1, letter, "c{at}") }
+  set_cleanings(edit before, cleaned_after)
+  at = letters.find('x') else panic("there's no clog")
+  broken_rule(before, "ann", access.scientist_role, state => {
+    set_order(edit state, at + 1, 'a', "c{at}")
+  })
+}
+
+test "a full blank lies between a cleaning and an accepted sample" {
+  rule = "a full blank lies between a cleaning and an accepted sample"
+  expect broken_by_accepting(each("bxb", "fxc"), [0, 3]) == ""
+  expect broken_by_accepting("bxb", [each(1, 2)]) == rule
+  expect broken_by_accepting(each("kxb", "bxk", "bx_"), [0, 3]) == rule
 }
 
 test "a study stays, and so do its samplers" {
