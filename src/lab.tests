@@ -124,6 +124,8 @@ pub fn judge(cartridge: Str, verdict: Str) -> Reply {
   scientist().put("/cartridges/{cartridge}/verdict", json.object().put("verdict", verdict).finish())
 }
 
+pub fn accept(cartridge: Str) -> Reply { scientist().put("/cartridges/{cartridge}/acceptance", "") }
+
 pub fn strike(cartridge: Str) -> Reply { scientist().put("/cartridges/{cartridge}/strike", "") }
 
 pub fn restore(cartridge: Str) -> Reply { scientist().delete("/cartridges/{cartridge}/strike") }

@@ -1030,6 +1030,199 @@ test "every order on a cartridge that's set aside says so, and its sample counts
   })
 }
 
+// Starts a study that needs three samples, and a sampler with c1 to c12. Its one order is a sample
+// on c1, which clogged at 950 ml.
+fn pier_after_short_sample() -> lab.Device {
+  lab.add_study("eels", design_of([target("ebb", 0, 5, 3)], samples_per_blank: 2))
+  var pier = empty_sampler("pier")
+  labels = List.filled_by(12, at => "c{at + 1}")
+  _ = pier.reload(labels.map(label => label[..]))
+  sample = pier.check_in()
+  expect told(sample) == "1 sample c1"
+  expect told(pier.run(sample, 950, tide: "low")) == "wait no_gap"
+  pier
+}
+
+fn pier_owes_blank() -> Bool {
+  technician().get("/samplers/pier").json_at("owes_blank") == "true"
+}
+
+test "a short sample that a scientist accepts is a full one from then on" with scenarios {
+  with_server(() => {
+    var pier = pier_after_short_sample()
+    expect figure("clogged") == 1 and figure("counted") == 0
+    for _ in 0..2 { expect lab.accept("c1").status() == 204 }
+
+    for _ in 0..2 {
+      expect figure("clogged") == 0 and figure("counted") == 1 and pier_owes_blank()
+      expect scientist().get("/studies/eels/coverage").int_at("uncovered.0.shortfall") == 2
+      shown = scientist().get("/cartridges/c1")
+      expect shown.text_at("status") == "full" and shown.int_at("filtered_ml") == 950
+      expect shown.json_at("accepted") == "true" and shown.text_at("cleanliness") == "unverified"
+      kill()
+      start([])
+    }
+
+    again = pier.check_in((1, 950))
+    expect again.text_at("receipt") == "already_recorded" and told(again) == "2 sample c2"
+    expect told(pier.run(again)) == "3 blank c3"
+  })
+}
+
+test "a sample that's accepted late is judged by the blank that followed it" with scenarios {
+  with_server(() => {
+    var pier = pier_after_short_sample(), reply = pier.check_in()
+    for (words, tide) in [("2 repeat c2", "ebb"), ("3 sample c3", "ebb"), ("4 blank c4", "low")] {
+      expect told(reply) == words
+      reply = pier.run(reply, tide: tide)
+    }
+
+    _ = lab.judge("c4", "clean")
+    wait(30 * day)
+    expect lab.accept("c1").status() == 204
+    coverage = scientist().get("/studies/eels/coverage")
+    expect coverage.int_at("covered.0.samples.counted") == 3
+    expect coverage.int_at("covered.0.samples.verified") == 3
+    expect coverage.json_at("is_covered") == "true" and not pier_owes_blank()
+    expect told(pier.check_in()) == "wait no_gap"
+
+    _ = lab.judge("c4", "failed")
+    expect figure("counted") == 0 and figure("contaminated") == 3
+  })
+}
+
+test "a repeat isn't sent again once an acceptance has filled its gap" with scenarios {
+  with_server(() => {
+    pier = pier_after_short_sample()
+    smaller = design_of([target("ebb", 0, 5, 1)], samples_per_blank: 2)
+    _ = scientist().put("/studies/eels/design", smaller)
+    expect told(pier.check_in()) == "2 repeat c2"
+    expect lab.accept("c1").status() == 204
+    expect told(pier.check_in()) == "confirm 2"
+    expect told(pier.check_in((2, 0))) == "3 blank c2"
+  })
+}
+
+test "an accepted sample can be struck, and outlasts a new design" with scenarios {
+  with_server(() => {
+    _ = pier_after_short_sample()
+    expect conflict_of(lab.strike("c1")) == "not_a_full_sample"
+    expect lab.accept("c1").status() == 204 and lab.strike("c1").status() == 204
+    for _ in 0..2 {
+      expect figure("struck") == 1 and figure("counted") == 0 and figure("clogged") == 0
+      expect lab.accept("c1").status() == 204
+    }
+
+    expect lab.restore("c1").status() == 204
+    larger = design_of([target("ebb", 0, 5, 3)], samples_per_blank: 2).replace("1000", "2000")
+    expect scientist().put("/studies/eels/design", larger).status() == 200
+    expect figure("counted") == 1
+  })
+}
+
+test "a closed sampler takes a closing blank for a sample that's accepted" with scenarios {
+  with_server(() => {
+    var pier = pier_after_short_sample()
+    lab.close("pier")
+    expect told(pier.check_in()) == "wait closed"
+    is_reloaded = each(false, true)
+    if is_reloaded { _ = pier.reload(["c2", "c3", "c4"]) }
+
+    expect lab.accept("c1").status() == 204
+    blank = pier.check_in()
+    expect told(blank) == "2 closing_blank c2"
+    expect told(pier.run(blank)) == if is_reloaded { "3 sample c3" } else { "wait closed" }
+  })
+}
+
+test "only a scientist accepts, and only a sample that clogged after some water" with scenarios {
+  with_server(() => {
+    var pier = pier_after_short_sample()
+    for client in [technician(), pier.client] {
+      expect client.put("/cartridges/c1/acceptance", "").status() == 403
+    }
+
+    expect lab.accept("c12").status() == 404
+    expect told(pier.check_in()) == "2 repeat c2"
+    expect conflict_of(lab.accept("c2")) == "not_a_short_sample"
+    expect technician().put("/samplers/pier/orders/2/volume", `{"volume_ml":0}`).status() == 204
+    expect conflict_of(lab.accept("c2")) == "not_a_short_sample"
+
+    repeat = pier.check_in()
+    expect told(repeat) == "3 repeat c3"
+    _ = pier.run(repeat, tide: "low")
+    lab.close("pier")
+    blank = pier.check_in()
+    expect told(blank) == "4 closing_blank c4"
+    _ = pier.run(blank, 400)
+    for label in ["c3", "c4"] {
+      expect conflict_of(lab.accept(label)) == "not_a_short_sample"
+    }
+
+    expect not scientist().get("/samplers/pier/orders").contains("accepted")
+    expect figure("counted") == 1 and figure("clogged") == 2
+  })
+}
+
+test "a short sample isn't accepted if a cleaning came before its blank" with scenarios {
+  with_server(() => {
+    var pier = pier_after_short_sample()
+    expect lab.clean("pier").status() == 200
+    expect conflict_of(lab.accept("c1")) == "cleaned_before_blank"
+
+    // The opening blank can't vouch for it, though a later clog is accepted as usual.
+    _ = pier.run(pier.run(pier.check_in()), 1, tide: "low")
+    _ = lab.judge("c2", "clean")
+    expect conflict_of(lab.accept("c1")) == "cleaned_before_blank"
+    expect lab.accept("c3").status() == 204
+    expect figure("counted") == 1 and figure("clogged") == 1
+    expect conflict_of(lab.clean("pier")) == "blank_owed"
+  })
+}
+
+test "a short sample is accepted after a visit, if a full blank came before the cleaning"
+    with scenarios {
+  with_server(() => {
+    var pier = pier_after_short_sample()
+    _ = pier.run(pier.check_in(), tide: "low")
+    lab.close("pier")
+    expect told(pier.run(pier.check_in())) == "wait closed"
+    expect lab.clean("pier").status() == 200
+    _ = pier.reload([])
+    expect lab.accept("c1").status() == 204
+    expect figure("counted") == 2 and not pier_owes_blank()
+  })
+}
+
+test "a short sample isn't accepted until its sampler has a cartridge for the blank"
+    with scenarios {
+  with_server(() => {
+    var pier = pier_after_short_sample()
+    _ = pier.reload([])
+    expect conflict_of(lab.accept("c1")) == "blank_owed"
+    expect figure("clogged") == 1 and not pier_owes_blank()
+
+    _ = pier.reload(["d1"])
+    expect lab.accept("c1").status() == 204
+    blank = pier.check_in()
+    expect told(blank) == "2 closing_blank d1"
+    expect told(pier.run(blank, 10)) == "wait empty"
+    expect lab.accept("c1").status() == 204
+  })
+}
+
+test "a short sample is accepted if its sampler's last cartridge has gone to a blank it owes"
+    with scenarios {
+  with_server(() => {
+    var pier = pier_after_short_sample()
+    _ = pier.reload(["d1", "d2"])
+    blank = pier.run(pier.check_in())
+    expect told(blank) == "3 closing_blank d2"
+    if each(false, true) { _ = pier.run(blank, 10) }
+    expect lab.accept("c1").status() == 204 and figure("counted") == 2
+  })
+}
+
 test "when two samplers are loaded with one cartridge at once, only one gets it" with scenarios {
   with_server(() => {
     lab.add_study("eels", design_of([target("ebb", 0, 5, 1)]))
@@ -1108,21 +1301,22 @@ test "whatever fails, a report that's sent again leads to the same one order" wi
   })
 }
 
-// Takes a sampler through a sample and a blank, and leaves an order open, so that the two tests
-// below have a request that works for each route.
+// Takes a sampler through two clogs, a sample and a blank, and leaves an order open, so that the
+// two tests below have a request that works for each route.
 fn set_up_customer(name: Str) -> Customer {
   design = design_of([target("ebb", 0, 5, 3)], samples_per_blank: 1)
   lab.add_study(name, design)
   _ = scientist().put("/studies/{name}/design", design)
-  var device = lab.deploy(name, 6, study: name)
+  var device = lab.deploy(name, 8, study: name)
   _ = lab.register("{name}-spare", name, 2)
   _ = lab.clean("{name}-spare")
-  blank = device.run(device.check_in())
-  _ = device.run(blank)
-  _ = lab.judge("{name}2", "clean")
-  _ = lab.restore("{name}1")
-  _ = lab.strike("{name}1")
-  _ = technician().put("/samplers/{name}/orders/3/volume", `{"volume_ml":0}`)
+  var reply = device.check_in()
+  for volume_ml in [950, 950, 1000, 1000] { reply = device.run(reply, volume_ml) }
+  _ = lab.judge("{name}4", "clean")
+  _ = lab.accept("{name}1")
+  _ = lab.restore("{name}3")
+  _ = lab.strike("{name}3")
+  _ = technician().put("/samplers/{name}/orders/5/volume", `{"volume_ml":0}`)
   _ = device.check_in()
 
   Customer {

@@ -28,6 +28,7 @@ data OrderView {
   filtered_ml: Int?,
   cleanliness: Cleanliness?,  // only for a full sample
   verdict: Verdict?,
+  accepted: Bool?,   // only if it's true
   struck: Bool?,     // only if it's true
   set_aside: Bool?,  // only if it's true, when the filter may have been used twice
 }
@@ -55,6 +56,7 @@ fn view_of(state: State, sampler: Str, number: Int, order: Order, found: Cleanli
     filtered_ml: order.filtered_ml(),
     cleanliness: if order.is_full_sample() { found } else { none },
     verdict: order.verdict,
+    accepted: if order.is_accepted { true } else { none },
     struck: if order.is_struck { true } else { none },
     set_aside: if state.is_untouched(order.cartridge) { none } else { true },
   }

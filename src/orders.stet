@@ -80,6 +80,11 @@ pub fn Order.is_full_blank(self) -> Bool {
   @purpose.is_blank and @is_full()
 }
 
+// Whether it's a sample that clogged with some water through it, which a scientist may accept.
+pub fn Order.is_short_sample(self) -> Bool {
+  not @purpose.is_blank and @has_clogged() and @outcome != :ran(0)
+}
+
 // Whether this is the earlier order with no change but its verdict, its acceptance, its strike or
 // its first outcome.
 pub fn Order.follows_from(self, earlier: Order) -> Bool {

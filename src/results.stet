@@ -1,4 +1,5 @@
-// The routes for the laboratory's side: verdicts, strikes, and what they leave of the study.
+// The routes for the laboratory's side: verdicts, acceptances, strikes, and what they leave of the
+// study.
 import error
 import json { Json }
 import server/http { Request, Response, Staff }
@@ -9,10 +10,11 @@ import ./design { Target }
 import ./names { Name }
 import ./orders { Verdict }
 import ./quarantine { UnreadBlank }
-import ./state { database }
+import ./state { database, State }
 
 pub fn add_routes(edit router: http.Router<Text>) {
   router.write("PUT /cartridges/:cartridge/verdict", judge)
+  router.write("PUT /cartridges/:cartridge/acceptance", accept)
   router.write("PUT /cartridges/:cartridge/strike", strike)
   router.write("DELETE /cartridges/:cartridge/strike", restore)
   router.read("GET /studies/:study/coverage", show_coverage)
@@ -41,6 +43,42 @@ fn judge(by: Scientist, request: Request, cartridge: Name, finding: Finding) -> 
     state.orders.put(key, orders.Order { ..order, verdict: finding.verdict })
     http.empty(204)
   })
+}
+
+fn accept(by: Scientist, request: Request, cartridge: Name) -> Response {
+  database.write(request, by.caller, (state, _) => {
+    accept_sample(edit state, cartridge)
+    http.empty(204)
+  })
+}
+
+// A clog called for no blank, so its sampler may have been cleaned or emptied without one.
+fn accept_sample(edit state: State, cartridge: Str) {
+  ((name, number), order) = state.orders.find(it => it.cartridge, cartridge)
+    else fail error.not_found("that cartridge has no order")
+  if order.is_accepted { return }
+  if not order.is_short_sample() {
+    fail error.conflict(
+      "that cartridge isn't a sample that clogged after at least 1 ml",
+      code: "not_a_short_sample",
+    )
+  }
+
+  if not state.is_clear_of_cleanings(name, number) {
+    fail error.conflict(
+      "the sampler was cleaned before a full blank could check that sample",
+      code: "cleaned_before_blank",
+    )
+  }
+
+  was_stranded = state.lacks_closing_cartridge(name)
+  state.orders.put((name, number), orders.Order { ..order, is_accepted: true })
+  if not was_stranded and state.lacks_closing_cartridge(name) {
+    fail error.conflict(
+      "reload the sampler first, since it has no cartridge for that sample's blank",
+      code: "blank_owed",
+    )
+  }
 }
 
 fn strike(by: Scientist, request: Request, cartridge: Name) -> Response {
