@@ -42,6 +42,7 @@ pub data Entry {
   status: Status = :unconfirmed,
   verdict: Text = "",
   is_struck: Bool = false,
+  is_accepted: Bool = false,
 }
 
 // Notes a volume that the service is sent, and returns the receipt that it should give.
@@ -72,7 +73,9 @@ pub data Site {
   log: List<Entry> = [],
   cleanings: List<Cleaning> = [],
   is_closed: Bool = false,
-  owes_closing_blank: Bool = false,  // whether it has owed a blank ever since it was closed
+  // whether it has had no order for a sample since it was closed
+  is_idle_since_close: Bool = false,
+  owes_closing_blank: Bool = false,  // whether it owes a blank for a sample from before that
   is_retired: Bool = false,
 }
 
@@ -285,6 +288,25 @@ pub fn Logbook.refusal_of(self, at: Int, labels: [Text]) -> Text? {
   } else {
     none
   }
+}
+
+// The error that accepting this order should get, if any.
+pub fn Logbook.refusal_to_accept(self, site: Site, index: Int) -> Text? {
+  entry = site.log[index]
+  if entry.is_accepted { return none }
+  if entry.is_blank or not (entry.recorded_ml is some(ml) and 1 <= ml < entry.asked_ml) {
+    return "not_a_short_sample"
+  }
+
+  // Walk on from it until a full blank, which has to come before any cleaning.
+  for at in index..site.log.size {
+    if site.log[at].is_blank and site.log[at].status == :full { return none }
+    if site.cleanings.any(cleaning => cleaning.after_order == at + 1) {
+      return "cleaned_before_blank"
+    }
+  }
+
+  if @ready(site).is_empty() and not site.owes_blank() { "blank_owed" } else { none }
 }
 
 pub data Reload is Json {

@@ -1223,6 +1223,46 @@ test "a short sample is accepted if its sampler's last cartridge has gone to a b
   })
 }
 
+test "of an acceptance and a cleaning or an emptying that race, just one goes through"
+    with scenarios {
+  with_server(() => {
+    _ = pier_after_short_sample()
+    is_cleaning = each(true, false)
+    replies = simulate(only: [], () => tasks.map_index(2, at => {
+      if at == 0 { return lab.accept("c1") }
+      if is_cleaning { lab.clean("pier") } else { lab.load("pier", []) }
+    }))
+
+    ending = (replies[0].status(), replies[1].status(), figure("counted"))
+    expect ending == (204, 409, 1) or ending == (409, 200, 0)
+  })
+}
+
+test "a check-in that races an acceptance starts no repeat after it" with scenarios {
+  with_server(() => {
+    pier = pier_after_short_sample()
+    _ = scientist().put("/studies/eels/design", design_of([target("ebb", 0, 5, 1)]))
+    replies = simulate(only: [], () => {
+      tasks.map_index(2, at => if at == 0 { pier.check_in() } else { lab.accept("c1") })
+    })
+
+    heard = (told(replies[0]), told(pier.check_in()))
+    expect heard == ("2 repeat c2", "confirm 2") or heard == ("2 blank c2", "2 blank c2")
+  })
+}
+
+test "whatever fails, an acceptance that's sent twice is kept, and counts once" with scenarios {
+  with_server(() => {
+    _ = pier_after_short_sample()
+    replies = simulate(() => tasks.map_index(2, _ => lab.accept("c1")))
+    if replies.any(reply => reply.end is :status(204)) { expect figure("counted") == 1 }
+
+    expect lab.accept("c1").status() == 204
+    expect figure("counted") == 1 and figure("clogged") == 0
+    expect scientist().get("/cartridges/c1").int_at("filtered_ml") == 950
+  })
+}
+
 test "when two samplers are loaded with one cartridge at once, only one gets it" with scenarios {
   with_server(() => {
     lab.add_study("eels", design_of([target("ebb", 0, 5, 1)]))

@@ -122,6 +122,7 @@ fn Season.note_order(edit self, at: Int, take entry: Entry) {
   expect site.log.all(earlier => earlier.status != :unconfirmed)
   if not entry.is_blank {
     expect @book.room(site.study, entry.water) > 0 and not site.is_closed
+    @book.sites[at].is_idle_since_close = false
   }
 
   @book.sites[at].log.push(entry)
@@ -198,6 +199,25 @@ fn Season.judge(edit self, at: Int) {
   }
 }
 
+// Anyone on the staff may try to accept any order. A technician may just have emptied the sampler.
+fn Season.accept(edit self, at: Int) {
+  if Sim.below(4) == 0 { @load(at, []) }
+  for index in 0..@book.sites[at].log.size {
+    entry = @book.sites[at].log[index]
+    if entry.status == :skipped or Sim.below(2) > 0 { continue }
+    if Sim.below(4) == 0 {
+      expect technician().put("/cartridges/{entry.cartridge}/acceptance", "").status() == 403
+    } else if @book.refusal_to_accept(@book.sites[at], index) is some(refusal) {
+      expect lab.accept(entry.cartridge).text_at("error") == refusal
+    } else {
+      expect lab.accept(entry.cartridge).status() == 204
+      edit site = @book.sites[at]
+      (site.log[index].status, site.log[index].is_accepted) = (:full, true)
+      site.owes_closing_blank = site.is_idle_since_close and site.owes_blank()
+    }
+  }
+}
+
 // Anyone on the staff may try to strike or restore any order.
 fn Season.strike(edit self, at: Int) {
   for edit entry in @book.sites[at].log {
@@ -228,7 +248,7 @@ fn Season.confirm_by_hand(edit self, at: Int) {
   edit site = @book.sites[at]
   path = "/samplers/{site.device.name}/orders/{site.log.size}/volume"
   edit latest = site.log.last() else return
-  volume_ml = [0, latest.asked_ml][Sim.below(2)]
+  volume_ml = [0, 1, latest.asked_ml][Sim.below(3)]
   is_open = latest.report(volume_ml, is_listed: false) == "recorded"
   reply = technician().put(path, json.object().put("volume_ml", volume_ml).finish())
   expect reply.status() == if is_open { 204 } else { 409 }
@@ -240,6 +260,7 @@ fn Season.close(edit self, at: Int) {
   edit site = @book.sites[at]
   lab.close(site.device.name)
   (site.is_closed, site.owes_closing_blank) = (true, site.owes_blank())
+  site.is_idle_since_close = true
   if Sim.below(2) == 0 { @top_up(at) }
 }
 
@@ -402,6 +423,7 @@ data Listed is Json {
   status: Text,
   filtered_ml: Int?,
   cleanliness: Text?,
+  accepted: Bool?,
   struck: Bool = false,
   set_aside: Bool?,
 }
@@ -423,6 +445,7 @@ fn Season.check_orders(self, at: Int) {
       status: entry.status.name,
       filtered_ml: entry.recorded_ml,
       cleanliness: site.cleanliness(index),
+      accepted: if entry.is_accepted { true } else { none },
       struck: entry.is_struck,
       set_aside: if @book.is_set_aside(entry.cartridge) { true } else { none },
     }
@@ -462,7 +485,7 @@ pub fn play(steps: Int) {
 
   for _ in 0..steps {
     at = Sim.below(3)
-    match Sim.below(72) {
+    match Sim.below(76) {
       0..=4 => season.judge(at)
       5..=8 => season.top_up(at)
       9 => season.strip(at)
@@ -481,6 +504,7 @@ pub fn play(steps: Int) {
       23..=25 => season.run_anyway(at)
       28..=30 => season.strike(at)
       31..=34 => season.clean(at)
+      35..=38 => season.accept(at)
       _ if season.book.sites[at].is_retired and Sim.below(2) == 0 => season.replace_key(at)
       else => season.check_in(at, random_water())
     }
