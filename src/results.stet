@@ -10,7 +10,7 @@ import ./design { Target }
 import ./names { Name }
 import ./orders { Verdict }
 import ./quarantine { UnreadBlank }
-import ./state { database, State }
+import ./state { database, OrderKey, State }
 
 pub fn add_routes(edit router: http.Router<Text>) {
   router.write("PUT /cartridges/:cartridge/verdict", judge)
@@ -52,8 +52,38 @@ fn accept(by: Scientist, request: Request, cartridge: Name) -> Response {
   })
 }
 
+// The ticket's words: a sample or repeat that clogged after filtering at least 1 ml.
+spec fn came_up_short(order: orders.Order) -> Bool {
+  order.purpose is :sample | :repeat and order.outcome is :ran(ml) and 1 <= ml < order.volume_ml
+}
+
+spec fn is_acceptable(state: State, key: OrderKey) -> Bool {
+  order = state.orders.row(key) else return false
+  order.is_accepted
+    or (came_up_short(order)
+      and state.is_apart_from_cleanings(key.0, key.1)
+      and state.is_blank_provided_for(key.0, key.1))
+}
+
 // A clog called for no blank, so its sampler may have been cleaned or emptied without one.
 fn accept_sample(edit state: State, cartridge: Str) {
+  spec before = old state
+  claim if before.is_valid() {
+    succeeds == any key: OrderKey {
+      before.has_taken(key, cartridge) and is_acceptable(before, key)
+    }
+  }
+
+  // It marks that cartridge's order, and changes nothing else of any order.
+  claim every key: OrderKey {
+    if succeeds and before.is_valid() {
+      state.orders.row(key) == match before.orders.row(key) {
+        some(was) if before.has_taken(key, cartridge) => orders.Order { ..was, is_accepted: true }
+        was => was
+      }
+    }
+  }
+
   ((name, number), order) = state.orders.find(it => it.cartridge, cartridge)
     else fail error.not_found("that cartridge has no order")
   if order.is_accepted { return }
@@ -71,8 +101,13 @@ fn accept_sample(edit state: State, cartridge: Str) {
     )
   }
 
+  prove if before.is_valid() { before.has_taken((name, number), cartridge) }
   was_stranded = state.lacks_closing_cartridge(name)
   state.orders.put((name, number), orders.Order { ..order, is_accepted: true })
+  proof {
+    if before.is_valid() { state.acceptance_shows_debt(before, name, number) }
+  }
+
   if not was_stranded and state.lacks_closing_cartridge(name) {
     fail error.conflict(
       "reload the sampler first, since it has no cartridge for that sample's blank",

@@ -116,6 +116,22 @@ pub fn State.is_clear_of_cleanings(self, name: Str, number: Int) -> Bool {
   history = @history(name)
   previous = history[..number - 1].find_last_where(order => order.is_full_blank())
   next = history[number..].find_where(order => order.is_full_blank())
+  prove every cleaned: Int {
+    if @are_orders_in_turn() {
+      @has_blank_between(name, number, cleaned)
+        == ((previous is some(at) and cleaned <= at)
+          or (next is some(ahead) and number + ahead < cleaned))
+    }
+  } by {
+    prove every between: Int {
+      if @are_orders_in_turn() and @orders.row((name, between)) is some(order) {
+        1 <= between <= history.size
+          and order == history[between - 1]
+          and (between <= number or order == history[number..][between - number - 1])
+      }
+    }
+  }
+
   sampler.cleanings.all(cleaning => {
     (previous is some(at) and cleaning.after_order <= at)
       or (next is some(ahead) and number + ahead < cleaning.after_order)
@@ -364,9 +380,7 @@ pub State is saved_state.Stored {
       not is_acceptance(was, now) or after.is_clear_of_cleanings(name, number)
     })
 
-    kept_accepted_apart =
-      tx.keeps_rule("a full blank lies between a cleaning and an accepted sample", accepted_apart)
-    proved require kept_accepted_apart
+    tx.guard_rule("a full blank lies between a cleaning and an accepted sample", accepted_apart)
 
     nothing_leaves = after.studies.all_changes(before.studies, (_, _, now) => now is not none)
       and after.samplers.all_changes(before.samplers, (_, was, now) => {
@@ -386,6 +400,7 @@ pub State is saved_state.Stored {
       proved require if before.is_valid() { after.is_valid() }
       proved require if before.is_valid() { in_turn }
       proved require if before.is_valid() { spares_quarantined }
+      proved require if before.is_valid() { accepted_apart }
 
       // Staff can't leave a sampler without its closing blank, and another sampler can only do so
       // by admitting that it ran one of its cartridges. The id is tested last, since the proof

@@ -83,6 +83,12 @@ pub spec fn State.is_unchecked(self, name: Str, number: Int) -> Bool {
   }
 }
 
+pub spec fn State.has_blank_after(self, name: Str, number: Int) -> Bool {
+  any later: Int {
+    later > number and @orders.row((name, later)) is some(blank) and blank.is_full_blank()
+  }
+}
+
 pub spec fn State.owes_blank(self, name: Str) -> Bool {
   opaque
   any number: Int { @is_unchecked(name, number) }
@@ -91,6 +97,11 @@ pub spec fn State.owes_blank(self, name: Str) -> Bool {
 pub spec fn State.is_stranded(self, name: Str) -> Bool {
   opaque
   @owes_blank(name) and not @keeps_cartridge(name)
+}
+
+// Whether a blank has checked this order, or can, or its sampler owes one in any case.
+pub spec fn State.is_blank_provided_for(self, name: Str, number: Int) -> Bool {
+  @has_blank_after(name, number) or @keeps_cartridge(name) or @owes_blank(name)
 }
 
 // Whether the sampler owes no blank, and has no order past this number.

@@ -60,11 +60,37 @@ pub proof fn State.history_shows_quarantine(self, name: Str, history: [Order]) {
   }
 }
 
+// Accepting a sample moves no cartridge, and adds a debt only if no full blank has followed it.
+pub proof fn State.acceptance_shows_debt(self, before: State, name: Str, number: Int) {
+  require identical(@samplers, before.samplers)
+  require before.orders.row((name, number)) is some(was)
+    and was.is_short_sample()
+    and @orders.row((name, number)) == Order { ..was, is_accepted: true }
+  require every key: OrderKey {
+    key == (name, number) or @orders.row(key) == before.orders.row(key)
+  }
+
+  claim (@is_stranded(name) and not before.is_stranded(name))
+    == not before.is_blank_provided_for(name, number)
+
+  prove every key: OrderKey, label: Text { @has_taken(key, label) == before.has_taken(key, label) }
+  prove every label: Text { @is_untaken(label) == before.is_untaken(label) }
+  prove every label: Text { @is_set_aside(label) == before.is_set_aside(label) }
+  prove @keeps_cartridge(name) == before.keeps_cartridge(name)
+  prove @is_unchecked(name, number) == not before.has_blank_after(name, number)
+  prove every other: Int {
+    other == number or @is_unchecked(name, other) == before.is_unchecked(name, other)
+  }
+
+  prove @owes_blank(name) == (before.owes_blank(name) or not before.has_blank_after(name, number))
+}
+
 // Whether the change at most confirmed or judged this sampler's orders.
 spec fn has_no_new_order(before: State, after: State, name: Str) -> Bool {
   every key: OrderKey {
     key.0 != name or match (before.orders.row(key), after.orders.row(key)) {
-      (some(earlier), some(later)) => later.follows_from(earlier)
+      (some(earlier), some(later)) =>
+        later.follows_from(earlier) and later.is_accepted == earlier.is_accepted
       (was, now) => was is none and now is none
     }
   }
@@ -115,11 +141,14 @@ proof fn stranding_needs_a_cause(before: State, after: State) {
   }
 }
 
-// A full blank stays one, so only a new sample or a new cleaning has to show that it has one.
+// A full blank stays one, so only a new cleaning, or a sample that's new or newly accepted, has to
+// show that it has one.
 proof fn cleanings_stay_apart(before: State, after: State) {
   spec orders_fit = every name: Text, number: Int {
     match (before.orders.row((name, number)), after.orders.row((name, number))) {
       (some(earlier), some(later)) => later.follows_from(earlier)
+        and (later.is_accepted == earlier.is_accepted
+          or (later.is_accepted and after.is_apart_from_cleanings(name, number)))
       (none, some(order)) => order.purpose.is_blank or after.is_apart_from_cleanings(name, number)
       (was, none) => was is none
     }
