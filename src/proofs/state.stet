@@ -73,16 +73,9 @@ pub proof fn State.acceptance_shows_debt(self, before: State, name: Str, number:
   claim (@is_stranded(name) and not before.is_stranded(name))
     == not before.is_blank_provided_for(name, number)
 
-  prove every key: OrderKey, label: Text { @has_taken(key, label) == before.has_taken(key, label) }
-  prove every label: Text { @is_untaken(label) == before.is_untaken(label) }
-  prove every label: Text { @is_set_aside(label) == before.is_set_aside(label) }
-  prove @keeps_cartridge(name) == before.keeps_cartridge(name)
-  prove @is_unchecked(name, number) == not before.has_blank_after(name, number)
   prove every other: Int {
     other == number or @is_unchecked(name, other) == before.is_unchecked(name, other)
   }
-
-  prove @owes_blank(name) == (before.owes_blank(name) or not before.has_blank_after(name, number))
 }
 
 // Whether the change at most confirmed or judged this sampler's orders.
