@@ -49,6 +49,7 @@ error is `{"error": code, "message": …}`, with a `field` if it's about one.
 | `POST /studies` | scientist | Creates a study from `name` and `design` |
 | `PUT /studies/:study/design` | scientist | Replaces the design |
 | `PUT /cartridges/:label/verdict` | scientist | Records a blank's `verdict`, `clean` or `failed` |
+| `PUT /cartridges/:label/acceptance` | scientist | Accepts a sample that came up short, and takes no body. See below |
 | `PUT`, `DELETE /cartridges/:label/strike` | scientist | Strikes a full sample, or restores it. A struck one shows `"struck": true`, and coverage has it under `struck` alone, so its gap reopens |
 | `GET /studies`, `/studies/:study` | staff | Lists the studies, or shows one |
 | `GET /studies/:study/coverage` | staff | Shows the `uncovered` and `covered` targets |
@@ -70,13 +71,29 @@ A **design** has:
 - `targets`: up to 200 that don't overlap. Each has a `tide` (`low`, `flood`, `high` or `ebb`),
   `salinity_from`, `salinity_below` and the number of samples `needed`. Salinity is 0 to 100, with at
   most three decimal places.
-- `volume_ml`: what each sample and blank should filter. Anything less is a clog.
+- `volume_ml`: what each sample and blank should filter. Anything less is a clog, unless it's accepted.
 - `samples_per_blank`: how many full samples a sampler takes between blanks.
 - `rest_minutes` (60): the time from a sampler's last order that ran to its next sample.
 - `max_repeats` (2): how many clogs in a row are repeated without that rest.
 
+## Accepting a short sample
+A scientist can keep a sample or repeat that clogged after at least 1 ml, by
+`PUT /cartridges/c1/acceptance`, which answers 204. From then on it's a full sample like any other, here
+and in every rule: it counts, calls for blanks, can be struck and isn't repeated. It shows `status`
+`full` and `"accepted": true`, with `filtered_ml` as it was. Accepting it again changes nothing, and
+nothing undoes it, so strike one that was accepted by mistake.
+
+A cartridge with no order gets 404. Other refusals are 409:
+
+| `error` | Why |
+|-|-|
+| `not_a_short_sample` | It's a blank, is unconfirmed, filtered all that was asked, or was confirmed at 0 ml |
+| `cleaned_before_blank` | Its sampler was cleaned before any full blank followed it, so no blank can check it now |
+| `blank_owed` | Its sampler owes no blank, but would, and has no cartridge for one. Reload it, and try again |
+
 ## Visiting a sampler
-1. **Close it,** by `POST /samplers/pier/close`.
+1. **Close it,** by `POST /samplers/pier/close`. Have a scientist accept any short samples that are worth
+   keeping, since a clog calls for no blank, and after the cleaning it may be too late.
 2. **Let it take its closing blank,** if it owes one. Wait until `GET /samplers/pier` shows `owes_blank`
    false and `unconfirmed_order` null, since cleaning washes away what that blank would show. If it has
    no cartridge left for the blank, reload it and close it again.
@@ -136,9 +153,10 @@ Proved for every route:
 - Only a sampler sets a cartridge aside, and nothing undoes that.
 - An order is never removed or given another cartridge, and its outcome is recorded only once. It's
   skipped only by its own sampler, whose latest check-in reported 0 ml and listed the cartridge.
+- An acceptance is never lost, and an accepted sample's volume never changes.
 - Only the closing blank takes a sampler's last free cartridge. A reload leaves one if a blank is owed,
-  and nothing that staff do takes it away. The sampler itself may say that it's gone, and another
-  sampler can take it away only by setting it aside.
+  and nothing that staff do takes it away, or calls for a blank that wasn't owed when there's none. The
+  sampler itself may say that it's gone, and another sampler can take it away only by setting it aside.
 - A sampler's orders are numbered from 1, and only its last can be unconfirmed.
 - Only a blank that ran has a verdict, and only a full one is clean.
 - No sample or repeat is ordered for a sampler in quarantine, and a quarantine ends only if a verdict
@@ -146,6 +164,7 @@ Proved for every route:
 - A cleaning is recorded only after all of its sampler's orders, with none unconfirmed and no blank
   owed. It's never changed or lost.
 - A full blank lies between a cleaning and every full sample of that sampler's, before it or after it.
+  That includes accepted ones.
 - No study or sampler is removed, and a sampler stays in its study.
 
 Proved of a check-in, from the request as it was read to the answer before it's written as JSON:
@@ -168,6 +187,10 @@ Proved of the step in a check-in that picks the next order, for the rows and the
   in a gap and not in quarantine. Nor is one with unchecked samples and a free cartridge, if it's closing
   or in quarantine, or that's its last. The exceptions are `resting` and `report_too_early`.
 
+Proved of the step that accepts a sample: it's refused exactly when the cartridge has no order, or for
+a reason in the table above. Otherwise it marks that order as accepted, and changes nothing else of any
+order.
+
 Proved of a study's coverage, from the stored rows to the figures:
 - It takes in all of the study's samplers and no others, each with all of its orders in order.
 - A band has its lower bound and not its upper one, and no water falls in two targets.
@@ -175,6 +198,7 @@ Proved of a study's coverage, from the stored rows to the figures:
   leave them out.
 - `counted` is exactly a target's full samples, less those between a failed blank and the previous
   clean one, which are `contaminated`. `clogged`, `on_order`, `shortfall` and `is_covered` are exact too.
+  So an accepted sample counts once at most, and is never under `clogged`.
 - `verified` is exactly the full samples that a clean blank follows, with no failed or unread full blank
   in between. They all count, and go on counting unless they're struck, a verdict is replaced, a clogged
   blank in between fails, or a new design leaves their water out.
@@ -194,8 +218,9 @@ Proved of the planner, for whatever orders, cartridges and readings it's given:
 Proved for whatever orders and cleanings a sampler has: which `quarantine` it has, and whether an unread
 blank `would_release` it.
 
-Checked on every change, and not proved: only scientists change studies, verdicts and strikes, only a
-full sample is struck, only staff record a cleaning, and a sampler changes only its own rows.
+Checked on every change, and not proved: only scientists change studies, verdicts and strikes or accept a
+sample, only a full sample is struck, only staff record a cleaning, and a sampler changes only its own
+rows.
 
 Only tested:
 - That a sampler does rest between samples; when it repeats a clog or takes a blank before its last; how
@@ -206,6 +231,7 @@ Only tested:
   `quarantined`.
 - That staff's valid requests are accepted and saved as they're sent, and why others are refused.
 - That a check-in saves its report before it picks the next order, and that no other route makes one.
+- Which error a refused acceptance gets, and that it saves nothing.
 - A cleaning's time and name, and that a second in a row changes nothing.
 - Receipts, the reload list, which blanks are listed as unread and in what order, and what the routes
   show, including their use of the figures and answers above.
@@ -213,8 +239,8 @@ Only tested:
 
 src/season.tests plays random seasons with two studies and three samplers, and holds the replies to a
 plain model in src/logbook.tests. They have rests, lost replies, restarts, new designs, verdicts,
-strikes, cleanings, bad readings, stale reports, orders that are confirmed by hand, reloads just after a
-close, retired samplers and cartridges that move.
+acceptances, strikes, cleanings, bad readings, stale reports, orders that are confirmed by hand, reloads
+just after a close, retired samplers and cartridges that move.
 
 Each check-in recounts its study. With 200 targets, 8,000 orders and 1,000 cartridges aboard, one took
 about 7 ms.

@@ -1,6 +1,6 @@
 // Runs the built server at its largest sizes: a design of 200 targets, and a sampler that works
 // through 1,000 cartridges with the longest labels. Then it kills the server, and checks the data.
-// Last, it takes the sampler through a quarantine.
+// Last, it takes the sampler through a quarantine, and accepts a short sample.
 import exec
 import json { Json }
 import settings
@@ -106,6 +106,25 @@ fn check_quarantine(staff: web.Client, sampler: web.Client) {
   }
 }
 
+// The sampler's opening blank is unread, and 450 samples count.
+fn check_acceptance(staff: web.Client, sampler: web.Client) {
+  _ = staff.request("/cartridges/{1000.zero_pad(64)}/verdict", web.Request {
+    method: "PUT",
+    body: :json(`{"verdict":"clean"}`),
+  })
+
+  check_in = CheckIn { tide: "ebb", salinity: 2, remaining: fill(staff, 2000), report: none }
+  sample = sampler.post_json<Answer>("/samplers/pier/check-ins", json.encode(check_in)).next
+  _ = staff.request("/samplers/pier/orders/{sample.order}/volume", web.Request {
+    method: "PUT",
+    body: :json(`{"volume_ml":999}`),
+  })
+
+  _ = staff.request("/cartridges/{sample.cartridge}/acceptance", web.Request { method: "PUT" })
+  cells = staff.get_json<Coverage>("/studies/eels/coverage").uncovered
+  if cells.sum(cell => cell.samples.counted) != 451 { panic("an accepted sample doesn't count") }
+}
+
 fn main() {
   url = settings.url("URL") else panic("URL isn't set")
   var server = start()
@@ -147,6 +166,7 @@ fn main() {
   }
 
   check_quarantine(staff, sampler)
+  check_acceptance(staff, sampler)
   _ = staff.get("/samplers/pier/orders?limit=1000")
   if exec.stop(server, :term, 10s) is not :exited(0) { panic("the server didn't stop cleanly") }
 }
