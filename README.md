@@ -143,20 +143,32 @@ the first saves it, and none is a reason to send it again. A check-in that repor
 the next order would get is told to wait, with `report_too_early`. The next one goes on as usual.
 
 ## What's proved, and what isn't
-Any proof about stored rows assumes that the store's library works as it says. Some also rest on facts
-about all the rows together (`State.is_valid`), such as that orders are numbered in turn. Those are
-proved of a new store and of every change, but aren't checked of data that was saved before.
+The proofs are about what the service has on record. A volume that staff enter by hand is taken as true.
+If a run isn't on record, as after a restore from backup, its cartridge can be loaded and ordered again.
+
+They assume that the store's library works as it says. Some also rest on facts about all the data together
+(`State.is_valid`), such as that orders are numbered in turn. Those are proved of a new store and of every
+change, but aren't checked of data that an older build saved.
+
+In these lists:
+- An order is *given back*, or `skipped`, if its sampler reports 0 ml and still lists the cartridge.
+- A cartridge is *set aside* if its sampler gives an order back, and later reports water for that order.
+- A cartridge is *free* if it's in its sampler, isn't set aside, and no order has used or reserved it.
+- A full sample is *unchecked* until a full blank follows it.
+- A sampler is *closing* while it's closed. After the reload it's still closing whenever it owes a blank,
+  until its next sample is ordered.
 
 Proved for every route:
 - No cartridge is in two orders that ran or are unconfirmed, or loaded in two samplers. A new order
-  takes a cartridge that's aboard its own sampler, and isn't set aside.
+  takes a free cartridge from its own sampler.
 - Only a sampler sets a cartridge aside, and nothing undoes that.
-- An order is never removed or given another cartridge, and its outcome is recorded only once. It's
-  skipped only by its own sampler, whose latest check-in reported 0 ml and listed the cartridge.
+- An order is never removed or given another cartridge, and its outcome is recorded only once. Only its
+  own sampler can give it back.
 - An acceptance is never lost, and an accepted sample's volume never changes.
-- Only the closing blank takes a sampler's last free cartridge. A reload leaves one if a blank is owed,
-  and nothing that staff do takes it away, or calls for a blank that wasn't owed when there's none. The
-  sampler itself may say that it's gone, and another sampler can take it away only by setting it aside.
+- No order but a closing blank takes a sampler's last free cartridge.
+- Staff can't put a sampler in the position of owing a blank with no free cartridge. Only its own
+  check-in can, or another sampler setting the cartridge aside. A cartridge that the blank has already
+  reserved isn't covered: confirming that order by hand spends it, even at 0 ml.
 - A sampler's orders are numbered from 1, and only its last can be unconfirmed.
 - Only a blank that ran has a verdict, and only a full one is clean.
 - No sample or repeat is ordered for a sampler in quarantine, and a quarantine ends only if a verdict
@@ -170,28 +182,28 @@ Proved for every route:
 Proved of a check-in, from the request as it was read to the answer before it's written as JSON:
 - A report that names a cartridge other than its order's changes no order and sets nothing aside. The
   points below are about other reports.
-- An order's first report is saved as it's sent. It's skipped exactly when that says 0 ml and its
-  cartridge is listed. No other order changes.
+- A report on an unconfirmed order is saved as it's sent, or gives the order back. No other order
+  changes, so one that staff have confirmed by hand keeps their volume, whatever the sampler reports.
 - A sampler is only told to run its own unconfirmed order, as it's stored, on a cartridge that it has
   just listed. If that's a sample, it's on record under this check-in's tide and salinity, neither
   is a bad reading, and the sampler isn't in quarantine.
-- A cartridge that was given back is set aside exactly when its sampler then reports water through
-  it. No sampler is told to run a cartridge that any sampler has set aside.
+- A cartridge is set aside exactly when water is reported under the number of an order that gave it
+  back. No sampler is told to run a cartridge that any sampler has set aside.
 - A check-in makes one order at most, which the same check-in can't confirm if it's sent again.
 
-Proved of the step in a check-in that picks the next order, for the rows and the time that it's given:
-- A new sample is ordered only where its study's count plus those on order is short.
-- A sampler is closing if it's closed, or owes a blank and has had no order for a sample since the
-  point at which it was reopened. It's then told to start no sample, and any new order is a closing blank.
-- Any other sampler with two free cartridges isn't told to wait if it's due an opening blank, or if it's
-  in a gap and not in quarantine. Nor is one with unchecked samples and a free cartridge, if it's closing
-  or in quarantine, or that's its last. The exceptions are `resting` and `report_too_early`.
+Proved of the step in a check-in that picks the next order, from the stored data:
+- A new sample is ordered only in a gap: a target whose `counted` plus `on_order` is less than it needs.
+- A sampler that's closing is told to start no sample, and any new order is a closing blank.
+- A sampler with work to do is told to wait only with `resting` or `report_too_early`. It has work if:
+  - it has two free cartridges, isn't closing, and is due an opening blank;
+  - it has two free cartridges, isn't closing or in quarantine, and its water is in a gap; or
+  - it has unchecked samples and a free cartridge, and is closing, in quarantine or down to that one.
 
 Proved of the step that accepts a sample: it's refused exactly when the cartridge has no order, or for
 a reason in the table above. Otherwise it marks that order as accepted, and changes nothing else of any
 order.
 
-Proved of a study's coverage, from the stored rows to the figures:
+Proved of a study's coverage, from the stored data to the figures:
 - It takes in all of the study's samplers and no others, each with all of its orders in order.
 - A band has its lower bound and not its upper one, and no water falls in two targets.
 - `struck` is exactly a target's struck samples. They're in no other figure, so the next two points
@@ -203,15 +215,16 @@ Proved of a study's coverage, from the stored rows to the figures:
   in between. They all count, and go on counting unless they're struck, a verdict is replaced, a clogged
   blank in between fails, or a new design leaves their water out.
 
-Proved of the planner, for whatever orders, cartridges and readings it's given:
+Proved of the planner, the function that chooses a sampler's next order. These hold for whatever orders,
+cartridges and readings it's given:
 - A sampler with unchecked samples that's closing, in quarantine or down to one cartridge is told to take
   its closing blank, unless it has none, has an order to confirm, reported too early, or is resting after
   a blank that clogged or was given back.
 - With the same exceptions, one that's due an opening blank is told to take it, if it has two cartridges
   and no unchecked samples, and isn't closing.
-- After five orders in a row are given back, the next comes at least an hour after the last, unless
-  it's a blank that follows a sample.
-- A sampler is `resting` only in that hour, or within `rest_minutes` of an order that ran.
+- After five orders in a row are given back, the next comes at least an hour after the last was made,
+  unless it's a blank that follows a sample.
+- A sampler is `resting` only in that hour, or within `rest_minutes` of being given an order that it ran.
 - A sample is sent again only within 12 hours, in the same water, while the gap is still there and
   the sampler is open and has another cartridge.
 
@@ -226,7 +239,7 @@ Only tested:
 - That a sampler does rest between samples; when it repeats a clog or takes a blank before its last; how
   much it's asked to filter; and that an order which is still wanted is sent again.
 - That a reload is refused if it has a cartridge that was set aside.
-- That a reload notes the point at which a closed sampler was reopened, and that nothing else moves it.
+- That a closed sampler is still closing after its reload, so that the reload doesn't cancel its blank.
 - How a salinity is read and cut, which readings are bad, and when the reason to wait is `no_reading` or
   `quarantined`.
 - That staff's valid requests are accepted and saved as they're sent, and why others are refused.
