@@ -1,5 +1,72 @@
 # Reviews
 
+## 2027-01-07, a second review, of commit 509f976
+**One bug was found.** It's seen only after the server's clock is set back.
+
+### The bug: a rest and the 12 hours grow by as much as the clock is set back
+This was seen in scenes that run the real `main`, with `move_clock`. The study has `volume_ml` 1000,
+`rest_minutes` 0, `max_repeats` 2 and `samples_per_blank` 100. It needs 9 samples at ebb and 1 at low,
+both from 0 to below 5. Pier, buoy and dock have 9 cartridges each, and the salinity is 2.
+
+**Input.** The clock is 365 days fast. Pier is told to sample at ebb, and reports 1000 ml at high tide.
+Buoy is told to sample at low, and doesn't report. Then the clock is put right.
+
+| Then | The right answer | What the program did |
+|-|-|-|
+| Pier checks in at ebb, at once and 364 days later | `run` a `sample`. The study has no rest, and README.md says that a sampler which hasn't jammed is `resting` only "within `rest_minutes` of being given an order that it ran" | `wait` with `resting`, both times. It sampled on day 365 |
+| Dock checks in at low, 364 days later | `run` a `sample`. By NOTES.md, an unconfirmed sample keeps others from its gap for 12 hours | `wait` with `no_gap` |
+| Buoy then checks in at low | `confirm`. A sample is sent again only within those hours | `run` order 1 again |
+
+The reload list is empty, and `GET /samplers/pier` shows nothing wrong, so a season could pass unsampled.
+A small step does the same in proportion: after a sample and a step back of 2 hours, pier rests for 2 hours.
+
+**It can hold up a closing blank too.** Pier takes a full sample, and is closed. With the clock 365 days
+fast, its closing blank clogs twice and is ordered a third time. The clock is put right, and pier reports a
+third clog. With no rest, it should get another `closing_blank` at once. It got `resting`, and still did
+30 days later, and after a reload and another close, while a cleaning got `blank_owed`.
+
+Staff can get round the rests, if they know how. Closing pier, letting it take its blank and reloading it
+ended the first, and raising `max_repeats` ended the second.
+
+### What was tried
+This review looked where the one below didn't.
+- In scenes: 2 s before and at the end of an hour's rest, a year's rest and the 12 hours, the last across
+  a power failure. Also reports sent again after a full disk and after a failed sync.
+- 451 random seasons of 400 steps, on a copy that was changed only so that a header moves its clock
+  forward. Samplers followed README.md while requests and replies were lost, and 7,818 old check-ins
+  arrived late. Judged by what each sampler really ran, no filter was used twice, rests, repeats and
+  counts were right, and every study was finished with staff doing only what the lists asked.
+- Data from 63 such seasons, with no moving clock, on the build before acceptance (8cd3366). All 568 answers
+  were the same after the upgrade. That build refuses the data once a sample is accepted, and loses nothing.
+- 200 samplers of one study checking in together, up to 43,400 orders. None was refused, and the slowest
+  took 3.6 s. With memory full, a report, a close and a retirement were still saved, though the reload list
+  got 503.
+- `Idempotency-Key` on a check-in, and on a close, a cleaning and a reload across a kill. Unknown and
+  repeated fields, other methods and content types, and staff who share a name or are named as a sampler.
+
+### For the owner to decide
+Each was seen, and could hurt a user, but no rule forbids it. The worst is first.
+
+1. **Should `confirm` name its cartridge?** It gives only `order`. A sampler that never heard the `run`
+   can't "always name the cartridge", so requiring that (question 3 below) would stop it. After a restore,
+   pier has run an old order 1 on c1, and misses the reply with a new order 1 on c2. Asked to confirm order
+   1, it reports c1, and gets `contradicts_record` and `confirm` each time. It's on no list.
+2. **Should one odd label stop a sampler?** If `remaining` has `D4`, or a label twice, the check-in gets
+   400. Its report isn't saved, its closing blank isn't ordered, and staff see no change. A well-formed
+   label that was never loaded is just ignored. A salinity of `"NaN"` or `""` gets 400 too, as a wrong type.
+3. **Should a silent sampler be listed for a visit?** Pier completes the study, is told to run its blank,
+   and is never heard from. After 90 days the study `is_covered` with nothing verified, and the reload list
+   is empty. Staff have to look at each sampler's `checked_in_at`.
+4. **Should a body be refused where a route takes none?** `PUT /cartridges/c1/acceptance` with
+   `{"accepted": false}` accepts the sample for good, and `{"struck": false}` strikes one. A cleaning
+   that's sent with last month's `cleaned_at` is recorded as today's, and can't be changed.
+5. **Should a closing blank rest after its first clog?** Clogged samples count toward `max_repeats` too.
+   With `rest_minutes` 10080, pier takes a full sample, later clogs twice, and is closed. Its closing blank
+   stops at 990 ml, and it rests for a week with 8 cartridges ready, and can't be cleaned until then.
+6. **Should an order that was never started count as a clog?** Buoy misses the reply with order 1 on b1,
+   and a reload takes b1 out. It confirms 0 ml, and can't list b1. The unused b1 is then spent and
+   `clogged`, and the next order is a `repeat`.
+
 ## 2027-01-07, of commit 07fd0d8
 **No bug was found.** There are some questions for the owner below.
 
