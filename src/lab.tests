@@ -111,6 +111,18 @@ pub fn Device.run(edit self, reply: Reply, volume_ml: Int = 1000, tide: Str = "e
   @check_in((reply.int_at("next.order"), volume_ml), tide)
 }
 
+// Reports a run that names its cartridge, and stops listing that cartridge.
+pub fn Device.report(
+  edit self,
+  order: Int,
+  label: Str,
+  volume_ml: Int,
+  tide: Str = "ebb",
+) -> Reply {
+  @remaining.retain(own => own != label)
+  @check_in((order, volume_ml), tide, naming: label)
+}
+
 // Puts a check-in's reply in a few words, such as "1 sample pier1" or "wait no_gap".
 pub fn told(reply: Reply) -> Text {
   match reply.text_at("next.action") {

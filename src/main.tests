@@ -1263,6 +1263,98 @@ test "whatever fails, an acceptance that's sent twice is kept, and counts once" 
   })
 }
 
+// Starts a study with one target, a pier with c1 to c6, and a buoy with b1 to b3.
+fn pier_and_buoy(needed: Int = 6, rest_minutes: Int = 0) -> (lab.Device, lab.Device) {
+  lab.add_study("eels", design_of([target("ebb", 0, 5, needed)], 4, rest_minutes))
+  var pier = empty_sampler("pier"), buoy = empty_sampler("buoy")
+  _ = pier.reload(["c1", "c2", "c3", "c4", "c5", "c6"])
+  _ = buoy.reload(["b1", "b2", "b3"])
+  (pier, buoy)
+}
+
+// The same, once pier has been told to run c1.
+fn pier_and_buoy_under_way(needed: Int = 6, rest_minutes: Int = 0) -> (lab.Device, lab.Device) {
+  (pier, buoy) = pier_and_buoy(needed, rest_minutes)
+  expect told(pier.check_in()) == "1 sample c1"
+  (pier, buoy)
+}
+
+fn shown_of(sampler: Str, field: Str) -> Text {
+  technician().get("/samplers/{sampler}").json_at(field)
+}
+
+// Takes a backup, lets these steps happen, and then restores the server from that backup.
+fn lose_to_a_restore(steps: fn()) {
+  kill()
+  backup = scenarios.main_host().edit_disk(disk => copy disk.files)
+  start([])
+  steps()
+  kill()
+  scenarios.main_host().edit_disk(disk => { disk.files = backup })
+  start([])
+}
+
+test "a cartridge that's reported used after a restore from backup isn't run again" with scenarios {
+  with_server(() => {
+    (pier, _) = pier_and_buoy()
+    lose_to_a_restore(() => { expect told(pier.check_in()) == "1 sample c1" })
+    var after_run = copy pier
+    reply = after_run.report(1, "c1", 1000)
+    expect reply.text_at("receipt") == "unknown_order" and told(reply) == "wait report_too_early"
+
+    for _ in 0..2 {
+      expect conflict_of(lab.load("pier", ["c1", "c2", "c3"])) == "cartridge_used"
+      kill()
+      start([])
+    }
+
+    expect told(pier.check_in()) == "1 sample c2"
+    expect shown_of("pier", "missing") == `["c1"]`
+  })
+}
+
+test "a cartridge that's run under another's order is set aside, and that order stands"
+    with scenarios {
+  with_server(() => {
+    var pier = pier_and_buoy_under_way().0
+    mistake = pier.check_in((1, 1000), naming: "c2")
+    expect mistake.text_at("receipt") == "contradicts_record" and told(mistake) == "1 sample c1"
+    expect shown_of("pier", "missing") == `["c2"]`
+
+    reply = pier.report(1, "c1", 1000)
+    expect reply.text_at("receipt") == "recorded" and told(reply) == "2 sample c3"
+    expect figure("counted") == 1
+    shown = scientist().get("/cartridges/c1")
+    expect not shown.contains("set_aside") and not shown.contains("reported_ml")
+  })
+}
+
+test "a reserved cartridge that's reported under another number has to be confirmed"
+    with scenarios {
+  with_server(() => {
+    (pier, _) = pier_and_buoy_under_way()
+    expect told(pier.check_in((7, 1), naming: "c1")) == "confirm 1"
+    expect scientist().get("/cartridges/c1").json_at("set_aside") == "true"
+    expect told(pier.check_in((1, 0), naming: "c1")) == "2 sample c2"
+  })
+}
+
+test "a report sets nothing aside at 0 ml, or if its cartridge has run or wasn't loaded there"
+    with scenarios {
+  with_server(() => {
+    var pier = pier_and_buoy_under_way().0
+    _ = pier.report(1, "c1", 1000, tide: "low")
+    for (label, volume_ml) in [("c2", 0), ("b1", 1000), ("x9", 1000), ("c1", 1000)] {
+      reply = pier.check_in((7, volume_ml), tide: "low", naming: label)
+      expect reply.text_at("receipt") == "unknown_order"
+    }
+
+    expect shown_of("buoy", "ready") == `["b1","b2","b3"]`
+    expect not scientist().get("/cartridges/c1").contains("set_aside")
+    expect lab.load("pier", ["c2", "x9"]).status() == 200
+  })
+}
+
 test "when two samplers are loaded with one cartridge at once, only one gets it" with scenarios {
   with_server(() => {
     lab.add_study("eels", design_of([target("ebb", 0, 5, 1)]))
