@@ -127,6 +127,16 @@ fn answer(edit state: State, name: Str, sent: CheckIn, now: Moment) -> Answer {
 
   claim if result.next is :run(told) { not state.is_set_aside(told.cartridge) }
 
+  // Whatever its number, a report of water through a loaded cartridge leaves that one used or set
+  // aside. The stored rules make both final, and give neither to a new order.
+  claim if sent.report is some(report)
+      and report.volume_ml != 0
+      and report.cartridge is some(label)
+      and (old state).is_loaded_with(name, label) {
+    (state.has_run(label) or state.is_set_aside(label))
+      and every key: OrderKey { added(old state, state, key)?.cartridge != label }
+  }
+
   // It makes one order at most, which it can't confirm if it's sent again.
   claim every key: OrderKey {
     if (old state).are_orders_in_turn() and added(old state, state, key) is some(order) {

@@ -72,6 +72,7 @@ pub data Site {
   aboard: List<Text>,  // those of them that the service last heard were there
   log: List<Entry> = [],
   cleanings: List<Cleaning> = [],
+  run_unordered: List<Text> = [],  // cartridges that it set aside by reports that fit no order
   is_closed: Bool = false,
   // whether it has had no order for a sample since it was closed
   is_idle_since_close: Bool = false,
@@ -203,7 +204,18 @@ pub fn Logbook.is_taken(self, label: Str) -> Bool {
 }
 
 pub fn Logbook.is_set_aside(self, label: Str) -> Bool {
-  @sites.any(site => site.has_run_anyway(label))
+  @sites.any(site => site.has_run_anyway(label) or site.run_unordered.has(label))
+}
+
+// Notes a report whose number has no order, or one with another cartridge than it names.
+pub fn Logbook.note_stray_report(edit self, at: Int, label: Str, volume_ml: Int) {
+  has_run = @sites.any(site => site.log.any(entry => {
+    entry.cartridge == label and entry.status is :clogged | :full
+  }))
+
+  if volume_ml > 0 and @sites[at].loaded.has(label) and not has_run {
+    @sites[at].run_unordered.push(label)
+  }
 }
 
 pub fn Logbook.ready(self, site: Site) -> List<Text> {
@@ -212,7 +224,7 @@ pub fn Logbook.ready(self, site: Site) -> List<Text> {
 
 // What a sampler should be told, once its check-in is in the log: an order's purpose, the reason
 // for a wait, "again" for the order that it has already, or "confirm".
-pub fn Logbook.next_for(self, site: Site, water: Water) -> Text {
+pub fn Logbook.next_for(self, site: Site, water: Water, reported: Int?) -> Text {
   design = @designs[site.study]
   ready = @ready(site).size
   if site.open_order() is some(open) {
@@ -228,6 +240,7 @@ pub fn Logbook.next_for(self, site: Site, water: Water) -> Text {
     return if is_usable and (open.is_blank or is_still_needed) { "again" } else { "confirm" }
   }
 
+  if reported == site.log.size + 1 { return "report_too_early" }
   if ready == 0 { return "empty" }
 
   (unchecked, clogs) = site.streaks()

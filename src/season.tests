@@ -59,22 +59,28 @@ fn gist(reply: Reply, latest_order: Int) -> Text {
 }
 
 // Checks in with whatever there is to report. `must_report` names an order to report in any case.
-// Otherwise it may send a report from before a restore, whose number has been given out again.
+// Otherwise it may send a report that fits no order, as after a restore or a run of the wrong
+// cartridge.
 fn Season.check_in(edit self, at: Int, water: Water, must_report: Int? = none) {
-  edit site = @book.sites[at]
-  number = site.log.size
-  if site.is_retired {
-    expect site.device.check_in((number, 0)).status() == 401
+  number = @book.sites[at].log.size
+  if @book.sites[at].is_retired {
+    expect @book.sites[at].device.check_in((number, 0)).status() == 401
     return
   }
 
   var report: (Int, Int)? = none, receipt: Text? = none, naming: Text? = none
-  if must_report is none and number > 0 and Sim.below(10) == 0 {
-    stale = max(number - Sim.below(3), 1)
-    report = (stale, [0, 1000][Sim.below(2)])
-    naming = site.loaded.first_where(label => label != site.log[stale - 1].cartridge) else "gone"
-    receipt = "contradicts_record"
-  } else if must_report is not none or site.log.last()?.filtered_ml is not none {
+  if must_report is none and Sim.below(8) == 0 {
+    (stray, volume_ml) = (number + 2 - Sim.below(5), [0, 1, 1000][Sim.below(3)])
+    ordered = @book.sites[at].log.get(stray - 1)?.cartridge
+    owner = if Sim.below(4) == 0 { Sim.below(3) } else { at }
+    others = @book.sites[owner].loaded.filter(label => label != ordered)
+    label = others.get(Sim.below(others.size + 1)) else "gone"
+    (report, naming) = ((stray, volume_ml), label)
+    receipt = if ordered is none { "unknown_order" } else { "contradicts_record" }
+    @book.note_stray_report(at, label, volume_ml)
+    if volume_ml > 0 and @book.sites[at].loaded.has(label) { @spent.add(label) }
+  } else if must_report is not none or @book.sites[at].log.last()?.filtered_ml is not none {
+    edit site = @book.sites[at]
     reported = must_report else number
     edit done = site.log[reported - 1]
     volume_ml = done.filtered_ml else 0
@@ -83,11 +89,12 @@ fn Season.check_in(edit self, at: Int, water: Water, must_report: Int? = none) {
     receipt = done.report(volume_ml, is_listed: site.device.remaining.has(done.cartridge))
   }
 
+  edit site = @book.sites[at]
   if not site.owes_blank() { site.owes_closing_blank = false }
   site.aboard = site.loaded.filter(label => site.device.remaining.has(label))
   reply = site.device.check_in(report, water.tide, water.salinity, naming)
   if receipt is some(expected) { expect reply.text_at("receipt") == expected }
-  expect gist(reply, number) == @book.next_for(@book.sites[at], water)
+  expect gist(reply, number) == @book.next_for(@book.sites[at], water, report?.0)
 
   match reply.text_at("next.action") {
     "run" => {
@@ -113,7 +120,7 @@ fn Season.check_in(edit self, at: Int, water: Water, must_report: Int? = none) {
       expect must_report != number
       @check_in(at, water, must_report: number)
     }
-    else => @check_idle(at, water)
+    else => if report?.0 != number + 1 { @check_idle(at, water) }
   }
 }
 

@@ -60,6 +60,13 @@ pub spec fn State.is_available(self, label: Text) -> Bool {
   @is_untaken(label) and not @is_set_aside(label)
 }
 
+// Whether an order that ran has this cartridge.
+pub spec fn State.has_run(self, label: Str) -> Bool {
+  any key: OrderKey {
+    @orders.row(key) is some(order) and order.cartridge == label and order.outcome is :ran(_)
+  }
+}
+
 pub spec fn State.is_taken_once_at_most(self, label: Str) -> Bool {
   every one: OrderKey, other: OrderKey {
     if @has_taken(one, label) and @has_taken(other, label) { one == other }
