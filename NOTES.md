@@ -9,7 +9,8 @@
   one. If the sampler already owes a blank, accepting adds no debt, and goes through.
 
 ## Rules that must always hold
-1. No cartridge is used twice: no sampler is told to run one that's used or set aside.
+1. No cartridge is used twice: no sampler is told to run one that's used or set aside. Once a sampler
+   reports water through a named cartridge of its latest reload, no new order takes that cartridge.
 2. An order that the sampler hasn't confirmed keeps its cartridge, however long that takes.
 3. A sampler always keeps a cartridge for its closing blank. If that one is set aside, rule 1 wins.
 4. Samples between a failed blank and the previous clean one don't count toward the study, and nor
@@ -20,7 +21,8 @@
 7. Only scientists change a study, judge a blank, or accept, strike or restore a sample. A sampler
    speaks only for itself.
 8. Neither a reload nor a bad reading cancels a closing blank.
-9. A report that names one cartridge changes no order that has another, and sets nothing aside for it.
+9. A report that names one cartridge changes no order that has another, and never sets that order's
+   cartridge aside.
 10. A sampler in quarantine is never told to start a sample or repeat, and only a scientist's verdict
     ends a quarantine.
 11. A full blank always lies between a cleaning and any full sample that its sampler took before it or
@@ -68,9 +70,11 @@
   again. One that's listed but wasn't in the latest reload gets no new order, though the sampler can
   still run or give back an order that had reserved it.
 - If a sampler reports a volume for an order that it gave back, the order stays skipped and yields no
-  sample. The cartridge is set aside: it's `missing` in whichever sampler holds it, unless an order has
-  it, and no reload may have it. An unconfirmed order on it gets `confirm`, and is recorded as usual if
-  it had already run. A sample on it counts until it's struck, so every order on it shows `set_aside`.
+  sample. The cartridge is set aside, as is one that's named under a number with no order for it
+  (README.md has the limits).
+- A cartridge that's set aside is `missing` in whichever sampler holds it, unless an order has it, and
+  no reload may have it. An unconfirmed order on it gets `confirm`, and is recorded as usual if it had
+  already run. A sample on it counts until it's struck, so every order on it shows `set_aside`.
 - An order that's confirmed by hand spends its cartridge, even at 0 ml.
 - A volume is final, but a full sample or repeat can be struck. Its cartridge stays used, it calls for
   blanks as before, and it still shows its `cleanliness`. Striking or restoring any other order gets

@@ -133,10 +133,15 @@ The reply's `next.action` is one of:
 
 A report has the `order`, its `volume_ml` and its `cartridge`. **Always name the cartridge.** If the
 order with that number has a different one, the receipt is `contradicts_record`, no order changes,
-nothing is set aside, and the check-in goes on. A report that names none is matched by its number alone,
+and the check-in goes on. A report that names none is matched by its number alone,
 and numbers are given out again after a restore from backup. So one from before the restore can confirm
 a new order, and a sample that was never taken then counts until a scientist strikes it. Naming it
 can't tell two orders apart if they have both the same number and the same cartridge.
+
+If a report of more than 0 ml names a cartridge, and its number has no order or one with another
+cartridge, the named one is **set aside**: it's never ordered or loaded again. That's only so if it's
+from that sampler's latest reload, and no order that ran has it. Any other cartridge that's named is left
+alone, so one that was loaded after the backup, or is in another sampler, can still be ordered.
 
 A report's `receipt` is `recorded`, `already_recorded`, `contradicts_record` or `unknown_order`. Only
 the first saves it, and none is a reason to send it again. A check-in that reports the number which
@@ -144,7 +149,8 @@ the next order would get is told to wait, with `report_too_early`. The next one 
 
 ## What's proved, and what isn't
 The proofs are about what the service has on record. A volume that staff enter by hand is taken as true.
-If a run isn't on record, as after a restore from backup, its cartridge can be loaded and ordered again.
+If a run isn't on record, as after a restore from backup, its cartridge can be loaded and ordered again
+unless a report sets it aside.
 
 They assume that the store's library works as it says. Some also rest on facts about all the data together
 (`State.is_valid`), such as that orders are numbered in turn. Those are proved of a new store and of every
@@ -152,7 +158,8 @@ change, but aren't checked of data that an older build saved.
 
 In these lists:
 - An order is *given back*, or `skipped`, if its sampler reports 0 ml and still lists the cartridge.
-- A cartridge is *set aside* if its sampler gives an order back, and later reports water for that order.
+- A cartridge is *set aside* if its sampler gives an order back, and later reports water for that order,
+  or if a report names it as described above.
 - A cartridge is *free* if it's in its sampler, isn't set aside, and no order has used or reserved it.
 - A full sample is *unchecked* until a full blank follows it.
 - A sampler is *closing* while it's closed. After the reload it's still closing whenever it owes a blank,
@@ -180,15 +187,16 @@ Proved for every route:
 - No study or sampler is removed, and a sampler stays in its study.
 
 Proved of a check-in, from the request as it was read to the answer before it's written as JSON:
-- A report that names a cartridge other than its order's changes no order and sets nothing aside. The
-  points below are about other reports.
-- A report on an unconfirmed order is saved as it's sent, or gives the order back. No other order
-  changes, so one that staff have confirmed by hand keeps their volume, whatever the sampler reports.
+- A report that names a cartridge other than its order's changes no order.
+- Any other report on an unconfirmed order is saved as it's sent, or gives the order back. No other
+  order changes, so one that staff have confirmed by hand keeps their volume, whatever the sampler reports.
 - A sampler is only told to run its own unconfirmed order, as it's stored, on a cartridge that it has
   just listed. If that's a sample, it's on record under this check-in's tide and salinity, neither
   is a bad reading, and the sampler isn't in quarantine.
-- A cartridge is set aside exactly when water is reported under the number of an order that gave it
-  back. No sampler is told to run a cartridge that any sampler has set aside.
+- A cartridge is set aside exactly in those two ways. No sampler is told to run a cartridge that any
+  sampler has set aside.
+- Once a sampler reports water through a named cartridge of its latest reload, that cartridge has run or
+  is set aside. So no new order takes it, in that check-in or later.
 - A check-in makes one order at most, which the same check-in can't confirm if it's sent again.
 
 Proved of the step in a check-in that picks the next order, from the stored data:

@@ -59,14 +59,19 @@ spec fn outcome_after(sent: CheckIn, number: Int, order: Order) -> orders.Outcom
   if report.volume_ml == 0 and is_listed { :skipped } else { :ran(report.volume_ml) }
 }
 
-// Whether this check-in reports water through the cartridge of an order that was skipped.
+// Whether this check-in reports water through the cartridge of an order that was skipped, or
+// through a loaded one that hasn't run, under a number that has no order for it.
 spec fn admits_running(state: State, name: Str, sent: CheckIn, label: Str) -> Bool {
-  sent.report is some(report)
-    and report.volume_ml != 0
-    and state.orders.row((name, report.order)) is some(order)
-    and order.outcome is :skipped
-    and order.cartridge == label
-    and not names_another(report, order)
+  report = sent.report else return false
+  if report.volume_ml == 0 { return false }
+  if state.orders.row((name, report.order)) is some(order) and order.cartridge == label {
+    order.outcome is :skipped and not names_another(report, order)
+  } else {
+    report.cartridge is some(named)
+      and named == label
+      and state.is_loaded_with(name, label)
+      and not state.has_run(label)
+  }
 }
 
 // Whether this is what's stored of one of the sampler's orders, which hasn't been confirmed.
@@ -118,8 +123,8 @@ fn answer(edit state: State, name: Str, sent: CheckIn, now: Moment) -> Answer {
     told.purpose.is_blank or not state.is_quarantined(name)
   }
 
-  // A cartridge that was given back is set aside exactly when water is reported through it, and
-  // no sampler is told to run it from then on.
+  // A cartridge is set aside exactly when the sampler admits running it, and no sampler is told to
+  // run it from then on.
   claim every label: Text {
     state.has_touched(name, label)
       == ((old state).has_touched(name, label) or admits_running(old state, name, sent, label))
@@ -150,7 +155,7 @@ fn answer(edit state: State, name: Str, sent: CheckIn, now: Moment) -> Answer {
 
   aboard = sent.remaining.map(label => Text(label))
   var sampler = state.samplers.get(name) else panic("a sampler that signed in exists")
-  if run_though_skipped(state, name, sent.report) is some(label) {
+  if run_off_record(state, name, sampler.loaded, sent.report) is some(label) {
     sampler.touched.push_unique(label)
   }
 
@@ -167,12 +172,18 @@ fn answer(edit state: State, name: Str, sent: CheckIn, now: Moment) -> Answer {
   Answer { receipt, next: instruct(edit state, name, water, aboard, sent.report?.order, now) }
 }
 
-// Returns the cartridge of a skipped order, if this report says that water went through it.
-fn run_though_skipped(state: State, name: Str, sent: Report?) -> Text? {
+// Returns the cartridge to set aside, if this report has water through one and its order can't
+// record that.
+fn run_off_record(state: State, name: Str, loaded: [Text], sent: Report?) -> Text? {
   report = try sent
-  order = try state.orders.get((name, report.order))
-  if not report.may_be_about(order.cartridge) { return none }
-  if order.outcome is :skipped and report.volume_ml > 0 { order.cartridge } else { none }
+  if report.volume_ml == 0 { return none }
+  if state.orders.get((name, report.order)) is some(order)
+      and report.may_be_about(order.cartridge) {
+    return if order.outcome is :skipped { order.cartridge } else { none }
+  }
+
+  named = Text(try report.cartridge)
+  if loaded.has(named) and not state.is_used(named) { named } else { none }
 }
 
 fn record(edit state: State, name: Str, report: Report, aboard: [Text]) -> Receipt {

@@ -726,11 +726,12 @@ test "a report that names another cartridge doesn't confirm the order" with scen
   })
 }
 
-test "a report that names another cartridge sets neither aside" with scenarios {
+test "a report that names another cartridge sets that one aside, and not the order's"
+    with scenarios {
   with_server(() => {
     pier = pier_on_first_order()
     expect pier.check_in((1, 0), tide: "low", naming: "c1").text_at("receipt") == "recorded"
-    for (label, missing) in [("c2", "[]"), ("c1", `["c1"]`)] {
+    for (label, missing) in [("c9", "[]"), ("c2", `["c2"]`), ("c1", `["c1","c2"]`)] {
       reply = pier.check_in((1, 1000), tide: "low", naming: label)
       expect reply.text_at("receipt") == "contradicts_record"
       expect technician().get("/samplers/pier").json_at("missing") == missing
@@ -1296,10 +1297,9 @@ fn lose_to_a_restore(steps: fn()) {
 
 test "a cartridge that's reported used after a restore from backup isn't run again" with scenarios {
   with_server(() => {
-    (pier, _) = pier_and_buoy()
+    var pier = pier_and_buoy().0
     lose_to_a_restore(() => { expect told(pier.check_in()) == "1 sample c1" })
-    var after_run = copy pier
-    reply = after_run.report(1, "c1", 1000)
+    reply = pier.report(1, "c1", 1000)
     expect reply.text_at("receipt") == "unknown_order" and told(reply) == "wait report_too_early"
 
     for _ in 0..2 {
@@ -1308,6 +1308,7 @@ test "a cartridge that's reported used after a restore from backup isn't run aga
       start([])
     }
 
+    pier.remaining.insert(0, "c1")
     expect told(pier.check_in()) == "1 sample c2"
     expect shown_of("pier", "missing") == `["c1"]`
   })

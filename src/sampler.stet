@@ -32,7 +32,7 @@ pub data Sampler {
   reopened_after: Int = 0,   // how many orders it had when a reload last ended `is_closing`
   checked_in_at: Moment? = none,
   cleanings: List<Cleaning> = [],  // oldest first
-  // Cartridges that it gave back, and then reported water through. No order shows them as used.
+  // Cartridges that it reported water through, after giving them back or with no order for them.
   // They may be in any sampler's `aboard`, so go by `State.usable`.
   touched: List<Text> = [],
   // The rest of its latest check-in. The stored rules can't see a request, so they look here.

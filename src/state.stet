@@ -190,6 +190,12 @@ pub fn State.is_free(self, label: Str) -> Bool {
   @orders.count_by(it => it.cartridge, label) == 0
 }
 
+pub fn State.is_used(self, label: Str) -> Bool {
+  claim result == @has_run(label)
+
+  @orders.all_with_key(it => it.cartridge, label).to_list().any(row => row.1.outcome is :ran(_))
+}
+
 // Whether no sampler has set this cartridge aside.
 pub fn State.is_untouched(self, label: Text) -> Bool {
   claim result == not @is_set_aside(label)

@@ -192,7 +192,7 @@ pub spec fn State.has_touched(self, name: Str, label: Text) -> Bool {
   @samplers.row(name) is some(sampler) and sampler.touched.has(label)
 }
 
-// Whether any sampler has reported water through this cartridge after giving it back.
+// Whether any sampler has reported water through this cartridge, and no order could record that.
 pub spec fn State.is_set_aside(self, label: Text) -> Bool {
   any name: Text { @has_touched(name, label) }
 }
