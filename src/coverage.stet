@@ -75,7 +75,7 @@ spec fn belongs_in(figure: Figure, target: Target, history: [Order], at: Int, no
     :verified => orders.ran_in_full(order) and orders.is_vouched_for(history, at)
     :contaminated => orders.ran_in_full(order) and orders.is_spoiled(history, at)
     :clogged => order.outcome is :ran(_) and not orders.ran_in_full(order)
-    :on_order => order.outcome is :unconfirmed and now < order.ordered_at + 12h
+    :on_order => order.outcome is :unconfirmed and orders.has_time_left(order, 12h, now)
     :struck => false
   }
 }

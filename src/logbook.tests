@@ -45,6 +45,11 @@ pub data Entry {
   is_accepted: Bool = false,
 }
 
+// An order that's more than a minute ahead of the clock was made long ago.
+pub fn Entry.age(self) -> Duration {
+  if @ordered_at > Clock.now() + 1m { 1_000_000h } else { Clock.now() - @ordered_at }
+}
+
 // Notes a volume that the service is sent, and returns the receipt that it should give.
 pub fn Entry.report(edit self, volume_ml: Int, is_listed: Bool) -> Text {
   if @recorded_ml is some(recorded) {
@@ -172,7 +177,7 @@ pub fn Logbook.tally(self, study: Str, target: Int) -> Tally {
       if site.study != study or entry.is_blank { continue }
       if @designs[study].target_of(entry.water) != target { continue }
       match entry.status {
-        :unconfirmed => if Clock.now() < entry.ordered_at + 12h { tally.on_order += 1 }
+        :unconfirmed => if entry.age() < 12h { tally.on_order += 1 }
         :skipped => {}
         :clogged => tally.clogged += 1
         :full if entry.is_struck => tally.struck += 1
@@ -232,7 +237,7 @@ pub fn Logbook.next_for(self, site: Site, water: Water, reported: Int?) -> Text 
       and not site.is_closed
       and not site.owes_closing_blank
       and not site.is_quarantined()
-      and Clock.now() < open.ordered_at + 12h
+      and open.age() < 12h
       and design.target_of(water) is not none
       and water == open.water
       and @room(site.study, water) >= 0
@@ -245,11 +250,11 @@ pub fn Logbook.next_for(self, site: Site, water: Water, reported: Int?) -> Text 
 
   (unchecked, clogs) = site.streaks()
   latest = site.log.last_where(entry => entry.status != :skipped)
-  is_resting = latest is some(run) and Clock.now() < run.ordered_at + 1m * design.rest_minutes
+  is_resting = latest is some(run) and run.age() < 1m * design.rest_minutes
   may_repeat = 0 < clogs <= design.max_repeats
   has_blank_clogged = clogs > 0 and latest?.is_blank == true
   skips = site.log.size - 1 - (site.log.find_last_where(entry => entry.status != :skipped) else -1)
-  is_jammed = skips >= 5 and site.log.last() is some(last) and Clock.now() < last.ordered_at + 1h
+  is_jammed = skips >= 5 and site.log.last() is some(last) and last.age() < 1h
   is_blank_put_off = (has_blank_clogged and is_resting and not may_repeat)
     or (is_jammed and site.log.last()?.is_blank == true)
   is_ending = site.is_closed or site.owes_closing_blank or site.is_quarantined() or ready == 1

@@ -96,6 +96,13 @@ pub fn Order.follows_from(self, earlier: Order) -> Bool {
     and @ordered_at == earlier.ordered_at
 }
 
+// Whether a rest or a hold that began with this order is still running. Whatever the clock does,
+// none has more left to run than its own length and a minute.
+pub spec fn has_time_left(order: Order, length: Duration, now: Moment) -> Bool {
+  left = order.ordered_at + length - now
+  0s < left <= length + 1m
+}
+
 // What the later blanks say about an order.
 pub type Cleanliness = unverified | verified | contaminated
 pub Cleanliness is Json

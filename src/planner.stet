@@ -56,7 +56,7 @@ pub spec fn Situation.lacks_sample_here(self) -> Bool {
 
 // The order is among those on order, so with it the target may be exactly full.
 spec fn Situation.still_needs(self, open: Order) -> Bool {
-  open.water == @water and @now < open.ordered_at + 12h and any cell in @cells {
+  open.water == @water and orders.has_time_left(open, 12h, @now) and any cell in @cells {
     design.is_in_band(cell.target, @water)
       and cell.tally.counted + cell.tally.on_order <= cell.target.needed
   }
@@ -70,11 +70,11 @@ spec fn Situation.last_ran_a_clogged_blank(self) -> Bool {
   }
 }
 
-// Its last five orders spent no cartridge, and the latest of them is less than an hour old.
+// Its last five orders spent no cartridge, and the hour from the latest of them is still running.
 spec fn Situation.is_churning(self) -> Bool {
   @history.size >= 5
     and (every at in @history.size - 5..@history.size { @history[at].outcome is :skipped })
-    and @now < @history[@history.size - 1].ordered_at + 1h
+    and orders.has_time_left(@history[@history.size - 1], 1h, @now)
 }
 
 // The last order that ran was a blank that clogged, or it keeps giving a blank back.
@@ -154,11 +154,11 @@ pub fn plan(situation: Situation) -> Plan {
     if result is :wait(reason) { reason is :resting | :quarantined }
   }
 
-  // Every rest ends, so the exceptions for it can't hide a sampler that idles for good.
+  // Every rest ends soon, so the exceptions for it can't hide a sampler that idles for good.
   claim if result == :wait(:resting) {
     situation.is_churning() or any order in situation.history {
       order.outcome is :ran(_)
-        and situation.now < order.ordered_at + 1m * situation.design.rest_minutes
+        and orders.has_time_left(order, 1m * situation.design.rest_minutes, situation.now)
     }
   }
 

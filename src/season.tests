@@ -1,9 +1,9 @@
 // Plays a random field season against the server, with lost replies, clogs, vanished cartridges,
-// late verdicts, new designs and all that a technician may do. It notes what happened in a logbook,
-// and checks the server's replies against that.
+// late verdicts, new designs, a clock that jumps and all that a technician may do. It notes what
+// happened in a logbook, and checks the server's replies against that.
 import json { Json }
 import sim
-import server/scenarios { Reply, kill, start, wait }
+import server/scenarios { Reply, day, kill, move_clock, start, wait }
 import ./lab { scientist, technician }
 import ./logbook {
   Cleaning, Design, Entry, Logbook, Reload, Site, Tally, Target, UnreadBlank, Water, capacity,
@@ -176,9 +176,7 @@ fn Season.run_anyway(edit self, at: Int) {
 fn Season.check_idle(self, at: Int, water: Water) {
   site = @book.sites[at]
   rest = 1m * @book.designs[site.study].rest_minutes
-  if site.log.any(entry => entry.status != :skipped and Clock.now() < entry.ordered_at + rest) {
-    return
-  }
+  if site.log.any(entry => entry.status != :skipped and entry.age() < rest) { return }
 
   if site.log.last_items(5).count(entry => entry.status == :skipped) == 5 { return }
 
@@ -492,7 +490,7 @@ pub fn play(steps: Int) {
 
   for _ in 0..steps {
     at = Sim.below(3)
-    match Sim.below(76) {
+    match Sim.below(79) {
       0..=4 => season.judge(at)
       5..=8 => season.top_up(at)
       9 => season.strip(at)
@@ -512,6 +510,7 @@ pub fn play(steps: Int) {
       28..=30 => season.strike(at)
       31..=34 => season.clean(at)
       35..=38 => season.accept(at)
+      39..=41 => move_clock([10m, 3h, 365 * day][Sim.below(3)] * [-1, 1][Sim.below(2)])
       _ if season.book.sites[at].is_retired and Sim.below(2) == 0 => season.replace_key(at)
       else => season.check_in(at, random_water())
     }
