@@ -30,6 +30,8 @@
 12. A recorded cleaning is never changed or lost.
 13. An acceptance is never lost. An accepted sample is a full sample in all of these rules, so it counts
     once at most, and its recorded volume never changes.
+14. Whatever the clock does, no rest or hold on a gap has more left to run than its own length and a
+    minute.
 
 ## Other rules
 - A failed blank reaches back to the previous *clean* one on that sampler, across reloads, or to its
@@ -48,6 +50,8 @@
   them. Being due one isn't `owes_blank`.
 - A repeat only follows a clog. A failed blank just reopens gaps, which are filled like any others.
 - A rest begins when the order was first made, even if it was sent again later.
+- An order counts as made long ago only while it's more than a minute ahead of the clock. If the clock
+  catches up with it, its rest or its hold on a gap runs as usual.
 - A retired sampler still owes its blank, so it can't be emptied.
 - A blank also follows the sample that completes the study, and one that clogs is repeated.
 - A closing blank is only taken if a full sample has come since the last full blank. If it clogs on

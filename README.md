@@ -76,6 +76,10 @@ A **design** has:
 - `rest_minutes` (60): the time from a sampler's last order that ran to its next sample.
 - `max_repeats` (2): how many clogs in a row are repeated without that rest.
 
+Setting the server's clock back can cut a rest short. An order whose `ordered_at` is more than a minute
+ahead of the clock is treated as made long ago, so no rest runs from it. If it's an unconfirmed sample, it
+isn't `on_order`, and gets `confirm`. It keeps its cartridge, and its time is shown as it was saved.
+
 ## Accepting a short sample
 A scientist can keep a sample or repeat that clogged after at least 1 ml, by
 `PUT /cartridges/c1/acceptance`, which answers 204. From then on it's a full sample like any other, here
@@ -161,6 +165,8 @@ In these lists:
 - A cartridge is *set aside* if its sampler gives an order back, and later reports water for that order,
   or if a report names it as described above.
 - A cartridge is *free* if it's in its sampler, isn't set aside, and no order has used or reserved it.
+- An order that's more than a minute ahead of the clock was made long ago. So no rest or hold on a gap
+  has more left to run than its own length and a minute.
 - A full sample is *unchecked* until a full blank follows it.
 - A sampler is *closing* while it's closed. After the reload it's still closing whenever it owes a blank,
   until its next sample is ordered.
@@ -260,8 +266,8 @@ Only tested:
 
 src/season.tests plays random seasons with two studies and three samplers, and holds the replies to a
 plain model in src/logbook.tests. They have rests, lost replies, restarts, new designs, verdicts,
-acceptances, strikes, cleanings, bad readings, stale reports, orders that are confirmed by hand, reloads
-just after a close, retired samplers and cartridges that move.
+acceptances, strikes, cleanings, bad readings, reports that fit no order, orders that are confirmed by
+hand, reloads just after a close, retired samplers, cartridges that move and a clock that jumps.
 
 Each check-in recounts its study. With 200 targets, 8,000 orders and 1,000 cartridges aboard, one took
 about 7 ms.

@@ -10,7 +10,7 @@ const place_held_for = 12h
 pub fn holds_place(order: Order, now: Moment) -> Bool {
   not order.purpose.is_blank
     and order.outcome is :unconfirmed
-    and now < order.ordered_at + place_held_for
+    and order.was_made_within(place_held_for, now)
 }
 
 pub data Tally {

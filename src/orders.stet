@@ -99,8 +99,17 @@ pub fn Order.follows_from(self, earlier: Order) -> Bool {
 // Whether a rest or a hold that began with this order is still running. Whatever the clock does,
 // none has more left to run than its own length and a minute.
 pub spec fn has_time_left(order: Order, length: Duration, now: Moment) -> Bool {
-  left = order.ordered_at + length - now
-  0s < left <= length + 1m
+  left = order.ordered_at.micros() + length.micros() - now.micros()
+  0 < left <= length.micros() + 1m.micros()
+}
+
+// An order that's further ahead of the clock than this is taken to have been made long ago.
+const max_clock_lead = 1m
+
+pub fn Order.was_made_within(self, length: Duration, now: Moment) -> Bool {
+  claim result == has_time_left(self, length, now)
+
+  -max_clock_lead <= now - @ordered_at < length
 }
 
 // What the later blanks say about an order.

@@ -243,7 +243,7 @@ fn Situation.latest_run(self) -> read Order? {
 }
 
 fn Situation.is_resting(self) -> Bool {
-  @latest_run() is some(latest) and @now < latest.ordered_at + 1m * @design.rest_minutes
+  @latest_run() is some(latest) and latest.was_made_within(1m * @design.rest_minutes, @now)
 }
 
 // Muddy water or a broken pump could otherwise use up every cartridge within minutes.
@@ -275,5 +275,5 @@ fn Situation.jammed_on(self) -> Purpose? {
   latest = try @history.last()
   is_jammed = @history.size >= max_skips
     and @history.last_items(max_skips).all(order => order.outcome is :skipped)
-  if is_jammed and @now < latest.ordered_at + rest_after_jam { latest.purpose } else { none }
+  if is_jammed and latest.was_made_within(rest_after_jam, @now) { latest.purpose } else { none }
 }

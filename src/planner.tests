@@ -39,6 +39,21 @@ test "a sampler rests after a run, but not after an order that it skipped" {
   expect plan(soon_after("-")) == :order(:sample, "a")
 }
 
+test "an order that's more than a minute ahead of the clock was made long ago" {
+  (near, far) = (Moment.epoch() - 1m, Moment.epoch() - 1m - 1ms)
+  for (letters, if_near, if_far) in [
+    ("s", Plan.wait(:resting), Plan.order(:sample, "a")),
+    ("-----", :wait(:resting), :order(:sample, "a")),
+    ("ssskkk", :wait(:resting), :order(:blank, "a")),
+    ("sss_____", :wait(:resting), :order(:blank, "a")),
+    ("?", :resend, :confirm),
+    ("s!", :resend, :resend),
+  ] {
+    expect plan(Situation { ..after(letters), now: near }) == if_near
+    expect plan(Situation { ..after(letters), now: far }) == if_far
+  }
+}
+
 test "five skipped orders in a row put off a sample for an hour, but not a blank" {
   expect plan(soon_after("----")) == :order(:sample, "a")
   expect plan(soon_after("----x----")) == :order(:repeat, "a")
