@@ -1412,6 +1412,60 @@ test "a clock that's put right ends a jammed sampler's hour" with scenarios {
   })
 }
 
+// Checks that the closing blank on c2 is on record in full, and shows this other volume.
+fn expect_c2_disputed(reported_ml: Int) {
+  shown = scientist().get("/cartridges/c2")
+  expect shown.text_at("status") == "full" and shown.int_at("filtered_ml") == 1000
+  expect shown.int_at("reported_ml") == reported_ml
+  expect scientist().get("/studies/eels/unread-blanks").int_at("blanks.0.reported_ml")
+    == reported_ml
+}
+
+test "staff see the latest volume by which a sampler contradicts the record" with scenarios {
+  with_server(() => {
+    var pier = pier_and_buoy_under_way().0
+    lab.close("pier")
+    expect told(pier.report(1, "c1", 1000)) == "2 closing_blank c2"
+    expect technician().put("/samplers/pier/orders/2/volume", `{"volume_ml":1000}`).status() == 204
+    for (label, volume_ml, receipt) in [
+      ("c2", 100, "contradicts_record"),
+      ("c2", 1000, "already_recorded"),
+      ("x9", 200, "contradicts_record"),
+    ] {
+      expect pier.report(2, label, volume_ml).text_at("receipt") == receipt
+      expect_c2_disputed(100)
+    }
+
+    kill()
+    start([])
+    expect_c2_disputed(100)
+    expect pier.check_in((2, 0)).text_at("receipt") == "contradicts_record"
+    expect_c2_disputed(0)
+
+    expect not scientist().get("/cartridges/c1").contains("reported_ml")
+    expect lab.judge("c2", "clean").status() == 204
+    expect figure("verified") == 1
+    expect scientist().get("/samplers/pier/orders").int_at("orders.1.reported_ml") == 0
+  })
+}
+
+test "a report that races a confirmation by hand is either recorded or shown" with scenarios {
+  with_server(() => {
+    pier = pier_and_buoy_under_way().0
+    replies = simulate(only: [], () => tasks.map_index(2, at => {
+      if at == 0 { return pier.check_in((1, 100), naming: "c1") }
+      technician().put("/samplers/pier/orders/1/volume", `{"volume_ml":1000}`)
+    }))
+
+    shown = scientist().get("/cartridges/c1")
+    if replies[1].status() == 204 {
+      expect shown.int_at("filtered_ml") == 1000 and shown.int_at("reported_ml") == 100
+    } else {
+      expect shown.int_at("filtered_ml") == 100 and not shown.contains("reported_ml")
+    }
+  })
+}
+
 test "when two samplers are loaded with one cartridge at once, only one gets it" with scenarios {
   with_server(() => {
     lab.add_study("eels", design_of([target("ebb", 0, 5, 1)]))
