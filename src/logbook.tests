@@ -39,6 +39,8 @@ pub data Entry {
   ordered_at: Moment,
   filtered_ml: Int? = none,  // what really went through it, if it ran
   recorded_ml: Int? = none,  // what the service was first told
+  // the latest other volume that its sampler gave, if it's on record as run
+  reported_ml: Int? = none,
   status: Status = :unconfirmed,
   verdict: Text = "",
   is_struck: Bool = false,
@@ -53,7 +55,9 @@ pub fn Entry.age(self) -> Duration {
 // Notes a volume that the service is sent, and returns the receipt that it should give.
 pub fn Entry.report(edit self, volume_ml: Int, is_listed: Bool) -> Text {
   if @recorded_ml is some(recorded) {
-    return if recorded == volume_ml { "already_recorded" } else { "contradicts_record" }
+    if recorded == volume_ml { return "already_recorded" }
+    if @status != :skipped { @reported_ml = volume_ml }
+    return "contradicts_record"
   }
 
   @recorded_ml = volume_ml
@@ -373,7 +377,13 @@ pub fn Logbook.reloads(self) -> List<Reload> {
   reloads.sorted_by(reload => (reasons.find(reload.reason) else 0, reload.ready))
 }
 
-pub data UnreadBlank is Json { sampler: Text, order: Int, cartridge: Text, would_release: Bool }
+pub data UnreadBlank is Json {
+  sampler: Text,
+  order: Int,
+  cartridge: Text,
+  would_release: Bool,
+  reported_ml: Int?,
+}
 
 pub fn Logbook.unread_blanks(self, study: Str) -> List<UnreadBlank> {
   var blanks = List<UnreadBlank>()
@@ -388,6 +398,7 @@ pub fn Logbook.unread_blanks(self, study: Str) -> List<UnreadBlank> {
         order: at + 1,
         cartridge: entry.cartridge,
         would_release: site.is_quarantined() and not if_clean.is_quarantined(),
+        reported_ml: entry.reported_ml,
       })
     }
   }

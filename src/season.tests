@@ -254,10 +254,22 @@ fn Season.confirm_by_hand(edit self, at: Int) {
   path = "/samplers/{site.device.name}/orders/{site.log.size}/volume"
   edit latest = site.log.last() else return
   volume_ml = [0, 1, latest.asked_ml][Sim.below(3)]
-  is_open = latest.report(volume_ml, is_listed: false) == "recorded"
+  is_open = latest.status == :unconfirmed
   reply = technician().put(path, json.object().put("volume_ml", volume_ml).finish())
   expect reply.status() == if is_open { 204 } else { 409 }
-  if is_open { @spent.add(latest.cartridge) }
+  if is_open {
+    _ = latest.report(volume_ml, is_listed: false)
+    @spent.add(latest.cartridge)
+  }
+}
+
+// A sampler reports any of its orders that are on record as run, with any volume.
+fn Season.report_again(edit self, at: Int) {
+  index = Sim.below(@book.sites[at].log.size + 1)
+  edit entry = @book.sites[at].log.get(index) else return
+  if entry.status is :unconfirmed | :skipped { return }
+  entry.filtered_ml = [0, 1, entry.asked_ml][Sim.below(3)]
+  @check_in(at, random_water(), must_report: index + 1)
 }
 
 // The technician may not wait for the closing blank before reloading.
@@ -427,6 +439,7 @@ data Listed is Json {
   salinity: F64?,
   status: Text,
   filtered_ml: Int?,
+  reported_ml: Int?,
   cleanliness: Text?,
   accepted: Bool?,
   struck: Bool = false,
@@ -449,6 +462,7 @@ fn Season.check_orders(self, at: Int) {
       salinity: entry.water.good_salinity().map(salinity => F64(salinity)),
       status: entry.status.name,
       filtered_ml: entry.recorded_ml,
+      reported_ml: entry.reported_ml,
       cleanliness: site.cleanliness(index),
       accepted: if entry.is_accepted { true } else { none },
       struck: entry.is_struck,
@@ -490,7 +504,7 @@ pub fn play(steps: Int) {
 
   for _ in 0..steps {
     at = Sim.below(3)
-    match Sim.below(79) {
+    match Sim.below(82) {
       0..=4 => season.judge(at)
       5..=8 => season.top_up(at)
       9 => season.strip(at)
@@ -511,6 +525,7 @@ pub fn play(steps: Int) {
       31..=34 => season.clean(at)
       35..=38 => season.accept(at)
       39..=41 => move_clock([10m, 3h, 365 * day][Sim.below(3)] * [-1, 1][Sim.below(2)])
+      42..=44 => season.report_again(at)
       _ if season.book.sites[at].is_retired and Sim.below(2) == 0 => season.replace_key(at)
       else => season.check_in(at, random_water())
     }
