@@ -29,9 +29,10 @@
     takes after it.
 12. A recorded cleaning is never changed or lost.
 13. An acceptance is never lost. An accepted sample is a full sample in all of these rules, so it counts
-    once at most, and its recorded volume never changes.
+    once at most.
 14. Whatever the clock does, no rest or hold on a gap has more left to run than its own length and a
     minute.
+15. A recorded volume never changes.
 
 ## Other rules
 - A failed blank reaches back to the previous *clean* one on that sampler, across reloads, or to its

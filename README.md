@@ -53,14 +53,14 @@ error is `{"error": code, "message": …}`, with a `field` if it's about one.
 | `PUT`, `DELETE /cartridges/:label/strike` | scientist | Strikes a full sample, or restores it. A struck one shows `"struck": true`, and coverage has it under `struck` alone, so its gap reopens |
 | `GET /studies`, `/studies/:study` | staff | Lists the studies, or shows one |
 | `GET /studies/:study/coverage` | staff | Shows the `uncovered` and `covered` targets |
-| `GET /studies/:study/unread-blanks` | staff | Lists the full `blanks` that have no verdict, each with `sampler`, `order`, `cartridge` and `would_release`. That's true if judging it clean would end a quarantine, and those come first. Ties go by sampler, and then order |
+| `GET /studies/:study/unread-blanks` | staff | Lists the full `blanks` that have no verdict, each with `sampler`, `order`, `cartridge` and `would_release`. That's true if judging it clean would end a quarantine, and those come first. Ties go by sampler, and then order. A blank has its order's `reported_ml`, if any |
 | `POST /samplers` | staff | Registers a sampler from `name`, `study` and `capacity` (2 to 1,000) |
 | `GET /samplers`, `/samplers/:sampler` | staff | Lists the samplers, or shows one, with its `quarantine` and `cleanings` |
 | `PUT /samplers/:sampler/cartridges` | staff | Reloads it. `cartridges` is all the unused ones now in it |
 | `POST /samplers/:sampler/close` | staff | Has it take its closing blank, and stop until it's reloaded. If the reload comes first, the blank still comes before any sample |
 | `POST /samplers/:sampler/cleanings` | staff | Records a cleaning, and takes no body. It gets 409 `unconfirmed` or `blank_owed` until the last order and the closing blank are done. The sampler shows its `cleanings`, oldest first, each with `after_order`, `cleaned_at` and `by` |
 | `POST`, `DELETE /samplers/:sampler/key` | staff | Replaces its key, or revokes it to retire the sampler |
-| `GET /samplers/:sampler/orders` | staff | Lists its orders. Takes `limit`, and the last page's `next` as `from`. An order whose cartridge is set aside shows `"set_aside": true`, since its filter may have been used twice |
+| `GET /samplers/:sampler/orders` | staff | Lists its orders. Takes `limit`, and the last page's `next` as `from`. An order whose cartridge is set aside shows `"set_aside": true`, since its filter may have been used twice. One whose sampler has contradicted its volume shows `reported_ml` |
 | `PUT /samplers/:sampler/orders/:number/volume` | staff | Confirms an order by hand, with `volume_ml` |
 | `GET /cartridges/:label` | staff | Shows the order that used or reserved a cartridge |
 | `GET /reloads` | staff | Lists the samplers to visit, why, and how many cartridges to `bring` |
@@ -148,8 +148,13 @@ from that sampler's latest reload, and no order that ran has it. Any other cartr
 alone, so one that was loaded after the backup, or is in another sampler, can still be ordered.
 
 A report's `receipt` is `recorded`, `already_recorded`, `contradicts_record` or `unknown_order`. Only
-the first saves it, and none is a reason to send it again. A check-in that reports the number which
-the next order would get is told to wait, with `report_too_early`. The next one goes on as usual.
+the first records its volume, and none is a reason to send it again. A check-in that reports the number
+which the next order would get is told to wait, with `report_too_early`. The next one goes on as usual.
+
+If an order ran, and its sampler reports another volume for it, naming its cartridge or none, the receipt
+is `contradicts_record`. Staff see the latest such volume as `reported_ml`, on the order and among the
+unread blanks, even if the sampler later agrees. The recorded volume, `filtered_ml`, still decides
+everything, so look at `reported_ml` before judging a blank clean.
 
 ## What's proved, and what isn't
 The proofs are about what the service has on record. A volume that staff enter by hand is taken as true.
@@ -177,7 +182,9 @@ Proved for every route:
 - Only a sampler sets a cartridge aside, and nothing undoes that.
 - An order is never removed or given another cartridge, and its outcome is recorded only once. Only its
   own sampler can give it back.
-- An acceptance is never lost, and an accepted sample's volume never changes.
+- A recorded volume never changes. Only the order's own sampler sets or replaces its `reported_ml`, and
+  nothing removes it.
+- An acceptance is never lost.
 - No order but a closing blank takes a sampler's last free cartridge.
 - Staff can't put a sampler in the position of owing a blank with no free cartridge. Only its own
   check-in can, or another sampler setting the cartridge aside. A cartridge that the blank has already
@@ -194,8 +201,8 @@ Proved for every route:
 
 Proved of a check-in, from the request as it was read to the answer before it's written as JSON:
 - A report that names a cartridge other than its order's changes no order.
-- Any other report on an unconfirmed order is saved as it's sent, or gives the order back. No other
-  order changes, so one that staff have confirmed by hand keeps their volume, whatever the sampler reports.
+- Any other report on an unconfirmed order is saved as it's sent, or gives the order back. On an order
+  that ran, a different volume is kept as `reported_ml`. Nothing else about an order changes.
 - A sampler is only told to run its own unconfirmed order, as it's stored, on a cartridge that it has
   just listed. If that's a sample, it's on record under this check-in's tide and salinity, neither
   is a bad reading, and the sampler isn't in quarantine.

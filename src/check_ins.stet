@@ -4,7 +4,7 @@ import server/http { Request, Response, SignedIn }
 import server/rules
 import server/verbs { Verbs }
 import ./access
-import ./design { Conditions, Tide }
+import ./design { Conditions, Milliliters, Tide }
 import ./names { Name }
 import ./orders { Order, Purpose }
 import ./planner { Situation }
@@ -59,6 +59,18 @@ spec fn outcome_after(sent: CheckIn, number: Int, order: Order) -> orders.Outcom
   if report.volume_ml == 0 and is_listed { :skipped } else { :ran(report.volume_ml) }
 }
 
+spec fn reported_ml_after(sent: CheckIn, number: Int, order: Order) -> Milliliters? {
+  if order.outcome is :ran(recorded)
+      and sent.report is some(report)
+      and report.order == number
+      and not names_another(report, order)
+      and report.volume_ml != recorded {
+    report.volume_ml
+  } else {
+    order.reported_ml
+  }
+}
+
 // Whether this check-in reports water through the cartridge of an order that was skipped, or
 // through a loaded one that hasn't run, under a number that has no order for it.
 spec fn admits_running(state: State, name: Str, sent: CheckIn, label: Str) -> Bool {
@@ -89,12 +101,17 @@ spec fn added(before: State, after: State, key: OrderKey) -> Order? {
 // Makes all of a check-in's changes.
 fn answer(edit state: State, name: Str, sent: CheckIn, now: Moment) -> Answer {
   // An order is skipped exactly when it's reported at 0 ml with its cartridge still listed. Any
-  // other first report is saved as it's sent, and nothing else about an order changes.
+  // other first report is saved as it's sent, and another volume for an order that ran is kept
+  // beside the record. Nothing else about an order changes.
   claim every key: OrderKey {
     if (old state).orders.row(key) is some(was) {
       state.orders.row(key)
         == if key.0 == name {
-          Order { ..was, outcome: outcome_after(sent, key.1, was) }
+          Order {
+            ..was,
+            outcome: outcome_after(sent, key.1, was),
+            reported_ml: reported_ml_after(sent, key.1, was),
+          }
         } else {
           was
         }
@@ -190,7 +207,12 @@ fn record(edit state: State, name: Str, report: Report, aboard: [Text]) -> Recei
   var order = state.orders.get((name, report.order)) else return :unknown_order
   if not report.may_be_about(order.cartridge) { return :contradicts_record }
   if order.filtered_ml() is some(earlier) {
-    return if earlier == report.volume_ml { :already_recorded } else { :contradicts_record }
+    if earlier == report.volume_ml { return :already_recorded }
+    if order.outcome is :ran(_) {
+      state.orders.put((name, report.order), Order { ..order, reported_ml: report.volume_ml })
+    }
+
+    return :contradicts_record
   }
 
   // A cartridge is only given back if both the volume and the sampler's list say it's untouched.

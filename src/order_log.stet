@@ -26,6 +26,7 @@ data OrderView {
   salinity: Salinity?,
   status: Status,
   filtered_ml: Int?,
+  reported_ml: Int?,          // only if its sampler has contradicted `filtered_ml`
   cleanliness: Cleanliness?,  // only for a full sample
   verdict: Verdict?,
   accepted: Bool?,   // only if it's true
@@ -54,6 +55,7 @@ fn view_of(state: State, sampler: Str, number: Int, order: Order, found: Cleanli
     salinity: order.water.salinity,
     status: status_of(order),
     filtered_ml: order.filtered_ml(),
+    reported_ml: order.reported_ml,
     cleanliness: if order.is_full_sample() { found } else { none },
     verdict: order.verdict,
     accepted: if order.is_accepted { true } else { none },

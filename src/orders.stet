@@ -30,8 +30,11 @@ pub data Order {
   verdict: Verdict? = none,
   is_struck: Bool = false,    // whether a scientist has ruled that it doesn't count
   is_accepted: Bool = false,  // whether one has ruled that it's full, though it came up short
+  // The latest other volume that its sampler has reported. It's only shown, and decides nothing.
+  reported_ml: Milliliters? = none,
 }
   where (verdict is none or purpose.is_blank)
+    and (reported_ml is none or (outcome is :ran(recorded) and reported_ml != recorded))
     and (not is_accepted
       or (not purpose.is_blank and outcome is :ran(short) and 1 <= short < volume_ml))
     and (not is_struck
@@ -85,8 +88,8 @@ pub fn Order.is_short_sample(self) -> Bool {
   not @purpose.is_blank and @has_clogged() and @outcome != :ran(0)
 }
 
-// Whether this is the earlier order with no change but its verdict, its acceptance, its strike or
-// its first outcome.
+// Whether this is the earlier order with no change but its verdict, its acceptance, its strike, its
+// `reported_ml` or its first outcome.
 pub fn Order.follows_from(self, earlier: Order) -> Bool {
   (earlier.outcome is :unconfirmed or @outcome == earlier.outcome)
     and @purpose == earlier.purpose

@@ -52,6 +52,7 @@ pub data UnreadBlank {
   order: Int,
   cartridge: Text,
   would_release: Bool,  // whether judging it clean would end a quarantine
+  reported_ml: Int?,    // only if its sampler has contradicted the recorded volume
 }
 
 // Whether judging the blank at this place clean would end a quarantine.
@@ -78,6 +79,7 @@ pub fn unread_blanks(name: Str, history: [Order]) -> List<UnreadBlank> {
       order: at + 1,
       cartridge: order.cartridge,
       would_release,
+      reported_ml: order.reported_ml,
     })
   }
 

@@ -266,6 +266,15 @@ pub State is saved_state.Stored {
     kept_accepted = tx.keeps_rule("an acceptance is never lost", stays_accepted)
     proved require kept_accepted
 
+    stays_disputed = after.orders.all_changes(before.orders, ((name, _), was, now) => {
+      was?.reported_ml == now?.reported_ml
+        or (now?.reported_ml is not none and tx.user_id == access.sampler_id(name))
+    })
+
+    kept_disputed =
+      tx.keeps_rule("only its sampler contradicts a volume, and that stays shown", stays_disputed)
+    proved require kept_disputed
+
     given_back = after.orders.all_changes(before.orders, ((name, number), _, now) => {
       order = now else return true
       order.outcome is not :skipped

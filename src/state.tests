@@ -185,6 +185,21 @@ test "an acceptance is never lost, and its volume never changes" {
   }) == "an order keeps its cartridge, and is confirmed only once"
 }
 
+fn set_reported(edit state: State, reported_ml: design.Milliliters?) {
+  _ = state.orders.update(("pier", 1), order => { order.reported_ml = reported_ml })
+}
+
+test "only its sampler contradicts a volume, and that stays shown" {
+  rule = "only its sampler contradicts a volume, and that stays shown"
+  expect broken_by_pier('s', state => set_reported(edit state, 100)) == ""
+  expect broken_by_staff('s', state => set_reported(edit state, 100)) == rule
+
+  var before = pier_with('s')
+  set_reported(edit before, 100)
+  expect broken_rule(before, "sampler:pier", 0, state => set_reported(edit state, 0)) == ""
+  expect broken_rule(before, "sampler:pier", 0, state => set_reported(edit state, none)) == rule
+}
+
 test "an acceptance calls for no blank that can't be taken" {
   for (second, rule) in [
     (u8('r'), "an acceptance calls for no blank that can't be taken"),
