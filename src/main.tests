@@ -1466,6 +1466,44 @@ test "a report that races a confirmation by hand is either recorded or shown" wi
   })
 }
 
+test "a misread label or salinity loses neither the report nor the closing blank" with scenarios {
+  with_server(() => {
+    var pier = pier_and_buoy_under_way().0
+    lab.close("pier")
+    pier.remaining = ["C2", "c3", "c3", "", "c4"]
+    reply =
+      pier.check_in_with(json.object().put("tide", "ebb").put("salinity", "NaN"), (1, 1000), "c1")
+    expect reply.status() == 200
+    expect reply.text_at("receipt") == "recorded" and told(reply) == "2 closing_blank c3"
+    expect not scientist().get("/cartridges/c3").contains("salinity")
+    expect shown_of("pier", "ready") == `["c4"]`
+    expect shown_of("pier", "missing") == `["c2","c5","c6"]`
+  })
+}
+
+test "a list that's too long or of the wrong type is refused, as is a bad label elsewhere"
+    with scenarios {
+  with_server(() => {
+    pier = pier_and_buoy_under_way().0
+    for body in [
+      `{"remaining": ["c1", 5]}`,
+      `{"remaining": ["c1", null]}`,
+      `{"remaining": "c1"}`,
+      `{"remaining": [], "depth": 3}`,
+      `{}`,
+    ] {
+      expect pier.client.post("/samplers/pier/check-ins", body).status() == 400
+    }
+
+    expect pier.check_in((1, 1000), naming: "C1").status() == 400
+    expect lab.load("pier", ["C2", "c3"]).status() == 400
+    for (size, status) in [(1001, 400), (1000, 200)] {
+      remaining = List.filled(size, Text(each("c1", "D4")))
+      expect lab.Device { ..pier, remaining }.check_in().status() == status
+    }
+  })
+}
+
 test "when two samplers are loaded with one cartridge at once, only one gets it" with scenarios {
   with_server(() => {
     lab.add_study("eels", design_of([target("ebb", 0, 5, 1)]))
