@@ -1481,6 +1481,25 @@ test "a misread label or salinity loses neither the report nor the closing blank
   })
 }
 
+test "no text that a sampler misreads costs it a report, a cartridge or its closing blank" (
+  misread: List<Text>,
+  repeated: List<u8>,
+  salinity: Text,
+) with scenarios {
+  with_server(() => {
+    var pier = pier_and_buoy_under_way().0
+    lab.close("pier")
+    unused: List<Text> = ["c2", "c3", "c4", "c5", "c6"]
+    extra = misread + repeated.map(pick => unused[pick % 5])
+    pier.remaining = extra.first_items(1000 - unused.size) + unused
+
+    reply = pier.check_in_at(json.quote(salinity), (1, 1000))
+    expect reply.status() == 200
+    expect reply.text_at("receipt") == "recorded" and told(reply) == "2 closing_blank c2"
+    expect shown_of("pier", "ready") == `["c3","c4","c5","c6"]`
+  })
+}
+
 test "a list that's too long or of the wrong type is refused, as is a bad label elsewhere"
     with scenarios {
   with_server(() => {
