@@ -70,7 +70,8 @@
 - A sample is recorded under the tide and salinity of the check-in at which it's told to start. A new
   design recounts every sample by those, but doesn't change which ones clogged.
 - A salinity's range is checked before it's cut, so 100.0001 and -0.0001 are bad readings. Plain digits
-  in quotes are read as a number.
+  in quotes are read as a number, and any other text, even `"1e1"`, is a bad reading.
+- A misread label isn't mended, so `C2` doesn't list c2. A body that isn't valid Unicode still gets 400.
 - A loaded cartridge that the sampler stops listing is `missing`, and isn't relied on until it's listed
   again. One that's listed but wasn't in the latest reload gets no new order, though the sampler can
   still run or give back an order that had reserved it.

@@ -120,12 +120,14 @@ A sampler that isn't in quarantine then goes on sampling, without waiting for th
 It checks in with `tide`, `salinity`, and `remaining`, the labels of the cartridges that it hasn't
 started on. When an order is finished it adds a `report`, and sends that until it gets a reply. Its
 latest check-in is always safe to send again. A volume is a whole number from 0 to 1,000,000. Any other
-volume, a wrong type or an unknown tide gets 400 and saves nothing.
+volume, a wrong type, an unknown tide or field, a bad label in the report or more than 1,000 entries in
+`remaining` gets 400 and saves nothing. Any text in `remaining` that isn't a valid label is ignored, and
+a label that's repeated counts once.
 
-A salinity is cut to three decimal places, and never rounded up. If it's outside 0 to 100, or it or the
-tide is absent or null, the check-in goes through with its water in no target. Its report is saved and
-blanks are ordered as usual, and shown without the bad reading. An unconfirmed sample gets `confirm`,
-and `no_reading` takes the place of `no_gap`.
+A salinity is cut to three decimal places, and never rounded up. If it's outside 0 to 100, or is text in
+quotes that isn't read as a number, or it or the tide is absent or null, the check-in goes through with
+its water in no target. Its report is saved and blanks are ordered as usual, and shown without the bad
+reading. An unconfirmed sample gets `confirm`, and `no_reading` takes the place of `no_gap`.
 
 The reply's `next.action` is one of:
 
@@ -261,8 +263,8 @@ Only tested:
   much it's asked to filter; and that an order which is still wanted is sent again.
 - That a reload is refused if it has a cartridge that was set aside.
 - That a closed sampler is still closing after its reload, so that the reload doesn't cancel its blank.
-- How a salinity is read and cut, which readings are bad, and when the reason to wait is `no_reading` or
-  `quarantined`.
+- How a salinity is read and cut, which readings are bad, which entries of `remaining` are ignored, and
+  when the reason to wait is `no_reading` or `quarantined`.
 - That staff's valid requests are accepted and saved as they're sent, and why others are refused.
 - That a check-in saves its report before it picks the next order, and that no other route makes one.
 - Which error a refused acceptance gets, and that it saves nothing.

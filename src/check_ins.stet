@@ -10,7 +10,7 @@ import ./orders { Order, Purpose }
 import ./planner { Situation }
 import ./probe { Reading }
 import ./quarantine
-import ./sampler { Labels, Report }
+import ./sampler { Listing, Report }
 import ./state { database, OrderKey, State }
 
 pub fn add_routes(edit router: http.Router<Text>) {
@@ -20,7 +20,7 @@ pub fn add_routes(edit router: http.Router<Text>) {
 pub data CheckIn is Json {
   tide: Tide? = none,
   salinity: Reading = Reading {},
-  remaining: Labels,  // the cartridges that it hasn't touched
+  remaining: Listing,  // the cartridges that it hasn't touched
   report: Report? = none,
 }
 
@@ -55,7 +55,7 @@ spec fn outcome_after(sent: CheckIn, number: Int, order: Order) -> orders.Outcom
   :unconfirmed = order.outcome else return order.outcome
   report = sent.report else return :unconfirmed
   if report.order != number or names_another(report, order) { return :unconfirmed }
-  is_listed = any label in sent.remaining { label == order.cartridge }
+  is_listed = any label in sent.remaining.labels { label == order.cartridge }
   if report.volume_ml == 0 and is_listed { :skipped } else { :ran(report.volume_ml) }
 }
 
@@ -120,7 +120,8 @@ fn answer(edit state: State, name: Str, sent: CheckIn, now: Moment) -> Answer {
 
   // A sampler is only told to run its own unconfirmed order, on a cartridge that it just listed.
   claim if (old state).are_orders_in_turn() and result.next is :run(told) {
-    is_open_order(state, name, told) and any label in sent.remaining { label == told.cartridge }
+    is_open_order(state, name, told)
+      and any label in sent.remaining.labels { label == told.cartridge }
   }
 
   // A sample is on record under the water in which the sampler is told to take it.
@@ -170,7 +171,7 @@ fn answer(edit state: State, name: Str, sent: CheckIn, now: Moment) -> Answer {
     }
   }
 
-  aboard = sent.remaining.map(label => Text(label))
+  aboard = sent.remaining.labels.map(label => Text(label))
   var sampler = state.samplers.get(name) else panic("a sampler that signed in exists")
   if run_off_record(state, name, sampler.loaded, sent.report) is some(label) {
     sampler.touched.push_unique(label)

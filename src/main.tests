@@ -594,7 +594,7 @@ test "a sampler with a bad probe still reports, and takes its closing blank" wit
     expect reply.text_at("receipt") == "recorded" and told(reply) == "wait no_reading"
     expect figure("counted") == 1
 
-    for salinity in ["-0.01", "101"] {
+    for salinity in ["-0.01", "101", `"two"`, `""`] {
       expect told(pier.check_in_at(salinity)) == "wait no_reading"
     }
 
@@ -641,7 +641,7 @@ test "a salinity is cut to three decimal places" with scenarios {
 test "a wrong type, an unknown tide, an odd volume or an odd band is refused" with scenarios {
   with_server(() => {
     pier = pier_on_first_order()
-    for salinity in [`"two"`, `""`, "true", "[2]", `{}`] {
+    for salinity in ["true", "[2]", `{}`] {
       reply = pier.check_in_at(salinity, (1, 1000))
       expect reply.status() == 400 and reply.text_at("message") == "salinity: must be a number"
     }

@@ -1,5 +1,5 @@
-// What a sampler's salinity probe says. Any number is accepted, since a check-in that's refused
-// loses its report, and nobody is there to mend the probe.
+// What a sampler's salinity probe says. Any number or text is accepted, since a check-in that's
+// refused loses its report, and nobody is there to mend the probe.
 import json
 import ./design { Psu, Salinity }
 
@@ -16,13 +16,16 @@ pub Reading is StandIn {
     match sent {
       :null => Reading {}
       :number(number) => Reading { value: cut(number) }
-      // Like a design's salinity, it may be plain digits in quotes.
-      :text(digits) if not digits.lower_ascii().contains("e") => Reading {
-        value: cut(try json.Number.of(digits)),
-      }
+      :text(quoted) => Reading { value: read_quoted(quoted) }
       else => none
     }
   }
+}
+
+// Like a design's salinity, it may be plain digits in quotes.
+fn read_quoted(text: Str) -> Salinity? {
+  if text.lower_ascii().contains("e") { return none }
+  cut(try json.Number.of(text))
 }
 
 fn number_of(value: Psu) -> json.Number {

@@ -19,8 +19,7 @@ test "0 and 100 are in range, and nothing beyond them is, however close" {
   expect salinity_of(each("null", "1e99999999999999999999")) is none
 }
 
-test "only a number or a null is a reading" {
-  expect salinity_of(
-    each(`"two"`, `"NaN"`, `"1e1"`, `"+2"`, `" 2"`, `"5."`, "false", "[]")
-  ) fails json.Error { .. }
+test "any other text is a bad reading, and any other type is refused" {
+  expect salinity_of(each(`"two"`, `"NaN"`, `""`, `"1e1"`, `"+2"`, `" 2"`, `"5."`)) is none
+  expect salinity_of(each("false", "[]")) fails json.Error { .. }
 }
