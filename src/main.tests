@@ -1523,6 +1523,30 @@ test "a list that's too long or of the wrong type is refused, as is a bad label 
   })
 }
 
+test "a request whose body says the opposite is refused, and changes nothing" with scenarios {
+  with_server(() => {
+    var pier = pier_and_buoy_under_way().0
+    _ = pier.report(1, "c1", 300, tide: "low")
+    for (client, status) in [(anonymous(), 401), (technician(), 403), (scientist(), 400)] {
+      expect client.put("/cartridges/c1/acceptance", `{"accepted": false}`).status() == status
+    }
+
+    expect figure("clogged") == 1
+    expect scientist().put("/cartridges/c1/acceptance", `{}`).status() == 204
+    expect scientist().put("/cartridges/c1/strike", `{"struck": false}`).status() == 400
+    expect figure("counted") == 1
+
+    expect technician().post("/samplers/pier/close", `{"is_closing": false}`).status() == 400
+    expect shown_of("pier", "is_closing") == "false"
+    expect technician().call("DELETE", "/samplers/pier/key", `{"retire": false}`).status() == 400
+    expect pier.check_in(tide: "low").status() == 200
+
+    last_month = `{"cleaned_at": "2026-12-01T00:00:00Z"}`
+    expect technician().post("/samplers/buoy/cleanings", last_month).status() == 400
+    expect shown_of("buoy", "cleanings") == "[]"
+  })
+}
+
 test "when two samplers are loaded with one cartridge at once, only one gets it" with scenarios {
   with_server(() => {
     lab.add_study("eels", design_of([target("ebb", 0, 5, 1)]))
