@@ -1547,6 +1547,31 @@ test "a request whose body says the opposite is refused, and changes nothing" wi
   })
 }
 
+// This asks the server for its routes, so it covers those that are added later.
+test "no route that writes ignores a body that it doesn't understand" with scenarios {
+  with_server(() => {
+    var pier = pier_and_buoy_under_way().0
+    _ = pier.report(1, "c1", 1000)
+    rows = scenarios.stored_rows()
+    bodies = [`{"really": false}`, `{"really": null}`, "false", "null", "[]", `""`, `{}{}`, " "]
+    for (method, pattern) in scenarios.served_routes() {
+      if method == "GET" { continue }
+      path = pattern
+        .replace(":study", "eels")
+        .replace(":sampler", "pier")
+        .replace(":cartridge", "c1")
+        .replace(":number", "2")
+      client = if path.ends_with("check-ins") { pier.client } else { scientist() }
+      for body in bodies {
+        expect (path, body, client.call(method, path, body).status()) == (path, body, 400)
+        expect anonymous().call(method, path, body).status() == 401
+      }
+    }
+
+    expect scenarios.stored_rows() == rows
+  })
+}
+
 test "when two samplers are loaded with one cartridge at once, only one gets it" with scenarios {
   with_server(() => {
     lab.add_study("eels", design_of([target("ebb", 0, 5, 1)]))
