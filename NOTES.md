@@ -102,5 +102,7 @@
   (`out`), those that are `closed`, and those down to a quarter of their capacity (`low`). A retired
   sampler is never listed. Nor is one just for `needs_blank`, so in a covered study nobody is sent to a
   cleaned sampler that's closed or has fewer than two cartridges.
+- On a route that takes no body, the 400 for one comes before a 404 for a missing row or a 409, whatever
+  the content type. `null`, or white space alone, is such a body.
 - The service is for one laboratory, whose staff all see everything. A sampler stays in one study, and
   no study, sampler or order is ever deleted.

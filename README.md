@@ -44,12 +44,15 @@ Each of those settings is a comma-separated list of `name:token`. The server lis
 Staff means scientists and technicians. Names and cartridge labels are 1 to 64 of `a-z 0-9 - _`. An
 error is `{"error": code, "message": …}`, with a `field` if it's about one.
 
+Accepting, striking, restoring, closing, recording a cleaning, and replacing or revoking a key take no
+body, or `{}`. Any other body gets 400 and changes nothing. A 401 or 403 comes first.
+
 | Route | Who | What it does |
 |-|-|-|
 | `POST /studies` | scientist | Creates a study from `name` and `design` |
 | `PUT /studies/:study/design` | scientist | Replaces the design |
 | `PUT /cartridges/:label/verdict` | scientist | Records a blank's `verdict`, `clean` or `failed` |
-| `PUT /cartridges/:label/acceptance` | scientist | Accepts a sample that came up short, and takes no body. See below |
+| `PUT /cartridges/:label/acceptance` | scientist | Accepts a sample that came up short. See below |
 | `PUT`, `DELETE /cartridges/:label/strike` | scientist | Strikes a full sample, or restores it. A struck one shows `"struck": true`, and coverage has it under `struck` alone, so its gap reopens |
 | `GET /studies`, `/studies/:study` | staff | Lists the studies, or shows one |
 | `GET /studies/:study/coverage` | staff | Shows the `uncovered` and `covered` targets |
@@ -58,7 +61,7 @@ error is `{"error": code, "message": …}`, with a `field` if it's about one.
 | `GET /samplers`, `/samplers/:sampler` | staff | Lists the samplers, or shows one, with its `quarantine` and `cleanings` |
 | `PUT /samplers/:sampler/cartridges` | staff | Reloads it. `cartridges` is all the unused ones now in it |
 | `POST /samplers/:sampler/close` | staff | Has it take its closing blank, and stop until it's reloaded. If the reload comes first, the blank still comes before any sample |
-| `POST /samplers/:sampler/cleanings` | staff | Records a cleaning, and takes no body. It gets 409 `unconfirmed` or `blank_owed` until the last order and the closing blank are done. The sampler shows its `cleanings`, oldest first, each with `after_order`, `cleaned_at` and `by` |
+| `POST /samplers/:sampler/cleanings` | staff | Records a cleaning. It gets 409 `unconfirmed` or `blank_owed` until the last order and the closing blank are done. The sampler shows its `cleanings`, oldest first, each with `after_order`, `cleaned_at` and `by` |
 | `POST`, `DELETE /samplers/:sampler/key` | staff | Replaces its key, or revokes it to retire the sampler |
 | `GET /samplers/:sampler/orders` | staff | Lists its orders. Takes `limit`, and the last page's `next` as `from`. An order whose cartridge is set aside shows `"set_aside": true`, since its filter may have been used twice. One whose sampler has contradicted its volume shows `reported_ml` |
 | `PUT /samplers/:sampler/orders/:number/volume` | staff | Confirms an order by hand, with `volume_ml` |

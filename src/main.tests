@@ -1547,6 +1547,30 @@ test "a request whose body says the opposite is refused, and changes nothing" wi
   })
 }
 
+test "a route that takes no body takes an empty object, and nothing else of any content type"
+    with scenarios {
+  with_server(() => {
+    var pier = pier_and_buoy_under_way().0
+    _ = pier.report(1, "c1", 300, tide: "low")
+    body_type = each(scenarios.BodyType.json, :form, :text)
+    empty = each("", `{}`, " \{ }\n")
+    for (method, path, status) in [
+      ("PUT", "/cartridges/c1/acceptance", 204),
+      ("PUT", "/cartridges/c1/strike", 204),
+      ("DELETE", "/cartridges/c1/strike", 204),
+      ("POST", "/samplers/pier/close", 200),
+      ("POST", "/samplers/buoy/cleanings", 200),
+      ("POST", "/samplers/buoy/key", 200),
+      ("DELETE", "/samplers/buoy/key", 204),
+    ] {
+      expect pier.client.call(method, path, "really=false", body_type).status() == 403
+      refused = scientist().call(method, path, "really=false", body_type)
+      expect refused.status() == 400 and refused.contains("takes no body")
+      expect scientist().call(method, path, empty, body_type).status() == status
+    }
+  })
+}
+
 // This asks the server for its routes, so it covers those that are added later.
 test "no route that writes ignores a body that it doesn't understand" with scenarios {
   with_server(() => {
@@ -1659,6 +1683,9 @@ fn set_up_customer(name: Str) -> Customer {
   var device = lab.deploy(name, 8, study: name)
   _ = lab.register("{name}-spare", name, 2)
   _ = lab.clean("{name}-spare")
+  lab.close("{name}-spare")
+  _ = technician().delete("/samplers/{name}-spare/key")
+  _ = technician().post("/samplers/{name}-spare/key", "")
   var reply = device.check_in()
   for volume_ml in [950, 950, 1000, 1000] { reply = device.run(reply, volume_ml) }
   _ = lab.judge("{name}4", "clean")
@@ -1682,6 +1709,7 @@ test "each route refuses those who may not use it" with scenarios {
 }
 
 test "no sequence of requests breaks a rule" (seed: request_search.Seed) with scenarios {
+  set_time_limit(120s)
   request_search.run(with_server, seed, set_up_customer)
 }
 

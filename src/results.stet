@@ -2,12 +2,13 @@
 // study.
 import error
 import json { Json }
-import server/http { Request, Response, Staff }
+import server/http { Body, Request, Response, Staff }
 import server/verbs { Verbs }
 import ./access { Scientist }
 import ./coverage { Tally }
 import ./design { Target }
 import ./names { Name }
+import ./no_body { require_no_body }
 import ./orders { Verdict }
 import ./quarantine { UnreadBlank }
 import ./state { database, OrderKey, State }
@@ -45,7 +46,8 @@ fn judge(by: Scientist, request: Request, cartridge: Name, finding: Finding) -> 
   })
 }
 
-fn accept(by: Scientist, request: Request, cartridge: Name) -> Response {
+fn accept(by: Scientist, request: Request, cartridge: Name, body: Body) -> Response {
+  require_no_body(body)
   database.write(request, by.caller, (state, _) => {
     accept_sample(edit state, cartridge)
     http.empty(204)
@@ -116,11 +118,13 @@ fn accept_sample(edit state: State, cartridge: Str) {
   }
 }
 
-fn strike(by: Scientist, request: Request, cartridge: Name) -> Response {
+fn strike(by: Scientist, request: Request, cartridge: Name, body: Body) -> Response {
+  require_no_body(body)
   set_struck(by, request, cartridge, is_struck: true)
 }
 
-fn restore(by: Scientist, request: Request, cartridge: Name) -> Response {
+fn restore(by: Scientist, request: Request, cartridge: Name, body: Body) -> Response {
+  require_no_body(body)
   set_struck(by, request, cartridge, is_struck: false)
 }
 

@@ -3,9 +3,10 @@ import codec
 import error
 import json { Json }
 import server/auth
-import server/http { Request, Response, Staff }
+import server/http { Body, Request, Response, Staff }
 import server/verbs { Verbs }
 import ./names { Name }
+import ./no_body { require_no_body }
 import ./orders
 import ./quarantine
 import ./sampler { Capacity, Cleaning, Labels, Sampler }
@@ -143,7 +144,8 @@ fn refusal_of(state: State, sampler: Str, label: Str) -> error.Error? {
 }
 
 // The sampler takes its closing blank at its next check-in, if it owes one.
-fn close(caller: Staff<Text>, request: Request, sampler: Name) -> Response {
+fn close(caller: Staff<Text>, request: Request, sampler: Name, body: Body) -> Response {
+  require_no_body(body)
   database.write(request, caller, (state, _) => {
     var row = error.found(state.samplers.get(sampler))
     row.is_closing = true
@@ -152,7 +154,8 @@ fn close(caller: Staff<Text>, request: Request, sampler: Name) -> Response {
   })
 }
 
-fn clean(caller: Staff<Text>, request: Request, sampler: Name) -> Response {
+fn clean(caller: Staff<Text>, request: Request, sampler: Name, body: Body) -> Response {
+  require_no_body(body)
   database.write(request, caller, (state, tx) => {
     row = add_cleaning(edit state, sampler, tx.user_id, tx.now)
     http.json_of(200, view_of(state, sampler, row))
@@ -188,7 +191,8 @@ fn add_cleaning(edit state: State, name: Str, by: Str, now: Moment) -> Sampler {
 }
 
 // This also brings a retired sampler back.
-fn replace_key(caller: Staff<Text>, request: Request, sampler: Name) -> Response {
+fn replace_key(caller: Staff<Text>, request: Request, sampler: Name, body: Body) -> Response {
+  require_no_body(body)
   key = auth.new_token()
   key_hash = codec.hex(key.hash)
   response = database.write(request, caller, (state, _) => {
@@ -202,7 +206,8 @@ fn replace_key(caller: Staff<Text>, request: Request, sampler: Name) -> Response
   response.with_token("key", key)
 }
 
-fn retire(caller: Staff<Text>, request: Request, sampler: Name) -> Response {
+fn retire(caller: Staff<Text>, request: Request, sampler: Name, body: Body) -> Response {
+  require_no_body(body)
   database.write(request, caller, (state, tx) => {
     tx.allow_when_full()  // A stolen sampler has to be shut out even then.
     if not state.samplers.update(sampler, row => { row.key_hash = none }) { fail error.not_found() }
