@@ -1,6 +1,7 @@
 // Runs the built server at its largest sizes: a design of 200 targets, and a sampler that works
 // through 1,000 cartridges with the longest labels. Then it kills the server, and checks the data.
-// Last, it takes the sampler through a quarantine, and accepts a short sample.
+// Last, it takes the sampler through a quarantine, accepts a short sample, and sends it reports
+// that don't fit the record.
 import exec
 import json { Json }
 import settings
@@ -23,6 +24,8 @@ data Reload { reason: Text, bring: Int }
 data Reloads is Json { reloads: List<Reload> }
 data UnreadBlank { order: Int, would_release: Bool }
 data UnreadBlanks is Json { blanks: List<UnreadBlank> }
+data Shown is Json { ready: List<Text>, missing: List<Text> }
+data Volumes is Json { filtered_ml: Int, reported_ml: Int }
 
 // Starts the server, and waits until it says that it's ready.
 fn start() -> exec.Child {
@@ -125,6 +128,28 @@ fn check_acceptance(staff: web.Client, sampler: web.Client) {
   if cells.sum(cell => cell.samples.counted) != 451 { panic("an accepted sample doesn't count") }
 }
 
+// Order 1 ran in full. Half of each list is misread, and one report has the wrong cartridge.
+fn check_odd_reports(staff: web.Client, sampler: web.Client) {
+  labels = fill(staff, 3000)
+  remaining = labels[..500] + labels[500..].map(label => "X{label.repeat(6)}")
+  first = 0.zero_pad(64)
+  for cartridge in [labels[0], first] {
+    report = Report { order: 1, volume_ml: 1_000_000, cartridge }
+    check_in = CheckIn { tide: "ebb", salinity: 99, remaining, report }
+    _ = sampler.post_json<Answer>("/samplers/pier/check-ins", json.encode(check_in))
+  }
+
+  shown = staff.get_json<Shown>("/samplers/pier")
+  if shown.ready != labels[1..500] or shown.missing.size != 501 {
+    panic("the wrong cartridges are ready")
+  }
+
+  volumes = staff.get_json<Volumes>("/cartridges/{first}")
+  if volumes != Volumes { filtered_ml: 1000, reported_ml: 1_000_000 } {
+    panic("the contradiction isn't shown")
+  }
+}
+
 fn main() {
   url = settings.url("URL") else panic("URL isn't set")
   var server = start()
@@ -167,6 +192,7 @@ fn main() {
 
   check_quarantine(staff, sampler)
   check_acceptance(staff, sampler)
+  check_odd_reports(staff, sampler)
   _ = staff.get("/samplers/pier/orders?limit=1000")
   if exec.stop(server, :term, 10s) is not :exited(0) { panic("the server didn't stop cleanly") }
 }
