@@ -1,12 +1,7 @@
 # Notes
 
 ## Open questions about the spec
-- **Should a short sample be accepted if its sampler was cleaned before any full blank followed it?** A
-  clog calls for no blank, so that cleaning was allowed, and no blank can check the sample now. Accepting
-  it would break rule 11, so it's refused for good, with 409 `cleaned_before_blank`.
-- **Should one be accepted if its sampler has no cartridge for the blank that it would then owe?** That
-  would break rule 3, so it's refused with 409 `blank_owed` until the sampler is reloaded, even a retired
-  one. If the sampler already owes a blank, accepting adds no debt, and goes through.
+None.
 
 ## Rules that must always hold
 1. No cartridge is used twice: no sampler is told to run one that's used or set aside. Once a sampler
@@ -55,6 +50,8 @@
   catches up with it, its rest or its hold on a gap runs as usual.
 - A retired sampler still owes its blank, so it can't be emptied.
 - A blank also follows the sample that completes the study, and one that clogs is repeated.
+- Clogged samples and clogged blanks count together toward `max_repeats`, so a blank can rest after its
+  first clog.
 - A closing blank is only taken if a full sample has come since the last full blank. If it clogs on
   the last cartridge, its samples still count, unverified, and the sampler heads the reload list.
 - A closed sampler that's reloaded shows `is_closing` false. But it starts no sample, new or sent again,
@@ -81,7 +78,8 @@
 - A cartridge that's set aside is `missing` in whichever sampler holds it, unless an order has it, and
   no reload may have it. An unconfirmed order on it gets `confirm`, and is recorded as usual if it had
   already run. A sample on it counts until it's struck, so every order on it shows `set_aside`.
-- An order that's confirmed by hand spends its cartridge, even at 0 ml.
+- An order that's confirmed by hand spends its cartridge, even at 0 ml. So does one that's reported at
+  0 ml without its cartridge in `remaining`, which is a clog even if it was never started.
 - A volume is final, but a full sample or repeat can be struck. Its cartridge stays used, it calls for
   blanks as before, and it still shows its `cleanliness`. Striking or restoring any other order gets
   `not_a_full_sample`. A cartridge that was given back has no order, so it gets 404.
@@ -89,8 +87,11 @@
   its own place among the orders. So it ends a run of clogs, and calls for a blank only if no full one
   has followed it. After a close and a reload, that's a `closing_blank` unless a sample has been ordered
   since. A repeat that was already ordered stays one, and is sent again like any unconfirmed sample.
+- A sample that's refused with `cleaned_before_blank` can never be accepted, and nothing warns of that
+  before the cleaning. `blank_owed` lasts until the sampler is reloaded, even a retired one. If the
+  sampler already owes a blank, accepting adds no debt, and goes through.
 - A verdict needs a confirmed blank, and can be replaced. A blank that clogged can fail, but can't be
-  clean.
+  clean. One whose cartridge is set aside is listed and judged like any other.
 - A sample is verified once a clean blank follows it with no failed or unread full blank in between.
   A clogged blank doesn't prevent that, but if it later fails, the sample stops counting.
 - A reload is refused if it has a cartridge that's used, or that another sampler has or has reserved,
@@ -101,7 +102,8 @@
   those whose quarantine `needs_cleaning`; and, while their study isn't covered, those with at most one
   (`out`), those that are `closed`, and those down to a quarter of their capacity (`low`). A retired
   sampler is never listed. Nor is one just for `needs_blank`, so in a covered study nobody is sent to a
-  cleaned sampler that's closed or has fewer than two cartridges.
+  cleaned sampler that's closed or has fewer than two cartridges. Nor is one listed for being silent, or
+  for `blank_owed` while its blank is unconfirmed.
 - On a route that takes no body, the 400 for one comes before a 404 for a missing row or a 409, whatever
   the content type. `null`, or white space alone, is such a body.
 - The service is for one laboratory, whose staff all see everything. A sampler stays in one study, and

@@ -175,8 +175,8 @@ In these lists:
 - A cartridge is *set aside* if its sampler gives an order back, and later reports water for that order,
   or if a report names it as described above.
 - A cartridge is *free* if it's in its sampler, isn't set aside, and no order has used or reserved it.
-- An order that's more than a minute ahead of the clock was made long ago. So no rest or hold on a gap
-  has more left to run than its own length and a minute.
+- An order that's more than a minute ahead of the clock counts as made long ago. A check-in gets the time
+  from the store, where it stands still through a step back of up to a minute.
 - A full sample is *unchecked* until a full blank follows it.
 - A sampler is *closing* while it's closed. After the reload it's still closing whenever it owes a blank,
   until its next sample is ordered.
@@ -211,8 +211,8 @@ Proved of a check-in, from the request as it was read to the answer before it's 
 - A sampler is only told to run its own unconfirmed order, as it's stored, on a cartridge that it has
   just listed. If that's a sample, it's on record under this check-in's tide and salinity, neither
   is a bad reading, and the sampler isn't in quarantine.
-- A cartridge is set aside exactly in those two ways. No sampler is told to run a cartridge that any
-  sampler has set aside.
+- A cartridge is set aside exactly when a report calls for that, as defined above. No sampler is told to
+  run a cartridge that any sampler has set aside.
 - Once a sampler reports water through a named cartridge of its latest reload, that cartridge has run or
   is set aside. So no new order takes it, in that check-in or later.
 - A check-in makes one order at most, which the same check-in can't confirm if it's sent again.
@@ -236,7 +236,8 @@ Proved of a study's coverage, from the stored data to the figures:
   leave them out.
 - `counted` is exactly a target's full samples, less those between a failed blank and the previous
   clean one, which are `contaminated`. `clogged`, `on_order`, `shortfall` and `is_covered` are exact too.
-  So an accepted sample counts once at most, and is never under `clogged`.
+  So an accepted sample counts once at most, and is never under `clogged`, and no unconfirmed sample is
+  `on_order` with more than 12 hours and a minute left.
 - `verified` is exactly the full samples that a clean blank follows, with no failed or unread full blank
   in between. They all count, and go on counting unless they're struck, a verdict is replaced, a clogged
   blank in between fails, or a new design leaves their water out.
@@ -251,6 +252,7 @@ cartridges and readings it's given:
 - After five orders in a row are given back, the next comes at least an hour after the last was made,
   unless it's a blank that follows a sample.
 - A sampler is `resting` only in that hour, or within `rest_minutes` of being given an order that it ran.
+  Whatever the clock says, the rest has no more left to run than its own length and a minute.
 - A sample is sent again only within 12 hours, in the same water, while the gap is still there and
   the sampler is open and has another cartridge.
 
@@ -268,7 +270,8 @@ Only tested:
 - That a closed sampler is still closing after its reload, so that the reload doesn't cancel its blank.
 - How a salinity is read and cut, which readings are bad, which entries of `remaining` are ignored, and
   when the reason to wait is `no_reading` or `quarantined`.
-- That staff's valid requests are accepted and saved as they're sent, and why others are refused.
+- That staff's valid requests are accepted and saved as they're sent, why others are refused, and
+  that no route that writes ignores a body.
 - That a check-in saves its report before it picks the next order, and that no other route makes one.
 - Which error a refused acceptance gets, and that it saves nothing.
 - A cleaning's time and name, and that a second in a row changes nothing.

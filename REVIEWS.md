@@ -1,4 +1,6 @@
 # Reviews
+Nothing below is still open. The bug is fixed, as are questions 2 and 4 of the second review, and 1 and 2
+of the first. The owner settled the others as the program has them.
 
 ## 2027-01-07, a second review, of commit 509f976
 **One bug was found.** It's seen only after the server's clock is set back.
