@@ -135,7 +135,7 @@ fn check_odd_reports(staff: web.Client, sampler: web.Client) {
   first = 0.zero_pad(64)
   for cartridge in [labels[0], first] {
     report = Report { order: 1, volume_ml: 1_000_000, cartridge }
-    check_in = CheckIn { tide: "ebb", salinity: 99, remaining, report }
+    check_in = CheckIn { tide: "ebb", salinity: 99, remaining: copy remaining, report }
     _ = sampler.post_json<Answer>("/samplers/pier/check-ins", json.encode(check_in))
   }
 
