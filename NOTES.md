@@ -7,27 +7,25 @@ None.
 1. No cartridge is used twice: no sampler is told to run one that's used or set aside. Once a sampler
    reports water through a named cartridge of its latest reload, no new order takes that cartridge.
 2. An order that the sampler hasn't confirmed keeps its cartridge, however long that takes.
-3. A sampler always keeps a cartridge for its closing blank. If that one is set aside, rule 1 wins.
+3. A sampler always keeps a cartridge for its closing blank, and neither a reload nor a bad reading
+   cancels that blank. If the cartridge is set aside, rule 1 wins.
 4. Samples between a failed blank and the previous clean one don't count toward the study, and nor
-   do struck ones. Every other full sample does, and only once.
-5. A filter is spent on a sample only where the study still has a gap, and never in unknown water.
-6. Nothing that the service has acknowledged is lost, and a check-in that's sent twice spends no
-   more than one cartridge.
+   do struck ones. Every other full sample does, and only once. An accepted sample is a full sample in
+   all of these rules.
+5. A filter is spent on a sample only where the study still has a gap, and never in unknown water. A
+   check-in that's sent twice spends no more than one cartridge.
+6. Nothing that the service has acknowledged is lost. A recorded volume, cleaning or acceptance never
+   changes.
 7. Only scientists change a study, judge a blank, or accept, strike or restore a sample. A sampler
    speaks only for itself.
-8. Neither a reload nor a bad reading cancels a closing blank.
-9. A report that names one cartridge changes no order that has another, and never sets that order's
+8. A report that names one cartridge changes no order that has another, and never sets that order's
    cartridge aside.
-10. A sampler in quarantine is never told to start a sample or repeat, and only a scientist's verdict
-    ends a quarantine.
-11. A full blank always lies between a cleaning and any full sample that its sampler took before it or
+9. A sampler in quarantine is never told to start a sample or repeat, and only a scientist's verdict
+   ends a quarantine.
+10. A full blank always lies between a cleaning and any full sample that its sampler took before it or
     takes after it.
-12. A recorded cleaning is never changed or lost.
-13. An acceptance is never lost. An accepted sample is a full sample in all of these rules, so it counts
-    once at most.
-14. Whatever the clock does, no rest or hold on a gap has more left to run than its own length and a
+11. Whatever the clock does, no rest or hold on a gap has more left to run than its own length and a
     minute.
-15. A recorded volume never changes.
 
 ## Other rules
 - A failed blank reaches back to the previous *clean* one on that sampler, across reloads, or to its
