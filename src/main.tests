@@ -1674,6 +1674,152 @@ test "whatever fails, a report that's sent again leads to the same one order" wi
   })
 }
 
+test "an order that the clock catches up with holds its gap, and is sent again" with scenarios {
+  with_server(() => {
+    move_clock(3h)
+    (pier, buoy) = pier_and_buoy_under_way(needed: 1)
+    move_clock(-3h)
+    expect figure("on_order") == 0
+    expect told(pier.check_in()) == "confirm 1"
+
+    wait(3h)
+    expect figure("on_order") == 1
+    expect told(pier.check_in()) == "1 sample c1"
+    expect told(buoy.check_in()) == "wait no_gap"
+
+    wait(13h)
+    expect told(buoy.check_in()) == "1 sample b1"
+  })
+}
+
+test "a sample that's accepted or struck still shows a volume that contradicts it" with scenarios {
+  with_server(() => {
+    var pier = pier_and_buoy_under_way().0
+    _ = pier.report(1, "c1", 950, tide: "low")
+    expect lab.accept("c1").status() == 204
+    expect pier.report(1, "c1", 1000, tide: "low").text_at("receipt") == "contradicts_record"
+    shown = scientist().get("/cartridges/c1")
+    expect shown.text_at("status") == "full" and shown.json_at("accepted") == "true"
+    expect shown.int_at("filtered_ml") == 950 and shown.int_at("reported_ml") == 1000
+    expect figure("counted") == 1
+
+    expect lab.strike("c1").status() == 204
+    expect figure("struck") == 1
+    expect scientist().get("/cartridges/c1").int_at("reported_ml") == 1000
+  })
+}
+
+test "a closing blank rests after its first clog, if samples clogged just before it"
+    with scenarios {
+  with_server(() => {
+    var pier = pier_and_buoy_under_way().0
+    expect told(pier.report(1, "c1", 1000)) == "2 sample c2"
+    expect told(pier.report(2, "c2", 100)) == "3 repeat c3"
+    _ = pier.report(3, "c3", 100, tide: "low")
+    with_rest = design_of([target("ebb", 0, 5, 6)], samples_per_blank: 4, rest_minutes: 60)
+    expect scientist().put("/studies/eels/design", with_rest).status() == 200
+
+    lab.close("pier")
+    expect told(pier.check_in()) == "4 closing_blank c4"
+    expect told(pier.report(4, "c4", 990)) == "wait resting"
+    expect conflict_of(lab.clean("pier")) == "blank_owed"
+
+    wait(1h)
+    expect told(pier.check_in()) == "5 closing_blank c5"
+  })
+}
+
+test "an opening blank that clogs takes another visit, unless there's a third cartridge"
+    with scenarios {
+  with_server(() => {
+    var pier = pier_and_buoy_under_way().0
+    _ = pier.check_in((1, 0), tide: "low", naming: "c1")
+    expect lab.clean("pier").status() == 200
+    has_third = each(false, true)
+    _ = if has_third { pier.reload(["d1", "d2", "d3"]) } else { pier.reload(["d1", "d2"]) }
+    expect told(pier.check_in()) == "2 opening_blank d1"
+
+    reply = pier.report(2, "d1", 300)
+    if has_third {
+      expect told(reply) == "3 opening_blank d2"
+    } else {
+      expect told(reply) == "wait last_cartridge_kept"
+      expect reload_list().has("pier out 11")
+    }
+  })
+}
+
+test "an order that was never started is a clog if a reload took its cartridge out" with scenarios {
+  with_server(() => {
+    var pier = pier_and_buoy_under_way().0
+    _ = pier.reload(["c2", "c3", "c4", "c5", "c6"])
+    expect told(pier.check_in()) == "confirm 1"
+    reply = pier.report(1, "c1", 0)
+    expect reply.text_at("receipt") == "recorded" and told(reply) == "2 repeat c2"
+
+    shown = scientist().get("/cartridges/c1")
+    expect shown.text_at("status") == "clogged" and shown.int_at("filtered_ml") == 0
+    expect conflict_of(lab.accept("c1")) == "not_a_short_sample"
+    expect conflict_of(lab.load("pier", ["c1", "c3"])) == "cartridge_used"
+  })
+}
+
+test "a blank on a cartridge that's set aside verifies samples, and only its orders say so"
+    with scenarios {
+  with_server(() => {
+    var pier = pier_and_buoy_under_way().0
+    lab.close("pier")
+    expect told(pier.report(1, "c1", 1000)) == "2 closing_blank c2"
+    expect told(pier.check_in((2, 0), naming: "c2")) == "3 closing_blank c2"
+    late = pier.report(2, "c2", 1000)
+    expect late.text_at("receipt") == "contradicts_record" and told(late) == "confirm 3"
+    expect pier.report(3, "c2", 1000).text_at("receipt") == "recorded"
+
+    listed = scientist().get("/samplers/pier/orders")
+    for (at, status) in [(1, "skipped"), (2, "full")] {
+      expect listed.text_at("orders.{at}.status") == status
+      expect listed.json_at("orders.{at}.set_aside") == "true"
+    }
+
+    expect not listed.contains("reported_ml")
+    expect scientist().get("/studies/eels/unread-blanks").json_at("blanks")
+      == `[{"sampler":"pier","order":3,"cartridge":"c2","would_release":false}]`
+    expect lab.judge("c2", "clean").status() == 204
+    expect figure("verified") == 1
+  })
+}
+
+test "a retired sampler needs a cartridge for the blank before its short sample is accepted"
+    with scenarios {
+  with_server(() => {
+    var pier = pier_and_buoy_under_way().0
+    _ = pier.report(1, "c1", 990, tide: "low")
+    _ = pier.reload([])
+    expect technician().delete("/samplers/pier/key").status() == 204
+    expect conflict_of(lab.accept("c1")) == "blank_owed"
+
+    _ = pier.reload(["d1"])
+    expect lab.accept("c1").status() == 204 and figure("counted") == 1
+    expect not reload_list().any(row => row.starts_with("pier"))
+    expect conflict_of(lab.load("pier", [])) == "blank_owed"
+
+    pier.client = lab.with_key("pier", technician().post("/samplers/pier/key", ""))
+    expect told(pier.check_in()) == "2 closing_blank d1"
+  })
+}
+
+test "a body that isn't wanted is refused before a missing row or a conflict" with scenarios {
+  with_server(() => {
+    _ = pier_and_buoy_under_way()
+    for path in ["/samplers/weir/close", "/samplers/pier/cleanings"] {
+      expect technician().post(path, `{"x": 1}`).status() == 400
+    }
+
+    expect technician().post("/samplers/weir/close", `{}`).status() == 404
+    expect conflict_of(technician().post("/samplers/pier/cleanings", `{}`)) == "unconfirmed"
+  })
+}
+
 // Takes a sampler through two clogs, a sample and a blank, and leaves an order open, so that the
 // two tests below have a request that works for each route.
 fn set_up_customer(name: Str) -> Customer {
