@@ -20,7 +20,7 @@ pub fn add_routes(edit router: http.Router<Text>) {
 pub data CheckIn is Json {
   tide: Tide? = none,
   salinity: Reading = Reading {},
-  remaining: Listing,  // the cartridges that it hasn't touched
+  remaining: Listing,  // the cartridges that it hasn't started on
   report: Report? = none,
 }
 
@@ -144,11 +144,11 @@ fn answer(edit state: State, name: Str, sent: CheckIn, now: Moment) -> Answer {
   // A cartridge is set aside exactly when the sampler admits running it, and no sampler is told to
   // run it from then on.
   claim every label: Text {
-    state.has_touched(name, label)
-      == ((old state).has_touched(name, label) or admits_running(old state, name, sent, label))
+    state.has_set_aside(name, label)
+      == ((old state).has_set_aside(name, label) or admits_running(old state, name, sent, label))
   }
 
-  claim if result.next is :run(told) { not state.is_set_aside(told.cartridge) }
+  claim if result.next is :run(told) { not state.is_set_aside_spec(told.cartridge) }
 
   // Whatever its number, a report of water through a loaded cartridge leaves that one used or set
   // aside. The stored rules make both final, and give neither to a new order.
@@ -156,7 +156,7 @@ fn answer(edit state: State, name: Str, sent: CheckIn, now: Moment) -> Answer {
       and report.volume_ml != 0
       and report.cartridge is some(label)
       and (old state).is_loaded_with(name, label) {
-    (state.has_run(label) or state.is_set_aside(label))
+    (state.has_run(label) or state.is_set_aside_spec(label))
       and every key: OrderKey { added(old state, state, key)?.cartridge != label }
   }
 
@@ -174,7 +174,7 @@ fn answer(edit state: State, name: Str, sent: CheckIn, now: Moment) -> Answer {
   aboard = sent.remaining.labels.map(label => Text(label))
   var sampler = state.samplers.get(name) else panic("a sampler that signed in exists")
   if run_off_record(state, name, sampler.loaded, sent.report) is some(label) {
-    sampler.touched.push_unique(label)
+    sampler.set_aside.push_unique(label)
   }
 
   sampler.note_check_in(aboard, sent.report, now)
@@ -216,9 +216,9 @@ fn record(edit state: State, name: Str, report: Report, aboard: [Text]) -> Recei
     return :contradicts_record
   }
 
-  // A cartridge is only given back if both the volume and the sampler's list say it's untouched.
-  is_untouched = report.volume_ml == 0 and aboard.has(order.cartridge)
-  order.outcome = if is_untouched { :skipped } else { :ran(report.volume_ml) }
+  // A cartridge is only given back if both the volume and the sampler's list say it's not started.
+  is_given_back = report.volume_ml == 0 and aboard.has(order.cartridge)
+  order.outcome = if is_given_back { :skipped } else { :ran(report.volume_ml) }
   state.orders.put((name, report.order), order)
   :recorded
 }
@@ -252,7 +252,7 @@ fn instruct(
       (none, some(order)) => key.0 == name
         and order.outcome is :unconfirmed
         and state.is_taken_once_at_most(order.cartridge)
-        and not state.is_set_aside(order.cartridge)
+        and not state.is_set_aside_spec(order.cartridge)
         and state.samplers.row(name) is some(own)
         and own.aboard.has(order.cartridge)
         and (order.purpose == :closing_blank or state.keeps_cartridge(name))
@@ -261,7 +261,7 @@ fn instruct(
   }
 
   claim if result is :run(told) {
-    not state.is_set_aside(told.cartridge)
+    not state.is_set_aside_spec(told.cartridge)
       and (told.purpose.is_blank or water.is_known())
       and state.samplers.row(name) is some(own)
       and (own.aboard.has(told.cartridge) or aboard.has(told.cartridge))
@@ -319,7 +319,7 @@ fn instruct(
     is_opening: sampler.is_due_opening_blank(history),
     history,
     ready: state.ready(sampler),
-    aboard: state.usable(aboard),
+    aboard: state.without_set_aside(aboard),
     reported,
     water,
     now,

@@ -60,7 +60,7 @@ fn view_of(state: State, sampler: Str, number: Int, order: Order, found: Cleanli
     verdict: order.verdict,
     accepted: if order.is_accepted { true } else { none },
     struck: if order.is_struck { true } else { none },
-    set_aside: if state.is_untouched(order.cartridge) { none } else { true },
+    set_aside: if state.is_set_aside(order.cartridge) { true } else { none },
   }
 }
 

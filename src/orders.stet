@@ -13,7 +13,7 @@ pub table Purpose | is_blank: Bool {
 
 pub Purpose is Json
 
-// A skipped order left its cartridge untouched.
+// A skipped order was never started, and gave its cartridge back.
 pub type Outcome = unconfirmed | skipped | ran(Milliliters)
 
 // What the laboratory found on a blank.

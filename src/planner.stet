@@ -11,7 +11,7 @@ pub data Situation {
   cells: List<Cell>,      // the whole study's coverage
   history: List<Order>,   // this sampler's
   ready: List<Text>,      // its cartridges that are aboard, and neither used nor reserved
-  aboard: List<Text>,     // those that it says it hasn't touched
+  aboard: List<Text>,     // those that it says it hasn't started on
   reported: Int? = none,  // the number of the order that this check-in reports
   is_closing: Bool,       // whether it's closed, or still owes the blank from a close
   is_opening: Bool,       // whether it has run no full blank since it was cleaned

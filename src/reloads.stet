@@ -48,8 +48,8 @@ data ReloadList is Json { reloads: List<Reload> }
 
 fn reload_of(state: State, name: Str, sampler: Sampler, is_study_covered: Bool) -> Reload? {
   (history, ready) = (state.history(name), state.ready(sampler).size)
-  is_slot_reserved =
-    orders.unconfirmed(history) is some(open) and state.usable(sampler.aboard).has(open.cartridge)
+  is_slot_reserved = orders.unconfirmed(history) is some(open)
+    and state.without_set_aside(sampler.aboard).has(open.cartridge)
   Reload {
     sampler: name,
     study: sampler.study,

@@ -1,4 +1,5 @@
 // One sampler, as the service knows it.
+import server/store
 import ./design { Milliliters }
 import ./names { Name }
 import ./orders { Order }
@@ -43,18 +44,21 @@ pub data Sampler {
   capacity: Capacity,
   key_hash: Text?,           // none once the sampler is retired
   loaded: List<Text> = [],   // its unused cartridges at the latest reload
-  aboard: List<Text> = [],   // those that it has since said are still there and untouched
+  aboard: List<Text> = [],   // those that it has since said are still there and not started
   is_closing: Bool = false,  // whether it takes no more samples until its next reload
   reopened_after: Int = 0,   // how many orders it had when a reload last ended `is_closing`
   checked_in_at: Moment? = none,
   cleanings: List<Cleaning> = [],  // oldest first
   // Cartridges that it reported water through, after giving them back or with no order for them.
-  // They may be in any sampler's `aboard`, so go by `State.usable`.
-  touched: List<Text> = [],
+  // They may be in any sampler's `aboard`, so go by `State.is_set_aside`.
+  set_aside: List<Text> = [],
   // The rest of its latest check-in. The stored rules can't see a request, so they look here.
   strays: List<Text> = [],  // cartridges that it listed, but that don't count as aboard
   report: Report? = none,
 }
+
+// Rows that are already saved have this field under its old name.
+pub Sampler is store.Row { set_aside as "touched" }
 
 // It's closed, or it owes a blank and has had no order for a sample since it was reopened.
 pub spec fn Sampler.must_close(self, history: [Order]) -> Bool {

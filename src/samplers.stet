@@ -28,7 +28,7 @@ data SamplerView {
   study: Text,
   capacity: Int,
   ready: List<Text>,
-  missing: List<Text>,  // loaded and in no order, but no longer there or no longer untouched
+  missing: List<Text>,  // loaded and in no order, but no longer there, or set aside
   unconfirmed_order: Int?,
   owes_blank: Bool,
   is_closing: Bool,
@@ -122,7 +122,7 @@ fn refusal_of(state: State, sampler: Str, label: Str) -> error.Error? {
     every other: Text { other == sampler or not state.is_loaded_with(other, label) }
   }
 
-  if not state.is_untouched(label) {
+  if state.is_set_aside(label) {
     return error.conflict("a sampler has reported using that cartridge", code: "cartridge_used")
   }
 

@@ -15,7 +15,7 @@ pub data SamplerIndexes {
   study: store.Index<Text>,
   key_hash: store.Index<Text>,
   cartridge: store.Index<Text>,
-  touched: store.Index<Text>,
+  set_aside: store.Index<Text>,
 }
 
 pub SamplerIndexes is store.Indexes<Text, Sampler> {
@@ -29,13 +29,13 @@ pub SamplerIndexes is store.Indexes<Text, Sampler> {
     }
 
     claim every label: Text {
-      @touched.has(label) == ((old @touched).has(label) or sampler.touched.has(label))
+      @set_aside.has(label) == ((old @set_aside).has(label) or sampler.set_aside.has(label))
     }
 
     @study.add(sampler.study)
     if sampler.key_hash is some(hash) { @key_hash.add_unique(hash) }
     for label in sampler.loaded { @cartridge.add_unique(label) }
-    for label in sampler.touched { @touched.add(label) }
+    for label in sampler.set_aside { @set_aside.add(label) }
   }
 }
 
@@ -196,20 +196,20 @@ pub fn State.is_used(self, label: Str) -> Bool {
   @orders.all_with_key(it => it.cartridge, label).to_list().any(row => row.1.outcome is :ran(_))
 }
 
-// Whether no sampler has set this cartridge aside.
-pub fn State.is_untouched(self, label: Text) -> Bool {
-  claim result == not @is_set_aside(label)
+// Whether any sampler has set this cartridge aside.
+pub fn State.is_set_aside(self, label: Text) -> Bool {
+  claim result == @is_set_aside_spec(label)
 
-  @samplers.count_by(it => it.touched, label) == 0
+  @samplers.count_by(it => it.set_aside, label) > 0
 }
 
 // One sampler's report that water went through a cartridge outweighs any list that says otherwise.
-pub fn State.usable(self, listed: [Text]) -> List<Text> {
+pub fn State.without_set_aside(self, listed: [Text]) -> List<Text> {
   claim every label: Text {
-    result.has(label) == (listed.has(label) and not @is_set_aside(label))
+    result.has(label) == (listed.has(label) and not @is_set_aside_spec(label))
   }
 
-  listed.filter(label => @is_untouched(label))
+  listed.filter(label => not @is_set_aside(label))
 }
 
 // The cartridges that the sampler's next order may take.
@@ -225,7 +225,7 @@ pub fn State.ready(self, sampler: Sampler) -> List<Text> {
 fn State.may_order(self, label: Text) -> Bool {
   claim result == @is_available(label)
 
-  @is_free(label) and @is_untouched(label)
+  @is_free(label) and not @is_set_aside(label)
 }
 
 pub State is saved_state.Stored {
@@ -297,19 +297,20 @@ pub State is saved_state.Stored {
     kept_takes_own = tx.keeps_rule("a new order's cartridge is aboard its sampler", takes_own)
     proved require kept_takes_own
 
-    takes_untouched = after.orders.all_changes(before.orders, (_, was, now) => {
-      was is not none or (now is some(order) and after.is_untouched(order.cartridge))
+    spares_set_aside = after.orders.all_changes(before.orders, (_, was, now) => {
+      was is not none or (now is some(order) and not after.is_set_aside(order.cartridge))
     })
 
-    kept_untouched = tx.keeps_rule("a new order's cartridge isn't set aside", takes_untouched)
-    proved require kept_untouched
+    kept_spares_set_aside =
+      tx.keeps_rule("a new order's cartridge isn't set aside", spares_set_aside)
+    proved require kept_spares_set_aside
 
     stays_aside = after.samplers.all_changes(before.samplers, (name, was, now) => {
       later = now else return true
-      earlier = was else return later.touched.is_empty()
-      earlier.touched == later.touched
+      earlier = was else return later.set_aside.is_empty()
+      earlier.set_aside == later.set_aside
         or (tx.user_id == access.sampler_id(name)
-          and Set.of(later.touched).has_all(Set.of(earlier.touched)))
+          and Set.of(later.set_aside).has_all(Set.of(earlier.set_aside)))
     })
 
     kept_aside = tx.keeps_rule("only a sampler sets a cartridge aside, and for good", stays_aside)

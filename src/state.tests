@@ -91,7 +91,7 @@ test "a new order's cartridge is aboard its sampler" {
 test "a new order's cartridge isn't set aside" {
   var before = pier_with('-')
   before.samplers.put("buoy", Sampler { study: "eels", capacity: 4, key_hash: none })
-  _ = before.samplers.update(each("pier", "buoy"), row => row.touched.push("a"))
+  _ = before.samplers.update(each("pier", "buoy"), row => row.set_aside.push("a"))
   for (label, rule) in [("b", ""), ("a", "a new order's cartridge isn't set aside")] {
     expect broken_rule(before, "sampler:pier", access.sampler_role, state => {
       add_closing_blank(edit state, ("pier", 2), label)
@@ -99,18 +99,18 @@ test "a new order's cartridge isn't set aside" {
   }
 }
 
-fn set_touched(edit state: State, labels: [Text]) {
-  _ = state.samplers.update("pier", row => { row.touched = copy labels })
+fn put_set_aside(edit state: State, labels: [Text]) {
+  _ = state.samplers.update("pier", row => { row.set_aside = copy labels })
 }
 
 test "only a sampler sets a cartridge aside, and for good" {
   rule = "only a sampler sets a cartridge aside, and for good"
-  expect broken_by_pier('-', state => set_touched(edit state, ["a"])) == ""
-  expect broken_by_staff('-', state => set_touched(edit state, ["a"])) == rule
+  expect broken_by_pier('-', state => put_set_aside(edit state, ["a"])) == ""
+  expect broken_by_staff('-', state => put_set_aside(edit state, ["a"])) == rule
 
   var before = pier_with('-')
-  set_touched(edit before, ["a"])
-  expect broken_rule(before, "sampler:pier", 0, state => set_touched(edit state, ["b"])) == rule
+  put_set_aside(edit before, ["a"])
+  expect broken_rule(before, "sampler:pier", 0, state => put_set_aside(edit state, ["b"])) == rule
 }
 
 test "only the closing blank takes the last cartridge" {

@@ -57,7 +57,7 @@ pub spec fn State.is_untaken(self, label: Str) -> Bool {
 }
 
 pub spec fn State.is_available(self, label: Text) -> Bool {
-  @is_untaken(label) and not @is_set_aside(label)
+  @is_untaken(label) and not @is_set_aside_spec(label)
 }
 
 // Whether an order that ran has this cartridge.
@@ -188,19 +188,20 @@ pub spec fn State.is_loaded_with(self, name: Str, label: Str) -> Bool {
   @samplers.row(name) is some(sampler) and any own in sampler.loaded { own == label }
 }
 
-pub spec fn State.has_touched(self, name: Str, label: Text) -> Bool {
-  @samplers.row(name) is some(sampler) and sampler.touched.has(label)
+pub spec fn State.has_set_aside(self, name: Str, label: Text) -> Bool {
+  @samplers.row(name) is some(sampler) and sampler.set_aside.has(label)
 }
 
 // Whether any sampler has reported water through this cartridge, and no order could record that.
-pub spec fn State.is_set_aside(self, label: Text) -> Bool {
-  any name: Text { @has_touched(name, label) }
+pub spec fn State.is_set_aside_spec(self, label: Text) -> Bool {
+  any name: Text { @has_set_aside(name, label) }
 }
 
 // Whether this change sets aside a cartridge that was aboard this sampler.
 spec fn has_one_set_aside(before: State, after: State, name: Str) -> Bool {
-  before.samplers.row(name) is some(sampler)
-    and any label in sampler.aboard { after.is_set_aside(label) and not before.is_set_aside(label) }
+  before.samplers.row(name) is some(sampler) and any label in sampler.aboard {
+    after.is_set_aside_spec(label) and not before.is_set_aside_spec(label)
+  }
 }
 
 // Each sampler's orders are numbered from 1 with no holes, and only its last may be unconfirmed.
