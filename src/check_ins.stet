@@ -82,7 +82,7 @@ spec fn admits_running(state: State, name: Str, sent: CheckIn, label: Str) -> Bo
     report.cartridge is some(named)
       and named == label
       and state.is_loaded_with(name, label)
-      and not state.has_run(label)
+      and not state.is_used_spec(label)
   }
 }
 
@@ -156,7 +156,7 @@ fn answer(edit state: State, name: Str, sent: CheckIn, now: Moment) -> Answer {
       and report.volume_ml != 0
       and report.cartridge is some(label)
       and (old state).is_loaded_with(name, label) {
-    (state.has_run(label) or state.is_set_aside_spec(label))
+    (state.is_used_spec(label) or state.is_set_aside_spec(label))
       and every key: OrderKey { added(old state, state, key)?.cartridge != label }
   }
 
@@ -227,13 +227,13 @@ fn record(edit state: State, name: Str, report: Report, aboard: [Text]) -> Recei
 spec fn has_work(state: State, name: Str, water: Conditions, now: Moment) -> Bool {
   sampler = state.samplers.row(name) else return false
   history = state.orders_of(name)
-  can_go_on = state.has_two_ready(sampler) and not sampler.must_close(history)
+  can_go_on = state.has_two_free(sampler) and not sampler.must_close(history)
   if can_go_on and sampler.must_open(history) {
     true
   } else if can_go_on and not quarantine.has_standing_failure(history) {
     state.has_gap(sampler, water, now)
   } else {
-    state.keeps_cartridge(name) and orders.has_unchecked_sample(history)
+    state.has_free_cartridge_spec(name) and orders.has_unchecked_sample(history)
   }
 }
 
@@ -251,11 +251,11 @@ fn instruct(
     match ((old state).orders.row(key), state.orders.row(key)) {
       (none, some(order)) => key.0 == name
         and order.outcome is :unconfirmed
-        and state.is_taken_once_at_most(order.cartridge)
+        and state.is_taken_once_at_most_spec(order.cartridge)
         and not state.is_set_aside_spec(order.cartridge)
         and state.samplers.row(name) is some(own)
         and own.aboard.has(order.cartridge)
-        and (order.purpose == :closing_blank or state.keeps_cartridge(name))
+        and (order.purpose == :closing_blank or state.has_free_cartridge_spec(name))
       (was, is_now) => was == is_now
     }
   }
@@ -318,7 +318,7 @@ fn instruct(
     is_closing: sampler.is_stopped(history),
     is_opening: sampler.is_due_opening_blank(history),
     history,
-    ready: state.ready(sampler),
+    free: state.free_cartridges(sampler),
     aboard: state.without_set_aside(aboard),
     reported,
     water,

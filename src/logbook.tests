@@ -227,7 +227,7 @@ pub fn Logbook.note_stray_report(edit self, at: Int, label: Str, volume_ml: Int)
   }
 }
 
-pub fn Logbook.ready(self, site: Site) -> List<Text> {
+pub fn Logbook.free(self, site: Site) -> List<Text> {
   site.aboard.filter(label => not @is_taken(label) and not @is_set_aside(label))
 }
 
@@ -235,9 +235,9 @@ pub fn Logbook.ready(self, site: Site) -> List<Text> {
 // for a wait, "again" for the order that it has already, or "confirm".
 pub fn Logbook.next_for(self, site: Site, water: Water, reported: Int?) -> Text {
   design = @designs[site.study]
-  ready = @ready(site).size
+  free = @free(site).size
   if site.open_order() is some(open) {
-    is_still_needed = ready > 0
+    is_still_needed = free > 0
       and not site.is_closed
       and not site.owes_closing_blank
       and not site.is_quarantined()
@@ -250,7 +250,7 @@ pub fn Logbook.next_for(self, site: Site, water: Water, reported: Int?) -> Text 
   }
 
   if reported == site.log.size + 1 { return "report_too_early" }
-  if ready == 0 { return "empty" }
+  if free == 0 { return "empty" }
 
   (unchecked, clogs) = site.streaks()
   latest = site.log.last_where(entry => entry.status != :skipped)
@@ -261,7 +261,7 @@ pub fn Logbook.next_for(self, site: Site, water: Water, reported: Int?) -> Text 
   is_jammed = skips >= 5 and site.log.last() is some(last) and last.age() < 1h
   is_blank_put_off = (has_blank_clogged and is_resting and not may_repeat)
     or (is_jammed and site.log.last()?.is_blank == true)
-  is_ending = site.is_closed or site.owes_closing_blank or site.is_quarantined() or ready == 1
+  is_ending = site.is_closed or site.owes_closing_blank or site.is_quarantined() or free == 1
   if unchecked >= design.samples_per_blank
       or (unchecked > 0 and (is_ending or has_blank_clogged or @is_covered(site.study))) {
     if is_blank_put_off { return "resting" }
@@ -269,7 +269,7 @@ pub fn Logbook.next_for(self, site: Site, water: Water, reported: Int?) -> Text 
   }
 
   if site.is_closed { return "closed" }
-  if ready == 1 { return "last_cartridge_kept" }
+  if free == 1 { return "last_cartridge_kept" }
   if site.needs_opening_blank() {
     return if is_blank_put_off { "resting" } else { "opening_blank" }
   }
@@ -328,29 +328,31 @@ pub fn Logbook.refusal_to_accept(self, site: Site, index: Int) -> Text? {
     }
   }
 
-  if @ready(site).is_empty() and not site.owes_blank() { "blank_owed" } else { none }
+  if @free(site).is_empty() and not site.owes_blank() { "blank_owed" } else { none }
 }
 
-pub data Reload is Json {
+pub data Reload {
   sampler: Text,
   study: Text,
   reason: Text,
-  ready: Int,
+  free: Int,
   bring: Int,
   owes_blank: Bool,
 }
+
+pub Reload is Json { free as "ready" }
 
 // The most urgent comes first.
 const reasons: [Str] = ["blank_owed", "needs_cleaning", "out", "closed", "low"]
 
 fn Logbook.needs_visit_for(self, site: Site, reason: Str) -> Bool {
-  ready = @ready(site).size
+  free = @free(site).size
   match reason {
-    "blank_owed" => ready == 0 and site.owes_blank() and site.open_order()?.is_blank != true
+    "blank_owed" => free == 0 and site.owes_blank() and site.open_order()?.is_blank != true
     "needs_cleaning" => site.quarantine() == "needs_cleaning"
-    "out" => ready < 2 and not @is_covered(site.study)
+    "out" => free < 2 and not @is_covered(site.study)
     "closed" => site.is_closed and not @is_covered(site.study)
-    else => 4 * ready <= capacity and not @is_covered(site.study)
+    else => 4 * free <= capacity and not @is_covered(site.study)
   }
 }
 
@@ -359,22 +361,22 @@ pub fn Logbook.reloads(self) -> List<Reload> {
   for site in @sites {
     if site.is_retired { continue }
     reason = reasons.first_where(reason => @needs_visit_for(site, reason)) else continue
-    ready = @ready(site)
+    free = @free(site)
     unused = site.aboard.count(label => {
-      ready.has(label) or (site.open_order()?.cartridge == label and not @is_set_aside(label))
+      free.has(label) or (site.open_order()?.cartridge == label and not @is_set_aside(label))
     })
 
     reloads.push(Reload {
       sampler: site.device.name,
       study: site.study,
       reason,
-      ready: ready.size,
+      free: free.size,
       bring: capacity - unused,
       owes_blank: site.owes_blank(),
     })
   }
 
-  reloads.sorted_by(reload => (reasons.find(reload.reason) else 0, reload.ready))
+  reloads.sorted_by(reload => (reasons.find(reload.reason) else 0, reload.free))
 }
 
 pub data UnreadBlank is Json {

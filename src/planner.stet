@@ -10,7 +10,7 @@ pub data Situation {
   design: Design,
   cells: List<Cell>,      // the whole study's coverage
   history: List<Order>,   // this sampler's
-  ready: List<Text>,      // its cartridges that are aboard, and neither used nor reserved
+  free: List<Text>,       // the cartridges that its next order may take
   aboard: List<Text>,     // those that it says it hasn't started on
   reported: Int? = none,  // the number of the order that this check-in reports
   is_closing: Bool,       // whether it's closed, or still owes the blank from a close
@@ -43,8 +43,8 @@ spec fn Situation.reports_next_order(self) -> Bool {
   @reported is some(number) and number == @history.size + 1
 }
 
-spec fn Situation.has_two_ready(self) -> Bool {
-  any other in @ready { other != @ready[0] }
+spec fn Situation.has_two_free(self) -> Bool {
+  any other in @free { other != @free[0] }
 }
 
 pub spec fn Situation.lacks_sample_here(self) -> Bool {
@@ -85,7 +85,7 @@ spec fn Situation.last_blank_went_wrong(self) -> Bool {
 pub fn plan(situation: Situation) -> Plan {
   // Nothing new is ordered until the last order is confirmed.
   claim (result is :resend | :confirm) == situation.awaits_report()
-  claim if result is :order(_, cartridge) { situation.ready.has(cartridge) }
+  claim if result is :order(_, cartridge) { situation.free.has(cartridge) }
 
   // No order gets the number in this check-in's report, or sending that again would confirm it.
   claim if result is :order(_, _) { not situation.reports_next_order() }
@@ -94,11 +94,11 @@ pub fn plan(situation: Situation) -> Plan {
 
   // The last cartridge is kept for the closing blank, even from a sample that was ordered earlier.
   claim if result is :order(purpose, cartridge) and purpose != :closing_blank {
-    any other in situation.ready { other != cartridge }
+    any other in situation.free { other != cartridge }
   }
 
   claim if result is :resend and situation.history.last()?.purpose.is_blank == false {
-    situation.ready.size >= 1
+    situation.free.size >= 1
   }
 
   // A sample is ordered only in a gap.
@@ -126,7 +126,7 @@ pub fn plan(situation: Situation) -> Plan {
   // An opening blank is ordered just when it's due, with no rest but those of any other blank.
   spec can_open = situation.is_opening
     and not situation.is_closing
-    and situation.has_two_ready()
+    and situation.has_two_free()
     and not orders.has_unchecked_sample(situation.history)
   claim if result is :order(:opening_blank, _) { situation.is_opening and not situation.is_closing }
   claim if can_open and not situation.awaits_report() and not situation.reports_next_order() {
@@ -148,7 +148,7 @@ pub fn plan(situation: Situation) -> Plan {
 
   // Only a rest or a quarantine keeps a sampler idle in a gap.
   claim if situation.lacks_sample_here()
-      and situation.has_two_ready()
+      and situation.has_two_free()
       and not situation.reports_next_order()
       and not situation.is_closing {
     if result is :wait(reason) { reason is :resting | :quarantined }
@@ -167,8 +167,8 @@ pub fn plan(situation: Situation) -> Plan {
   claim if orders.has_unchecked_sample(situation.history)
       and not situation.awaits_report()
       and not situation.reports_next_order()
-      and situation.ready.size >= 1
-      and (situation.is_closing or is_in_quarantine or not situation.has_two_ready()) {
+      and situation.free.size >= 1
+      and (situation.is_closing or is_in_quarantine or not situation.has_two_free()) {
     result is :order(:closing_blank, _)
       or (result == :wait(:resting) and situation.last_blank_went_wrong())
   }
@@ -179,8 +179,8 @@ pub fn plan(situation: Situation) -> Plan {
 
   if situation.reported == situation.history.size + 1 { return :wait(:report_too_early) }
 
-  cartridge = situation.ready.first() else return :wait(:empty)
-  is_last = situation.ready.all(other => other == cartridge)
+  cartridge = situation.free.first() else return :wait(:empty)
+  is_last = situation.free.all(other => other == cartridge)
   is_quarantined = quarantine.applies(situation.history)
   is_ending = is_last or situation.is_closing or is_quarantined
   if situation.is_blank_due(is_ending) {
@@ -211,7 +211,7 @@ fn Situation.still_wants(self, open: Order) -> Bool {
   if not @aboard.has(open.cartridge) { return false }
   if open.purpose.is_blank { return true }
 
-  not @ready.is_empty()
+  not @free.is_empty()
     and not @is_closing
     and not @is_opening
     and not quarantine.applies(@history)

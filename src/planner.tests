@@ -10,7 +10,7 @@ fn after(letters: Str, needed: SampleCount = 9) -> Situation {
     design: Design { targets: [fresh, salty], volume_ml: 1000, samples_per_blank: 3 },
     cells: coverage.cells([fresh, salty], [history], now),
     history,
-    ready: ["a", "b", "c"],
+    free: ["a", "b", "c"],
     aboard: ["used", "a", "b", "c"],
     is_closing: false,
     is_opening: false,
@@ -80,7 +80,7 @@ test "an accepted sample isn't repeated, ends a run of clogs and calls for blank
   expect plan(soon_after("arr")) == :order(:repeat, "a")
   expect plan(soon_after("sas")) == :order(:blank, "a")
   expect plan(after("fa")) == :order(:closing_blank, "a")
-  expect plan(Situation { ..after("a"), ready: ["c"] }) == :order(:closing_blank, "c")
+  expect plan(Situation { ..after("a"), free: ["c"] }) == :order(:closing_blank, "c")
   expect plan(Situation { ..after("ab"), is_closing: true }) == :wait(:closed)
 }
 
@@ -100,10 +100,10 @@ test "a blank follows the sample that completes the study" {
 }
 
 test "the last cartridge goes only to the closing blank" {
-  expect plan(Situation { ..after("s"), ready: ["c"] }) == :order(:closing_blank, "c")
-  expect plan(Situation { ..after(each("", "x", "sb")), ready: ["c"] })
+  expect plan(Situation { ..after("s"), free: ["c"] }) == :order(:closing_blank, "c")
+  expect plan(Situation { ..after(each("", "x", "sb")), free: ["c"] })
     == :wait(:last_cartridge_kept)
-  expect plan(Situation { ..after("s"), ready: [] }) == :wait(:empty)
+  expect plan(Situation { ..after("s"), free: [] }) == :wait(:empty)
 }
 
 test "a closing sampler takes its blank, and then nothing" {
@@ -124,9 +124,9 @@ test "a sampler in quarantine takes any blank that it owes, and then nothing" {
 
 test "quarantine doesn't hide the other reasons to wait" {
   expect plan(Situation { ..after("f"), reported: 2 }) == :wait(:report_too_early)
-  expect plan(Situation { ..after("f"), ready: [] }) == :wait(:empty)
+  expect plan(Situation { ..after("f"), free: [] }) == :wait(:empty)
   expect plan(Situation { ..after("f"), is_closing: true }) == :wait(:closed)
-  expect plan(Situation { ..after("f"), ready: ["c"] }) == :wait(:last_cartridge_kept)
+  expect plan(Situation { ..after("f"), free: ["c"] }) == :wait(:last_cartridge_kept)
 }
 
 fn cleaned_after(letters: Str) -> Situation {
@@ -143,8 +143,8 @@ test "a cleaned sampler takes an opening blank at once, in any water or study" {
 
 test "an opening blank needs two cartridges, and a sampler that isn't closed" {
   cleaned = cleaned_after(each("sb", "sf"))
-  expect plan(Situation { ..cleaned, ready: [] }) == :wait(:empty)
-  expect plan(Situation { ..cleaned, ready: ["c"] }) == :wait(:last_cartridge_kept)
+  expect plan(Situation { ..cleaned, free: [] }) == :wait(:empty)
+  expect plan(Situation { ..cleaned, free: ["c"] }) == :wait(:last_cartridge_kept)
   expect plan(Situation { ..cleaned, is_closing: true }) == :wait(:closed)
 }
 
@@ -161,19 +161,19 @@ test "an unconfirmed order is sent again only while it's still wanted" {
   expect plan(Situation { ..open, water: salty_ebb }) == :confirm
   expect plan(Situation { ..open, water: Conditions { ..fresh_ebb, salinity: 2.001 } }) == :confirm
   expect plan(Situation { ..open, aboard: ["a", "b", "c"] }) == :confirm
-  expect plan(Situation { ..open, ready: [] }) == :confirm
+  expect plan(Situation { ..open, free: [] }) == :confirm
   expect plan(Situation { ..open, is_closing: true }) == :confirm
   expect plan(Situation { ..open, now: Moment.epoch() + 12h }) == :confirm
   expect plan(after("s?", needed: 1)) == :confirm
-  expect plan(Situation { ..after("s!"), ready: [], is_closing: true, water: salty_ebb }) == :resend
+  expect plan(Situation { ..after("s!"), free: [], is_closing: true, water: salty_ebb }) == :resend
 }
 
 test "unknown water changes nothing but the reason not to sample" {
   water = each(Conditions { ..fresh_ebb, tide: none }, Conditions { ..fresh_ebb, salinity: none })
   expect plan(Situation { ..soon_after(each("", "s", "x")), water }) == :wait(:no_reading)
   expect plan(Situation { ..after(each("sss", "sk")), water }) == :order(:blank, "a")
-  expect plan(Situation { ..after("s"), water, ready: ["c"] }) == :order(:closing_blank, "c")
-  expect plan(Situation { ..after(""), water, ready: ["c"] }) == :wait(:last_cartridge_kept)
+  expect plan(Situation { ..after("s"), water, free: ["c"] }) == :order(:closing_blank, "c")
+  expect plan(Situation { ..after(""), water, free: ["c"] }) == :wait(:last_cartridge_kept)
   expect plan(Situation { ..after(""), water, is_closing: true }) == :wait(:closed)
   expect plan(Situation { ..after("?"), water }) == :confirm
   expect plan(Situation { ..after("s!"), water }) == :resend

@@ -20,42 +20,44 @@ type Reason =
 
 fn reason_to_reload(
   sampler: Sampler,
-  ready: Int,
+  free: Int,
   history: [Order],
   is_study_covered: Bool,
 ) -> Reason? {
   if sampler.key_hash is none { return none }
 
   is_taking_blank = orders.unconfirmed(history) is some(open) and open.purpose.is_blank
-  if ready == 0 and orders.owes_blank(history) and not is_taking_blank { return :blank_owed }
+  if free == 0 and orders.owes_blank(history) and not is_taking_blank { return :blank_owed }
   if quarantine.stage(sampler, history) == :needs_cleaning { return :needs_cleaning }
   if is_study_covered { return none }
-  if ready <= 1 { return :out }
+  if free <= 1 { return :out }
   if sampler.is_closing { return :closed }
-  if ready <= sampler.capacity / 4 { :low } else { none }
+  if free <= sampler.capacity / 4 { :low } else { none }
 }
 
 data Reload {
   sampler: Text,
   study: Text,
   reason: Reason,
-  ready: Int,
+  free: Int,
   bring: Int,
   owes_blank: Bool,  // If so, close the sampler before cleaning it.
 }
 
+Reload is Json { free as "ready" }
+
 data ReloadList is Json { reloads: List<Reload> }
 
 fn reload_of(state: State, name: Str, sampler: Sampler, is_study_covered: Bool) -> Reload? {
-  (history, ready) = (state.history(name), state.ready(sampler).size)
+  (history, free) = (state.history(name), state.free_cartridges(sampler).size)
   is_slot_reserved = orders.unconfirmed(history) is some(open)
     and state.without_set_aside(sampler.aboard).has(open.cartridge)
   Reload {
     sampler: name,
     study: sampler.study,
-    reason: try reason_to_reload(sampler, ready, history, is_study_covered),
-    ready,
-    bring: sampler.capacity - ready - if is_slot_reserved { 1 } else { 0 },
+    reason: try reason_to_reload(sampler, free, history, is_study_covered),
+    free,
+    bring: sampler.capacity - free - if is_slot_reserved { 1 } else { 0 },
     owes_blank: orders.owes_blank(history),
   }
 }
@@ -71,7 +73,7 @@ fn list(_: Staff<Text>, request: Request) -> ReloadList {
       }
     }
 
-    reloads.sort_by(reload => (Int(reload.reason), reload.ready))
+    reloads.sort_by(reload => (Int(reload.reason), reload.free))
     ReloadList { reloads }
   })
 }

@@ -27,7 +27,7 @@ data SamplerView {
   name: Text,
   study: Text,
   capacity: Int,
-  ready: List<Text>,
+  free: List<Text>,
   missing: List<Text>,  // loaded and in no order, but no longer there, or set aside
   unconfirmed_order: Int?,
   owes_blank: Bool,
@@ -38,16 +38,19 @@ data SamplerView {
   cleanings: List<Cleaning>,
 }
 
-SamplerView is Json { writes_null = true }
+SamplerView is Json {
+  writes_null = true
+  free as "ready"
+}
 
 fn view_of(state: State, name: Str, sampler: Sampler) -> SamplerView {
-  (history, ready) = (state.history(name), state.ready(sampler))
+  (history, free) = (state.history(name), state.free_cartridges(sampler))
   SamplerView {
     name,
     study: sampler.study,
     capacity: sampler.capacity,
-    ready,
-    missing: sampler.loaded.filter(label => state.is_free(label) and not ready.has(label)),
+    free,
+    missing: sampler.loaded.filter(label => not state.is_taken(label) and not free.has(label)),
     unconfirmed_order: if orders.unconfirmed(history) is none { none } else { history.size },
     owes_blank: orders.owes_blank(history),
     is_closing: sampler.is_closing,

@@ -419,10 +419,10 @@ fn Season.check_reloads(self, at: Int) {
   expect json.decode<ReloadList>(technician().get("/reloads").body).reloads == @book.reloads()
 
   site = @book.sites[at]
-  ready = @book.ready(site)
+  free = @book.free(site)
   expect json.decode<Shown>(technician().get("/samplers/{site.device.name}").body) == Shown {
-    ready,
-    missing: site.loaded.filter(label => not ready.has(label) and not @book.is_taken(label)),
+    ready: free,
+    missing: site.loaded.filter(label => not free.has(label) and not @book.is_taken(label)),
     unconfirmed_order: site.open_order().map(_ => site.log.size),
     owes_blank: site.owes_blank(),
     is_closing: site.is_closed,

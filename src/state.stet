@@ -99,7 +99,7 @@ pub fn State.history(self, sampler: Str) -> List<Order> {
 pub fn State.lacks_closing_cartridge(self, sampler: Str) -> Bool {
   claim if @are_orders_in_turn() { result == @is_stranded(sampler) }
 
-  if @has_ready_cartridge(sampler) { return false }
+  if @has_free_cartridge(sampler) { return false }
   history = @history(sampler)
   proof {
     if @are_orders_in_turn() { @history_shows_debt(sampler, history) }
@@ -183,15 +183,16 @@ pub fn State.cells(self, study: Str, design: Design, now: Moment) -> List<Cell> 
   coverage.cells(design.targets, histories, now)
 }
 
-// Whether no order has used or reserved this cartridge.
-pub fn State.is_free(self, label: Str) -> Bool {
-  claim result == @is_untaken(label)
+// Whether an order has used or reserved this cartridge.
+pub fn State.is_taken(self, label: Str) -> Bool {
+  claim result == @is_taken_spec(label)
 
-  @orders.count_by(it => it.cartridge, label) == 0
+  @orders.count_by(it => it.cartridge, label) > 0
 }
 
+// Whether an order that ran has this cartridge.
 pub fn State.is_used(self, label: Str) -> Bool {
-  claim result == @has_run(label)
+  claim result == @is_used_spec(label)
 
   @orders.all_with_key(it => it.cartridge, label).to_list().any(row => row.1.outcome is :ran(_))
 }
@@ -213,19 +214,20 @@ pub fn State.without_set_aside(self, listed: [Text]) -> List<Text> {
 }
 
 // The cartridges that the sampler's next order may take.
-pub fn State.ready(self, sampler: Sampler) -> List<Text> {
-  claim every label in result { sampler.aboard.has(label) and @is_available(label) }
+pub fn State.free_cartridges(self, sampler: Sampler) -> List<Text> {
+  claim every label in result { sampler.aboard.has(label) and @is_free_spec(label) }
   claim every label in sampler.aboard {
-    if @is_available(label) { result.has(label) }
+    if @is_free_spec(label) { result.has(label) }
   }
 
-  sampler.aboard.filter(label => @may_order(label))
+  sampler.aboard.filter(label => @is_free(label))
 }
 
-fn State.may_order(self, label: Text) -> Bool {
-  claim result == @is_available(label)
+// Whether a new order may take this cartridge, in the sampler that has it aboard.
+fn State.is_free(self, label: Text) -> Bool {
+  claim result == @is_free_spec(label)
 
-  @is_free(label) and not @is_set_aside(label)
+  not @is_taken(label) and not @is_set_aside(label)
 }
 
 pub State is saved_state.Stored {
@@ -245,7 +247,7 @@ pub State is saved_state.Stored {
       was is not none
         or (now is some(order)
           and order.outcome is :unconfirmed
-          and after.has_at_most_one_order_for(order.cartridge))
+          and after.is_taken_once_at_most(order.cartridge))
     })
 
     kept_takes_free = tx.keeps_rule("a new order's cartridge is in no other order", takes_free)
@@ -317,7 +319,7 @@ pub State is saved_state.Stored {
     proved require kept_aside
 
     leaves_one = after.orders.all_changes(before.orders, ((name, _), was, now) => {
-      was is not none or now?.purpose == :closing_blank or after.has_ready_cartridge(name)
+      was is not none or now?.purpose == :closing_blank or after.has_free_cartridge(name)
     })
 
     kept_leaves_one = tx.keeps_rule("only the closing blank takes the last cartridge", leaves_one)
@@ -470,16 +472,16 @@ fn is_acceptance(was: read Order?, now: read Order?) -> Bool {
   now?.is_accepted == true and was?.is_accepted != true
 }
 
-fn State.has_at_most_one_order_for(self, label: Str) -> Bool {
-  claim result == @is_taken_once_at_most(label)
+fn State.is_taken_once_at_most(self, label: Str) -> Bool {
+  claim result == @is_taken_once_at_most_spec(label)
 
   @orders.count_by(it => it.cartridge, label) <= 1
 }
 
-fn State.has_ready_cartridge(self, name: Str) -> Bool {
-  claim result == @keeps_cartridge(name)
+fn State.has_free_cartridge(self, name: Str) -> Bool {
+  claim result == @has_free_cartridge_spec(name)
 
-  @samplers.get(name) is some(sampler) and sampler.aboard.any(label => @may_order(label))
+  @samplers.get(name) is some(sampler) and sampler.aboard.any(label => @is_free(label))
 }
 
 fn State.is_turn_of(self, name: Str, number: Int) -> Bool {

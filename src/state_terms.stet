@@ -1,4 +1,5 @@
 // The terms in which claims speak of the stored rows. They read the tables, and never an index.
+// A term for a cartridge that has a twin in the code has the twin's name, with `_spec` after it.
 part of state
 
 // A sampler's orders, oldest first.
@@ -41,9 +42,9 @@ pub spec fn State.has_gap(self, sampler: Sampler, water: design.Conditions, now:
   }
 }
 
-pub spec fn State.has_two_ready(self, sampler: Sampler) -> Bool {
+pub spec fn State.has_two_free(self, sampler: Sampler) -> Bool {
   any one in sampler.aboard {
-    any other in sampler.aboard { one != other and @is_available(one) and @is_available(other) }
+    any other in sampler.aboard { one != other and @is_free_spec(one) and @is_free_spec(other) }
   }
 }
 
@@ -52,29 +53,29 @@ pub spec fn State.has_taken(self, key: OrderKey, label: Str) -> Bool {
   @orders.row(key) is some(order) and order.cartridge == label and order.outcome is not :skipped
 }
 
-pub spec fn State.is_untaken(self, label: Str) -> Bool {
-  every key: OrderKey { not @has_taken(key, label) }
+pub spec fn State.is_taken_spec(self, label: Str) -> Bool {
+  any key: OrderKey { @has_taken(key, label) }
 }
 
-pub spec fn State.is_available(self, label: Text) -> Bool {
-  @is_untaken(label) and not @is_set_aside_spec(label)
+pub spec fn State.is_free_spec(self, label: Text) -> Bool {
+  not @is_taken_spec(label) and not @is_set_aside_spec(label)
 }
 
 // Whether an order that ran has this cartridge.
-pub spec fn State.has_run(self, label: Str) -> Bool {
+pub spec fn State.is_used_spec(self, label: Str) -> Bool {
   any key: OrderKey {
     @orders.row(key) is some(order) and order.cartridge == label and order.outcome is :ran(_)
   }
 }
 
-pub spec fn State.is_taken_once_at_most(self, label: Str) -> Bool {
+pub spec fn State.is_taken_once_at_most_spec(self, label: Str) -> Bool {
   every one: OrderKey, other: OrderKey {
     if @has_taken(one, label) and @has_taken(other, label) { one == other }
   }
 }
 
-pub spec fn State.keeps_cartridge(self, name: Str) -> Bool {
-  @samplers.row(name) is some(sampler) and any label in sampler.aboard { @is_available(label) }
+pub spec fn State.has_free_cartridge_spec(self, name: Str) -> Bool {
+  @samplers.row(name) is some(sampler) and any label in sampler.aboard { @is_free_spec(label) }
 }
 
 // Whether this order is a sample that was taken, or may be under way.
@@ -103,12 +104,12 @@ pub spec fn State.owes_blank(self, name: Str) -> Bool {
 
 pub spec fn State.is_stranded(self, name: Str) -> Bool {
   opaque
-  @owes_blank(name) and not @keeps_cartridge(name)
+  @owes_blank(name) and not @has_free_cartridge_spec(name)
 }
 
 // Whether a blank has checked this order, or can, or its sampler owes one in any case.
 pub spec fn State.is_blank_provided_for(self, name: Str, number: Int) -> Bool {
-  @has_blank_after(name, number) or @keeps_cartridge(name) or @owes_blank(name)
+  @has_blank_after(name, number) or @has_free_cartridge_spec(name) or @owes_blank(name)
 }
 
 // Whether the sampler owes no blank, and has no order past this number.
@@ -154,7 +155,7 @@ pub spec fn State.are_samples_apart_from_cleanings(self) -> Bool {
 
 // What's true of all the rows together. It's proved of a new store, and that every change keeps it.
 pub spec fn State.is_valid(self) -> Bool {
-  (every label: Text { @is_taken_once_at_most(label) })
+  (every label: Text { @is_taken_once_at_most_spec(label) })
     and @are_orders_in_turn()
     and @are_loads_apart()
     and @are_verdicts_sound()

@@ -121,7 +121,7 @@ proof fn stranding_needs_a_cause(before: State, after: State) {
     prove if before.samplers.row(name) is some(was)
         and before.samplers.row(name)?.aboard == after.samplers.row(name)?.aboard {
       every label in was.aboard {
-        if before.is_untaken(label) { after.is_untaken(label) }
+        if after.is_taken_spec(label) { before.is_taken_spec(label) }
       }
     } by {
       prove every other: Text, number: Int, label: Text {
