@@ -171,23 +171,23 @@ fn answer(edit state: State, name: Str, sent: CheckIn, now: Moment) -> Answer {
     }
   }
 
-  aboard = sent.remaining.labels.map(label => Text(label))
+  listed = sent.remaining.labels.map(label => Text(label))
   var sampler = state.samplers.get(name) else panic("a sampler that signed in exists")
   if run_off_record(state, name, sampler.loaded, sent.report) is some(label) {
     sampler.set_aside.push_unique(label)
   }
 
-  sampler.note_check_in(aboard, sent.report, now)
+  sampler.note_check_in(listed, sent.report, now)
   state.samplers.put(name, sampler)
 
   receipt = if sent.report is some(report) {
-    some(record(edit state, name, report, aboard))
+    some(record(edit state, name, report, listed))
   } else {
     none
   }
 
   water = Conditions { tide: sent.tide, salinity: sent.salinity.value }
-  Answer { receipt, next: instruct(edit state, name, water, aboard, sent.report?.order, now) }
+  Answer { receipt, next: instruct(edit state, name, water, listed, sent.report?.order, now) }
 }
 
 // Returns the cartridge to set aside, if this report has water through one and its order can't
@@ -204,7 +204,7 @@ fn run_off_record(state: State, name: Str, loaded: [Text], sent: Report?) -> Tex
   if loaded.has(named) and not state.is_used(named) { named } else { none }
 }
 
-fn record(edit state: State, name: Str, report: Report, aboard: [Text]) -> Receipt {
+fn record(edit state: State, name: Str, report: Report, listed: [Text]) -> Receipt {
   var order = state.orders.get((name, report.order)) else return :unknown_order
   if not report.may_be_about(order.cartridge) { return :contradicts_record }
   if order.filtered_ml() is some(earlier) {
@@ -217,7 +217,7 @@ fn record(edit state: State, name: Str, report: Report, aboard: [Text]) -> Recei
   }
 
   // A cartridge is only given back if both the volume and the sampler's list say it's not started.
-  is_given_back = report.volume_ml == 0 and aboard.has(order.cartridge)
+  is_given_back = report.volume_ml == 0 and listed.has(order.cartridge)
   order.outcome = if is_given_back { :skipped } else { :ran(report.volume_ml) }
   state.orders.put((name, report.order), order)
   :recorded
@@ -227,7 +227,7 @@ fn record(edit state: State, name: Str, report: Report, aboard: [Text]) -> Recei
 spec fn has_work(state: State, name: Str, water: Conditions, now: Moment) -> Bool {
   sampler = state.samplers.row(name) else return false
   history = state.orders_of(name)
-  can_go_on = state.has_two_free(sampler) and not sampler.must_close(history)
+  can_go_on = state.has_two_free(sampler) and not sampler.is_closing_spec(history)
   if can_go_on and sampler.must_open(history) {
     true
   } else if can_go_on and not quarantine.has_standing_failure(history) {
@@ -242,7 +242,7 @@ fn instruct(
   edit state: State,
   name: Str,
   water: Conditions,
-  aboard: [Text],
+  listed: [Text],
   reported: Int?,
   now: Moment,
 ) -> Instruction {
@@ -264,7 +264,7 @@ fn instruct(
     not state.is_set_aside_spec(told.cartridge)
       and (told.purpose.is_blank or water.is_known())
       and state.samplers.row(name) is some(own)
-      and (own.aboard.has(told.cartridge) or aboard.has(told.cartridge))
+      and (own.aboard.has(told.cartridge) or listed.has(told.cartridge))
   }
 
   spec before = old state
@@ -291,7 +291,7 @@ fn instruct(
   // A sampler that has to close starts no sample, and any new order is its closing blank.
   claim if in_turn
       and before.samplers.row(name) is some(own)
-      and own.must_close(before.orders_of(name))
+      and own.is_closing_spec(before.orders_of(name))
       and result is :run(told) {
     told.purpose == :closing_blank
       or (told.purpose.is_blank and before.orders.row((name, told.order)) is not none)
@@ -315,11 +315,11 @@ fn instruct(
   situation = Situation {
     design,
     cells: state.cells(sampler.study, design, now),
-    is_closing: sampler.is_stopped(history),
+    is_closing: sampler.is_closing(history),
     is_opening: sampler.is_due_opening_blank(history),
     history,
     free: state.free_cartridges(sampler),
-    aboard: state.without_set_aside(aboard),
+    listed_not_set_aside: state.without_set_aside(listed),
     reported,
     water,
     now,

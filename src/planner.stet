@@ -11,10 +11,11 @@ pub data Situation {
   cells: List<Cell>,      // the whole study's coverage
   history: List<Order>,   // this sampler's
   free: List<Text>,       // the cartridges that its next order may take
-  aboard: List<Text>,     // those that it says it hasn't started on
   reported: Int? = none,  // the number of the order that this check-in reports
   is_closing: Bool,       // whether it's closed, or still owes the blank from a close
   is_opening: Bool,       // whether it has run no full blank since it was cleaned
+  // An unconfirmed order is only sent again if its cartridge is one of these.
+  listed_not_set_aside: List<Text>,
   water: Conditions,
   now: Moment,
 }
@@ -136,7 +137,7 @@ pub fn plan(situation: Situation) -> Plan {
 
   // A sample is sent again only in the water that it was ordered for, while its target needs it.
   claim if result is :resend and situation.history.last() is some(open) {
-    situation.aboard.has(open.cartridge)
+    situation.listed_not_set_aside.has(open.cartridge)
       and (open.purpose.is_blank or (situation.still_needs(open) and not situation.is_closing))
   }
 
@@ -208,7 +209,7 @@ fn Situation.order_blank(self, purpose: Purpose, cartridge: Text) -> Plan {
 
 // The reply that carried this order may have been lost, and much may have changed since.
 fn Situation.still_wants(self, open: Order) -> Bool {
-  if not @aboard.has(open.cartridge) { return false }
+  if not @listed_not_set_aside.has(open.cartridge) { return false }
   if open.purpose.is_blank { return true }
 
   not @free.is_empty()

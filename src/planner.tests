@@ -11,7 +11,7 @@ fn after(letters: Str, needed: SampleCount = 9) -> Situation {
     cells: coverage.cells([fresh, salty], [history], now),
     history,
     free: ["a", "b", "c"],
-    aboard: ["used", "a", "b", "c"],
+    listed_not_set_aside: ["used", "a", "b", "c"],
     is_closing: false,
     is_opening: false,
     water: fresh_ebb,
@@ -160,7 +160,7 @@ test "an unconfirmed order is sent again only while it's still wanted" {
   expect plan(open) == :resend
   expect plan(Situation { ..open, water: salty_ebb }) == :confirm
   expect plan(Situation { ..open, water: Conditions { ..fresh_ebb, salinity: 2.001 } }) == :confirm
-  expect plan(Situation { ..open, aboard: ["a", "b", "c"] }) == :confirm
+  expect plan(Situation { ..open, listed_not_set_aside: ["a", "b", "c"] }) == :confirm
   expect plan(Situation { ..open, free: [] }) == :confirm
   expect plan(Situation { ..open, is_closing: true }) == :confirm
   expect plan(Situation { ..open, now: Moment.epoch() + 12h }) == :confirm

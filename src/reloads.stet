@@ -31,7 +31,7 @@ fn reason_to_reload(
   if quarantine.stage(sampler, history) == :needs_cleaning { return :needs_cleaning }
   if is_study_covered { return none }
   if free <= 1 { return :out }
-  if sampler.is_closing { return :closed }
+  if sampler.is_closed { return :closed }
   if free <= sampler.capacity / 4 { :low } else { none }
 }
 

@@ -42,11 +42,11 @@ pub data Cleaning {
 pub data Sampler {
   study: Text,
   capacity: Capacity,
-  key_hash: Text?,           // none once the sampler is retired
-  loaded: List<Text> = [],   // its unused cartridges at the latest reload
-  aboard: List<Text> = [],   // those that it has since said are still there and not started
-  is_closing: Bool = false,  // whether it takes no more samples until its next reload
-  reopened_after: Int = 0,   // how many orders it had when a reload last ended `is_closing`
+  key_hash: Text?,          // none once the sampler is retired
+  loaded: List<Text> = [],  // its unused cartridges at the latest reload
+  aboard: List<Text> = [],  // those that it has since said are still there and not started
+  is_closed: Bool = false,  // whether it takes no more samples until its next reload
+  reopened_after: Int = 0,  // how many orders it had when a reload last reopened it
   checked_in_at: Moment? = none,
   cleanings: List<Cleaning> = [],  // oldest first
   // Cartridges that it reported water through, after giving them back or with no order for them.
@@ -57,21 +57,24 @@ pub data Sampler {
   report: Report? = none,
 }
 
-// Rows that are already saved have this field under its old name.
-pub Sampler is store.Row { set_aside as "touched" }
+// Saved rows have these two fields under their first names, so those have to stay.
+pub Sampler is store.Row {
+  is_closed as "is_closing"
+  set_aside as "touched"
+}
 
 // It's closed, or it owes a blank and has had no order for a sample since it was reopened.
-pub spec fn Sampler.must_close(self, history: [Order]) -> Bool {
-  @is_closing
+pub spec fn Sampler.is_closing_spec(self, history: [Order]) -> Bool {
+  @is_closed
     or ((orders.has_unchecked_sample(history) or orders.has_open_sample(history))
       and every at in 0..history.size { at < @reopened_after or history[at].purpose.is_blank })
 }
 
 // Whether it may start no sample. A reload reopens it, but a blank that it owed still comes first.
-pub fn Sampler.is_stopped(self, history: [Order]) -> Bool {
-  claim result == @must_close(history)
+pub fn Sampler.is_closing(self, history: [Order]) -> Bool {
+  claim result == @is_closing_spec(history)
 
-  if @is_closing { return true }
+  if @is_closed { return true }
   latest_sample = history.find_last_where(order => not order.purpose.is_blank) else return false
   latest_sample < @reopened_after and orders.owes_blank(history)
 }

@@ -31,7 +31,7 @@ data SamplerView {
   missing: List<Text>,  // loaded and in no order, but no longer there, or set aside
   unconfirmed_order: Int?,
   owes_blank: Bool,
-  is_closing: Bool,
+  is_closed: Bool,
   is_retired: Bool,
   checked_in_at: Moment?,
   quarantine: quarantine.Stage?,
@@ -41,6 +41,7 @@ data SamplerView {
 SamplerView is Json {
   writes_null = true
   free as "ready"
+  is_closed as "is_closing"
 }
 
 fn view_of(state: State, name: Str, sampler: Sampler) -> SamplerView {
@@ -53,7 +54,7 @@ fn view_of(state: State, name: Str, sampler: Sampler) -> SamplerView {
     missing: sampler.loaded.filter(label => not state.is_taken(label) and not free.has(label)),
     unconfirmed_order: if orders.unconfirmed(history) is none { none } else { history.size },
     owes_blank: orders.owes_blank(history),
-    is_closing: sampler.is_closing,
+    is_closed: sampler.is_closed,
     is_retired: sampler.key_hash is none,
     checked_in_at: sampler.checked_in_at,
     quarantine: quarantine.stage(sampler, history),
@@ -108,8 +109,8 @@ fn reload(caller: Staff<Text>, request: Request, sampler: Name, load: Load) -> R
 
     row.loaded = load.cartridges.map(label => Text(label))
     row.aboard = row.loaded
-    if row.is_closing { row.reopened_after = state.orders.count_under(sampler) }
-    row.is_closing = false
+    if row.is_closed { row.reopened_after = state.orders.count_under(sampler) }
+    row.is_closed = false
     state.samplers.put(sampler, row)
     if state.lacks_closing_cartridge(sampler) {
       fail error.conflict("the sampler needs a cartridge for its closing blank", code: "blank_owed")
@@ -151,7 +152,7 @@ fn close(caller: Staff<Text>, request: Request, sampler: Name, body: Body) -> Re
   require_no_body(body)
   database.write(request, caller, (state, _) => {
     var row = error.found(state.samplers.get(sampler))
-    row.is_closing = true
+    row.is_closed = true
     state.samplers.put(sampler, row)
     http.json_of(200, view_of(state, sampler, row))
   })
