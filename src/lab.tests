@@ -1,4 +1,5 @@
-// What the scenes share: the laboratory's people, and the requests that they often send.
+// What the scenes share: the laboratory's people, the requests that they often send, and ways to
+// read the replies.
 import json
 import server/scenarios { Reply, TestClient, as_user }
 
@@ -54,6 +55,11 @@ pub fn close(sampler: Str) {
 
 pub fn clean(sampler: Str) -> Reply { technician().post("/samplers/{sampler}/cleanings", "") }
 
+pub fn confirm_by_hand(sampler: Str, order: Int, volume_ml: Int) -> Reply {
+  body = json.object().put("volume_ml", volume_ml).finish()
+  technician().put("/samplers/{sampler}/orders/{order}/volume", body)
+}
+
 // A sampler in the field. It lists `remaining` at each check-in.
 pub data Device { name: Text, client: TestClient, remaining: List<Text> }
 
@@ -63,6 +69,11 @@ pub fn deploy(name: Str, cartridges: Int, study: Str = "eels") -> Device {
   remaining = List.filled_by(cartridges, at => "{name}{at + 1}")
   expect load(name, remaining.map(label => label[..])).status() == 200
   Device { name, client, remaining }
+}
+
+// Registers a sampler that holds 12 cartridges, and has none yet.
+pub fn empty_sampler(name: Str) -> Device {
+  Device { name, client: with_key(name, register(name, "eels", 12)), remaining: [] }
 }
 
 pub fn Device.reload(edit self, labels: [Str]) -> Reply {
@@ -103,24 +114,35 @@ pub fn Device.check_in_with(
   @client.post("/samplers/{@name}/check-ins", body.finish())
 }
 
-// Carries out the order in this reply, and checks in with its report.
-pub fn Device.run(edit self, reply: Reply, volume_ml: Int = 1000, tide: Str = "ebb") -> Reply {
-  cartridge = reply.text_at("next.cartridge")
-  expect @remaining.has(cartridge)
-  @remaining.retain(label => label != cartridge)
-  @check_in((reply.int_at("next.order"), volume_ml), tide)
-}
-
-// Reports a run that names its cartridge, and stops listing that cartridge.
+// Stops listing this cartridge, and checks in with a report of this run on it.
 pub fn Device.report(
   edit self,
   order: Int,
   label: Str,
   volume_ml: Int,
   tide: Str = "ebb",
+  names_cartridge: Bool = true,
 ) -> Reply {
   @remaining.retain(own => own != label)
-  @check_in((order, volume_ml), tide, naming: label)
+  @check_in((order, volume_ml), tide, naming: if names_cartridge { label } else { none })
+}
+
+// Carries out the order in this reply, and reports it by its number alone.
+pub fn Device.run(edit self, reply: Reply, volume_ml: Int = 1000, tide: Str = "ebb") -> Reply {
+  cartridge = reply.text_at("next.cartridge")
+  expect @remaining.has(cartridge)
+  @report(reply.int_at("next.order"), cartridge, volume_ml, tide, names_cartridge: false)
+}
+
+// Gives back each order at once, as a sampler does whose carousel has jammed. It stops at 100.
+pub fn Device.jam(self) -> Text {
+  var reply = @check_in()
+  for _ in 0..100 {
+    if reply.text_at("next.action") != "run" { break }
+    reply = @check_in((reply.int_at("next.order"), 0))
+  }
+
+  told(reply)
 }
 
 // Puts a check-in's reply in a few words, such as "1 sample pier1" or "wait no_gap".
@@ -141,3 +163,28 @@ pub fn accept(cartridge: Str) -> Reply { scientist().put("/cartridges/{cartridge
 pub fn strike(cartridge: Str) -> Reply { scientist().put("/cartridges/{cartridge}/strike", "") }
 
 pub fn restore(cartridge: Str) -> Reply { scientist().delete("/cartridges/{cartridge}/strike") }
+
+// Returns the error in a reply that has to be a 409.
+pub fn conflict_of(reply: Reply) -> Text {
+  expect reply.status() == 409
+  reply.text_at("error")
+}
+
+// Returns one field of what staff see of a sampler, as JSON.
+pub fn shown_of(sampler: Str, field: Str) -> Text {
+  technician().get("/samplers/{sampler}").json_at(field)
+}
+
+// Returns a figure of the first uncovered target in the study "eels", which has to have one.
+pub fn uncovered_figure(name: Str) -> Int {
+  scientist().get("/studies/eels/coverage").int_at("uncovered.0.samples.{name}")
+}
+
+// Puts each row of the reload list in a few words, such as "pier out 11".
+pub fn reload_list() -> List<Text> {
+  reply = technician().get("/reloads")
+  List.filled_by(reply.int_at("reloads.size"), at => {
+    row = "reloads.{at}"
+    "{reply.text_at("{row}.sampler")} {reply.text_at("{row}.reason")} {reply.int_at("{row}.bring")}"
+  })
+}

@@ -5,7 +5,10 @@ import time
 import server/access_test { Customer }
 import server/request_search
 import server/scenarios { Reply, anonymous, day, kill, move_clock, start, wait }
-import ./lab { design_of, scientist, study_of, target, technician, told }
+import ./lab {
+  conflict_of, design_of, reload_list, scientist, shown_of, study_of, target, technician, told,
+  uncovered_figure,
+}
 import ./season
 
 fn with_server(scene: fn()) { scenarios.run(main, settings: lab.staff_settings, scene) }
@@ -70,7 +73,7 @@ test "a sampler's key works until it's replaced or the sampler is retired" with 
 
     expect technician().delete("/samplers/pier/key").status() == 204
     expect second.get("/studies").status() == 401
-    expect technician().get("/samplers/pier").json_at("is_retired") == "true"
+    expect shown_of("pier", "is_retired") == "true"
   })
 }
 
@@ -123,7 +126,7 @@ test "an unconfirmed order keeps its cartridge until the sampler skips it" with 
 
     wait(400 * day)
     expect told(pier.check_in()) == "confirm 1"
-    expect technician().get("/samplers/pier").json_at("ready") == `["pier2","pier3"]`
+    expect shown_of("pier", "ready") == `["pier2","pier3"]`
     expect told(pier.check_in((1, 0))) == "2 sample pier1"
   })
 }
@@ -185,7 +188,7 @@ test "a report that's sent twice doesn't confirm the order that it led to" with 
     lab.add_study("eels", design_of([target("ebb", 0, 5, 9)]))
     pier = lab.deploy("pier", 4)
     replies = [pier.check_in((1, 1000)), pier.check_in((1, 1000))]
-    expect scientist().get("/studies/eels/coverage").int_at("uncovered.0.samples.counted") == 0
+    expect uncovered_figure("counted") == 0
     for reply in replies {
       expect reply.text_at("receipt") == "unknown_order" and told(reply) == "wait report_too_early"
     }
@@ -336,10 +339,7 @@ test "an order that's confirmed by hand spends its cartridge, even at no volume"
     lab.add_study("eels", design_of([target("ebb", 0, 5, 4)]))
     pier = lab.deploy("pier", 3)
     _ = pier.check_in()
-    for status in [204, 409] {
-      expect technician().put("/samplers/pier/orders/1/volume", `{"volume_ml":0}`).status()
-        == status
-    }
+    for status in [204, 409] { expect lab.confirm_by_hand("pier", 1, 0).status() == status }
 
     expect told(pier.check_in((1, 0))) == "2 repeat pier2"
   })
@@ -356,19 +356,11 @@ test "a closed sampler takes its closing blank, and samples again once it's relo
     blank = pier.check_in()
     expect told(blank) == "2 closing_blank pier2"
     expect told(pier.run(blank)) == "wait closed"
-    expect technician().get("/samplers/pier").json_at("owes_blank") == "false"
+    expect shown_of("pier", "owes_blank") == "false"
 
     wait(30m)
     _ = lab.load("pier", ["pier7", "pier8"])
     expect told(pier.check_in()) == "3 sample pier7"
-  })
-}
-
-fn reload_list() -> List<Text> {
-  reply = technician().get("/reloads")
-  List.filled_by(reply.int_at("reloads.size"), at => {
-    row = "reloads.{at}"
-    "{reply.text_at("{row}.sampler")} {reply.text_at("{row}.reason")} {reply.int_at("{row}.bring")}"
   })
 }
 
@@ -420,44 +412,29 @@ test "a silent sampler's gap goes to another, and its cartridge doesn't" with sc
   })
 }
 
-// Gives back each order at once, as a sampler does whose carousel has jammed. It stops at 100.
-fn jam(device: lab.Device) -> Text {
-  var reply = device.check_in()
-  for _ in 0..100 {
-    if reply.text_at("next.action") != "run" { break }
-    reply = device.check_in((reply.int_at("next.order"), 0))
-  }
-
-  told(reply)
-}
-
 test "a jammed sampler is told to wait, and leaves its gap to another" with scenarios {
   with_server(() => {
     lab.add_study("eels", design_of([target("ebb", 0, 5, 2)]))
     var pier = lab.deploy("pier", 4)
     buoy = lab.deploy("buoy", 3)
     _ = pier.run(pier.check_in())
-    expect jam(pier) == "wait resting"
+    expect pier.jam() == "wait resting"
     expect told(buoy.check_in()) == "1 sample buoy1"
 
     // Its closing blank is tried at once, and then every hour.
     _ = technician().post("/samplers/pier/close", "")
     for number in 7..10 {
       expect told(pier.check_in()) == "{number} closing_blank pier2"
-      expect jam(pier) == "wait resting"
+      expect pier.jam() == "wait resting"
       wait(1h)
     }
   })
 }
 
-fn empty_sampler(name: Str) -> lab.Device {
-  lab.Device { name, client: lab.with_key(name, lab.register(name, "eels", 12)), remaining: [] }
-}
-
 // Starts a study that needs six samples, and a sampler with c1 to c4 that's been told to run c1.
 fn pier_on_first_order() -> lab.Device {
   lab.add_study("eels", design_of([target("ebb", 0, 5, 6)], samples_per_blank: 4))
-  var pier = empty_sampler("pier")
+  var pier = lab.empty_sampler("pier")
   _ = pier.reload(["c1", "c2", "c3", "c4"])
   expect told(pier.check_in()) == "1 sample c1"
   pier
@@ -477,7 +454,7 @@ fn admit_running_c1(pier: lab.Device) {
 test "a cartridge that's set aside is missing in the sampler that it was moved to" with scenarios {
   with_server(() => {
     pier = pier_that_gave_up_c1()
-    var buoy = empty_sampler("buoy")
+    var buoy = lab.empty_sampler("buoy")
     _ = buoy.reload(["c1", "b1", "b2"])
     admit_running_c1(pier)
 
@@ -490,23 +467,23 @@ test "a cartridge that's set aside is missing in the sampler that it was moved t
 test "an order on a cartridge that another sampler sets aside has to be confirmed" with scenarios {
   with_server(() => {
     pier = pier_that_gave_up_c1()
-    var buoy = empty_sampler("buoy")
+    var buoy = lab.empty_sampler("buoy")
     _ = buoy.reload(["c1", "b1", "b2"])
     expect told(buoy.check_in()) == "1 sample c1"
     admit_running_c1(pier)
 
     expect told(buoy.check_in()) == "confirm 1"
-    expect technician().get("/samplers/buoy").json_at("missing") == "[]"
+    expect shown_of("buoy", "missing") == "[]"
     expect reload_list().has("buoy low 10")
     expect told(buoy.check_in((1, 0))) == "2 sample b1"
-    expect technician().get("/samplers/buoy").json_at("missing") == `["c1"]`
+    expect shown_of("buoy", "missing") == `["c1"]`
   })
 }
 
 test "a cartridge is set aside even if it was kept for a closing blank" with scenarios {
   with_server(() => {
     pier = pier_that_gave_up_c1()
-    var buoy = empty_sampler("buoy")
+    var buoy = lab.empty_sampler("buoy")
     _ = buoy.reload(["b1", "c1"])
     sample = buoy.check_in()
     is_blank_ordered = each(false, true)
@@ -528,7 +505,7 @@ test "a check-in that races a late report is never told to run that cartridge tw
     with scenarios {
   with_server(() => {
     pier = pier_that_gave_up_c1()
-    var buoy = empty_sampler("buoy")
+    var buoy = lab.empty_sampler("buoy")
     _ = buoy.reload(["c1", "b1", "b2"])
     replies = simulate(only: [], () => tasks.map_index(2, at => {
       if at == 0 { buoy.check_in() } else { pier.check_in((1, 1000), tide: "low") }
@@ -581,10 +558,6 @@ test "a reload after a close holds samples back only while a blank is owed" with
   })
 }
 
-fn figure(name: Str) -> Int {
-  scientist().get("/studies/eels/coverage").int_at("uncovered.0.samples.{name}")
-}
-
 test "a sampler with a bad probe still reports, and takes its closing blank" with scenarios {
   with_server(() => {
     var pier = pier_on_first_order()
@@ -592,7 +565,7 @@ test "a sampler with a bad probe still reports, and takes its closing blank" wit
     reply = pier.check_in_at("null", (1, 1000))
     expect reply.status() == 200
     expect reply.text_at("receipt") == "recorded" and told(reply) == "wait no_reading"
-    expect figure("counted") == 1
+    expect uncovered_figure("counted") == 1
 
     for salinity in ["-0.01", "101", `"two"`, `""`] {
       expect told(pier.check_in_at(salinity)) == "wait no_reading"
@@ -648,7 +621,7 @@ test "a wrong type, an unknown tide, an odd volume or an odd band is refused" wi
 
     expect pier.check_in((1, 1000), tide: "slack").status() == 400
     expect pier.check_in((1, -1)).status() == 400
-    expect figure("counted") == 0
+    expect uncovered_figure("counted") == 0
 
     for bound in ["4.9996", "101", "null"] {
       design = design_of([target("ebb", 0, 77, 6).replace("77", bound)])
@@ -660,17 +633,17 @@ test "a wrong type, an unknown tide, an odd volume or an odd band is refused" wi
 test "a sample that a scientist strikes stops counting, until it's restored" with scenarios {
   with_server(() => {
     var pier = pier_on_first_order()
-    expect technician().put("/samplers/pier/orders/1/volume", `{"volume_ml":1000}`).status() == 204
+    expect lab.confirm_by_hand("pier", 1, 1000).status() == 204
     expect technician().put("/cartridges/c1/strike", "").status() == 403
     for _ in 0..2 { expect lab.strike("c1").status() == 204 }
     expect technician().delete("/cartridges/c1/strike").status() == 403
 
     kill()
     start([])
-    expect figure("counted") == 0 and figure("struck") == 1
+    expect uncovered_figure("counted") == 0 and uncovered_figure("struck") == 1
     expect scientist().get("/studies/eels/coverage").int_at("uncovered.0.shortfall") == 6
     expect scientist().get("/cartridges/c1").json_at("struck") == "true"
-    expect technician().get("/samplers/pier").json_at("owes_blank") == "true"
+    expect shown_of("pier", "owes_blank") == "true"
     expect lab.load("pier", ["c1", "c2"]).text_at("error") == "cartridge_used"
 
     lab.close("pier")
@@ -678,11 +651,13 @@ test "a sample that a scientist strikes stops counting, until it's restored" wit
     expect told(blank) == "2 closing_blank c2"
     _ = pier.run(blank)
     _ = lab.judge("c2", "failed")
-    expect figure("contaminated") == 0 and figure("struck") == 1
+    expect uncovered_figure("contaminated") == 0 and uncovered_figure("struck") == 1
     expect lab.strike("c2").status() == 409 and lab.strike("c3").status() == 404
 
     for _ in 0..2 { expect lab.restore("c1").status() == 204 }
-    expect figure("contaminated") == 1 and figure("struck") == 0 and figure("counted") == 0
+    expect uncovered_figure("contaminated") == 1
+      and uncovered_figure("struck") == 0
+      and uncovered_figure("counted") == 0
     expect not scientist().get("/cartridges/c1").contains("struck")
   })
 }
@@ -712,7 +687,7 @@ test "a report that names another cartridge doesn't confirm the order" with scen
     stale = pier.check_in((1, each(1000, 0)), naming: "c9")
     expect stale.status() == 200
     expect stale.text_at("receipt") == "contradicts_record" and told(stale) == "1 sample c1"
-    expect figure("counted") == 0
+    expect uncovered_figure("counted") == 0
 
     pier.remaining.remove(0)
     for (label, receipt) in [
@@ -721,7 +696,7 @@ test "a report that names another cartridge doesn't confirm the order" with scen
       ("c1", "already_recorded"),
     ] {
       expect pier.check_in((1, 1000), naming: label).text_at("receipt") == receipt
-      expect figure("counted") == 1
+      expect uncovered_figure("counted") == 1
     }
   })
 }
@@ -734,7 +709,7 @@ test "a report that names another cartridge sets that one aside, and not the ord
     for (label, missing) in [("c9", "[]"), ("c2", `["c2"]`), ("c1", `["c1","c2"]`)] {
       reply = pier.check_in((1, 1000), tide: "low", naming: label)
       expect reply.text_at("receipt") == "contradicts_record"
-      expect technician().get("/samplers/pier").json_at("missing") == missing
+      expect shown_of("pier", "missing") == missing
     }
 
     early = pier.check_in((2, 1000), naming: "c9")
@@ -746,7 +721,7 @@ test "a report that names another cartridge sets that one aside, and not the ord
 // c1 and c2, and a full blank on c3.
 fn pier_after_first_blank() -> lab.Device {
   lab.add_study("eels", design_of([target("ebb", 0, 5, 6)], samples_per_blank: 2))
-  var pier = empty_sampler("pier")
+  var pier = lab.empty_sampler("pier")
   labels = List.filled_by(12, at => "c{at + 1}")
   _ = pier.reload(labels.map(label => label[..]))
   var reply = pier.check_in()
@@ -756,13 +731,11 @@ fn pier_after_first_blank() -> lab.Device {
   pier
 }
 
-fn quarantine_of_pier() -> Text { technician().get("/samplers/pier").json_at("quarantine") }
-
 test "a failed blank stops its sampler, until the verdict is replaced" with scenarios {
   with_server(() => {
     var pier = pier_after_first_blank()
     _ = lab.judge("c3", "failed")
-    expect quarantine_of_pier() == `"needs_cleaning"`
+    expect shown_of("pier", "quarantine") == `"needs_cleaning"`
     expect reload_list() == ["pier needs_cleaning 3"]
     expect technician().get("/reloads").int_at("reloads.0.ready") == 9
     for tide in ["ebb", "low"] { expect told(pier.check_in(tide: tide)) == "wait quarantined" }
@@ -774,14 +747,9 @@ test "a failed blank stops its sampler, until the verdict is replaced" with scen
     expect told(pier.check_in()) == "wait quarantined"
 
     _ = lab.judge("c3", "clean")
-    expect quarantine_of_pier() == "null" and reload_list() == []
+    expect shown_of("pier", "quarantine") == "null" and reload_list() == []
     expect told(pier.check_in()) == "4 sample c4"
   })
-}
-
-fn conflict_of(reply: Reply) -> Text {
-  expect reply.status() == 409
-  reply.text_at("error")
 }
 
 test "a sampler that's quarantined in mid-sample takes a closing blank, which can release it"
@@ -793,7 +761,7 @@ test "a sampler that's quarantined in mid-sample takes a closing blank, which ca
     expect told(pier.check_in()) == "confirm 4"
     expect conflict_of(lab.clean("pier")) == "unconfirmed"
 
-    expect technician().put("/samplers/pier/orders/4/volume", `{"volume_ml":1000}`).status() == 204
+    expect lab.confirm_by_hand("pier", 4, 1000).status() == 204
     expect conflict_of(lab.clean("pier")) == "blank_owed"
     pier.remaining.remove(0)
     blank = pier.check_in()
@@ -802,8 +770,8 @@ test "a sampler that's quarantined in mid-sample takes a closing blank, which ca
     expect told(pier.run(blank)) == "wait quarantined"
 
     _ = lab.judge("c5", "clean")
-    expect quarantine_of_pier() == "null"
-    expect figure("counted") == 1 and figure("verified") == 1
+    expect shown_of("pier", "quarantine") == "null"
+    expect uncovered_figure("counted") == 1 and uncovered_figure("verified") == 1
     expect told(pier.check_in()) == "6 sample c6"
   })
 }
@@ -825,9 +793,9 @@ test "staff record a cleaning of any sampler, and a second in a row changes noth
     with scenarios {
   with_server(() => {
     lab.add_study("eels", design_of([target("ebb", 0, 5, 6)]))
-    pier = empty_sampler("pier")
-    expect technician().get("/samplers/pier").json_at("cleanings") == "[]"
-    expect quarantine_of_pier() == "null"
+    pier = lab.empty_sampler("pier")
+    expect shown_of("pier", "cleanings") == "[]"
+    expect shown_of("pier", "quarantine") == "null"
     expect pier.client.post("/samplers/pier/cleanings", "").status() == 403
     expect lab.clean("buoy").status() == 404
     if each(false, true) { _ = technician().delete("/samplers/pier/key") }
@@ -866,13 +834,13 @@ test "a cleaned sampler runs a full opening blank, and stays in quarantine until
     second = pier.run(first, 300)
     expect told(second) == "5 opening_blank c5"
     expect told(pier.run(second)) == "wait quarantined"
-    expect quarantine_of_pier() == `"needs_verdict"`
+    expect shown_of("pier", "quarantine") == `"needs_verdict"`
     expect technician().get("/studies/eels/unread-blanks").json_at("blanks")
       == `[{"sampler":"pier","order":5,"cartridge":"c5","would_release":true}]`
 
     _ = lab.judge("c5", "clean")
     expect told(pier.check_in()) == "6 sample c6"
-    expect figure("contaminated") == 2
+    expect uncovered_figure("contaminated") == 2
   })
 }
 
@@ -890,10 +858,10 @@ test "a quarantine goes by the orders, and not by when the verdicts arrived" wit
       ("c3", "clean", `"needs_cleaning"`),
     ] {
       _ = lab.judge(label, verdict)
-      expect quarantine_of_pier() == stage
+      expect shown_of("pier", "quarantine") == stage
     }
 
-    expect figure("counted") == 2 and figure("verified") == 2
+    expect uncovered_figure("counted") == 2 and uncovered_figure("verified") == 2
   })
 }
 
@@ -941,7 +909,7 @@ test "a sampler that needs cleaning is listed in a covered study, until it's ret
     _ = pier_that_covered_the_study()
     _ = lab.judge("c6", "failed")
     _ = lab.judge("c3", "clean")
-    _ = empty_sampler("buoy")
+    _ = lab.empty_sampler("buoy")
     expect reload_list() == ["pier needs_cleaning 9", "buoy out 12"]
 
     smaller = design_of([target("ebb", 0, 5, 4)], samples_per_blank: 2)
@@ -974,7 +942,7 @@ test "after a visit, a sampler starts with an opening blank, which needn't be re
 test "a sampler that's cleaned before its first order starts with a blank" with scenarios {
   with_server(() => {
     lab.add_study("eels", design_of([target("ebb", 0, 5, 6)]))
-    var pier = empty_sampler("pier")
+    var pier = lab.empty_sampler("pier")
     _ = lab.clean("pier")
     _ = pier.reload(["e1", "e2"])
     expect told(pier.check_in()) == "1 opening_blank e1"
@@ -1003,7 +971,7 @@ test "whatever fails, a cleaning that's sent twice is recorded once" with scenar
     replies = simulate(() => tasks.map_index(2, _ => lab.clean("pier")))
     for reply in replies {
       if reply.end is not :status(200) { continue }
-      expect technician().get("/samplers/pier").json_at("cleanings") == reply.json_at("cleanings")
+      expect shown_of("pier", "cleanings") == reply.json_at("cleanings")
     }
 
     expect lab.clean("pier").int_at("cleanings.size") == 1
@@ -1012,7 +980,7 @@ test "whatever fails, a cleaning that's sent twice is recorded once" with scenar
 
 test "every order on a cartridge that's set aside says so, and its sample counts" with scenarios {
   with_server(() => {
-    var pier = pier_after_first_blank(), buoy = empty_sampler("buoy")
+    var pier = pier_after_first_blank(), buoy = lab.empty_sampler("buoy")
     expect told(pier.check_in()) == "4 sample c4"
     _ = pier.check_in((4, 0), tide: "low")
     _ = pier.reload(["c5", "c6", "c7", "c8", "c9", "c10", "c11", "c12"])
@@ -1027,7 +995,7 @@ test "every order on a cartridge that's set aside says so, and its sample counts
     expect listed.json_at("orders.3.set_aside") == "true" and listed.body.count("set_aside") == 1
     expect scientist().get("/samplers/buoy/orders").json_at("orders.0.set_aside") == "true"
     expect scientist().get("/cartridges/c4").json_at("set_aside") == "true"
-    expect figure("counted") == 3
+    expect uncovered_figure("counted") == 3
   })
 }
 
@@ -1035,7 +1003,7 @@ test "every order on a cartridge that's set aside says so, and its sample counts
 // on c1, which clogged at 950 ml.
 fn pier_after_short_sample() -> lab.Device {
   lab.add_study("eels", design_of([target("ebb", 0, 5, 3)], samples_per_blank: 2))
-  var pier = empty_sampler("pier")
+  var pier = lab.empty_sampler("pier")
   labels = List.filled_by(12, at => "c{at + 1}")
   _ = pier.reload(labels.map(label => label[..]))
   sample = pier.check_in()
@@ -1044,18 +1012,16 @@ fn pier_after_short_sample() -> lab.Device {
   pier
 }
 
-fn pier_owes_blank() -> Bool {
-  technician().get("/samplers/pier").json_at("owes_blank") == "true"
-}
-
 test "a short sample that a scientist accepts is a full one from then on" with scenarios {
   with_server(() => {
     var pier = pier_after_short_sample()
-    expect figure("clogged") == 1 and figure("counted") == 0
+    expect uncovered_figure("clogged") == 1 and uncovered_figure("counted") == 0
     for _ in 0..2 { expect lab.accept("c1").status() == 204 }
 
     for _ in 0..2 {
-      expect figure("clogged") == 0 and figure("counted") == 1 and pier_owes_blank()
+      expect uncovered_figure("clogged") == 0
+        and uncovered_figure("counted") == 1
+        and shown_of("pier", "owes_blank") == "true"
       expect scientist().get("/studies/eels/coverage").int_at("uncovered.0.shortfall") == 2
       shown = scientist().get("/cartridges/c1")
       expect shown.text_at("status") == "full" and shown.int_at("filtered_ml") == 950
@@ -1084,11 +1050,11 @@ test "a sample that's accepted late is judged by the blank that followed it" wit
     coverage = scientist().get("/studies/eels/coverage")
     expect coverage.int_at("covered.0.samples.counted") == 3
     expect coverage.int_at("covered.0.samples.verified") == 3
-    expect coverage.json_at("is_covered") == "true" and not pier_owes_blank()
+    expect coverage.json_at("is_covered") == "true" and shown_of("pier", "owes_blank") == "false"
     expect told(pier.check_in()) == "wait no_gap"
 
     _ = lab.judge("c4", "failed")
-    expect figure("counted") == 0 and figure("contaminated") == 3
+    expect uncovered_figure("counted") == 0 and uncovered_figure("contaminated") == 3
   })
 }
 
@@ -1110,14 +1076,16 @@ test "an accepted sample can be struck, and outlasts a new design" with scenario
     expect conflict_of(lab.strike("c1")) == "not_a_full_sample"
     expect lab.accept("c1").status() == 204 and lab.strike("c1").status() == 204
     for _ in 0..2 {
-      expect figure("struck") == 1 and figure("counted") == 0 and figure("clogged") == 0
+      expect uncovered_figure("struck") == 1
+        and uncovered_figure("counted") == 0
+        and uncovered_figure("clogged") == 0
       expect lab.accept("c1").status() == 204
     }
 
     expect lab.restore("c1").status() == 204
     larger = design_of([target("ebb", 0, 5, 3)], samples_per_blank: 2).replace("1000", "2000")
     expect scientist().put("/studies/eels/design", larger).status() == 200
-    expect figure("counted") == 1
+    expect uncovered_figure("counted") == 1
   })
 }
 
@@ -1146,7 +1114,7 @@ test "only a scientist accepts, and only a sample that clogged after some water"
     expect lab.accept("c12").status() == 404
     expect told(pier.check_in()) == "2 repeat c2"
     expect conflict_of(lab.accept("c2")) == "not_a_short_sample"
-    expect technician().put("/samplers/pier/orders/2/volume", `{"volume_ml":0}`).status() == 204
+    expect lab.confirm_by_hand("pier", 2, 0).status() == 204
     expect conflict_of(lab.accept("c2")) == "not_a_short_sample"
 
     repeat = pier.check_in()
@@ -1161,7 +1129,7 @@ test "only a scientist accepts, and only a sample that clogged after some water"
     }
 
     expect not scientist().get("/samplers/pier/orders").contains("accepted")
-    expect figure("counted") == 1 and figure("clogged") == 2
+    expect uncovered_figure("counted") == 1 and uncovered_figure("clogged") == 2
   })
 }
 
@@ -1176,7 +1144,7 @@ test "a short sample isn't accepted if a cleaning came before its blank" with sc
     _ = lab.judge("c2", "clean")
     expect conflict_of(lab.accept("c1")) == "cleaned_before_blank"
     expect lab.accept("c3").status() == 204
-    expect figure("counted") == 1 and figure("clogged") == 1
+    expect uncovered_figure("counted") == 1 and uncovered_figure("clogged") == 1
     expect conflict_of(lab.clean("pier")) == "blank_owed"
   })
 }
@@ -1191,7 +1159,7 @@ test "a short sample is accepted after a visit, if a full blank came before the 
     expect lab.clean("pier").status() == 200
     _ = pier.reload([])
     expect lab.accept("c1").status() == 204
-    expect figure("counted") == 2 and not pier_owes_blank()
+    expect uncovered_figure("counted") == 2 and shown_of("pier", "owes_blank") == "false"
   })
 }
 
@@ -1201,7 +1169,7 @@ test "a short sample isn't accepted until its sampler has a cartridge for the bl
     var pier = pier_after_short_sample()
     _ = pier.reload([])
     expect conflict_of(lab.accept("c1")) == "blank_owed"
-    expect figure("clogged") == 1 and not pier_owes_blank()
+    expect uncovered_figure("clogged") == 1 and shown_of("pier", "owes_blank") == "false"
 
     _ = pier.reload(["d1"])
     expect lab.accept("c1").status() == 204
@@ -1220,7 +1188,7 @@ test "a short sample is accepted if its sampler's last cartridge has gone to a b
     blank = pier.run(pier.check_in())
     expect told(blank) == "3 closing_blank d2"
     if each(false, true) { _ = pier.run(blank, 10) }
-    expect lab.accept("c1").status() == 204 and figure("counted") == 2
+    expect lab.accept("c1").status() == 204 and uncovered_figure("counted") == 2
   })
 }
 
@@ -1234,7 +1202,7 @@ test "of an acceptance and a cleaning or an emptying that race, just one goes th
       if is_cleaning { lab.clean("pier") } else { lab.load("pier", []) }
     }))
 
-    ending = (replies[0].status(), replies[1].status(), figure("counted"))
+    ending = (replies[0].status(), replies[1].status(), uncovered_figure("counted"))
     expect ending == (204, 409, 1) or ending == (409, 200, 0)
   })
 }
@@ -1256,10 +1224,10 @@ test "whatever fails, an acceptance that's sent twice is kept, and counts once" 
   with_server(() => {
     _ = pier_after_short_sample()
     replies = simulate(() => tasks.map_index(2, _ => lab.accept("c1")))
-    if replies.any(reply => reply.end is :status(204)) { expect figure("counted") == 1 }
+    if replies.any(reply => reply.end is :status(204)) { expect uncovered_figure("counted") == 1 }
 
     expect lab.accept("c1").status() == 204
-    expect figure("counted") == 1 and figure("clogged") == 0
+    expect uncovered_figure("counted") == 1 and uncovered_figure("clogged") == 0
     expect scientist().get("/cartridges/c1").int_at("filtered_ml") == 950
   })
 }
@@ -1267,7 +1235,7 @@ test "whatever fails, an acceptance that's sent twice is kept, and counts once" 
 // Starts a study with one target, a pier with c1 to c6, and a buoy with b1 to b3.
 fn pier_and_buoy(needed: Int = 6, rest_minutes: Int = 0) -> (lab.Device, lab.Device) {
   lab.add_study("eels", design_of([target("ebb", 0, 5, needed)], 4, rest_minutes))
-  var pier = empty_sampler("pier"), buoy = empty_sampler("buoy")
+  var pier = lab.empty_sampler("pier"), buoy = lab.empty_sampler("buoy")
   _ = pier.reload(["c1", "c2", "c3", "c4", "c5", "c6"])
   _ = buoy.reload(["b1", "b2", "b3"])
   (pier, buoy)
@@ -1278,10 +1246,6 @@ fn pier_and_buoy_under_way(needed: Int = 6, rest_minutes: Int = 0) -> (lab.Devic
   (pier, buoy) = pier_and_buoy(needed, rest_minutes)
   expect told(pier.check_in()) == "1 sample c1"
   (pier, buoy)
-}
-
-fn shown_of(sampler: Str, field: Str) -> Text {
-  technician().get("/samplers/{sampler}").json_at(field)
 }
 
 // Takes a backup, lets these steps happen, and then restores the server from that backup.
@@ -1324,7 +1288,7 @@ test "a cartridge that's run under another's order is set aside, and that order 
 
     reply = pier.report(1, "c1", 1000)
     expect reply.text_at("receipt") == "recorded" and told(reply) == "2 sample c3"
-    expect figure("counted") == 1
+    expect uncovered_figure("counted") == 1
     shown = scientist().get("/cartridges/c1")
     expect not shown.contains("set_aside") and not shown.contains("reported_ml")
   })
@@ -1383,7 +1347,7 @@ test "a clock that's put right frees a gap, and holds up no closing blank" with 
     expect told(devices.1.check_in()) == "wait no_gap"
 
     move_clock(-365 * day)
-    expect figure("on_order") == 0
+    expect uncovered_figure("on_order") == 0
     expect told(pier.check_in()) == "confirm 1"
     expect conflict_of(lab.load("buoy", ["c1"])) == "cartridge_reserved"
     expect told(devices.1.check_in()) == "1 sample b1"
@@ -1405,10 +1369,10 @@ test "a clock that's put right ends a jammed sampler's hour" with scenarios {
   with_server(() => {
     move_clock(365 * day)
     pier = pier_and_buoy_under_way().0
-    expect jam(pier) == "wait resting"
+    expect pier.jam() == "wait resting"
     move_clock(-365 * day)
     expect told(pier.check_in()) == "6 sample c1"
-    expect jam(pier) == "wait resting"
+    expect pier.jam() == "wait resting"
   })
 }
 
@@ -1426,7 +1390,7 @@ test "staff see the latest volume by which a sampler contradicts the record" wit
     var pier = pier_and_buoy_under_way().0
     lab.close("pier")
     expect told(pier.report(1, "c1", 1000)) == "2 closing_blank c2"
-    expect technician().put("/samplers/pier/orders/2/volume", `{"volume_ml":1000}`).status() == 204
+    expect lab.confirm_by_hand("pier", 2, 1000).status() == 204
     for (label, volume_ml, receipt) in [
       ("c2", 100, "contradicts_record"),
       ("c2", 1000, "already_recorded"),
@@ -1444,7 +1408,7 @@ test "staff see the latest volume by which a sampler contradicts the record" wit
 
     expect not scientist().get("/cartridges/c1").contains("reported_ml")
     expect lab.judge("c2", "clean").status() == 204
-    expect figure("verified") == 1
+    expect uncovered_figure("verified") == 1
     expect scientist().get("/samplers/pier/orders").int_at("orders.1.reported_ml") == 0
   })
 }
@@ -1454,7 +1418,7 @@ test "a report that races a confirmation by hand is either recorded or shown" wi
     pier = pier_and_buoy_under_way().0
     replies = simulate(only: [], () => tasks.map_index(2, at => {
       if at == 0 { return pier.check_in((1, 100), naming: "c1") }
-      technician().put("/samplers/pier/orders/1/volume", `{"volume_ml":1000}`)
+      lab.confirm_by_hand("pier", 1, 1000)
     }))
 
     shown = scientist().get("/cartridges/c1")
@@ -1531,10 +1495,10 @@ test "a request whose body says the opposite is refused, and changes nothing" wi
       expect client.put("/cartridges/c1/acceptance", `{"accepted": false}`).status() == status
     }
 
-    expect figure("clogged") == 1
+    expect uncovered_figure("clogged") == 1
     expect scientist().put("/cartridges/c1/acceptance", `{}`).status() == 204
     expect scientist().put("/cartridges/c1/strike", `{"struck": false}`).status() == 400
-    expect figure("counted") == 1
+    expect uncovered_figure("counted") == 1
 
     expect technician().post("/samplers/pier/close", `{"is_closing": false}`).status() == 400
     expect shown_of("pier", "is_closing") == "false"
@@ -1630,7 +1594,7 @@ test "an order that's confirmed by hand as it's given back ends just one way" wi
     _ = pier.check_in()
     replies = simulate(only: [], () => tasks.map_index(2, at => {
       if at == 0 { return pier.check_in((1, 0)) }
-      technician().put("/samplers/pier/orders/1/volume", `{"volume_ml":1000}`)
+      lab.confirm_by_hand("pier", 1, 1000)
     }))
 
     ending = (replies[1].status(), replies[0].text_at("receipt"), told(replies[0]))
@@ -1679,11 +1643,11 @@ test "an order that the clock catches up with holds its gap, and is sent again" 
     move_clock(3h)
     (pier, buoy) = pier_and_buoy_under_way(needed: 1)
     move_clock(-3h)
-    expect figure("on_order") == 0
+    expect uncovered_figure("on_order") == 0
     expect told(pier.check_in()) == "confirm 1"
 
     wait(3h)
-    expect figure("on_order") == 1
+    expect uncovered_figure("on_order") == 1
     expect told(pier.check_in()) == "1 sample c1"
     expect told(buoy.check_in()) == "wait no_gap"
 
@@ -1701,10 +1665,10 @@ test "a sample that's accepted or struck still shows a volume that contradicts i
     shown = scientist().get("/cartridges/c1")
     expect shown.text_at("status") == "full" and shown.json_at("accepted") == "true"
     expect shown.int_at("filtered_ml") == 950 and shown.int_at("reported_ml") == 1000
-    expect figure("counted") == 1
+    expect uncovered_figure("counted") == 1
 
     expect lab.strike("c1").status() == 204
-    expect figure("struck") == 1
+    expect uncovered_figure("struck") == 1
     expect scientist().get("/cartridges/c1").int_at("reported_ml") == 1000
   })
 }
@@ -1785,7 +1749,7 @@ test "a blank on a cartridge that's set aside verifies samples, and only its ord
     expect scientist().get("/studies/eels/unread-blanks").json_at("blanks")
       == `[{"sampler":"pier","order":3,"cartridge":"c2","would_release":false}]`
     expect lab.judge("c2", "clean").status() == 204
-    expect figure("verified") == 1
+    expect uncovered_figure("verified") == 1
   })
 }
 
@@ -1799,7 +1763,7 @@ test "a retired sampler needs a cartridge for the blank before its short sample 
     expect conflict_of(lab.accept("c1")) == "blank_owed"
 
     _ = pier.reload(["d1"])
-    expect lab.accept("c1").status() == 204 and figure("counted") == 1
+    expect lab.accept("c1").status() == 204 and uncovered_figure("counted") == 1
     expect not reload_list().any(row => row.starts_with("pier"))
     expect conflict_of(lab.load("pier", [])) == "blank_owed"
 
@@ -1838,7 +1802,7 @@ fn set_up_customer(name: Str) -> Customer {
   _ = lab.accept("{name}1")
   _ = lab.restore("{name}3")
   _ = lab.strike("{name}3")
-  _ = technician().put("/samplers/{name}/orders/5/volume", `{"volume_ml":0}`)
+  _ = lab.confirm_by_hand(name, 5, 0)
   _ = device.check_in()
 
   Customer {

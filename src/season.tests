@@ -251,11 +251,11 @@ fn Season.redesign(edit self, study: Str) {
 // The volume may be wrong, and the sampler may not have run the order at all.
 fn Season.confirm_by_hand(edit self, at: Int) {
   edit site = @book.sites[at]
-  path = "/samplers/{site.device.name}/orders/{site.log.size}/volume"
+  number = site.log.size
   edit latest = site.log.last() else return
   volume_ml = [0, 1, latest.asked_ml][Sim.below(3)]
   is_open = latest.status == :unconfirmed
-  reply = technician().put(path, json.object().put("volume_ml", volume_ml).finish())
+  reply = lab.confirm_by_hand(site.device.name, number, volume_ml)
   expect reply.status() == if is_open { 204 } else { 409 }
   if is_open {
     _ = latest.report(volume_ml, is_listed: false)
