@@ -9,6 +9,10 @@ import ./lab {
   conflict_of, design_of, reload_list, scientist, shown_of, study_of, target, technician, told,
   uncovered_figure,
 }
+import ./scenes/set_ups {
+  pier_after_first_blank, pier_after_short_sample, pier_and_buoy, pier_and_buoy_under_way,
+  pier_on_first_order,
+}
 import ./season
 
 fn with_server(scene: fn()) { scenarios.run(main, settings: lab.staff_settings, scene) }
@@ -431,15 +435,6 @@ test "a jammed sampler is told to wait, and leaves its gap to another" with scen
   })
 }
 
-// Starts a study that needs six samples, and a sampler with c1 to c4 that's been told to run c1.
-fn pier_on_first_order() -> lab.Device {
-  lab.add_study("eels", design_of([target("ebb", 0, 5, 6)], samples_per_blank: 4))
-  var pier = lab.empty_sampler("pier")
-  _ = pier.reload(["c1", "c2", "c3", "c4"])
-  expect told(pier.check_in()) == "1 sample c1"
-  pier
-}
-
 fn pier_that_gave_up_c1() -> lab.Device {
   var pier = pier_on_first_order()
   expect told(pier.check_in((1, 0), tide: "low")) == "wait no_gap"
@@ -717,20 +712,6 @@ test "a report that names another cartridge sets that one aside, and not the ord
   })
 }
 
-// Starts a study that needs six samples, and a sampler with c1 to c12. It has run full samples on
-// c1 and c2, and a full blank on c3.
-fn pier_after_first_blank() -> lab.Device {
-  lab.add_study("eels", design_of([target("ebb", 0, 5, 6)], samples_per_blank: 2))
-  var pier = lab.empty_sampler("pier")
-  labels = List.filled_by(12, at => "c{at + 1}")
-  _ = pier.reload(labels.map(label => label[..]))
-  var reply = pier.check_in()
-  for _ in 0..2 { reply = pier.run(reply) }
-  expect told(reply) == "3 blank c3"
-  expect told(pier.run(reply, tide: "low")) == "wait no_gap"
-  pier
-}
-
 test "a failed blank stops its sampler, until the verdict is replaced" with scenarios {
   with_server(() => {
     var pier = pier_after_first_blank()
@@ -999,19 +980,6 @@ test "every order on a cartridge that's set aside says so, and its sample counts
   })
 }
 
-// Starts a study that needs three samples, and a sampler with c1 to c12. Its one order is a sample
-// on c1, which clogged at 950 ml.
-fn pier_after_short_sample() -> lab.Device {
-  lab.add_study("eels", design_of([target("ebb", 0, 5, 3)], samples_per_blank: 2))
-  var pier = lab.empty_sampler("pier")
-  labels = List.filled_by(12, at => "c{at + 1}")
-  _ = pier.reload(labels.map(label => label[..]))
-  sample = pier.check_in()
-  expect told(sample) == "1 sample c1"
-  expect told(pier.run(sample, 950, tide: "low")) == "wait no_gap"
-  pier
-}
-
 test "a short sample that a scientist accepts is a full one from then on" with scenarios {
   with_server(() => {
     var pier = pier_after_short_sample()
@@ -1230,22 +1198,6 @@ test "whatever fails, an acceptance that's sent twice is kept, and counts once" 
     expect uncovered_figure("counted") == 1 and uncovered_figure("clogged") == 0
     expect scientist().get("/cartridges/c1").int_at("filtered_ml") == 950
   })
-}
-
-// Starts a study with one target, a pier with c1 to c6, and a buoy with b1 to b3.
-fn pier_and_buoy(needed: Int = 6, rest_minutes: Int = 0) -> (lab.Device, lab.Device) {
-  lab.add_study("eels", design_of([target("ebb", 0, 5, needed)], 4, rest_minutes))
-  var pier = lab.empty_sampler("pier"), buoy = lab.empty_sampler("buoy")
-  _ = pier.reload(["c1", "c2", "c3", "c4", "c5", "c6"])
-  _ = buoy.reload(["b1", "b2", "b3"])
-  (pier, buoy)
-}
-
-// The same, once pier has been told to run c1.
-fn pier_and_buoy_under_way(needed: Int = 6, rest_minutes: Int = 0) -> (lab.Device, lab.Device) {
-  (pier, buoy) = pier_and_buoy(needed, rest_minutes)
-  expect told(pier.check_in()) == "1 sample c1"
-  (pier, buoy)
 }
 
 // Takes a backup, lets these steps happen, and then restores the server from that backup.
