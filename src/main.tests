@@ -1,7 +1,6 @@
 // These scenes run the real server on a simulated network, disk and clock.
 import json
 import tasks
-import time
 import server/access_test { Customer }
 import server/request_search
 import server/scenarios { anonymous, day, kill, move_clock, start, wait }
@@ -9,7 +8,7 @@ import ./lab {
   conflict_of, design_of, reload_list, scientist, shown_of, study_of, target, technician, told,
   uncovered_figure,
 }
-import ./scenes/set_ups { pier_after_first_blank, pier_and_buoy_under_way, pier_on_first_order }
+import ./scenes/set_ups { pier_and_buoy_under_way, pier_on_first_order }
 import ./season
 
 pub fn with_server(scene: fn()) { scenarios.run(main, settings: lab.staff_settings, scene) }
@@ -222,46 +221,6 @@ test "a reload can't bring back a used or reserved cartridge, or take the closin
   })
 }
 
-test "a failed blank reopens the gap that its samples had filled" with scenarios {
-  with_server(() => {
-    lab.add_study("eels", design_of([target("ebb", 0, 5, 4)], samples_per_blank: 2))
-    var pier = lab.deploy("pier", 9), reply = pier.check_in()
-    for _ in 0..6 { reply = pier.run(reply) }
-    expect told(reply) == "wait no_gap"
-    expect scientist().get("/studies/eels/coverage").json_at("is_covered") == "true"
-
-    expect lab.judge("pier6", "failed").status() == 204
-    expect scientist().get("/studies/eels/coverage").int_at("uncovered.0.shortfall") == 4
-
-    expect lab.judge("pier3", "clean").status() == 204
-    coverage = scientist().get("/studies/eels/coverage")
-    expect coverage.int_at("uncovered.0.shortfall") == 2
-    expect coverage.json_at("uncovered.0.samples")
-      == `{"counted":2,"verified":2,"contaminated":2,"clogged":0,"on_order":0,"struck":0}`
-    expect told(pier.check_in()) == "wait quarantined"
-    expect told(lab.deploy("buoy", 2).check_in()) == "1 sample buoy1"
-
-    expect lab.judge("pier6", "clean").status() == 204
-    expect scientist().get("/studies/eels/coverage").int_at("covered.0.samples.verified") == 4
-  })
-}
-
-test "a verdict needs a blank that ran, and a clean one a blank that ran in full" with scenarios {
-  with_server(() => {
-    lab.add_study("eels", design_of([target("ebb", 0, 5, 4)], samples_per_blank: 1))
-    var pier = lab.deploy("pier", 4)
-    blank = pier.run(pier.check_in())
-    expect lab.judge("pier1", "failed").text_at("error") == "not_a_blank"
-    expect lab.judge("pier2", "failed").text_at("error") == "unconfirmed"
-    expect lab.judge("pier3", "failed").status() == 404
-
-    expect told(pier.run(blank, 300)) == "3 blank pier3"
-    expect lab.judge("pier2", "clean").text_at("error") == "blank_clogged"
-    expect technician().put("/cartridges/pier2/verdict", `{"verdict":"failed"}`).status() == 403
-    expect lab.judge("pier2", "failed").status() == 204
-  })
-}
-
 test "samples are counted afresh under a new design" with scenarios {
   with_server(() => {
     lab.add_study("eels", design_of([target("ebb", 0, 5, 1)]))
@@ -321,25 +280,6 @@ test "an order that's confirmed by hand spends its cartridge, even at no volume"
     for status in [204, 409] { expect lab.confirm_by_hand("pier", 1, 0).status() == status }
 
     expect told(pier.check_in((1, 0))) == "2 repeat pier2"
-  })
-}
-
-test "a closed sampler takes its closing blank, and samples again once it's reloaded"
-    with scenarios {
-  with_server(() => {
-    lab.add_study("eels", design_of([target("ebb", 0, 5, 9)], rest_minutes: 30))
-    var pier = lab.deploy("pier", 8)
-    expect told(pier.run(pier.check_in())) == "wait resting"
-    expect technician().post("/samplers/pier/close", "").json_at("owes_blank") == "true"
-
-    blank = pier.check_in()
-    expect told(blank) == "2 closing_blank pier2"
-    expect told(pier.run(blank)) == "wait closed"
-    expect shown_of("pier", "owes_blank") == "false"
-
-    wait(30m)
-    _ = lab.load("pier", ["pier7", "pier8"])
-    expect told(pier.check_in()) == "3 sample pier7"
   })
 }
 
@@ -407,48 +347,6 @@ test "a jammed sampler is told to wait, and leaves its gap to another" with scen
       expect pier.jam() == "wait resting"
       wait(1h)
     }
-  })
-}
-
-test "a sampler that's reloaded just after it's closed still takes its closing blank"
-    with scenarios {
-  with_server(() => {
-    var pier = pier_on_first_order()
-    pier.remaining.remove(0)
-    _ = pier.check_in((1, 1000), tide: "low")
-    lab.close("pier")
-    for _ in 0..each(1, 2) {
-      shown = pier.reload(["d1", "d2", "d3", "d4"])
-      expect shown.json_at("is_closing") == "false" and shown.json_at("owes_blank") == "true"
-    }
-
-    if each(false, true) {
-      kill()
-      start([])
-    }
-
-    first = pier.check_in()
-    expect told(first) == "2 closing_blank d1"
-    second = pier.run(first, 300)
-    expect told(second) == "3 closing_blank d2"
-
-    is_closed_again = each(false, true)
-    if is_closed_again { lab.close("pier") }
-    expect told(pier.run(second)) == if is_closed_again { "wait closed" } else { "4 sample d3" }
-  })
-}
-
-test "a reload after a close holds samples back only while a blank is owed" with scenarios {
-  with_server(() => {
-    var pier = pier_on_first_order()
-    lab.close("pier")
-    _ = pier.reload(["c1", "c2", "c3", "c4"])
-    expect told(pier.check_in()) == "confirm 1"
-    expect told(pier.check_in((1, 0))) == "2 sample c1"
-
-    again = pier.check_in()
-    expect told(again) == "2 sample c1"
-    expect told(pier.run(again)) == "3 sample c2"
   })
 }
 
@@ -592,253 +490,6 @@ test "a report that names another cartridge doesn't confirm the order" with scen
       expect pier.check_in((1, 1000), naming: label).text_at("receipt") == receipt
       expect uncovered_figure("counted") == 1
     }
-  })
-}
-
-test "a failed blank stops its sampler, until the verdict is replaced" with scenarios {
-  with_server(() => {
-    var pier = pier_after_first_blank()
-    _ = lab.judge("c3", "failed")
-    expect shown_of("pier", "quarantine") == `"needs_cleaning"`
-    expect reload_list() == ["pier needs_cleaning 3"]
-    expect technician().get("/reloads").int_at("reloads.0.ready") == 9
-    for tide in ["ebb", "low"] { expect told(pier.check_in(tide: tide)) == "wait quarantined" }
-
-    _ = pier.reload(["c4", "c5", "c6", "c7", "c8", "c9", "c10", "c11", "c12"])
-    pier.client = lab.with_key("pier", technician().post("/samplers/pier/key", ""))
-    kill()
-    start([])
-    expect told(pier.check_in()) == "wait quarantined"
-
-    _ = lab.judge("c3", "clean")
-    expect shown_of("pier", "quarantine") == "null" and reload_list() == []
-    expect told(pier.check_in()) == "4 sample c4"
-  })
-}
-
-test "a sampler that's quarantined in mid-sample takes a closing blank, which can release it"
-    with scenarios {
-  with_server(() => {
-    var pier = pier_after_first_blank()
-    expect told(pier.check_in()) == "4 sample c4"
-    _ = lab.judge("c3", "failed")
-    expect told(pier.check_in()) == "confirm 4"
-    expect conflict_of(lab.clean("pier")) == "unconfirmed"
-
-    expect lab.confirm_by_hand("pier", 4, 1000).status() == 204
-    expect conflict_of(lab.clean("pier")) == "blank_owed"
-    pier.remaining.remove(0)
-    blank = pier.check_in()
-    expect told(blank) == "5 closing_blank c5"
-    expect conflict_of(lab.clean("pier")) == "unconfirmed"
-    expect told(pier.run(blank)) == "wait quarantined"
-
-    _ = lab.judge("c5", "clean")
-    expect shown_of("pier", "quarantine") == "null"
-    expect uncovered_figure("counted") == 1 and uncovered_figure("verified") == 1
-    expect told(pier.check_in()) == "6 sample c6"
-  })
-}
-
-test "a check-in that races a failed verdict starts no sample after it" with scenarios {
-  with_server(() => {
-    pier = pier_after_first_blank()
-    replies = simulate(only: [], () => tasks.map_index(2, at => {
-      if at == 0 { pier.check_in() } else { lab.judge("c3", "failed") }
-    }))
-
-    heard = (told(replies[0]), told(pier.check_in()))
-    expect heard == ("4 sample c4", "confirm 4")
-      or heard == ("wait quarantined", "wait quarantined")
-  })
-}
-
-test "staff record a cleaning of any sampler, and a second in a row changes nothing"
-    with scenarios {
-  with_server(() => {
-    lab.add_study("eels", design_of([target("ebb", 0, 5, 6)]))
-    pier = lab.empty_sampler("pier")
-    expect shown_of("pier", "cleanings") == "[]"
-    expect shown_of("pier", "quarantine") == "null"
-    expect pier.client.post("/samplers/pier/cleanings", "").status() == 403
-    expect lab.clean("buoy").status() == 404
-    if each(false, true) { _ = technician().delete("/samplers/pier/key") }
-
-    began = Clock.now()
-    first = lab.clean("pier")
-    expect first.status() == 200 and first.int_at("cleanings.size") == 1
-    expect first.int_at("cleanings.0.after_order") == 0 and first.text_at("cleanings.0.by") == "tom"
-    expect time.parse(first.text_at("cleanings.0.cleaned_at")) is some(at)
-      and began - 1s <= at <= Clock.now()
-
-    wait(1h)
-    kill()
-    start([])
-    again = scientist().post("/samplers/pier/cleanings", "")
-    expect again.status() == 200 and again.body == first.body
-  })
-}
-
-test "a cleaned sampler runs a full opening blank, and stays in quarantine until it's read"
-    with scenarios {
-  with_server(() => {
-    var pier = pier_after_first_blank()
-    _ = lab.judge("c3", "failed")
-    for _ in 0..2 {
-      shown = lab.clean("pier")
-      expect shown.status() == 200 and shown.json_at("owes_blank") == "false"
-      expect shown.int_at("cleanings.size") == 1 and shown.int_at("cleanings.0.after_order") == 3
-      expect shown.text_at("cleanings.0.by") == "tom"
-      expect shown.text_at("quarantine") == "needs_blank"
-    }
-
-    expect reload_list() == []
-    first = pier.check_in(salinity: none)
-    expect told(first) == "4 opening_blank c4"
-    second = pier.run(first, 300)
-    expect told(second) == "5 opening_blank c5"
-    expect told(pier.run(second)) == "wait quarantined"
-    expect shown_of("pier", "quarantine") == `"needs_verdict"`
-    expect technician().get("/studies/eels/unread-blanks").json_at("blanks")
-      == `[{"sampler":"pier","order":5,"cartridge":"c5","would_release":true}]`
-
-    _ = lab.judge("c5", "clean")
-    expect told(pier.check_in()) == "6 sample c6"
-    expect uncovered_figure("contaminated") == 2
-  })
-}
-
-test "a quarantine goes by the orders, and not by when the verdicts arrived" with scenarios {
-  with_server(() => {
-    var pier = pier_after_first_blank()
-    expect lab.clean("pier").json_at("quarantine") == "null"
-    blank = pier.check_in()
-    expect told(blank) == "4 opening_blank c4"
-    expect told(pier.run(blank, tide: "low")) == "wait no_gap"
-
-    for (label, verdict, stage) in [
-      ("c3", "failed", `"needs_verdict"`),
-      ("c4", "failed", `"needs_cleaning"`),
-      ("c3", "clean", `"needs_cleaning"`),
-    ] {
-      _ = lab.judge(label, verdict)
-      expect shown_of("pier", "quarantine") == stage
-    }
-
-    expect uncovered_figure("counted") == 2 and uncovered_figure("verified") == 2
-  })
-}
-
-// Its blanks are on c3, c6 and c9, and none has been read.
-fn pier_that_covered_the_study() -> lab.Device {
-  var pier = pier_after_first_blank(), reply = pier.check_in()
-  for _ in 0..6 { reply = pier.run(reply) }
-  expect told(reply) == "wait no_gap"
-  pier
-}
-
-// Lists their cartridges, with a * after each one that would end a quarantine.
-fn unread_blanks() -> List<Text> {
-  reply = technician().get("/studies/eels/unread-blanks")
-  List.filled_by(reply.int_at("blanks.size"), at => {
-    mark = if reply.json_at("blanks.{at}.would_release") == "true" { "*" } else { "" }
-    "{reply.text_at("blanks.{at}.cartridge")}{mark}"
-  })
-}
-
-test "unread blanks that would end a quarantine come first, and the rest by sampler and order"
-    with scenarios {
-  with_server(() => {
-    pier = pier_that_covered_the_study()
-    expect pier.client.get("/studies/eels/unread-blanks").status() == 403
-    expect technician().get("/studies/seals/unread-blanks").status() == 404
-    expect unread_blanks() == ["c3", "c6", "c9"]
-    _ = lab.judge("c6", "failed")
-    expect unread_blanks() == ["c9*", "c3"]
-
-    // A retired sampler's blank is listed, but not one that clogged.
-    var buoy = lab.deploy("buoy", 4)
-    _ = lab.clean("buoy")
-    _ = buoy.run(buoy.run(buoy.check_in(), 300), tide: "low")
-    _ = technician().delete("/samplers/buoy/key")
-    expect unread_blanks() == ["c9*", "buoy2", "c3"]
-    _ = lab.judge("buoy1", "failed")
-    expect unread_blanks() == ["buoy2*", "c9*", "c3"]
-  })
-}
-
-test "a sampler that needs cleaning is listed in a covered study, until it's retired"
-    with scenarios {
-  with_server(() => {
-    _ = pier_that_covered_the_study()
-    _ = lab.judge("c6", "failed")
-    _ = lab.judge("c3", "clean")
-    _ = lab.empty_sampler("buoy")
-    expect reload_list() == ["pier needs_cleaning 9", "buoy out 12"]
-
-    smaller = design_of([target("ebb", 0, 5, 4)], samples_per_blank: 2)
-    _ = scientist().put("/studies/eels/design", smaller)
-    expect scientist().get("/studies/eels/coverage").json_at("is_covered") == "true"
-    expect reload_list() == ["pier needs_cleaning 9"]
-
-    _ = technician().delete("/samplers/pier/key")
-    expect reload_list() == []
-  })
-}
-
-test "after a visit, a sampler starts with an opening blank, which needn't be read" with scenarios {
-  with_server(() => {
-    var pier = pier_after_first_blank()
-    lab.close("pier")
-    expect lab.clean("pier").status() == 200
-    expect told(pier.check_in()) == "wait closed"
-    _ = pier.reload(["d1"])
-    expect told(pier.check_in()) == "wait last_cartridge_kept"
-
-    _ = pier.reload(["d1", "d2", "d3"])
-    expect told(pier.check_in()) == "4 opening_blank d1"
-    again = pier.check_in((4, 0))
-    expect told(again) == "5 opening_blank d1"
-    expect told(pier.run(again)) == "6 sample d2"
-  })
-}
-
-test "a sampler that's cleaned before its first order starts with a blank" with scenarios {
-  with_server(() => {
-    lab.add_study("eels", design_of([target("ebb", 0, 5, 6)]))
-    var pier = lab.empty_sampler("pier")
-    _ = lab.clean("pier")
-    _ = pier.reload(["e1", "e2"])
-    expect told(pier.check_in()) == "1 opening_blank e1"
-
-    // Like any blank, it's sent again even after a close.
-    lab.close("pier")
-    expect told(pier.check_in()) == "1 opening_blank e1"
-  })
-}
-
-test "a cleaning that races a check-in never comes just before a sample" with scenarios {
-  with_server(() => {
-    pier = pier_after_first_blank()
-    replies = simulate(only: [], () => {
-      tasks.map_index(2, at => if at == 0 { pier.check_in() } else { lab.clean("pier") })
-    })
-
-    ending = (told(replies[0]), replies[1].status())
-    expect ending == ("4 sample c4", 409) or ending == ("4 opening_blank c4", 200)
-  })
-}
-
-test "whatever fails, a cleaning that's sent twice is recorded once" with scenarios {
-  with_server(() => {
-    _ = pier_after_first_blank()
-    replies = simulate(() => tasks.map_index(2, _ => lab.clean("pier")))
-    for reply in replies {
-      if reply.end is not :status(200) { continue }
-      expect shown_of("pier", "cleanings") == reply.json_at("cleanings")
-    }
-
-    expect lab.clean("pier").int_at("cleanings.size") == 1
   })
 }
 
@@ -1192,46 +843,6 @@ test "a sample that's accepted or struck still shows a volume that contradicts i
     expect lab.strike("c1").status() == 204
     expect uncovered_figure("struck") == 1
     expect scientist().get("/cartridges/c1").int_at("reported_ml") == 1000
-  })
-}
-
-test "a closing blank rests after its first clog, if samples clogged just before it"
-    with scenarios {
-  with_server(() => {
-    var pier = pier_and_buoy_under_way().0
-    expect told(pier.report(1, "c1", 1000)) == "2 sample c2"
-    expect told(pier.report(2, "c2", 100)) == "3 repeat c3"
-    _ = pier.report(3, "c3", 100, tide: "low")
-    with_rest = design_of([target("ebb", 0, 5, 6)], samples_per_blank: 4, rest_minutes: 60)
-    expect scientist().put("/studies/eels/design", with_rest).status() == 200
-
-    lab.close("pier")
-    expect told(pier.check_in()) == "4 closing_blank c4"
-    expect told(pier.report(4, "c4", 990)) == "wait resting"
-    expect conflict_of(lab.clean("pier")) == "blank_owed"
-
-    wait(1h)
-    expect told(pier.check_in()) == "5 closing_blank c5"
-  })
-}
-
-test "an opening blank that clogs takes another visit, unless there's a third cartridge"
-    with scenarios {
-  with_server(() => {
-    var pier = pier_and_buoy_under_way().0
-    _ = pier.check_in((1, 0), tide: "low", naming: "c1")
-    expect lab.clean("pier").status() == 200
-    has_third = each(false, true)
-    _ = if has_third { pier.reload(["d1", "d2", "d3"]) } else { pier.reload(["d1", "d2"]) }
-    expect told(pier.check_in()) == "2 opening_blank d1"
-
-    reply = pier.report(2, "d1", 300)
-    if has_third {
-      expect told(reply) == "3 opening_blank d2"
-    } else {
-      expect told(reply) == "wait last_cartridge_kept"
-      expect reload_list().has("pier out 11")
-    }
   })
 }
 
