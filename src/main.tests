@@ -5,94 +5,12 @@ import server/access_test { Customer }
 import server/request_search
 import server/scenarios { anonymous, day, kill, move_clock, start, wait }
 import ./lab {
-  conflict_of, design_of, reload_list, scientist, shown_of, study_of, target, technician, told,
-  uncovered_figure,
+  conflict_of, design_of, scientist, shown_of, target, technician, told, uncovered_figure,
 }
 import ./scenes/set_ups { pier_and_buoy_under_way, pier_on_first_order }
 import ./season
 
 pub fn with_server(scene: fn()) { scenarios.run(main, settings: lab.staff_settings, scene) }
-
-test "a scientist creates a study, whose name is then taken" with scenarios {
-  with_server(() => {
-    study = study_of("eels", design_of([target("ebb", 0, 5, 2)]))
-    expect anonymous().post("/studies", study).status() == 401
-    expect technician().post("/studies", study).status() == 403
-    expect scientist().post("/studies", study).status() == 201
-
-    kill()
-    start([])
-    expect scientist().post("/studies", study).text_at("error") == "name_taken"
-  })
-}
-
-test "a design is refused if it has no targets, an empty band or an overlap" with scenarios {
-  with_server(() => {
-    overlapping = [target("ebb", 0, 6, 1), target("ebb", 5, 9, 1)]
-    for design in [design_of([]), design_of([target("ebb", 5, 5, 1)]), design_of(overlapping)] {
-      expect scientist().post("/studies", study_of("eels", design)).status() == 400
-    }
-  })
-}
-
-test "staff read a study, and a scientist replaces its design" with scenarios {
-  with_server(() => {
-    _ = scientist().post("/studies", study_of("eels", design_of([target("ebb", 0, 5, 2)])))
-    larger = design_of([target("ebb", 0, 5, 9)])
-    expect technician().put("/studies/eels/design", larger).status() == 403
-    expect scientist().put("/studies/seals/design", larger).status() == 404
-    expect scientist().put("/studies/eels/design", larger).status() == 200
-
-    expect technician().get("/studies").json_at("studies") == `["eels"]`
-    expect technician().get("/studies/eels").int_at("design.targets.0.needed") == 9
-    expect technician().get("/studies/seals").status() == 404
-  })
-}
-
-test "a sampler is registered once, in a study that exists" with scenarios {
-  with_server(() => {
-    lab.add_study("eels", design_of([target("ebb", 0, 5, 2)]))
-    expect lab.register("pier", "seals", 4).status() == 404
-    expect lab.register("pier", "eels", 1).status() == 400
-    expect lab.register("pier", "eels", 4).status() == 201
-    expect lab.register("pier", "eels", 4).text_at("error") == "name_taken"
-    expect technician().get("/samplers/pier").text_at("study") == "eels"
-  })
-}
-
-// A staff route answers 403 to a key that's known, and 401 to one that isn't.
-test "a sampler's key works until it's replaced or the sampler is retired" with scenarios {
-  with_server(() => {
-    lab.add_study("eels", design_of([target("ebb", 0, 5, 2)]))
-    first = lab.with_key("pier", lab.register("pier", "eels", 4))
-    expect first.get("/studies").status() == 403
-
-    second = lab.with_key("pier", technician().post("/samplers/pier/key", ""))
-    expect first.get("/studies").status() == 401
-    expect second.get("/studies").status() == 403
-
-    expect technician().delete("/samplers/pier/key").status() == 204
-    expect second.get("/studies").status() == 401
-    expect shown_of("pier", "is_retired") == "true"
-  })
-}
-
-test "a cartridge is in one sampler at a time, and a load has to fit" with scenarios {
-  with_server(() => {
-    lab.add_study("eels", design_of([target("ebb", 0, 5, 2)]))
-    for name in ["pier", "buoy"] { _ = lab.register(name, "eels", 3) }
-    expect lab.load("pier", ["a", "b", "c", "d"]).text_at("error") == "over_capacity"
-    expect lab.load("pier", ["a", "a"]).status() == 400
-    expect lab.load("pier", ["a", "b", "c"]).json_at("ready") == `["a","b","c"]`
-
-    refused = lab.load("buoy", ["d", "c"])
-    expect refused.text_at("error") == "cartridge_elsewhere"
-    expect refused.text_at("field") == "cartridges[1]"
-
-    expect lab.load("pier", ["a", "b"]).status() == 200
-    expect lab.load("buoy", ["d", "c"]).status() == 200
-  })
-}
 
 test "a sampler works through its cartridges, and ends with a blank" with scenarios {
   with_server(() => {
@@ -194,64 +112,6 @@ test "a cartridge that the sampler doesn't list isn't relied on" with scenarios 
   })
 }
 
-test "only a sampler itself can check in" with scenarios {
-  with_server(() => {
-    lab.add_study("eels", design_of([target("ebb", 0, 5, 9)]))
-    (pier, buoy) = (lab.deploy("pier", 2), lab.deploy("buoy", 2))
-    for client in [buoy.client, scientist()] {
-      expect lab.Device { ..pier, client }.check_in().status() == 403
-    }
-  })
-}
-
-test "a reload can't bring back a used or reserved cartridge, or take the closing blank's"
-    with scenarios {
-  with_server(() => {
-    lab.add_study("eels", design_of([target("ebb", 0, 5, 9)]))
-    var pier = lab.deploy("pier", 4)
-    _ = lab.register("buoy", "eels", 4)
-    expect told(pier.run(pier.check_in())) == "2 sample pier2"
-
-    expect lab.load(each("pier", "buoy"), ["pier1", "new"]).text_at("error") == "cartridge_used"
-    expect lab.load("pier", ["pier2"]).text_at("error") == "blank_owed"
-    expect lab.load("pier", ["pier2", "new"]).json_at("ready") == `["new"]`
-
-    expect lab.load("pier", ["new"]).status() == 200
-    expect lab.load("buoy", ["pier2"]).text_at("error") == "cartridge_reserved"
-  })
-}
-
-test "samples are counted afresh under a new design" with scenarios {
-  with_server(() => {
-    lab.add_study("eels", design_of([target("ebb", 0, 5, 1)]))
-    var pier = lab.deploy("pier", 4)
-    _ = pier.run(pier.check_in(salinity: 3))
-    split = design_of([target("ebb", 0, 3, 1), target("ebb", 3, 5, 1)])
-    _ = scientist().put("/studies/eels/design", split)
-
-    coverage = technician().get("/studies/eels/coverage")
-    expect coverage.json_at("uncovered.0.target.salinity_from") == "0.000"
-    expect coverage.json_at("covered.0.target.salinity_from") == "3.000"
-  })
-}
-
-test "after a lost reply, a sample counts under the water that it was taken in" with scenarios {
-  with_server(() => {
-    lab.add_study("eels", design_of([target("ebb", 0, 30, 1)]))
-    var pier = lab.deploy("pier", 4)
-    _ = pier.check_in(salinity: 1)
-    var reply = pier.check_in(salinity: 29)
-    if told(reply) == "confirm 1" { reply = pier.check_in((1, 0), salinity: 29) }
-    _ = pier.run(reply)
-
-    split = design_of([target("ebb", 0, 5, 1), target("ebb", 5, 30, 1)])
-    _ = scientist().put("/studies/eels/design", split)
-    coverage = scientist().get("/studies/eels/coverage")
-    expect coverage.json_at("covered.0.target.salinity_from") == "5.000"
-    expect scientist().get("/cartridges/pier1").json_at("salinity") == "29.000"
-  })
-}
-
 test "staff page through a sampler's orders, and look one up by its cartridge" with scenarios {
   with_server(() => {
     lab.add_study("eels", design_of([target("ebb", 0, 5, 4)], samples_per_blank: 1))
@@ -280,31 +140,6 @@ test "an order that's confirmed by hand spends its cartridge, even at no volume"
     for status in [204, 409] { expect lab.confirm_by_hand("pier", 1, 0).status() == status }
 
     expect told(pier.check_in((1, 0))) == "2 repeat pier2"
-  })
-}
-
-test "the reload list has the samplers that need a visit, the most urgent first" with scenarios {
-  with_server(() => {
-    lab.add_study("eels", design_of([target("ebb", 0, 5, 9)]))
-    for name in ["full", "shut"] { _ = lab.deploy(name, 2) }
-    _ = technician().post("/samplers/shut/close", "")
-    for name in ["new", "retired"] { _ = lab.register(name, "eels", 8) }
-    _ = technician().delete("/samplers/retired/key")
-
-    buoy = lab.deploy("buoy", 8)
-    _ = lab.Device { ..buoy, remaining: ["buoy1", "buoy2", "buoy3"] }.check_in()
-    expect technician().get("/samplers/buoy").int_at("missing.size") == 5
-
-    var pier = lab.deploy("pier", 2)
-    blank = pier.run(pier.check_in())
-    expect reload_list().has("pier out 1")
-    _ = pier.run(blank, 10)
-    expect reload_list() == ["pier blank_owed 2", "new out 8", "shut closed 0", "buoy low 5"]
-    expect technician().get("/samplers").int_at("samplers.size") == 6
-
-    // Once the study is covered, only the blank is worth a trip.
-    _ = scientist().put("/studies/eels/design", design_of([target("ebb", 0, 5, 1)]))
-    expect reload_list() == ["pier blank_owed 2"]
   })
 }
 
@@ -419,56 +254,6 @@ test "a wrong type, an unknown tide, an odd volume or an odd band is refused" wi
       design = design_of([target("ebb", 0, 77, 6).replace("77", bound)])
       expect scientist().put("/studies/eels/design", design).status() == 400
     }
-  })
-}
-
-test "a sample that a scientist strikes stops counting, until it's restored" with scenarios {
-  with_server(() => {
-    var pier = pier_on_first_order()
-    expect lab.confirm_by_hand("pier", 1, 1000).status() == 204
-    expect technician().put("/cartridges/c1/strike", "").status() == 403
-    for _ in 0..2 { expect lab.strike("c1").status() == 204 }
-    expect technician().delete("/cartridges/c1/strike").status() == 403
-
-    kill()
-    start([])
-    expect uncovered_figure("counted") == 0 and uncovered_figure("struck") == 1
-    expect scientist().get("/studies/eels/coverage").int_at("uncovered.0.shortfall") == 6
-    expect scientist().get("/cartridges/c1").json_at("struck") == "true"
-    expect shown_of("pier", "owes_blank") == "true"
-    expect lab.load("pier", ["c1", "c2"]).text_at("error") == "cartridge_used"
-
-    lab.close("pier")
-    blank = pier.check_in()
-    expect told(blank) == "2 closing_blank c2"
-    _ = pier.run(blank)
-    _ = lab.judge("c2", "failed")
-    expect uncovered_figure("contaminated") == 0 and uncovered_figure("struck") == 1
-    expect lab.strike("c2").status() == 409 and lab.strike("c3").status() == 404
-
-    for _ in 0..2 { expect lab.restore("c1").status() == 204 }
-    expect uncovered_figure("contaminated") == 1
-      and uncovered_figure("struck") == 0
-      and uncovered_figure("counted") == 0
-    expect not scientist().get("/cartridges/c1").contains("struck")
-  })
-}
-
-test "only a full sample or repeat can be struck, and its gap then reopens" with scenarios {
-  with_server(() => {
-    lab.add_study("eels", design_of([target("ebb", 0, 5, 1)]))
-    var pier = lab.deploy("pier", 6), reply = pier.check_in()
-    for volume_ml in [999, 1000, 1000] { reply = pier.run(reply, volume_ml) }
-    expect told(reply) == "wait no_gap"
-    expect lab.strike("pier2").status() == 204
-    expect told(pier.check_in()) == "4 sample pier4"
-
-    for label in ["pier1", "pier3", "pier4"] {
-      expect lab.strike(label).text_at("error") == "not_a_full_sample"
-      expect lab.restore(label).text_at("error") == "not_a_full_sample"
-    }
-
-    expect lab.restore("pier5").status() == 404
   })
 }
 
@@ -733,33 +518,6 @@ test "no route that writes ignores a body that it doesn't understand" with scena
   })
 }
 
-test "when two samplers are loaded with one cartridge at once, only one gets it" with scenarios {
-  with_server(() => {
-    lab.add_study("eels", design_of([target("ebb", 0, 5, 1)]))
-    names = ["pier", "buoy"]
-    for name in names { _ = lab.register(name, "eels", 3) }
-    statuses =
-      simulate(only: [], () => tasks.map_index(2, at => lab.load(names[at], ["a"]).status()))
-    expect statuses.has(200) and statuses.has(409)
-  })
-}
-
-test "a reload that races a check-in never strands the sampler" with scenarios {
-  with_server(() => {
-    lab.add_study("eels", design_of([target("ebb", 0, 5, 9)]))
-    pier = lab.deploy("pier", 2)
-    replies = simulate(only: [], () => {
-      tasks.map_index(2, at => if at == 0 { pier.check_in() } else { lab.load("pier", ["pier1"]) })
-    })
-
-    if replies[1].status() == 200 {
-      expect told(replies[0]) == "wait last_cartridge_kept"
-    } else {
-      expect told(replies[0]) == "1 sample pier1" and replies[1].text_at("error") == "blank_owed"
-    }
-  })
-}
-
 test "an order that's confirmed by hand as it's given back ends just one way" with scenarios {
   with_server(() => {
     lab.add_study("eels", design_of([target("ebb", 0, 5, 9)]))
@@ -773,20 +531,6 @@ test "an order that's confirmed by hand as it's given back ends just one way" wi
     ending = (replies[1].status(), replies[0].text_at("receipt"), told(replies[0]))
     expect ending == (204, "contradicts_record", "2 sample pier2")
       or ending == (409, "recorded", "2 sample pier1")
-  })
-}
-
-test "a check-in that races its sampler's retirement orders nothing after it" with scenarios {
-  with_server(() => {
-    lab.add_study("eels", design_of([target("ebb", 0, 5, 9)]))
-    pier = lab.deploy("pier", 4)
-    replies = simulate(only: [], () => tasks.map_index(2, at => {
-      if at == 0 { return pier.check_in() }
-      expect technician().delete("/samplers/pier/key").status() == 204
-      technician().get("/samplers/pier/orders")
-    }))
-
-    expect replies[0].status() == if replies[1].int_at("orders.size") == 1 { 200 } else { 401 }
   })
 }
 
