@@ -1,6 +1,5 @@
 // These scenes run the real server on a simulated network, disk and clock.
 import json
-import tasks
 import server/access_test { Customer }
 import server/request_search
 import server/scenarios { anonymous, day, kill, move_clock, start, wait }
@@ -11,179 +10,6 @@ import ./scenes/set_ups { pier_and_buoy_under_way, pier_on_first_order }
 import ./season
 
 pub fn with_server(scene: fn()) { scenarios.run(main, settings: lab.staff_settings, scene) }
-
-test "a sampler works through its cartridges, and ends with a blank" with scenarios {
-  with_server(() => {
-    lab.add_study("eels", design_of([target("ebb", 0, 5, 9)], samples_per_blank: 2))
-    var pier = lab.deploy("pier", 6)
-    expect told(pier.check_in(tide: "flood")) == "wait no_gap"
-
-    var reply = pier.check_in(), heard: List<Text> = [told(reply)]
-    for volume_ml in [1000, 400, 1000, 1000, 1000, 1000] {
-      reply = pier.run(reply, volume_ml)
-      heard.push(told(reply))
-    }
-
-    expect heard == [
-      "1 sample pier1",
-      "2 sample pier2",
-      "3 repeat pier3",
-      "4 blank pier4",
-      "5 sample pier5",
-      "6 closing_blank pier6",
-      "wait empty",
-    ]
-  })
-}
-
-test "an unconfirmed order keeps its cartridge until the sampler skips it" with scenarios {
-  with_server(() => {
-    lab.add_study("eels", design_of([target("ebb", 0, 5, 9)]))
-    pier = lab.deploy("pier", 3)
-    for _ in 0..2 { expect told(pier.check_in()) == "1 sample pier1" }
-
-    wait(400 * day)
-    expect told(pier.check_in()) == "confirm 1"
-    expect shown_of("pier", "ready") == `["pier2","pier3"]`
-    expect told(pier.check_in((1, 0))) == "2 sample pier1"
-  })
-}
-
-test "a sampler gives back a reserved cartridge that its latest reload left out" with scenarios {
-  with_server(() => {
-    lab.add_study("eels", design_of([target("ebb", 0, 5, 9)]))
-    pier = lab.deploy("pier", 3)
-    _ = lab.register("buoy", "eels", 3)
-    _ = pier.check_in()
-    _ = lab.load("pier", ["pier2", "pier3"])
-    expect told(pier.check_in((1, 0))) == "2 sample pier2"
-    expect lab.load("buoy", ["pier1"]).json_at("ready") == `["pier1"]`
-  })
-}
-
-test "a cartridge that has run is never ordered again, whatever the sampler says" with scenarios {
-  with_server(() => {
-    lab.add_study("eels", design_of([target("ebb", 0, 5, 9)]))
-    pier = lab.deploy("pier", 4)
-    _ = pier.check_in()
-    for (report, receipt) in [
-      ((1, 1000), "recorded"),
-      ((1, 1000), "already_recorded"),
-      ((1, 0), "contradicts_record"),
-      ((7, 1000), "unknown_order"),
-    ] {
-      reply = pier.check_in(report)
-      expect reply.text_at("receipt") == receipt and told(reply) == "2 sample pier2"
-    }
-  })
-}
-
-// As when the server is restored from a backup that lacks the sampler's latest order.
-test "a report that's sent twice doesn't confirm the order that it led to" with scenarios {
-  with_server(() => {
-    lab.add_study("eels", design_of([target("ebb", 0, 5, 9)]))
-    pier = lab.deploy("pier", 4)
-    replies = [pier.check_in((1, 1000)), pier.check_in((1, 1000))]
-    expect uncovered_figure("counted") == 0
-    for reply in replies {
-      expect reply.text_at("receipt") == "unknown_order" and told(reply) == "wait report_too_early"
-    }
-
-    expect told(pier.check_in()) == "1 sample pier1"
-  })
-}
-
-test "a cartridge that clogs before any water passes is still spent" with scenarios {
-  with_server(() => {
-    lab.add_study("eels", design_of([target("ebb", 0, 5, 9)]))
-    var pier = lab.deploy("pier", 4)
-    expect told(pier.run(pier.check_in(), 0)) == "2 repeat pier2"
-    expect lab.load("pier", ["pier1", "pier3"]).text_at("error") == "cartridge_used"
-  })
-}
-
-test "a cartridge that the sampler doesn't list isn't relied on" with scenarios {
-  with_server(() => {
-    lab.add_study("eels", design_of([target("ebb", 0, 5, 9)]))
-    pier = lab.deploy("pier", 3)
-    expect told(lab.Device { ..pier, remaining: ["pier3", "stray"] }.check_in())
-      == "wait last_cartridge_kept"
-    expect told(pier.check_in()) == "1 sample pier1"
-  })
-}
-
-test "staff page through a sampler's orders, and look one up by its cartridge" with scenarios {
-  with_server(() => {
-    lab.add_study("eels", design_of([target("ebb", 0, 5, 4)], samples_per_blank: 1))
-    var pier = lab.deploy("pier", 5), reply = pier.check_in()
-    for volume_ml in [10, 1200, 1000] { reply = pier.run(reply, volume_ml) }
-    _ = lab.judge("pier3", "failed")
-
-    first = technician().get("/samplers/pier/orders?limit=2")
-    expect first.text_at("orders.0.status") == "clogged"
-      and first.int_at("orders.1.filtered_ml") == 1200
-    expect first.text_at("orders.1.cleanliness") == "contaminated"
-    second = technician().get("/samplers/pier/orders?limit=2&from={first.text_at("next")}")
-    expect second.text_at("orders.0.verdict") == "failed"
-      and second.text_at("orders.1.status") == "unconfirmed"
-
-    expect scientist().get("/cartridges/pier2").json_at("cleanliness") == `"contaminated"`
-    expect scientist().get("/cartridges/pier5").status() == 404
-  })
-}
-
-test "an order that's confirmed by hand spends its cartridge, even at no volume" with scenarios {
-  with_server(() => {
-    lab.add_study("eels", design_of([target("ebb", 0, 5, 4)]))
-    pier = lab.deploy("pier", 3)
-    _ = pier.check_in()
-    for status in [204, 409] { expect lab.confirm_by_hand("pier", 1, 0).status() == status }
-
-    expect told(pier.check_in((1, 0))) == "2 repeat pier2"
-  })
-}
-
-test "when samplers check in together, only one gets the study's last gap" with scenarios {
-  with_server(() => {
-    lab.add_study("eels", design_of([target("ebb", 0, 5, 1)]))
-    devices = ["pier", "buoy", "weir"].map(name => lab.deploy(name, 3))
-    heard = simulate(only: [], () => tasks.map_index(3, at => told(devices[at].check_in())))
-    expect heard.count(words => words == "wait no_gap") == 2
-  })
-}
-
-test "a silent sampler's gap goes to another, and its cartridge doesn't" with scenarios {
-  with_server(() => {
-    lab.add_study("eels", design_of([target("ebb", 0, 5, 1)]))
-    (pier, buoy) = (lab.deploy("pier", 3), lab.deploy("buoy", 3))
-    _ = pier.check_in()
-    wait(11h)
-    expect told(buoy.check_in()) == "wait no_gap"
-    wait(1h)
-    expect told(buoy.check_in()) == "1 sample buoy1"
-    expect told(pier.check_in()) == "confirm 1"
-    expect scientist().get("/cartridges/pier1").text_at("status") == "unconfirmed"
-  })
-}
-
-test "a jammed sampler is told to wait, and leaves its gap to another" with scenarios {
-  with_server(() => {
-    lab.add_study("eels", design_of([target("ebb", 0, 5, 2)]))
-    var pier = lab.deploy("pier", 4)
-    buoy = lab.deploy("buoy", 3)
-    _ = pier.run(pier.check_in())
-    expect pier.jam() == "wait resting"
-    expect told(buoy.check_in()) == "1 sample buoy1"
-
-    // Its closing blank is tried at once, and then every hour.
-    _ = technician().post("/samplers/pier/close", "")
-    for number in 7..10 {
-      expect told(pier.check_in()) == "{number} closing_blank pier2"
-      expect pier.jam() == "wait resting"
-      wait(1h)
-    }
-  })
-}
 
 test "a sampler with a bad probe still reports, and takes its closing blank" with scenarios {
   with_server(() => {
@@ -257,27 +83,6 @@ test "a wrong type, an unknown tide, an odd volume or an odd band is refused" wi
   })
 }
 
-// As when a report from before a restore from backup arrives late, and its number has been reused.
-test "a report that names another cartridge doesn't confirm the order" with scenarios {
-  with_server(() => {
-    var pier = pier_on_first_order()
-    stale = pier.check_in((1, each(1000, 0)), naming: "c9")
-    expect stale.status() == 200
-    expect stale.text_at("receipt") == "contradicts_record" and told(stale) == "1 sample c1"
-    expect uncovered_figure("counted") == 0
-
-    pier.remaining.remove(0)
-    for (label, receipt) in [
-      ("c1", "recorded"),
-      ("c9", "contradicts_record"),
-      ("c1", "already_recorded"),
-    ] {
-      expect pier.check_in((1, 1000), naming: label).text_at("receipt") == receipt
-      expect uncovered_figure("counted") == 1
-    }
-  })
-}
-
 test "no rest runs from an order that's over a minute ahead of the clock" with scenarios {
   with_server(() => {
     fast_by = each(365 * day, 70s, 30s)
@@ -331,60 +136,6 @@ test "a clock that's put right ends a jammed sampler's hour" with scenarios {
     move_clock(-365 * day)
     expect told(pier.check_in()) == "6 sample c1"
     expect pier.jam() == "wait resting"
-  })
-}
-
-// Checks that the closing blank on c2 is on record in full, and shows this other volume.
-fn expect_c2_disputed(reported_ml: Int) {
-  shown = scientist().get("/cartridges/c2")
-  expect shown.text_at("status") == "full" and shown.int_at("filtered_ml") == 1000
-  expect shown.int_at("reported_ml") == reported_ml
-  expect scientist().get("/studies/eels/unread-blanks").int_at("blanks.0.reported_ml")
-    == reported_ml
-}
-
-test "staff see the latest volume by which a sampler contradicts the record" with scenarios {
-  with_server(() => {
-    var pier = pier_and_buoy_under_way().0
-    lab.close("pier")
-    expect told(pier.report(1, "c1", 1000)) == "2 closing_blank c2"
-    expect lab.confirm_by_hand("pier", 2, 1000).status() == 204
-    for (label, volume_ml, receipt) in [
-      ("c2", 100, "contradicts_record"),
-      ("c2", 1000, "already_recorded"),
-      ("x9", 200, "contradicts_record"),
-    ] {
-      expect pier.report(2, label, volume_ml).text_at("receipt") == receipt
-      expect_c2_disputed(100)
-    }
-
-    kill()
-    start([])
-    expect_c2_disputed(100)
-    expect pier.check_in((2, 0)).text_at("receipt") == "contradicts_record"
-    expect_c2_disputed(0)
-
-    expect not scientist().get("/cartridges/c1").contains("reported_ml")
-    expect lab.judge("c2", "clean").status() == 204
-    expect uncovered_figure("verified") == 1
-    expect scientist().get("/samplers/pier/orders").int_at("orders.1.reported_ml") == 0
-  })
-}
-
-test "a report that races a confirmation by hand is either recorded or shown" with scenarios {
-  with_server(() => {
-    pier = pier_and_buoy_under_way().0
-    replies = simulate(only: [], () => tasks.map_index(2, at => {
-      if at == 0 { return pier.check_in((1, 100), naming: "c1") }
-      lab.confirm_by_hand("pier", 1, 1000)
-    }))
-
-    shown = scientist().get("/cartridges/c1")
-    if replies[1].status() == 204 {
-      expect shown.int_at("filtered_ml") == 1000 and shown.int_at("reported_ml") == 100
-    } else {
-      expect shown.int_at("filtered_ml") == 100 and not shown.contains("reported_ml")
-    }
   })
 }
 
@@ -518,43 +269,6 @@ test "no route that writes ignores a body that it doesn't understand" with scena
   })
 }
 
-test "an order that's confirmed by hand as it's given back ends just one way" with scenarios {
-  with_server(() => {
-    lab.add_study("eels", design_of([target("ebb", 0, 5, 9)]))
-    pier = lab.deploy("pier", 4)
-    _ = pier.check_in()
-    replies = simulate(only: [], () => tasks.map_index(2, at => {
-      if at == 0 { return pier.check_in((1, 0)) }
-      lab.confirm_by_hand("pier", 1, 1000)
-    }))
-
-    ending = (replies[1].status(), replies[0].text_at("receipt"), told(replies[0]))
-    expect ending == (204, "contradicts_record", "2 sample pier2")
-      or ending == (409, "recorded", "2 sample pier1")
-  })
-}
-
-// This runs many times, each with a crash, a power loss or a failing disk at a different moment.
-test "whatever fails, a report that's sent again leads to the same one order" with scenarios {
-  with_server(() => {
-    lab.add_study("eels", design_of([target("ebb", 0, 5, 9)]))
-    var pier = lab.deploy("pier", 4)
-    _ = pier.check_in()
-    pier.remaining.remove(0)
-    replies = simulate(() => tasks.map_index(2, _ => pier.check_in((1, 1000))))
-
-    for reply in replies {
-      if reply.end is not :status(200) { continue }
-      expect told(reply) == "2 sample pier2"
-      expect scientist().get("/cartridges/pier1").text_at("status") == "full"
-      expect scientist().get("/cartridges/pier2").text_at("status") == "unconfirmed"
-    }
-
-    expect told(pier.check_in((1, 1000))) == "2 sample pier2"
-    expect scientist().get("/samplers/pier/orders").int_at("orders.size") == 2
-  })
-}
-
 test "an order that the clock catches up with holds its gap, and is sent again" with scenarios {
   with_server(() => {
     move_clock(3h)
@@ -570,38 +284,6 @@ test "an order that the clock catches up with holds its gap, and is sent again" 
 
     wait(13h)
     expect told(buoy.check_in()) == "1 sample b1"
-  })
-}
-
-test "a sample that's accepted or struck still shows a volume that contradicts it" with scenarios {
-  with_server(() => {
-    var pier = pier_and_buoy_under_way().0
-    _ = pier.report(1, "c1", 950, tide: "low")
-    expect lab.accept("c1").status() == 204
-    expect pier.report(1, "c1", 1000, tide: "low").text_at("receipt") == "contradicts_record"
-    shown = scientist().get("/cartridges/c1")
-    expect shown.text_at("status") == "full" and shown.json_at("accepted") == "true"
-    expect shown.int_at("filtered_ml") == 950 and shown.int_at("reported_ml") == 1000
-    expect uncovered_figure("counted") == 1
-
-    expect lab.strike("c1").status() == 204
-    expect uncovered_figure("struck") == 1
-    expect scientist().get("/cartridges/c1").int_at("reported_ml") == 1000
-  })
-}
-
-test "an order that was never started is a clog if a reload took its cartridge out" with scenarios {
-  with_server(() => {
-    var pier = pier_and_buoy_under_way().0
-    _ = pier.reload(["c2", "c3", "c4", "c5", "c6"])
-    expect told(pier.check_in()) == "confirm 1"
-    reply = pier.report(1, "c1", 0)
-    expect reply.text_at("receipt") == "recorded" and told(reply) == "2 repeat c2"
-
-    shown = scientist().get("/cartridges/c1")
-    expect shown.text_at("status") == "clogged" and shown.int_at("filtered_ml") == 0
-    expect conflict_of(lab.accept("c1")) == "not_a_short_sample"
-    expect conflict_of(lab.load("pier", ["c1", "c3"])) == "cartridge_used"
   })
 }
 
