@@ -41,6 +41,8 @@ fn check_in(caller: SignedIn<Text>, request: Request, sampler: Name, sent: Check
 
   // A check-in is safe to repeat as it is, and a stored reply could order a cartridge that's spent.
   database.write(request, rules.caller(caller).ignore_idempotency_key(), (state, tx) => {
+    // This can't happen after `require_sampler`, but the prover doesn't know that `tx.user_id` is
+    // the caller's id. It needs that for the stored rules on what only a sampler may do.
     if tx.user_id != access.sampler_id(sampler) { panic("a change is made for its caller") }
     http.json_of(200, answer(edit state, sampler, sent, tx.now))
   })
@@ -173,54 +175,66 @@ fn answer(edit state: State, name: Str, sent: CheckIn, now: Moment) -> Answer {
 
   listed = sent.remaining.labels.map(label => Text(label))
   var sampler = state.samplers.get(name) else panic("a sampler that signed in exists")
-  if run_off_record(state, name, sampler.loaded, sent.report) is some(label) {
-    sampler.set_aside.push_unique(label)
+  var receipt: Receipt? = none
+  if sent.report is some(report) {
+    fate = fate_of(state, name, report, sampler.loaded, listed)
+    if fate.changed_order is some(order) { state.orders.put((name, report.order), order) }
+    if fate.set_aside is some(label) { sampler.set_aside.push_unique(label) }
+    receipt = fate.receipt
   }
 
   sampler.note_check_in(listed, sent.report, now)
   state.samplers.put(name, sampler)
 
-  receipt = if sent.report is some(report) {
-    some(record(edit state, name, report, listed))
-  } else {
-    none
-  }
-
   water = Conditions { tide: sent.tide, salinity: sent.salinity.value }
   Answer { receipt, next: instruct(edit state, name, water, listed, sent.report?.order, now) }
 }
 
-// Returns the cartridge to set aside, if this report has water through one and its order can't
-// record that.
-fn run_off_record(state: State, name: Str, loaded: [Text], sent: Report?) -> Text? {
-  report = try sent
-  if report.volume_ml == 0 { return none }
-  if state.orders.get((name, report.order)) is some(order)
-      and report.may_be_about(order.cartridge) {
-    return if order.outcome is :skipped { order.cartridge } else { none }
-  }
-
-  named = Text(try report.cartridge)
-  if loaded.has(named) and not state.is_used(named) { named } else { none }
+// All that one report does.
+data Fate {
+  receipt: Receipt,
+  changed_order: Order? = none,  // what to save under the report's number
+  set_aside: Text? = none,       // a cartridge that water went through, with no order to record it
 }
 
-fn record(edit state: State, name: Str, report: Report, listed: [Text]) -> Receipt {
-  var order = state.orders.get((name, report.order)) else return :unknown_order
-  if not report.may_be_about(order.cartridge) { return :contradicts_record }
-  if order.filtered_ml() is some(earlier) {
-    if earlier == report.volume_ml { return :already_recorded }
-    if order.outcome is :ran(_) {
-      state.orders.put((name, report.order), Order { ..order, reported_ml: report.volume_ml })
-    }
-
-    return :contradicts_record
+fn fate_of(state: State, name: Str, report: Report, loaded: [Text], listed: [Text]) -> Fate {
+  order = state.orders.get((name, report.order)) else return Fate {
+    receipt: :unknown_order,
+    set_aside: run_without_order(state, report, loaded),
   }
 
-  // A cartridge is only given back if both the volume and the sampler's list say it's not started.
-  is_given_back = report.volume_ml == 0 and listed.has(order.cartridge)
-  order.outcome = if is_given_back { :skipped } else { :ran(report.volume_ml) }
-  state.orders.put((name, report.order), order)
-  :recorded
+  if not report.may_be_about(order.cartridge) {
+    return Fate {
+      receipt: :contradicts_record,
+      set_aside: run_without_order(state, report, loaded),
+    }
+  }
+
+  match order.outcome {
+    // A cartridge is only given back if both the volume and the list say that it wasn't started.
+    :unconfirmed if report.volume_ml == 0 and listed.has(order.cartridge) => Fate {
+      receipt: :recorded,
+      changed_order: Order { ..order, outcome: :skipped },
+    }
+    :unconfirmed => Fate {
+      receipt: :recorded,
+      changed_order: Order { ..order, outcome: :ran(report.volume_ml) },
+    }
+    :skipped if report.volume_ml == 0 => Fate { receipt: :already_recorded }
+    :skipped => Fate { receipt: :contradicts_record, set_aside: order.cartridge }
+    :ran(recorded) if report.volume_ml == recorded => Fate { receipt: :already_recorded }
+    :ran(_) => Fate {
+      receipt: :contradicts_record,
+      changed_order: Order { ..order, reported_ml: report.volume_ml },
+    }
+  }
+}
+
+// For a report that fits no order, returns the cartridge that it has water through, if that's
+// loaded and isn't yet on record as used.
+fn run_without_order(state: State, report: Report, loaded: [Text]) -> Text? {
+  named = Text(try report.cartridge)
+  if report.volume_ml > 0 and loaded.has(named) and not state.is_used(named) { named } else { none }
 }
 
 // Whether the sampler could fill a gap, or is due to take its opening or closing blank.
