@@ -8,10 +8,10 @@ import ./design { Conditions, Milliliters, Tide }
 import ./names { Name }
 import ./orders { Order, Purpose }
 import ./planner { Situation }
-import ./probe { Reading }
 import ./quarantine
-import ./sampler { Listing, Report }
+import ./sampler { Report }
 import ./state { database, OrderKey, State }
+import ./tolerant_readers { Listing, Reading }
 
 pub fn add_routes(edit router: http.Router<Text>) {
   router.write("POST /samplers/:sampler/check-ins", check_in)

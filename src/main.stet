@@ -11,13 +11,13 @@ import ./check_ins
 import ./order_log
 import ./reloads
 import ./results
-import ./samplers
+import ./sampler_routes
 import ./state { database }
 import ./studies
 
 fn add_routes(edit router: http.Router<Text>) {
   studies.add_routes(edit router)
-  samplers.add_routes(edit router)
+  sampler_routes.add_routes(edit router)
   check_ins.add_routes(edit router)
   results.add_routes(edit router)
   order_log.add_routes(edit router)

@@ -9,22 +9,6 @@ pub type Capacity = Int where 2 <= it <= 1_000  // A sampler needs room for a sa
 pub type Labels = List<Name>
   where it.size <= 1_000 and Set.of(it).size == it.size, "must be at most 1,000 different labels"
 
-// The cartridges that a sampler lists. One that it misreads is left out, since a check-in that's
-// refused loses its report, and nobody is there to mend the label.
-pub data Listing { labels: List<Name> }
-
-pub Listing is StandIn {
-  As = List<Text>
-  rejection = "must be at most 1,000 labels"
-
-  fn stand_in(self) -> List<Text> { @labels.map(label => Text(label)) }
-
-  fn from_stand_in(take sent: List<Text>) -> Listing? {
-    if sent.size > 1_000 { return none }
-    Listing { labels: Set.of(sent).keys().filter_map(text => Name.of(text)) }
-  }
-}
-
 pub data Report { order: Int, volume_ml: Milliliters, cartridge: Name? = none }
 
 // An order's number may be given out again after a restore from backup, so it isn't enough.

@@ -1,9 +1,11 @@
-// What a sampler's salinity probe says. Any number or text is accepted, since a check-in that's
-// refused loses its report, and nobody is there to mend the probe.
+// Reads the two parts of a check-in that a sampler may misread: its salinity, and its labels. Both
+// put up with any text, since a check-in that's refused loses its report, and nobody is there to
+// mend the sampler.
 import json
 import ./design { Psu, Salinity }
+import ./names { Name }
 
-// The value is none if the probe gave no number, or an impossible one.
+// What the salinity probe says. The value is none if it gave no number, or an impossible one.
 pub data Reading { value: Salinity? = none }
 
 pub Reading is StandIn {
@@ -39,4 +41,19 @@ fn cut(number: json.Number) -> Salinity? {
 
   // The nearest float to 4.99999999999999999 is 5, so check against the digits that were sent.
   if number.compare(number_of(near)) == -1 { Salinity.of(near - 0.001) } else { near }
+}
+
+// The cartridges that a sampler lists. One that it misreads is left out.
+pub data Listing { labels: List<Name> }
+
+pub Listing is StandIn {
+  As = List<Text>
+  rejection = "must be at most 1,000 labels"
+
+  fn stand_in(self) -> List<Text> { @labels.map(label => Text(label)) }
+
+  fn from_stand_in(take sent: List<Text>) -> Listing? {
+    if sent.size > 1_000 { return none }
+    Listing { labels: Set.of(sent).keys().filter_map(text => Name.of(text)) }
+  }
 }
