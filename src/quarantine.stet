@@ -4,7 +4,8 @@ import json { Json }
 import ./orders { Order }
 import ./sampler { Sampler }
 
-// The ticket's words: there's a failed blank, with no clean blank later in the orders.
+// What the claims mean by quarantine: there's a failed blank, with no clean blank later in the
+// orders.
 pub spec fn has_standing_failure(history: [Order]) -> Bool {
   any failed in 0..history.size {
     history[failed].verdict == :failed

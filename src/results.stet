@@ -54,7 +54,8 @@ fn accept(by: Scientist, request: Request, cartridge: Name, body: Body) -> Respo
   })
 }
 
-// The ticket's words: a sample or repeat that clogged after filtering at least 1 ml.
+// What the claims mean by a short sample: a sample or repeat that clogged after filtering at least
+// 1 ml.
 spec fn came_up_short(order: orders.Order) -> Bool {
   order.purpose is :sample | :repeat and order.outcome is :ran(ml) and 1 <= ml < order.volume_ml
 }
