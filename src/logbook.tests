@@ -37,10 +37,11 @@ pub data Entry {
   asked_ml: Int,
   water: Water,
   ordered_at: Moment,
-  filtered_ml: Int? = none,  // what really went through it, if it ran
-  recorded_ml: Int? = none,  // what the service was first told
-  // the latest other volume that its sampler gave, if it's on record as run
-  reported_ml: Int? = none,
+  // What its sampler would report now. That's none until the sampler runs it, and the sampler may
+  // change its story later. The other two volumes are the service's, under the same names.
+  device_ml: Int? = none,
+  filtered_ml: Int? = none,  // what the service was first told
+  reported_ml: Int? = none,  // the latest other volume from its sampler, if it's on record as run
   status: Status = :unconfirmed,
   verdict: Text = "",
   is_struck: Bool = false,
@@ -54,13 +55,13 @@ pub fn Entry.age(self) -> Duration {
 
 // Notes a volume that the service is sent, and returns the receipt that it should give.
 pub fn Entry.report(edit self, volume_ml: Int, is_listed: Bool) -> Text {
-  if @recorded_ml is some(recorded) {
+  if @filtered_ml is some(recorded) {
     if recorded == volume_ml { return "already_recorded" }
     if @status != :skipped { @reported_ml = volume_ml }
     return "contradicts_record"
   }
 
-  @recorded_ml = volume_ml
+  @filtered_ml = volume_ml
   @status = if volume_ml >= @asked_ml {
     :full
   } else if volume_ml == 0 and is_listed {
@@ -96,7 +97,7 @@ pub fn Site.open_order(self) -> read Entry? {
 // Whether it has filtered water through this cartridge for an order that it had given back.
 fn Site.has_run_anyway(self, label: Str) -> Bool {
   @log.any(entry => {
-    entry.cartridge == label and entry.status == :skipped and (entry.filtered_ml else 0) > 0
+    entry.cartridge == label and entry.status == :skipped and (entry.device_ml else 0) > 0
   })
 }
 
@@ -316,7 +317,7 @@ pub fn Logbook.refusal_of(self, at: Int, labels: [Text]) -> Text? {
 pub fn Logbook.refusal_to_accept(self, site: Site, index: Int) -> Text? {
   entry = site.log[index]
   if entry.is_accepted { return none }
-  if entry.is_blank or not (entry.recorded_ml is some(ml) and 1 <= ml < entry.asked_ml) {
+  if entry.is_blank or not (entry.filtered_ml is some(ml) and 1 <= ml < entry.asked_ml) {
     return "not_a_short_sample"
   }
 

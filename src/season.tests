@@ -79,11 +79,11 @@ fn Season.check_in(edit self, at: Int, water: Water, must_report: Int? = none) {
     receipt = if ordered is none { "unknown_order" } else { "contradicts_record" }
     @book.note_stray_report(at, label, volume_ml)
     if volume_ml > 0 and @book.sites[at].loaded.has(label) { @spent.add(label) }
-  } else if must_report is not none or @book.sites[at].log.last()?.filtered_ml is not none {
+  } else if must_report is not none or @book.sites[at].log.last()?.device_ml is not none {
     edit site = @book.sites[at]
     reported = must_report else number
     edit done = site.log[reported - 1]
-    volume_ml = done.filtered_ml else 0
+    volume_ml = done.device_ml else 0
     report = (reported, volume_ml)
     if Sim.below(2) == 0 { naming = done.cartridge }
     receipt = done.report(volume_ml, is_listed: site.device.remaining.has(done.cartridge))
@@ -142,7 +142,7 @@ fn Season.run(edit self, at: Int, number: Int, water: Water) {
   @spent.add(entry.cartridge)
   site.device.remaining.retain(label => label != entry.cartridge)
   full = entry.asked_ml
-  entry.filtered_ml = [full, full, full, full + 1, full - 1, 0][Sim.below(6)]
+  entry.device_ml = [full, full, full, full + 1, full - 1, 0][Sim.below(6)]
   if not entry.is_blank {
     expect entry.water == water
     expect site.device.remaining.any(label => not @spent.has(label))
@@ -164,7 +164,7 @@ fn Season.run_anyway(edit self, at: Int) {
   if site.is_retired or @spent.has(label) { return }
 
   @spent.add(label)
-  site.log[index].filtered_ml = [1, 1000][Sim.below(2)]
+  site.log[index].device_ml = [1, 1000][Sim.below(2)]
   if Sim.below(2) == 0 { site.device.remaining.retain(own => own != label) }
   @check_in(at, random_water(), must_report: index + 1)
   if Sim.below(2) == 0 { @load(Sim.below(3), [label]) }
@@ -268,7 +268,7 @@ fn Season.report_again(edit self, at: Int) {
   index = Sim.below(@book.sites[at].log.size + 1)
   edit entry = @book.sites[at].log.get(index) else return
   if entry.status is :unconfirmed | :skipped { return }
-  entry.filtered_ml = [0, 1, entry.asked_ml][Sim.below(3)]
+  entry.device_ml = [0, 1, entry.asked_ml][Sim.below(3)]
   @check_in(at, random_water(), must_report: index + 1)
 }
 
@@ -356,9 +356,7 @@ fn Season.move(edit self, giver: Int, taker: Int) {
   }
 
   label = chosen else return
-  if @book.sites[taker].log.any(
-    entry => entry.cartridge == label and entry.filtered_ml is not none
-  ) {
+  if @book.sites[taker].log.any(entry => entry.cartridge == label and entry.device_ml is not none) {
     return
   }
 
@@ -461,7 +459,7 @@ fn Season.check_orders(self, at: Int) {
       tide: entry.water.tide,
       salinity: entry.water.good_salinity().map(salinity => F64(salinity)),
       status: entry.status.name,
-      filtered_ml: entry.recorded_ml,
+      filtered_ml: entry.filtered_ml,
       reported_ml: entry.reported_ml,
       cleanliness: site.cleanliness(index),
       accepted: if entry.is_accepted { true } else { none },
