@@ -217,8 +217,32 @@ pub fn Logbook.is_set_aside(self, label: Str) -> Bool {
   @sites.any(site => site.has_run_anyway(label) or site.run_unordered.has(label))
 }
 
+pub data Report { order: Int, volume_ml: Int, cartridge: Text? }
+
+// Notes what a sampler lists and reports, and returns the receipt that it should get.
+pub fn Logbook.note_check_in(edit self, at: Int, report: Report?) -> Text? {
+  receipt = if report is some(sent) { some(@note_report(at, sent)) } else { none }
+  edit site = @sites[at]
+  if not site.owes_blank() { site.owes_closing_blank = false }
+  site.aboard = site.loaded.filter(label => site.device.remaining.has(label))
+  receipt
+}
+
+fn Logbook.note_report(edit self, at: Int, report: Report) -> Text {
+  ordered = @sites[at].log.get(report.order - 1)?.cartridge
+  if report.cartridge is some(label) and ordered != label {
+    receipt = if ordered is none { "unknown_order" } else { "contradicts_record" }
+    @note_stray_report(at, label, report.volume_ml)
+    return receipt
+  }
+
+  edit site = @sites[at]
+  edit entry = site.log.get(report.order - 1) else return "unknown_order"
+  entry.report(report.volume_ml, is_listed: site.device.remaining.has(entry.cartridge))
+}
+
 // Notes a report whose number has no order, or one with another cartridge than it names.
-pub fn Logbook.note_stray_report(edit self, at: Int, label: Str, volume_ml: Int) {
+fn Logbook.note_stray_report(edit self, at: Int, label: Str, volume_ml: Int) {
   has_run = @sites.any(site => site.log.any(entry => {
     entry.cartridge == label and entry.status is :clogged | :full
   }))

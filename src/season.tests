@@ -6,7 +6,8 @@ import sim
 import server/scenarios { Reply, day, kill, move_clock, start, wait }
 import ./lab { scientist, technician }
 import ./logbook {
-  Cleaning, Design, Entry, Logbook, Reload, Site, Tally, Target, UnreadBlank, Water, capacity,
+  Cleaning, Design, Entry, Logbook, Reload, Report, Site, Tally, Target, UnreadBlank, Water,
+  capacity,
 }
 
 // The last falls in no target. A design may put the first two in one target, or on either side of
@@ -58,70 +59,96 @@ fn gist(reply: Reply, latest_order: Int) -> Text {
   }
 }
 
-// Checks in with whatever there is to report. `must_report` names an order to report in any case.
-// Otherwise it may send a report that fits no order, as after a restore or a run of the wrong
-// cartridge.
+// The sampler checks in, and does as it's told. `must_report` names an order that it has to report.
 fn Season.check_in(edit self, at: Int, water: Water, must_report: Int? = none) {
-  number = @book.sites[at].log.size
+  latest = @book.sites[at].log.size
   if @book.sites[at].is_retired {
-    expect @book.sites[at].device.check_in((number, 0)).status() == 401
+    expect @book.sites[at].device.check_in((latest, 0)).status() == 401
     return
   }
 
-  var report: (Int, Int)? = none, receipt: Text? = none, naming: Text? = none
-  if must_report is none and Sim.below(8) == 0 {
-    (stray, volume_ml) = (number + 2 - Sim.below(5), [0, 1, 1000][Sim.below(3)])
-    ordered = @book.sites[at].log.get(stray - 1)?.cartridge
-    owner = if Sim.below(4) == 0 { Sim.below(3) } else { at }
-    others = @book.sites[owner].loaded.filter(label => label != ordered)
-    label = others.get(Sim.below(others.size + 1)) else "gone"
-    (report, naming) = ((stray, volume_ml), label)
-    receipt = if ordered is none { "unknown_order" } else { "contradicts_record" }
-    @book.note_stray_report(at, label, volume_ml)
-    if volume_ml > 0 and @book.sites[at].loaded.has(label) { @spent.add(label) }
-  } else if must_report is not none or @book.sites[at].log.last()?.device_ml is not none {
-    edit site = @book.sites[at]
-    reported = must_report else number
-    edit done = site.log[reported - 1]
-    volume_ml = done.device_ml else 0
-    report = (reported, volume_ml)
-    if Sim.below(2) == 0 { naming = done.cartridge }
-    receipt = done.report(volume_ml, is_listed: site.device.remaining.has(done.cartridge))
+  var report = if must_report is some(number) {
+    some(@report_of(at, number))
+  } else {
+    @random_report(at)
   }
 
-  edit site = @book.sites[at]
-  if not site.owes_blank() { site.owes_closing_blank = false }
-  site.aboard = site.loaded.filter(label => site.device.remaining.has(label))
-  reply = site.device.check_in(report, water.tide, water.salinity, naming)
+  var reply = @send_check_in(at, water, report)
+  if reply.text_at("next.action") == "confirm" {
+    expect must_report != latest
+    report = @report_of(at, latest)
+    reply = @send_check_in(at, water, report)
+    expect reply.text_at("next.action") != "confirm"
+  }
+
+  if reply.text_at("next.action") == "run" {
+    @take_order(at, water, reply)
+  } else if report?.order != latest + 1 {
+    @check_idle(at, water)
+  }
+}
+
+// This is usually the report of the latest order, if the sampler has run that.
+fn Season.random_report(edit self, at: Int) -> Report? {
+  if Sim.below(8) == 0 { return @stray_report(at) }
+  log = @book.sites[at].log
+  if log.last()?.device_ml is none { none } else { @report_of(at, log.size) }
+}
+
+// It names the cartridge half of the time.
+fn Season.report_of(self, at: Int, number: Int) -> Report {
+  entry = @book.sites[at].log[number - 1]
+  Report {
+    order: number,
+    volume_ml: entry.device_ml else 0,
+    cartridge: if Sim.below(2) == 0 { entry.cartridge } else { none },
+  }
+}
+
+// Makes up a report that fits no order, as after a restore or a run of the wrong cartridge. If it
+// has water through one of the sampler's own, that one is really spent.
+fn Season.stray_report(edit self, at: Int) -> Report {
+  site = @book.sites[at]
+  (number, volume_ml) = (site.log.size + 2 - Sim.below(5), [0, 1, 1000][Sim.below(3)])
+  ordered = site.log.get(number - 1)?.cartridge
+  owner = if Sim.below(4) == 0 { Sim.below(3) } else { at }
+  others = @book.sites[owner].loaded.filter(label => label != ordered)
+  label = others.get(Sim.below(others.size + 1)) else "gone"
+  if volume_ml > 0 and site.loaded.has(label) { @spent.add(label) }
+  Report { order: number, volume_ml, cartridge: label }
+}
+
+// Sends one check-in to both the logbook and the service, and expects the same answer from each.
+fn Season.send_check_in(edit self, at: Int, water: Water, report: Report?) -> Reply {
+  receipt = @book.note_check_in(at, report)
+  site = @book.sites[at]
+  numbers = report.map(sent => (sent.order, sent.volume_ml))
+  reply = site.device.check_in(numbers, water.tide, water.salinity, report?.cartridge)
   if receipt is some(expected) { expect reply.text_at("receipt") == expected }
-  expect gist(reply, number) == @book.next_for(@book.sites[at], water, report?.0)
+  expect gist(reply, site.log.size) == @book.next_for(site, water, report?.order)
+  reply
+}
 
-  match reply.text_at("next.action") {
-    "run" => {
-      ordered = reply.int_at("next.order")
-      if ordered > number {
-        @note_order(at, Entry {
-          cartridge: reply.text_at("next.cartridge"),
-          is_blank: reply.text_at("next.purpose").ends_with("blank"),
-          asked_ml: @book.designs[@book.sites[at].study].volume_ml,
-          water,
-          ordered_at: Clock.now(),
-        })
-      }
-
-      entry = @book.sites[at].log[ordered - 1]
-      expect entry.is_blank or not @book.sites[at].owes_closing_blank
-      expect entry.is_blank or not @book.sites[at].is_quarantined()
-      expect entry.cartridge == reply.text_at("next.cartridge")
-      expect entry.asked_ml == reply.int_at("next.volume_ml")
-      if Sim.below(4) > 0 { @run(at, ordered, water) }  // Otherwise the reply is lost.
-    }
-    "confirm" => {
-      expect must_report != number
-      @check_in(at, water, must_report: number)
-    }
-    else => if report?.0 != number + 1 { @check_idle(at, water) }
+// Checks the order in this reply, which may be new or sent again, and usually runs it.
+fn Season.take_order(edit self, at: Int, water: Water, reply: Reply) {
+  number = reply.int_at("next.order")
+  if number > @book.sites[at].log.size {
+    @note_order(at, Entry {
+      cartridge: reply.text_at("next.cartridge"),
+      is_blank: reply.text_at("next.purpose").ends_with("blank"),
+      asked_ml: @book.designs[@book.sites[at].study].volume_ml,
+      water,
+      ordered_at: Clock.now(),
+    })
   }
+
+  site = @book.sites[at]
+  entry = site.log[number - 1]
+  expect entry.is_blank or not site.owes_closing_blank
+  expect entry.is_blank or not site.is_quarantined()
+  expect entry.cartridge == reply.text_at("next.cartridge")
+  expect entry.asked_ml == reply.int_at("next.volume_ml")
+  if Sim.below(4) > 0 { @run(at, number, water) }  // Otherwise the reply is lost.
 }
 
 fn Season.note_order(edit self, at: Int, take entry: Entry) {
