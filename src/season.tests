@@ -510,6 +510,61 @@ fn Season.check_cleanings(self, at: Int) {
   }
 }
 
+// What may happen next. A step's chance is its share of all the weights.
+table Step        | weight: Int {
+  check_in        | 37
+  report_again    | 3
+  run_anyway      | 3
+  lose_cartridge  | 1
+  top_up          | 4
+  strip           | 1
+  move_cartridge  | 2
+  close           | 3
+  clean           | 4
+  confirm_by_hand | 2
+  retire          | 1
+  judge           | 5
+  accept          | 4
+  strike          | 3
+  redesign        | 1
+  wait_minutes    | 3
+  wait_hours      | 1
+  move_clock      | 3
+  restart         | 1
+}
+
+fn random_step() -> Step {
+  sim.one_of(Step.all.flat_map(step => List.filled(step.weight, step)))
+}
+
+fn Season.take_step(edit self, step: Step, at: Int) {
+  match step {
+    :check_in if @book.sites[at].is_retired and Sim.below(2) == 0 => @replace_key(at)
+    :check_in => @check_in(at, random_water())
+    :report_again => @report_again(at)
+    :run_anyway => @run_anyway(at)
+    :lose_cartridge => _ = @book.sites[at].device.remaining.pop()
+    :top_up => @top_up(at)
+    :strip => @strip(at)
+    :move_cartridge => @move(at, (at + 1 + Sim.below(2)) % 3)
+    :close => @close(at)
+    :clean => @clean(at)
+    :confirm_by_hand => @confirm_by_hand(at)
+    :retire => @retire(at)
+    :judge => @judge(at)
+    :accept => @accept(at)
+    :strike => @strike(at)
+    :redesign => @redesign(@book.sites[at].study)
+    :wait_minutes => wait(20m)
+    :wait_hours => wait([5h, 7h][Sim.below(2)])
+    :move_clock => move_clock([10m, 3h, 365 * day][Sim.below(3)] * [-1, 1][Sim.below(2)])
+    :restart => {
+      kill()
+      start([])
+    }
+  }
+}
+
 pub fn play(steps: Int) {
   var season = Season {}
   for study in ["eels", "seals"] {
@@ -529,32 +584,7 @@ pub fn play(steps: Int) {
 
   for _ in 0..steps {
     at = Sim.below(3)
-    match Sim.below(82) {
-      0..=4 => season.judge(at)
-      5..=8 => season.top_up(at)
-      9 => season.strip(at)
-      10 | 11 => season.move(at, (at + 1 + Sim.below(2)) % 3)
-      12 | 26 | 27 => season.close(at)
-      13 => _ = season.book.sites[at].device.remaining.pop()
-      14 => wait([5h, 7h][Sim.below(2)])
-      15..=17 => wait(20m)
-      18 => {
-        kill()
-        start([])
-      }
-      19 => season.redesign(season.book.sites[at].study)
-      20 | 21 => season.confirm_by_hand(at)
-      22 => season.retire(at)
-      23..=25 => season.run_anyway(at)
-      28..=30 => season.strike(at)
-      31..=34 => season.clean(at)
-      35..=38 => season.accept(at)
-      39..=41 => move_clock([10m, 3h, 365 * day][Sim.below(3)] * [-1, 1][Sim.below(2)])
-      42..=44 => season.report_again(at)
-      _ if season.book.sites[at].is_retired and Sim.below(2) == 0 => season.replace_key(at)
-      else => season.check_in(at, random_water())
-    }
-
+    season.take_step(random_step(), at)
     season.check_coverage(season.book.sites[at].study)
     if Sim.below(4) == 0 { season.check_reloads(at) }
     if Sim.below(4) == 0 { season.check_unread_blanks(season.book.sites[at].study) }
