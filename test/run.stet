@@ -1,13 +1,21 @@
 // Runs the built server at its largest sizes: a design of 200 targets, and a sampler that works
-// through 1,000 cartridges with the longest labels. Then it kills the server, and checks the data.
-// Last, it takes the sampler through a quarantine, accepts a short sample, and sends it reports
-// that don't fit the record.
+// through 1,000 cartridges with the longest labels. Each check has a server and data of its own.
 import exec
 import json { Json }
 import settings
 import web
 
 const token = "a-scientist-token-for-this-test"
+
+const capacity = 1000
+const full_ml = 1000
+const largest_ml = 1_000_000
+const bands_per_tide = 50
+const samples_per_blank = 9
+
+// What a whole load of cartridges is spent on.
+const blanks_per_load = capacity / (samples_per_blank + 1)
+const samples_per_load = capacity - blanks_per_load
 
 data Target { tide: Text, salinity_from: Int, salinity_below: Int, needed: Int }
 data Design { targets: List<Target>, volume_ml: Int, samples_per_blank: Int, rest_minutes: Int }
@@ -27,13 +35,14 @@ data UnreadBlanks is Json { blanks: List<UnreadBlank> }
 data Shown is Json { ready: List<Text>, missing: List<Text> }
 data Volumes is Json { filtered_ml: Int, reported_ml: Int }
 
-// Starts the server, and waits until it says that it's ready.
-fn start() -> exec.Child {
+// Starts the server on this folder of data, and waits until it says that it's ready.
+fn start_server(folder: Literal) -> exec.Child {
   program = settings.program("PROGRAM") else panic("PROGRAM isn't set")
   options = exec.Start {
     output: :pipe,
     overrides: exec.any_environment(),
     settings: [
+      exec.EnvVar { name: "DATA", value: "{folder}" },
       exec.EnvVar { name: "SCIENTIST_TOKENS", value: "ann:a-scientist-token-for-this-test" },
       exec.EnvVar { name: "TECHNICIAN_TOKENS", value: "tom:a-technician-token-for-this-test" },
     ],
@@ -47,152 +56,213 @@ fn start() -> exec.Child {
 fn largest_study() -> Study {
   var targets = List<Target>()
   for tide in ["low", "flood", "high", "ebb"] {
-    for from in 0..50 {
+    for from in 0..bands_per_tide {
       targets.push(Target { tide, salinity_from: from, salinity_below: from + 1, needed: 100_000 })
     }
   }
 
   Study {
     name: "eels",
-    design: Design { targets, volume_ml: 1000, samples_per_blank: 9, rest_minutes: 0 },
+    design: Design { targets, volume_ml: full_ml, samples_per_blank, rest_minutes: 0 },
   }
 }
 
+// A running server, with the study "eels" and the sampler "pier".
+type Lab {
+  folder: Literal,
+  server: exec.Child,
+  staff: web.Client,
+  sampler: web.Client,
+  labels_made: Int = 0,
+}
+
+// Starts a server on new data, and has pier spend a whole load, whose labels are returned too.
+fn lab_after_first_load(folder: Literal) -> (Lab, List<Text>) {
+  url = settings.url("URL") else panic("URL isn't set")
+  server = start_server(folder)
+  staff = web.Client { site: web.site(url), auth: web.bearer_from_secret(token, url) }
+  _ = staff.post("/studies", :json(json.encode(largest_study())))
+  pier = json.object().put("name", "pier").put("study", "eels").put("capacity", capacity).finish()
+  key = staff.post_json<Registered>("/samplers", pier).key
+  sampler = web.Client { site: web.site(url), auth: web.bearer_from_secret(key, url) }
+
+  var lab = Lab { folder, server, staff, sampler }
+  labels = lab.fill()
+  last = lab.spend_all(labels)
+  if last.order != capacity or last.purpose != "closing_blank" {
+    panic("it didn't end with its closing blank")
+  }
+
+  (lab, labels)
+}
+
+fn Lab.crash_and_restart(edit self) {
+  _ = exec.stop(@server, :kill, 0s)
+  @server = start_server(@folder)
+}
+
+fn Lab.stop(self) {
+  if exec.stop(@server, :term, 10s) is not :exited(0) { panic("the server didn't stop cleanly") }
+}
+
+fn Lab.put(self, path: Url, body: Str = `{}`) {
+  _ = @staff.request(path, web.Request { method: "PUT", body: :json(body) })
+}
+
+fn Lab.judge(self, label: Str, verdict: Str) {
+  @put("/cartridges/{label}/verdict", json.object().put("verdict", verdict).finish())
+}
+
+// Judges a load's middle blank clean and its last one failed. That spoils the later half of its
+// samples, and puts the sampler in quarantine.
+fn Lab.spoil_half(self, load: [Text]) {
+  @judge(load[capacity / 2 - 1], "clean")
+  @judge(load[capacity - 1], "failed")
+}
+
+fn Lab.clean(self) {
+  _ = @staff.request("/samplers/pier/cleanings", web.Request { method: "POST" })
+}
+
+// Fills the sampler with new cartridges, and returns their labels.
+fn Lab.fill(edit self) -> List<Text> {
+  labels = List.filled_by(capacity, at => (@labels_made + at).zero_pad(64))
+  @labels_made += capacity
+  @put("/samplers/pier/cartridges", json.object().put("cartridges", labels).finish())
+  labels
+}
+
+fn Lab.check_in(self, salinity: Int, remaining: [Text], report: Report? = none) -> Instruction {
+  sent = CheckIn { tide: "ebb", salinity, remaining: copy remaining, report }
+  @sampler.post_json<Answer>("/samplers/pier/check-ins", json.encode(sent)).next
+}
+
 // Carries out orders until there are no more, and returns the last.
-fn spend_all(sampler: web.Client, take remaining: List<Text>) -> Instruction {
+fn Lab.spend_all(self, take remaining: List<Text>) -> Instruction {
   var latest: Instruction? = none
   loop {
-    report =
-      latest.map(done => Report { order: done.order, volume_ml: 1000, cartridge: done.cartridge })
-    check_in = CheckIn {
-      tide: "ebb",
-      salinity: remaining.size % 50,
-      remaining: copy remaining,
-      report,
-    }
+    report = latest.map(done => Report {
+      order: done.order,
+      volume_ml: full_ml,
+      cartridge: done.cartridge,
+    })
 
-    next = sampler.post_json<Answer>("/samplers/pier/check-ins", json.encode(check_in)).next
+    next = @check_in(remaining.size % bands_per_tide, remaining, report)
     if next.action != "run" { return latest else panic("nothing was ordered") }
     remaining.remove(remaining.find(next.cartridge) else panic("a cartridge was ordered twice"))
     latest = next
   }
 }
 
-// Fills the sampler with cartridges whose numbers start at `first`, and returns their labels.
-fn fill(staff: web.Client, first: Int) -> List<Text> {
-  labels = List.filled_by(1000, at => (first + at).zero_pad(64))
-  load = json.object().put("cartridges", labels).finish()
-  _ = staff.request("/samplers/pier/cartridges", web.Request { method: "PUT", body: :json(load) })
-  labels
+// Adds up the figures of all the targets. None of them is ever covered.
+fn Lab.totals(self) -> Tally {
+  cells = @staff.get_json<Coverage>("/studies/eels/coverage").uncovered
+  Tally {
+    counted: cells.sum(cell => cell.samples.counted),
+    contaminated: cells.sum(cell => cell.samples.contaminated),
+    struck: cells.sum(cell => cell.samples.struck),
+  }
 }
 
-// The sampler is empty, and its last blank has failed.
-fn check_quarantine(staff: web.Client, sampler: web.Client) {
-  listed = staff.get_json<Reloads>("/reloads").reloads
-  if listed != [Reload { reason: "needs_cleaning", bring: 1000 }] {
+fn Lab.reloads(self) -> List<Reload> { @staff.get_json<Reloads>("/reloads").reloads }
+
+// Orders, verdicts, a strike and the sampler's key all outlast a kill.
+fn check_crash() {
+  var (lab, load) = lab_after_first_load("crash")
+  lab.spoil_half(load)
+  lab.put("/cartridges/{load[0]}/strike")
+  lab.crash_and_restart()
+
+  half = samples_per_load / 2
+  if lab.totals() != Tally { counted: half - 1, contaminated: half, struck: 1 } {
+    panic("the wrong samples count after a crash")
+  }
+
+  _ = lab.staff.request("/cartridges/{load[0]}/strike", web.Request { method: "DELETE" })
+  if lab.totals() != Tally { counted: half, contaminated: half, struck: 0 } {
+    panic("a sample that's restored doesn't count")
+  }
+
+  if lab.check_in(2, lab.fill()).action != "wait" { panic("the quarantine was lost") }
+  lab.stop()
+}
+
+// A sampler in quarantine is listed for cleaning, and then runs only its opening blank.
+fn check_quarantine() {
+  var (lab, load) = lab_after_first_load("quarantine")
+  lab.spoil_half(load)
+  if lab.reloads() != [Reload { reason: "needs_cleaning", bring: capacity }] {
     panic("nobody is sent to clean the sampler")
   }
 
-  _ = staff.request("/samplers/pier/cleanings", web.Request { method: "POST" })
-  if staff.get_json<Reloads>("/reloads").reloads != [Reload { reason: "out", bring: 1000 }] {
+  lab.clean()
+  if lab.reloads() != [Reload { reason: "out", bring: capacity }] {
     panic("the reload list is wrong")
   }
 
-  last = spend_all(sampler, fill(staff, 1000))
-  if last.order != 1001 or last.purpose != "opening_blank" {
+  opening = lab.spend_all(lab.fill())
+  if opening.order != capacity + 1 or opening.purpose != "opening_blank" {
     panic("it didn't stop at its opening blank")
   }
 
-  unread = staff.get_json<UnreadBlanks>("/studies/eels/unread-blanks").blanks
-  if unread.size != 99 or unread[0] != UnreadBlank { order: 1001, would_release: true } {
+  // Two of the first load's blanks have been judged, and the opening blank hasn't.
+  unread = lab.staff.get_json<UnreadBlanks>("/studies/eels/unread-blanks").blanks
+  if unread.size != blanks_per_load - 2 + 1
+      or unread[0] != UnreadBlank { order: opening.order, would_release: true } {
     panic("the unread blanks are wrong")
   }
+
+  lab.stop()
 }
 
-// The sampler's opening blank is unread, and 450 samples count.
-fn check_acceptance(staff: web.Client, sampler: web.Client) {
-  _ = staff.request("/cartridges/{1000.zero_pad(64)}/verdict", web.Request {
-    method: "PUT",
-    body: :json(`{"verdict":"clean"}`),
-  })
+// A short sample that follows a quarantine and a cleaning is accepted, and counts.
+fn check_acceptance() {
+  var (lab, load) = lab_after_first_load("acceptance")
+  lab.spoil_half(load)
+  lab.clean()
+  opening = lab.spend_all(lab.fill())
+  lab.judge(opening.cartridge, "clean")
 
-  check_in = CheckIn { tide: "ebb", salinity: 2, remaining: fill(staff, 2000), report: none }
-  sample = sampler.post_json<Answer>("/samplers/pier/check-ins", json.encode(check_in)).next
-  _ = staff.request("/samplers/pier/orders/{sample.order}/volume", web.Request {
-    method: "PUT",
-    body: :json(`{"volume_ml":999}`),
-  })
-
-  _ = staff.request("/cartridges/{sample.cartridge}/acceptance", web.Request { method: "PUT" })
-  cells = staff.get_json<Coverage>("/studies/eels/coverage").uncovered
-  if cells.sum(cell => cell.samples.counted) != 451 { panic("an accepted sample doesn't count") }
+  sample = lab.check_in(2, lab.fill())
+  short = json.object().put("volume_ml", full_ml - 1).finish()
+  lab.put("/samplers/pier/orders/{sample.order}/volume", short)
+  lab.put("/cartridges/{sample.cartridge}/acceptance")
+  if lab.totals().counted != samples_per_load / 2 + 1 { panic("an accepted sample doesn't count") }
+  lab.stop()
 }
 
-// Order 1 ran in full. Half of each list is misread, and one report has the wrong cartridge.
-fn check_odd_reports(staff: web.Client, sampler: web.Client) {
-  labels = fill(staff, 3000)
-  remaining = labels[..500] + labels[500..].map(label => "X{label.repeat(6)}")
-  first = 0.zero_pad(64)
-  for cartridge in [labels[0], first] {
-    report = Report { order: 1, volume_ml: 1_000_000, cartridge }
-    check_in = CheckIn { tide: "ebb", salinity: 99, remaining: copy remaining, report }
-    _ = sampler.post_json<Answer>("/samplers/pier/check-ins", json.encode(check_in))
-  }
-
-  shown = staff.get_json<Shown>("/samplers/pier")
-  if shown.ready != labels[1..500] or shown.missing.size != 501 {
-    panic("the wrong cartridges are ready")
-  }
-
-  volumes = staff.get_json<Volumes>("/cartridges/{first}")
-  if volumes != Volumes { filtered_ml: 1000, reported_ml: 1_000_000 } {
-    panic("the contradiction isn't shown")
-  }
-}
-
-fn main() {
-  url = settings.url("URL") else panic("URL isn't set")
-  var server = start()
-  staff = web.Client { site: web.site(url), auth: web.bearer_from_secret(token, url) }
-  _ = staff.post("/studies", :json(json.encode(largest_study())))
-  key = staff.post_json<Registered>(
-    "/samplers",
-    `{"name":"pier","study":"eels","capacity":1000}`,
-  ).key
-  labels = fill(staff, 0)
-
-  sampler = web.Client { site: web.site(url), auth: web.bearer_from_secret(key, url) }
-  last = spend_all(sampler, labels)
-  if last.order != 1000 or last.purpose != "closing_blank" {
-    panic("it didn't end with its closing blank")
-  }
-
-  // Every tenth order was a blank. With the 500th clean, the last one's failure spoils half.
-  for (label, verdict) in [(labels[499], "clean"), (labels[999], "failed")] {
-    body = json.object().put("verdict", verdict).finish()
-    _ = staff.request("/cartridges/{label}/verdict", web.Request {
-      method: "PUT",
-      body: :json(body),
+// Half of each list is misread. Order 1 is reported with the wrong cartridge, which sets that one
+// aside, and then with the wrong volume.
+fn check_odd_reports() {
+  var (lab, used) = lab_after_first_load("odd-reports")
+  (load, half) = (lab.fill(), capacity / 2)
+  remaining = load[..half] + load[half..].map(label => "X{label.repeat(6)}")
+  for cartridge in [load[0], used[0]] {
+    // This salinity is in no target, so nothing new is ordered.
+    _ = lab.check_in(bands_per_tide, remaining, Report {
+      order: 1,
+      volume_ml: largest_ml,
+      cartridge,
     })
   }
 
-  _ = staff.request("/cartridges/{labels[0]}/strike", web.Request { method: "PUT" })
-  _ = exec.stop(server, :kill, 0s)
-  server = start()
-  struck = staff.get_json<Coverage>("/studies/eels/coverage").uncovered
-  if struck.sum(cell => cell.samples.struck) != 1 { panic("the strike was lost") }
-  if struck.sum(cell => cell.samples.counted) != 449 { panic("a struck sample counts") }
-
-  _ = staff.request("/cartridges/{labels[0]}/strike", web.Request { method: "DELETE" })
-  cells = staff.get_json<Coverage>("/studies/eels/coverage").uncovered
-  if cells.sum(cell => cell.samples.counted) != 450 { panic("the wrong samples count") }
-  if cells.sum(cell => cell.samples.contaminated) != 450 {
-    panic("the wrong samples are contaminated")
+  shown = lab.staff.get_json<Shown>("/samplers/pier")
+  if shown.ready != load[1..half] or shown.missing != load[..1] + load[half..] {
+    panic("the wrong cartridges are free")
   }
 
-  check_quarantine(staff, sampler)
-  check_acceptance(staff, sampler)
-  check_odd_reports(staff, sampler)
-  _ = staff.get("/samplers/pier/orders?limit=1000")
-  if exec.stop(server, :term, 10s) is not :exited(0) { panic("the server didn't stop cleanly") }
+  volumes = lab.staff.get_json<Volumes>("/cartridges/{used[0]}")
+  if volumes != Volumes { filtered_ml: full_ml, reported_ml: largest_ml } {
+    panic("the contradiction isn't shown")
+  }
+
+  _ = lab.staff.get("/samplers/pier/orders?limit=1000")
+  lab.stop()
+}
+
+fn main() {
+  check_crash()
+  check_quarantine()
+  check_acceptance()
+  check_odd_reports()
 }
