@@ -1,12 +1,24 @@
 # Water Sampler Cartridge Planner
 
-An HTTP service that tells unattended water samplers when to spend their few filters. Scientists say
-how many samples a study needs at each tide and salinity. Samplers check in, and are told to take a
-sample, repeat a clog, run a blank or wait. Technicians get a reload list, and scientists see what's
-still uncovered once contaminated samples are left out. A sampler whose blank fails is in quarantine,
-and takes no samples, until a later blank is judged clean.
+This HTTP service is for a laboratory that detects species from the traces of DNA in an estuary.
+Unattended samplers catch those traces by pumping water through filters. Each filter is in a
+**cartridge** that can be used only once, and a sampler holds only so many, so the service tells each
+sampler when to spend one.
+
+Scientists say how many samples a study needs at each tide and salinity. A sampler checks in with the
+water that it's in, and gets an **order** to take a sample if the study still has a gap there. A run is
+**full** if it filters all the water that was asked for. One that stops short is a **clog**, and may be
+repeated on another cartridge.
+
+Every few samples, a sampler is told to run a **blank**, which filters clean water to reveal
+contamination. It always keeps a cartridge for a **closing blank** after its last sample. If the
+laboratory finds that a blank has failed, the samples since the previous clean one stop counting. The
+sampler is then in **quarantine**, and takes no samples until a later blank is judged clean.
+
+Scientists can see what their study still lacks, and technicians get a list of the samplers to visit.
 
 ## Running it
+Build the server and start it, with a token for each scientist and technician:
 
     stet build
     export SCIENTIST_TOKENS=ann:[REDACTED]
@@ -14,7 +26,10 @@ and takes no samples, until a later blank is judged clean.
     tmp/main
 
 Each of those settings is a comma-separated list of `name:token`. The server listens on `HOST` and
-`PORT` (127.0.0.1:8080), and keeps its data in the folder `DATA` (data/). In another shell:
+`PORT` (127.0.0.1:8080), and keeps its data in the folder `DATA` (data/).
+
+The example below starts from no data, and needs curl 7.82 or later. In another shell, create a study
+that needs three samples of fresh water on the ebb. Then register a sampler, and load two cartridges:
 
     url=127.0.0.1:8080
     ann='Authorization: Bearer [REDACTED]'
@@ -29,20 +44,34 @@ Each of those settings is a comma-separated list of `name:token`. The server lis
       sed 's/.*"key":"\([^"]*\)".*/\1/')
     curl -X PUT $url/samplers/pier/cartridges -H "$tom" --json '{"cartridges": ["c1", "c2"]}'
 
-    # It's told to sample with c1, then to take its closing blank with c2, and then to wait.
-    check_in() { curl $url/samplers/pier/check-ins -H "Authorization: Bearer $key" --json "$1"; }
-    check_in '{"tide": "ebb", "salinity": 2.5, "remaining": ["c1", "c2"]}'
-    check_in '{"tide": "ebb", "salinity": 2.4, "remaining": ["c2"], "report": {"order": 1, "cartridge": "c1", "volume_ml": 2000}}'
-    check_in '{"tide": "low", "salinity": 2.1, "remaining": [], "report": {"order": 2, "cartridge": "c2", "volume_ml": 2000}}'
+Now play the sampler. It's told to sample with c1, then to take its closing blank with c2, and then to
+wait. Each reply is shown below its request.
 
-    # The blank fails, so the sample stops counting, and the sampler is listed for cleaning.
+    check_in() { curl $url/samplers/pier/check-ins -H "Authorization: Bearer $key" --json "$1"; }
+
+    check_in '{"tide": "ebb", "salinity": 2.5, "remaining": ["c1", "c2"]}'
+    # {"next":{"action":"run","order":1,"purpose":"sample","cartridge":"c1","volume_ml":2000}}
+
+    check_in '{"tide": "ebb", "salinity": 2.4, "remaining": ["c2"],
+      "report": {"order": 1, "cartridge": "c1", "volume_ml": 2000}}'
+    # {"receipt":"recorded","next":{"action":"run","order":2,"purpose":"closing_blank","cartridge":"c2","volume_ml":2000}}
+
+    check_in '{"tide": "low", "salinity": 2.1, "remaining": [],
+      "report": {"order": 2, "cartridge": "c2", "volume_ml": 2000}}'
+    # {"receipt":"recorded","next":{"action":"wait","reason":"empty"}}
+
+Suppose that the laboratory finds DNA on that blank. The study's coverage then has the sample under
+`contaminated` and not `counted`, and the sampler is listed for cleaning:
+
     curl -X PUT $url/cartridges/c2/verdict -H "$ann" --json '{"verdict": "failed"}'
     curl $url/studies/eels/coverage -H "$ann"
     curl $url/reloads -H "$tom"
+    # {"reloads":[{"sampler":"pier","study":"eels","reason":"needs_cleaning","ready":0,"bring":12,"owes_blank":false}]}
 
 ## Routes
-Staff means scientists and technicians. Names and cartridge labels are 1 to 64 of `a-z 0-9 - _`. An
-error is `{"error": code, "message": …}`, with a `field` if it's about one.
+Staff means the scientists and technicians of one laboratory, who all see everything. Names and cartridge
+labels are 1 to 64 of `a-z 0-9 - _`. An error is `{"error": code, "message": …}`, with a `field` if it's
+about one.
 
 Accepting, striking, restoring, closing, recording a cleaning, and replacing or revoking a key take no
 body, or `{}`. Any other body gets 400 and changes nothing. A 401 or 403 comes first.
@@ -58,7 +87,7 @@ body, or `{}`. Any other body gets 400 and changes nothing. A 401 or 403 comes f
 | `GET /studies/:study/coverage` | staff | Shows the `uncovered` and `covered` targets |
 | `GET /studies/:study/unread-blanks` | staff | Lists the full `blanks` that have no verdict, each with `sampler`, `order`, `cartridge` and `would_release`. That's true if judging it clean would end a quarantine, and those come first. Ties go by sampler, and then order. A blank has its order's `reported_ml`, if any |
 | `POST /samplers` | staff | Registers a sampler from `name`, `study` and `capacity` (2 to 1,000) |
-| `GET /samplers`, `/samplers/:sampler` | staff | Lists the samplers, or shows one, with its `quarantine` and `cleanings` |
+| `GET /samplers`, `/samplers/:sampler` | staff | Lists the samplers, or shows one, with its `quarantine` and `cleanings`. Its `ready` cartridges are the free ones, which a new order may take, and `is_closing` says whether it's closed |
 | `PUT /samplers/:sampler/cartridges` | staff | Reloads it. `cartridges` is all the unused ones now in it |
 | `POST /samplers/:sampler/close` | staff | Has it take its closing blank, and stop until it's reloaded. If the reload comes first, the blank still comes before any sample |
 | `POST /samplers/:sampler/cleanings` | staff | Records a cleaning. It gets 409 `unconfirmed` or `blank_owed` until the last order and the closing blank are done. The sampler shows its `cleanings`, oldest first, each with `after_order`, `cleaned_at` and `by` |
@@ -105,9 +134,11 @@ A cartridge with no order gets 404. Other refusals are 409:
    false and `unconfirmed_order` null, since cleaning washes away what that blank would show. If it has
    no cartridge left for the blank, reload it and close it again.
 3. **Clean it,** and record that by `POST /samplers/pier/cleanings`.
-4. **Reload it,** by `PUT /samplers/pier/cartridges`, with at least two cartridges. That reopens it.
-5. **Let it take its opening blank,** which is ordered at its next check-in. Wait until
-   `GET /samplers/pier/orders` shows an `opening_blank` that's `full`. One that clogs is ordered again.
+4. **Reload it,** by `PUT /samplers/pier/cartridges`, with at least three cartridges. That reopens it. It
+   always keeps one back, so with only two, an opening blank that clogs costs another visit.
+5. **Let it take its opening blank,** which checks the cleaning, and is ordered at its next check-in. Wait
+   until `GET /samplers/pier/orders` shows an `opening_blank` that's `full`. One that clogs is ordered
+   again.
 6. **Take both blanks to the laboratory.** `GET /studies/eels/unread-blanks` says which to read first.
 
 A sampler that isn't in quarantine then goes on sampling, without waiting for the verdicts. Its
@@ -161,7 +192,35 @@ is `contradicts_record`. Staff see the latest such volume as `reported_ml`, on t
 unread blanks, even if the sampler later agrees. The recorded volume, `filtered_ml`, still decides
 everything, so look at `reported_ml` before judging a blank clean.
 
-## What's proved, and what isn't
+## Known limits
+- A closing blank can rest after its first clog, since clogged samples just before it count toward
+  `max_repeats`. The sampler can't be cleaned in the meantime.
+- No sampler is on the reload list for being silent, or for `blank_owed` while its blank is unconfirmed.
+  Staff have to look at each sampler's `checked_in_at`.
+- `confirm` names no cartridge, so after a restore from backup an order may have to be confirmed by hand.
+- An order that was never started is a clog if a reload took its cartridge out of the sampler. The sampler
+  can no longer list that cartridge to give it back, so it counts as used.
+- A blank on a set-aside cartridge can verify samples, and only the orders show `set_aside`. The list of
+  unread blanks doesn't, so look at a blank's order before judging it clean.
+
+## What's proved, and what's only tested
+A proof covers every input, and a test covers only the cases that it tries. `stet prove` checks the
+proofs, and `stet test --scripts` runs the tests. These are the main things that are **proved** of the
+service's records:
+- No cartridge is in two orders that ran or are unconfirmed, and an unconfirmed order keeps its cartridge.
+- No order but a closing blank takes a sampler's last free cartridge.
+- A study's figures are worked out exactly, so samples between a failed blank and the previous clean one
+  don't count.
+- The step that picks a sampler's next order chooses a new sample only where the study has a gap, and
+  never in unknown water or in quarantine.
+- A full blank lies between a cleaning and every full sample of that sampler's.
+- A recorded volume, cleaning or acceptance never changes.
+
+Who may change what is **checked on every change**, and mostly isn't proved. Reading requests, showing
+replies, the reload list, when a sampler rests or repeats a clog, sign-in, requests that race and
+surviving crashes are **only tested**. The rest of this page gives the exact statements.
+
+### What the proofs assume
 The proofs are about what the service has on record. A volume that staff enter by hand is taken as true.
 If a run isn't on record, as after a restore from backup, its cartridge can be loaded and ordered again
 unless a report sets it aside.
@@ -170,7 +229,7 @@ They assume that the store's library works as it says. Some also rest on facts a
 (`State.is_valid`), such as that orders are numbered in turn. Those are proved of a new store and of every
 change, but aren't checked of data that an older build saved.
 
-In these lists:
+The lists below use these words:
 - An order is *given back*, or `skipped`, if its sampler reports 0 ml and still lists the cartridge.
 - A cartridge is *set aside* if its sampler gives an order back, and later reports water for that order,
   or if a report names it as described above.
@@ -181,7 +240,8 @@ In these lists:
 - A sampler is *closing* while it's closed. After the reload it's still closing whenever it owes a blank,
   until its next sample is ordered.
 
-Proved for every route:
+### What's proved
+These are proved for every route:
 - No cartridge is in two orders that ran or are unconfirmed, or loaded in two samplers. A new order
   takes a free cartridge from its own sampler.
 - Only a sampler sets a cartridge aside, and nothing undoes that.
@@ -204,7 +264,7 @@ Proved for every route:
   That includes accepted ones.
 - No study or sampler is removed, and a sampler stays in its study.
 
-Proved of a check-in, from the request as it was read to the answer before it's written as JSON:
+These are proved of a check-in, from the request as it was read to the answer before it's written as JSON:
 - A report that names a cartridge other than its order's changes no order.
 - Any other report on an unconfirmed order is saved as it's sent, or gives the order back. On an order
   that ran, a different volume is kept as `reported_ml`. Nothing else about an order changes.
@@ -217,7 +277,7 @@ Proved of a check-in, from the request as it was read to the answer before it's 
   is set aside. So no new order takes it, in that check-in or later.
 - A check-in makes one order at most, which the same check-in can't confirm if it's sent again.
 
-Proved of the step in a check-in that picks the next order, from the stored data:
+These are proved of the step in a check-in that picks the next order, from the stored data:
 - A new sample is ordered only in a gap: a target whose `counted` plus `on_order` is less than it needs.
 - A sampler that's closing is told to start no sample, and any new order is a closing blank.
 - A sampler with work to do is told to wait only with `resting` or `report_too_early`. It has work if:
@@ -225,11 +285,11 @@ Proved of the step in a check-in that picks the next order, from the stored data
   - it has two free cartridges, isn't closing or in quarantine, and its water is in a gap; or
   - it has unchecked samples and a free cartridge, and is closing, in quarantine or down to that one.
 
-Proved of the step that accepts a sample: it's refused exactly when the cartridge has no order, or for
-a reason in the table above. Otherwise it marks that order as accepted, and changes nothing else of any
-order.
+The step that accepts a sample is proved to refuse exactly when the cartridge has no order, or for a
+reason in the table under "Accepting a short sample". Otherwise it marks that order as accepted, and
+changes nothing else of any order.
 
-Proved of a study's coverage, from the stored data to the figures:
+These are proved of a study's coverage, from the stored data to the figures:
 - It takes in all of the study's samplers and no others, each with all of its orders in order.
 - A band has its lower bound and not its upper one, and no water falls in two targets.
 - `struck` is exactly a target's struck samples. They're in no other figure, so the next two points
@@ -242,7 +302,7 @@ Proved of a study's coverage, from the stored data to the figures:
   in between. They all count, and go on counting unless they're struck, a verdict is replaced, a clogged
   blank in between fails, or a new design leaves their water out.
 
-Proved of the planner, the function that chooses a sampler's next order. These hold for whatever orders,
+These are proved of the planner, the function that chooses a sampler's next order, for whatever orders,
 cartridges and readings it's given:
 - A sampler with unchecked samples that's closing, in quarantine or down to one cartridge is told to take
   its closing blank, unless it has none, has an order to confirm, reported too early, or is resting after
@@ -256,14 +316,15 @@ cartridges and readings it's given:
 - A sample is sent again only within 12 hours, in the same water, while the gap is still there and
   the sampler is open and has another cartridge.
 
-Proved for whatever orders and cleanings a sampler has: which `quarantine` it has, and whether an unread
-blank `would_release` it.
+A sampler's `quarantine`, and whether an unread blank `would_release` it, are proved to be worked out
+correctly from whatever orders and cleanings it has.
 
-Checked on every change, and not proved: only scientists change studies, verdicts and strikes or accept a
-sample, only a full sample is struck, only staff record a cleaning, and a sampler changes only its own
-rows.
+### What isn't proved
+Every change is checked to see that only scientists change studies, verdicts and strikes or accept a
+sample, that only a full sample is struck, that only staff record a cleaning, and that a sampler changes
+only its own rows.
 
-Only tested:
+These are only tested:
 - That a sampler does rest between samples; when it repeats a clog or takes a blank before its last; how
   much it's asked to filter; and that an order which is still wanted is sent again.
 - That a reload is refused if it has a cartridge that was set aside.
@@ -284,5 +345,5 @@ plain model in src/logbook.tests. They have rests, lost replies, restarts, new d
 acceptances, strikes, cleanings, bad readings, reports that fit no order, orders that are confirmed by
 hand, reloads just after a close, retired samplers, cartridges that move and a clock that jumps.
 
-Each check-in recounts its study. With 200 targets, 8,000 orders and 1,000 cartridges aboard, one took
-about 7 ms.
+Each check-in recounts its study. With 200 targets, 8,000 orders and 1,000 cartridges in a sampler, one
+took about 7 ms.
