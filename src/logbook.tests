@@ -270,8 +270,8 @@ pub fn Logbook.next_for(self, site: Site, water: Water, reported: Int?) -> Text 
       and design.target_of(water) is not none
       and water == open.water
       and @room(site.study, water) >= 0
-    is_usable = site.device.remaining.has(open.cartridge) and not @is_set_aside(open.cartridge)
-    return if is_usable and (open.is_blank or is_still_needed) { "again" } else { "confirm" }
+    can_run = site.device.remaining.has(open.cartridge) and not @is_set_aside(open.cartridge)
+    return if can_run and (open.is_blank or is_still_needed) { "again" } else { "confirm" }
   }
 
   if reported == site.log.size + 1 { return "report_too_early" }
