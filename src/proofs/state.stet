@@ -73,6 +73,7 @@ pub proof fn State.acceptance_shows_debt(self, before: State, name: Str, number:
   claim (@is_stranded(name) and not before.is_stranded(name))
     == not before.is_blank_provided_for(name, number)
 
+  // Only the accepted sample can have become unchecked.
   prove every other: Int {
     other == number or @is_unchecked(name, other) == before.is_unchecked(name, other)
   }
