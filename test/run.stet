@@ -1,6 +1,7 @@
 // Runs the built server at its largest sizes: a design of 200 targets, and a sampler that works
 // through 1,000 cartridges with the longest labels. Each check has a server and data of its own.
 import exec
+import io
 import json { Json }
 import settings
 import web
@@ -76,24 +77,47 @@ type Lab {
   labels_made: Int = 0,
 }
 
-// Starts a server on new data, and has pier spend a whole load, whose labels are returned too.
-fn lab_after_first_load(folder: Literal) -> (Lab, List<Text>) {
+fn client_with(key: Str) -> web.Client {
   url = settings.url("URL") else panic("URL isn't set")
-  server = start_server(folder)
-  staff = web.Client { site: web.site(url), auth: web.bearer_from_secret(token, url) }
+  web.Client { site: web.site(url), auth: web.bearer_from_secret(key, url) }
+}
+
+// What every check starts from. Pier has spent a whole load, and the server was then killed.
+data FirstLoad { key: Text, labels: List<Text> }
+
+const first_folder: Literal = "first-load"
+
+fn spend_first_load() -> FirstLoad {
+  (server, staff) = (start_server(first_folder), client_with(token))
   _ = staff.post("/studies", :json(json.encode(largest_study())))
   pier = json.object().put("name", "pier").put("study", "eels").put("capacity", capacity).finish()
   key = staff.post_json<Registered>("/samplers", pier).key
-  sampler = web.Client { site: web.site(url), auth: web.bearer_from_secret(key, url) }
 
-  var lab = Lab { folder, server, staff, sampler }
+  var lab = Lab { folder: first_folder, server, staff, sampler: client_with(key) }
   labels = lab.fill()
   last = lab.spend_all(labels)
   if last.order != capacity or last.purpose != "closing_blank" {
     panic("it didn't end with its closing blank")
   }
 
-  (lab, labels)
+  _ = exec.stop(lab.server, :kill, 0s)
+  FirstLoad { key, labels }
+}
+
+// Starts a server on a copy of that data, since spending a load takes several seconds.
+fn FirstLoad.open_copy(self, folder: Literal) -> Lab {
+  io.make_private_folders("{folder}")
+  for name in io.list_names("{first_folder}") {
+    io.copy_file("{first_folder}/{name}", "{folder}/{name}")
+  }
+
+  Lab {
+    folder,
+    server: start_server(folder),
+    staff: client_with(token),
+    sampler: client_with(@key),
+    labels_made: @labels.size,
+  }
 }
 
 fn Lab.crash_and_restart(edit self) {
@@ -167,10 +191,10 @@ fn Lab.totals(self) -> Tally {
 fn Lab.reloads(self) -> List<Reload> { @staff.get_json<Reloads>("/reloads").reloads }
 
 // Orders, verdicts, a strike and the sampler's key all outlast a kill.
-fn check_crash() {
-  var (lab, load) = lab_after_first_load("crash")
-  lab.spoil_half(load)
-  lab.put("/cartridges/{load[0]}/strike")
+fn check_crash(first: FirstLoad) {
+  var lab = first.open_copy("crash")
+  lab.spoil_half(first.labels)
+  lab.put("/cartridges/{first.labels[0]}/strike")
   lab.crash_and_restart()
 
   half = samples_per_load / 2
@@ -178,7 +202,7 @@ fn check_crash() {
     panic("the wrong samples count after a crash")
   }
 
-  _ = lab.staff.request("/cartridges/{load[0]}/strike", web.Request { method: "DELETE" })
+  _ = lab.staff.request("/cartridges/{first.labels[0]}/strike", web.Request { method: "DELETE" })
   if lab.totals() != Tally { counted: half, contaminated: half, struck: 0 } {
     panic("a sample that's restored doesn't count")
   }
@@ -188,9 +212,9 @@ fn check_crash() {
 }
 
 // A sampler in quarantine is listed for cleaning, and then runs only its opening blank.
-fn check_quarantine() {
-  var (lab, load) = lab_after_first_load("quarantine")
-  lab.spoil_half(load)
+fn check_quarantine(first: FirstLoad) {
+  var lab = first.open_copy("quarantine")
+  lab.spoil_half(first.labels)
   if lab.reloads() != [Reload { reason: "needs_cleaning", bring: capacity }] {
     panic("nobody is sent to clean the sampler")
   }
@@ -216,9 +240,9 @@ fn check_quarantine() {
 }
 
 // A short sample that follows a quarantine and a cleaning is accepted, and counts.
-fn check_acceptance() {
-  var (lab, load) = lab_after_first_load("acceptance")
-  lab.spoil_half(load)
+fn check_acceptance(first: FirstLoad) {
+  var lab = first.open_copy("acceptance")
+  lab.spoil_half(first.labels)
   lab.clean()
   opening = lab.spend_all(lab.fill())
   lab.judge(opening.cartridge, "clean")
@@ -233,11 +257,11 @@ fn check_acceptance() {
 
 // Half of each list is misread. Order 1 is reported with the wrong cartridge, which sets that one
 // aside, and then with the wrong volume.
-fn check_odd_reports() {
-  var (lab, used) = lab_after_first_load("odd-reports")
+fn check_odd_reports(first: FirstLoad) {
+  var lab = first.open_copy("odd-reports")
   (load, half) = (lab.fill(), capacity / 2)
   remaining = load[..half] + load[half..].map(label => "X{label.repeat(6)}")
-  for cartridge in [load[0], used[0]] {
+  for cartridge in [load[0], first.labels[0]] {
     // This salinity is in no target, so nothing new is ordered.
     _ = lab.check_in(bands_per_tide, remaining, Report {
       order: 1,
@@ -251,7 +275,7 @@ fn check_odd_reports() {
     panic("the wrong cartridges are free")
   }
 
-  volumes = lab.staff.get_json<Volumes>("/cartridges/{used[0]}")
+  volumes = lab.staff.get_json<Volumes>("/cartridges/{first.labels[0]}")
   if volumes != Volumes { filtered_ml: full_ml, reported_ml: largest_ml } {
     panic("the contradiction isn't shown")
   }
@@ -261,8 +285,9 @@ fn check_odd_reports() {
 }
 
 fn main() {
-  check_crash()
-  check_quarantine()
-  check_acceptance()
-  check_odd_reports()
+  first = spend_first_load()
+  check_crash(first)
+  check_quarantine(first)
+  check_acceptance(first)
+  check_odd_reports(first)
 }
